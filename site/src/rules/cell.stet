@@ -1,0 +1,62 @@
+// Places in a table, and their addresses as a spreadsheet writes them.
+
+// Rows and columns count from 0, and no spreadsheet has as many as this.
+pub type Index = Int where 0 <= it < 100_000_000
+
+pub data Cell { row: Index, column: Index }
+
+// Cells sort in the order in which they're read.
+pub Cell is Ordered
+
+pub const first_cell = Cell { row: 0, column: 0 }
+
+pub type Direction = down | right | up | left
+
+pub fn Direction.is_vertical(self) -> Bool { self is :down | :up }
+
+// A rectangle of cells, with its edges included.
+pub data Block { top: Index, left: Index, bottom: Index, right: Index }
+
+pub fn Block.between(a: Cell, b: Cell) -> Block {
+  claim result.has(a) and result.has(b)
+
+  Block {
+    top: min(a.row, b.row),
+    left: min(a.column, b.column),
+    bottom: max(a.row, b.row),
+    right: max(a.column, b.column),
+  }
+}
+
+pub fn Block.has(self, cell: Cell) -> Bool {
+  @top <= cell.row <= @bottom and @left <= cell.column <= @right
+}
+
+pub fn Block.cells(self) -> List<Cell> {
+  var cells = List<Cell>()
+  for row in @top..=@bottom {
+    for column in @left..=@right { cells.push(Cell { row, column }) }
+  }
+
+  cells
+}
+
+// Columns are named A to Z, then AA, AB and so on.
+pub fn column_name(column: Index) -> Text {
+  letter = Char(u8(Int('A') + column % 26))
+  if column < 26 { "{letter}" } else { "{column_name(column / 26 - 1)}{letter}" }
+}
+
+pub fn Cell.address(self) -> Text { "{column_name(@column)}{@row + 1}" }
+
+// Reads an address such as "B4", "b4" or "$B$4", which has up to three letters and seven digits.
+pub fn Cell.parse(address: Str) -> Cell? {
+  text = address.trim().replace("$", "").upper_ascii()
+  letters = try text.bytes.find_where(byte => byte is not 'A'..='Z')
+  if letters == 0 or letters > 3 or text.size - letters > 7 { return none }
+
+  var column = 0
+  for letter in text.bytes[..letters] { column = column * 26 + Int(letter) - Int('A') + 1 }
+  row = try text[letters..].parse_digits(10)
+  Cell { row: try Index.of(row - 1), column: try Index.of(column - 1) }
+}
