@@ -1,0 +1,31 @@
+fn plain(text: Str, mark: DecimalMark = :point) -> Text? { Number.parse(text, mark)?.plain() }
+
+test "figures are read as reports print them" {
+  expect plain("1,234.50") == "1234.50"
+  expect plain(" 0 ") == "0"
+  expect plain(".5") == "0.5"
+  expect plain("+7") == "7"
+  expect plain("45%") == "45"
+  expect plain("12,34,567") == "1234567"
+  expect plain("0.30000000000000004") == "0.30000000000000004"
+  expect plain(each("-1200", "−1,200", "(1,200)", "$(1,200)", "($1,200)", "-£1 200")) == "-1200"
+  expect plain(each("1.234,5", "1\u{a0}234,5 €", "1'234,5"), mark: :comma) == "1234.5"
+}
+
+test "a blank or a placeholder is no number, and certainly not zero" {
+  expect plain(each("", "  ", "\u{a0}", "-", "–", "..", ".", "()", "$", "%", "n/a", "$ -")) is none
+}
+
+test "a figure that could be misread is refused" {
+  expect plain(each("1,5", "0,123", "1234,567", "1.2.3", "2019-20", "12k", "<5", "--5")) is none
+  expect plain("12345678901234567") is none
+}
+
+test "a number reads back from the way it's printed" (whole: i32, cents: u8, mark: DecimalMark) {
+  number = Number { units: one * whole + one / 100 * cents, places: 2 }
+  expect Number.parse(number.printed(mark), mark) == number
+}
+
+test "no text makes the reader panic" (text: Text, mark: DecimalMark) {
+  if Number.parse(text, mark) is not none { expect text.bytes.any(byte => byte.is_digit()) }
+}
