@@ -33,9 +33,24 @@ pub fn Block.has(self, cell: Cell) -> Bool {
 }
 
 pub fn Block.cells(self) -> List<Cell> {
+  claim every cell: Cell {
+    result.count(it => it == cell) == if @has(cell) { 1 } else { 0 }
+  }
+
   var cells = List<Cell>()
   for row in @top..=@bottom {
-    for column in @left..=@right { cells.push(Cell { row, column }) }
+    invariant every cell: Cell {
+      cells.count(it => it == cell) == if @has(cell) and cell.row < row { 1 } else { 0 }
+    }
+
+    for column in @left..=@right {
+      invariant every cell: Cell {
+        is_passed = cell.row < row or (cell.row == row and cell.column < column)
+        cells.count(it => it == cell) == if @has(cell) and is_passed { 1 } else { 0 }
+      }
+
+      cells.push(Cell { row, column })
+    }
   }
 
   cells

@@ -1,0 +1,24 @@
+import ./cell { Block, Cell }
+import ./mark { Mark }
+import ./sheet { Sheet }
+
+// Builds a sheet from lines whose cells are separated by bars.
+pub fn sheet_of(text: Str) -> Sheet {
+  Sheet(text.lines().map(line => line.split('|').list().map(cell => "{cell}")))
+}
+
+pub fn at(address: Str) -> Cell { Cell.parse(address) else panic("that isn't an address") }
+
+// The cells of ranges such as "A1:B2 D4".
+pub fn cells_in(ranges: Str) -> List<Cell> {
+  ranges.words().list().flat_map(range => {
+    (from, to) = range.cut(':')
+    Block.between(at(from), at(to else from)).cells()
+  })
+}
+
+pub fn paint(edit sheet: Sheet, ranges: Str, mark: Mark) {
+  for cell in cells_in(ranges) { sheet.set_mark(cell, mark) }
+}
+
+pub fn addresses(cells: [Cell]) -> Text { cells.map(cell => cell.address()).join(" ") }

@@ -1,0 +1,43 @@
+// What a person can say about a cell.
+import ./cell { Direction }
+
+// The headings of one level, such as the years, become one column of the records.
+pub type LevelId = Int
+
+// How far a heading spreads sideways from its own row or column. Onward is to the right or
+// downward, as a table is read.
+pub type Spread = straight | onward | backward | both_ways
+
+pub data Reach { toward: Direction, spread: Spread }
+
+// A total adds figures until it meets another of its own rank or a higher one.
+pub table Rank | label: Str {
+  subtotal     | "Subtotal"
+  total        | "Total"
+  grand_total  | "Grand total"
+}
+
+// `toward` points from a total to its parts. With `same_heading`, it only takes those that are
+// headed as it is, as a total for "Women" takes each year's "Women" and skips the "Men" between.
+pub data Sum { toward: Direction, rank: Rank = :subtotal, same_heading: Bool = false }
+
+// A cell has just one mark, so nothing can be both a value and a total.
+pub type Mark = unmarked | value | heading(level: LevelId, reach: Reach) | total(Sum) | footnote
+
+pub table Role | label: Str {
+  value        | "Values"
+  heading      | "Headings"
+  total        | "Totals"
+  footnote     | "Footnotes"
+  unmarked     | "Unmark"
+}
+
+pub fn Mark.role(self) -> Role {
+  match self {
+    :unmarked => :unmarked
+    :value => :value
+    :heading(_, _) => :heading
+    :total(_) => :total
+    :footnote => :footnote
+  }
+}

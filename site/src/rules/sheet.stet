@@ -1,0 +1,95 @@
+// A table as it was pasted, and the mark on each of its cells.
+import unicode
+import ./cell { Block, Cell, Direction, Index, first_cell }
+import ./mark { Mark, Role }
+
+// Every change works the records out afresh, which gets slow beyond this.
+pub const max_cells = 20_000
+
+pub type Refusal = empty | too_large
+
+data Entry { text: Text, mark: Mark = :unmarked }
+
+pub type Sheet { rows: List<List<Entry>> }
+  where 1 <= rows.size <= max_cells
+    and 1 <= rows[0].size <= max_cells
+    and rows.all(row => row.size == rows[0].size)
+
+// Short rows are filled out with blanks. Blank rows and columns are dropped from the end, but not
+// from the start, since that would change the other cells' addresses.
+pub fn Sheet.new(texts: [List<Text>]) -> Sheet {
+  last_filled = texts.map(row => row.find_last_where(text => not unicode.trim(text).is_empty()))
+  height = (last_filled.find_last_where(last => last is not none) else fail Refusal.empty) + 1
+  width = (last_filled.filter_map(last => last).max() else 0) + 1
+  if width > max_cells / height { fail Refusal.too_large }
+
+  Sheet {
+    rows: texts[..height].map(row => List.filled_by(width, i => Entry {
+      text: row.get(i) else "",
+    })),
+  }
+}
+
+pub fn Sheet.height(self) -> Index { @rows.size }
+pub fn Sheet.width(self) -> Index { @rows[0].size }
+pub fn Sheet.last_cell(self) -> Cell { Cell { row: @height() - 1, column: @width() - 1 } }
+pub fn Sheet.whole(self) -> Block { Block.between(first_cell, @last_cell()) }
+pub fn Sheet.has(self, cell: Cell) -> Bool { cell.row < @height() and cell.column < @width() }
+
+// What a cell says, without the space around it.
+pub fn Sheet.text_at(self, cell: Cell) -> Str {
+  if @has(cell) { unicode.trim(@rows[cell.row][cell.column].text) } else { "" }
+}
+
+pub fn Sheet.is_blank(self, cell: Cell) -> Bool { @text_at(cell).is_empty() }
+
+// How many spaces come before a cell's text.
+pub fn Sheet.indent_at(self, cell: Cell) -> Int {
+  if @is_blank(cell) { return 0 }
+  @rows[cell.row][cell.column].text.cut_text(@text_at(cell)).0.char_count()
+}
+
+pub fn Sheet.mark_at(self, cell: Cell) -> Mark {
+  if @has(cell) { @rows[cell.row][cell.column].mark } else { :unmarked }
+}
+
+pub fn Sheet.set_mark(edit self, cell: Cell, mark: Mark) {
+  claim if @has(cell) { @mark_at(cell) == mark }
+  claim every other: Cell {
+    other == cell or @mark_at(other) == (old self).mark_at(other)
+  }
+
+  claim every other: Cell { @text_at(other) == (old self).text_at(other) }
+
+  if @has(cell) { @rows[cell.row][cell.column].mark = mark }
+}
+
+// Lists the cells that have a role, each once, in reading order.
+pub fn Sheet.cells_marked(self, role: Role) -> List<Cell> {
+  claim every cell: Cell {
+    result.count(it => it == cell)
+      == if @has(cell) and @mark_at(cell).role() == role { 1 } else { 0 }
+  }
+
+  @whole().cells().filter(cell => @mark_at(cell).role() == role)
+}
+
+// Returns the cell beside this one, or none at the table's edge.
+pub fn Sheet.next(self, cell: Cell, toward: Direction) -> Cell? {
+  beside = match toward {
+    :down => Cell { ..cell, row: try Index.of(cell.row + 1) }
+    :up => Cell { ..cell, row: try Index.of(cell.row - 1) }
+    :right => Cell { ..cell, column: try Index.of(cell.column + 1) }
+    :left => Cell { ..cell, column: try Index.of(cell.column - 1) }
+  }
+
+  if @has(beside) { beside } else { none }
+}
+
+// Walks from a cell in a straight line, and returns the first other cell that passes the test.
+pub fn Sheet.seek(self, from: Cell, toward: Direction, is_wanted: fn(Cell) -> Bool) -> Cell? {
+  var cell = try @next(from, toward)
+  while not is_wanted(cell) { cell = try @next(cell, toward) }
+
+  cell
+}
