@@ -1,5 +1,6 @@
-import ./cell { Block, Cell }
-import ./mark { Mark }
+import ./cell { Block, Cell, Direction }
+import ./mark { Mark, Reach, Spread }
+import ./report { Report }
 import ./sheet { Sheet }
 
 // Builds a sheet from lines whose cells are separated by bars.
@@ -22,3 +23,12 @@ pub fn paint(edit sheet: Sheet, ranges: Str, mark: Mark) {
 }
 
 pub fn addresses(cells: [Cell]) -> Text { cells.map(cell => cell.address()).join(" ") }
+
+pub fn report_of(text: Str) -> Report { Report { sheet: sheet_of(text) } }
+
+// Marks headings at the level that has this name, which is added if it's new.
+pub fn head(edit report: Report, name: Str, ranges: Str, toward: Direction, spread: Spread) {
+  known = report.level_settings.keys().first_where(id => report.settings_of(id).name == name)
+  id = known else report.add_level(name: name)
+  paint(edit report.sheet, ranges, :heading(id, Reach { toward, spread }))
+}

@@ -1,0 +1,71 @@
+import ./helpers { at, cells_in, head, report_of }
+import ./report { Report }
+
+// The headings of each cell, with "-" for none and "?" between rivals.
+fn governing(report: Report, ranges: Str) -> List<Text> {
+  cells_in(ranges).map(cell => {
+    rulings(report.levels(), cell, report.decisions)
+      .map(ruling => describe(report, ruling))
+      .join(" ")
+  })
+}
+
+fn describe(report: Report, ruling: Ruling) -> Text {
+  match ruling {
+    :unclaimed => "-"
+    :sole(cell) | :decided(cell, _) => report.sheet.text_at(cell)
+    :disputed(rivals) => rivals.map(cell => "{report.sheet.text_at(cell)}").join("?")
+  }
+}
+
+test "a stacked heading spreads over the blanks beside it, as far as the next" {
+  var report = report_of("|2024||2025\n|a|b|a|b\nx|1|2|3|4")
+  head(edit report, "Half", "B2:E2", :down, :straight)
+  head(edit report, "Year", "B1:E1", :down, :onward)
+  expect governing(report, "A3:E3") == ["- -", "2024 a", "2024 b", "2025 a", "2025 b"]
+}
+
+test "headings can stand below or to the right, and spread backward" {
+  var report = report_of("1|2|\n3|4|x\n5|6|y\na|b\n7|8|9|0")
+  head(edit report, "Row", "C1:C3", :left, :backward)
+  head(edit report, "Column", "A4:B4", :up, :straight)
+  expect governing(report, "A1 B2 A3 A5 D3") == ["x a", "x b", "y a", "- -", "- -"]
+}
+
+test "an inner group ends where the next outer one begins, unless it isn't nested" {
+  var report = report_of("North\n Isles\n  Wick|1\nSouth\n  Rye|2")
+  head(edit report, "District", "A2", :right, :onward)
+  head(edit report, "Region", "A1 A4", :right, :onward)
+  expect governing(report, "B3 B5") == ["North Isles", "South -"]
+  report.level_settings[1].is_nested = false
+  expect governing(report, "B5") == ["South Isles"]
+}
+
+test "a lower panel's headings hide those of the panel above" {
+  var report = report_of("a|b\n1|2\nc|d\n3|4")
+  head(edit report, "Column", "A1:B1 A3:B3", :down, :straight)
+  expect governing(report, "A2:B2 A4:B4") == ["a", "b", "c", "d"]
+}
+
+test "headings are rivals if one is nearer by rows and the other by columns" {
+  var report = report_of("a|b\n1|2\nc\n3|4")
+  head(edit report, "Column", "A1:B1 A3", :down, :onward)
+  expect governing(report, "A4:B4") == ["c", "b?c"]
+}
+
+test "headings that come from different sides are rivals, however near one is" {
+  var report = report_of("x|||1|y")
+  head(edit report, "Row", "A1", :right, :straight)
+  head(edit report, "Row", "E1", :left, :straight)
+  expect governing(report, "D1") == ["x?y"]
+}
+
+test "a decision settles one tie, and lapses when the rivals change" {
+  var report = report_of("|a||b|\n1|2|3|4|5\n1|2|3|4|5\n||c")
+  head(edit report, "Group", "A1:E1", :down, :both_ways)
+  expect governing(report, "A2:E2") == ["a", "a", "a?b", "b", "b"]
+  report.decisions[Dispute { cell: at("C2"), rivals: cells_in("B1 D1") }] = at("D1")
+  expect governing(report, "C2:C3") == ["b", "a?b"]
+  head(edit report, "Group", "C4", :up, :straight)
+  expect governing(report, "C2") == ["a?b?c"]
+}

@@ -1,0 +1,56 @@
+// Everything that a person has pasted and said about it. All else is worked out from this.
+import ./cell { Cell, first_cell }
+import ./headings { Decisions, Heading, Level }
+import ./mark { LevelId }
+import ./number { DecimalMark }
+import ./sheet { Sheet }
+
+pub data LevelSettings { name: Text = "", is_nested: Bool = true }
+
+pub data Report {
+  title: Text = "",
+  sheet: Sheet,
+  // Where the sheet's first cell was in the spreadsheet that it was copied from.
+  origin: Cell = first_cell,
+  level_settings: Map<LevelId, LevelSettings> = Map(),
+  decisions: Decisions = Map(),
+  decimal_mark: DecimalMark = :point,
+  // Whether the figures were rounded before they were printed, so that totals may be a little out.
+  is_rounded: Bool = false,
+}
+
+pub fn Report.original(self, cell: Cell) -> Cell {
+  Cell { row: @origin.row + cell.row, column: @origin.column + cell.column }
+}
+
+// A cell's address in the original spreadsheet.
+pub fn Report.address(self, cell: Cell) -> Text { @original(cell).address() }
+
+// The levels that have any headings, in the order in which a reader meets them. A blank cell is no
+// heading, even if it was marked along with its neighbors.
+pub fn Report.levels(self) -> List<Level> {
+  var levels = Map<LevelId, Level>()
+  for cell in @sheet.cells_marked(:heading) {
+    :heading(id, reach) = @sheet.mark_at(cell) else continue
+    if @sheet.is_blank(cell) { continue }
+    if not levels.has(id) {
+      settings = @settings_of(id)
+      name = if settings.name.is_blank() { "Level {levels.size + 1}" } else { settings.name.trim() }
+      levels[id] = Level { id, name, is_nested: settings.is_nested, headings: [] }
+    }
+
+    levels[id].headings.push(Heading { cell, reach })
+  }
+
+  levels.values()
+}
+
+pub fn Report.settings_of(self, id: LevelId) -> LevelSettings {
+  @level_settings.get(id) else LevelSettings {}
+}
+
+pub fn Report.add_level(edit self, name: Str = "") -> LevelId {
+  id = (@level_settings.keys().max() else 0) + 1
+  @level_settings[id] = LevelSettings { name }
+  id
+}
