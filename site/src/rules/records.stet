@@ -1,0 +1,80 @@
+// One record for each cell that's marked as a value.
+import ./cell { Cell }
+import ./figure { Figure, Reading }
+import ./footnotes { Label, Note, notes_in }
+import ./headings { Level, Ruling, rulings }
+import ./report { Report }
+
+// `rulings` and `headings` have an item for each level. `markers` are the cell's own, and then
+// those of its headings.
+pub data Record {
+  key cell: Cell,
+  reading: Reading,
+  rulings: List<Ruling>,
+  headings: List<Text?>,
+  markers: List<Text>,
+}
+
+pub fn Record.is_disputed(self) -> Bool { @rulings.any(ruling => ruling is :disputed(_)) }
+
+// Its headings in a line, such as "2024 · North · Wick".
+pub fn Record.path(self) -> Text { @headings.filter_map(heading => heading).join(" · ") }
+
+pub data Tidy { levels: List<Level>, notes: List<Note>, records: List<Record> }
+
+pub fn Tidy.new(report: Report) -> Tidy {
+  // Each value yields exactly one record, and a total or any other cell yields none.
+  claim every cell: Cell {
+    result.records.count(record => record.cell == cell)
+      == if report.sheet.mark_at(cell) == :value { 1 } else { 0 }
+  }
+
+  // A blank cell never becomes a zero or any other number, and nothing else is called blank.
+  claim every record in result.records {
+    (record.reading == :blank) == report.sheet.is_blank(record.cell)
+  }
+
+  // A record has every level's ruling, so no dispute goes missing on the way.
+  claim every record in result.records {
+    record.rulings == rulings(result.levels, record.cell, report.decisions)
+  }
+
+  levels = report.levels()
+  notes = notes_in(report.sheet)
+  records = report.sheet.cells_marked(:value).map(cell => Record(report, cell, levels, notes))
+  Tidy { levels, notes, records }
+}
+
+pub fn Record.new(report: Report, cell: Cell, levels: [Level], notes: [Note]) -> Record {
+  figure = Figure(report.sheet.text_at(cell), report.decimal_mark, notes)
+  found = rulings(levels, cell, report.decisions)
+  labels = found.map(ruling => ruling.heading().map(it => Label(report.sheet.text_at(it), notes)))
+  inherited = labels.flat_map(label => label?.markers else [])
+
+  Record {
+    cell,
+    reading: figure.reading,
+    rulings: found,
+    headings: labels.map(label => label?.text),
+    markers: Set.of(figure.markers + inherited).keys(),
+  }
+}
+
+pub fn Tidy.record_at(self, cell: Cell) -> read Record? {
+  record = try @records.get(@records.partition_point(it => it.cell < cell))
+  if record.cell == cell { record } else { none }
+}
+
+pub fn Tidy.notes_for(self, record: Record) -> List<Note> {
+  @notes.filter(note => note.is_among(record.markers))
+}
+
+// A note that no record points to, such as the source, is about the whole table.
+pub fn Tidy.table_notes(self) -> List<Note> {
+  // So no footnote is lost.
+  claim every note in @notes {
+    result.has(note) or any record in @records { @notes_for(record).has(note) }
+  }
+
+  @notes.filter(note => not @records.any(record => note.is_among(record.markers)))
+}
