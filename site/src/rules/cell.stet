@@ -13,6 +13,7 @@ pub const first_cell = Cell { row: 0, column: 0 }
 pub type Direction = down | right | up | left
 
 pub fn Direction.is_vertical(self) -> Bool { self is :down | :up }
+pub fn Direction.is_along(self, other: Direction) -> Bool { @is_vertical() == other.is_vertical() }
 
 // A rectangle of cells, with its edges included.
 pub data Block { top: Index, left: Index, bottom: Index, right: Index }

@@ -41,3 +41,7 @@ pub fn Mark.role(self) -> Role {
     :footnote => :footnote
   }
 }
+
+pub fn Mark.sum(self) -> Sum? {
+  if self is :total(sum) { sum } else { none }
+}

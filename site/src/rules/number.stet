@@ -1,7 +1,8 @@
 // Numbers as reports print them. They're kept exactly, so a sum has no floating-point error.
 import unicode
 
-const max_whole_digits = 16
+// With these limits, every figure in the largest table can be added up in an i128.
+const max_whole_digits = 15
 const max_places = 18
 const one: i128 = 1_000_000_000_000_000_000
 

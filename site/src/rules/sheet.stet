@@ -11,9 +11,8 @@ pub type Refusal = empty | too_large
 data Entry { text: Text, mark: Mark = :unmarked }
 
 pub type Sheet { rows: List<List<Entry>> }
-  where 1 <= rows.size <= max_cells
-    and 1 <= rows[0].size <= max_cells
-    and rows.all(row => row.size == rows[0].size)
+  where 1 <= rows.size <= max_cells and 1 <= rows[0].size <= max_cells
+  claim every row in @rows { row.size == @rows[0].size }
 
 // Short rows are filled out with blanks. Blank rows and columns are dropped from the end, but not
 // from the start, since that would change the other cells' addresses.

@@ -1,0 +1,148 @@
+// Finds each total's parts, and checks it against them.
+import ./cell { Cell, Direction }
+import ./figure { Figure }
+import ./footnotes { Label, Note }
+import ./headings { Level, Ruling, rulings }
+import ./mark { Rank, Sum }
+import ./number { Number }
+import ./report { Report }
+import ./sheet { Sheet }
+
+pub table Verdict | label: Str {
+  agrees          | "Adds up"
+  within_rounding | "Within rounding"
+  differs         | "Doesn’t add up"
+  incomplete      | "Parts missing"
+  unstated        | "No total given"
+  no_parts        | "No parts found"
+}
+
+pub fn Verdict.is_good(self) -> Bool { self is :agrees | :within_rounding }
+
+// `added` is the sum of the parts that have a number, if any do, and `gaps` are the other parts.
+pub data Check {
+  key cell: Cell,
+  parts: List<Cell>,
+  gaps: List<Cell>,
+  stated: Number?,
+  added: Number?,
+  verdict: Verdict,
+}
+
+// How much the total is above its parts.
+pub fn Check.difference(self) -> Number? {
+  (stated, added) = (try @stated, try @added)
+  Number { units: stated.units - added.units, places: max(stated.places, added.places) }
+}
+
+pub fn check_all(report: Report, levels: [Level], notes: [Note]) -> List<Check> {
+  report.sheet.cells_marked(:total).filter_map(cell => {
+    :total(sum) = report.sheet.mark_at(cell) else return none
+    check(report, cell, sum, levels, notes)
+  })
+}
+
+pub fn check(report: Report, cell: Cell, sum: Sum, levels: [Level], notes: [Note]) -> Check {
+  parts = parts_of(report, cell, sum, levels, notes)
+  numbers = parts.map(part => number_at(report, part, notes))
+  stated = number_at(report, cell, notes)
+
+  var gaps = List<Cell>()
+  for i, number in numbers {
+    if number is none { gaps.push(parts[i]) }
+  }
+
+  verdict = judge(stated, numbers, report.is_rounded)
+  Check { cell, parts, gaps, stated, added: add_up(numbers.filter_map(it => it)), verdict }
+}
+
+fn number_at(report: Report, cell: Cell, notes: [Note]) -> Number? {
+  Figure(report.sheet.text_at(cell), report.decimal_mark, notes).reading.as_number()
+}
+
+fn add_up(numbers: [Number]) -> Number? {
+  claim (result is none) == numbers.is_empty()
+  claim if result is some(total) { total.units == numbers.sum(it => it.units) }
+
+  places = try numbers.map(it => it.places).max()
+  Number { units: numbers.sum(it => it.units), places }
+}
+
+fn judge(stated: Number?, parts: [Number?], is_rounded: Bool) -> Verdict {
+  spec is_complete = not parts.is_empty() and every part in parts { part is not none }
+  spec exact = parts.filter_map(it => it).sum(it => it.units)
+  claim (result == :agrees) == (is_complete and stated is some(given) and given.units == exact)
+  claim if result == :within_rounding { is_rounded }
+
+  // A blank part never counts as zero, whether that would pass the total or fail it.
+  claim (result is :agrees | :within_rounding | :differs) == (is_complete and stated is not none)
+
+  if parts.is_empty() { return :no_parts }
+  total = stated else return :unstated
+  if parts.any(part => part is none) { return :incomplete }
+
+  numbers = parts.filter_map(it => it)
+  difference = total.units - numbers.sum(it => it.units)
+  if difference == 0 { return :agrees }
+
+  // Rounding moves each figure, the total included, by at most half of its last digit.
+  slack = (total.last_digit() + numbers.sum(it => it.last_digit())) / 2
+  if is_rounded and -slack <= difference <= slack { :within_rounding } else { :differs }
+}
+
+// Lesser totals on the way are passed over, so that no figure counts twice.
+fn parts_of(report: Report, total: Cell, sum: Sum, levels: [Level], notes: [Note]) -> List<Cell> {
+  sheet = report.sheet
+  label = label_of(sheet, total, sum.toward, notes)
+  groupings = levels.filter(level => sum.rank == :subtotal and is_grouping(level, sum.toward))
+  group = rulings(groupings, total, report.decisions)
+
+  var parts = List<Cell>(), cell = total
+  while sheet.next(cell, sum.toward) is some(next) {
+    cell = next
+    if sheet.mark_at(cell) is not :value | :total(_) { continue }
+    if sum.same_heading and label_of(sheet, cell, sum.toward, notes) != label { continue }
+    if not is_within(group, rulings(groupings, cell, report.decisions)) { break }
+    match rank_along(sheet, cell, sum.toward) {
+      none => parts.push(cell)
+      some(rank) => if Int(rank) >= Int(sum.rank) { break }
+    }
+  }
+
+  parts.sorted()
+}
+
+// Whether a level divides the figures in this direction into groups.
+fn is_grouping(level: Level, toward: Direction) -> Bool {
+  level.headings.all(it => it.reach.spread != :straight and not it.reach.toward.is_along(toward))
+}
+
+// Whether a cell is under each of the headings that a subtotal is under.
+fn is_within(group: [Ruling], found: [Ruling]) -> Bool {
+  group.all(ruling => ruling.heading() is none or found.any(it => it.heading() == ruling.heading()))
+}
+
+// The nearest heading above a figure that's added across, or to the left of one that's added down.
+fn label_of(sheet: Sheet, cell: Cell, toward: Direction, notes: [Note]) -> Text? {
+  side: Direction = if toward.is_vertical() { :left } else { :up }
+  heading = try sheet.seek(
+    cell,
+    side,
+    it => sheet.mark_at(it).role() == :heading and not sheet.is_blank(it),
+  )
+  Label(sheet.text_at(heading), notes).text
+}
+
+// A cell's rank as a total in this direction, or none if it's an ordinary part. A cell where a row
+// of totals crosses a column of them is marked for one direction, but is a total in both.
+fn rank_along(sheet: Sheet, cell: Cell, toward: Direction) -> Rank? {
+  own = try sheet.mark_at(cell).sum()
+  if own.toward.is_along(toward) { return own.rank }
+
+  first_part = try sheet.seek(cell, own.toward, it => match sheet.mark_at(it) {
+    :total(other) => other.toward.is_along(toward)
+    else => sheet.mark_at(it) == :value
+  })
+
+  sheet.mark_at(first_part).sum()?.rank
+}
