@@ -1,0 +1,131 @@
+// The records as flat rows, and those as CSV or JSON.
+import csv
+import json
+import ./footnotes { is_explained }
+import ./records { Record, Tidy }
+import ./report { Report }
+
+// These come after a column for each level.
+const fixed_columns: List<Text> = [
+  "value", "value_type", "as_written", "cell", "heading_cells", "undecided", "footnotes",
+  "table_notes",
+]
+
+pub type Field = missing | number(Text) | text(Text)
+
+pub fn Field.as_text(self) -> Text {
+  match self {
+    :missing => ""
+    :number(text) | :text(text) => text
+  }
+}
+
+fn Field.as_json(self) -> Text {
+  match self {
+    :missing => "null"
+    :number(digits) => digits
+    :text(text) => json.quote(text)
+  }
+}
+
+pub data Flat { columns: List<Text>, rows: List<List<Field>> }
+
+pub fn Flat.new(report: Report, tidy: Tidy) -> Flat {
+  claim result.rows.size == tidy.records.size
+
+  // A value is only written for a cell that holds a number.
+  claim every i in 0..tidy.records.size {
+    record = tidy.records[i]
+    (result.rows[i][record.headings.size] == :missing) == (record.reading is :blank | :text)
+  }
+
+  table_notes = joined(tidy.table_notes().map(note => note.text))
+  Flat {
+    columns: level_columns(tidy) + fixed_columns,
+    rows: tidy.records.map(record => row_for(report, tidy, record, table_notes)),
+  }
+}
+
+// A name that's taken gets a number, since JSON would otherwise lose one of the two columns.
+fn level_columns(tidy: Tidy) -> List<Text> {
+  var names = List<Text>()
+  for level in tidy.levels {
+    var name = level.name, copies = 1
+    while names.has(name) or fixed_columns.has(name) {
+      copies += 1
+      name = "{level.name} {copies}"
+    }
+
+    names.push(name)
+  }
+
+  names
+}
+
+fn row_for(report: Report, tidy: Tidy, record: Record, table_notes: Field) -> List<Field> {
+  (value, value_type) = match record.reading {
+    :number(number) => (Field.number(number.plain()), "number")
+    :blank => (Field.missing, "blank")
+    :text => (Field.missing, "text")
+  }
+
+  heading_cells = record.rulings.filter_map(ruling => ruling.heading())
+  rest: List<Field> = [
+    value,
+    :text(value_type),
+    text_field(report.sheet.text_at(record.cell)),
+    :text(report.address(record.cell)),
+    text_field(heading_cells.map(cell => report.address(cell)).join(" ")),
+    joined(disputes(report, tidy, record)),
+    joined(footnotes_of(tidy, record)),
+    table_notes,
+  ]
+
+  record.headings.map(heading => text_field(heading else "")) + rest
+}
+
+fn disputes(report: Report, tidy: Tidy, record: Record) -> List<Text> {
+  var lines = List<Text>()
+  for i, ruling in record.rulings {
+    :disputed(rivals) = ruling else continue
+    choices = rivals.map(cell => "{report.sheet.text_at(cell)} ({report.address(cell)})")
+    lines.push("{tidy.levels[i].name}: {choices.join(" or ")}")
+  }
+
+  lines
+}
+
+// A marker that no note explains is kept as it is.
+pub fn footnotes_of(tidy: Tidy, record: Record) -> List<Text> {
+  unexplained = record.markers.filter(marker => not is_explained(marker, tidy.notes))
+  tidy.notes_for(record).map(note => note.text) + unexplained
+}
+
+fn text_field(text: Str) -> Field {
+  if text.is_empty() { :missing } else { :text(text) }
+}
+
+fn joined(texts: [Text]) -> Field { text_field(texts.join(" | ")) }
+
+// The names of the columns, and then each row.
+pub fn Flat.lines(self) -> List<List<Text>> {
+  [@columns] + @rows.map(row => row.map(field => field.as_text()))
+}
+
+pub fn Flat.to_csv(self) -> Text {
+  var writer = csv.Writer.for_programs(',', line_ending: :lf)
+  for line in @lines() { writer.write_row(line) }
+
+  writer.take_text()
+}
+
+pub fn Flat.to_json(self) -> Text {
+  objects = @rows.map(row => {
+    var object = json.object()
+    for i, field in row { object = object.raw(@columns[i], field.as_json()) }
+
+    object.finish()
+  })
+
+  json.pretty("[{objects.join(",")}]")
+}
