@@ -76,3 +76,15 @@ pub fn Cell.parse(address: Str) -> Cell? {
   row = try text[letters..].parse_digits(10)
   Cell { row: try Index.of(row - 1), column: try Index.of(column - 1) }
 }
+
+// Reads ranges such as "A1:B2 D4", which may have commas between them.
+pub fn parse_ranges(text: Str) -> List<Block>? {
+  spaced = text.replace(",", " ")
+  var blocks = List<Block>()
+  for range in spaced.words() {
+    (from, to) = range.cut(':')
+    blocks.push(Block.between(try Cell.parse(from), try Cell.parse(to else from)))
+  }
+
+  blocks
+}

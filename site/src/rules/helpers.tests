@@ -1,4 +1,4 @@
-import ./cell { Block, Cell, Direction }
+import ./cell { Cell, Direction, parse_ranges }
 import ./mark { Mark, Reach, Spread }
 import ./report { Report }
 import ./sheet { Sheet }
@@ -12,10 +12,7 @@ pub fn at(address: Str) -> Cell { Cell.parse(address) else panic("that isn't an 
 
 // The cells of ranges such as "A1:B2 D4".
 pub fn cells_in(ranges: Str) -> List<Cell> {
-  ranges.words().list().flat_map(range => {
-    (from, to) = range.cut(':')
-    Block.between(at(from), at(to else from)).cells()
-  })
+  (parse_ranges(ranges) else panic("those aren't ranges")).flat_map(block => block.cells())
 }
 
 pub fn paint(edit sheet: Sheet, ranges: Str, mark: Mark) {

@@ -112,9 +112,12 @@ fn parts_of(report: Report, total: Cell, sum: Sum, levels: [Level], notes: [Note
   parts.sorted()
 }
 
-// Whether a level divides the figures in this direction into groups.
+// Whether a level divides the figures in this direction into groups. Centered headings don't say
+// where their groups end.
 fn is_grouping(level: Level, toward: Direction) -> Bool {
-  level.headings.all(it => it.reach.spread != :straight and not it.reach.toward.is_along(toward))
+  level.headings.all(
+    it => it.reach.spread is :onward | :backward and not it.reach.toward.is_along(toward)
+  )
 }
 
 // Whether a cell is under each of the headings that a subtotal is under.
