@@ -1,0 +1,13 @@
+// Steps and questions that the page tests share.
+import test_tabs { BrowserTab, css }
+import ./rules/helpers { at }
+
+// The sheet's cell at this address, counting from its own corner.
+pub fn cell(address: Str, inside: Str = "") -> Text {
+  css("#cell-{at(address).row}-{at(address).column}{inside}")
+}
+
+// What's written in each of the sheet's cells that has this class.
+pub fn cells_with(tab: BrowserTab, class: Str) -> List<Text> {
+  tab.texts(css("#sheet td.{class} .text"))
+}

@@ -1,0 +1,54 @@
+// One cell of the sheet.
+import ../rules/cell { Cell }
+import ../rules/mark { Mark }
+import ../rules/totals { Verdict }
+import ../work
+import ./layout { Layout, blanks_after, indent_width }
+import ./words { arrow, tone }
+
+pub view GridCell(cell: Cell, layout: Layout) {
+  live mark = work.report.sheet.mark_at(cell)
+  live text: Text = work.report.sheet.text_at(cell)
+  live room = layout.span(cell.column, count: 1 + blanks_after(work.report.sheet, cell))
+  live is_disputed = work.tidy.record_at(cell)?.is_disputed() else false
+
+  <td
+    id="cell-{cell.row}-{cell.column}"
+    role="gridcell"
+    class="is-{@mark.role().name} tone-{tone_of(@mark)}"
+    class.disputed={@is_disputed}
+    class.wrong={work.verdicts.get(cell) == :differs}
+  >
+    <div class="content" style.max-width="{@room}px">
+      if work.verdicts.get(cell) is some(verdict) { <VerdictSign verdict={verdict}/> }
+      if @is_disputed {
+        <span class="sign undecided" role="img" aria-label="Undecided">"?"</span>
+      }
+      if @text.is_empty() and @mark == :value { <i class="blank">"blank"</i> }
+      if not @text.is_empty() {
+        <span class="text" style.margin-left="{work.report.sheet.indent_at(cell) * indent_width}px">
+          {@text}
+        </span>
+        if @mark is :heading(_, reach) {
+          <span class="arrow" aria-hidden="true">{arrow(reach)}</span>
+        }
+      }
+    </div>
+  </td>
+}
+
+fn tone_of(mark: Mark) -> Int {
+  :heading(id, _) = mark else return 0
+  tone(work.tidy.levels.find_where(level => level.id == id) else 0)
+}
+
+pub view VerdictSign(verdict: Verdict) {
+  <span class="sign is-{verdict.name}" role="img" aria-label={verdict.label}>
+    match verdict {
+      :agrees => "✓"
+      :within_rounding => "≈"
+      :differs => "≠"
+      :incomplete | :unstated | :no_parts => "…"
+    }
+  </span>
+}

@@ -1,0 +1,54 @@
+// Where each cell of the sheet is drawn, in pixels. Nothing has to be measured, so this is also
+// right for rows that are scrolled out of the page.
+import ../rules/cell { Cell, Index }
+import ../rules/sheet { Sheet }
+
+pub const row_height = 28
+pub const gutter_width = 44
+pub const indent_width = 7
+
+const char_width = 8
+const least_width = 104
+const most_width = 320
+
+// Room for a cell's padding, and for its arrow or its tick.
+const trimmings = 40
+
+// `edges` has each column's left edge, and then the last one's right edge.
+pub type Layout { edges: List<Int>, rows: Index }
+
+pub fn Layout.new(sheet: Sheet) -> Layout {
+  var widths = List.filled(sheet.width(), least_width)
+  for cell in sheet.whole().cells() {
+    needed = width_needed(sheet, cell) - blanks_after(sheet, cell) * least_width
+    widths[cell.column] = max(widths[cell.column], min(needed, most_width))
+  }
+
+  var edges: List<Int> = [gutter_width]
+  for i, width in widths { edges.push(edges[i] + width) }
+
+  Layout { edges, rows: sheet.height() }
+}
+
+fn width_needed(sheet: Sheet, cell: Cell) -> Int {
+  sheet.text_at(cell).char_count() * char_width + sheet.indent_at(cell) * indent_width + trimmings
+}
+
+// As in a spreadsheet, a long text runs on over the blank cells beside it.
+pub fn blanks_after(sheet: Sheet, cell: Cell) -> Int {
+  if sheet.is_blank(cell) or sheet.mark_at(cell) is :value | :total(_) { return 0 }
+  next = sheet.seek(
+    cell,
+    :right,
+    it => not sheet.is_blank(it) or sheet.mark_at(it) is :value | :total(_),
+  )
+  (next?.column else sheet.width()) - cell.column - 1
+}
+
+pub fn Layout.width(self) -> Int { @edges[@edges.size - 1] }
+pub fn Layout.height(self) -> Int { (@rows + 1) * row_height }
+
+// The width of `count` columns, from `first` on.
+pub fn Layout.span(self, first: Int, count: Int = 1) -> Int {
+  @edges[first + count] - @edges[first]
+}
