@@ -11,3 +11,7 @@ pub fn cell(address: Str, inside: Str = "") -> Text {
 pub fn cells_with(tab: BrowserTab, class: Str) -> List<Text> {
   tab.texts(css("#sheet td.{class} .text"))
 }
+
+pub fn selected_texts(tab: BrowserTab) -> List<Text> {
+  tab.texts(css("#sheet td[aria-selected=true] .text"))
+}

@@ -88,3 +88,6 @@ pub fn parse_ranges(text: Str) -> List<Block>? {
 
   blocks
 }
+
+pub fn Block.start(self) -> Cell { Cell { row: @top, column: @left } }
+pub fn Block.end(self) -> Cell { Cell { row: @bottom, column: @right } }

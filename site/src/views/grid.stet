@@ -1,40 +1,91 @@
-// The sheet, with its marks.
-import ../rules/cell { Cell, Index, column_name }
+// The sheet, in which cells are selected with a pointer or the keys.
+import extra/data_table/cells { move_for }
+import ../rules/cell { Block, Cell, Index, column_name }
+import ../selected
 import ../work
-import ./grid_cell { GridCell }
+import ./grid_cell { GridCell, cell_id }
 import ./layout { Layout, gutter_width }
+import ./overlay { Overlay }
 
 pub view Grid() {
   live layout = Layout(work.report.sheet)
 
   <div class="scroller" id="scroller">
-    <div class="paper" style.width="{@layout.width()}px">
-      <table id="sheet" role="grid" aria-label="Your table">
-        <thead>
-          <tr>
-            <th style.width="{gutter_width}px"></th>
-            for column in 0..work.report.sheet.width() {
-              <th scope="col" style.width="{@layout.span(column)}px">
-                {column_name(work.report.origin.column + column)}
-              </th>
-            }
-          </tr>
-        </thead>
+    <div
+      class="paper"
+      style.width="{@layout.width()}px"
+      on.pointerdown={
+        if event.button == 0 {
+          selected.begin_drag(@layout.cell_at(event.x, event.y), event)
+        }
+      }
+      on.pointermove={selected.drag_to(@layout.cell_at(event.x, event.y), event)}
+      on.pointerup={selected.end_drag()}
+      on.pointercancel={selected.cancel_drag()}
+    >
+      <table
+        id="sheet"
+        role="grid"
+        tabindex="0"
+        aria-label="Your table"
+        aria-multiselectable="true"
+        aria-activedescendant={selected.selection.map(it => cell_id(it.head))}
+        on.keydown={press_key(event)}
+      >
+        <thead><ColumnLetters layout={@layout}/></thead>
         <tbody>
           for row in 0..work.report.sheet.height() row_height 28 {
             <GridRow row={row} layout={@layout}/>
           }
         </tbody>
       </table>
+      <Overlay layout={@layout}/>
     </div>
   </div>
 }
 
+fn press_key(event: KeyEvent) {
+  is_command = event.ctrl or event.meta
+  if is_command and event.key == "a" {
+    selected.select([work.report.sheet.whole()])
+  } else {
+    selected.move(move_for(event.key, is_command, false) else return, event.shift)
+  }
+
+  event.prevent_default()
+}
+
+view ColumnLetters(layout: Layout) {
+  whole = work.report.sheet.whole()
+
+  <tr>
+    <Edge block={whole} aria-label="Every cell" style.width="{gutter_width}px">""</Edge>
+    for column in 0..work.report.sheet.width() {
+      <Edge
+        block={Block { ..whole, left: column, right: column }}
+        scope="col"
+        style.width="{layout.span(column)}px"
+      >
+        {column_name(work.report.origin.column + column)}
+      </Edge>
+    }
+  </tr>
+}
+
 view GridRow(row: Index, layout: Layout) {
   <tr>
-    <th scope="row">"{work.report.origin.row + row + 1}"</th>
+    <Edge block={Block { ..work.report.sheet.whole(), top: row, bottom: row }} scope="row">
+      "{work.report.origin.row + row + 1}"
+    </Edge>
     for column in 0..work.report.sheet.width() {
       <GridCell cell={Cell { row, column }} layout={layout}/>
     }
   </tr>
+}
+
+// A row's number or a column's letter, which selects all of it.
+view Edge(block: Block, children: view(), ...th) {
+  <th on.pointerdown={event.stop_propagation()} on.click={selected.press(block, event)} ...>
+    children()
+  </th>
 }

@@ -10,6 +10,9 @@ td {
   transition: background-color 120ms, color 120ms;
 }
 
+/* A finger scrolls the sheet, unless it starts from a cell that's already selected. */
+td[aria-selected="true"] { touch-action: none }
+
 /* This is out of the flow, so that a long text can run over its neighbors. */
 .content {
   position: absolute;

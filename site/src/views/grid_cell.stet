@@ -2,9 +2,12 @@
 import ../rules/cell { Cell }
 import ../rules/mark { Mark }
 import ../rules/totals { Verdict }
+import ../selected
 import ../work
 import ./layout { Layout, blanks_after, indent_width }
 import ./words { arrow, tone }
+
+pub fn cell_id(cell: Cell) -> HtmlName { "cell-{cell.row}-{cell.column}" }
 
 pub view GridCell(cell: Cell, layout: Layout) {
   live mark = work.report.sheet.mark_at(cell)
@@ -13,8 +16,9 @@ pub view GridCell(cell: Cell, layout: Layout) {
   live is_disputed = work.tidy.record_at(cell)?.is_disputed() else false
 
   <td
-    id="cell-{cell.row}-{cell.column}"
+    id={cell_id(cell)}
     role="gridcell"
+    aria-selected={selected.has(cell)}
     class="is-{@mark.role().name} tone-{tone_of(@mark)}"
     class.disputed={@is_disputed}
     class.wrong={work.verdicts.get(cell) == :differs}

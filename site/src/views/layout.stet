@@ -1,6 +1,6 @@
 // Where each cell of the sheet is drawn, in pixels. Nothing has to be measured, so this is also
 // right for rows that are scrolled out of the page.
-import ../rules/cell { Cell, Index }
+import ../rules/cell { Block, Cell, Index }
 import ../rules/sheet { Sheet }
 
 pub const row_height = 28
@@ -51,4 +51,23 @@ pub fn Layout.height(self) -> Int { (@rows + 1) * row_height }
 // The width of `count` columns, from `first` on.
 pub fn Layout.span(self, first: Int, count: Int = 1) -> Int {
   @edges[first + count] - @edges[first]
+}
+
+pub data Frame { left: Int, top: Int, right: Int, bottom: Int }
+
+pub fn Layout.frame(self, block: Block) -> Frame {
+  Frame {
+    left: @edges[block.left],
+    top: (block.top + 1) * row_height,
+    right: @edges[block.right + 1],
+    bottom: (block.bottom + 2) * row_height,
+  }
+}
+
+// The cell at a point, or the nearest one if the point is outside the sheet.
+pub fn Layout.cell_at(self, x: F64, y: F64) -> Cell {
+  Cell {
+    row: (y / F64(row_height) - 1.0).floor().to_int_clamped(0, @rows - 1),
+    column: @edges[1..@edges.size - 1].count(edge => F64(edge) <= x),
+  }
 }
