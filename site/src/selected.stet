@@ -2,6 +2,7 @@
 import extra/data_table/cells { Move }
 import ./rules/cell { Block, Cell, first_cell }
 import ./rules/selection { Selection }
+import ./rules/spotlight { Light, lights_for }
 import ./work
 
 // `before` comes back if the drag is interrupted.
@@ -17,6 +18,9 @@ pub live blocks: List<Block> = @selection?.blocks() else []
 pub live all_cells: List<Cell> = @selection?.all_cells() else []
 pub live only_cell: Cell? = if @all_cells.size == 1 { @all_cells[0] } else { none }
 
+pub live lights: Map<Cell, Light> =
+  @only_cell.map(cell => lights_for(cell, work.tidy, work.checks)) else Map()
+
 fn fits(wanted: Selection) -> Bool {
   wanted.blocks().all(block => work.report.sheet.has(block.end()))
 }
@@ -28,7 +32,7 @@ pub fn select(wanted: [Block]) {
   reveal_head()
 }
 
-pub fn select_cells(wanted: [Cell]) { select(wanted.map(cell => Block.between(cell, cell))) }
+pub fn select_cells(wanted: [Cell]) { select(wanted.map(cell => cell.block())) }
 
 // As in a spreadsheet, Shift stretches the selection, and Control or Command adds to it.
 pub fn press(block: Block, event: PointerEvent) {
@@ -44,7 +48,7 @@ pub fn press(block: Block, event: PointerEvent) {
 
 pub fn begin_drag(cell: Cell, event: PointerEvent) {
   @drag = Drag { pointer: event.id, before: @selection }
-  press(Block.between(cell, cell), event)
+  press(cell.block(), event)
 }
 
 pub fn drag_to(cell: Cell, event: PointerEvent) {

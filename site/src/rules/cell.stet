@@ -29,6 +29,10 @@ pub fn Block.between(a: Cell, b: Cell) -> Block {
   }
 }
 
+pub fn Cell.block(self) -> Block { Block.between(self, self) }
+pub fn Block.start(self) -> Cell { Cell { row: @top, column: @left } }
+pub fn Block.end(self) -> Cell { Cell { row: @bottom, column: @right } }
+
 pub fn Block.has(self, cell: Cell) -> Bool {
   @top <= cell.row <= @bottom and @left <= cell.column <= @right
 }
@@ -88,6 +92,3 @@ pub fn parse_ranges(text: Str) -> List<Block>? {
 
   blocks
 }
-
-pub fn Block.start(self) -> Cell { Cell { row: @top, column: @left } }
-pub fn Block.end(self) -> Cell { Cell { row: @bottom, column: @right } }

@@ -34,7 +34,7 @@ td[aria-selected="true"] { touch-action: none }
 
 .is-unmarked { --tint: 0% }
 .is-heading { color: color-mix(in srgb, var(--tone) 70%, var(--foreground)); font-weight: 600 }
-td.is-value { --tone: var(--value); --tint: 9% }
+td.is-value:not(.lit) { --tone: var(--value); --tint: 9% }
 td.is-total { --tone: var(--total); font-weight: 600 }
 td.wrong { --tone: var(--bad); color: var(--bad) }
 :is(.is-value, .is-total) .content { justify-content: end }
@@ -45,6 +45,14 @@ td.is-footnote {
   font-size: 12.5px;
   font-style: italic;
 }
+
+td.part { --tone: var(--total) }
+td.lit { --tint: 32% }
+td.lit.is-heading:not(.rival) { --tint: 100%; color: var(--card) }
+td.rival { outline: 2px dashed var(--tone); outline-offset: -2px }
+
+/* A lit heading's text may run on over cells that aren't lit, so it brings its own color. */
+td.lit.is-heading:not(.rival) .content { background: var(--tone) }
 
 .disputed {
   --stripe: color-mix(in srgb, var(--dispute) 18%, transparent);

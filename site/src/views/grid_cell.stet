@@ -1,6 +1,7 @@
 // One cell of the sheet.
 import ../rules/cell { Cell }
 import ../rules/mark { Mark }
+import ../rules/spotlight { Light }
 import ../rules/totals { Verdict }
 import ../selected
 import ../work
@@ -13,13 +14,17 @@ pub view GridCell(cell: Cell, layout: Layout) {
   live mark = work.report.sheet.mark_at(cell)
   live text: Text = work.report.sheet.text_at(cell)
   live room = layout.span(cell.column, count: 1 + blanks_after(work.report.sheet, cell))
+  live light: Light? = selected.lights.get(cell)
   live is_disputed = work.tidy.record_at(cell)?.is_disputed() else false
 
   <td
     id={cell_id(cell)}
     role="gridcell"
     aria-selected={selected.has(cell)}
-    class="is-{@mark.role().name} tone-{tone_of(@mark)}"
+    class="is-{@mark.role().name} tone-{tone(@light?.level else level_of(@mark))}"
+    class.lit={@light is not none}
+    class.rival={@light?.is_rival == true}
+    class.part={@light == Light {}}
     class.disputed={@is_disputed}
     class.wrong={work.verdicts.get(cell) == :differs}
   >
@@ -41,9 +46,9 @@ pub view GridCell(cell: Cell, layout: Layout) {
   </td>
 }
 
-fn tone_of(mark: Mark) -> Int {
+fn level_of(mark: Mark) -> Int {
   :heading(id, _) = mark else return 0
-  tone(work.tidy.levels.find_where(level => level.id == id) else 0)
+  work.tidy.levels.find_where(level => level.id == id) else 0
 }
 
 pub view VerdictSign(verdict: Verdict) {

@@ -5,3 +5,9 @@ svg { position: absolute; inset: 0; z-index: 2; max-width: none; fill: none; poi
   stroke: var(--foreground);
   stroke-width: 2;
 }
+
+.thread { stroke: var(--tone); stroke-width: 2; stroke-linejoin: round; animation: appear 200ms }
+.thread circle { fill: var(--card) }
+.rival polyline { stroke-dasharray: 4 4 }
+
+@keyframes appear { from { opacity: 0 } }

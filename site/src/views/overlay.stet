@@ -1,7 +1,11 @@
 // What's drawn over the cells.
-import ../rules/cell { Block }
+import ../rules/cell { Cell }
+import ../rules/spotlight { Light }
 import ../selected
+import ../work
 import ./layout { Frame, Layout }
+import ./thread { route }
+import ./words { tone }
 
 pub view Overlay(layout: Layout) {
   <svg width={layout.width()} height={layout.height()} aria-hidden="true">
@@ -10,9 +14,26 @@ pub view Overlay(layout: Layout) {
     }
     if selected.selection?.head is some(head) {
       // The sheet scrolls to this, since the cell itself may not be drawn yet.
-      <Outline frame={layout.frame(Block.between(head, head))} id="selection-head"/>
+      <Outline frame={layout.frame(head.block())} id="selection-head"/>
+    }
+    if selected.only_cell is some(value) {
+      for lit, light in selected.lights key (lit, value) {
+        <Thread heading={lit} value={value} light={light} layout={layout}/>
+      }
     }
   </svg>
+}
+
+view Thread(heading: Cell, value: Cell, light: Light, layout: Layout) {
+  :heading(_, reach) = work.report.sheet.mark_at(heading) else return
+  level = light.level else return
+  points = route(layout.frame(heading.block()), layout.frame(value.block()), reach.toward, level)
+  end = points.last() else return
+
+  <g class="thread tone-{tone(level)}" class.rival={light.is_rival}>
+    <polyline points={points.map(it => "{it.x},{it.y}").join(" ")}/>
+    <circle cx={end.x} cy={end.y} r="3"/>
+  </g>
 }
 
 view Outline(frame: Frame, ...rect) {
