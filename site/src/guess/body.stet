@@ -1,0 +1,47 @@
+// Where a table's figures are, or seem to be if none have been marked yet.
+import ../rules/cell { Block, Cell, Direction, Index }
+import ../rules/figure { Figure }
+import ../rules/report { Report }
+
+pub data Body { figures: List<Cell>, rows: Set<Index>, columns: Set<Index> }
+
+// Nothing in `headings` is a figure, though a year may look like one.
+pub fn Body.new(report: Report, headings: [Block]) -> Body {
+  sheet = report.sheet
+  others = sheet.whole().cells().filter(cell => not headings.any(block => block.has(cell)))
+  var figures = others.filter(cell => sheet.mark_at(cell) is :value | :total(_))
+  if figures.is_empty() {
+    figures = others.filter(cell => {
+      sheet.mark_at(cell) == :unmarked and is_number(report, cell) and not is_year(sheet.text_at(cell))
+    })
+  }
+
+  Body {
+    rows: Set.of(figures.map(cell => cell.row)),
+    columns: Set.of(figures.map(cell => cell.column)),
+    figures,
+  }
+}
+
+// Which way the figures lie. Headings usually come first, so below and to the right are tried first.
+pub fn Body.direction_from(self, block: Block) -> Direction {
+  in_columns = @figures.filter(cell => block.left <= cell.column <= block.right)
+  in_rows = @figures.filter(cell => block.top <= cell.row <= block.bottom)
+  below = in_columns.count(cell => cell.row > block.bottom)
+  beside = in_rows.count(cell => cell.column > block.right)
+
+  if below + beside > 0 { return if below >= beside { :down } else { :right } }
+  if in_columns.size > in_rows.size { return :up }
+  if not in_rows.is_empty() { return :left }
+  if @figures.all(cell => cell.column > block.right) { :right } else { :down }
+}
+
+pub fn is_number(report: Report, cell: Cell) -> Bool {
+  Figure(report.sheet.text_at(cell), report.decimal_mark, []).reading is :number(_)
+}
+
+// A year may have something after it, as in "2025p" or "2024/25".
+pub fn is_year(text: Str) -> Bool {
+  year = text.first_bytes(4).parse_digits(10) else return false
+  1900 <= year <= 2100 and text.get(4) is not some('0'..='9' | '.' | ',')
+}

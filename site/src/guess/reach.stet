@@ -1,0 +1,118 @@
+// A first guess at the level and the reach of headings that have just been marked.
+import ../rules/cell { Block, Cell, Direction }
+import ../rules/mark { LevelId, Reach, Spread }
+import ../rules/report { Report }
+import ./body { Body, is_year }
+
+// Headings belong together if they share a line and a reach and, for groups, an indent.
+data Band { line: Int, indent: Int, reach: Reach }
+
+// Cells that are headings already are left as they are.
+pub fn mark_headings(edit report: Report, blocks: [Block]) {
+  body = Body(report, blocks)
+  var bands = Map<Band, List<Cell>>()
+  for block in blocks {
+    toward = body.direction_from(block)
+    fresh = block.cells().filter(cell => report.sheet.mark_at(cell).role() != :heading)
+    for _, line in fresh.group_by(cell => line_of(cell, toward)) {
+      for band, cells in split_line(report, body, line, toward) {
+        bands.get_or_insert(band, []).extend(cells)
+      }
+    }
+  }
+
+  for band, cells in bands {
+    filled = cells.filter(cell => not report.sheet.is_blank(cell))
+    first = filled.first() else continue
+    id = level_to_join(report, band, first)
+      else report.add_level(name: name_for(report, band, filled))
+    for cell in cells { report.sheet.set_mark(cell, :heading(id, band.reach)) }
+  }
+}
+
+fn line_of(cell: Cell, toward: Direction) -> Int {
+  if toward.is_vertical() { cell.row } else { cell.column }
+}
+
+// A row of headings is one band. A column has one for each depth of group, and one for the rest.
+fn split_line(
+  report: Report,
+  body: Body,
+  line: [Cell],
+  toward: Direction,
+) -> Map<Band, List<Cell>> {
+  spread = spread_of(report, body, line[0], toward)
+  plain = Band { line: line_of(line[0], toward), indent: 0, reach: Reach { toward, spread } }
+  if toward.is_vertical() { return line.group_by(_ => plain) }
+
+  indents = parent_indents(report, line[0])
+  line.group_by(cell => {
+    indent = report.sheet.indent_at(cell)
+    is_group = if indents.is_empty() { not body.rows.has(cell.row) } else { indents.has(indent) }
+    if not is_group or report.sheet.is_blank(cell) { return plain }
+    Band { ..plain, indent, reach: Reach { toward, spread: :onward } }
+  })
+}
+
+// Headings spread if some figures have a blank where their heading would be. If that comes before
+// the first heading, they're probably centered.
+fn spread_of(report: Report, body: Body, heading: Cell, toward: Direction) -> Spread {
+  places = if toward.is_vertical() {
+    body.columns.keys().sorted().map(column => Cell { ..heading, column })
+  } else {
+    body.rows.keys().sorted().map(row => Cell { ..heading, row })
+  }
+
+  match places.find_where(cell => report.sheet.is_blank(cell)) {
+    none => :straight
+    some(0) => :both_ways
+    some(_) => :onward
+  }
+}
+
+// The indents in this cell's column at which some label has a deeper one under it.
+fn parent_indents(report: Report, cell: Cell) -> Set<Int> {
+  column = Block { ..report.sheet.whole(), left: cell.column, right: cell.column }
+  Set.of(column.cells().filter(it => is_parent(report, it)).map(it => report.sheet.indent_at(it)))
+}
+
+pub fn is_parent(report: Report, cell: Cell) -> Bool {
+  sheet = report.sheet
+  if sheet.is_blank(cell) { return false }
+  below = sheet.seek(cell, :down, it => not sheet.is_blank(it)) else return false
+  sheet.indent_at(below) > sheet.indent_at(cell)
+}
+
+// A band joins a level that it carries on, or whose headings it repeats over another panel.
+fn level_to_join(report: Report, band: Band, first: Cell) -> LevelId? {
+  sheet = report.sheet
+  levels = report.levels()
+  level = try levels.first_where(level => level.headings.any(it => {
+    if it.reach != band.reach { return false }
+    if line_of(it.cell, band.reach.toward) != band.line {
+      return sheet.text_at(it.cell) == sheet.text_at(first)
+        and has_value_between(report, it.cell, first)
+    }
+
+    band.reach.spread == :straight or sheet.indent_at(it.cell) == sheet.indent_at(first)
+  }))
+
+  level.id
+}
+
+fn has_value_between(report: Report, a: Cell, b: Cell) -> Bool {
+  Block.between(a, b).cells().any(cell => report.sheet.mark_at(cell) == :value)
+}
+
+// A column of headings often has its name at the top.
+fn name_for(report: Report, band: Band, headings: [Cell]) -> Text {
+  sheet = report.sheet
+  if headings.all(cell => is_year(sheet.text_at(cell))) { return "Year" }
+  if band.reach.toward.is_vertical() { return "" }
+  above = sheet.next(headings[0], :up) else return ""
+  if sheet.mark_at(above) == :unmarked and not is_parent(report, above) {
+    sheet.text_at(above)
+  } else {
+    ""
+  }
+}

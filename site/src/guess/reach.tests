@@ -1,0 +1,41 @@
+import ../rules/cell { parse_ranges }
+import ../rules/helpers { paint, report_of }
+import ../rules/records { Tidy }
+
+// Marks each of `headings` in turn, before or after the values.
+fn marked(text: Str, values: Str, headings: [Str], are_values_first: Bool = true) -> Report {
+  var report = report_of(text)
+  if are_values_first { paint(edit report.sheet, values, :value) }
+  for ranges in headings { mark_headings(edit report, parse_ranges(ranges) else []) }
+  paint(edit report.sheet, values, :value)
+  report
+}
+
+fn paths(report: Report) -> List<Text> { Tidy(report).records.map(record => record.path()) }
+
+test "stacked rows become levels, whatever is marked first" (are_values_first: Bool) {
+  text = "|2024||2025\nPort|a|b|a\nWick|1|2|3"
+  report = marked(text, "B3:D3", ["B1:D2", "A3"], are_values_first: are_values_first)
+  expect paths(report) == ["2024 · a · Wick", "2024 · b · Wick", "2025 · a · Wick"]
+  expect report.levels().map(level => level.name) == ["Year", "Level 2", "Port"]
+}
+
+test "indents become levels, and a row that isn't indented leaves the group above" {
+  report = marked("North\n Isles\n  Wick|1\nSouth\n  Rye|2\nAbroad|3", "B3 B5:B6", ["A1:A6"])
+  expect paths(report) == ["North · Isles · Wick", "South · Rye", "Abroad"]
+}
+
+test "without indents, a label that has no figures begins a group" {
+  report = marked("North\nWick|1\nSouth\nRye|2", "B2 B4", ["A1:A4"])
+  expect paths(report) == ["North · Wick", "South · Rye"]
+}
+
+test "headings that are marked one at a time, or twice, make one level" {
+  report = marked("a|b\n1|2\na|b\n3|4", "A2:B2 A4:B4", ["A1", "B1", "A1:B1", "A3:B3"])
+  expect paths(report) == ["a", "b", "a", "b"] and report.levels().size == 1
+}
+
+test "headings may be centered, or come after their figures" {
+  report = marked("|a||\n1|2|3|x\np|q|r", "A2:C2", ["A1:C1", "D2", "A3:C3"])
+  expect paths(report) == ["a · x · p", "a · x · q", "a · x · r"]
+}
