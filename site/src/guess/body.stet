@@ -12,7 +12,9 @@ pub fn Body.new(report: Report, headings: [Block]) -> Body {
   var figures = others.filter(cell => sheet.mark_at(cell) is :value | :total(_))
   if figures.is_empty() {
     figures = others.filter(cell => {
-      sheet.mark_at(cell) == :unmarked and is_number(report, cell) and not is_year(sheet.text_at(cell))
+      sheet.mark_at(cell) == :unmarked
+        and is_number(report, cell)
+        and not is_year(sheet.text_at(cell))
     })
   }
 
@@ -23,14 +25,18 @@ pub fn Body.new(report: Report, headings: [Block]) -> Body {
   }
 }
 
-// Which way the figures lie. Headings usually come first, so below and to the right are tried first.
+// Which way the figures lie. Headings usually come first, so below and to the right are tried
+// first.
 pub fn Body.direction_from(self, block: Block) -> Direction {
   in_columns = @figures.filter(cell => block.left <= cell.column <= block.right)
   in_rows = @figures.filter(cell => block.top <= cell.row <= block.bottom)
   below = in_columns.count(cell => cell.row > block.bottom)
   beside = in_rows.count(cell => cell.column > block.right)
 
-  if below + beside > 0 { return if below >= beside { :down } else { :right } }
+  if below + beside > 0 {
+    return if below >= beside { :down } else { :right }
+  }
+
   if in_columns.size > in_rows.size { return :up }
   if not in_rows.is_empty() { return :left }
   if @figures.all(cell => cell.column > block.right) { :right } else { :down }

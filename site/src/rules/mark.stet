@@ -19,7 +19,13 @@ pub table Rank | label: Str {
 
 // `toward` points from a total to its parts. With `same_heading`, it only takes those that are
 // headed as it is, as a total for "Women" takes each year's "Women" and skips the "Men" between.
-pub data Sum { toward: Direction, rank: Rank = :subtotal, same_heading: Bool = false }
+// One that `is_guessed` was the page's idea, which it may revise as more cells are marked.
+pub data Sum {
+  toward: Direction,
+  rank: Rank = :subtotal,
+  same_heading: Bool = false,
+  is_guessed: Bool = false,
+}
 
 // A cell has just one mark, so nothing can be both a value and a total.
 pub type Mark = unmarked | value | heading(level: LevelId, reach: Reach) | total(Sum) | footnote

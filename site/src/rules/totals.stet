@@ -2,7 +2,7 @@
 import ./cell { Cell, Direction }
 import ./figure { Figure }
 import ./footnotes { Label, Note }
-import ./headings { Level, Ruling, rulings }
+import ./headings { Level, rulings }
 import ./mark { Rank, Sum }
 import ./number { Number }
 import ./report { Report }
@@ -94,15 +94,15 @@ fn judge(stated: Number?, parts: [Number?], is_rounded: Bool) -> Verdict {
 fn parts_of(report: Report, total: Cell, sum: Sum, levels: [Level], notes: [Note]) -> List<Cell> {
   sheet = report.sheet
   label = label_of(sheet, total, sum.toward, notes)
-  groupings = levels.filter(level => sum.rank == :subtotal and is_grouping(level, sum.toward))
-  group = rulings(groupings, total, report.decisions)
+  groupings = levels.filter(level => is_grouping(level, sum.toward))
+  bounds = groups_of(report, total, groupings).filter(group => keeps_to(group, total, sum))
 
   var parts = List<Cell>(), cell = total
   while sheet.next(cell, sum.toward) is some(next) {
     cell = next
     if sheet.mark_at(cell) is not :value | :total(_) { continue }
     if sum.same_heading and label_of(sheet, cell, sum.toward, notes) != label { continue }
-    if not is_within(group, rulings(groupings, cell, report.decisions)) { break }
+    if not bounds.all(group => groups_of(report, cell, groupings).has(group)) { break }
     match rank_along(sheet, cell, sum.toward) {
       none => parts.push(cell)
       some(rank) => if Int(rank) >= Int(sum.rank) { break }
@@ -120,9 +120,24 @@ fn is_grouping(level: Level, toward: Direction) -> Bool {
   )
 }
 
-// Whether a cell is under each of the headings that a subtotal is under.
-fn is_within(group: [Ruling], found: [Ruling]) -> Bool {
-  group.all(ruling => ruling.heading() is none or found.any(it => it.heading() == ruling.heading()))
+fn groups_of(report: Report, cell: Cell, groupings: [Level]) -> List<Cell> {
+  rulings(groupings, cell, report.decisions).filter_map(ruling => ruling.heading())
+}
+
+// A subtotal keeps to the groups that it's in, and a total to one that it stands at the head of.
+// A heading beside a total that adds backward is just its label, such as "Total north".
+fn keeps_to(group: Cell, total: Cell, sum: Sum) -> Bool {
+  is_beside = if sum.toward.is_vertical() {
+    group.row == total.row
+  } else {
+    group.column == total.column
+  }
+
+  if is_beside {
+    sum.rank != :grand_total and sum.toward is :down | :right
+  } else {
+    sum.rank == :subtotal
+  }
 }
 
 // The nearest heading above a figure that's added across, or to the left of one that's added down.

@@ -58,6 +58,15 @@ test "a subtotal keeps to its group, though the group before has no subtotal" {
   expect addresses(checked(report, "B5").parts) == "B1 B2 B3"
 }
 
+test "a total at the head of a group keeps to it, but its own label is no group" {
+  var report = figures("North|3\n|1\n|2\nEast|9\nAll|12")
+  head(edit report, "Region", "A1:A5", :right, :onward)
+  total(edit report, "B1", :down, rank: :total)
+  total(edit report, "B5", :up, rank: each(Rank.total, :subtotal))
+  expect addresses(checked(report, "B1").parts) == "B2 B3"
+  expect addresses(checked(report, "B5").parts) == "B2 B3 B4"
+}
+
 test "a total can take just the figures that are headed as it is" {
   var report = figures("Men|Women|Men|Women*|Men|Women\n1|2|10|20|11|22")
   head(edit report, "Sex", "A1:F1", :down, :straight)

@@ -1,0 +1,46 @@
+import ../examples { Example }
+import ../rules/cell { parse_ranges }
+import ../rules/helpers { addresses, at, report_of }
+import ../rules/totals { check_all }
+
+fn mark(edit report: Report, ranges: Str, role: Role) {
+  mark_as(edit report, parse_ranges(ranges) else [], role)
+}
+
+fn parts(report: Report) -> List<Text> {
+  check_all(report, report.levels(), []).map(check => addresses(check.parts))
+}
+
+test "a drag over values takes in blanks, but not the gaps in the layout" {
+  var report = report_of("|a||b|c\nWick|1||2\nSouth\nRye|||4")
+  mark(edit report, each("B2:E4", "B2:B4 D2:E4", "B2:E2 B4:E4"), :value)
+  expect addresses(report.sheet.cells_marked(:value)) == "B2 D2 E2 B4 D4 E4"
+  mark(edit report, "B3", :value)
+  expect report.sheet.mark_at(at("B3")) == :value
+}
+
+test "three ranks of totals are found, in whatever order they're marked" {
+  var report = Example.budget.report()
+  expected = parts(report)
+  mark(edit report, "B2:C12", :value)
+  for row in each([2, 3, 4, 7, 10], [10, 7, 4, 3, 2], [3, 2, 10, 4, 7]) {
+    mark(edit report, "A{row}:C{row}", :total)
+  }
+
+  expect parts(report) == expected
+}
+
+test "a total that's wrong keeps the obvious parts" {
+  var report = report_of("1\n2\n30")
+  mark(edit report, "A1:A3", :value)
+  mark(edit report, "A3", :total)
+  expect parts(report) == ["A1 A2"]
+}
+
+test "a sum that a person has chosen is never changed, even to make it add up" {
+  var report = report_of("5\n3|1|2")
+  report.sheet.set_mark(at("A2"), :total(Sum { toward: :up }))
+  mark(edit report, "A1 B2:C2", :value)
+  mark(edit report, "A2", :total)
+  expect parts(report) == ["A1"]
+}

@@ -1,0 +1,90 @@
+// A guess at what each total adds up, found by trying the ways that it might.
+import ../rules/cell { Cell, Direction }
+import ../rules/footnotes { Note, notes_in }
+import ../rules/headings { Level }
+import ../rules/mark { Rank, Sum }
+import ../rules/report { Report }
+import ../rules/totals { Check, check }
+
+// So that a large table stays quick, only this many totals of a line are tried, and the search
+// gives up after this many lines that don't add up in any way.
+const sample_size = 6
+const most_misfits = 8
+
+const exact_points = 4
+const close_points = 3
+
+// Only a sum that `is_guessed` is changed. One line's rank affects the others, so there are two
+// passes.
+pub fn fit_sums(edit report: Report) {
+  (levels, notes) = (report.levels(), notes_in(report.sheet))
+  for _ in 0..2 {
+    var misfits = 0
+    for line in guessed_lines(report) {
+      if not fit_line(edit report, line, levels, notes) { misfits += 1 }
+      if misfits == most_misfits { break }
+    }
+  }
+}
+
+data Line { sum: Sum, cells: List<Cell> }
+
+fn guessed_lines(report: Report) -> List<Line> {
+  var lines = Map<(Sum, Int), Line>()
+  for cell in report.sheet.cells_marked(:total) {
+    sum = report.sheet.mark_at(cell).sum() else continue
+    if not sum.is_guessed { continue }
+    position: Int = if sum.toward.is_vertical() { cell.row } else { cell.column }
+    lines.get_or_insert((sum, position), Line { sum, cells: [] }).cells.push(cell)
+  }
+
+  lines.values()
+}
+
+// Returns whether the line now mostly adds up.
+fn fit_line(edit report: Report, line: Line, levels: [Level], notes: [Note]) -> Bool {
+  sample = line.cells.first_items(sample_size)
+  enough = 2 * sample.size + 1
+  var best = line.sum, best_score = score(report, sample, line.sum, levels, notes)
+  for sum in candidates(line) {
+    if best_score >= close_points * sample.size { break }
+    points = score(report, sample, sum, levels, notes)
+
+    // A way that fits only a few by chance mustn't displace the obvious one.
+    if points > best_score and (points >= enough or best_score == 0) {
+      (best, best_score) = (sum, points)
+    }
+  }
+
+  for cell in line.cells { report.sheet.set_mark(cell, :total(best)) }
+
+  best_score >= enough
+}
+
+// The simplest come first. A row of totals adds up or down, but a single cell may add any way.
+fn candidates(line: Line) -> List<Sum> {
+  var sums = List<Sum>()
+  for same_heading in [false, true] {
+    for rank in Rank.all {
+      for toward in [Direction.up, :left, :down, :right] {
+        if line.cells.size == 1 or toward.is_along(line.sum.toward) {
+          sums.push(Sum { toward, rank, same_heading, is_guessed: true })
+        }
+      }
+    }
+  }
+
+  sums
+}
+
+fn score(report: Report, totals: [Cell], sum: Sum, levels: [Level], notes: [Note]) -> Int {
+  totals.sum(cell => points_for(check(report, cell, sum, levels, notes)))
+}
+
+fn points_for(checked: Check) -> Int {
+  if checked.parts.is_empty() { return 0 }
+  difference = checked.difference() else return 1
+  if difference.units == 0 { return exact_points }
+  slack = difference.last_digit() * (checked.parts.size / 2)
+  if -slack <= difference.units <= slack { close_points } else { 1 }
+}
