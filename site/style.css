@@ -12,6 +12,7 @@
 
   /* Each kind of mark has a color, and so has each outcome of a check. */
   --value: light-dark(#1f6fd6, #7fb2f7);
+  --heading: light-dark(#7141cf, #bba0fa);
   --total: light-dark(#b98200, #e6b94f);
   --footnote: light-dark(#7d766b, #a8a196);
   --good: light-dark(#1b7a43, #6cd398);
@@ -20,7 +21,7 @@
 }
 
 /* The colors of the levels of headings. */
-.tone-0 { --tone: light-dark(#7141cf, #bba0fa) }
+.tone-0 { --tone: var(--heading) }
 .tone-1 { --tone: light-dark(#0a7c78, #5bd1c9) }
 .tone-2 { --tone: light-dark(#bd2d77, #f78fc2) }
 .tone-3 { --tone: light-dark(#4b7a12, #a5d466) }
@@ -28,3 +29,4 @@
 .tone-5 { --tone: light-dark(#93532a, #dea57e) }
 
 .app { display: grid; grid-template: auto minmax(0, 1fr) / minmax(0, 1fr); height: 100dvh }
+.pane { display: flex; flex-direction: column; height: 100% }

@@ -1,8 +1,23 @@
+import widgets/shortcuts
+import widgets/toasts
+import widgets/tooltips
+import ./commands
 import ./views/grid { Grid }
+import ./views/toolbar { Toolbar }
+import ./views/top_bar { TopBar }
 
 view Page() {
-  <div class="app">
-    <header><h1>"Mark the Table’s Parts"</h1></header>
-    <main><Grid/></main>
+  var listener = shortcuts.Listener()
+
+  <div
+    class="app"
+    on.keydown={if @listener.press(event, commands.keys) is some(order) { commands.run(order) }}
+  >
+    <TopBar/>
+    <main>
+      <section class="pane" aria-label="The table"><Toolbar/><Grid/></section>
+    </main>
+    <toasts.ToastList/>
+    <tooltips.Tooltips/>
   </div>
 }

@@ -1,5 +1,5 @@
 // Steps and questions that the page tests share.
-import test_tabs { BrowserTab, css }
+import test_tabs { BrowserTab, css, open_tab, role }
 import ./rules/helpers { at }
 
 // The sheet's cell at this address, counting from its own corner.
@@ -14,4 +14,21 @@ pub fn cells_with(tab: BrowserTab, class: Str) -> List<Text> {
 
 pub fn selected_texts(tab: BrowserTab) -> List<Text> {
   tab.texts(css("#sheet td[aria-selected=true] .text"))
+}
+
+pub fn select(tab: BrowserTab, ranges: Str) {
+  tab.type("Selected cells", ranges)
+  tab.press("enter")
+}
+
+pub fn mark(tab: BrowserTab, ranges: Str, button: Str) {
+  select(tab, ranges)
+  tab.click(role(:button, button))
+}
+
+pub fn open_example(title: Str) -> BrowserTab {
+  tab = open_tab("/")
+  tab.click("Examples")
+  tab.click(title)
+  tab
 }

@@ -1,5 +1,5 @@
 // Everything that a person has pasted and said about it. All else is worked out from this.
-import ./cell { Cell, first_cell }
+import ./cell { Block, Cell, Index, first_cell, parse_ranges }
 import ./headings { Decisions, Heading, Level }
 import ./mark { LevelId }
 import ./number { DecimalMark }
@@ -25,6 +25,32 @@ pub fn Report.original(self, cell: Cell) -> Cell {
 
 // A cell's address in the original spreadsheet.
 pub fn Report.address(self, cell: Cell) -> Text { @original(cell).address() }
+
+// Blocks as ranges of the original spreadsheet, such as "B4:C5 F8".
+pub fn Report.ranges(self, blocks: [Block]) -> Text {
+  blocks
+    .map(block => {
+      (start, end) = (@address(block.start()), @address(block.end()))
+      if start == end { start } else { "{start}:{end}" }
+    })
+    .join(" ")
+}
+
+// Reads such ranges back, if they're all inside the sheet.
+pub fn Report.blocks_at(self, ranges: Str) -> List<Block>? {
+  var blocks = List<Block>()
+  for block in try parse_ranges(ranges) {
+    blocks.push(Block.between(try @within_sheet(block.start()), try @within_sheet(block.end())))
+  }
+
+  blocks
+}
+
+fn Report.within_sheet(self, original: Cell) -> Cell? {
+  row = try Index.of(original.row - @origin.row)
+  cell = Cell { row, column: try Index.of(original.column - @origin.column) }
+  if @sheet.has(cell) { cell } else { none }
+}
 
 // The levels that have any headings, in the order in which a reader meets them. A blank cell is no
 // heading, even if it was marked along with its neighbors.
