@@ -30,3 +30,45 @@
 
 .app { display: grid; grid-template: auto minmax(0, 1fr) / minmax(0, 1fr); height: 100dvh }
 .pane { display: flex; flex-direction: column; height: 100% }
+
+.app > main { display: grid; grid-template: minmax(0, 1fr) / minmax(0, 1fr) 340px }
+
+/* The side panel, and the pieces that its sections share. */
+aside { overflow-y: auto; border-left: 1px solid var(--rule); background: var(--card) }
+
+aside > section {
+  display: grid;
+  grid-template-columns: minmax(0, 1fr);
+  gap: 10px;
+  padding: 16px;
+  border-bottom: 1px solid var(--rule);
+  outline: none;
+  overflow-wrap: anywhere;
+}
+
+aside :is(h2, p, dl, ol, ul) { margin: 0 }
+
+aside h2 {
+  color: var(--muted-foreground);
+  font: 600 11px var(--font-sans);
+  letter-spacing: 0.07em;
+  text-transform: uppercase;
+}
+
+.steps { display: grid; gap: 6px; padding-left: 20px }
+.facts { display: grid; grid-template-columns: minmax(0, 1fr); gap: 5px }
+.facts > div { display: flex; gap: 12px; justify-content: space-between }
+.facts dt { flex: none; max-width: 50% }
+.facts dd { margin: 0; text-align: right; font-variant-numeric: tabular-nums }
+.facts small { display: inline-block; min-width: 24px }
+
+.swatch::before {
+  content: "";
+  display: inline-block;
+  flex: none;
+  width: 10px;
+  height: 10px;
+  margin-right: 7px;
+  border-radius: 3px;
+  background: var(--tone);
+}

@@ -3,6 +3,7 @@ import widgets/toasts
 import widgets/tooltips
 import ./commands
 import ./views/grid { Grid }
+import ./views/inspector { Inspector }
 import ./views/toolbar { Toolbar }
 import ./views/top_bar { TopBar }
 
@@ -16,6 +17,7 @@ view Page() {
     <TopBar/>
     <main>
       <section class="pane" aria-label="The table"><Toolbar/><Grid/></section>
+      <aside><Inspector/></aside>
     </main>
     <toasts.ToastList/>
     <tooltips.Tooltips/>

@@ -1,6 +1,7 @@
 // What's selected in the sheet, and the gestures that change it.
 import extra/data_table/cells { Move }
 import ./rules/cell { Block, Cell, first_cell }
+import ./rules/mark { Role }
 import ./rules/selection { Selection }
 import ./rules/spotlight { Light, lights_for }
 import ./work
@@ -26,6 +27,10 @@ fn fits(wanted: Selection) -> Bool {
 }
 
 pub fn has(cell: Cell) -> Bool { @blocks.any(block => block.has(cell)) }
+
+pub fn with_role(role: Role) -> List<Cell> {
+  @all_cells.filter(cell => work.report.sheet.mark_at(cell).role() == role)
+}
 
 pub fn select(wanted: [Block]) {
   @picked = Selection.of_blocks(wanted)

@@ -32,3 +32,9 @@ pub fn open_example(title: Str) -> BrowserTab {
   tab.click(title)
   tab
 }
+
+// Clicks a cell, and reads the names and figures that the side panel lists for it.
+pub fn facts_of(tab: BrowserTab, address: Str) -> List<Text> {
+  tab.click(cell(address))
+  tab.texts(css("#inspector .facts > div"))
+}

@@ -78,3 +78,15 @@ pub fn Tidy.table_notes(self) -> List<Note> {
 
   @notes.filter(note => not @records.any(record => note.is_among(record.markers)))
 }
+
+// The undecided values, grouped by the headings that claim them.
+pub fn Tidy.disputes(self) -> Map<List<Cell>, List<Cell>> {
+  var groups = Map<List<Cell>, List<Cell>>()
+  for record in @records {
+    for ruling in record.rulings {
+      if ruling is :disputed(rivals) { groups.get_or_insert(rivals, []).push(record.cell) }
+    }
+  }
+
+  groups
+}

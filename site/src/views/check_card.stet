@@ -1,0 +1,17 @@
+// One total, beside the sum of its parts.
+import ../rules/totals { Check }
+import ../work
+import ./words { explain, printed }
+
+pub view CheckCard(check: Check) {
+  <p class="alert" class.success={check.verdict.is_good()} class.danger={check.verdict == :differs}>
+    {explain(work.report, check)}
+  </p>
+  <dl class="facts">
+    <div><dt>"The table says"</dt><dd>{printed(work.report, check.stated)}</dd></div>
+    <div>
+      <dt>"Sum of {(check.parts.size - check.gaps.size).with_noun("part", "parts")}"</dt>
+      <dd>{printed(work.report, check.added)}</dd>
+    </div>
+  </dl>
+}
