@@ -72,3 +72,7 @@ aside h2 {
   border-radius: 3px;
   background: var(--tone);
 }
+
+.field { display: grid; grid-template-columns: 62px minmax(0, 1fr); gap: 6px; align-items: center; font-weight: 400 }
+.field .segmented { display: flex; width: 100% }
+.field .segmented button { flex: auto; padding-inline: 2px; font-size: 12.5px; white-space: nowrap }

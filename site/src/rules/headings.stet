@@ -40,7 +40,7 @@ fn Heading.aside(self, cell: Cell) -> Int {
   if @reach.toward.is_vertical() { cell.column - @cell.column } else { cell.row - @cell.row }
 }
 
-fn Heading.covers(self, cell: Cell) -> Bool {
+pub fn Heading.covers(self, cell: Cell) -> Bool {
   is_in_spread = match @reach.spread {
     :straight => @aside(cell) == 0
     :onward => @aside(cell) >= 0

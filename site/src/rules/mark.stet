@@ -51,3 +51,11 @@ pub fn Mark.role(self) -> Role {
 pub fn Mark.sum(self) -> Sum? {
   if self is :total(sum) { sum } else { none }
 }
+
+pub fn Mark.level(self) -> LevelId? {
+  if self is :heading(level, _) { level } else { none }
+}
+
+pub fn Mark.reach(self) -> Reach? {
+  if self is :heading(_, reach) { reach } else { none }
+}

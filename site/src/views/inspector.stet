@@ -4,7 +4,9 @@ import ../rules/mark { Role }
 import ../selected
 import ../work
 import ./check_card { CheckCard }
+import ./heading_form { HeadingForm }
 import ./record_card { RecordCard }
+import ./total_form { TotalForm }
 
 pub view Inspector() {
   <section id="inspector" aria-label="The selection" tabindex="-1">
@@ -16,7 +18,21 @@ pub view Inspector() {
     } else {
       <ManyCells/>
     }
+    <Form/>
   </section>
+}
+
+// A whole row of totals has its label in it, which doesn't make it a selection of headings.
+view Form() {
+  live totals = selected.with_role(:total)
+  live headings = selected.with_role(:heading)
+
+  if not selected.with_role(:value).is_empty() { return }
+  if not @totals.is_empty() {
+    <TotalForm cells={@totals}/>
+  } else if @headings.any(cell => not work.report.sheet.is_blank(cell)) {
+    <HeadingForm cells={@headings}/>
+  }
 }
 
 view OneCell(cell: Cell) {
@@ -28,6 +44,9 @@ view OneCell(cell: Cell) {
     :total => if work.checks.first_where(it => it.cell == cell) is some(check) {
       <CheckCard check={check}/>
     }
+    :heading if work.report.sheet.is_blank(cell) => <p>
+      "It’s blank, so it governs nothing. A heading beside it can spread over it."
+    </p>
     :heading => <p>"It governs {selected.lights.size.with_noun("value", "values")}."</p>
     :footnote => <Notes cell={cell}/>
     :unmarked => <Steps/>

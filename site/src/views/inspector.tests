@@ -40,3 +40,35 @@ test "rivals are flagged until they're decided, for one value or for all" {
   tab.click("Decide again")
   expect cells_with(tab, "disputed") == ["60.8"]
 }
+
+test "a heading's reach can be changed" {
+  tab = open_tab("/")
+  tab.click(cell("B1"))
+  expect tab.is_visible("It governs 8 values.")
+  expect tab.texts(css("#inspector [aria-pressed=true]")) == ["↓ down", "And right"]
+  tab.click("Own column")
+  expect cells_with(tab, "lit") == ["1,240", "865", "610", "233"]
+  tab.click("↑ up")
+  expect tab.is_visible("It governs 0 values.")
+}
+
+test "a heading that's moved to another level can be a rival there" {
+  tab = open_tab("/")
+  tab.click(cell("A8"))
+  tab.type("Level", "Year")
+  expect cells_with(tab, "disputed") == ["610", "925", "648", "1,004"]
+  tab.type("Level", "A new level")
+  expect facts_of(tab, "B8")[3..] == ["Port none reaches it", "Level 5 Saltcombe A8"]
+}
+
+test "what a total adds can be changed" {
+  tab = open_tab("/")
+  tab.click(cell("B10"))
+  tab.click("Grand total")
+  expect tab.is_visible("It’s 2,105 less than its parts.")
+  tab.click(cell("G10"))
+  tab.click("left")
+  expect cells_with(tab, "lit") == ["989", "1,004"]
+  tab.click("Add only figures with the same heading")
+  expect tab.is_visible("No values were found for it to add.")
+}

@@ -60,3 +60,9 @@ pub fn explain(report: Report, check: Check) -> Text {
     :no_parts => "No values were found for it to add."
   }
 }
+
+// What all the items are, if they're the same. A form shows no choice for cells that differ.
+pub fn shared<T: Equal + Copy + Owned>(items: [T]) -> T? {
+  first = try items.first()
+  if items.all(item => item == first) { first } else { none }
+}
