@@ -4,6 +4,7 @@ import widgets/tooltips
 import ./commands
 import ./views/grid { Grid }
 import ./views/inspector { Inspector }
+import ./views/settings { Levels, TableSettings }
 import ./views/toolbar { Toolbar }
 import ./views/top_bar { TopBar }
 
@@ -17,7 +18,7 @@ view Page() {
     <TopBar/>
     <main>
       <section class="pane" aria-label="The table"><Toolbar/><Grid/></section>
-      <aside><Inspector/></aside>
+      <aside><Inspector/><Levels/><TableSettings/></aside>
     </main>
     <toasts.ToastList/>
     <tooltips.Tooltips/>

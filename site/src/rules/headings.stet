@@ -56,6 +56,12 @@ fn Heading.is_ended_by(self, outer: Heading) -> Bool {
   @reach.spread == :onward and outer.reach == @reach and @aside(outer.cell) > 0
 }
 
+// Whether `is_nested` could make any difference.
+pub fn Level.could_nest_in(self, outer: Level) -> Bool {
+  reaches = Set.of(outer.headings.map(heading => heading.reach))
+  @headings.any(heading => heading.reach.spread == :onward and reaches.has(heading.reach))
+}
+
 // `outer` has the headings of earlier levels that claim the cell.
 fn Level.reaches(self, heading: Heading, cell: Cell, outer: [Heading]) -> Bool {
   heading.covers(cell) and not (@is_nested and outer.any(it => heading.is_ended_by(it)))
