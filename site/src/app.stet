@@ -1,12 +1,19 @@
+import extra/panes { Pane, Panes }
 import widgets/shortcuts
 import widgets/toasts
 import widgets/tooltips
 import ./commands
 import ./views/grid { Grid }
 import ./views/inspector { Inspector }
+import ./views/results { Results }
 import ./views/settings { Levels, TableSettings }
 import ./views/toolbar { Toolbar }
 import ./views/top_bar { TopBar }
+
+const halves = [
+  Pane { label: "The table", least: 160 },
+  Pane { label: "Results", size: 280, least: 44 },
+]
 
 view Page() {
   var listener = shortcuts.Listener()
@@ -17,7 +24,15 @@ view Page() {
   >
     <TopBar/>
     <main>
-      <section class="pane" aria-label="The table"><Toolbar/><Grid/></section>
+      <Panes panes={halves} is_stacked={true}>
+        view pane(index) {
+          if index == 0 {
+            <section class="pane" aria-label="The table"><Toolbar/><Grid/></section>
+          } else {
+            <Results/>
+          }
+        }
+      </Panes>
       <aside><Inspector/><Levels/><TableSettings/></aside>
     </main>
     <toasts.ToastList/>

@@ -38,3 +38,6 @@ pub fn facts_of(tab: BrowserTab, address: Str) -> List<Text> {
   tab.click(cell(address))
   tab.texts(css("#inspector .facts > div"))
 }
+
+pub fn open_results(tab: BrowserTab, label: Str) { tab.click(css("[role=tab]", showing: label)) }
+pub fn record_lines(tab: BrowserTab) -> List<Text> { tab.texts(css("#records tbody tr")) }
