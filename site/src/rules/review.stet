@@ -1,0 +1,58 @@
+// What a person should look at before they trust the records.
+import ./cell { Cell }
+import ./figure { Figure }
+import ./footnotes { is_explained }
+import ./records { Record, Tidy }
+import ./report { Report }
+import ./totals { Check }
+
+pub type Trouble =
+  | rivals(List<Cell>)
+  | wrong_total
+  | unchecked_total
+  | left_out
+  | same_headings
+  | not_a_number
+  | unexplained_marker
+
+pub data Concern { trouble: Trouble, cells: List<Cell> }
+
+// The most serious come first.
+pub fn concerns(report: Report, tidy: Tidy, checks: [Check]) -> List<Concern> {
+  wrong = checks.filter(check => check.verdict == :differs)
+  unchecked = checks.filter(check => check.verdict is :incomplete | :unstated | :no_parts)
+  unread = tidy.records.filter(record => is_unread(report, tidy, record))
+  unexplained = tidy.records.filter(record => record.markers.any(it => not is_explained(it, tidy.notes)))
+  others: List<Concern> = [
+    Concern { trouble: :wrong_total, cells: wrong.map(check => check.cell) },
+    Concern { trouble: :unchecked_total, cells: unchecked.map(check => check.cell) },
+    Concern { trouble: :left_out, cells: left_out(report, tidy) },
+    Concern { trouble: :same_headings, cells: look_alikes(tidy) },
+    Concern { trouble: :not_a_number, cells: unread.map(record => record.cell) },
+    Concern { trouble: :unexplained_marker, cells: unexplained.map(record => record.cell) },
+  ]
+
+  tidy.disputes().map((rivals, cells) => Concern { trouble: :rivals(rivals), cells })
+    + others.filter(concern => not concern.cells.is_empty())
+}
+
+// A symbol that a footnote explains, such as "x" for withheld, is meant to be there.
+fn is_unread(report: Report, tidy: Tidy, record: Record) -> Bool {
+  record.reading == :text and not is_explained(report.sheet.text_at(record.cell), tidy.notes)
+}
+
+fn left_out(report: Report, tidy: Tidy) -> List<Cell> {
+  report.sheet.cells_marked(:unmarked).filter(cell => {
+    Figure(report.sheet.text_at(cell), report.decimal_mark, tidy.notes).reading is :number(_)
+  })
+}
+
+// In tidy data, a value's headings tell it from every other. An undecided one is flagged already.
+fn look_alikes(tidy: Tidy) -> List<Cell> {
+  var cells = Map<List<Text?>, List<Cell>>()
+  for record in tidy.records {
+    if not record.is_disputed() { cells.get_or_insert(record.headings, []).push(record.cell) }
+  }
+
+  cells.values().filter(alike => alike.size > 1).flatten()
+}

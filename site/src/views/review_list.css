@@ -1,0 +1,18 @@
+ul { display: grid; gap: 6px; margin: 10px 0 0; padding: 0; list-style: none }
+p { margin: 0 }
+
+li {
+  --tone: var(--total);
+  display: flex;
+  flex-wrap: wrap;
+  gap: 4px 16px;
+  justify-content: space-between;
+  margin: 0;
+  padding: 8px 12px;
+  border-radius: var(--radius);
+  background: color-mix(in srgb, var(--tone) 11%, transparent);
+}
+
+.serious { --tone: var(--bad) }
+.links { display: flex; flex-wrap: wrap; gap: 12px }
+[aria-current] { font-weight: 700 }

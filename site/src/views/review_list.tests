@@ -1,0 +1,41 @@
+import test_tabs { BrowserTab, css, open_tab, role }
+import ../steps { mark, open_example, open_results }
+
+with test_tabs
+
+fn review(tab: BrowserTab) -> List<Text> {
+  open_results(tab, "To review")
+  tab.texts(css("#review li"))
+}
+
+test "totals that fail are listed, and so is what the marks leave out" {
+  tab = open_tab("/")
+  mark(tab, "G4 A12", "Unmark")
+  mark(tab, "A1:A2", "Values")
+  expect review(tab) == [
+    "Totals that don’t add up. G6 E10 G11",
+    "Totals that can’t be checked, because a number is missing. D9 C10 C11",
+    "Numbers that aren’t marked, and so won’t be exported. G4",
+    "Values that their headings don’t tell apart. A1 A2",
+    "Values that can’t be read as numbers. A1 A2",
+    "Values with a marker that no footnote explains. E5",
+  ]
+}
+
+test "a dispute leads to its decision, and then leaves the list" {
+  tab = open_example("Cycle counts")
+  expect review(tab)[0]
+    == "Values claimed by “Weekday” and “Weekend”. Pick one to decide. D3 D4 D5 D6"
+  tab.click(role(:button, "D5"))
+  tab.click("Weekday (C1)")
+  expect review(tab) == ["Totals that can’t be checked, because a number is missing. G6 F7"]
+}
+
+test "a sound table has nothing to review, until its numbers are read the wrong way" {
+  tab = open_example("Museum budget")
+  expect review(tab).is_empty() and tab.is_visible("Nothing needs a second look.")
+  tab.type("Numbers", "1,234.5")
+  expect review(tab)[1]
+    == "Values that can’t be read as numbers. B5 C5 B6 C6 B8 C8 B9 C9 B11 C11 and 2 more"
+  expect tab.texts(role(:tab)) == ["Records 12", "Checks 10", "To review 2"]
+}
