@@ -3,6 +3,7 @@ import icons { Icon }
 import widgets/menus
 import ../commands
 import ../examples { Example }
+import ./export_menu { ExportMenu }
 
 pub view TopBar() {
   <header>
@@ -11,6 +12,7 @@ pub view TopBar() {
     <p class="muted">"From a table for people to one tidy record per value."</p>
     <div class="actions">
       <ExampleMenu/>
+      <ExportMenu/>
     </div>
   </header>
 }

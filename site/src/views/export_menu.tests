@@ -1,0 +1,43 @@
+import json
+import test_tabs { BrowserTab, open_tab }
+import ../steps { cell, mark, open_example }
+
+with test_tabs
+
+fn export_as(tab: BrowserTab, choice: Str) {
+  tab.click("Export")
+  tab.click(choice)
+}
+
+test "the CSV has every record, even while a search hides some" {
+  tab = open_tab("/")
+  tab.type("Search", "ardmuir")
+  export_as(tab, "Download CSV")
+  file = tab.downloads()[0]
+  text = file.text()
+  lines = text.lines()
+  expect file.name == "Fish landings.csv" and lines.size == 17
+  expect lines[8]
+    == "2026,Shellfish,North coast,Ardmuir,160,number,160,F5,E1 F2 A3 A5,,p Provisional.,"
+  expect lines[14] == "2025,Shellfish,South coast,Wrenmouth,,blank,,C9,B1 C2 A7 A9,,,"
+  expect tab.is_visible("Exported 16 records.")
+}
+
+test "an export warns of undecided values, and has the decision once it's made" {
+  tab = open_example("Cycle counts")
+  export_as(tab, "Copy for a spreadsheet")
+  expect tab.is_visible("Copied 20 records, with 4 still flagged as undecided.")
+  expect (tab.copied() else "").contains("\tD3\tD2 A3\tDays: Weekday (C1) or Weekend (E1)\t")
+
+  tab.click(cell("D3"))
+  tab.click("Weekday (C1)")
+  export_as(tab, "Download JSON")
+  records = json.parse(tab.downloads()[0].text())
+  expect records.root().item(2).at("Days").text() == "Weekday"
+}
+
+test "there's nothing to export until a value is marked" {
+  tab = open_tab("/")
+  mark(tab, "A1:G13", "Unmark")
+  expect tab.is_disabled("Export")
+}
