@@ -1,0 +1,125 @@
+// Reads the HTML that a spreadsheet or a browser puts on the clipboard. The plain text beside it
+// loses merged cells and indents, and turns 120¹ into 1201.
+import html { Tag }
+import ../rules/footnotes { superscript }
+import ../rules/sheet { Refusal, max_cells }
+
+const pixels_per_space = 4.0
+const pixels_per_em = 16.0
+
+type Reader {
+  rows: List<List<Text>> = [],
+  // For each column, the first row that no merged cell above has taken.
+  free_from: Map<Int, Int> = Map(),
+  cell: Tag? = none,
+  text: Text = "",
+  styles: Text = "",
+  // The innermost of the elements whose text needs special care.
+  inside: Text = "",
+  cells_read: Int = 0,
+}
+
+// Text outside the table, such as a title or a footnote, gets a row for each paragraph.
+pub fn read_rows(source: Str) -> List<List<Text>> {
+  var reader = Reader {}
+  for token in html.tokens(source) {
+    match token {
+      :start(tag) => reader.open(tag)
+      :end(name) => reader.close(name)
+      :text(text) => reader.add_text(text)
+      :comment(_) => {}
+    }
+  }
+
+  reader.flush()
+  reader.rows
+}
+
+fn Reader.open(edit self, tag: Tag) {
+  @close(tag.name)
+  match tag.name {
+    "tr" => @rows.push([])
+    "td" | "th" => @cell = tag
+    "sup" | "style" | "script" | "title" => @inside = tag.name
+    else => {}
+  }
+}
+
+fn Reader.close(edit self, name: Str) {
+  match name {
+    "table" | "caption" | "tr" | "td" | "th" => @flush()
+    "p" | "div" | "li" | "br" | "h1" | "h2" | "h3" => if @cell is none { @flush() } else { @text.add("\n") }
+    else => if name == @inside { @inside = "" }
+  }
+}
+
+fn Reader.add_text(edit self, text: Str) {
+  // The "st" of 1st is no marker, and one in brackets is plain as it is.
+  is_marker = text.split(',').all(part => part.trim().size == 1 or part.trim().to_int() is not none)
+  match @inside {
+    "style" => @styles.add(text)
+    "script" | "title" => {}
+    "sup" if is_marker and not @text.ends_with("[") => @text.add(superscript(text))
+    else => @text.add(text.replace("\n", " "))
+  }
+}
+
+fn Reader.flush(edit self) {
+  lines = @text.lines().map(line => line.words().list().map(word => "{word}").join(" "))
+  text = lines.filter(line => not line.is_empty()).join("\n")
+  @text = ""
+  if @cell.take() is some(tag) {
+    @place(tag, " ".repeat(@indent_of(tag)) + text)
+  } else if not text.is_empty() {
+    @rows.push([text])
+  }
+}
+
+// A merged cell's text goes in its top left corner, as it does in a spreadsheet.
+fn Reader.place(edit self, tag: Tag, text: Str) {
+  if @rows.is_empty() { @rows.push([]) }
+  number = @rows.size - 1
+  edit row = @rows[number]
+  before = row.size
+  while (@free_from.get(row.size) else 0) > number { row.push("") }
+  for i in 0..span(tag, "colspan") {
+    @free_from[row.size] = number + span(tag, "rowspan")
+    row.push(if i == 0 { text } else { "" })
+  }
+
+  // This leaves room for the blanks that a sheet drops.
+  @cells_read += row.size - before
+  if @cells_read > 10 * max_cells { fail Refusal.too_large }
+}
+
+fn span(tag: Tag, attribute: Str) -> Int { (tag.get(attribute)?.to_int() else 1).clamp(1, max_cells) }
+
+// Excel keeps a cell's padding in a rule for its class.
+fn Reader.indent_of(self, tag: Tag) -> Int {
+  rule = tag.get("class").map(class => rule_for(@styles, class)) else ""
+  length = left_padding(tag.get("style") else "") else left_padding(rule) else return 0
+  size = length.trim_end_chars(ascii_set("pxtrem")).to_float() else return 0
+  pixels = if length.ends_with("em") { size * pixels_per_em } else { size }
+  (pixels / pixels_per_space).to_int_clamped(0, 40)
+}
+
+fn rule_for(styles: Str, class: Str) -> Text {
+  for rule in styles.split('}') {
+    (selector, body) = rule.cut('{')
+    if selector.trim().ends_with(".{class}") { return body else "" }
+  }
+
+  ""
+}
+
+fn left_padding(declarations: Str) -> Text? {
+  for declaration in declarations.split(';') {
+    (name, some(value)) = declaration.cut(':') else continue
+    match (name.trim(), value.words().list()) {
+      ("padding-left", [left]) | ("padding", [_, _, _, left]) => return left
+      else => {}
+    }
+  }
+
+  none
+}
