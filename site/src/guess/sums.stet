@@ -81,6 +81,8 @@ fn score(report: Report, totals: [Cell], sum: Sum, levels: [Level], notes: [Note
   totals.sum(cell => points_for(check(report, cell, sum, levels, notes)))
 }
 
+pub fn is_close(checked: Check) -> Bool { points_for(checked) >= close_points }
+
 fn points_for(checked: Check) -> Int {
   if checked.parts.is_empty() { return 0 }
   difference = checked.difference() else return 1
