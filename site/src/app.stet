@@ -3,8 +3,10 @@ import widgets/shortcuts
 import widgets/toasts
 import widgets/tooltips
 import ./commands
+import ./reading/pasted { Pasted }
 import ./views/grid { Grid }
 import ./views/inspector { Inspector }
+import ./views/open_dialog { OpenDialog, offer }
 import ./views/results { Results }
 import ./views/settings { Levels, TableSettings }
 import ./views/toolbar { Toolbar }
@@ -21,6 +23,8 @@ view Page() {
   <div
     class="app"
     on.keydown={if @listener.press(event, commands.keys) is some(order) { commands.run(order) }}
+    on.paste={paste(event)}
+    on.drop={if event.files.first() is some(file) { open_dialog.offer_file(file) }}
   >
     <TopBar/>
     <main>
@@ -35,7 +39,14 @@ view Page() {
       </Panes>
       <aside><Inspector/><Levels/><TableSettings/></aside>
     </main>
+    <OpenDialog/>
     <toasts.ToastList/>
     <tooltips.Tooltips/>
   </div>
+}
+
+fn paste(event: TextEvent) {
+  if event.in_text_field { return }
+  event.prevent_default()
+  offer(Pasted { text: event.text, html: event.html })
 }

@@ -1,12 +1,14 @@
 // What the toolbar's buttons and their keys do.
 import widgets/shortcuts { Command }
+import widgets/toasts
+import ./guess/draft { draft, without_marks }
 import ./guess/marking { mark_as }
 import ./rules/mark { Role }
 import ./rules/report { Report }
 import ./selected
 import ./work
 
-pub type Order = mark(Role) | undo | redo | deselect
+pub type Order = mark(Role) | draft | clear | undo | redo | deselect
 
 pub const keys: List<Command<Order>> = [
   Command { id: :mark(:value), label: "Mark as values", keys: "v" },
@@ -27,6 +29,11 @@ pub fn run(order: Order) {
       blocks = copy selected.blocks
       work.change(report => mark_as(edit report, blocks, role))
     }
+    :draft => {
+      replacement = drafted(work.report)
+      work.change(report => report = replacement)
+    }
+    :clear => work.change(report => report = without_marks(report))
     :undo => work.step_back()
     :redo => work.step_forward()
     :deselect => selected.escape()
@@ -38,4 +45,25 @@ pub fn open(opened: Report) {
   selected.select([])
   work.change(report => report = opened)
   Window.scroll("scroller", 0, 0)
+}
+
+// The ways to begin on a table that has just been pasted.
+pub type Start = unmarked | drafted | same_marks
+
+pub fn begin(fresh: Report, start: Start) {
+  open(match start {
+    :unmarked => fresh
+    :drafted => drafted(fresh)
+    :same_marks => work.report.carried_to(fresh)
+  })
+}
+
+fn drafted(report: Report) -> Report {
+  result = draft(report) else {
+    toasts.show("No figures were found to draft marks from.", kind: :warning)
+    return report
+  }
+
+  toasts.show("These marks are a guess. Click a few values to check them.")
+  result
 }

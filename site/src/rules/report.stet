@@ -80,3 +80,12 @@ pub fn Report.add_level(edit self, name: Str = "") -> LevelId {
   @level_settings[id] = LevelSettings { name }
   id
 }
+
+// Lays these marks over another table, such as next month's. Decisions were about this table's
+// values, so they're left behind.
+pub fn Report.carried_to(self, fresh: Report) -> Report {
+  var sheet = copy fresh.sheet
+  for cell in sheet.whole().cells() { sheet.set_mark(cell, @sheet.mark_at(cell)) }
+
+  Report { ..fresh, sheet, origin: @origin, level_settings: @level_settings, is_rounded: @is_rounded }
+}

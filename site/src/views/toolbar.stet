@@ -13,6 +13,10 @@ pub view Toolbar() {
       for role in Role.all { <RoleButton role={role}/> }
     </div>
     <div class="history">
+      <button class="ghost" data-tip="Replace every mark with a guess" on.click={run(:draft)}>
+        <Icon name={icons.wand_sparkles}/> "Draft"
+      </button>
+      <button class="ghost" data-tip="Take off every mark" on.click={run(:clear)}>"Clear"</button>
       <button
         class="ghost icon"
         aria-label="Undo"

@@ -3,7 +3,9 @@ import icons { Icon }
 import widgets/menus
 import ../commands
 import ../examples { Example }
+import ../reading/pasted { Pasted }
 import ./export_menu { ExportMenu }
+import ./open_dialog { offer }
 
 pub view TopBar() {
   <header>
@@ -12,6 +14,9 @@ pub view TopBar() {
     <p class="muted">"From a table for people to one tidy record per value."</p>
     <div class="actions">
       <ExampleMenu/>
+      <button class="primary" on.click={offer(Pasted {})}>
+        <Icon name={icons.clipboard_paste}/> "Paste a table"
+      </button>
       <ExportMenu/>
     </div>
   </header>

@@ -1,0 +1,78 @@
+import test_tabs { BrowserTab, css, open_tab, role }
+import ../steps { cell, cells_with, mark, record_lines }
+
+with test_tabs
+
+const rain = "\tMay\tJune\nHull\t40\t\nYork\t35\t50\nBoth\t75\t50"
+
+fn paste(tab: BrowserTab, text: Str, button: Str) {
+  tab.paste(css("h1"), text)
+  tab.click(button)
+}
+
+test "a table is pasted and marked by hand, from start to finish" {
+  tab = open_tab("/")
+  paste(tab, rain, "Mark it myself")
+  for (from, to, key) in [
+    ("B2", "C4", "v"), ("B1", "C1", "h"), ("A2", "A4", "h"), ("B4", "C4", "t"),
+  ] {
+    tab.drag(cell(from), cell(to))
+    tab.press(key)
+  }
+
+  expect record_lines(tab)
+    == ["B2 May Hull 40", "C2 June Hull blank", "B3 May York 35", "C3 June York 50"]
+  expect tab.texts(css("#sheet .sign")) == ["✓", "…"]
+}
+
+test "a paste into the dialog's field is read from its HTML" {
+  tab = open_tab("/")
+  tab.click("Paste a table")
+  html = "<table><tr><td><td>May<tr><td>Hull<td>40<sup>1</sup></table><p>1 Estimated"
+  tab.paste("Your table’s text", "\tMay\nHull\t401", html: html)
+  expect tab.is_visible("3 rows by 2 columns")
+  tab.click("Start with a draft")
+  expect record_lines(tab) == ["B2 May Hull 40 1 Estimated"]
+}
+
+test "marks can be kept for another table of the same size" {
+  tab = open_tab("/")
+  tab.paste(css("h1"), rain)
+  expect not tab.is_visible("Keep my marks")
+  tab.click("Start with a draft")
+  mark(tab, "C1:C4", "Unmark")
+  paste(tab, rain.replace("40", "41"), "Keep my marks")
+  expect record_lines(tab) == ["B2 May Hull 41", "B3 May York 35"]
+  expect cells_with(tab, "wrong") == ["75"]
+}
+
+test "a paste that's canceled or refused changes nothing" {
+  tab = open_tab("/")
+  paste(tab, rain, "Cancel")
+  tab.paste(css("h1"), "a\t1\n\"b\t2")
+  expect tab.texts(css("dialog .alert")) == ["Line 2 can’t be read: a quote isn't closed."]
+  expect not tab.is_visible("Mark it myself")
+  tab.press("escape")
+  expect tab.count(role(:dialog)) == 0 and tab.is_disabled("Undo")
+}
+
+test "a dropped CSV file is opened, and a workbook gets advice" {
+  tab = open_tab("/")
+  tab.add_file("rain.xlsx", "application/zip", [0x50, 0x4b, 0xff])
+  tab.drop_files(css("h1"), ["rain.xlsx"])
+  expect tab.has_text(css("dialog .alert"), "copy its cells")
+  tab.click("Cancel")
+  tab.add_file("rain.csv", "text/csv", rain.replace("\t", ",").bytes)
+  tab.drop_files(css("h1"), ["rain.csv"])
+  tab.click("Start with a draft")
+  expect record_lines(tab).size == 4 and tab.value("Name") == "rain"
+}
+
+test "Clear takes off every mark, and Draft guesses them again" {
+  tab = open_tab("/")
+  before = record_lines(tab)
+  tab.click("Clear")
+  expect tab.count(css("#sheet td[id]:not(.is-unmarked)")) == 0
+  tab.click("Draft")
+  expect record_lines(tab) == before
+}
