@@ -1,4 +1,5 @@
 // The report that's open, its history, and all that follows from it.
+import storage
 import extra/undo
 import ./examples { Example }
 import ./rules/records { Tidy }
@@ -6,7 +7,11 @@ import ./rules/report { Report }
 import ./rules/review
 import ./rules/totals { check_all }
 
-pub var report = Example.landings.report()
+live saved =
+  storage.slot("report", Example.landings.report(), on.outside_change: follow_other_tab())
+
+// This is a copy, so that work can go on even if the browser won't save it.
+pub var report: Report = @saved.value
 pub var history = undo.History<Report>.new(max_steps: 100)
 
 pub live tidy = Tidy(@report)
@@ -15,7 +20,21 @@ pub live verdicts = Map.of(@checks, check => (check.cell, check.verdict))
 pub live concerns = review.concerns(@report, @tidy, @checks)
 
 // Makes one step that can be undone.
-pub fn change(make_change: fn(edit Report)) { @history.change(edit @report, make_change) }
+pub fn change(make_change: fn(edit Report)) {
+  @history.change(edit @report, make_change)
+  @saved.set(@report)
+}
 
-pub fn step_back() { @history.undo(edit @report) }
-pub fn step_forward() { @history.redo(edit @report) }
+pub fn step_back() {
+  if @history.undo(edit @report) { @saved.set(@report) }
+}
+
+pub fn step_forward() {
+  if @history.redo(edit @report) { @saved.set(@report) }
+}
+
+// The history goes too, or Undo would erase what the other tab did.
+fn follow_other_tab() {
+  @report = @saved.value
+  @history.clear()
+}

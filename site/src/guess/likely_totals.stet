@@ -31,7 +31,8 @@ pub fn mark_likely_totals(edit report: Report) {
     mark(edit trial, suspect)
     fit_sums(edit trial)
     cells = Set.of(suspect.cells)
-    fitting = check_all(trial, tidy.levels, tidy.notes).count(it => cells.has(it.cell) and is_close(it))
+    fitting =
+      check_all(trial, tidy.levels, tidy.notes).count(it => cells.has(it.cell) and is_close(it))
     if 2 * fitting > cells.size { report = trial }
   }
 }

@@ -48,7 +48,11 @@ fn Reader.open(edit self, tag: Tag) {
 fn Reader.close(edit self, name: Str) {
   match name {
     "table" | "caption" | "tr" | "td" | "th" => @flush()
-    "p" | "div" | "li" | "br" | "h1" | "h2" | "h3" => if @cell is none { @flush() } else { @text.add("\n") }
+    "p" | "div" | "li" | "br" | "h1" | "h2" | "h3" => if @cell is none {
+      @flush()
+    } else {
+      @text.add("\n")
+    }
     else => if name == @inside { @inside = "" }
   }
 }
@@ -92,7 +96,9 @@ fn Reader.place(edit self, tag: Tag, text: Str) {
   if @cells_read > 10 * max_cells { fail Refusal.too_large }
 }
 
-fn span(tag: Tag, attribute: Str) -> Int { (tag.get(attribute)?.to_int() else 1).clamp(1, max_cells) }
+fn span(tag: Tag, attribute: Str) -> Int {
+  (tag.get(attribute)?.to_int() else 1).clamp(1, max_cells)
+}
 
 // Excel keeps a cell's padding in a rule for its class.
 fn Reader.indent_of(self, tag: Tag) -> Int {

@@ -1,4 +1,5 @@
 // Everything that a person has pasted and said about it. All else is worked out from this.
+import json { Json }
 import ./cell { Block, Cell, Index, first_cell, parse_ranges }
 import ./headings { Decisions, Heading, Level }
 import ./mark { LevelId }
@@ -18,6 +19,8 @@ pub data Report {
   // Whether the figures were rounded before they were printed, so that totals may be a little out.
   is_rounded: Bool = false,
 }
+
+pub Report is Json
 
 pub fn Report.original(self, cell: Cell) -> Cell {
   Cell { row: @origin.row + cell.row, column: @origin.column + cell.column }
@@ -87,5 +90,11 @@ pub fn Report.carried_to(self, fresh: Report) -> Report {
   var sheet = copy fresh.sheet
   for cell in sheet.whole().cells() { sheet.set_mark(cell, @sheet.mark_at(cell)) }
 
-  Report { ..fresh, sheet, origin: @origin, level_settings: @level_settings, is_rounded: @is_rounded }
+  Report {
+    ..fresh,
+    sheet,
+    origin: @origin,
+    level_settings: @level_settings,
+    is_rounded: @is_rounded,
+  }
 }

@@ -22,7 +22,8 @@ pub fn concerns(report: Report, tidy: Tidy, checks: [Check]) -> List<Concern> {
   wrong = checks.filter(check => check.verdict == :differs)
   unchecked = checks.filter(check => check.verdict is :incomplete | :unstated | :no_parts)
   unread = tidy.records.filter(record => is_unread(report, tidy, record))
-  unexplained = tidy.records.filter(record => record.markers.any(it => not is_explained(it, tidy.notes)))
+  unexplained =
+    tidy.records.filter(record => record.markers.any(it => not is_explained(it, tidy.notes)))
   others: List<Concern> = [
     Concern { trouble: :wrong_total, cells: wrong.map(check => check.cell) },
     Concern { trouble: :unchecked_total, cells: unchecked.map(check => check.cell) },

@@ -1,4 +1,5 @@
 // A table as it was pasted, and the mark on each of its cells.
+import json { Json }
 import unicode
 import ./cell { Block, Cell, Direction, Index, first_cell }
 import ./mark { Mark, Role }
@@ -13,6 +14,8 @@ data Entry { text: Text, mark: Mark = :unmarked }
 pub type Sheet { rows: List<List<Entry>> }
   where 1 <= rows.size <= max_cells and 1 <= rows[0].size <= max_cells
   claim every row in @rows { row.size == @rows[0].size }
+
+pub Sheet is Json
 
 // Short rows are filled out with blanks. Blank rows and columns are dropped from the end, but not
 // from the start, since that would change the other cells' addresses.

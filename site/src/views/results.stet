@@ -8,7 +8,7 @@ import ./totals_table { TotalsTable }
 table Tab | label: Str {
   records | "Records"
   checks  | "Checks"
-  review | "To review"
+  review  | "To review"
 }
 
 fn count_for(tab: Tab) -> Int {
@@ -31,7 +31,10 @@ pub view Results() {
       on.select={@open = value}
     >
       view label(tab) {
-        "{tab.label} " <span class="badge" class.danger={tab == :review and count_for(tab) > 0}>{count_for(tab).with_commas()}</span>
+        "{tab.label} "
+        <span class="badge" class.danger={tab == :review and count_for(tab) > 0}>
+          {count_for(tab).with_commas()}
+        </span>
       }
     </tabs.Tabs>
     <tabs.Panel id="results">
