@@ -30,6 +30,7 @@
 
 .app { display: grid; grid-template: auto minmax(0, 1fr) / minmax(0, 1fr); height: 100dvh }
 .pane { display: flex; flex-direction: column; height: 100% }
+.hint { margin: 0; padding: 4px 12px; background: var(--desk); font-size: 12.5px }
 
 .app > main { display: grid; grid-template: minmax(0, 1fr) / minmax(0, 1fr) 340px }
 
@@ -57,10 +58,10 @@ aside h2 {
 
 .steps { display: grid; gap: 6px; padding-left: 20px }
 .facts { display: grid; grid-template-columns: minmax(0, 1fr); gap: 5px }
-.facts > div { display: flex; gap: 12px; justify-content: space-between }
+.facts > div { display: flex; align-items: baseline; gap: 12px; justify-content: space-between }
 .facts dt { flex: none; max-width: 50% }
 .facts dd { margin: 0; text-align: right; font-variant-numeric: tabular-nums }
-.facts small { display: inline-block; min-width: 24px }
+.facts small { display: inline-block; min-width: 24px; color: var(--muted-foreground) }
 
 .swatch::before {
   content: "";
@@ -73,6 +74,14 @@ aside h2 {
   background: var(--tone);
 }
 
-.field { display: grid; grid-template-columns: 62px minmax(0, 1fr); gap: 6px; align-items: center; font-weight: 400 }
-.field .segmented { display: flex; width: 100% }
+.field { display: flex; gap: 6px; align-items: center; justify-content: space-between }
+.field > * { width: calc(100% - 70px) }
+.field .segmented { display: flex }
 .field .segmented button { flex: auto; padding-inline: 2px; font-size: 12.5px; white-space: nowrap }
+
+/* On a phone the side panel goes underneath. */
+@media (width < 860px) {
+  .app { height: auto }
+  .app > main { grid-template: max(100dvh - 82px, 560px) auto / minmax(0, 1fr) }
+  aside { border-top: 1px solid var(--rule); border-left: none }
+}

@@ -31,7 +31,7 @@ view Page() {
       <Panes panes={halves} is_stacked={true}>
         view pane(index) {
           if index == 0 {
-            <section class="pane" aria-label="The table"><Toolbar/><Grid/></section>
+            <Workspace/>
           } else {
             <Results/>
           }
@@ -43,6 +43,16 @@ view Page() {
     <toasts.ToastList/>
     <tooltips.Tooltips/>
   </div>
+}
+
+view Workspace() {
+  <section class="pane" aria-label="The table">
+    <Toolbar/>
+    <Grid/>
+    <p class="hint muted">
+      "Drag over cells, then say what they are. Click a value to see its headings, or a total to see its parts."
+    </p>
+  </section>
 }
 
 fn paste(event: TextEvent) {

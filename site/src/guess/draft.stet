@@ -7,7 +7,7 @@ import ./likely_totals { mark_likely_totals }
 import ./marking { mark_as }
 
 pub fn without_marks(report: Report) -> Report {
-  var cleared = Report { ..report, level_settings: Map(), decisions: Map() }
+  var cleared = Report { ..copy report, level_settings: Map(), decisions: Map() }
   mark_as(edit cleared, [report.sheet.whole()], :unmarked)
   cleared
 }

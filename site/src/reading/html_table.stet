@@ -63,8 +63,11 @@ fn Reader.add_text(edit self, text: Str) {
   match @inside {
     "style" => @styles.add(text)
     "script" | "title" => {}
-    "sup" if is_marker and not @text.ends_with("[") => @text.add(superscript(text))
-    else => @text.add(text.replace("\n", " "))
+    "sup" if is_marker and text != "[" => @text.add(superscript(text))
+    else => {
+      @text.add(text.replace("\n", " "))
+      @inside = ""
+    }
   }
 }
 

@@ -37,11 +37,11 @@ th {
   font-weight: 500;
   text-align: center;
   vertical-align: middle;
-  cursor: pointer;
 }
 
 thead th { top: 0; z-index: 4 }
 tr > th:first-child { left: 0 }
 thead th:first-child { z-index: 5 }
+th button { display: block; width: 100%; height: 27px; text-align: center; cursor: pointer }
 th:hover { color: var(--foreground) }
 table:focus-visible thead th:first-child { box-shadow: inset 0 0 0 2px var(--ring) }

@@ -59,7 +59,7 @@ view ColumnLetters(layout: Layout) {
   whole = work.report.sheet.whole()
 
   <tr>
-    <Edge block={whole} aria-label="Every cell" style.width="{gutter_width}px">""</Edge>
+    <Edge block={whole} style.width="{gutter_width}px">""</Edge>
     for column in 0..work.report.sheet.width() {
       <Edge
         block={Block { ..whole, left: column, right: column }}
@@ -85,7 +85,17 @@ view GridRow(row: Index, layout: Layout) {
 
 // A row's number or a column's letter, which selects all of it.
 view Edge(block: Block, children: view(), ...th) {
-  <th on.pointerdown={event.stop_propagation()} on.click={selected.press(block, event)} ...>
-    children()
+  <th on.pointerdown={event.stop_propagation()} ...>
+    <button
+      class="plain"
+      tabindex="-1"
+      aria-label="Select {work.report.ranges([block])}"
+      on.click={
+        selected.press(block, event)
+        Window.focus("sheet")
+      }
+    >
+      children()
+    </button>
   </th>
 }

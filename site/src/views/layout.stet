@@ -8,7 +8,7 @@ pub const gutter_width = 44
 pub const indent_width = 7
 
 const char_width = 8
-const least_width = 104
+const least_width = 116
 const most_width = 320
 
 // Room for a cell's padding, and for its arrow or its tick.

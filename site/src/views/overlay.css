@@ -1,4 +1,4 @@
-svg { position: absolute; inset: 0; z-index: 2; max-width: none; fill: none; pointer-events: none }
+svg { position: absolute; inset: 0; z-index: 1; max-width: none; fill: none; pointer-events: none }
 
 .selection {
   fill: color-mix(in srgb, var(--foreground) 6%, transparent);

@@ -10,5 +10,5 @@
   text-align: left;
 }
 
-.rivals button { height: auto; white-space: normal }
+.rivals button { height: auto; background: var(--dispute); color: var(--card); white-space: normal }
 .rivals label { font-size: 12.5px }

@@ -2,4 +2,4 @@
 .footnotes { display: block; max-width: 16rem; overflow: hidden; text-overflow: ellipsis }
 
 /* It sits at the end of the row of tabs. */
-.table-search { position: absolute; top: 4px; right: 12px }
+.table-search { position: absolute; top: 5px; right: 12px }

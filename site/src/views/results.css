@@ -1,4 +1,4 @@
-.results { position: relative; background: var(--card) }
+.results { position: relative }
 .results :global([role="tablist"]) { flex: none; min-height: 40px; margin: 0; padding-inline: 12px }
 
 .results :global([role="tabpanel"]) {
