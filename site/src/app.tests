@@ -1,5 +1,5 @@
-import test_tabs { css, open_tab }
-import ./steps { cell, cells_with }
+import test_tabs { css, open_tab, role }
+import ./steps { cell, cells_with, facts_of, mark }
 
 with test_tabs
 
@@ -28,4 +28,36 @@ test "a letter that's typed in a menu marks nothing" {
 test "the page survives being used at random" {
   set_time_limit(3m)
   open_tab("/").run_random_steps(60)
+}
+
+// It has 2,000 rows of ten cells, which is the most that the page takes.
+fn largest_table() -> Text {
+  var text = "Town\ta\tb\tc\td\te\tf\tg\th\tTotal\n"
+  for region in 1..=18 {
+    text.add("Region {region}\n")
+    for town in 1..=109 {
+      text.add("  Town {town}" + "\t{945 + town}".repeat(8) + "\t{8 * (945 + town)}\n")
+    }
+
+    text.add("  Total" + "\t109,000".repeat(8) + "\t872,000\n")
+  }
+
+  text + "Grand total" + "\t1,962,000".repeat(8) + "\t15,696,000"
+}
+
+test "the largest table can be drafted, checked and explored to its end" {
+  set_time_limit(5m)
+  tab = open_tab("/")
+  tab.paste(css("h1"), largest_table())
+  tab.click("Start with a draft")
+  expect tab.texts(role(:tab)) == ["Records 15,696", "Checks 2,133", "To review 0"]
+
+  tab.click(cell("B3"))
+  tab.press("ctrl+end")
+  expect tab.bounding_box(css("rect.selection")).overlaps(tab.bounding_box(cell("J2000")))
+  expect facts_of(tab, "I1998")
+    == ["Level 1 h I1", "Town Region 18 A1889", "Level 3 Town 109 A1998"]
+
+  mark(tab, "B3:I1000", "Headings")
+  expect tab.is_visible("That would make more than 16 levels of headings.")
 }

@@ -3,6 +3,7 @@ import widgets/shortcuts { Command }
 import widgets/toasts
 import ./guess/draft { draft, without_marks }
 import ./guess/marking { mark_as }
+import ./guess/reach { max_levels }
 import ./rules/mark { Role }
 import ./rules/report { Report }
 import ./selected
@@ -25,10 +26,7 @@ pub fn key_for(order: Order) -> Text { keys.first_where(it => it.id == order)?.k
 
 pub fn run(order: Order) {
   match order {
-    :mark(role) => {
-      blocks = copy selected.blocks
-      work.change(report => mark_as(edit report, blocks, role))
-    }
+    :mark(role) => mark_selection(role)
     :draft => {
       replacement = drafted(work.report)
       work.change(report => report = replacement)
@@ -37,6 +35,13 @@ pub fn run(order: Order) {
     :undo => work.step_back()
     :redo => work.step_forward()
     :deselect => selected.escape()
+  }
+}
+
+fn mark_selection(role: Role) {
+  blocks = copy selected.blocks
+  work.change(report => mark_as(edit report, blocks, role)) catch _ {
+    toasts.show("That would make more than {max_levels} levels of headings.", kind: :warning)
   }
 }
 
@@ -60,7 +65,7 @@ pub fn begin(fresh: Report, start: Start) {
 
 fn drafted(report: Report) -> Report {
   result = draft(report) else {
-    toasts.show("No figures were found to draft marks from.", kind: :warning)
+    toasts.show("This table’s layout couldn’t be guessed, so mark it by hand.", kind: :warning)
     return report
   }
 

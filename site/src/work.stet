@@ -20,7 +20,7 @@ pub live verdicts = Map.of(@checks, check => (check.cell, check.verdict))
 pub live concerns = review.concerns(@report, @tidy, @checks)
 
 // Makes one step that can be undone.
-pub fn change(make_change: fn(edit Report)) {
+pub fn change<E>(make_change: fn(edit Report) fails E) fails E {
   @history.change(edit @report, make_change)
   @saved.set(@report)
 }

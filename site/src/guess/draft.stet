@@ -8,13 +8,17 @@ import ./marking { mark_as }
 
 pub fn without_marks(report: Report) -> Report {
   var cleared = Report { ..copy report, level_settings: Map(), decisions: Map() }
-  mark_as(edit cleared, [report.sheet.whole()], :unmarked)
+  for cell in report.sheet.whole().cells() { cleared.sheet.set_mark(cell, :unmarked) }
+
   cleared
 }
 
-// Returns none if the table seems to have no figures.
-pub fn draft(original: Report) -> Report? {
-  var report = without_marks(original)
+// Returns none if the table seems to have no figures, or too many rows of headings.
+pub fn draft(report: Report) -> Report? {
+  with_guessed_marks(without_marks(report)) catch _ { none }
+}
+
+fn with_guessed_marks(take report: Report) -> Report? {
   body = try find_body(report)
   whole = report.sheet.whole()
   beside = Block { ..whole, left: body.left, bottom: body.bottom }

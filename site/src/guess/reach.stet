@@ -4,6 +4,12 @@ import ../rules/mark { LevelId, Reach, Spread }
 import ../rules/report { Report }
 import ./body { Body, is_year }
 
+// Figures that are marked as headings by mistake would make a level of each row, and hundreds of
+// levels would freeze the page.
+pub const max_levels = 16
+
+pub data TooManyLevels {}
+
 // Headings belong together if they share a line and a reach and, for groups, an indent.
 data Band { line: Int, indent: Int, reach: Reach }
 
@@ -27,6 +33,7 @@ pub fn mark_headings(edit report: Report, blocks: [Block]) {
     id = level_to_join(report, band, first)
       else report.add_level(name: name_for(report, band, filled))
     for cell in cells { report.sheet.set_mark(cell, :heading(id, band.reach)) }
+    if report.levels().size > max_levels { fail TooManyLevels {} }
   }
 }
 

@@ -93,7 +93,7 @@ fn judge(stated: Number?, parts: [Number?], is_rounded: Bool) -> Verdict {
 // Lesser totals on the way are passed over, so that no figure counts twice.
 fn parts_of(report: Report, total: Cell, sum: Sum, levels: [Level], notes: [Note]) -> List<Cell> {
   sheet = report.sheet
-  label = label_of(sheet, total, sum.toward, notes)
+  label: Text? = if sum.same_heading { label_of(sheet, total, sum.toward, notes) } else { none }
   groupings = levels.filter(level => is_grouping(level, sum.toward))
   bounds = groups_of(report, total, groupings).filter(group => keeps_to(group, total, sum))
 
