@@ -118,9 +118,26 @@ fn rule(cell: Cell, claimants: List<Cell>, decisions: Decisions) -> Ruling {
   }
 }
 
+spec fn faces(heading: Heading, cell: Cell) -> Bool {
+  (from, is_wide) = (heading.cell, heading.reach.spread != :straight)
+  match heading.reach.toward {
+    :down => from.row <= cell.row and (is_wide or from.column == cell.column)
+    :up => from.row >= cell.row and (is_wide or from.column == cell.column)
+    :right => from.column <= cell.column and (is_wide or from.row == cell.row)
+    :left => from.column >= cell.column and (is_wide or from.row == cell.row)
+  }
+}
+
 // Returns a ruling for each level, in order.
 pub fn rulings(levels: [Level], cell: Cell, decisions: Decisions) -> List<Ruling> {
   claim result.size == levels.size
+
+  // No cell is put under a heading of another level, or one that faces away from it.
+  claim every i in 0..levels.size {
+    if result[i].heading() is some(chosen) {
+      any heading in levels[i].headings { heading.cell == chosen and faces(heading, cell) }
+    }
+  }
 
   var found = List<Ruling>(), outer = List<Heading>()
   for level in levels {

@@ -69,3 +69,46 @@ test "a decision settles one tie, and lapses when the rivals change" {
   head(edit report, "Group", "C4", :up, :straight)
   expect governing(report, "C2") == ["a?b?c"]
 }
+
+type Small = Int where 0 <= it < 4
+data Placed { row: Small, column: Small, reach: Reach }
+
+// This turns the table so that the heading faces down, and gives a cell's rows below it and columns
+// to its right.
+fn turned(heading: Heading, cell: Cell) -> (Int, Int) {
+  (rows, columns) = (cell.row - heading.cell.row, cell.column - heading.cell.column)
+  [(rows, columns), (columns, rows), (-rows, columns), (-columns, rows)][Int(heading.reach.toward)]
+}
+
+fn model_claimants(headings: [Heading], cell: Cell) -> List<Cell> {
+  reaching = headings.filter(it => {
+    (below, right) = turned(it, cell)
+    below >= 0 and [right == 0, right >= 0, right <= 0, true][Int(it.reach.spread)]
+  })
+
+  unbeaten = reaching.filter(it => reaching.all(other => {
+    ((a, b), (c, d)) = (turned(it, cell), turned(other, cell))
+    other.reach.toward != it.reach.toward or a < c or b * b < d * d or (a, b * b) == (c, d * d)
+  }))
+
+  unbeaten.map(it => it.cell)
+}
+
+test "from the marks to the rulings, it matches a plain model" (placed: List<Placed>) {
+  var report = report_of("x|x|x|x\n".repeat(4)), headings = Map<Cell, Heading>()
+  for it in placed {
+    cell = Cell { row: it.row, column: it.column }
+    report.sheet.set_mark(cell, :heading(1, it.reach))
+    headings[cell] = Heading { cell, reach: it.reach }
+  }
+
+  for cell in report.sheet.cells_marked(:unmarked) {
+    expected: Ruling = match model_claimants(headings.values(), cell).sorted() {
+      [] => :unclaimed
+      [only] => :sole(only)
+      rivals => :disputed(rivals)
+    }
+
+    expect (rulings(report.levels(), cell, Map()).first() else :unclaimed) == expected
+  }
+}
