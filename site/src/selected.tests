@@ -43,3 +43,18 @@ test "a finger drags from a selected cell, and an interrupted drag is forgotten"
   tab.cancel_touch()
   expect selected_texts(tab) == ["1,240"]
 }
+
+test "Escape takes back a drag, and a context menu ends one" {
+  tab = open_tab("/")
+  tab.hover(cell("B4"))
+  tab.pointer_down()
+  tab.press("escape")
+  tab.point_at(cell("C5"), 20.0, 10.0)
+  tab.pointer_up()
+  expect selected_texts(tab) == ["790*"]
+
+  tab.pointer_down()
+  tab.fire_event(css(".paper"), "contextmenu")
+  tab.point_at(cell("B4"), 20.0, 10.0)
+  expect selected_texts(tab) == ["142"]
+}

@@ -45,7 +45,8 @@ pub fn check_all(report: Report, levels: [Level], notes: [Note]) -> List<Check> 
 pub fn check(report: Report, cell: Cell, sum: Sum, levels: [Level], notes: [Note]) -> Check {
   // A total is neither passed nor failed on the strength of a blank cell.
   claim if result.verdict is :agrees | :within_rounding | :differs {
-    not report.sheet.is_blank(cell) and every part in result.parts { not report.sheet.is_blank(part) }
+    not report.sheet.is_blank(cell)
+      and every part in result.parts { not report.sheet.is_blank(part) }
   }
 
   parts = parts_of(report, cell, sum, levels, notes)

@@ -21,6 +21,7 @@ pub view Grid() {
       }
       on.pointermove={selected.drag_to(@layout.cell_at(event.x, event.y), event)}
       on.pointerup={selected.end_drag()}
+      on.contextmenu={selected.end_drag()}
       on.pointercancel={selected.cancel_drag()}
     >
       <table

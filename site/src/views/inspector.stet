@@ -39,6 +39,11 @@ view OneCell(cell: Cell) {
   role = work.report.sheet.mark_at(cell).role()
 
   <h2>"{work.report.address(cell)} · {role.name}"</h2>
+
+  // The sheet cuts a long text short.
+  if role is :heading | :unmarked and not work.report.sheet.is_blank(cell) {
+    <b>{work.report.sheet.text_at(cell)}</b>
+  }
   match role {
     :value => if work.tidy.record_at(cell) is some(record) { <RecordCard record={record}/> }
     :total => if work.checks.first_where(it => it.cell == cell) is some(check) {

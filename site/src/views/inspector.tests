@@ -1,5 +1,5 @@
 import test_tabs { css, open_tab }
-import ../steps { cell, cells_with, facts_of, open_example }
+import ../steps { cell, cells_with, facts_of, open_example, select }
 
 with test_tabs
 
@@ -71,4 +71,12 @@ test "what a total adds can be changed" {
   expect cells_with(tab, "lit") == ["989", "1,004"]
   tab.click("Add only figures with the same heading")
   expect tab.is_visible("No values were found for it to add.")
+}
+
+test "a selection is counted by role, with overlaps counted once" {
+  tab = open_tab("/")
+  select(tab, "A3:D4 B4:B5")
+  expect tab.texts(css("#inspector p")) == ["3 values, 2 headings, 1 total, 3 unmarked"]
+  select(tab, "A2")
+  expect tab.texts(css("#inspector > b")) == ["Region and port"]
 }
