@@ -1,7 +1,7 @@
 // What a person should look at before they trust the records.
 import ./cell { Cell }
 import ./figure { Figure }
-import ./footnotes { is_explained }
+import ./footnotes { Label, is_explained }
 import ./records { Record, Tidy }
 import ./report { Report }
 import ./totals { Check }
@@ -37,9 +37,11 @@ pub fn concerns(report: Report, tidy: Tidy, checks: [Check]) -> List<Concern> {
     + others.filter(concern => not concern.cells.is_empty())
 }
 
-// A symbol that a footnote explains, such as "x" for withheld, is meant to be there.
+// A marker that stands in for a figure, such as "x" or "(1)", is meant to be there.
 fn is_unread(report: Report, tidy: Tidy, record: Record) -> Bool {
-  record.reading == :text and not is_explained(report.sheet.text_at(record.cell), tidy.notes)
+  if record.reading != :text { return false }
+  text = report.sheet.text_at(record.cell)
+  not is_explained(text, tidy.notes) and not Label(text, tidy.notes).text.is_empty()
 }
 
 fn left_out(report: Report, tidy: Tidy) -> List<Cell> {

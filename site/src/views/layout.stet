@@ -8,6 +8,7 @@ pub const gutter_width = 44
 pub const indent_width = 7
 
 const char_width = 8
+const spacer_width = 36
 const least_width = 116
 const most_width = 320
 
@@ -18,10 +19,11 @@ const trimmings = 40
 pub type Layout { edges: List<Int>, rows: Index }
 
 pub fn Layout.new(sheet: Sheet) -> Layout {
-  var widths = List.filled(sheet.width(), least_width)
+  var widths = List.filled(sheet.width(), spacer_width)
   for cell in sheet.whole().cells() {
+    if sheet.is_blank(cell) and sheet.mark_at(cell) != :value { continue }
     needed = width_needed(sheet, cell) - blanks_after(sheet, cell) * least_width
-    widths[cell.column] = max(widths[cell.column], min(needed, most_width))
+    widths[cell.column] = max(widths[cell.column], needed.clamp(least_width, most_width))
   }
 
   var edges: List<Int> = [gutter_width]

@@ -54,3 +54,10 @@ test "with nothing marked, each list says what to do" {
   open_results(tab, "Checks")
   expect tab.is_visible("Mark some cells as totals, and they’ll be checked against their parts.")
 }
+
+test "records sort by their amounts, and show their original addresses" {
+  tab = open_example("Museum budget")
+  tab.type("Starts at", "B3")
+  tab.click(css("#records th button", showing: "Value"))
+  expect tab.texts(css("#records .row-link"))[..4] == ["D14", "C14", "C11", "D11"]
+}

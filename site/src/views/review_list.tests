@@ -39,3 +39,10 @@ test "a sound table has nothing to review, until its numbers are read the wrong 
     == "Values that can’t be read as numbers. B5 C5 B6 C6 B8 C8 B9 C9 B11 C11 and 2 more"
   expect tab.texts(role(:tab)) == ["Records 12", "Checks 10", "To review 2"]
 }
+
+test "a marker that stands in for a figure needs no second look" {
+  tab = open_tab("/")
+  tab.paste(css("h1"), "\ta\tb\tc\td\nHull\t4\t(1)\tx\t<5\n(1) Too few\nx Withheld")
+  tab.click("Start with a draft")
+  expect review(tab) == ["Values that can’t be read as numbers. E2"]
+}
