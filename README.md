@@ -52,11 +52,12 @@ reaches in the same direction and is plainly nearer: no farther by rows or by co
 one of them. It's proved that no other heading that reaches the value is dropped, that two or more
 claimants stay flagged until you choose among exactly those, and that no value is put under a
 heading that faces away from it. Gathering the marks into levels, how far a heading spreads
-sideways, and where an inner group ends are only tested. You can export while values are flagged.
+sideways, which of two is nearer, and where an inner group ends are only tested.
+You can export while values are flagged.
 
 **Totals are checked against their parts.** It's proved that a total "adds up" just when it equals the
 exact sum of the numbers read from its parts, and that rounding is no excuse unless you allow it.
-Finding the parts is only tested, as is the allowance, which is half a last digit for each figure. A
+Finding and reading the parts is only tested, as is the allowance of half a last digit per figure. A
 total adds the values in its row or column and passes over lesser totals. A total of a line of totals
 adds those as they're printed.
 

@@ -44,10 +44,6 @@ pub fn Block.cells(self) -> List<Cell> {
 
   var cells = List<Cell>()
   for row in @top..=@bottom {
-    invariant every cell: Cell {
-      cells.count(it => it == cell) == if @has(cell) and cell.row < row { 1 } else { 0 }
-    }
-
     for column in @left..=@right {
       invariant every cell: Cell {
         is_passed = cell.row < row or (cell.row == row and cell.column < column)
