@@ -26,6 +26,11 @@ pub fn mark(tab: BrowserTab, ranges: Str, button: Str) {
   tab.click(role(:button, button))
 }
 
+pub fn paste(tab: BrowserTab, text: Str, button: Str) {
+  tab.paste(css("h1"), text)
+  tab.click(button)
+}
+
 pub fn open_example(title: Str) -> BrowserTab {
   tab = open_tab("/")
   tab.click("Examples")
@@ -41,3 +46,8 @@ pub fn facts_of(tab: BrowserTab, address: Str) -> List<Text> {
 
 pub fn open_results(tab: BrowserTab, label: Str) { tab.click(css("[role=tab]", showing: label)) }
 pub fn record_lines(tab: BrowserTab) -> List<Text> { tab.texts(css("#records tbody tr")) }
+
+pub fn review(tab: BrowserTab) -> List<Text> {
+  open_results(tab, "To review")
+  tab.texts(css("#review li"))
+}

@@ -1,14 +1,9 @@
-import test_tabs { BrowserTab, css, open_tab, role }
-import ../steps { cell, cells_with, mark, record_lines }
+import test_tabs { css, open_tab, role }
+import ../steps { cell, cells_with, mark, paste, record_lines }
 
 with test_tabs
 
 const rain = "\tMay\tJune\nHull\t40\t\nYork\t35\t50\nBoth\t75\t50"
-
-fn paste(tab: BrowserTab, text: Str, button: Str) {
-  tab.paste(css("h1"), text)
-  tab.click(button)
-}
 
 test "a table is pasted and marked by hand, from start to finish" {
   tab = open_tab("/")

@@ -1,12 +1,7 @@
-import test_tabs { BrowserTab, css, open_tab, role }
-import ../steps { mark, open_example, open_results }
+import test_tabs { css, open_tab, role }
+import ../steps { mark, open_example, review }
 
 with test_tabs
-
-fn review(tab: BrowserTab) -> List<Text> {
-  open_results(tab, "To review")
-  tab.texts(css("#review li"))
-}
 
 test "totals that fail are listed, and so is what the marks leave out" {
   tab = open_tab("/")

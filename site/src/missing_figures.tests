@@ -1,0 +1,80 @@
+// Rows that hold only a label, from the paste to the records.
+import test_tabs { BrowserTab, css, open_tab, role }
+import ./steps { cell, facts_of, mark, paste, record_lines, review, selected_texts }
+
+with test_tabs
+
+const towns = "Town|Visits\nHull|10\nYork|\nRye|30\nTotal|40"
+const indented_group = "|May|June\nNorth\n  Hull|1|2\n  York||\n  Rye|3|4\n  Total|4|6"
+const flush_groups = "|May|June\nNorth\nHull|1|2\nYork|3|4\nSouth\nRye|5|6"
+const spaced_groups = "||May||June\nNorth\n|Hull|1||2\n\nSouth\n|Rye|3||4\n|Deal"
+
+const unchecked = "Totals that can’t be checked, because a number is missing."
+const doubtful = "Each of these is taken for a title, but may be a row of missing figures."
+
+fn start(table: Str, button: Str) -> BrowserTab {
+  tab = open_tab("/")
+  paste(tab, table.replace("|", "\t"), button)
+  tab
+}
+
+fn verdict(tab: BrowserTab, address: Str) -> Text { tab.name_of(cell(address, inside: " .sign")) }
+
+test "a missing figure that's marked as a value has a record, and its total isn't passed" {
+  tab = start(towns, "Mark it myself")
+  mark(tab, "B2:B4", "Values")
+  mark(tab, "B5", "Totals")
+  mark(tab, "B1", "Headings")
+  mark(tab, "A2:A5", "Headings")
+  expect record_lines(tab) == ["B2 Visits Hull 10", "B3 Visits York blank", "B4 Visits Rye 30"]
+  expect facts_of(tab, "B4") == ["Level 1 Visits B1", "Town Rye A4"]
+  expect verdict(tab, "B5") == "Parts missing"
+}
+
+test "a group keeps its row of missing figures, by hand or in a draft" {
+  button = each("Mark it myself", "Start with a draft")
+  tab = start(indented_group, button)
+  if button == "Mark it myself" {
+    mark(tab, "B2:C6", "Values")
+    mark(tab, "B6:C6", "Totals")
+    mark(tab, "B1:C1", "Headings")
+    mark(tab, "A2:A6", "Headings")
+  }
+
+  expect record_lines(tab) == [
+    "B3 May North Hull 1", "C3 June North Hull 2", "B4 May North York blank",
+    "C4 June North York blank", "B5 May North Rye 3", "C5 June North Rye 4",
+  ]
+  expect verdict(tab, "B6") == "Parts missing" and verdict(tab, "C6") == "Parts missing"
+  expect review(tab) == ["{unchecked} B6 C6"]
+}
+
+test "titles without an indent still head their groups, and are listed while they do" {
+  tab = start(flush_groups, "Start with a draft")
+  expect record_lines(tab) == [
+    "B3 May North Hull 1", "C3 June North Hull 2", "B4 May North York 3", "C4 June North York 4",
+    "B6 May South Rye 5", "C6 June South Rye 6",
+  ]
+  expect review(tab) == ["{doubtful} A2 A5"]
+  tab.click(role(:button, "A5"))
+  expect selected_texts(tab) == ["South"]
+  tab.click("Own row")
+  expect review(tab) == ["{doubtful} A2"]
+}
+
+test "a missing figure that a draft takes for a title is listed until it's put right" {
+  tab = start(towns, "Start with a draft")
+  expect review(tab) == ["{doubtful} A3"]
+  mark(tab, "B3", "Values")
+  expect review(tab) == ["{doubtful} A3", "{unchecked} B5"]
+  mark(tab, "A3", "Unmark")
+  mark(tab, "A3", "Headings")
+  expect review(tab) == ["{unchecked} B5"]
+  expect facts_of(tab, "B3") == ["Level 1 Visits B1", "Town York A3"]
+}
+
+test "plain titles, blank rows and blank columns are skipped, but a last lone label isn't" {
+  tab = start(spaced_groups, "Mark it myself")
+  mark(tab, "C2:E7", "Values")
+  expect record_lines(tab) == ["C3 1", "E3 2", "C6 3", "E6 4", "C7 blank", "E7 blank"]
+}
