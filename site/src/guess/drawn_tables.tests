@@ -1,0 +1,117 @@
+// What has to hold of rows without figures, wherever they stand in a table.
+import ../rules/cell { Block, Cell }
+import ../rules/helpers { addresses, report_of }
+import ../rules/records { Tidy }
+import ../rules/review { concerns }
+import ../rules/totals { check_all }
+import ./draft { draft }
+import ./marking { mark_as }
+
+// Where a label starts, from left to right. Labels are in columns A and B.
+table Place      | column: Int | indent: Int {
+  flush          | 0           | 0
+  indented       | 0           | 1
+  deep           | 0           | 2
+  later          | 1           | 0
+  later_indented | 1           | 1
+}
+
+// Figures are in columns C and E, with a blank column between them.
+table Figures | text: Str {
+  both        | "1||1"
+  first       | "1||"
+  second      | "||1"
+}
+
+type Row = empty | label(Place) | full(Place, Figures) | unlabeled(Figures)
+
+// The rows come after a row of headings and before a total, which leaves out what's missing.
+data Drawn { rows: List<Row> }
+
+fn Drawn.new(rows: [Row]) -> Drawn { Drawn { rows: rows.first_items(12) } }
+
+fn Drawn.text(self) -> Text {
+  lines = @rows.map(row => match row {
+    :empty => ""
+    :label(place) => label_at(place)
+    :full(place, figures) => "{label_at(place)}|{figures.text}"
+    :unlabeled(figures) => "||{figures.text}"
+  })
+
+  (may, june) = (lines.count(it => it.contains("1|")), lines.count(it => it.ends_with("1")))
+  "||May||June\n" + lines.map(line => "{line}\n").join("") + "Total||{may}||{june}"
+}
+
+fn label_at(place: Place) -> Text {
+  label = " ".repeat(place.indent) + "York"
+  if place.column == 0 { "{label}|" } else { "|{label}" }
+}
+
+fn Drawn.is_plain_title(self, i: Int) -> Bool {
+  :label(place) = @rows[i] else return false
+  match @rows[i + 1..].first_where(row => row != :empty) {
+    some(:label(next) | :full(next, _)) => Int(next) > Int(place)
+    some(_) => true
+    none => false
+  }
+}
+
+fn Drawn.doubtful_labels(self) -> List<Cell> {
+  var labels = List<Cell>()
+  for i, row in @rows {
+    if row is :label(place) and not @is_plain_title(i) {
+      labels.push(Cell { row: i + 1, column: place.column })
+    }
+  }
+
+  labels
+}
+
+fn Drawn.columns(self, left: Int, right: Int) -> Block {
+  Block { top: 1, left, bottom: @rows.size + 1, right }
+}
+
+test "each cell that's marked as a value has one record, unless it's in a gap" (rows: List<Row>) {
+  drawn = Drawn(rows)
+  var report = report_of(drawn.text())
+  (left, right) = each((2, 4), (2, 2), (4, 4))
+  block = drawn.columns(left, right)
+  mark_as(edit report, [block], :value)
+
+  expected = block.cells().filter(cell => {
+    i = cell.row - 1
+    is_gap = drawn.rows.get(i) is some(row) and (row == :empty or drawn.is_plain_title(i))
+    not is_gap and cell.column != 3
+  })
+
+  expect addresses(Tidy(report).records.map(it => it.cell)) == addresses(expected)
+}
+
+test "a doubtful row of values is headed by its label, and no row below is" (rows: List<Row>) {
+  drawn = Drawn(rows)
+  var report = report_of(drawn.text())
+  mark_as(edit report, [drawn.columns(2, 4)], :value)
+  labels = drawn.columns(0, 1)
+  one_by_one = labels.cells().map(cell => cell.block())
+  for block in each([labels], one_by_one, one_by_one.reversed()) {
+    mark_as(edit report, [block], :heading)
+    records = Tidy(report).records
+    for label in drawn.doubtful_labels().filter(it => report.sheet.mark_at(it) != :unmarked) {
+      governed = records.filter(record => record.rulings.any(it => it.heading() == label))
+      expect governed.map(it => it.cell.row).filter(row => row >= label.row)
+        == [label.row, label.row]
+    }
+  }
+}
+
+test "a draft either gives a doubtful row its records, or lists it for review" (rows: List<Row>) {
+  drawn = Drawn(rows)
+  report = draft(report_of(drawn.text())) else panic("the table has figures")
+  tidy = Tidy(report)
+  listed = concerns(report, tidy, check_all(report, tidy.levels, tidy.notes))
+    .flat_map(concern => concern.cells)
+    .filter(cell => report.sheet.mark_at(cell).role() == :heading)
+  without_records =
+    drawn.doubtful_labels().filter(label => tidy.records.count(it => it.cell.row == label.row) != 2)
+  expect addresses(listed) == addresses(without_records)
+}
