@@ -66,6 +66,15 @@ whole table. Reading the notes and their markers is only tested.
 
 Everything else is only tested: reading pastes, the guesses, saving, and all that the page draws.
 
+## A row that holds only a label
+
+Such a row may be a group's title, or a row whose figures are missing. It's *plainly a title* if the
+next row that has any text starts further right, by a deeper indent or in a later column. Otherwise
+it's *doubtful*.
+
+- **To review** lists a doubtful row's label for as long as it governs values in other rows. A
+  column's heading, which stands over the figures, isn't a row's label.
+
 ## Good to know
 
 - A drag over values skips a wholly blank column, and a row that has only a label, since that's

@@ -2,6 +2,7 @@
 import ./cell { Cell }
 import ./figure { Figure }
 import ./footnotes { Label, is_explained }
+import ./lone_cells { doubtful_titles }
 import ./records { Record, Tidy }
 import ./report { Report }
 import ./totals { Check }
@@ -9,6 +10,7 @@ import ./totals { Check }
 pub type Trouble =
   | rivals(List<Cell>)
   | wrong_total
+  | doubtful_title
   | unchecked_total
   | left_out
   | same_headings
@@ -26,6 +28,7 @@ pub fn concerns(report: Report, tidy: Tidy, checks: [Check]) -> List<Concern> {
     tidy.records.filter(record => record.markers.any(it => not is_explained(it, tidy.notes)))
   others: List<Concern> = [
     Concern { trouble: :wrong_total, cells: wrong.map(check => check.cell) },
+    Concern { trouble: :doubtful_title, cells: doubtful_titles(report.sheet, tidy) },
     Concern { trouble: :unchecked_total, cells: unchecked.map(check => check.cell) },
     Concern { trouble: :left_out, cells: left_out(report, tidy) },
     Concern { trouble: :same_headings, cells: look_alikes(tidy) },

@@ -33,6 +33,7 @@ fn describe(trouble: Trouble) -> Text {
       "Values claimed by {names.join(" and ")}. Pick one to decide."
     }
     :wrong_total => "Totals that don’t add up."
+    :doubtful_title => "Each of these is taken for a title, but may be a row of missing figures."
     :unchecked_total => "Totals that can’t be checked, because a number is missing."
     :left_out => "Numbers that aren’t marked, and so won’t be exported."
     :same_headings => "Values that their headings don’t tell apart."
