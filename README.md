@@ -72,13 +72,15 @@ Such a row may be a group's title, or a row whose figures are missing. It's *pla
 next row that has any text starts further right, by a deeper indent or in a later column. Otherwise
 it's *doubtful*.
 
+- **Marking Values** marks a doubtful row's cells like any others. It skips plain titles, wholly
+  blank rows and wholly blank columns. To get blank records for those, mark them on their own.
+- **Draft** may take a doubtful row for a title, since many tables don't indent their groups. Where
+  it takes the label for an ordinary row heading, or it would head nothing, the blanks are values.
 - **To review** lists a doubtful row's label for as long as it governs values in other rows. A
   column's heading, which stands over the figures, isn't a row's label.
 
 ## Good to know
 
-- A drag over values skips a wholly blank column, and a row that has only a label, since that's
-  usually a group's title. To get blank records for one, select just those cells and mark them.
 - `(t)` or a letter after a figure is a footnote's marker only if a marked note begins with it.
 - Totals are sums. Unmark a row of averages, or leave it as values.
 - A table can have 20,000 cells. At that size, each change takes a second or two. Marking headings is

@@ -1,6 +1,8 @@
 // A first draft of all of a table's marks, for a person to correct.
 import unicode
-import ../rules/cell { Block, Cell }
+import ../rules/cell { Block, Cell, Index }
+import ../rules/lone_cells { LoneCells, doubtful_titles }
+import ../rules/records { Tidy }
 import ../rules/report { Report }
 import ./body { is_number, is_year }
 import ./likely_totals { mark_likely_totals }
@@ -18,22 +20,59 @@ pub fn draft(report: Report) -> Report? {
   with_guessed_marks(without_marks(report)) catch _ { none }
 }
 
-fn with_guessed_marks(take report: Report) -> Report? {
+// Every doubtful row is tried as a title. One that then heads nothing would vanish without a trace,
+// so it's marked again as a row of missing figures.
+fn with_guessed_marks(unmarked: Report) -> Report? {
+  layout = try find_layout(unmarked)
+  var titles = LoneCells(unmarked.sheet).doubtful.filter(cell => layout.labels.has(cell))
+  loop {
+    var report = copy unmarked
+    mark_layout(edit report, layout, titles)
+    over_totals = mark_likely_totals(edit report)
+    if titles.is_empty() { return report }
+
+    in_use = Set.of(doubtful_titles(report.sheet, Tidy(report)) + over_totals)
+    if titles.all(title => in_use.has(title)) { return report }
+    titles.retain(title => in_use.has(title))
+  }
+}
+
+data Layout { heading_rows: List<Block>, labels: Block, values: Block, notes: Block }
+
+fn mark_layout(edit report: Report, layout: Layout, titles: [Cell]) {
+  mark_as(edit report, [layout.notes], :footnote)
+  mark_as(edit report, [layout.values], :value)
+  mark_as(edit report, titles.map(title => row_of(layout.values, title.row)), :unmarked)
+  mark_as(edit report, layout.heading_rows, :heading)
+  mark_as(edit report, [layout.labels], :heading)
+}
+
+fn row_of(block: Block, row: Index) -> Block { Block { ..block, top: row, bottom: row } }
+
+fn find_layout(report: Report) -> Layout? {
   body = try find_body(report)
   whole = report.sheet.whole()
   beside = Block { ..whole, left: body.left, bottom: body.bottom }
   rows = filled(report, beside).group_by(cell => cell.row)
   heading_rows = rows.keys().filter(row => row < body.top or is_heading_row(report, rows[row]))
-  value_rows = rows.keys().filter(row => not heading_rows.has(row))
+  if heading_rows.size == rows.size { return none }
+
   first_label = heading_rows.filter(row => row < body.top).last().map(row => row + 1) else 0
   labels = Block { top: first_label, left: 0, bottom: body.bottom, right: body.left - 1 }
+  has_names = labels.top < body.top and opens_with_names(report, labels)
+  Layout {
+    heading_rows: heading_rows.map(row => row_of(beside, row)),
+    labels,
+    values: Block { ..body, top: if has_names { labels.top + 1 } else { labels.top } },
+    notes: Block { ..whole, top: body.bottom + 1 },
+  }
+}
 
-  mark_as(edit report, [Block { ..whole, top: body.bottom + 1 }], :footnote)
-  mark_as(edit report, [body], :value)
-  mark_as(edit report, heading_rows.map(row => Block { ..beside, top: row, bottom: row }), :heading)
-  mark_as(edit report, [labels], :heading)
-  mark_likely_totals(edit report)
-  if value_rows.is_empty() { none } else { report }
+// Several columns of labels may have their names in a row of its own, under a blank corner. The row
+// after that has every label too, since it has none above it to leave out.
+fn opens_with_names(report: Report, labels: Block) -> Bool {
+  opening = filled(report, Block { ..labels, top: max(labels.top - 1, 0), bottom: labels.top + 1 })
+  labels.right > labels.left and opening == Block { ..labels, bottom: labels.top + 1 }.cells()
 }
 
 fn filled(report: Report, block: Block) -> List<Cell> {

@@ -42,6 +42,29 @@ test "a label that only sounds like a total is one if it adds up" {
     == ["B2 Litres · Whole milk", "B3 Litres · Skimmed", "B4 Litres · All others", "B5 = B2 B3 B4"]
 }
 
+test "a row that would head nothing has missing figures, even if it's the first or the last" {
+  expect drafted("|May\nNorth\n  York\n  Hull|1\n  Total|1")
+    == ["B3 May · North · York", "B4 May · North · Hull", "B5 = B3 B4"]
+
+  label = each("York", "All others")
+  expect drafted("|May\nHull|1\n{label}\nTotal|1")
+    == ["B2 May · Hull", "B3 May · {label}", "B4 = B2 B3"]
+}
+
+test "a first row with two labels has missing figures, unless they name their columns" {
+  expect drafted(each("Site|Team|May", "||May") + "\nHull|Day\n|Night|1")
+    == ["C2 May · Hull · Day", "C3 May · Hull · Night"]
+  expect drafted("Site|Team|May\nHull|Day\nRye|Night|1")
+    == ["C2 May · Hull · Day", "C3 May · Rye · Night"]
+  expect drafted("||May\nSite|Team\nRye|Night|1") == ["C3 May · Site · Team · Rye · Night"]
+}
+
+test "a title without an indent still makes totals of the rows under it" {
+  title = each("Total", "All regions")
+  table = "|May\nNorth\nMen|1\nWomen|2\nSouth\nMen|10\nWomen|20\n{title}\nMen|11\nWomen|22"
+  expect drafted(table)[4..] == ["B9 = B3 B6", "B10 = B4 B7"]
+}
+
 expect draft(report_of("Just|words\nand|more")) is none
 
 table Piece | text: Str {

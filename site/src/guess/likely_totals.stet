@@ -15,14 +15,16 @@ const doubtful_words: List<Text> = ["all", "whole", "overall", "sum", "both"]
 const most_trials = 6
 
 // The values under a heading that may be a total's.
-data Suspect { toward: Direction, is_sure: Bool, cells: List<Cell> = [] }
+data Suspect { heading: Cell, toward: Direction, is_sure: Bool, cells: List<Cell> = [] }
 
-pub fn mark_likely_totals(edit report: Report) {
+// Returns the headings that are the only reason for some total.
+pub fn mark_likely_totals(edit report: Report) -> List<Cell> {
   tidy = Tidy(report)
 
   // Rows come after columns, so a cell that's in both adds up its column.
   found = suspects(report, tidy).sorted_by(it => it.toward.is_vertical())
-  for suspect in found.filter(it => it.is_sure) { mark(edit report, suspect) }
+  var accepted = found.filter(it => it.is_sure)
+  for suspect in accepted { mark(edit report, suspect) }
   fit_sums(edit report)
 
   // "All ports" is a total and "All others" isn't, and only the figures can tell which is which.
@@ -33,8 +35,14 @@ pub fn mark_likely_totals(edit report: Report) {
     cells = Set.of(suspect.cells)
     fitting =
       check_all(trial, tidy.levels, tidy.notes).count(it => cells.has(it.cell) and is_close(it))
-    if 2 * fitting > cells.size { report = trial }
+    if 2 * fitting > cells.size {
+      report = trial
+      accepted.push(suspect)
+    }
   }
+
+  reasons = accepted.flat_map(it => it.cells).group_by(cell => cell)
+  accepted.filter(it => it.cells.any(cell => reasons[cell].size == 1)).map(it => it.heading)
 }
 
 fn mark(edit report: Report, suspect: Suspect) {
@@ -63,10 +71,10 @@ fn suspects(report: Report, tidy: Tidy) -> List<Suspect> {
 
 fn suspect_at(report: Report, heading: Cell) -> Suspect? {
   is_label = report.sheet.mark_at(heading).reach()?.toward == :right
-  if is_label and is_parent(report, heading) { return Suspect { toward: :down, is_sure: true } }
+  if is_label and is_parent(report, heading) { return Suspect { heading, toward: :down, is_sure: true } }
 
   text = Label(report.sheet.text_at(heading), []).text.lower_ascii()
   is_sure = text.words().any(word => sure_words.has(word))
   if not is_sure and not text.words().any(word => doubtful_words.has(word)) { return none }
-  Suspect { toward: if is_label { :up } else { :left }, is_sure }
+  Suspect { heading, toward: if is_label { :up } else { :left }, is_sure }
 }

@@ -1,18 +1,16 @@
 // Gives selected cells a role, with a guess at the details.
 import ../rules/cell { Block, Cell, Direction }
+import ../rules/lone_cells { LoneCells }
 import ../rules/mark { Mark, Role, Sum }
 import ../rules/report { Report }
-import ../rules/sheet { Sheet }
-import ./body { is_number }
+import ./body { is_number, is_year }
 import ./reach { mark_headings }
 import ./sums { fit_sums }
 
 pub fn mark_as(edit report: Report, blocks: [Block], role: Role) {
   match role {
     :heading => mark_headings(edit report, blocks)
-    :value => for block in blocks {
-      paint(edit report, without_gaps(report.sheet, block), :value)
-    }
+    :value => for block in blocks { paint(edit report, without_gaps(report, block), :value) }
     :total => for block in blocks { mark_totals(edit report, block) }
     :footnote => for block in blocks { paint(edit report, block.cells(), :footnote) }
     :unmarked => for block in blocks { paint(edit report, block.cells(), :unmarked) }
@@ -25,16 +23,27 @@ fn paint(edit report: Report, cells: List<Cell>, mark: Mark) {
   for cell in cells { report.sheet.set_mark(cell, mark) }
 }
 
-// The row of a group's title, or a column with nothing in it, is a gap in the layout and holds no
-// observations. It's only marked if the whole block is blank.
-fn without_gaps(sheet: Sheet, block: Block) -> List<Cell> {
+// The row of a plain title, or a row or column with nothing in it, is a gap in the layout and holds
+// no observations. It's only marked if the whole block is blank.
+fn without_gaps(report: Report, block: Block) -> List<Cell> {
+  sheet = report.sheet
   if block.cells().all(cell => sheet.is_blank(cell)) { return block.cells() }
 
   filled = sheet.whole().cells().filter(cell => not sheet.is_blank(cell))
   columns = Set.of(filled.map(cell => cell.column))
-  var rows = filled.group_by(cell => cell.row)
-  rows.retain((_, cells) => cells.size > 1 or block.has(cells[0]))
+  titles = Set.of(LoneCells(sheet).plain_titles.filter(cell => is_label(report, cell)))
+  rows = Set.of(filled.filter(cell => block.has(cell) or not titles.has(cell)).map(it => it.row))
   block.cells().filter(cell => rows.has(cell.row) and columns.has(cell.column))
+}
+
+// A figure may be alone in its row too. A year isn't one, and nor is a code in the first column.
+fn is_label(report: Report, cell: Cell) -> Bool {
+  match report.sheet.mark_at(cell) {
+    :value | :total(_) => false
+    :unmarked =>
+      cell.column == 0 or not is_number(report, cell) or is_year(report.sheet.text_at(cell))
+    :heading(_, _) | :footnote => true
+  }
 }
 
 // A whole row can be selected by its number, so its label is left out. Totals are left as they are.

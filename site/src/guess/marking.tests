@@ -12,11 +12,17 @@ fn parts(report: Report) -> List<Text> {
 }
 
 test "a drag over values takes in blanks, but not the gaps in the layout" {
-  var report = report_of("|a||b|c\nWick|1||2\nSouth\nRye|||4")
+  var report = report_of("|a||b|c\nWick|1||2\nSouth\n Rye|||4")
   mark(edit report, each("B2:E4", "B2:B4 D2:E4", "B2:E2 B4:E4"), :value)
   expect addresses(report.sheet.cells_marked(:value)) == "B2 D2 E2 B4 D4 E4"
   mark(edit report, "B3", :value)
   expect report.sheet.mark_at(at("B3")) == :value
+}
+
+test "a year or a code can be a plain title, but a figure that's alone in its row can't" {
+  var report = report_of("101\n|2024\n| Wick|1|2\n||3\n|||4")
+  mark(edit report, "D1:D5", :value)
+  expect addresses(report.sheet.cells_marked(:value)) == "D3 D4 D5"
 }
 
 test "three ranks of totals are found, in whatever order they're marked" {
