@@ -74,6 +74,8 @@ it's *doubtful*.
 
 - **Marking Values** marks a doubtful row's cells like any others. It skips plain titles, wholly
   blank rows and wholly blank columns. To get blank records for those, mark them on their own.
+- **Marking Headings** doesn't guess that a doubtful row heads the rows below it, if its cells are
+  values. It may while the row has none.
 - **Draft** may take a doubtful row for a title, since many tables don't indent their groups. Where
   it takes the label for an ordinary row heading, or it would head nothing, the blanks are values.
 - **To review** lists a doubtful row's label for as long as it governs values in other rows. A

@@ -51,6 +51,11 @@ test "a row that would head nothing has missing figures, even if it's the first 
     == ["B2 May · Hull", "B3 May · {label}", "B4 = B2 B3"]
 }
 
+test "a group's total doesn't take in a row of missing figures that's outside the group" {
+  expect drafted("|May\n North|1\n  Hull|1\n Abroad\nTotal|1")[..3]
+    == ["B3 May · North · Hull", "B4 May · Abroad", "B2 = B3"]
+}
+
 test "a first row with two labels has missing figures, unless they name their columns" {
   expect drafted(each("Site|Team|May", "||May") + "\nHull|Day\n|Night|1")
     == ["C2 May · Hull · Day", "C3 May · Hull · Night"]

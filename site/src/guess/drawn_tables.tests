@@ -104,14 +104,17 @@ test "a doubtful row of values is headed by its label, and no row below is" (row
   }
 }
 
-test "a draft either gives a doubtful row its records, or lists it for review" (rows: List<Row>) {
+test "a draft either keeps a doubtful row's blanks, or lists it for review" (rows: List<Row>) {
   drawn = Drawn(rows)
   report = draft(report_of(drawn.text())) else panic("the table has figures")
   tidy = Tidy(report)
-  listed = concerns(report, tidy, check_all(report, tidy.levels, tidy.notes))
+  checks = check_all(report, tidy.levels, tidy.notes)
+  listed = concerns(report, tidy, checks)
     .flat_map(concern => concern.cells)
     .filter(cell => report.sheet.mark_at(cell).role() == :heading)
-  without_records =
-    drawn.doubtful_labels().filter(label => tidy.records.count(it => it.cell.row == label.row) != 2)
-  expect addresses(listed) == addresses(without_records)
+
+  // Where the heading "Total" spreads over a row, its blanks are totals, as its figures would be.
+  kept = tidy.records.map(it => it.cell) + checks.map(it => it.cell)
+  dropped = drawn.doubtful_labels().filter(label => kept.count(it => it.row == label.row) != 2)
+  expect addresses(listed) == addresses(dropped)
 }

@@ -1,5 +1,7 @@
 // A first guess at the level and the reach of headings that have just been marked.
 import ../rules/cell { Block, Cell, Direction }
+import ../rules/headings { rulings }
+import ../rules/lone_cells { labels_of_missing_rows }
 import ../rules/mark { LevelId, Reach, Spread }
 import ../rules/report { Report }
 import ./body { Body, is_year }
@@ -30,10 +32,36 @@ pub fn mark_headings(edit report: Report, blocks: [Block]) {
   for band, cells in bands {
     filled = cells.filter(cell => not report.sheet.is_blank(cell))
     first = filled.first() else continue
-    id = level_to_join(report, band, first)
+    id = level_to_join(report, body, band, first)
       else report.add_level(name: name_for(report, band, filled))
     for cell in cells { report.sheet.set_mark(cell, :heading(id, band.reach)) }
     if report.levels().size > max_levels { fail TooManyLevels {} }
+  }
+
+  marked = Set.of(bands.values().flatten())
+  keep_to_own_rows(edit report, labels_of_missing_rows(report.sheet).filter(it => marked.has(it)))
+}
+
+// A row of missing figures heads no other. Its label is left to spread down if the next label cuts
+// it short anyway, since that's how it ends the inner groups above it.
+fn keep_to_own_rows(edit report: Report, labels: List<Cell>) {
+  values = report.sheet.cells_marked(:value)
+
+  // A heading that keeps to its own row cuts no other short.
+  var levels = report.levels()
+  for edit level in levels { level.headings.retain(it => it.reach.spread != :straight) }
+
+  for label in reverse labels {
+    :heading(id, reach) = report.sheet.mark_at(label) else continue
+    if reach.toward.is_vertical() or reach.spread == :straight { continue }
+    if reach.spread == :onward {
+      next = values.get(values.partition_point(it => it.row <= label.row)) else continue
+      found = rulings(levels, Cell { ..label, row: next.row }, report.decisions)
+      if not found.any(ruling => ruling.heading() == label) { continue }
+    }
+
+    report.sheet.set_mark(label, :heading(id, Reach { ..reach, spread: :straight }))
+    for edit level in levels { level.headings.retain(it => it.cell != label) }
   }
 }
 
@@ -48,6 +76,8 @@ fn split_line(
   line: [Cell],
   toward: Direction,
 ) -> Map<Band, List<Cell>> {
+  if line.is_empty() { return Map() }
+
   spread = spread_of(report, body, line[0], toward)
   plain = Band { line: line_of(line[0], toward), indent: 0, reach: Reach { toward, spread } }
   if toward.is_vertical() { return line.group_by(_ => plain) }
@@ -91,12 +121,18 @@ pub fn is_parent(report: Report, cell: Cell) -> Bool {
 }
 
 // A band joins a level that it carries on, or whose headings it repeats over another panel.
-fn level_to_join(report: Report, band: Band, first: Cell) -> LevelId? {
-  sheet = report.sheet
+fn level_to_join(report: Report, body: Body, band: Band, first: Cell) -> LevelId? {
+  (sheet, toward) = (report.sheet, band.reach.toward)
   levels = report.levels()
+
+  // These may have been kept to their own rows, so their reach doesn't tell their band.
+  narrowed = Set.of(labels_of_missing_rows(sheet).filter(it => line_of(it, toward) == band.line))
+  in_band = Set.of(split_line(report, body, narrowed.keys(), toward).get(band) else [])
+
   level = try levels.first_where(level => level.headings.any(it => {
+    if narrowed.has(it.cell) and it.reach.toward == toward { return in_band.has(it.cell) }
     if it.reach != band.reach { return false }
-    if line_of(it.cell, band.reach.toward) != band.line {
+    if line_of(it.cell, toward) != band.line {
       return sheet.text_at(it.cell) == sheet.text_at(first)
         and has_value_between(report, it.cell, first)
     }

@@ -30,6 +30,22 @@ test "without indents, a label that has no figures begins a group" {
   expect paths(report) == ["North · Wick", "South · Rye"]
 }
 
+test "a row of missing figures leaves the groups above it, and begins none" {
+  report = marked("North\n Isles\n  Wick|1\nAbroad\nSouth\n  Rye|2", "B3:B4 B6", ["A1:A6"])
+  expect paths(report) == ["North · Isles · Wick", "Abroad", "South · Rye"]
+}
+
+test "it does so even if the next label isn't marked" {
+  report = marked("North\n Isles\n  Wick|1\nAbroad\nAt sea|2", "B3:B5", ["A1:A4"])
+  expect paths(report)[1] == "Abroad" and not paths(report)[2].contains("Abroad")
+}
+
+test "its label shares a level with others of its indent, in whatever order they're marked" {
+  order = each(["A1", "A2", "A3", "A4", "A5"], ["A3", "A5", "A4", "A2", "A1"])
+  report = marked("North\n Wick|1\nAbroad\nSouth\n Rye|2", "B2:B3 B5", order)
+  expect paths(report) == ["North · Wick", "Abroad", "South · Rye"] and report.levels().size == 2
+}
+
 test "headings that are marked one at a time, or twice, make one level" {
   report = marked("a|b\n1|2\na|b\n3|4", "A2:B2 A4:B4", ["A1", "B1", "A1:B1", "A3:B3"])
   expect paths(report) == ["a", "b", "a", "b"] and report.levels().size == 1

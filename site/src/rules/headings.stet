@@ -2,7 +2,13 @@
 import ./cell { Cell, Direction }
 import ./mark { LevelId, Reach }
 
-pub data Heading { cell: Cell, reach: Reach }
+// An empty group is a label that keeps to its own row, with no figures, in a level of groups.
+pub data Heading { cell: Cell, reach: Reach, is_empty_group: Bool = false }
+
+// An empty group ends the groups before it, just as if it spread like them.
+pub fn Heading.grouping_reach(self) -> Reach {
+  if @is_empty_group { Reach { ..@reach, spread: :onward } } else { @reach }
+}
 
 // If a level `is_nested`, its headings end where a heading of an earlier level begins.
 pub data Level { key id: LevelId, name: Text, is_nested: Bool, headings: List<Heading> }
@@ -53,7 +59,7 @@ pub fn Heading.covers(self, cell: Cell) -> Bool {
 
 // The last district of one region mustn't run on into the next region, if that has no districts.
 fn Heading.is_ended_by(self, outer: Heading) -> Bool {
-  @reach.spread == :onward and outer.reach == @reach and @aside(outer.cell) > 0
+  @reach.spread == :onward and outer.grouping_reach() == @reach and @aside(outer.cell) > 0
 }
 
 // Whether `is_nested` could make any difference.

@@ -25,6 +25,13 @@ pub fn LoneCells.new(sheet: Sheet) -> LoneCells {
 
 fn start_of(sheet: Sheet, cell: Cell) -> (Int, Int) { (cell.column, sheet.indent_at(cell)) }
 
+// The labels of doubtful rows whose blanks are marked as values.
+pub fn labels_of_missing_rows(sheet: Sheet) -> List<Cell> {
+  blanks = sheet.cells_marked(:value).filter(cell => sheet.is_blank(cell))
+  rows = Set.of(blanks.map(cell => cell.row))
+  LoneCells(sheet).doubtful.filter(cell => rows.has(cell.row) and sheet.mark_at(cell) != :value)
+}
+
 // The labels of doubtful rows that govern values in other rows.
 pub fn doubtful_titles(sheet: Sheet, tidy: Tidy) -> List<Cell> {
   first_column = tidy.records.map(record => record.cell.column).min() else return []

@@ -2,7 +2,7 @@
 import json { Json }
 import ./cell { Block, Cell, Index, first_cell, parse_ranges }
 import ./headings { Decisions, Heading, Level }
-import ./mark { LevelId }
+import ./mark { LevelId, Reach }
 import ./number { DecimalMark }
 import ./sheet { Sheet }
 
@@ -71,7 +71,19 @@ pub fn Report.levels(self) -> List<Level> {
     levels[id].headings.push(Heading { cell, reach })
   }
 
-  levels.values()
+  levels.values().map(level => Level { ..level, headings: @with_empty_groups(level.headings) })
+}
+
+fn Report.with_empty_groups(self, headings: [Heading]) -> List<Heading> {
+  reaches = Set.of(headings.map(it => it.reach))
+  headings.map(heading => {
+    Reach { toward, spread } = heading.reach
+    is_empty_group = spread == :straight
+      and not toward.is_vertical()
+      and reaches.has(Reach { toward, spread: :onward })
+      and @sheet.seek(heading.cell, toward, it => not @sheet.is_blank(it)) is none
+    Heading { ..heading, is_empty_group }
+  })
 }
 
 pub fn Report.settings_of(self, id: LevelId) -> LevelSettings {

@@ -122,7 +122,7 @@ fn parts_of(report: Report, total: Cell, sum: Sum, levels: [Level], notes: [Note
 // where their groups end.
 fn is_grouping(level: Level, toward: Direction) -> Bool {
   level.headings.all(
-    it => it.reach.spread is :onward | :backward and not it.reach.toward.is_along(toward)
+    it => it.grouping_reach().spread is :onward | :backward and not it.reach.toward.is_along(toward)
   )
 }
 
