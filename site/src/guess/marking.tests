@@ -25,6 +25,15 @@ test "a year or a code can be a plain title, but a figure that's alone in its ro
   expect addresses(report.sheet.cells_marked(:value)) == "D3 D4 D5"
 }
 
+test "a column of totals keeps the blank of a row of missing figures" {
+  var report = report_of("|a|b|Total\nHull|1|2|3\nYork\nRye|3|4|7\nTotal|4|6|10")
+  mark(edit report, "B2:C4", :value)
+  mark(edit report, "B5:D5", :total)
+  mark(edit report, "D1:D5", :total)
+  corner = check_all(report, [], []).first_where(it => it.cell == at("D5"))
+  expect corner?.verdict == :incomplete
+}
+
 test "three ranks of totals are found, in whatever order they're marked" {
   var report = Example.budget.report()
   expected = parts(report)
