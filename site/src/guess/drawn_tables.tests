@@ -87,6 +87,17 @@ test "each cell that's marked as a value has one record, unless it's in a gap" (
   expect addresses(Tidy(report).records.map(it => it.cell)) == addresses(expected)
 }
 
+test "a doubtful row of values is in every column of totals" (rows: List<Row>) {
+  drawn = Drawn(rows)
+  var report = report_of(drawn.text())
+  mark_as(edit report, [drawn.columns(2, each(2, 4))], :value)
+  mark_as(edit report, [drawn.columns(each(3, 4), 4)], :total)
+  totals = report.sheet.cells_marked(:total)
+  for label in drawn.doubtful_labels() {
+    expect totals.filter(it => it.row == label.row) == [Cell { ..label, column: 4 }]
+  }
+}
+
 test "a doubtful row of values is headed by its label, and no row below is" (rows: List<Row>) {
   drawn = Drawn(rows)
   var report = report_of(drawn.text())
