@@ -74,6 +74,7 @@ it's *doubtful*.
 
 - **Marking Values** marks a doubtful row's cells like any others. It skips plain titles, wholly
   blank rows and wholly blank columns. To get blank records for those, mark them on their own.
+- **Marking Totals** down a column takes in the blank of a doubtful row whose cells are values.
 - **Marking Headings** doesn't guess that a doubtful row heads the rows below it, if its cells are
   values. It may while the row has none.
 - **Draft** may take a doubtful row for a title, since many tables don't indent their groups. Where

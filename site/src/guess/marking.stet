@@ -1,6 +1,6 @@
 // Gives selected cells a role, with a guess at the details.
 import ../rules/cell { Block, Cell, Direction }
-import ../rules/lone_cells { LoneCells }
+import ../rules/lone_cells { LoneCells, labels_of_missing_rows }
 import ../rules/mark { Mark, Role, Sum }
 import ../rules/report { Report }
 import ./body { is_number, is_year }
@@ -57,6 +57,13 @@ fn mark_totals(edit report: Report, block: Block) {
   })
 
   if cells.is_empty() { cells = block.cells() }
+
+  // A row of missing figures has a missing total, which a total of these mustn't pass over.
+  columns = Set.of(cells.map(cell => cell.column))
+  for label in labels_of_missing_rows(report.sheet) {
+    beside = columns.keys().map(column => Cell { ..label, column })
+    cells.extend(beside.filter(cell => block.has(cell) and cell != label))
+  }
 
   cells.retain(cell => report.sheet.mark_at(cell).role() != :total)
   paint(edit report, cells, :total(sum))
