@@ -1,4 +1,4 @@
-import test_tabs { css, open_tab, role }
+import test_tabs { BrowserTab, css, open_tab, role }
 import ../steps { cell, cells_with, mark, paste, record_lines }
 
 with test_tabs
@@ -39,6 +39,35 @@ test "marks can be kept for another table of the same size" {
   paste(tab, rain.replace("40", "41"), "Keep my marks")
   expect record_lines(tab) == ["B2 May Hull 41", "B3 May York 35"]
   expect cells_with(tab, "wrong") == ["75"]
+}
+
+const july = "\tJuli\tAugust\nKiel\t1.250\t2.350\nUlm\t3.150\t4.550"
+
+fn open_with_decimal_commas() -> BrowserTab {
+  tab = open_tab("/")
+  paste(tab, "\tMai\tJuni\nKiel\t1.200\t2.300\nUlm\t3.100\t4.500", "Start with a draft")
+  tab.type("Numbers", "1.234,5")
+  tab
+}
+
+fn exported_values(tab: BrowserTab) -> List<Text> {
+  tab.click("Export")
+  tab.click("Download CSV")
+  text = tab.downloads()[0].text()
+  text.lines().map(line => "{line.split(',').list()[2]}")
+}
+
+test "kept marks keep the way that numbers are read" {
+  tab = open_with_decimal_commas()
+  paste(tab, july, "Keep my marks")
+  expect exported_values(tab) == ["value", "1250", "2350", "3150", "4550"]
+  expect tab.value("Numbers") == "comma"
+}
+
+test "the other ways to start guess it afresh" {
+  tab = open_with_decimal_commas()
+  paste(tab, july, each("Mark it myself", "Start with a draft"))
+  expect tab.value("Numbers") == "point"
 }
 
 test "a paste that's canceled or refused changes nothing" {
