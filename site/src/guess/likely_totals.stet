@@ -71,7 +71,9 @@ fn suspects(report: Report, tidy: Tidy) -> List<Suspect> {
 
 fn suspect_at(report: Report, heading: Cell) -> Suspect? {
   is_label = report.sheet.mark_at(heading).reach()?.toward == :right
-  if is_label and is_parent(report, heading) { return Suspect { heading, toward: :down, is_sure: true } }
+  if is_label and is_parent(report, heading) {
+    return Suspect { heading, toward: :down, is_sure: true }
+  }
 
   text = Label(report.sheet.text_at(heading), []).text.lower_ascii()
   is_sure = text.words().any(word => sure_words.has(word))

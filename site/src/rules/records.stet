@@ -60,6 +60,21 @@ pub fn Record.new(report: Report, cell: Cell, levels: [Level], notes: [Note]) ->
   }
 }
 
+// Once marks are kept, the same text is read as the same number, given the same footnotes.
+pub proof fn kept_marks_read_alike(
+  before: Report,
+  fresh: Report,
+  was: Cell,
+  now: Cell,
+  notes: [Note],
+) {
+  spec after = before.carried_to(fresh)
+  claim if after.sheet.text_at(now) == before.sheet.text_at(was) {
+    Record(after, now, after.levels(), notes).reading
+      == Record(before, was, before.levels(), notes).reading
+  }
+}
+
 pub fn Tidy.record_at(self, cell: Cell) -> read Record? {
   record = try @records.get(@records.partition_point(it => it.cell < cell))
   if record.cell == cell { record } else { none }
