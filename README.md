@@ -19,7 +19,8 @@ browser. It's written in Stet, whose pages are experimental.
 4. **Click a value** to light up its headings, or a total to light up its parts.
 5. Go through **To review**, and **Export** as CSV or JSON.
 
-*Keep my marks* lays the same marks over a new table of the same size, such as next month's.
+*Keep my marks* lays the same marks over a new table of the same size, such as next month's. It
+keeps *Starts at*, *Numbers* and the rounding too. The other two ways to start guess *Numbers*.
 
 An export has a column for each level, and then these:
 
@@ -63,6 +64,10 @@ adds those as they're printed.
 
 **No footnote is lost.** It's proved that each note that was read goes with some record or with the
 whole table. Reading the notes and their markers is only tested.
+
+**After Keep my marks, the same text is read as the same number.** That's proved, so long as the
+footnotes are the same: a new note that begins with `(1)` makes that text a marker, and not -1. That
+the button carries the marks over is only tested.
 
 Everything else is only tested: reading pastes, the guesses, saving, and all that the page draws.
 

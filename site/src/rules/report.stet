@@ -96,17 +96,11 @@ pub fn Report.add_level(edit self, name: Str = "") -> LevelId {
   id
 }
 
-// Lays these marks over another table, such as next month's. Decisions were about this table's
-// values, so they're left behind.
+// Lays these marks and settings over another table, such as next month's. Decisions were about this
+// table's values, so they're left behind.
 pub fn Report.carried_to(self, fresh: Report) -> Report {
   var sheet = copy fresh.sheet
   for cell in sheet.whole().cells() { sheet.set_mark(cell, @sheet.mark_at(cell)) }
 
-  Report {
-    ..fresh,
-    sheet,
-    origin: @origin,
-    level_settings: @level_settings,
-    is_rounded: @is_rounded,
-  }
+  Report { ..self, title: fresh.title, sheet, decisions: Map() }
 }
