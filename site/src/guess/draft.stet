@@ -7,6 +7,7 @@ import ../rules/report { Report }
 import ./body { is_number, is_year }
 import ./likely_totals { mark_likely_totals }
 import ./marking { mark_as }
+import ./reach { possible_groups }
 
 pub fn without_marks(report: Report) -> Report {
   var cleared = Report { ..copy report, level_settings: Map(), decisions: Map() }
@@ -20,11 +21,12 @@ pub fn draft(report: Report) -> Report? {
   with_guessed_marks(without_marks(report)) catch _ { none }
 }
 
-// Every doubtful row is tried as a title. One that then heads nothing would vanish without a trace,
-// so it's marked again as a row of missing figures.
+// A doubtful row is tried as a title if its indent allows. One that then heads nothing would vanish
+// without a trace, so it's marked again as a row of missing figures.
 fn with_guessed_marks(unmarked: Report) -> Report? {
   layout = try find_layout(unmarked)
-  var titles = LoneCells(unmarked.sheet).doubtful.filter(cell => layout.labels.has(cell))
+  doubtful = LoneCells(unmarked.sheet).doubtful.filter(cell => layout.labels.has(cell))
+  var titles = possible_groups(unmarked, doubtful)
   loop {
     var report = copy unmarked
     mark_layout(edit report, layout, titles)

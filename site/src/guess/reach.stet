@@ -107,6 +107,14 @@ fn spread_of(report: Report, body: Body, heading: Cell, toward: Direction) -> Sp
   }
 }
 
+// In a column that indents its groups, only a label at a group's indent could be one.
+pub fn possible_groups(report: Report, labels: [Cell]) -> List<Cell> {
+  labels.group_by(label => label.column).values().flat_map(column => {
+    indents = parent_indents(report, column[0])
+    column.filter(label => indents.is_empty() or indents.has(report.sheet.indent_at(label)))
+  })
+}
+
 // The indents in this cell's column at which some label has a deeper one under it.
 fn parent_indents(report: Report, cell: Cell) -> Set<Int> {
   column = Block { ..report.sheet.whole(), left: cell.column, right: cell.column }
