@@ -42,7 +42,8 @@ use *Copy for a spreadsheet*, which defuses formulas.
 The rules are in site/src/rules, apart from the page's state and views.
 
 **Each value yields exactly one record, and totals yield none.** That's proved from the marks to the
-records, and there's one row to export for each record. Writing the rows as CSV or JSON is only tested.
+records, and there's one row to export for each record. Which selected cells get the mark, and
+writing the rows as CSV or JSON, are only tested.
 
 **Blank cells never become zeros.** It's proved that a record is blank just when its cell is, that
 its row then has no value, and that a total which is blank or has a blank part is neither passed nor
@@ -85,14 +86,24 @@ it's *doubtful*.
 - **Draft** may take a doubtful row for a title, since many tables don't indent their groups. Where
   it takes the label for an ordinary row heading, or it would head nothing, the blanks are values.
 - **To review** lists a doubtful row's label for as long as it governs values in other rows. A
-  column's heading, which stands over the figures, isn't a row's label.
+  column's heading, which stands over the figures, isn't a row's label. If the row's figures are
+  missing, mark its blanks as Values, and then unmark its label and mark it as a heading again.
+
+The rule sees only the layout, so it has limits:
+
+- A row of missing figures is plainly a title if the next row starts further right, as an indented
+  or unlabeled total does. It's skipped, and it isn't listed, so mark it on its own.
+- A title with no indent under it is doubtful, so Values gives it blank records. Leave it out of the
+  selection, or unmark it. Draft does the same to such a title if another comes straight after it.
+- Draft takes the rows after the last figure for footnotes, even one that's only a label.
 
 ## Good to know
 
 - `(t)` or a letter after a figure is a footnote's marker only if a marked note begins with it.
 - Totals are sums. Unmark a row of averages, or leave it as values.
-- A table can have 20,000 cells. At that size, each change takes a second or two. Marking headings is
-  refused if it would leave more than 16 levels.
+- A table can have 20,000 cells. At that size, each change takes a second or two, or much longer if
+  there are many thousands of row headings. Marking headings is refused if it would leave more than
+  16 levels.
 - One table is kept at a time, and it's shared by the browser's tabs. Undo doesn't outlast a reload.
 - The page has only been run in Chromium. The tests paste HTML that was written by hand, and none
   from a real spreadsheet. Workbook files can't be opened, so copy their cells.
