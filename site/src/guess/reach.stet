@@ -1,6 +1,5 @@
 // A first guess at the level and the reach of headings that have just been marked.
 import ../rules/cell { Block, Cell, Direction }
-import ../rules/headings { rulings }
 import ../rules/lone_cells { labels_of_missing_rows }
 import ../rules/mark { LevelId, Reach, Spread }
 import ../rules/report { Report }
@@ -38,30 +37,16 @@ pub fn mark_headings(edit report: Report, blocks: [Block]) {
     if report.levels().size > max_levels { fail TooManyLevels {} }
   }
 
+  // A row of missing figures heads no other, even if the rest of its level spreads.
   marked = Set.of(bands.values().flatten())
-  keep_to_own_rows(edit report, labels_of_missing_rows(report.sheet).filter(it => marked.has(it)))
+  for label in labels_of_missing_rows(report.sheet) {
+    if marked.has(label) { keep_to_own_row(edit report, label) }
+  }
 }
 
-// A row of missing figures heads no other. Its label is left to spread down if the next label cuts
-// it short anyway, since that's how it ends the inner groups above it.
-fn keep_to_own_rows(edit report: Report, labels: List<Cell>) {
-  values = report.sheet.cells_marked(:value)
-
-  // A heading that keeps to its own row cuts no other short.
-  var levels = report.levels()
-  for edit level in levels { level.headings.retain(it => it.reach.spread != :straight) }
-
-  for label in reverse labels {
-    :heading(id, reach) = report.sheet.mark_at(label) else continue
-    if reach.toward.is_vertical() or reach.spread == :straight { continue }
-    if reach.spread == :onward {
-      next = values.get(values.partition_point(it => it.row <= label.row)) else continue
-      found = rulings(levels, Cell { ..label, row: next.row }, report.decisions)
-      if not found.any(ruling => ruling.heading() == label) { continue }
-    }
-
+fn keep_to_own_row(edit report: Report, label: Cell) {
+  if report.sheet.mark_at(label) is :heading(id, reach) and not reach.toward.is_vertical() {
     report.sheet.set_mark(label, :heading(id, Reach { ..reach, spread: :straight }))
-    for edit level in levels { level.headings.retain(it => it.cell != label) }
   }
 }
 
@@ -133,7 +118,7 @@ fn level_to_join(report: Report, body: Body, band: Band, first: Cell) -> LevelId
   (sheet, toward) = (report.sheet, band.reach.toward)
   levels = report.levels()
 
-  // These may have been kept to their own rows, so their reach doesn't tell their band.
+  // These are kept to their own rows, so their reach doesn't tell their band.
   narrowed = Set.of(labels_of_missing_rows(sheet).filter(it => line_of(it, toward) == band.line))
   in_band = Set.of(split_line(report, body, narrowed.keys(), toward).get(band) else [])
 
