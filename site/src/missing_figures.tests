@@ -62,6 +62,12 @@ test "titles without an indent still head their groups, and are listed while the
   expect review(tab) == ["{doubtful} A2"]
 }
 
+test "every doubtful title has a link, however many there are" {
+  groups = List.filled_by(12, i => "Region {i}\nHull|1")
+  tab = start("Town|Visits\n" + groups.join("\n"), "Start with a draft")
+  expect review(tab) == ["{doubtful} A2 A4 A6 A8 A10 A12 A14 A16 A18 A20 A22 A24"]
+}
+
 test "a missing figure that a draft takes for a title is listed until it's put right" {
   tab = start(towns, "Start with a draft")
   expect review(tab) == ["{doubtful} A3"]

@@ -13,12 +13,14 @@ pub view ReviewList() {
 
   <ul id="review">
     for concern in work.concerns key concern.trouble {
+      // A real title never leaves the list, so those after it can't wait for their turn.
+      shown = if concern.trouble == :doubtful_title { concern.cells.size } else { most_links }
       <li class.serious={concern.trouble is :rivals(_) | :wrong_total}>
         <p>{describe(concern.trouble)}</p>
         <div class="links">
-          for cell in concern.cells.first_items(most_links) key cell { <CellLink cell={cell}/> }
-          if concern.cells.size > most_links {
-            <span class="muted">"and {(concern.cells.size - most_links).with_commas()} more"</span>
+          for cell in concern.cells.first_items(shown) key cell { <CellLink cell={cell}/> }
+          if concern.cells.size > shown {
+            <span class="muted">"and {(concern.cells.size - shown).with_commas()} more"</span>
           }
         </div>
       </li>
