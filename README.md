@@ -82,7 +82,8 @@ it's *doubtful*.
   blank rows and wholly blank columns. To get blank records for those, mark them on their own.
 - **Marking Totals** down a column takes in the blank of a doubtful row whose cells are values.
 - **Marking Headings** doesn't guess that a doubtful row heads the rows below it, if its cells are
-  values. It may while the row has none.
+  values. It may while the row has none. Among groups, a label that has no figures and keeps to its
+  own row is an empty group, so it still ends the inner groups above it.
 - **Draft** may take a doubtful row for a title, since many tables don't indent their groups. Where
   it takes the label for an ordinary row heading, or it would head nothing, the blanks are values.
 - **To review** lists a doubtful row's label for as long as it governs values in other rows. A
