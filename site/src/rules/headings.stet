@@ -70,12 +70,18 @@ pub fn Level.could_nest_in(self, outer: Level) -> Bool {
 
 // `outer` has the headings of earlier levels that claim the cell.
 fn Level.reaches(self, heading: Heading, cell: Cell, outer: [Heading]) -> Bool {
+  claim result == is_in_reach(self, heading, cell, outer)
+
   heading.covers(cell) and not (@is_nested and outer.any(it => heading.is_ended_by(it)))
 }
 
 // One heading hides another only if it faces the same way and is plainly nearer. If it's nearer by
 // rows and farther by columns, that's for a person to decide.
 fn Heading.hides(self, other: Heading, cell: Cell) -> Bool {
+  claim if faces(self, cell) and faces(other, cell) {
+    result == is_plainly_nearer(self, other, cell)
+  }
+
   @reach.toward == other.reach.toward
     and @ahead(cell) <= other.ahead(cell)
     and @aside(cell).abs() <= other.aside(cell).abs()
@@ -96,7 +102,14 @@ fn Level.claimants(self, cell: Cell, outer: [Heading]) -> List<Heading> {
     }
   }
 
+  claim result == claiming(self, cell, outer)
+
   reaching = @headings.filter(heading => @reaches(heading, cell, outer))
+  prove every heading in reaching {
+    has_claim(self, heading, cell, outer) != reaching.any(other => other.hides(heading, cell))
+  }
+
+  prove claiming(self, cell, outer) == reaching.filter(it => has_claim(self, it, cell, outer))
   nearest = reaching.min_by(heading => heading.distance(cell)) else return []
 
   // The nearest one usually hides all the rest, so trying it first saves comparing every pair.
@@ -134,6 +147,78 @@ spec fn faces(heading: Heading, cell: Cell) -> Bool {
   }
 }
 
+// These say which headings have a claim to a cell, in README.md's terms and apart from the code.
+spec fn spreads_over(heading: Heading, cell: Cell) -> Bool {
+  match (heading.reach.toward, heading.reach.spread) {
+    (:down | :up, :onward) => heading.cell.column <= cell.column
+    (:down | :up, :backward) => heading.cell.column >= cell.column
+    (:right | :left, :onward) => heading.cell.row <= cell.row
+    (:right | :left, :backward) => heading.cell.row >= cell.row
+    else => true
+  }
+}
+
+spec fn ends_group(outer: Heading, inner: Heading) -> Bool {
+  is_later = match inner.reach.toward {
+    :down | :up => outer.cell.column > inner.cell.column
+    :right | :left => outer.cell.row > inner.cell.row
+  }
+
+  are_groups =
+    inner.reach.spread == :onward and (outer.reach.spread == :onward or outer.is_empty_group)
+  are_groups and outer.reach.toward == inner.reach.toward and is_later
+}
+
+spec fn is_in_reach(level: Level, heading: Heading, cell: Cell, outer: [Heading]) -> Bool {
+  faces(heading, cell)
+    and spreads_over(heading, cell)
+    and not (level.is_nested and any other in outer { ends_group(other, heading) })
+}
+
+spec fn is_plainly_nearer(near: Heading, far: Heading, cell: Cell) -> Bool {
+  rows = (far.cell.row - cell.row).abs() - (near.cell.row - cell.row).abs()
+  columns = (far.cell.column - cell.column).abs() - (near.cell.column - cell.column).abs()
+  near.reach.toward == far.reach.toward and rows >= 0 and columns >= 0 and (rows > 0 or columns > 0)
+}
+
+spec fn has_claim(level: Level, heading: Heading, cell: Cell, outer: [Heading]) -> Bool {
+  is_in_reach(level, heading, cell, outer) and not any other in level.headings {
+    is_in_reach(level, other, cell, outer) and is_plainly_nearer(other, heading, cell)
+  }
+}
+
+spec fn claiming(level: Level, cell: Cell, outer: [Heading]) -> [Heading] {
+  level.headings.filter(heading => has_claim(level, heading, cell, outer))
+}
+
+// The headings of the first `count` levels that claim a cell.
+spec fn outer_claims(levels: [Level], count: Int, cell: Cell) -> [Heading] {
+  if not 0 < count <= levels.size { return [] }
+  outer = outer_claims(levels, count - 1, cell)
+  outer + claiming(levels[count - 1], cell, outer)
+}
+
+// The cells of the headings of level `i` that claim a cell.
+pub spec fn claims_on(cell: Cell, levels: [Level], i: Int) -> [Cell] {
+  level = levels.get(i) else return []
+  claiming(level, cell, outer_claims(levels, i, cell)).map(heading => heading.cell)
+}
+
+// Whether a ruling names all the claimants, and flags rivals until a person has picked among them.
+pub spec fn is_fair(ruling: Ruling, cell: Cell, claimants: [Cell], decisions: Decisions) -> Bool {
+  match ruling {
+    :unclaimed => claimants.is_empty()
+    :sole(heading) => claimants == [heading]
+    :decided(chosen, rivals) => rivals == claimants
+      and rivals.size >= 2
+      and rivals.has(chosen)
+      and decisions.get(Dispute { cell, rivals }) == chosen
+    :disputed(rivals) => rivals == claimants
+      and rivals.size >= 2
+      and every rival in rivals { decisions.get(Dispute { cell, rivals }) != rival }
+  }
+}
+
 // Returns a ruling for each level, in order.
 pub fn rulings(levels: [Level], cell: Cell, decisions: Decisions) -> List<Ruling> {
   claim result.size == levels.size
@@ -145,8 +230,18 @@ pub fn rulings(levels: [Level], cell: Cell, decisions: Decisions) -> List<Ruling
     }
   }
 
+  // Every heading that has a claim is passed on.
+  claim every i in 0..levels.size {
+    is_fair(result[i], cell, claims_on(cell, levels, i), decisions)
+  }
+
   var found = List<Ruling>(), outer = List<Heading>()
-  for level in levels {
+  for done, level in levels {
+    invariant found.size == done and outer == outer_claims(levels, done, cell)
+    invariant every i in 0..done {
+      is_fair(found[i], cell, claims_on(cell, levels, i), decisions)
+    }
+
     claimants = level.claimants(cell, outer)
     found.push(rule(cell, claimants.map(heading => heading.cell), decisions))
     outer.extend(claimants)
