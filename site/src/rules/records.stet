@@ -35,6 +35,7 @@ pub fn Tidy.new(report: Report) -> Tidy {
   }
 
   // A record has every level's ruling, so no dispute goes missing on the way.
+  claim result.levels == report.levels()
   claim every record in result.records {
     record.rulings == rulings(result.levels, record.cell, report.decisions)
   }

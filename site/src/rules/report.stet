@@ -58,8 +58,41 @@ fn Report.within_sheet(self, original: Cell) -> Cell? {
 // The levels that have any headings, in the order in which a reader meets them. A blank cell is no
 // heading, even if it was marked along with its neighbors.
 pub fn Report.levels(self) -> List<Level> {
+  // Headings that were marked at one level end up together, so that they can be rivals.
+  claim every later in 0..result.size {
+    every earlier in 0..later { result[earlier].id != result[later].id }
+  }
+
+  claim every level in result {
+    every heading in level.headings { is_marked(@sheet, heading, level.id) }
+  }
+
+  claim every cell: Cell {
+    if @sheet.mark_at(cell) is :heading(id, _) and not @sheet.is_blank(cell) {
+      any level in result {
+        level.id == id and level.headings.count(it => it.cell == cell) == 1
+      }
+    }
+  }
+
   var levels = Map<LevelId, Level>()
-  for cell in @sheet.cells_marked(:heading) {
+  marked = @sheet.cells_marked(:heading)
+  for done, cell in marked {
+    invariant every id, level in levels {
+      level.id == id and every heading in level.headings { is_marked(@sheet, heading, id) }
+    }
+
+    invariant every other: Cell {
+      if @sheet.mark_at(other) is :heading(id, _) and not @sheet.is_blank(other) {
+        marked[..done].count(it => it == other)
+          == if levels.get(id) is some(level) {
+            level.headings.count(it => it.cell == other)
+          } else {
+            0
+          }
+      }
+    }
+
     :heading(id, reach) = @sheet.mark_at(cell) else continue
     if @sheet.is_blank(cell) { continue }
     if not levels.has(id) {
@@ -72,6 +105,10 @@ pub fn Report.levels(self) -> List<Level> {
   }
 
   levels.values().map(level => Level { ..level, headings: @with_empty_groups(level.headings) })
+}
+
+spec fn is_marked(sheet: Sheet, heading: Heading, level: LevelId) -> Bool {
+  sheet.mark_at(heading.cell) == :heading(level, heading.reach) and not sheet.is_blank(heading.cell)
 }
 
 fn Report.with_empty_groups(self, headings: [Heading]) -> List<Heading> {
