@@ -2,7 +2,7 @@
 import ./cell { Cell }
 import ./figure { Figure, Reading }
 import ./footnotes { Label, Note, notes_in }
-import ./headings { Level, Ruling, rulings }
+import ./headings { Dispute, Level, Ruling, rulings }
 import ./report { Report }
 
 // `rulings` and `headings` have an item for each level. `markers` are the cell's own, and then
@@ -97,12 +97,35 @@ pub fn Tidy.table_notes(self) -> List<Note> {
 
 // The undecided values, grouped by the headings that claim them.
 pub fn Tidy.disputes(self) -> Map<List<Cell>, List<Cell>> {
+  claim every dispute: Dispute { is_grouped(result, dispute) == is_open(@records, dispute) }
+
   var groups = Map<List<Cell>, List<Cell>>()
-  for record in @records {
-    for ruling in record.rulings {
+  for done, record in @records {
+    invariant every dispute: Dispute {
+      is_grouped(groups, dispute) == is_open(@records[..done], dispute)
+    }
+
+    for level, ruling in record.rulings {
+      invariant every dispute: Dispute {
+        is_new =
+          dispute.cell == record.cell and record.rulings[..level].has(:disputed(dispute.rivals))
+        is_grouped(groups, dispute) == (is_new or is_open(@records[..done], dispute))
+      }
+
       if ruling is :disputed(rivals) { groups.get_or_insert(rivals, []).push(record.cell) }
     }
   }
 
   groups
+}
+
+// Whether a record has this dispute undecided.
+pub spec fn is_open(records: [Record], dispute: Dispute) -> Bool {
+  any record in records {
+    record.cell == dispute.cell and record.rulings.has(:disputed(dispute.rivals))
+  }
+}
+
+spec fn is_grouped(groups: Map<List<Cell>, List<Cell>>, dispute: Dispute) -> Bool {
+  groups.get(dispute.rivals) is some(cells) and cells.has(dispute.cell)
 }

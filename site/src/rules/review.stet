@@ -2,8 +2,9 @@
 import ./cell { Cell }
 import ./figure { Figure }
 import ./footnotes { Label, is_explained }
+import ./headings { Dispute }
 import ./lone_cells { doubtful_titles }
-import ./records { Record, Tidy }
+import ./records { Record, Tidy, is_open }
 import ./report { Report }
 import ./totals { Check }
 
@@ -19,8 +20,17 @@ pub type Trouble =
 
 pub data Concern { trouble: Trouble, cells: List<Cell> }
 
+pub spec fn is_listed(list: [Concern], trouble: Trouble, cell: Cell) -> Bool {
+  any concern in list { concern.trouble == trouble and concern.cells.has(cell) }
+}
+
 // The most serious come first.
 pub fn concerns(report: Report, tidy: Tidy, checks: [Check]) -> List<Concern> {
+  // A value is listed with its rivals for just as long as it's undecided.
+  claim every dispute: Dispute {
+    is_listed(result, :rivals(dispute.rivals), dispute.cell) == is_open(tidy.records, dispute)
+  }
+
   wrong = checks.filter(check => check.verdict == :differs)
   unchecked = checks.filter(check => check.verdict is :incomplete | :unstated | :no_parts)
   unread = tidy.records.filter(record => is_unread(report, tidy, record))
