@@ -30,6 +30,11 @@ fn Field.as_json(self) -> Text {
 
 pub data Flat { columns: List<Text>, rows: List<List<Field>> }
 
+// What a reader finds in a row, under the first column that has this name.
+spec fn Flat.field(self, row: Int, column: Str) -> Field? {
+  (try @rows.get(row)).get(try @columns.find_where(name => name == column))
+}
+
 pub fn Flat.new(report: Report, tidy: Tidy) -> Flat {
   claim result.rows.size == tidy.records.size
 
@@ -37,6 +42,29 @@ pub fn Flat.new(report: Report, tidy: Tidy) -> Flat {
   claim every i in 0..tidy.records.size {
     record = tidy.records[i]
     (result.rows[i][record.headings.size] == :missing) == (record.reading is :blank | :text)
+  }
+
+  // Each row has a field for each column, and no two columns share a name.
+  claim every row in result.rows { row.size == result.columns.size }
+  claim result.columns.all_distinct(name => name)
+
+  // A row's value, address and headings are those of its record.
+  claim every i, record in tidy.records {
+    (value, value_type) = (result.field(i, "value"), result.field(i, "value_type"))
+    match record.reading {
+      :number(number) => value == :number(number.plain()) and value_type == :text("number")
+      :blank => value == :missing and value_type == :text("blank")
+      :text => value == :missing and value_type == :text("text")
+    }
+  }
+
+  claim every i, record in tidy.records {
+    result.field(i, "cell") == :text(report.address(record.cell))
+      and result.field(i, "as_written")?.as_text() == report.sheet.text_at(record.cell)
+  }
+
+  claim every i, record in tidy.records {
+    every level, heading in record.headings { result.rows[i][level].as_text() == (heading else "") }
   }
 
   table_notes = joined(tidy.table_notes().map(note => note.text))
@@ -48,6 +76,9 @@ pub fn Flat.new(report: Report, tidy: Tidy) -> Flat {
 
 // A name that's taken gets a number, since JSON would otherwise lose one of the two columns.
 fn level_columns(tidy: Tidy) -> List<Text> {
+  claim result.size == tidy.levels.size
+  claim result.all_distinct(name => name) and every name in result { not fixed_columns.has(name) }
+
   var names = List<Text>()
   for level in tidy.levels {
     var name = level.name, copies = 1

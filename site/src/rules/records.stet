@@ -20,7 +20,14 @@ pub fn Record.is_disputed(self) -> Bool { @rulings.any(ruling => ruling is :disp
 // Its headings in a line, such as "2024 · North · Wick".
 pub fn Record.path(self) -> Text { @headings.filter_map(heading => heading).join(" · ") }
 
-pub data Tidy { levels: List<Level>, notes: List<Note>, records: List<Record> }
+pub type Tidy {
+  pub readonly levels: List<Level>,
+  pub readonly notes: List<Note>,
+  pub readonly records: List<Record>,
+}
+  claim every record in @records {
+    record.rulings.size == @levels.size and record.headings.size == @levels.size
+  }
 
 pub fn Tidy.new(report: Report) -> Tidy {
   // Each value yields exactly one record, and a total or any other cell yields none.
@@ -38,6 +45,22 @@ pub fn Tidy.new(report: Report) -> Tidy {
   claim result.levels == report.levels()
   claim every record in result.records {
     record.rulings == rulings(result.levels, record.cell, report.decisions)
+  }
+
+  // What a record says is read from its own cell, and from the headings that were ruled its own.
+  claim result.notes == notes_in(report.sheet)
+  claim every record in result.records {
+    text = report.sheet.text_at(record.cell)
+    record.reading == Figure(text, report.decimal_mark, result.notes).reading
+  }
+
+  claim every record in result.records {
+    every i, ruling in record.rulings {
+      match ruling.heading() {
+        some(cell) => record.headings[i] == Label(report.sheet.text_at(cell), result.notes).text
+        none => record.headings[i] is none
+      }
+    }
   }
 
   levels = report.levels()
