@@ -2,6 +2,7 @@
 import csv
 import json
 import ./footnotes { is_explained }
+import ./headings { Ruling }
 import ./records { Record, Tidy }
 import ./report { Report }
 
@@ -35,6 +36,11 @@ spec fn Flat.field(self, row: Int, column: Str) -> Field? {
   (try @rows.get(row)).get(try @columns.find_where(name => name == column))
 }
 
+spec fn names_rivals(text: [u8], report: Report, ruling: Ruling) -> Bool {
+  :disputed(rivals) = ruling else return true
+  every rival in rivals { text.contains("({report.address(rival)})") }
+}
+
 pub fn Flat.new(report: Report, tidy: Tidy) -> Flat {
   claim result.rows.size == tidy.records.size
 
@@ -65,6 +71,17 @@ pub fn Flat.new(report: Report, tidy: Tidy) -> Flat {
 
   claim every i, record in tidy.records {
     every level, heading in record.headings { result.rows[i][level].as_text() == (heading else "") }
+  }
+
+  // `undecided` is filled in just for a disputed value, and gives the address of every rival.
+  claim every i, record in tidy.records {
+    (result.field(i, "undecided") == :missing)
+      == every ruling in record.rulings { ruling is not :disputed(_) }
+  }
+
+  claim every i, record in tidy.records {
+    result.field(i, "undecided") is some(field)
+      and every ruling in record.rulings { names_rivals(field.as_text(), report, ruling) }
   }
 
   table_notes = joined(tidy.table_notes().map(note => note.text))
@@ -116,6 +133,14 @@ fn row_for(report: Report, tidy: Tidy, record: Record, table_notes: Field) -> Li
 }
 
 fn disputes(report: Report, tidy: Tidy, record: Record) -> List<Text> {
+  claim result.is_empty() == every ruling in record.rulings { ruling is not :disputed(_) }
+  claim every line in result { not line.is_empty() }
+  claim every ruling in record.rulings {
+    if ruling is :disputed(_) {
+      any line in result { names_rivals(line, report, ruling) }
+    }
+  }
+
   var lines = List<Text>()
   for i, ruling in record.rulings {
     :disputed(rivals) = ruling else continue

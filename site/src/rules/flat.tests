@@ -36,6 +36,18 @@ test "an undecided value is exported with its rivals, and under neither" {
   expect flat(report).to_csv().lines()[1] == ",1,number,1,B2,,Group: a (A1) or b (C1),,"
 }
 
+test "a value that's disputed at two levels is exported with all of its rivals" {
+  var report = report_of("a||b\nx|1|y\n|c")
+  report.origin = at("Z9")
+  head(edit report, "Group", "A1:C1", :down, :both_ways)
+  head(edit report, "Group", "B3", :up, :straight)
+  head(edit report, "Side", "A2", :right, :straight)
+  head(edit report, "Side", "C2", :left, :straight)
+  paint(edit report.sheet, "B2", :value)
+  undecided = "Group: a (Z9) or b (AB9) or c (AA11) | Side: x (Z10) or y (AB10)"
+  expect flat(report).to_csv().lines()[1] == ",,1,number,1,AA10,,{undecided},,"
+}
+
 test "no two columns have the same name" {
   var report = report_of("a\nb\n1")
   head(edit report, "value", "A1", :down, :straight)
