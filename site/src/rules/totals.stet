@@ -36,10 +36,30 @@ pub fn Check.difference(self) -> Number? {
 }
 
 pub fn check_all(report: Report, levels: [Level], notes: [Note]) -> List<Check> {
-  report.sheet.cells_marked(:total).filter_map(cell => {
-    :total(sum) = report.sheet.mark_at(cell) else return none
+  // Each total is checked once, as it's marked, and no other cell is.
+  claim every cell: Cell {
+    result.count(it => it.cell == cell)
+      == if report.sheet.mark_at(cell) is :total(_) { 1 } else { 0 }
+  }
+
+  claim every checked in result {
+    report.sheet.mark_at(checked.cell) is :total(sum)
+      and checked == check(report, checked.cell, sum, levels, notes)
+  }
+
+  report.sheet.cells_marked(:total).map(cell => {
+    :total(sum) = report.sheet.mark_at(cell) else panic("it's marked as a total")
     check(report, cell, sum, levels, notes)
   })
+}
+
+spec fn figure_in(report: Report, cell: Cell, notes: [Note]) -> Number? {
+  figure = Figure(report.sheet.text_at(cell), report.decimal_mark, notes)
+  if figure.reading is :number(number) { number } else { none }
+}
+
+spec fn is_rounding_error(difference: Int, last_digits: Int) -> Bool {
+  difference != 0 and -last_digits <= 2 * difference <= last_digits
 }
 
 pub fn check(report: Report, cell: Cell, sum: Sum, levels: [Level], notes: [Note]) -> Check {
@@ -48,6 +68,31 @@ pub fn check(report: Report, cell: Cell, sum: Sum, levels: [Level], notes: [Note
     not report.sheet.is_blank(cell)
       and every part in result.parts { not report.sheet.is_blank(part) }
   }
+
+  // It adds up just when it equals the sum of what's read from its parts.
+  spec given = figure_in(report, cell, notes)
+  spec is_complete = not result.parts.is_empty()
+    and every part in result.parts { figure_in(report, part, notes) is not none }
+  spec exact = result.parts.sum(part => figure_in(report, part, notes)?.units else 0)
+  claim (result.verdict == :agrees)
+    == (is_complete and given is some(total) and total.units == exact)
+  claim (result.verdict is :agrees | :within_rounding | :differs)
+    == (is_complete and given is not none)
+
+  // Rounding excuses half a last digit for each figure, and only if it's allowed.
+  spec digits = result.parts.sum(part => figure_in(report, part, notes)?.last_digit() else 0)
+  claim (result.verdict == :within_rounding)
+    == (report.is_rounded
+      and is_complete
+      and given is some(total)
+      and is_rounding_error(total.units - exact, digits + total.last_digit()))
+
+  // The figures that are shown beside the verdict are the ones that it came from.
+  claim result.cell == cell and result.stated == given
+  claim result.gaps == result.parts.filter(part => figure_in(report, part, notes) is none)
+  claim (result.added is none)
+    == every part in result.parts { figure_in(report, part, notes) is none }
+  claim if result.added is some(added) { added.units == exact }
 
   parts = parts_of(report, cell, sum, levels, notes)
   numbers = parts.map(part => number_at(report, part, notes))
@@ -58,11 +103,17 @@ pub fn check(report: Report, cell: Cell, sum: Sum, levels: [Level], notes: [Note
     if number is none { gaps.push(parts[i]) }
   }
 
+  prove numbers.filter_map(it => it).sum(it => it.units)
+    == parts.sum(part => figure_in(report, part, notes)?.units else 0)
+  prove numbers.filter_map(it => it).sum(it => it.last_digit())
+    == parts.sum(part => figure_in(report, part, notes)?.last_digit() else 0)
   verdict = judge(stated, numbers, report.is_rounded)
   Check { cell, parts, gaps, stated, added: add_up(numbers.filter_map(it => it)), verdict }
 }
 
 fn number_at(report: Report, cell: Cell, notes: [Note]) -> Number? {
+  claim result == figure_in(report, cell, notes)
+
   Figure(report.sheet.text_at(cell), report.decimal_mark, notes).reading.as_number()
 }
 
@@ -79,6 +130,10 @@ fn judge(stated: Number?, parts: [Number?], is_rounded: Bool) -> Verdict {
   spec exact = parts.filter_map(it => it).sum(it => it.units)
   claim (result == :agrees) == (is_complete and stated is some(given) and given.units == exact)
   claim if result == :within_rounding { is_rounded }
+  claim if is_rounded and is_complete and stated is some(given) {
+    digits = parts.filter_map(it => it).sum(it => it.last_digit()) + given.last_digit()
+    (result == :within_rounding) == is_rounding_error(given.units - exact, digits)
+  }
 
   // A blank part never counts as zero, whether that would pass the total or fail it.
   claim (result is :agrees | :within_rounding | :differs) == (is_complete and stated is not none)
