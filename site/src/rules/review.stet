@@ -31,6 +31,25 @@ pub fn concerns(report: Report, tidy: Tidy, checks: [Check]) -> List<Concern> {
     is_listed(result, :rivals(dispute.rivals), dispute.cell) == is_open(tidy.records, dispute)
   }
 
+  // A total is listed unless it has passed.
+  claim every cell: Cell {
+    is_listed(result, :wrong_total, cell)
+      == any check in checks { check.cell == cell and check.verdict == :differs }
+  }
+
+  claim every cell: Cell {
+    is_listed(result, :unchecked_total, cell) == any check in checks {
+      check.cell == cell and check.verdict is not :agrees | :within_rounding | :differs
+    }
+  }
+
+  // So is a number that has no mark, since it's in no record and no total.
+  claim every cell: Cell {
+    figure = Figure(report.sheet.text_at(cell), report.decimal_mark, tidy.notes)
+    is_listed(result, :left_out, cell)
+      == (report.sheet.mark_at(cell) == :unmarked and figure.reading is :number(_))
+  }
+
   wrong = checks.filter(check => check.verdict == :differs)
   unchecked = checks.filter(check => check.verdict is :incomplete | :unstated | :no_parts)
   unread = tidy.records.filter(record => is_unread(report, tidy, record))
