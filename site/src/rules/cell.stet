@@ -15,6 +15,17 @@ pub type Direction = down | right | up | left
 pub fn Direction.is_vertical(self) -> Bool { self is :down | :up }
 pub fn Direction.is_along(self, other: Direction) -> Bool { @is_vertical() == other.is_vertical() }
 
+// How many steps lead straight to another cell. It isn't positive if that's behind or to one side.
+pub spec fn Cell.steps_to(self, other: Cell, toward: Direction) -> Int {
+  match toward {
+    :down if other.column == @column => other.row - @row
+    :up if other.column == @column => @row - other.row
+    :right if other.row == @row => other.column - @column
+    :left if other.row == @row => @column - other.column
+    else => 0
+  }
+}
+
 // A rectangle of cells, with its edges included.
 pub data Block { top: Index, left: Index, bottom: Index, right: Index }
 

@@ -78,6 +78,13 @@ pub fn Sheet.cells_marked(self, role: Role) -> List<Cell> {
 
 // Returns the cell beside this one, or none at the table's edge.
 pub fn Sheet.next(self, cell: Cell, toward: Direction) -> Cell? {
+  claim if result is some(next) { @has(next) and cell.steps_to(next, toward) == 1 }
+  claim if result is none and @has(cell) {
+    every other: Cell {
+      if @has(other) { cell.steps_to(other, toward) <= 0 }
+    }
+  }
+
   beside = match toward {
     :down => Cell { ..cell, row: try Index.of(cell.row + 1) }
     :up => Cell { ..cell, row: try Index.of(cell.row - 1) }
@@ -90,8 +97,26 @@ pub fn Sheet.next(self, cell: Cell, toward: Direction) -> Cell? {
 
 // Walks from a cell in a straight line, and returns the first other cell that passes the test.
 pub fn Sheet.seek(self, from: Cell, toward: Direction, is_wanted: fn(Cell) -> Bool) -> Cell? {
+  claim if result is some(found) {
+    @has(found) and from.steps_to(found, toward) > 0 and is_wanted(found)
+  }
+
+  claim every other: Cell {
+    steps = from.steps_to(other, toward)
+    if @has(from) and @has(other) and steps > 0 and is_wanted(other) {
+      result is some(found) and from.steps_to(found, toward) <= steps
+    }
+  }
+
   var cell = try @next(from, toward)
-  while not is_wanted(cell) { cell = try @next(cell, toward) }
+  while not is_wanted(cell) {
+    invariant @has(cell) and from.steps_to(cell, toward) > 0
+    invariant every other: Cell {
+      if 0 < from.steps_to(other, toward) < from.steps_to(cell, toward) { not is_wanted(other) }
+    }
+
+    cell = try @next(cell, toward)
+  }
 
   cell
 }
