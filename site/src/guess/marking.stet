@@ -29,7 +29,7 @@ fn without_gaps(report: Report, block: Block) -> List<Cell> {
   sheet = report.sheet
   if block.cells().all(cell => sheet.is_blank(cell)) { return block.cells() }
 
-  filled = sheet.whole().cells().filter(cell => not sheet.is_blank(cell))
+  filled = sheet.filled_cells()
   columns = Set.of(filled.map(cell => cell.column))
   titles = Set.of(LoneCells(sheet).plain_titles.filter(cell => is_label(report, cell)))
   rows = Set.of(filled.filter(cell => block.has(cell) or not titles.has(cell)).map(it => it.row))

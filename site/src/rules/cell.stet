@@ -8,6 +8,12 @@ pub data Cell { row: Index, column: Index }
 // Cells sort in the order in which they're read.
 pub Cell is Ordered
 
+pub spec fn is_in_reading_order(cells: [Cell]) -> Bool {
+  every later in 0..cells.size {
+    every earlier in 0..later { cells[earlier] < cells[later] }
+  }
+}
+
 pub const first_cell = Cell { row: 0, column: 0 }
 
 pub type Direction = down | right | up | left
@@ -52,6 +58,8 @@ pub fn Block.cells(self) -> List<Cell> {
   claim every cell: Cell {
     result.count(it => it == cell) == if @has(cell) { 1 } else { 0 }
   }
+
+  claim is_in_reading_order(result)
 
   var cells = List<Cell>()
   for row in @top..=@bottom {

@@ -7,13 +7,48 @@ import ./sheet { Sheet }
 // starts further right, and otherwise it's doubtful.
 pub data LoneCells { plain_titles: List<Cell> = [], doubtful: List<Cell> = [] }
 
+spec fn is_alone(sheet: Sheet, cell: Cell) -> Bool {
+  not sheet.is_blank(cell) and every other: Cell {
+    if other.row == cell.row and other != cell { sheet.is_blank(other) }
+  }
+}
+
+spec fn is_next_text(sheet: Sheet, cell: Cell, next: Cell) -> Bool {
+  cell < next and not sheet.is_blank(next) and every other: Cell {
+    if cell < other < next { sheet.is_blank(other) }
+  }
+}
+
+pub spec fn is_plain_title(sheet: Sheet, cell: Cell) -> Bool {
+  is_alone(sheet, cell) and any next: Cell {
+    is_deeper = next.column == cell.column and sheet.indent_at(next) > sheet.indent_at(cell)
+    is_next_text(sheet, cell, next) and (next.column > cell.column or is_deeper)
+  }
+}
+
 pub fn LoneCells.new(sheet: Sheet) -> LoneCells {
-  filled = sheet.whole().cells().filter(cell => not sheet.is_blank(cell))
-  rows = filled.group_by(cell => cell.row).values()
+  claim every cell: Cell { result.plain_titles.has(cell) == is_plain_title(sheet, cell) }
+  claim every cell: Cell {
+    result.doubtful.has(cell) == (is_alone(sheet, cell) and not is_plain_title(sheet, cell))
+  }
+
+  filled = sheet.filled_cells()
   var found = LoneCells {}
-  for i, row in rows {
-    [cell] = row else continue
-    if rows.get(i + 1) is some(next) and start_of(sheet, next[0]) > start_of(sheet, cell) {
+  for i, cell in filled {
+    invariant every it: Cell {
+      found.plain_titles.has(it) == (filled[..i].has(it) and is_plain_title(sheet, it))
+    }
+
+    invariant every it: Cell {
+      found.doubtful.has(it)
+        == (filled[..i].has(it) and is_alone(sheet, it) and not is_plain_title(sheet, it))
+    }
+
+    (before, after) = (filled.get(i - 1), filled.get(i + 1))
+    prove is_alone(sheet, cell) == (before?.row != cell.row and after?.row != cell.row)
+    prove every next: Cell { is_next_text(sheet, cell, next) == (after == next) }
+    if before?.row == cell.row or after?.row == cell.row { continue }
+    if after is some(next) and start_of(sheet, next) > start_of(sheet, cell) {
       found.plain_titles.push(cell)
     } else {
       found.doubtful.push(cell)

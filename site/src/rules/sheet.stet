@@ -1,7 +1,7 @@
 // A table as it was pasted, and the mark on each of its cells.
 import json { Json }
 import unicode
-import ./cell { Block, Cell, Direction, Index, first_cell }
+import ./cell { Block, Cell, Direction, Index, first_cell, is_in_reading_order }
 import ./mark { Mark, Role }
 
 // Every change works the records out afresh, which gets slow beyond this.
@@ -74,6 +74,14 @@ pub fn Sheet.cells_marked(self, role: Role) -> List<Cell> {
   }
 
   @whole().cells().filter(cell => @mark_at(cell).role() == role)
+}
+
+// Lists the cells that have any text, in reading order.
+pub fn Sheet.filled_cells(self) -> List<Cell> {
+  claim every cell: Cell { result.has(cell) == not @is_blank(cell) }
+  claim is_in_reading_order(result)
+
+  @whole().cells().filter(cell => not @is_blank(cell))
 }
 
 // Returns the cell beside this one, or none at the table's edge.

@@ -1,4 +1,6 @@
+import ./cell { Direction }
 import ./helpers { addresses, at, head, paint, report_of }
+import ./mark { Rank }
 
 fn figures(text: Str) -> Report {
   var report = report_of(text)
@@ -6,7 +8,7 @@ fn figures(text: Str) -> Report {
   report
 }
 
-fn total(edit report: Report, ranges: Str, toward: cell.Direction, rank: mark.Rank = :subtotal) {
+fn total(edit report: Report, ranges: Str, toward: Direction, rank: Rank = :subtotal) {
   paint(edit report.sheet, ranges, :total(Sum { toward, rank }))
 }
 
@@ -62,7 +64,7 @@ test "a total at the head of a group keeps to it, but its own label is no group"
   var report = figures("North|3\n|1\n|2\nEast|9\nAll|12")
   head(edit report, "Region", "A1:A5", :right, :onward)
   total(edit report, "B1", :down, rank: :total)
-  total(edit report, "B5", :up, rank: each(mark.Rank.total, :subtotal))
+  total(edit report, "B5", :up, rank: each(Rank.total, :subtotal))
   expect addresses(checked(report, "B1").parts) == "B2 B3"
   expect addresses(checked(report, "B5").parts) == "B2 B3 B4"
 }
