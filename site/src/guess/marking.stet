@@ -1,16 +1,59 @@
 // Gives selected cells a role, with a guess at the details.
 import ../rules/cell { Block, Cell, Direction }
-import ../rules/lone_cells { LoneCells, labels_of_missing_rows }
+import ../rules/lone_cells { LoneCells, is_plain_title, labels_of_missing_rows }
 import ../rules/mark { Mark, Role, Sum }
 import ../rules/report { Report }
+import ../rules/sheet { Sheet, has_same_text }
 import ./body { is_number, is_year }
 import ./reach { mark_headings }
 import ./sums { fit_sums }
 
+spec fn is_in_blank_line(sheet: Sheet, cell: Cell) -> Bool {
+  is_row_blank = every other: Cell {
+    if other.row == cell.row { sheet.is_blank(other) }
+  }
+
+  is_column_blank = every other: Cell {
+    if other.column == cell.column { sheet.is_blank(other) }
+  }
+
+  is_row_blank or is_column_blank
+}
+
+spec fn may_be_skipped(sheet: Sheet, cell: Cell) -> Bool {
+  is_beside_title = any title: Cell { title.row == cell.row and is_plain_title(sheet, title) }
+  sheet.is_blank(cell) and (is_beside_title or is_in_blank_line(sheet, cell))
+}
+
 pub fn mark_as(edit report: Report, blocks: [Block], role: Role) {
+  // Values skips only a blank in a plain title's row, a wholly blank row or a wholly blank column.
+  claim every cell: Cell {
+    if role == :value and any block in blocks { block.has(cell) } {
+      report.sheet.mark_at(cell) == :value or may_be_skipped((old report).sheet, cell)
+    }
+  }
+
+  // It leaves what isn't selected as it was.
+  claim every cell: Cell {
+    if role == :value and not any block in blocks { block.has(cell) } {
+      report.sheet.mark_at(cell).role() == (old report).sheet.mark_at(cell).role()
+    }
+  }
+
   match role {
     :heading => mark_headings(edit report, blocks)
-    :value => for block in blocks { paint(edit report, without_gaps(report, block), :value) }
+    :value => for done, block in blocks {
+      invariant has_same_text(report.sheet, (old report).sheet)
+      invariant every cell: Cell {
+        if any it in blocks[..done] { it.has(cell) } {
+          report.sheet.mark_at(cell) == :value or may_be_skipped((old report).sheet, cell)
+        } else {
+          report.sheet.mark_at(cell) == (old report).sheet.mark_at(cell)
+        }
+      }
+
+      paint(edit report, without_gaps(report, block), :value)
+    }
     :total => for block in blocks { mark_totals(edit report, block) }
     :footnote => for block in blocks { paint(edit report, block.cells(), :footnote) }
     :unmarked => for block in blocks { paint(edit report, block.cells(), :unmarked) }
@@ -20,12 +63,23 @@ pub fn mark_as(edit report: Report, blocks: [Block], role: Role) {
 }
 
 fn paint(edit report: Report, cells: List<Cell>, mark: Mark) {
+  claim has_same_text(report.sheet, (old report).sheet)
+  claim every cell: Cell {
+    is_painted = cells.has(cell) and report.sheet.has(cell)
+    report.sheet.mark_at(cell) == if is_painted { mark } else { (old report).sheet.mark_at(cell) }
+  }
+
   for cell in cells { report.sheet.set_mark(cell, mark) }
 }
 
 // The row of a plain title, or a row or column with nothing in it, is a gap in the layout and holds
 // no observations. It's only marked if the whole block is blank.
 fn without_gaps(report: Report, block: Block) -> List<Cell> {
+  claim every cell in result { block.has(cell) }
+  claim every cell: Cell {
+    if block.has(cell) { result.has(cell) or may_be_skipped(report.sheet, cell) }
+  }
+
   sheet = report.sheet
   if block.cells().all(cell => sheet.is_blank(cell)) { return block.cells() }
 
@@ -33,6 +87,13 @@ fn without_gaps(report: Report, block: Block) -> List<Cell> {
   columns = Set.of(filled.map(cell => cell.column))
   titles = Set.of(LoneCells(sheet).plain_titles.filter(cell => is_label(report, cell)))
   rows = Set.of(filled.filter(cell => block.has(cell) or not titles.has(cell)).map(it => it.row))
+  prove every cell: Cell {
+    if not sheet.is_blank(cell) {
+      is_title = is_plain_title(sheet, cell) and not block.has(cell)
+      columns.has(cell.column) and (rows.has(cell.row) or is_title)
+    }
+  }
+
   block.cells().filter(cell => rows.has(cell.row) and columns.has(cell.column))
 }
 

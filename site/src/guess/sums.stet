@@ -4,6 +4,7 @@ import ../rules/footnotes { Note, notes_in }
 import ../rules/headings { Level }
 import ../rules/mark { Rank, Sum }
 import ../rules/report { Report }
+import ../rules/sheet { Sheet }
 import ../rules/totals { Check, check }
 
 // So that a large table stays quick, only this many totals of a line are tried, and the search
@@ -14,9 +15,25 @@ const most_misfits = 8
 const exact_points = 4
 const close_points = 3
 
+spec fn is_guess(sheet: Sheet, cell: Cell) -> Bool {
+  sheet.mark_at(cell) is :total(sum) and sum.is_guessed
+}
+
+spec fn differs_only_in_guesses(before: Sheet, after: Sheet) -> Bool {
+  every cell: Cell {
+    if is_guess(before, cell) {
+      is_guess(after, cell)
+    } else {
+      after.mark_at(cell) == before.mark_at(cell)
+    }
+  }
+}
+
 // Only a sum that `is_guessed` is changed. One line's rank affects the others, so there are two
 // passes.
 pub fn fit_sums(edit report: Report) {
+  claim differs_only_in_guesses((old report).sheet, report.sheet)
+
   (levels, notes) = (report.levels(), notes_in(report.sheet))
   for _ in 0..2 {
     var misfits = 0
@@ -30,6 +47,10 @@ pub fn fit_sums(edit report: Report) {
 data Line { sum: Sum, cells: List<Cell> }
 
 fn guessed_lines(report: Report) -> List<Line> {
+  claim every line in result {
+    line.sum.is_guessed and every cell in line.cells { is_guess(report.sheet, cell) }
+  }
+
   var lines = Map<(Sum, Int), Line>()
   for cell in report.sheet.cells_marked(:total) {
     sum = report.sheet.mark_at(cell).sum() else continue
@@ -43,6 +64,9 @@ fn guessed_lines(report: Report) -> List<Line> {
 
 // Returns whether the line now mostly adds up.
 fn fit_line(edit report: Report, line: Line, levels: [Level], notes: [Note]) -> Bool {
+  proved require line.sum.is_guessed and every cell in line.cells { is_guess(report.sheet, cell) }
+  claim differs_only_in_guesses((old report).sheet, report.sheet)
+
   sample = line.cells.first_items(sample_size)
   enough = 2 * sample.size + 1
   var best = line.sum, best_score = score(report, sample, line.sum, levels, notes)
@@ -63,6 +87,8 @@ fn fit_line(edit report: Report, line: Line, levels: [Level], notes: [Note]) -> 
 
 // The simplest come first. A row of totals adds up or down, but a single cell may add any way.
 fn candidates(line: Line) -> List<Sum> {
+  claim every sum in result { sum.is_guessed }
+
   var sums = List<Sum>()
   for same_heading in [false, true] {
     for rank in Rank.all {

@@ -55,6 +55,15 @@ pub fn Sheet.mark_at(self, cell: Cell) -> Mark {
   if @has(cell) { @rows[cell.row][cell.column].mark } else { :unmarked }
 }
 
+// Whether two sheets differ only in their marks.
+pub spec fn has_same_text(a: Sheet, b: Sheet) -> Bool {
+  every cell: Cell {
+    a.has(cell) == b.has(cell)
+      and a.text_at(cell) == b.text_at(cell)
+      and a.indent_at(cell) == b.indent_at(cell)
+  }
+}
+
 pub fn Sheet.set_mark(edit self, cell: Cell, mark: Mark) {
   claim if @has(cell) { @mark_at(cell) == mark }
   claim every other: Cell {
@@ -62,6 +71,7 @@ pub fn Sheet.set_mark(edit self, cell: Cell, mark: Mark) {
   }
 
   claim every other: Cell { @text_at(other) == (old self).text_at(other) }
+  claim has_same_text(self, old self)
 
   if @has(cell) { @rows[cell.row][cell.column].mark = mark }
 }
