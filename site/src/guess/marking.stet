@@ -33,9 +33,17 @@ pub fn mark_as(edit report: Report, blocks: [Block], role: Role) {
     }
   }
 
-  // It leaves what isn't selected as it was.
+  // Totals leaves no selected value behind, to be exported as a record.
   claim every cell: Cell {
-    if role == :value and not any block in blocks { block.has(cell) } {
+    was_figure = (old report).sheet.mark_at(cell) is :value | :total(_)
+    if role == :total and was_figure and any block in blocks { block.has(cell) } {
+      report.sheet.mark_at(cell) is :total(_)
+    }
+  }
+
+  // Neither changes the role of a cell that isn't selected.
+  claim every cell: Cell {
+    if role is :value | :total and not any block in blocks { block.has(cell) } {
       report.sheet.mark_at(cell).role() == (old report).sheet.mark_at(cell).role()
     }
   }
@@ -54,7 +62,18 @@ pub fn mark_as(edit report: Report, blocks: [Block], role: Role) {
 
       paint(edit report, without_gaps(report, block), :value)
     }
-    :total => for block in blocks { mark_totals(edit report, block) }
+    :total => for done, block in blocks {
+      invariant every cell: Cell {
+        (before, after) = ((old report).sheet.mark_at(cell), report.sheet.mark_at(cell))
+        if any it in blocks[..done] { it.has(cell) } {
+          after is :total(_) or before is not :value | :total(_)
+        } else {
+          after == before
+        }
+      }
+
+      mark_totals(edit report, block)
+    }
     :footnote => for block in blocks { paint(edit report, block.cells(), :footnote) }
     :unmarked => for block in blocks { paint(edit report, block.cells(), :unmarked) }
   }
@@ -109,6 +128,15 @@ fn is_label(report: Report, cell: Cell) -> Bool {
 
 // A whole row can be selected by its number, so its label is left out. Totals are left as they are.
 fn mark_totals(edit report: Report, block: Block) {
+  claim every cell: Cell {
+    (before, after) = ((old report).sheet.mark_at(cell), report.sheet.mark_at(cell))
+    if before is :total(_) or not block.has(cell) {
+      after == before
+    } else if before == :value {
+      after is :total(_)
+    }
+  }
+
   is_tall = block.bottom - block.top > block.right - block.left
   sum = Sum { toward: if is_tall { :left } else { :up }, is_guessed: true }
   var cells = block.cells().filter(cell => match report.sheet.mark_at(cell) {
@@ -122,6 +150,11 @@ fn mark_totals(edit report: Report, block: Block) {
   // A row of missing figures has a missing total, which a total of these mustn't pass over.
   columns = Set.of(cells.map(cell => cell.column))
   for label in labels_of_missing_rows(report.sheet) {
+    invariant every cell in cells { block.has(cell) }
+    invariant every cell: Cell {
+      if block.has(cell) and report.sheet.mark_at(cell) == :value { cells.has(cell) }
+    }
+
     beside = columns.keys().map(column => Cell { ..label, column })
     cells.extend(beside.filter(cell => block.has(cell) and cell != label))
   }

@@ -59,3 +59,10 @@ test "a sum that a person has chosen is never changed, even to make it add up" {
   mark(edit report, "A2", :total)
   expect parts(report) == ["A1"]
 }
+
+test "a total that's blank can be marked on its own, and is then listed as not given" {
+  var report = report_of("Hull|1\nRye|2\nTotal|")
+  mark(edit report, "B1:B2", :value)
+  mark(edit report, "B3", :total)
+  expect check_all(report, [], []).map(it => (it.cell, it.verdict)) == [(at("B3"), :unstated)]
+}
