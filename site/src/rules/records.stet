@@ -1,5 +1,5 @@
 // One record for each cell that's marked as a value.
-import ./cell { Cell }
+import ./cell { Cell, is_in_reading_order }
 import ./figure { Figure, Reading }
 import ./footnotes { Label, Note, notes_in }
 import ./headings { Dispute, Level, Ruling, rulings }
@@ -25,6 +25,7 @@ pub type Tidy {
   pub readonly notes: List<Note>,
   pub readonly records: List<Record>,
 }
+  claim is_in_reading_order(@records.map(record => record.cell))
   claim every record in @records {
     record.rulings.size == @levels.size and record.headings.size == @levels.size
   }
@@ -100,6 +101,11 @@ pub proof fn kept_marks_read_alike(
 }
 
 pub fn Tidy.record_at(self, cell: Cell) -> read Record? {
+  claim if result is some(found) { found.cell == cell and @records.has(found) }
+  claim every it in @records {
+    if it.cell == cell { result == it }
+  }
+
   record = try @records.get(@records.partition_point(it => it.cell < cell))
   if record.cell == cell { record } else { none }
 }

@@ -83,6 +83,8 @@ pub fn Sheet.cells_marked(self, role: Role) -> List<Cell> {
       == if @has(cell) and @mark_at(cell).role() == role { 1 } else { 0 }
   }
 
+  claim is_in_reading_order(result)
+
   @whole().cells().filter(cell => @mark_at(cell).role() == role)
 }
 
