@@ -76,8 +76,16 @@ pub fn Block.cells(self) -> List<Cell> {
   cells
 }
 
+// A is 1, Z is 26 and AA is 27.
+spec fn column_number(name: [u8]) -> Int {
+  last = name.last() else return 0
+  26 * column_number(name[..name.size - 1]) + Int(last) - Int('A') + 1
+}
+
 // Columns are named A to Z, then AA, AB and so on.
 pub fn column_name(column: Index) -> Text {
+  claim column_number(result) == column + 1 and every byte in result.bytes { byte is 'A'..='Z' }
+
   letter = Char(u8(Int('A') + column % 26))
   if column < 26 { "{letter}" } else { "{column_name(column / 26 - 1)}{letter}" }
 }

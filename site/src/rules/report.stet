@@ -1,10 +1,10 @@
 // Everything that a person has pasted and said about it. All else is worked out from this.
 import json { Json }
-import ./cell { Block, Cell, Index, first_cell, parse_ranges }
+import ./cell { Block, Cell, Index, column_name, first_cell, parse_ranges }
 import ./headings { Decisions, Heading, Level }
 import ./mark { LevelId, Reach }
 import ./number { DecimalMark }
-import ./sheet { Sheet }
+import ./sheet { Sheet, has_same_text }
 
 pub data LevelSettings { name: Text = "", is_nested: Bool = true }
 
@@ -27,7 +27,11 @@ pub fn Report.original(self, cell: Cell) -> Cell {
 }
 
 // A cell's address in the original spreadsheet.
-pub fn Report.address(self, cell: Cell) -> Text { @original(cell).address() }
+pub fn Report.address(self, cell: Cell) -> Text {
+  claim result == "{column_name(@origin.column + cell.column)}{@origin.row + cell.row + 1}"
+
+  @original(cell).address()
+}
 
 // Blocks as ranges of the original spreadsheet, such as "B4:C5 F8".
 pub fn Report.ranges(self, blocks: [Block]) -> Text {
@@ -136,6 +140,15 @@ pub fn Report.add_level(edit self, name: Str = "") -> LevelId {
 // Lays these marks and settings over another table, such as next month's. Decisions were about this
 // table's values, so they're left behind.
 pub fn Report.carried_to(self, fresh: Report) -> Report {
+  claim has_same_text(result.sheet, fresh.sheet)
+  claim every cell: Cell {
+    if fresh.sheet.has(cell) { result.sheet.mark_at(cell) == @sheet.mark_at(cell) }
+  }
+
+  claim result.origin == @origin and result.decimal_mark == @decimal_mark
+  claim result.is_rounded == @is_rounded and result.level_settings == @level_settings
+  claim result.decisions.size == 0
+
   var sheet = copy fresh.sheet
   for cell in sheet.whole().cells() { sheet.set_mark(cell, @sheet.mark_at(cell)) }
 

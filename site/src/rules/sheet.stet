@@ -20,6 +20,13 @@ pub Sheet is Json
 // Short rows are filled out with blanks. Blank rows and columns are dropped from the end, but not
 // from the start, since that would change the other cells' addresses.
 pub fn Sheet.new(texts: [List<Text>]) -> Sheet {
+  // No text is lost, moved or made up.
+  claim if succeeds {
+    every cell: Cell {
+      result.text_at(cell) == unicode.trim(texts.get(cell.row)?.get(cell.column) else "")
+    }
+  }
+
   last_filled = texts.map(row => row.find_last_where(text => not unicode.trim(text).is_empty()))
   height = (last_filled.find_last_where(last => last is not none) else fail Refusal.empty) + 1
   width = (last_filled.filter_map(last => last).max() else 0) + 1
