@@ -1,7 +1,7 @@
 // The records as flat rows, and those as CSV or JSON.
 import csv
 import json
-import ./footnotes { is_explained }
+import ./footnotes { Note, is_explained }
 import ./headings { Ruling }
 import ./records { Record, Tidy }
 import ./report { Report }
@@ -39,6 +39,10 @@ spec fn Flat.field(self, row: Int, column: Str) -> Field? {
 spec fn names_rivals(text: [u8], report: Report, ruling: Ruling) -> Bool {
   :disputed(rivals) = ruling else return true
   every rival in rivals { text.contains("({report.address(rival)})") }
+}
+
+spec fn is_cited(note: Note, record: Record) -> Bool {
+  note.marker is some(marker) and record.markers.has(marker)
 }
 
 pub fn Flat.new(report: Report, tidy: Tidy) -> Flat {
@@ -82,6 +86,23 @@ pub fn Flat.new(report: Report, tidy: Tidy) -> Flat {
   claim every i, record in tidy.records {
     result.field(i, "undecided") is some(field)
       and every ruling in record.rulings { names_rivals(field.as_text(), report, ruling) }
+  }
+
+  // A row has the notes that its record points to, and those that no record does.
+  claim every i, record in tidy.records {
+    every note in tidy.notes {
+      if is_cited(note, record) {
+        result.field(i, "footnotes") is some(field) and field.as_text().contains(note.text)
+      }
+    }
+  }
+
+  claim every i in 0..tidy.records.size {
+    every note in tidy.notes {
+      if not any record in tidy.records { is_cited(note, record) } {
+        result.field(i, "table_notes") is some(field) and field.as_text().contains(note.text)
+      }
+    }
   }
 
   table_notes = joined(tidy.table_notes().map(note => note.text))
@@ -153,6 +174,10 @@ fn disputes(report: Report, tidy: Tidy, record: Record) -> List<Text> {
 
 // A marker that no note explains is kept as it is.
 pub fn footnotes_of(tidy: Tidy, record: Record) -> List<Text> {
+  claim every note in tidy.notes {
+    if is_cited(note, record) { result.has(note.text) }
+  }
+
   unexplained = record.markers.filter(marker => not is_explained(marker, tidy.notes))
   tidy.notes_for(record).map(note => note.text) + unexplained
 }
@@ -161,7 +186,13 @@ fn text_field(text: Str) -> Field {
   if text.is_empty() { :missing } else { :text(text) }
 }
 
-fn joined(texts: [Text]) -> Field { text_field(texts.join(" | ")) }
+fn joined(texts: [Text]) -> Field {
+  claim result.as_text() == texts.join(" | ")
+    and (result == :missing) == result.as_text().is_empty()
+  claim every text in texts { result.as_text().contains(text) }
+
+  text_field(texts.join(" | "))
+}
 
 // The names of the columns, and then each row.
 pub fn Flat.lines(self) -> List<List<Text>> {

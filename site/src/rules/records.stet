@@ -30,6 +30,14 @@ pub type Tidy {
     record.rulings.size == @levels.size and record.headings.size == @levels.size
   }
 
+spec fn points_to(report: Report, record: Record, notes: [Note], marker: Text) -> Bool {
+  Figure(report.sheet.text_at(record.cell), report.decimal_mark, notes).markers.has(marker)
+    or any ruling in record.rulings {
+      ruling.heading() is some(cell)
+        and Label(report.sheet.text_at(cell), notes).markers.has(marker)
+    }
+}
+
 pub fn Tidy.new(report: Report) -> Tidy {
   // Each value yields exactly one record, and a total or any other cell yields none.
   claim every cell: Cell {
@@ -64,9 +72,17 @@ pub fn Tidy.new(report: Report) -> Tidy {
     }
   }
 
+  // It has the markers of its own cell and of its headings, and no others.
+  claim every record in result.records {
+    every marker: Text {
+      record.markers.has(marker) == points_to(report, record, result.notes, marker)
+    }
+  }
+
   levels = report.levels()
   notes = notes_in(report.sheet)
   records = report.sheet.cells_marked(:value).map(cell => Record(report, cell, levels, notes))
+  prove records.map(record => record.cell) == report.sheet.cells_marked(:value)
   Tidy { levels, notes, records }
 }
 
@@ -74,15 +90,28 @@ pub fn Record.new(report: Report, cell: Cell, levels: [Level], notes: [Note]) ->
   figure = Figure(report.sheet.text_at(cell), report.decimal_mark, notes)
   found = rulings(levels, cell, report.decisions)
   labels = found.map(ruling => ruling.heading().map(it => Label(report.sheet.text_at(it), notes)))
-  inherited = labels.flat_map(label => label?.markers else [])
 
   Record {
     cell,
     reading: figure.reading,
     rulings: found,
     headings: labels.map(label => label?.text),
-    markers: Set.of(figure.markers + inherited).keys(),
+    markers: all_markers(figure, labels),
   }
+}
+
+fn all_markers(figure: Figure, labels: [Label?]) -> List<Text> {
+  claim every marker: Text {
+    is_inherited = any label in labels { label is some(it) and it.markers.has(marker) }
+    result.has(marker) == (figure.markers.has(marker) or is_inherited)
+  }
+
+  inherited = labels.flat_map(label => label?.markers else [])
+  prove every marker: Text {
+    inherited.has(marker) == any label in labels { label is some(it) and it.markers.has(marker) }
+  }
+
+  Set.of(figure.markers + inherited).keys()
 }
 
 // Once marks are kept, the same text is read as the same number, given the same footnotes.
