@@ -40,9 +40,16 @@ pub fn Number.printed(self, mark: DecimalMark) -> Text {
   if fraction is some(digits) { "{grouped}{mark.sign}{digits}" } else { grouped }
 }
 
+spec fn has_digit(text: [u8]) -> Bool {
+  any byte in text { byte is '0'..='9' }
+}
+
 // Reads a figure such as "1,234.5", "(12)", "−€3" or "45%", which is 45.
 pub fn Number.parse(text: Str, mark: DecimalMark) -> Number? {
   claim if text.is_blank() { result is none }
+
+  // Nor is a dash or any other placeholder read as zero.
+  claim if result is not none { has_digit(text) }
 
   if text.is_blank() { return none }
   (is_negative, unsigned) = split_sign(without_unit(text))
@@ -51,6 +58,8 @@ pub fn Number.parse(text: Str, mark: DecimalMark) -> Number? {
 }
 
 fn without_unit(text: Str) -> Str {
+  claim if has_digit(result) { has_digit(text) }
+
   var rest = text.trim().trim_suffix("%")
   for sign in currency_signs { rest = rest.trim_prefix(sign).trim_suffix(sign) }
 
@@ -58,6 +67,8 @@ fn without_unit(text: Str) -> Str {
 }
 
 fn split_sign(text: Str) -> (Bool, Str) {
+  claim if has_digit(result.1) { has_digit(text) }
+
   if text.strip_prefix("(")?.strip_suffix(")") is some(inside) { return (true, inside) }
   for sign in minus_signs {
     if text.strip_prefix(sign) is some(rest) { return (true, rest) }
@@ -67,6 +78,8 @@ fn split_sign(text: Str) -> (Bool, Str) {
 }
 
 fn parse_unsigned(text: Str, mark: DecimalMark) -> Number? {
+  claim if result is not none { has_digit(text) }
+
   (grouped, after_mark) = text.cut_text(mark.sign)
   whole = try ungrouped(grouped, mark)
   if whole.size > max_whole_digits { return none }
@@ -80,6 +93,8 @@ fn parse_unsigned(text: Str, mark: DecimalMark) -> Number? {
 // The last group has to have three digits, so that "1,5" is never taken for 15. Those before it may
 // have two, as they do in India.
 fn ungrouped(text: Str, mark: DecimalMark) -> Text? {
+  claim if result is some(digits) and has_digit(digits) { has_digit(text) }
+
   var uniform: Text = text
   for separator in group_separators { uniform = uniform.replace(separator, mark.separator) }
   groups = uniform.split_text(mark.separator)

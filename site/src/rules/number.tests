@@ -26,6 +26,27 @@ test "a number reads back from the way it's printed" (whole: i32, cents: u8, mar
   expect Number.parse(number.printed(mark), mark) == number
 }
 
+type Digit = Int where 0 <= it <= 9
+
+fn written(digits: [Digit]) -> Text { digits.map(digit => "{digit}").join("") }
+
+test "a figure is exported with the very digits that were printed" (
+  wholes: List<Digit>,
+  decimals: List<Digit>,
+  mark: DecimalMark,
+) {
+  sign = each("", "-")
+  whole = each("0", "7" + written(wholes.first_items(14)))
+  fraction = written(decimals.first_items(16)) + each("3", "30")
+  expect plain("{sign}{whole}{mark.sign}{fraction}", mark: mark) == "{sign}{whole}.{fraction}"
+}
+
+test "a figure may have 15 digits before the point and 18 after, and no more" {
+  (whole, fraction) = ("9".repeat(15), "9".repeat(18))
+  expect plain("-{whole}.{fraction}") == "-{whole}.{fraction}"
+  expect plain(each("9{whole}", "0.{fraction}9")) is none
+}
+
 test "no text makes the reader panic" (text: Text, mark: DecimalMark) {
   if Number.parse(text, mark) is not none { expect text.bytes.any(byte => byte.is_digit()) }
 }
