@@ -77,6 +77,11 @@ pub fn Flat.new(report: Report, tidy: Tidy) -> Flat {
     every level, heading in record.headings { result.rows[i][level].as_text() == (heading else "") }
   }
 
+  claim every i, record in tidy.records {
+    cells = record.rulings.filter_map(ruling => ruling.heading())
+    result.field(i, "heading_cells")?.as_text() == cells.map(cell => report.address(cell)).join(" ")
+  }
+
   // `undecided` is filled in just for a disputed value, and gives the address of every rival.
   claim every i, record in tidy.records {
     (result.field(i, "undecided") == :missing)

@@ -12,12 +12,30 @@ const units: List<Text> = ["m²", "m³", "km²", "km³", "cm²", "cm³", "ft²",
 // `text` is the whole note. `marker` is in its plain form, so "(a)", "a." and "ᵃ" are all "a".
 pub data Note { cell: Cell, marker: Text?, text: Text }
 
+spec fn are_kept(lines: [Str], notes: [Note]) -> Bool {
+  every line in lines {
+    line.is_blank() or any note in notes { note.text.contains(line.trim()) }
+  }
+}
+
 // Each line of a footnote cell is a note. A marker that's alone in its cell belongs to the next.
 pub fn notes_in(sheet: Sheet) -> List<Note> {
+  claim every cell: Cell {
+    if sheet.mark_at(cell) == :footnote { are_kept(sheet.text_at(cell).lines(), result) }
+  }
+
   var notes = List<Note>()
-  for cell in sheet.cells_marked(:footnote) {
-    for line in sheet.text_at(cell).lines() {
+  cells = sheet.cells_marked(:footnote)
+  for done, cell in cells {
+    invariant every it in cells[..done] { are_kept(sheet.text_at(it).lines(), notes) }
+
+    lines = sheet.text_at(cell).lines()
+    for lines_done, line in lines {
+      invariant every it in cells[..done] { are_kept(sheet.text_at(it).lines(), notes) }
+      invariant are_kept(lines[..lines_done], notes)
+
       if line.is_blank() { continue }
+      spec before = notes
       var text: Text = line.trim()
       if notes.last() is some(last) and is_lone_marker(last, cell) {
         text = "{last.text} {text}"
@@ -25,6 +43,9 @@ pub fn notes_in(sheet: Sheet) -> List<Note> {
       }
 
       notes.push(Note { cell, marker: opening_marker(text), text })
+      prove notes[notes.size - 1].text.contains(line.trim())
+      prove every i, note in before { i < notes.size and notes[i].text.starts_with(note.text) }
+      prove are_kept(lines[..lines_done], notes)
     }
   }
 

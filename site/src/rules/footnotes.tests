@@ -27,6 +27,13 @@ test "a marker in a cell of its own is joined to the note beside it" {
   expect notes[0].marker == "a"
 }
 
+test "each line of a cell is a note, and only a lone marker is joined to what's beside it" {
+  var sheet = Sheet([["a Revised\n\n b Partial", "c Late"], ["d"], ["e Withheld"]])
+  paint(edit sheet, "A1:B3", :footnote)
+  expect notes_in(sheet).map(note => note.text)
+    == ["a Revised", "b Partial", "c Late", "d", "e Withheld"]
+}
+
 test "markers come off the end of a cell" {
   expect split(each("120ᵃ", "120 (a)", "120[a]", "120a", "120 a")) == "120|a"
   expect split("Wick¹,²") == "Wick|1|2"

@@ -1,6 +1,7 @@
+import csv
 import json
 import test_tabs { BrowserTab, open_tab }
-import ../steps { cell, mark, open_example }
+import ../steps { cell, mark, open_example, paste }
 
 with test_tabs
 
@@ -34,6 +35,17 @@ test "an export warns of undecided values, and has the decision once it's made" 
   export_as(tab, "Download JSON")
   records = json.parse(tab.downloads()[0].text())
   expect records.root().item(2).at("Days").text() == "Weekday"
+}
+
+test "a formula is defused in a copy for a spreadsheet, and unaltered in the CSV" {
+  tab = open_tab("/")
+  paste(tab, "Hull\t=1+1\t(5)", "Mark it myself")
+  mark(tab, "B1:C1", "Values")
+  export_as(tab, "Copy for a spreadsheet")
+  copied = csv.rows(tab.copied() else "", '\t')
+  expect copied[1..].map(row => row[..3].join("|")) == ["|text|'=1+1", "-5|number|(5)"]
+  export_as(tab, "Download CSV")
+  expect tab.downloads()[0].text().lines()[1] == ",text,=1+1,B1,,,,"
 }
 
 test "there's nothing to export until a value is marked" {
