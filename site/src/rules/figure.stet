@@ -1,6 +1,6 @@
 // What a value's or a total's cell holds.
 import ./footnotes { Label, Note, is_explained }
-import ./number { DecimalMark, Number }
+import ./number { DecimalMark, Number, has_digit }
 
 // A blank has a case of its own, so that there's no number to mistake for it.
 pub type Reading = number(Number) | blank | text
@@ -13,6 +13,7 @@ pub data Figure { reading: Reading, markers: List<Text> = [] }
 
 pub fn Figure.new(text: Str, mark: DecimalMark, notes: [Note]) -> Figure {
   claim (result.reading == :blank) == text.is_empty()
+  claim if result.reading is :number(_) { has_digit(text) }
 
   if text.is_empty() { return Figure { reading: :blank } }
 

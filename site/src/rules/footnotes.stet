@@ -103,7 +103,14 @@ fn translate(chars: [Char], from: [Char], to: [Char]) -> Text {
 // A cell's text, with the markers at its end taken off.
 pub data Label { text: Text, markers: List<Text> }
 
+// Taking markers off adds nothing, such as a digit that would make a number of a placeholder.
+spec fn is_made_from(rest: [u8], text: [u8]) -> Bool {
+  every byte in rest { text.has(byte) }
+}
+
 pub fn Label.new(text: Str, notes: [Note]) -> Label {
+  claim is_made_from(result.text, text)
+
   var label = Label { text: unicode.trim(text), markers: [] }
   while (plain_marker(label.text) else doubtful_marker(label.text, notes)) is some((rest, marker)) {
     label.text = unicode.trim(rest).trim_suffix(",")
@@ -115,6 +122,8 @@ pub fn Label.new(text: Str, notes: [Note]) -> Label {
 
 // Takes off a symbol or a superscript, which is a marker whether or not a note explains it.
 fn plain_marker(text: Str) -> (Text, Text)? {
+  claim if result is some((rest, _)) { is_made_from(rest, text) }
+
   if text.split_in(ascii_set(" /")).last() is some(word) and units.has(word) { return none }
   chars = text.char_list()
   start = chars.size - marker_length(chars.reversed())
@@ -123,6 +132,8 @@ fn plain_marker(text: Str) -> (Text, Text)? {
 
 // The ends of "Weight (t)" and "5m" are more likely units, so they only count if a note says so.
 fn doubtful_marker(text: Str, notes: [Note]) -> (Text, Text)? {
+  claim if result is some((rest, _)) { is_made_from(rest, text) }
+
   if text.strip_suffix("]")?.cut_last('[') is some((rest, some(marker))) {
     if is_short_number(marker) or is_explained(marker, notes) { return (rest, marker) }
   }

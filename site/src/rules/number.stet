@@ -40,7 +40,7 @@ pub fn Number.printed(self, mark: DecimalMark) -> Text {
   if fraction is some(digits) { "{grouped}{mark.sign}{digits}" } else { grouped }
 }
 
-spec fn has_digit(text: [u8]) -> Bool {
+pub spec fn has_digit(text: [u8]) -> Bool {
   any byte in text { byte is '0'..='9' }
 }
 
