@@ -15,7 +15,11 @@ pub data Record {
   markers: List<Text>,
 }
 
-pub fn Record.is_disputed(self) -> Bool { @rulings.any(ruling => ruling is :disputed(_)) }
+pub fn Record.is_disputed(self) -> Bool {
+  claim result == any ruling in @rulings { ruling != :unclaimed and ruling.heading() is none }
+
+  @rulings.any(ruling => ruling is :disputed(_))
+}
 
 // Its headings in a line, such as "2024 · North · Wick".
 pub fn Record.path(self) -> Text { @headings.filter_map(heading => heading).join(" · ") }

@@ -29,6 +29,13 @@ test "sums are exact" {
   expect verdict_of("0.31|0.1|0.2") == :differs
 }
 
+test "a sum and its difference are shown with every decimal that they need" {
+  var report = figures("4|1|2.25")
+  total(edit report, "A1", :right)
+  found = checked(report, "A1")
+  expect found.added?.plain() == "3.25" and found.difference()?.plain() == "0.75"
+}
+
 test "a blank part leaves a total unchecked, even if the rest add up" {
   expect verdict_of(each("5||5", "9||5", "5|..|5")) == :incomplete
   expect verdict_of("|0|0") == :unstated

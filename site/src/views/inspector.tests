@@ -1,5 +1,5 @@
 import test_tabs { css, open_tab }
-import ../steps { cell, cells_with, facts_of, open_example, select }
+import ../steps { cell, cells_with, facts_of, open_example, paste, select }
 
 with test_tabs
 
@@ -21,6 +21,13 @@ test "a total's card says how far out it is, or why it can't be checked" {
   expect tab.is_visible("It’s 90 more than its parts.")
   expect facts_of(tab, "C11") == ["The table says 1,377", "Sum of 3 parts 1,377"]
   expect tab.is_visible("It can’t be checked, since there’s no number in C9.")
+}
+
+test "a subtotal's parts stop at its group, though the group before has no subtotal" {
+  tab = open_tab("/")
+  table = "Town|Visits\nEast\n  Deal|9\nNorth\n  Hull|1\n  York|2\n  Total|3"
+  paste(tab, table.replace("|", "\t"), "Start with a draft")
+  expect facts_of(tab, "B7") == ["The table says 3", "Sum of 2 parts 3"]
 }
 
 test "rivals are flagged until they're decided, for one value or for all" {
