@@ -10,6 +10,11 @@ import ./marking { mark_as }
 import ./reach { possible_groups }
 
 pub fn without_marks(report: Report) -> Report {
+  claim every cell: Cell { result.sheet.mark_at(cell) == :unmarked }
+
+  // An old decision mustn't settle a dispute between new marks.
+  claim result.decisions.size == 0
+
   var cleared = Report { ..copy report, level_settings: Map(), decisions: Map() }
   for cell in report.sheet.whole().cells() { cleared.sheet.set_mark(cell, :unmarked) }
 

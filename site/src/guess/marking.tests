@@ -2,6 +2,7 @@ import ../examples { Example }
 import ../rules/cell { parse_ranges }
 import ../rules/helpers { addresses, at, report_of }
 import ../rules/totals { check_all }
+import ./reach { TooManyLevels }
 
 fn mark(edit report: Report, ranges: Str, role: Role) {
   mark_as(edit report, parse_ranges(ranges) else [], role)
@@ -23,6 +24,12 @@ test "a year or a code can be a plain title, but a figure that's alone in its ro
   var report = report_of("101\n|2024\n| Wick|1|2\n||3\n|||4")
   mark(edit report, "D1:D5", :value)
   expect addresses(report.sheet.cells_marked(:value)) == "D3 D4 D5"
+}
+
+test "nor can one that looks like a year, once it's marked as a value" {
+  var report = report_of("|2024\n||3")
+  mark(edit report, "B1 C1:C2", :value)
+  expect addresses(report.sheet.cells_marked(:value)) == "B1 C1 C2"
 }
 
 test "a column of totals keeps the blank of a row of missing figures" {
@@ -65,4 +72,34 @@ test "a total that's blank can be marked on its own, and is then listed as not g
   mark(edit report, "B1:B2", :value)
   mark(edit report, "B3", :total)
   expect check_all(report, [], []).map(it => (it.cell, it.verdict)) == [(at("B3"), :unstated)]
+}
+
+type Row = Int where 0 <= it < 13
+type Column = Int where 0 <= it < 7
+data Drag { from: (Row, Column), to: (Row, Column) }
+data Step { role: Role, drags: List<Drag> }
+
+fn Drag.block(self) -> Block {
+  Block.between(Cell { row: @from.0, column: @from.1 }, Cell { row: @to.0, column: @to.1 })
+}
+
+test "after any steps, each selected text has its role, and no other cell's has changed" (
+  steps: List<Step>,
+) {
+  var report = Example.landings.report()
+  for step in steps.first_items(4) {
+    before = copy report.sheet
+    blocks = step.drags.first_items(3).map(drag => drag.block())
+    mark_as(edit report, blocks, step.role) catch TooManyLevels(_) { return }
+
+    for cell in before.whole().cells() {
+      role = report.sheet.mark_at(cell).role()
+      if not blocks.any(block => block.has(cell)) {
+        expect role == before.mark_at(cell).role()
+      } else if step.role != :total and not before.is_blank(cell) {
+        // Totals leaves a row's label out.
+        expect role == step.role
+      }
+    }
+  }
 }

@@ -14,7 +14,13 @@ pub fn Selection.of_blocks(blocks: [Block]) -> Selection? {
   Selection { earlier: blocks[..blocks.size - 1], anchor: last.start(), head: last.end() }
 }
 
-pub fn Selection.blocks(self) -> List<Block> { @earlier + [Block.between(@anchor, @head)] }
+pub fn Selection.blocks(self) -> List<Block> {
+  claim every block: Block {
+    result.has(block) == (@earlier.has(block) or block == Block.between(@anchor, @head))
+  }
+
+  @earlier + [Block.between(@anchor, @head)]
+}
 
 // Each cell once, in reading order.
 pub fn Selection.all_cells(self) -> List<Cell> {
