@@ -79,6 +79,12 @@ pub fn Report.levels(self) -> List<Level> {
     }
   }
 
+  claim every level in result {
+    every heading in level.headings {
+      heading.is_empty_group == heads_nothing(@sheet, heading, level.headings)
+    }
+  }
+
   var levels = Map<LevelId, Level>()
   marked = @sheet.cells_marked(:heading)
   for done, cell in marked {
@@ -115,7 +121,30 @@ spec fn is_marked(sheet: Sheet, heading: Heading, level: LevelId) -> Bool {
   sheet.mark_at(heading.cell) == :heading(level, heading.reach) and not sheet.is_blank(heading.cell)
 }
 
+// Whether a label keeps to its own row, which has nothing more in it, in a level of groups.
+spec fn heads_nothing(sheet: Sheet, label: Heading, level: [Heading]) -> Bool {
+  toward = label.reach.toward
+  has_groups = any other in level {
+    other.reach.toward == toward and other.reach.spread == :onward
+  }
+
+  is_row_empty = every cell: Cell {
+    if label.cell.steps_to(cell, toward) > 0 { sheet.is_blank(cell) }
+  }
+
+  toward is :right | :left and label.reach.spread == :straight and has_groups and is_row_empty
+}
+
 fn Report.with_empty_groups(self, headings: [Heading]) -> List<Heading> {
+  claim result.map(it => (it.cell, it.reach)) == headings.map(it => (it.cell, it.reach))
+  claim every cell: Cell {
+    result.count(it => it.cell == cell) == headings.count(it => it.cell == cell)
+  }
+
+  claim every heading in result {
+    heading.is_empty_group == heads_nothing(@sheet, heading, result) or not @sheet.has(heading.cell)
+  }
+
   reaches = Set.of(headings.map(it => it.reach))
   headings.map(heading => {
     Reach { toward, spread } = heading.reach
