@@ -1,3 +1,4 @@
+import ../rules/cell { Block, Cell }
 import ../rules/sheet { Refusal }
 
 // Each row with bars between its cells, and a dot for each space of an indent.
@@ -14,6 +15,23 @@ test "tabs, commas and semicolons are read, with blank lines and indents kept" {
     ";2025\n;\n  Wick;1,200",
   )
   expect rows(Pasted { text }) == ["|2025", "|", "..Wick|1,200"]
+}
+
+table Sample | text: Str   | copied: Str {
+  blank      | ""          | ""
+  figure     | "1,200"     | "1,200"
+  sentence   | "a; b, c"   | "a; b, c"
+  inches     | "12\" pipe" | "12\" pipe"
+  quoted     | "\"a\" b"   | "\"\"\"a\"\" b\""
+  two_lines  | "a\nb"      | "\"a\nb\""
+}
+
+test "each copied cell keeps its text and its address" (pairs: List<(Sample, Sample)>) {
+  ending = each("\n", "\r\n")
+  lines = pairs.map(((a, b)) => "{a.copied}\t{b.copied}{ending}")
+  sheet = Pasted { text: lines.join("") + "end\tend" }.report().sheet
+  expect sheet.whole().cells().map(cell => "{sheet.text_at(cell)}")
+    == pairs.flat_map(((a, b)) => ["{a.text}", "{b.text}"]) + ["end", "end"]
 }
 
 test "a stray quote is text, but one that's never closed is refused" {
@@ -37,6 +55,44 @@ test "HTML keeps its merged cells, its superscripts and the text around it" {
     """
   expect rows(Pasted { html })
     == ["Catch & price||", "Port|1st half|", "|t|£[a]", "....Wick|120¹,²|", "¹ Estimated||"]
+}
+
+type Span = Int where 1 <= it <= 3
+
+test "however cells are merged, each text keeps its address" (spans: List<(Span, Span)>) {
+  whole = Block { top: 0, left: 0, bottom: 4, right: 4 }
+  var html = "<table>", merged = List<Block>()
+  for cell in whole.cells() {
+    if cell.column == 0 { html.add("<tr>") }
+    if merged.any(block => block.has(cell)) { continue }
+
+    (down, across) = spans.get(merged.size) else (1, 1)
+    wanted = Block {
+      ..cell.block(),
+      bottom: min(cell.row + down - 1, whole.bottom),
+      right: min(cell.column + across - 1, whole.right),
+    }
+
+    is_free = wanted.cells().all(it => not merged.any(block => block.has(it)))
+    block = if is_free { wanted } else { cell.block() }
+    (height, width) = (block.bottom - block.top + 1, block.right - block.left + 1)
+    html.add("<td rowspan={height} colspan={width}>{cell.address()}")
+    merged.push(block)
+  }
+
+  sheet = Pasted { html }.report().sheet
+  expect sheet.filled_cells() == merged.map(block => block.start())
+  for cell in sheet.filled_cells() { expect sheet.text_at(cell) == cell.address() }
+}
+
+test "two figures on separate lines of a cell don't run together" {
+  html = "<table><td>" + each("12<br>345", "<p>12<p>345", "<div>12</div>345")
+  expect rows(Pasted { html }) == ["12\n345"]
+}
+
+test "with one table inside another, the plain text is read" {
+  html = "<table><tr><td>a<td><table><tr><td>1</table></table>"
+  expect rows(Pasted { text: "a\t1", html }) == ["a|1"]
 }
 
 test "an indent can be in a class, as Excel writes it" {
