@@ -58,8 +58,10 @@ fn Reader.close(edit self, name: Str) {
 }
 
 fn Reader.add_text(edit self, text: Str) {
-  // The "st" of 1st is no marker, and one in brackets is plain as it is.
-  is_marker = text.split(',').all(part => part.trim().size == 1 or part.trim().to_int() is not none)
+  // The "st" of 1st is no marker, and one in brackets is plain as it is. A leading digit is always
+  // raised, or it would join the figure before it.
+  is_marker = text.get(0) is some('0'..='9')
+    or text.split(',').all(part => part.trim().size == 1 or part.trim().to_int() is not none)
   match @inside {
     "style" => @styles.add(text)
     "script" | "title" => {}

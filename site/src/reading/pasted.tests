@@ -57,6 +57,12 @@ test "HTML keeps its merged cells, its superscripts and the text around it" {
     == ["Catch & price||", "Port|1st half|", "|t|£[a]", "....Wick|120¹,²|", "¹ Estimated||"]
 }
 
+test "a superscript's digits never become part of the figure before it" {
+  markers = each("1", "12") + each("", "*", "†", "a", ",2", ", 2*", " 2")
+  sheet = Pasted { html: "<table><td>120<sup>{markers}</sup>" }.report().sheet
+  expect Figure(sheet.text_at(sheet.last_cell()), :point, []).reading.as_number()?.plain() == "120"
+}
+
 type Span = Int where 1 <= it <= 3
 
 test "however cells are merged, each text keeps its address" (spans: List<(Span, Span)>) {
