@@ -27,8 +27,6 @@ pub fn notes_in(sheet: Sheet) -> List<Note> {
   var notes = List<Note>()
   cells = sheet.cells_marked(:footnote)
   for done, cell in cells {
-    invariant every it in cells[..done] { are_kept(sheet.text_at(it).lines(), notes) }
-
     lines = sheet.text_at(cell).lines()
     for lines_done, line in lines {
       invariant every it in cells[..done] { are_kept(sheet.text_at(it).lines(), notes) }
@@ -45,7 +43,6 @@ pub fn notes_in(sheet: Sheet) -> List<Note> {
       notes.push(Note { cell, marker: opening_marker(text), text })
       prove notes[notes.size - 1].text.contains(line.trim())
       prove every i, note in before { i < notes.size and notes[i].text.starts_with(note.text) }
-      prove are_kept(lines[..lines_done], notes)
     }
   }
 

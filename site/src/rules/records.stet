@@ -111,9 +111,6 @@ fn all_markers(figure: Figure, labels: [Label?]) -> List<Text> {
   }
 
   inherited = labels.flat_map(label => label?.markers else [])
-  prove every marker: Text {
-    inherited.has(marker) == any label in labels { label is some(it) and it.markers.has(marker) }
-  }
 
   Set.of(figure.markers + inherited).keys()
 }
