@@ -68,7 +68,7 @@ fn Reader.add_text(edit self, text: Str) {
     "sup" if is_marker and text != "[" => @text.add(superscript(text))
     else => {
       @text.add(text.replace("\n", " "))
-      @inside = ""
+      if not text.is_blank() { @inside = "" }
     }
   }
 }

@@ -63,6 +63,10 @@ test "a superscript's digits never become part of the figure before it" {
   expect Figure(sheet.text_at(sheet.last_cell()), :point, []).reading.as_number()?.plain() == "120"
 }
 
+test "a marker is still raised if a space comes before its link" {
+  expect rows(Pasted { html: "<table><td>120<sup>\n <a>123</a></sup>" }) == ["120 ¹²³"]
+}
+
 type Span = Int where 1 <= it <= 3
 
 test "however cells are merged, each text keeps its address" (spans: List<(Span, Span)>) {
