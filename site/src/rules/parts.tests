@@ -61,6 +61,15 @@ test "a subtotal adds just its group, and a total every group, however they lie"
   for total, members in expected { expect parts(report, total) == addresses(members) }
 }
 
+test "across columns too, a total keeps to a group that it heads, but not to its own label" {
+  var report = report_of("North|||East|All\n3|1|2|9|12")
+  head(edit report, "Region", "A1:E1", :down, :onward)
+  paint(edit report.sheet, "B2:D2", :value)
+  paint(edit report.sheet, "A2", :total(Sum { toward: :right, rank: :total }))
+  paint(edit report.sheet, "E2", :total(Sum { toward: :left }))
+  expect parts(report, at("A2")) == "B2 C2" and parts(report, at("E2")) == "B2 C2 D2"
+}
+
 test "column headings that are repeated partway down don't end a subtotal" {
   var report = report_of("2024\n1\n2024\n2\n3")
   head(edit report, "Year", "A1 A3", :down, :onward)
