@@ -39,38 +39,71 @@ use *Copy for a spreadsheet*, which defuses formulas.
 
 ## The rules, and what's proved
 
-The rules are in site/src/rules, apart from the page's state and views.
+The rules are in site/src/rules and site/src/guess, apart from the page's state and views. The
+proofs cover calls that return, and stop at the page: that it passes each rule the right table and
+selection, and shows the answer, is only tested.
 
-**Each value yields exactly one record, and totals yield none.** That's proved from the marks to the
-records, and there's one row to export for each record. Which selected cells get the mark, and
-writing the rows as CSV or JSON, are only tested.
+**Each value yields exactly one record, and totals yield none.**
 
-**Blank cells never become zeros.** It's proved that a record is blank just when its cell is, that
-its row then has no value, and that a total which is blank or has a blank part is neither passed nor
-failed. Reading a number out of a cell's text is only tested. A dash isn't read as zero either.
+- Proved: that holds from the marks to the rows of an export. Values marks every selected cell,
+  except that it may skip a blank in a plain title's row, a wholly blank row or a wholly blank column.
+  Totals makes a total of every selected value. Neither changes the role of an unselected cell.
+- Only tested: that those gaps are in fact skipped, which unmarked cells Totals takes, and what
+  Headings, Footnotes, Unmark and Draft mark.
+
+**An exported row says what its cell does.**
+
+- Proved: its value is the number that was read from its own cell, and it has that cell's text,
+  headings and original address. Every row has every column, and no two columns share a name.
+- Only tested: reading a number and printing its digits, taking the markers off a heading, and
+  writing the rows as CSV, as JSON or for a spreadsheet.
+
+**Blank cells never become zeros.**
+
+- Proved: a record is blank just when its cell is, and its row then has no value. Text with no digit,
+  such as a dash, is never a number. A marked blank is a total's part wherever a number would be, and
+  a total that's blank or has a blank part is neither passed nor failed.
+- A blank with no mark is no part, so a total passes over it.
 
 **A value that two headings of one level claim is flagged.** A heading loses its claim only to one that
 reaches in the same direction and is plainly nearer: no farther by rows or by columns, and nearer by
-one of them. It's proved that no other heading that reaches the value is dropped, that two or more
-claimants stay flagged until you choose among exactly those, and that no value is put under a
-heading that faces away from it. Gathering the marks into levels, how far a heading spreads
-sideways, which of two is nearer, and where an inner group ends are only tested.
-You can export while values are flagged.
+one of them.
 
-**Totals are checked against their parts.** It's proved that a total "adds up" just when it equals the
-exact sum of the numbers read from its parts, and that rounding is no excuse unless you allow it.
-Finding and reading the parts is only tested, as is the allowance of half a last digit per figure. A
-total adds the values in its row or column and passes over lesser totals. A total of a line of totals
-adds those as they're printed.
+- Proved: every marked heading that has text is in its level, and just those with a claim are counted,
+  given how far each spreads and where an inner group ends. Two or more stay flagged until you choose
+  among exactly those. Until then the value is in To review, its level's column is empty, and
+  `undecided` has the address of each rival. Clicking a value lights just its headings and any
+  undecided rivals.
+- Only tested: the buttons that decide, and the wording of `undecided`. You can export while values
+  are flagged.
 
-**No footnote is lost.** It's proved that each note that was read goes with some record or with the
-whole table. Reading the notes and their markers is only tested.
+**Totals are checked against their parts.** A total adds the values in its row or column and passes
+over lesser totals. A total of a line of totals adds those as they're printed.
 
-**After Keep my marks, the same text is read as the same number.** That's proved, so long as the
-footnotes are the same: a new note that begins with `(1)` makes that text a marker, and not -1. That
-the button carries the marks over is only tested.
+- Proved: each total is checked once. Its parts are marked figures in its own row or column, on the
+  side that it adds, each taken once. No value is left out before the place where the sum ends,
+  unless you ask for just those with the same heading. It "adds up" just when it equals the exact sum
+  of the numbers read from its parts. Rounding excuses half a last digit per figure, and only if you
+  allow it. A total that differs or can't be checked is in To review, as is a number with no mark.
+- Only tested: which groups end a sum, which figures have the same heading, the rank of a cell where
+  two lines of totals cross, and the size of a figure's last digit.
 
-Everything else is only tested: reading pastes, the guesses, saving, and all that the page draws.
+**No footnote is lost.**
+
+- Proved: each line of a footnote's cell is in some note. A row is exported with the notes that its
+  cell's and its headings' markers point to, and with those that no record points to.
+- Only tested: finding the markers, in notes and in cells.
+
+**After Keep my marks, the same text is read as the same number.**
+
+- Proved: that holds so long as the footnotes are the same. A new note that begins with `(1)` makes
+  that text a marker, and not -1. Every mark is carried over, with the levels' settings, *Starts at*,
+  *Numbers* and the rounding. No decision is.
+
+It's also proved that the page's guesses at sums never change one that you chose, and that Clear
+leaves no mark or decision. Everything else is only tested: reading pastes, the guesses themselves,
+the rest of To review, and saving. The limits on a table's size and on its levels are checked as you
+paste and mark.
 
 ## A row that holds only a label
 
@@ -101,6 +134,7 @@ The rule sees only the layout, so it has limits:
 ## Good to know
 
 - `(t)` or a letter after a figure is a footnote's marker only if a marked note begins with it.
+- Plain text with no tab is read as CSV, so a lone column of figures such as `1,200` is split in two.
 - Totals are sums. Unmark a row of averages, or leave it as values.
 - A table can have 20,000 cells. At that size, each change takes a second or two, or much longer if
   there are many thousands of row headings. Marking headings is refused if it would leave more than
