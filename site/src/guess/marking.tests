@@ -41,6 +41,24 @@ test "a column of totals keeps the blank of a row of missing figures" {
   expect corner?.verdict == :incomplete
 }
 
+test "a column of totals keeps one that's missing, though its row has figures" {
+  missing = each("", "..")
+  var report = report_of("|a|b|Total\nHull|1|2|3\nYork|5|6|{missing}\nRye|3|4|7\nAll|9|12|10")
+  mark(edit report, "B2:C4", :value)
+  mark(edit report, "D1:D4", :total)
+  mark(edit report, "A5:D5", :total)
+  unpassed = check_all(report, [], []).filter(it => it.verdict != :agrees)
+  expect unpassed.map(it => "{it.cell.address()} {it.verdict.name}")
+    == ["D3 unstated", "D5 incomplete"]
+}
+
+test "a subtotal that's missing from its row still ends the next one" {
+  var report = report_of("Hull|1|2\nRye|1|2\nSum|2|\nDeal|3|4\nLooe|3|4\nSum|6|8")
+  mark(edit report, "B1:C2 B4:C5", :value)
+  mark(edit report, "A3:C3 A6:C6", :total)
+  expect parts(report) == ["B1 B2", "C1 C2", "B4 B5", "C4 C5"]
+}
+
 test "three ranks of totals are found, in whatever order they're marked" {
   var report = Example.budget.report()
   expected = parts(report)
