@@ -25,6 +25,21 @@ spec fn may_be_skipped(sheet: Sheet, cell: Cell) -> Bool {
   sheet.is_blank(cell) and (is_beside_title or is_in_blank_line(sheet, cell))
 }
 
+// A figure is marked as one, or is a number that can't be a row's code or a year.
+spec fn is_figure(report: Report, cell: Cell) -> Bool {
+  looks_like_one =
+    cell.column > 0 and is_number(report, cell) and not is_year(report.sheet.text_at(cell))
+  report.sheet.mark_at(cell) is :value | :total(_)
+    or (report.sheet.mark_at(cell) == :unmarked and looks_like_one)
+}
+
+// Whether an unmarked cell stands where a figure should, with others in its row and its column.
+spec fn is_hole(report: Report, cell: Cell) -> Bool {
+  report.sheet.mark_at(cell) == :unmarked
+    and any other: Cell { other.row == cell.row and is_figure(report, other) }
+    and any other: Cell { other.column == cell.column and is_figure(report, other) }
+}
+
 pub fn mark_as(edit report: Report, blocks: [Block], role: Role) {
   // Values skips only a blank in a plain title's row, a wholly blank row or a wholly blank column.
   claim every cell: Cell {
@@ -37,6 +52,13 @@ pub fn mark_as(edit report: Report, blocks: [Block], role: Role) {
   claim every cell: Cell {
     was_figure = (old report).sheet.mark_at(cell) is :value | :total(_)
     if role == :total and was_figure and any block in blocks { block.has(cell) } {
+      report.sheet.mark_at(cell) is :total(_)
+    }
+  }
+
+  // Nor does it leave a hole among the figures, which another total would pass over like a zero.
+  claim every cell: Cell {
+    if role == :total and is_hole(old report, cell) and any block in blocks { block.has(cell) } {
       report.sheet.mark_at(cell) is :total(_)
     }
   }
