@@ -47,8 +47,9 @@ selection, and shows the answer, is only tested.
 
 - Proved: that holds from the marks to the rows of an export. Values marks every selected cell,
   except that it may skip a blank in a plain title's row, a wholly blank row or a wholly blank column.
-  Totals makes a total of every selected value. Neither changes the role of an unselected cell.
-- Only tested: that those gaps are in fact skipped, which unmarked cells Totals takes, and what
+  Totals makes a total of every selected value, and of every selected cell with no mark that has
+  figures in its row and its column, even a blank. Neither changes the role of an unselected cell.
+- Only tested: that those gaps are in fact skipped, which other cells Totals takes, and what
   Headings, Footnotes, Unmark and Draft mark.
 
 **An exported row says what its cell does.**

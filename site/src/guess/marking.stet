@@ -1,6 +1,6 @@
 // Gives selected cells a role, with a guess at the details.
-import ../rules/cell { Block, Cell, Direction }
-import ../rules/lone_cells { LoneCells, is_plain_title, labels_of_missing_rows }
+import ../rules/cell { Block, Cell, Direction, Index }
+import ../rules/lone_cells { LoneCells, is_plain_title }
 import ../rules/mark { Mark, Role, Sum }
 import ../rules/report { Report }
 import ../rules/sheet { Sheet, has_same_text }
@@ -25,19 +25,11 @@ spec fn may_be_skipped(sheet: Sheet, cell: Cell) -> Bool {
   sheet.is_blank(cell) and (is_beside_title or is_in_blank_line(sheet, cell))
 }
 
-// A figure is marked as one, or is a number that can't be a row's code or a year.
-spec fn is_figure(report: Report, cell: Cell) -> Bool {
-  looks_like_one =
-    cell.column > 0 and is_number(report, cell) and not is_year(report.sheet.text_at(cell))
-  report.sheet.mark_at(cell) is :value | :total(_)
-    or (report.sheet.mark_at(cell) == :unmarked and looks_like_one)
-}
-
 // Whether an unmarked cell stands where a figure should, with others in its row and its column.
 spec fn is_hole(report: Report, cell: Cell) -> Bool {
   report.sheet.mark_at(cell) == :unmarked
-    and any other: Cell { other.row == cell.row and is_figure(report, other) }
-    and any other: Cell { other.column == cell.column and is_figure(report, other) }
+    and any other: Cell { other.row == cell.row and holds_figure(report, other) }
+    and any other: Cell { other.column == cell.column and holds_figure(report, other) }
 }
 
 pub fn mark_as(edit report: Report, blocks: [Block], role: Role) {
@@ -84,17 +76,21 @@ pub fn mark_as(edit report: Report, blocks: [Block], role: Role) {
 
       paint(edit report, without_gaps(report, block), :value)
     }
-    :total => for done, block in blocks {
-      invariant every cell: Cell {
-        (before, after) = ((old report).sheet.mark_at(cell), report.sheet.mark_at(cell))
-        if any it in blocks[..done] { it.has(cell) } {
-          after is :total(_) or before is not :value | :total(_)
-        } else {
-          after == before
+    :total => {
+      holes = holes_in(report)
+      for done, block in blocks {
+        invariant has_same_text(report.sheet, (old report).sheet)
+        invariant every cell: Cell {
+          (before, after) = ((old report).sheet.mark_at(cell), report.sheet.mark_at(cell))
+          if any it in blocks[..done] { it.has(cell) } {
+            after is :total(_) or (before is not :value | :total(_) and not holes.has(cell))
+          } else {
+            after == before
+          }
         }
-      }
 
-      mark_totals(edit report, block)
+        mark_totals(edit report, block, holes)
+      }
     }
     :footnote => for block in blocks { paint(edit report, block.cells(), :footnote) }
     :unmarked => for block in blocks { paint(edit report, block.cells(), :unmarked) }
@@ -126,7 +122,9 @@ fn without_gaps(report: Report, block: Block) -> List<Cell> {
 
   filled = sheet.filled_cells()
   columns = Set.of(filled.map(cell => cell.column))
-  titles = Set.of(LoneCells(sheet).plain_titles.filter(cell => is_label(report, cell)))
+
+  // A figure may be alone in its row too.
+  titles = Set.of(LoneCells(sheet).plain_titles.filter(cell => not holds_figure(report, cell)))
   rows = Set.of(filled.filter(cell => block.has(cell) or not titles.has(cell)).map(it => it.row))
   prove every cell: Cell {
     if not sheet.is_blank(cell) {
@@ -138,49 +136,62 @@ fn without_gaps(report: Report, block: Block) -> List<Cell> {
   block.cells().filter(cell => rows.has(cell.row) and columns.has(cell.column))
 }
 
-// A figure may be alone in its row too. A year isn't one, and nor is a code in the first column.
-fn is_label(report: Report, cell: Cell) -> Bool {
+// A year isn't a figure until it's marked as one, and nor is a code in the first column.
+fn holds_figure(report: Report, cell: Cell) -> Bool {
+  claim if report.sheet.mark_at(cell) is :value | :total(_) { result }
+  claim if result { report.sheet.has(cell) }
+
   match report.sheet.mark_at(cell) {
-    :value | :total(_) => false
+    :value | :total(_) => true
     :unmarked =>
-      cell.column == 0 or not is_number(report, cell) or is_year(report.sheet.text_at(cell))
-    :heading(_, _) | :footnote => true
+      cell.column > 0 and is_number(report, cell) and not is_year(report.sheet.text_at(cell))
+    :heading(_, _) | :footnote => false
   }
 }
 
+// The unmarked cells that have figures in their row and in their column.
+fn holes_in(report: Report) -> Set<Cell> {
+  claim every cell: Cell { result.has(cell) == is_hole(report, cell) }
+
+  figures = report.sheet.whole().cells().filter(cell => holds_figure(report, cell))
+  prove every cell: Cell { figures.has(cell) == holds_figure(report, cell) }
+  rows = Set.of(figures.map(cell => cell.row))
+  columns = Set.of(figures.map(cell => cell.column))
+  prove every row: Index {
+    rows.has(row) == any it: Cell { it.row == row and holds_figure(report, it) }
+  }
+
+  prove every column: Index {
+    columns.has(column) == any it: Cell { it.column == column and holds_figure(report, it) }
+  }
+
+  unmarked = report.sheet.cells_marked(:unmarked)
+  Set.of(unmarked.filter(cell => rows.has(cell.row) and columns.has(cell.column)))
+}
+
 // A whole row can be selected by its number, so its label is left out. Totals are left as they are.
-fn mark_totals(edit report: Report, block: Block) {
+fn mark_totals(edit report: Report, block: Block, holes: Set<Cell>) {
+  claim has_same_text(report.sheet, (old report).sheet)
   claim every cell: Cell {
     (before, after) = ((old report).sheet.mark_at(cell), report.sheet.mark_at(cell))
     if before is :total(_) or not block.has(cell) {
       after == before
-    } else if before == :value {
+    } else if before == :value or (holes.has(cell) and report.sheet.has(cell)) {
       after is :total(_)
     }
   }
 
   is_tall = block.bottom - block.top > block.right - block.left
   sum = Sum { toward: if is_tall { :left } else { :up }, is_guessed: true }
-  var cells = block.cells().filter(cell => match report.sheet.mark_at(cell) {
-    :value | :total(_) => true
-    :unmarked => is_number(report, cell)
-    :heading(_, _) | :footnote => false
-  })
+  var cells = block.cells().filter(
+    cell => holes.has(cell) or match report.sheet.mark_at(cell) {
+      :value | :total(_) => true
+      :unmarked => is_number(report, cell)
+      :heading(_, _) | :footnote => false
+    }
+  )
 
   if cells.is_empty() { cells = block.cells() }
-
-  // A row of missing figures has a missing total, which a total of these mustn't pass over.
-  columns = Set.of(cells.map(cell => cell.column))
-  for label in labels_of_missing_rows(report.sheet) {
-    invariant every cell in cells { block.has(cell) }
-    invariant every cell: Cell {
-      if block.has(cell) and report.sheet.mark_at(cell) == :value { cells.has(cell) }
-    }
-
-    beside = columns.keys().map(column => Cell { ..label, column })
-    cells.extend(beside.filter(cell => block.has(cell) and cell != label))
-  }
-
   cells.retain(cell => report.sheet.mark_at(cell).role() != :total)
   paint(edit report, cells, :total(sum))
 }
