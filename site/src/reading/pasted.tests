@@ -67,6 +67,19 @@ test "a marker is still raised if a space comes before its link" {
   expect rows(Pasted { html: "<table><td>120<sup>\n <a>123</a></sup>" }) == ["120 ¹²³"]
 }
 
+// Chromium put these on the clipboard. Only the table's own styles and the links are shortened.
+const copied_figures = `<table style="white-space: normal;"><tbody><tr>`
+  + `<td>120<a class="fn" href="#n" style="vertical-align: super; font-size: 11.2px;">1</a></td>`
+  + `<td><span class="old" style="text-decoration: line-through;">100</span> 150</td>`
+  + `<td>160<span class="rel" style="position: relative; top: -0.5em;">2</span></td>`
+  + `<td>170<sup style="vertical-align: baseline; position: relative; top: -0.5em;">`
+  + `<a href="#1">1</a>,<a href="#2">2</a></sup></td>`
+  + `<td>180<span class="blk" style="display: block;">12</span></td></tr></tbody></table>`
+
+test "digits that a page's styles set apart stay out of the figure beside them" {
+  expect rows(Pasted { html: copied_figures }) == ["120¹|100\n150|160\n2|170¹,²|180\n12"]
+}
+
 type Span = Int where 1 <= it <= 3
 
 test "however cells are merged, each text keeps its address" (spans: List<(Span, Span)>) {
