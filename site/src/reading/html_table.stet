@@ -1,8 +1,9 @@
 // Reads the HTML that a spreadsheet or a browser puts on the clipboard. The plain text beside it
 // loses merged cells and indents, and turns 120¹ into 1201.
 import html { Tag }
-import ../rules/footnotes { superscript }
+import html/appearance { StyleSheet, read_style, separates_words }
 import ../rules/sheet { Refusal, max_cells }
+import ./shown_text { ShownText }
 
 const pixels_per_space = 4.0
 const pixels_per_em = 16.0
@@ -12,9 +13,10 @@ type Reader {
   // For each column, the first row that no merged cell above has taken.
   free_from: Map<Int, Int> = Map(),
   cell: Tag? = none,
-  text: Text = "",
+  shown: ShownText = ShownText(),
   styles: Text = "",
-  // The innermost of the elements whose text needs special care.
+  formats: StyleSheet = StyleSheet(),
+  // An open element whose text isn't shown, such as a script.
   inside: Text = "",
   cells_read: Int = 0,
 }
@@ -36,47 +38,45 @@ pub fn read_rows(source: Str) -> List<List<Text>> {
 }
 
 fn Reader.open(edit self, tag: Tag) {
-  @close(tag.name)
+  @pass_edge(tag.name)
   match tag.name {
     "tr" => @rows.push([])
     "td" | "th" => @cell = tag
-    "sup" | "style" | "script" | "title" => @inside = tag.name
-    else => {}
+    "style" | "script" | "title" => @inside = tag.name
+    else => if not html.is_void(tag.name) {
+      by_class = @formats.style_for(tag.name, tag.get("class") else "")
+      style = read_style(tag.get("style") else "", tag.get("hidden"), from_sheet: by_class)
+      @shown.open(tag.name, style)
+    }
   }
 }
 
 fn Reader.close(edit self, name: Str) {
-  match name {
-    "table" | "caption" | "tr" | "td" | "th" => @flush()
-    "p" | "div" | "li" | "br" | "h1" | "h2" | "h3" => if @cell is none {
-      @flush()
-    } else {
-      @text.add("\n")
-    }
-    else => if name == @inside { @inside = "" }
+  @inside = ""
+  @shown.close(name)
+  @pass_edge(name)
+}
+
+fn Reader.pass_edge(edit self, name: Str) {
+  if name is "table" | "caption" | "tr" | "td" | "th" {
+    @flush()
+    @shown = ShownText()
+  } else if separates_words(name) {
+    if @cell is none { @flush() } else { @shown.break_line() }
   }
 }
 
 fn Reader.add_text(edit self, text: Str) {
-  // The "st" of 1st is no marker, and one in brackets is plain as it is. A leading digit is always
-  // raised, or it would join the figure before it.
-  is_marker = text.get(0) is some('0'..='9')
-    or text.split(',').all(part => part.trim().size == 1 or part.trim().to_int() is not none)
-  match @inside {
-    "style" => @styles.add(text)
-    "script" | "title" => {}
-    "sup" if is_marker and text != "[" => @text.add(superscript(text))
-    else => {
-      @text.add(text.replace("\n", " "))
-      if not text.is_blank() { @inside = "" }
-    }
+  if @inside.is_empty() {
+    @shown.add(text)
+  } else if @inside == "style" {
+    @styles.add(text)
+    @formats.add(text)
   }
 }
 
 fn Reader.flush(edit self) {
-  lines = @text.lines().map(line => line.words().list().map(word => "{word}").join(" "))
-  text = lines.filter(line => not line.is_empty()).join("\n")
-  @text = ""
+  text = @shown.take_lines()
   if @cell.take() is some(tag) {
     @place(tag, " ".repeat(@indent_of(tag)) + text)
   } else if not text.is_empty() {

@@ -57,8 +57,13 @@ test "digits join a figure only if they look like part of it" (others: List<Wrap
 test "nor does a point or a comma join them" {
   wrapper = Wrapper.all[each(0..Wrapper.all.size)]
   sign = each(".", ",")
-  markup = each("12" + wrapper.around("{sign}345"), wrapper.around("12{sign}") + "345")
-  expect (figure_in(markup).reading == :text) == (wrapper.seen != :same_figure)
+  cells: List<Text> = ["12" + wrapper.around("{sign}345"), wrapper.around("12{sign}") + "345"]
+  read = cells.map(markup => figure_in(markup).reading.as_number()?.plain() else "text")
+  match wrapper.seen {
+    :same_figure => expect read == List.filled(2, "12{sign}345".replace(",", ""))
+    :marker if sign == "," => expect read == ["12", "text"]
+    :marker | :another_figure => expect read == ["text", "text"]
+  }
 }
 
 test "digits with a little room between them are read as if it were a space" {

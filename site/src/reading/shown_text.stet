@@ -1,0 +1,98 @@
+// The text of a pasted cell or paragraph, as a person sees it. Digits that its styles set apart
+// mustn't run together into another figure.
+import unicode
+import html/appearance { Style }
+import ../rules/footnotes { superscript }
+
+const points = ascii_set(".,")
+
+// What goes between two digits that meet at an element's edge.
+table Gap | text: Str {
+  nothing | ""
+  space   | " "
+  line    | "\n"
+}
+
+// An element `is_raised` if any around it is.
+data Element { name: Text, gap: Gap, is_block: Bool, is_raised: Bool }
+
+pub type ShownText {
+  text: Text = "",
+  elements: List<Element> = [],
+  // A superscript is held back until it ends, since it may come in pieces.
+  raised: Text = "",
+  gap: Gap = :nothing,
+}
+
+pub fn ShownText.new() -> ShownText { ShownText {} }
+
+pub fn ShownText.open(edit self, name: Str, style: Style) {
+  is_raised = name == "sup" or style.position == :raised or @is_raised()
+  element = Element { name, gap: gap_for(name, style), is_block: style.is_block, is_raised }
+  @pass_edge(element)
+  @elements.push(element)
+}
+
+// Elements that were left open inside it end too.
+pub fn ShownText.close(edit self, name: Str) {
+  position = @elements.find_last_where(it => it.name == name) else return
+  while @elements.size > position and @elements.pop() is some(element) { @pass_edge(element) }
+}
+
+fn gap_for(name: Str, style: Style) -> Gap {
+  is_struck = name is "s" | "del" | "strike" or style.is_struck
+  is_hidden = style.is_displayed == false or style.is_invisible
+  is_off_line = name == "sub" or style.position == :lowered or style.is_shifted
+  if is_struck or is_hidden or is_off_line { return :line }
+  if style.separates_numbers() { :space } else { :nothing }
+}
+
+fn ShownText.is_raised(self) -> Bool { @elements.last()?.is_raised else false }
+
+fn ShownText.pass_edge(edit self, element: Element) {
+  if element.is_block { @break_line() }
+  if Int(element.gap) > Int(@gap) { @gap = element.gap }
+}
+
+pub fn ShownText.break_line(edit self) {
+  @end_superscript()
+  @text.add("\n")
+}
+
+pub fn ShownText.add(edit self, source: Str) {
+  text = source.replace("\n", " ")
+  if @is_raised() { return @raised.add(text) }
+
+  @end_superscript()
+  if do_digits_meet(@text, text, @gap) { @text.add(@gap.text) }
+  @text.add(text)
+  if not unicode.trim(text).is_empty() { @gap = :nothing }
+}
+
+// A space may separate thousands and a point may begin a fraction, so only a line keeps apart
+// digits that have one of those between them.
+fn do_digits_meet(before: Str, after: Str, gap: Gap) -> Bool {
+  (left, right) = if gap == :line {
+    (unicode.trim(before).trim_end_chars(points), unicode.trim(after).trim_start_chars(points))
+  } else {
+    (before, after)
+  }
+
+  left.bytes.last() is some('0'..='9') and right.get(0) is some('0'..='9')
+}
+
+// The "st" of 1st is no marker, and one in brackets is plain as it is.
+fn ShownText.end_superscript(edit self) {
+  raised = replace(edit @raised, "")
+  opening = raised.trim().first_chars(2).char_list()
+  is_plain = opening.first() is some('[' | '(') or opening.count(unicode.is_letter) == 2
+  @text.add(if is_plain { raised } else { superscript(raised) })
+}
+
+// Returns the lines so far, with their spaces collapsed. The open elements stay open.
+pub fn ShownText.take_lines(edit self) -> Text {
+  @end_superscript()
+  text = replace(edit @text, "")
+  lines = text.lines().map(line => line.words().list().map(word => "{word}").join(" "))
+  lines.filter(line => not line.is_empty()).join("\n")
+}
