@@ -80,6 +80,16 @@ test "digits that a page's styles set apart stay out of the figure beside them" 
   expect rows(Pasted { html: copied_figures }) == ["120¹|100\n150|160\n2|170¹,²|180\n12"]
 }
 
+// These are from Chromium too.
+const copied_labels = `<table style="white-space: normal;"><tbody><tr><td>Hull</td>`
+  + `<td><p class="sub" style="margin: 0px 0px 0px 2em;">York</p></td>`
+  + `<td class="in" style="text-indent: 1em;">Rye</td>`
+  + `<td class="pre" style="white-space: pre;">  Deal</td></tr></tbody></table>`
+
+test "an indent is kept though it isn't the cell's own padding" {
+  expect rows(Pasted { html: copied_labels }) == ["Hull|........York|....Rye|..Deal"]
+}
+
 type Span = Int where 1 <= it <= 3
 
 test "however cells are merged, each text keeps its address" (spans: List<(Span, Span)>) {
