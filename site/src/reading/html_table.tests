@@ -76,3 +76,27 @@ test "digits with a little room between them are read as if it were a space" {
 test "a subscript stays in its word" {
   expect read_rows("<table><td>CO<sub>2</sub>, PM<sub>2.5</sub>") == [["CO2, PM2.5"]]
 }
+
+// Each of these moves a line 48 pixels, or twelve spaces, to the right.
+table Indent   | style: Str {
+  padding      | "padding-left: 48px"
+  padding_list | "padding: 0 1px 2px 3em"
+  margin       | "margin-left: .5in"
+  margin_list  | "MARGIN: 0 0 0 36pt"
+  first_line   | "text-indent: 1.27cm"
+  hanging      | "padding-left: 4rem; text-indent: -16px"
+}
+
+test "a label is as far in as everything around its first word puts it" (indents: List<Indent>) {
+  steps = indents.first_items(3)
+  name = each("div", "span")
+  opening = steps.map(it => "<{name} style='{it.style}'>\n ").join("")
+  source = "<table><td><p style='margin-left: 9em'></p>{opening}Rye <i style='margin-left: 9em'>x"
+  expect read_rows(source) == [[" ".repeat(12 * steps.size) + "Rye x"]]
+}
+
+test "spaces are an indent just where the page shows them" {
+  kept = each("<td style='white-space: pre-wrap'>", "<td><pre>", "<td style='white-space:pre'><b>")
+  expect read_rows("<table>{kept}   Rye<td>   Deal") == [["   Rye", "Deal"]]
+  expect read_rows("<table><td style='white-space: pre-line'>   Rye") == [["Rye"]]
+}
