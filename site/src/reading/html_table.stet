@@ -1,12 +1,10 @@
 // Reads the HTML that a spreadsheet or a browser puts on the clipboard. The plain text beside it
 // loses merged cells and indents, and turns 120¹ into 1201.
 import html { Tag }
-import html/appearance { StyleSheet, read_style, separates_words }
+import html/appearance { Style, StyleSheet, read_style, separates_words }
 import ../rules/sheet { Refusal, max_cells }
 import ./shown_text { ShownText }
-
-const pixels_per_space = 4.0
-const pixels_per_em = 16.0
+import ./spacing { Spacing }
 
 type Reader {
   rows: List<List<Text>> = [],
@@ -41,12 +39,15 @@ fn Reader.open(edit self, tag: Tag) {
   @pass_edge(tag.name)
   match tag.name {
     "tr" => @rows.push([])
-    "td" | "th" => @cell = tag
+    "td" | "th" => {
+      @cell = tag
+      @shown.open(tag.name, Style {}, Spacing(tag, @styles))
+    }
     "style" | "script" | "title" => @inside = tag.name
     else => if not html.is_void(tag.name) {
       by_class = @formats.style_for(tag.name, tag.get("class") else "")
       style = read_style(tag.get("style") else "", tag.get("hidden"), from_sheet: by_class)
-      @shown.open(tag.name, style)
+      @shown.open(tag.name, style, Spacing(tag, @styles))
     }
   }
 }
@@ -78,7 +79,7 @@ fn Reader.add_text(edit self, text: Str) {
 fn Reader.flush(edit self) {
   text = @shown.take_lines()
   if @cell.take() is some(tag) {
-    @place(tag, " ".repeat(@indent_of(tag)) + text)
+    @place(tag, " ".repeat(@shown.indent else 0) + text)
   } else if not text.is_empty() {
     @rows.push([text])
   }
@@ -103,34 +104,4 @@ fn Reader.place(edit self, tag: Tag, text: Str) {
 
 fn span(tag: Tag, attribute: Str) -> Int {
   (tag.get(attribute)?.to_int() else 1).clamp(1, max_cells)
-}
-
-// Excel keeps a cell's padding in a rule for its class.
-fn Reader.indent_of(self, tag: Tag) -> Int {
-  rule = tag.get("class").map(class => rule_for(@styles, class)) else ""
-  length = left_padding(tag.get("style") else "") else left_padding(rule) else return 0
-  size = length.trim_end_chars(ascii_set("pxtrem")).to_float() else return 0
-  pixels = if length.ends_with("em") { size * pixels_per_em } else { size }
-  (pixels / pixels_per_space).to_int_clamped(0, 40)
-}
-
-fn rule_for(styles: Str, class: Str) -> Text {
-  for rule in styles.split('}') {
-    (selector, body) = rule.cut('{')
-    if selector.trim().ends_with(".{class}") { return body else "" }
-  }
-
-  ""
-}
-
-fn left_padding(declarations: Str) -> Text? {
-  for declaration in declarations.split(';') {
-    (name, some(value)) = declaration.cut(':') else continue
-    match (name.trim(), value.words().list()) {
-      ("padding-left", [left]) | ("padding", [_, _, _, left]) => return left
-      else => {}
-    }
-  }
-
-  none
 }

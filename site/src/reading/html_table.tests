@@ -98,5 +98,6 @@ test "a label is as far in as everything around its first word puts it" (indents
 test "spaces are an indent just where the page shows them" {
   kept = each("<td style='white-space: pre-wrap'>", "<td><pre>", "<td style='white-space:pre'><b>")
   expect read_rows("<table>{kept}   Rye<td>   Deal") == [["   Rye", "Deal"]]
+  expect read_rows("<table><td> <span style='white-space: pre'>  </span>Rye") == [["  Rye"]]
   expect read_rows("<table><td style='white-space: pre-line'>   Rye") == [["Rye"]]
 }

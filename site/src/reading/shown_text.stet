@@ -3,7 +3,10 @@
 import unicode
 import html/appearance { Style }
 import ../rules/footnotes { superscript }
+import ./spacing { Spacing }
 
+const pixels_per_space = 4.0
+const deepest_indent = 40
 const points = ascii_set(".,")
 
 // What goes between two digits that meet at an element's edge.
@@ -13,8 +16,10 @@ table Gap | text: Str {
   line    | "\n"
 }
 
-// An element `is_raised` if any around it is.
-data Element { name: Text, gap: Gap, is_block: Bool, is_raised: Bool }
+// What an element passes on to everything inside it.
+data Setting { is_raised: Bool = false, keeps_spaces: Bool = false, pixels_in: F64 = 0.0 }
+
+data Element { name: Text, gap: Gap, is_block: Bool, setting: Setting }
 
 pub type ShownText {
   text: Text = "",
@@ -22,13 +27,22 @@ pub type ShownText {
   // A superscript is held back until it ends, since it may come in pieces.
   raised: Text = "",
   gap: Gap = :nothing,
+  // The first text comes after this many kept spaces, and `indent` counts its margins too.
+  spaces: Int = 0,
+  pub readonly indent: Int? = none,
 }
 
 pub fn ShownText.new() -> ShownText { ShownText {} }
 
-pub fn ShownText.open(edit self, name: Str, style: Style) {
-  is_raised = name == "sup" or style.position == :raised or @is_raised()
-  element = Element { name, gap: gap_for(name, style), is_block: style.is_block, is_raised }
+pub fn ShownText.open(edit self, name: Str, style: Style, spacing: Spacing) {
+  outer = @setting()
+  setting = Setting {
+    is_raised: name == "sup" or style.position == :raised or outer.is_raised,
+    keeps_spaces: spacing.keeps_spaces else outer.keeps_spaces,
+    pixels_in: outer.pixels_in + spacing.pixels,
+  }
+
+  element = Element { name, gap: gap_for(name, style), is_block: style.is_block, setting }
   @pass_edge(element)
   @elements.push(element)
 }
@@ -47,7 +61,7 @@ fn gap_for(name: Str, style: Style) -> Gap {
   if style.separates_numbers() { :space } else { :nothing }
 }
 
-fn ShownText.is_raised(self) -> Bool { @elements.last()?.is_raised else false }
+fn ShownText.setting(self) -> Setting { @elements.last()?.setting else Setting {} }
 
 fn ShownText.pass_edge(edit self, element: Element) {
   if element.is_block { @break_line() }
@@ -61,12 +75,24 @@ pub fn ShownText.break_line(edit self) {
 
 pub fn ShownText.add(edit self, source: Str) {
   text = source.replace("\n", " ")
-  if @is_raised() { return @raised.add(text) }
+  if @indent is none { @measure_indent(source) }
+  if @setting().is_raised { return @raised.add(text) }
 
   @end_superscript()
   if do_digits_meet(@text, text, @gap) { @text.add(@gap.text) }
   @text.add(text)
   if not unicode.trim(text).is_empty() { @gap = :nothing }
+}
+
+fn ShownText.measure_indent(edit self, source: Str) {
+  Setting { keeps_spaces, pixels_in, .. } = @setting()
+  if keeps_spaces {
+    @spaces += source[..source.size - source.trim_start().size].count(" ")
+  }
+
+  if not source.is_blank() {
+    @indent = (pixels_in / pixels_per_space + F64(@spaces)).to_int_clamped(0, deepest_indent)
+  }
 }
 
 // A space may separate thousands and a point may begin a fraction, so only a line keeps apart
