@@ -119,7 +119,13 @@ test "however cells are merged, each text keeps its address" (spans: List<(Span,
 }
 
 test "two figures on separate lines of a cell don't run together" {
-  html = "<table><td>" + each("12<br>345", "<p>12<p>345", "<div>12</div>345")
+  html = "<table><td>" + each(
+    "12<br>345",
+    "<p>12<p>345",
+    "<div>12</div>345",
+    "<pre>12\n345",
+    "<p style='white-space: pre-line'><b>12\n345",
+  )
   expect rows(Pasted { html }) == ["12\n345"]
 }
 
