@@ -41,15 +41,21 @@ fn Reader.open(edit self, tag: Tag) {
     "tr" => @rows.push([])
     "td" | "th" => {
       @cell = tag
-      @shown.open(tag.name, Style {}, Spacing(tag, @styles))
+
+      // A cell's alignment moves all of its text, and so sets none of it apart.
+      style = Style { keeps_line_breaks: @style_of(tag).keeps_line_breaks }
+      @shown.open(tag.name, style, Spacing(tag, @styles))
     }
     "style" | "script" | "title" => @inside = tag.name
     else => if not html.is_void(tag.name) {
-      by_class = @formats.style_for(tag.name, tag.get("class") else "")
-      style = read_style(tag.get("style") else "", tag.get("hidden"), from_sheet: by_class)
-      @shown.open(tag.name, style, Spacing(tag, @styles))
+      @shown.open(tag.name, @style_of(tag), Spacing(tag, @styles))
     }
   }
+}
+
+fn Reader.style_of(self, tag: Tag) -> Style {
+  by_class = @formats.style_for(tag.name, tag.get("class") else "")
+  read_style(tag.get("style") else "", tag.get("hidden"), from_sheet: by_class)
 }
 
 fn Reader.close(edit self, name: Str) {

@@ -17,7 +17,12 @@ table Gap | text: Str {
 }
 
 // What an element passes on to everything inside it.
-data Setting { is_raised: Bool = false, keeps_spaces: Bool = false, pixels_in: F64 = 0.0 }
+data Setting {
+  is_raised: Bool = false,
+  keeps_lines: Bool = false,
+  keeps_spaces: Bool = false,
+  pixels_in: F64 = 0.0,
+}
 
 data Element { name: Text, gap: Gap, is_block: Bool, setting: Setting }
 
@@ -38,6 +43,7 @@ pub fn ShownText.open(edit self, name: Str, style: Style, spacing: Spacing) {
   outer = @setting()
   setting = Setting {
     is_raised: name == "sup" or style.position == :raised or outer.is_raised,
+    keeps_lines: style.keeps_line_breaks else (name == "pre" or outer.keeps_lines),
     keeps_spaces: spacing.keeps_spaces else outer.keeps_spaces,
     pixels_in: outer.pixels_in + spacing.pixels,
   }
@@ -74,7 +80,7 @@ pub fn ShownText.break_line(edit self) {
 }
 
 pub fn ShownText.add(edit self, source: Str) {
-  text = source.replace("\n", " ")
+  text: Text = if @setting().keeps_lines { source } else { source.replace("\n", " ") }
   if @indent is none { @measure_indent(source) }
   if @setting().is_raised { return @raised.add(text) }
 
