@@ -30,6 +30,38 @@ test "a paste into the dialog's field is read from its HTML" {
   expect record_lines(tab) == ["B2 May Hull 40 1 Estimated"]
 }
 
+const marked_text = "\tMay\nHull\t401"
+const marked_html = "<table><tr><td><td>May<tr><td>Hull<td>40<sup>1</sup></table>"
+
+test "a marker stays out of its figure when the footnotes are a table of their own" {
+  tab = open_tab("/")
+  html = marked_html + "<table><tr><td>1 Estimated</table>"
+  tab.paste(css("h1"), marked_text + "\n1 Estimated", html: html)
+  tab.click("Start with a draft")
+  expect record_lines(tab) == ["B2 May Hull 40 1 Estimated"]
+}
+
+test "it stays out when the text is edited, or more of the table is pasted into it" {
+  tab = open_tab("/")
+  tab.paste(css("h1"), marked_text, html: marked_html)
+  tab.type("Your table’s text", tab.value("Your table’s text") + "\n")
+  tab.paste("Your table’s text", "Rye\t501", html: "<table><td>Rye<td>50<sup>1</sup></table>")
+  tab.type("Your table’s text", tab.value("Your table’s text") + "\n1 Estimated")
+  tab.click("Start with a draft")
+  expect record_lines(tab) == ["B2 May Hull 40 1 Estimated", "B3 May Rye 50 1 Estimated"]
+}
+
+test "there's a warning when only the plain text can be read" {
+  is_nested = each(true, false)
+  tab = open_tab("/")
+  tab.paste(
+    css("h1"),
+    marked_text,
+    html: (if is_nested { "<table><td>" } else { "" }) + marked_html,
+  )
+  expect tab.screen().contains("120¹ becomes 1201") == is_nested
+}
+
 test "marks can be kept for another table of the same size" {
   tab = open_tab("/")
   tab.paste(css("h1"), rain)
