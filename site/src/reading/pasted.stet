@@ -15,6 +15,9 @@ pub fn Pasted.report(self) -> Report {
   Report { title: @title, decimal_mark: likely_decimal_mark(sheet), sheet }
 }
 
+// What the dialog shows, for a person to edit.
+pub fn Pasted.editable_text(self) -> Text { @text }
+
 // Blank lines are kept, since the addresses below them depend on it.
 fn read_rows(source: Str) -> List<List<Text>> {
   text = source.trim_prefix("\u{feff}")

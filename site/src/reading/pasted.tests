@@ -134,6 +134,37 @@ test "with one table inside another, the plain text is read" {
   expect rows(Pasted { text: "a\t1", html }) == ["a|1"]
 }
 
+table Markup | html: Str {
+  empty      | "<td>"
+  figure     | "<td>1,200"
+  marked     | "<td>40<sup>1</sup>"
+  indented   | "<td style='padding-left: 8px'>a; b"
+  quoted     | "<td>\"a\" b"
+  two_lines  | "<td>a<br>b"
+  merged     | "<td rowspan=3 colspan=2>m"
+  next_row   | "<tr>"
+}
+
+fn table_of(pieces: [Markup]) -> Text {
+  "<table><tr>" + pieces.map(it => it.html).join("") + "<tr><td>1,200</table>"
+}
+
+test "tables that are copied together are read as each would be alone" (
+  first: List<Markup>,
+  second: List<Markup>,
+) {
+  tables = [table_of(first), table_of(second)]
+  together = rows(Pasted { text: "plain", html: tables.join("") })
+  alone = tables.flat_map(html => rows(Pasted { html }))
+  expect together.map(row => "{row.trim_end_chars(ascii_set("|"))}")
+    == alone.map(row => "{row.trim_end_chars(ascii_set("|"))}")
+}
+
+test "the text that's offered for editing reads as the HTML does" (pieces: List<Markup>) {
+  pasted = Pasted { text: "plain", html: table_of(pieces) }
+  expect rows(Pasted { text: pasted.editable_text() }) == rows(pasted)
+}
+
 test "an indent can be in a class, as Excel writes it" {
   html = `<style><!-- .xl6 {padding-left:18px} .xl65 {color:red; padding-left:9px;} --></style>`
     + `<table><tr><td class=xl65>a</td><td class=xl6>b</td><td>&nbsp;c</td></tr></table>`

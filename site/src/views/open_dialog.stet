@@ -71,7 +71,7 @@ pub view OpenDialog() {
         wrap="off"
         spellcheck="false"
         autofocus
-        value={pasted.text}
+        value={pasted.editable_text()}
         on.input={offer(Pasted { text: value, title: pasted.title })}
         on.paste={paste_in_field(event, pasted)}
       ></textarea>
