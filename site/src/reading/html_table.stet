@@ -19,7 +19,23 @@ type Reader {
   cells_read: Int = 0,
 }
 
-// Text outside the table, such as a title or a footnote, gets a row for each paragraph.
+// It's 0 if there's no table, and more than 1 if one is inside another.
+pub fn depth_of_tables(source: Str) -> Int {
+  var depth = 0, deepest = 0
+  for token in html.tokens(source) {
+    match token {
+      :start(tag) if tag.name == "table" => depth += 1
+      :end("table") if depth > 0 => depth -= 1
+      else => {}
+    }
+
+    deepest = max(deepest, depth)
+  }
+
+  deepest
+}
+
+// Text outside a table, such as a title or a footnote, gets a row for each paragraph.
 pub fn read_rows(source: Str) -> List<List<Text>> {
   var reader = Reader {}
   for token in html.tokens(source) {
@@ -38,6 +54,7 @@ pub fn read_rows(source: Str) -> List<List<Text>> {
 fn Reader.open(edit self, tag: Tag) {
   @pass_edge(tag.name)
   match tag.name {
+    "table" => @free_from.clear()
     "tr" => @rows.push([])
     "td" | "th" => {
       @cell = tag

@@ -9,14 +9,29 @@ import ./html_table
 pub data Pasted { text: Text = "", html: Text = "", title: Text = "" }
 
 pub fn Pasted.report(self) -> Report {
-  // With several tables, one may be inside another, and the plain text is the safer guide.
-  is_one_table = @html.lower_ascii().count("<table") == 1
-  sheet = Sheet(if is_one_table { html_table.read_rows(@html) } else { read_rows(@text) })
+  sheet = Sheet(if @is_read_as_html() { html_table.read_rows(@html) } else { read_rows(@text) })
   Report { title: @title, decimal_mark: likely_decimal_mark(sheet), sheet }
 }
 
-// What the dialog shows, for a person to edit.
-pub fn Pasted.editable_text(self) -> Text { @text }
+// With one table inside another, the plain text is the safer guide to the rows.
+pub fn Pasted.has_nested_tables(self) -> Bool { html_table.depth_of_tables(@html) > 1 }
+pub fn Pasted.is_read_as_html(self) -> Bool { html_table.depth_of_tables(@html) == 1 }
+
+// Text that reads as this does, so that a person can edit it without losing what the HTML said.
+pub fn Pasted.editable_text(self) -> Text {
+  if not @is_read_as_html() { return @text }
+  rows = html_table.read_rows(@html) catch _ { return @text }
+
+  // A lone column has no tab, so it would be split at its commas if it weren't quoted.
+  if rows.all(row => row.size <= 1) {
+    return rows.map(row => "\"{row.join("").replace("\"", "\"\"")}\"").join("\n")
+  }
+
+  var text = ""
+  for row in rows { csv.add_exact_row(edit text, row, '\t', line_ending: :lf) }
+
+  text.trim_suffix("\n")
+}
 
 // Blank lines are kept, since the addresses below them depend on it.
 fn read_rows(source: Str) -> List<List<Text>> {

@@ -165,6 +165,11 @@ test "the text that's offered for editing reads as the HTML does" (pieces: List<
   expect rows(Pasted { text: pasted.editable_text() }) == rows(pasted)
 }
 
+test "one cell's text can take the place of another in a row" {
+  piece = Pasted { html: "<table><td>1,200<sup>1</sup></table>" }.editable_text()
+  expect rows(Pasted { text: "Hull\t{piece}\t6" }) == ["Hull|1,200¹|6"]
+}
+
 test "an indent can be in a class, as Excel writes it" {
   html = `<style><!-- .xl6 {padding-left:18px} .xl65 {color:red; padding-left:9px;} --></style>`
     + `<table><tr><td class=xl65>a</td><td class=xl6>b</td><td>&nbsp;c</td></tr></table>`

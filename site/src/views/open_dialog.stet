@@ -60,6 +60,8 @@ pub view OpenDialog() {
     none => read(@incoming else Pasted {})
   }
 
+  live text = @incoming?.editable_text() else ""
+
   pasted = @incoming else return
 
   <dialog.Dialog class="open" aria-label="Paste a table" on.close={close()}>
@@ -71,10 +73,15 @@ pub view OpenDialog() {
         wrap="off"
         spellcheck="false"
         autofocus
-        value={pasted.editable_text()}
+        value={@text}
         on.input={offer(Pasted { text: value, title: pasted.title })}
-        on.paste={paste_in_field(event, pasted)}
+        on.paste={paste_in_field(event, @text, pasted.title)}
       ></textarea>
+      if pasted.has_nested_tables() {
+        <p class="alert warning" role="alert">
+          "One table is inside another, so only their plain text was read. In it, 120¹ becomes 1201, and indents may be lost. If you can, copy just the inner table."
+        </p>
+      }
       match @outcome {
         :waiting => <p class="muted">"It stays in this browser. Nothing is sent anywhere."</p>
         :ready(report) => <Preview sheet={report.sheet}/>
@@ -95,11 +102,16 @@ pub view OpenDialog() {
   </dialog.Dialog>
 }
 
-// A paste that replaces everything brings its HTML along. Any other is an ordinary edit.
-fn paste_in_field(event: TextEvent, before: Pasted) {
-  if before.text.is_empty() or event.selection == (0, before.text.size) {
+// A table's HTML is read wherever it lands. Any other paste into the text is an ordinary edit.
+fn paste_in_field(event: TextEvent, before: Str, title: Str) {
+  piece = Pasted { text: event.text, html: event.html }
+  (from, to) = event.selection else (before.size, before.size)
+  if (from, to) == (0, before.size) {
     event.prevent_default()
-    offer(Pasted { text: event.text, html: event.html })
+    offer(piece)
+  } else if piece.is_read_as_html() {
+    event.prevent_default()
+    offer(Pasted { text: before[..from] + piece.editable_text() + before[to..], title })
   }
 }
 
