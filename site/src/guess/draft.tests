@@ -37,6 +37,12 @@ test "years down the side are labels, and a last row of placeholders is still va
     == ["B2 Rain · 2024", "B3 Rain · 2025"]
 }
 
+test "a first row or column of placeholders is values, and not headings" {
+  expect drafted("Town|Visits\nHull|..\nYork|1") == ["B2 Visits · Hull", "B3 Visits · York"]
+  missing = each("n/a", "")
+  expect drafted("Town|May|June\nHull|{missing}|1") == ["B2 May · Hull", "C2 June · Hull"]
+}
+
 test "a label that only sounds like a total is one if it adds up" {
   expect drafted("|Litres\nWhole milk|50\nSkimmed|20\nAll others|5\nAll milk|75")
     == ["B2 Litres · Whole milk", "B3 Litres · Skimmed", "B4 Litres · All others", "B5 = B2 B3 B4"]
