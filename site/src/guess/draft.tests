@@ -78,6 +78,37 @@ test "a title without an indent still makes totals of the rows under it" {
 
 expect draft(report_of("Just|words\nand|more")) is none
 
+table Entry | text: Str {
+  figure    | "7"
+  blank     | ""
+  dots      | ".."
+  dash      | "–"
+  letters   | "N/A"
+}
+
+// Each row has some text beside its label, and one cell of the table has a figure.
+test "wherever figures are missing, each cell has a record under its own headings" (
+  rows: List<(Entry, Entry, Entry)>,
+  place: u8,
+) {
+  var grid: List<List<Entry>> = rows.first_items(4).map(((a, b, c)) => [a, b, c])
+  grid.retain(row => row.any(entry => entry != :blank))
+  grid.push([:dots, :dots, :dots])
+  grid[Int(place) / 3 % grid.size][Int(place) % 3] = :figure
+
+  months = ["May", "June", "July"]
+  var text = each("", "Visits\n", "|Visits\n") + "Town|May|June|July\n", expected = List<Text>()
+  top = text.lines().size
+  for i, row in grid {
+    text.add("Town {i}|{row.map(entry => entry.text).join("|")}\n")
+    for j, month in months {
+      expected.push("{Cell { row: top + i, column: j + 1 }.address()} {month} · Town {i}")
+    }
+  }
+
+  expect drafted(text).map(line => line.replace("Visits · ", "")) == expected
+}
+
 table Piece | text: Str {
   blank     | ""
   number    | "7"
