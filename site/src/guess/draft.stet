@@ -1,6 +1,7 @@
 // A first draft of all of a table's marks, for a person to correct.
 import unicode
 import ../rules/cell { Block, Cell, Index }
+import ../rules/footnotes { is_placeholder }
 import ../rules/lone_cells { LoneCells, doubtful_titles }
 import ../rules/records { Tidy }
 import ../rules/report { Report }
@@ -87,20 +88,41 @@ fn filled(report: Report, block: Block) -> List<Cell> {
 }
 
 // The first column always holds labels, and so does each next one until figures outnumber words.
+// Columns just before that may have all their figures missing.
 fn find_body(report: Report) -> Block? {
-  whole = report.sheet.whole()
-  columns = filled(report, whole).group_by(cell => cell.column)
-  left = try columns.keys().sorted()[1..].first_where(column => {
+  columns = filled(report, report.sheet.whole()).group_by(cell => cell.column)
+  lefts = columns.keys().sorted()
+  var first = 1 + try lefts[1..].find_where(column => {
     start = columns[column].find_where(cell => is_figure(report, cell)) else return false
     below = columns[column][start..]
     below.count(cell => is_figure(report, cell)) >= below.count(cell => is_wordy(report, cell))
   })
 
+  body = try body_from(report, lefts[first])
+  while first > 1 and is_missing_column(report, columns[lefts[first - 1]], body) { first -= 1 }
+
+  body_from(report, lefts[first])
+}
+
+// The body begins at its first figure, or at the rows of placeholders just above that.
+fn body_from(report: Report, left: Index) -> Block? {
+  whole = report.sheet.whole()
   beside = filled(report, Block { ..whole, left })
-  first = try beside.first_where(cell => is_figure(report, cell))
+  figure = try beside.first_where(cell => is_figure(report, cell))
+  heading = beside.last_where(cell => cell.row < figure.row and not is_missing(report, cell))
+  first = try beside.first_where(cell => cell.row > (heading?.row else 0))
   last = try beside.last_where(cell => not is_wordy(report, cell))
   Block { top: first.row, left, bottom: last.row, right: whole.right }
 }
+
+// Whether a column has only placeholders, if anything, under the row that heads the body's columns.
+fn is_missing_column(report: Report, column: [Cell], body: Block) -> Bool {
+  texts = column.filter(cell => cell.row <= body.bottom and not is_missing(report, cell))
+  last = texts.last() else return column[0].row <= body.bottom
+  last.row < body.top and not filled(report, row_of(body, last.row)).is_empty()
+}
+
+fn is_missing(report: Report, cell: Cell) -> Bool { is_placeholder(report.sheet.text_at(cell)) }
 
 // A number in the first row is taken for a heading, as a year is.
 fn is_figure(report: Report, cell: Cell) -> Bool {

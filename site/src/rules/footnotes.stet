@@ -83,6 +83,9 @@ fn marker_length(chars: [Char]) -> Int {
   if raised.has(first) { 1 } else { 0 }
 }
 
+// Whether this is a usual way to write that a figure is missing.
+pub fn is_placeholder(text: Str) -> Bool { placeholders.has(text.lower_ascii()) }
+
 fn is_raised_digit(char: Char) -> Bool { raised[..10].has(char) }
 fn is_short_number(text: Str) -> Bool { text.size <= 3 and text.parse_digits(10) is not none }
 fn is_one_letter(text: Str) -> Bool { text.size == 1 and text[0] is 'a'..='z' | 'A'..='Z' }
