@@ -48,6 +48,16 @@ test "a label that only sounds like a total is one if it adds up" {
     == ["B2 Litres · Whole milk", "B3 Litres · Skimmed", "B4 Litres · All others", "B5 = B2 B3 B4"]
 }
 
+test "a total is found whatever is written around the word" {
+  label = each("Total:", "Total, north", "Total\u{a0}north", "(Sub-total)", "Subtotals", "All:")
+  expect drafted("|May\nHull|1\nYork|2\n{label}|3")[2..] == ["B4 = B2 B3"]
+}
+
+test "the seventh group's total is found as the first one's is" {
+  groups = List.filled_by(7, i => "Town {i}\n Men|1\n Women|2\n Both sexes|3\n")
+  expect drafted("|May\n" + groups.join("")).last() == "B29 = B27 B28"
+}
+
 test "a row that would head nothing has missing figures, even if it's the first or the last" {
   expect drafted("|May\nNorth\n  York\n  Hull|1\n  Total|1")
     == ["B3 May · North · York", "B4 May · North · Hull", "B5 = B3 B4"]
