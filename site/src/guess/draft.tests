@@ -88,6 +88,34 @@ test "a title without an indent still makes totals of the rows under it" {
 
 expect draft(report_of("Just|words\nand|more")) is none
 
+table Wording | label: Str {
+  plain       | "Total"
+  colon       | "TOTAL:"
+  repeated    | "All ages"
+  bracketed   | "(both)"
+  named       | "All of town #"
+}
+
+// Each group has a member that only sounds like a total.
+test "however many groups there are, and however their totals are worded, none is a record" (
+  wordings: List<Wording>,
+) {
+  var text = "|May\n", totals = List<Text>()
+  groups = wordings.first_items(12) + List.filled(each(1, 7), Wording.named)
+  for i, wording in groups {
+    label = wording.label.replace("#", "{i}")
+    text.add("Town {i}\n Young|{10 + i}\n Old|20\n All others|5\n {label}|{35 + i}\n")
+    totals.push("B{5 * i + 6} = B{5 * i + 3} B{5 * i + 4} B{5 * i + 5}")
+  }
+
+  expect drafted(text)[3 * groups.size..] == totals
+}
+
+test "a total with a slip in it is still one, if most that are worded alike add up" {
+  groups = [3, 9, 3].map(total => "Town\n Men|1\n Women|2\n Both sexes|{total}\n")
+  expect drafted("|May\n" + groups.join(""))[6..] == ["B5 = B3 B4", "B9 = B7 B8", "B13 = B11 B12"]
+}
+
 table Entry | text: Str {
   figure    | "7"
   blank     | ""
