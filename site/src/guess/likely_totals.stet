@@ -1,18 +1,19 @@
 // Picks out the values that are really totals, by their headings.
+import unicode
 import ../rules/cell { Cell, Direction }
 import ../rules/footnotes { Label }
 import ../rules/mark { Sum }
 import ../rules/records { Tidy }
 import ../rules/report { Report }
-import ../rules/totals { check_all }
+import ../rules/totals { check }
 import ./reach { is_parent }
-import ./sums { fit_sums, is_close }
+import ./sums { fit_sums, fit_sums_at, is_close }
 
-const sure_words: List<Text> = ["total", "totals", "subtotal", "sub-total"]
+const sure_words: List<Text> = ["total", "totals", "subtotal", "subtotals"]
 const doubtful_words: List<Text> = ["all", "whole", "overall", "sum", "both"]
 
-// Each doubtful heading takes a check of the whole table.
-const most_trials = 6
+// A trial that fails has tried every way of adding, so the search gives up after this many.
+const most_failures = 6
 
 // The values under a heading that may be a total's.
 data Suspect { heading: Cell, toward: Direction, is_sure: Bool, cells: List<Cell> = [] }
@@ -28,21 +29,39 @@ pub fn mark_likely_totals(edit report: Report) -> List<Cell> {
   fit_sums(edit report)
 
   // "All ports" is a total and "All others" isn't, and only the figures can tell which is which.
-  for suspect in found.filter(it => not it.is_sure).first_items(most_trials) {
-    var trial = copy report
-    mark(edit trial, suspect)
-    fit_sums(edit trial)
-    cells = Set.of(suspect.cells)
-    fitting =
-      check_all(trial, tidy.levels, tidy.notes).count(it => cells.has(it.cell) and is_close(it))
-    if 2 * fitting > cells.size {
-      report = trial
-      accepted.push(suspect)
-    }
+  var failures = 0
+  doubtful = found.filter(it => not it.is_sure and not it.cells.is_empty())
+  for _, alike in doubtful.group_by(it => (words_at(report, it.heading), it.toward)) {
+    if mark_if_they_fit(edit report, alike, tidy) { accepted.extend(alike) } else { failures += 1 }
+    if failures == most_failures { break }
   }
+
+  if accepted.any(it => not it.is_sure) { fit_sums(edit report) }
 
   reasons = accepted.flat_map(it => it.cells).group_by(cell => cell)
   accepted.filter(it => it.cells.any(cell => reasons[cell].size == 1)).map(it => it.heading)
+}
+
+// Headings that are worded alike stand or fall together, so a slip in one total doesn't hide it.
+fn mark_if_they_fit(edit report: Report, alike: [Suspect], tidy: Tidy) -> Bool {
+  cells = alike.flat_map(it => it.cells)
+  before = cells.map(cell => report.sheet.mark_at(cell))
+  for suspect in alike { mark(edit report, suspect) }
+  fit_sums_at(edit report, cells, tidy.levels, tidy.notes)
+  if 2 * alike.count(it => mostly_adds_up(report, it.cells, tidy)) >= alike.size { return true }
+
+  for i, cell in cells { report.sheet.set_mark(cell, before[i]) }
+
+  false
+}
+
+fn mostly_adds_up(report: Report, totals: [Cell], tidy: Tidy) -> Bool {
+  fitting = totals.count(cell => {
+    sum = report.sheet.mark_at(cell).sum() else panic("it's marked as a total")
+    is_close(check(report, cell, sum, tidy.levels, tidy.notes))
+  })
+
+  2 * fitting > totals.size
 }
 
 fn mark(edit report: Report, suspect: Suspect) {
@@ -75,8 +94,18 @@ fn suspect_at(report: Report, heading: Cell) -> Suspect? {
     return Suspect { heading, toward: :down, is_sure: true }
   }
 
-  text = Label(report.sheet.text_at(heading), []).text.lower_ascii()
-  is_sure = text.words().any(word => sure_words.has(word))
-  if not is_sure and not text.words().any(word => doubtful_words.has(word)) { return none }
+  words = words_at(report, heading)
+  is_sure = words.any(word => sure_words.has(word))
+  if not is_sure and not words.any(word => doubtful_words.has(word)) { return none }
   Suspect { heading, toward: if is_label { :up } else { :left }, is_sure }
+}
+
+// A heading's words in lower case, without its markers or punctuation.
+fn words_at(report: Report, heading: Cell) -> List<Text> {
+  var spaced = ""
+  for char in Label(report.sheet.text_at(heading), []).text.lower_ascii().chars {
+    spaced.push_char(if unicode.is_word_char(char) { char } else { ' ' })
+  }
+
+  spaced.words().list().map(word => "{word}")
 }

@@ -29,15 +29,21 @@ spec fn differs_only_in_guesses(before: Sheet, after: Sheet) -> Bool {
   }
 }
 
-// Only a sum that `is_guessed` is changed. One line's rank affects the others, so there are two
-// passes.
+// Only a sum that `is_guessed` is changed.
 pub fn fit_sums(edit report: Report) {
   claim differs_only_in_guesses((old report).sheet, report.sheet)
 
   (levels, notes) = (report.levels(), notes_in(report.sheet))
+  fit_sums_at(edit report, report.sheet.cells_marked(:total), levels, notes)
+}
+
+// One line's rank affects the others, so there are two passes.
+pub fn fit_sums_at(edit report: Report, cells: [Cell], levels: [Level], notes: [Note]) {
+  claim differs_only_in_guesses((old report).sheet, report.sheet)
+
   for _ in 0..2 {
     var misfits = 0
-    for line in guessed_lines(report) {
+    for line in guessed_lines(report, cells) {
       if not fit_line(edit report, line, levels, notes) { misfits += 1 }
       if misfits == most_misfits { break }
     }
@@ -46,13 +52,13 @@ pub fn fit_sums(edit report: Report) {
 
 data Line { sum: Sum, cells: List<Cell> }
 
-fn guessed_lines(report: Report) -> List<Line> {
+fn guessed_lines(report: Report, cells: [Cell]) -> List<Line> {
   claim every line in result {
     line.sum.is_guessed and every cell in line.cells { is_guess(report.sheet, cell) }
   }
 
   var lines = Map<(Sum, Int), Line>()
-  for cell in report.sheet.cells_marked(:total) {
+  for cell in cells {
     sum = report.sheet.mark_at(cell).sum() else continue
     if not sum.is_guessed { continue }
     position: Int = if sum.toward.is_vertical() { cell.row } else { cell.column }
