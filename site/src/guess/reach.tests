@@ -25,6 +25,13 @@ test "indents become levels, and a row that isn't indented leaves the group abov
   expect paths(report) == ["North · Isles · Wick", "South · Rye", "Abroad"]
 }
 
+test "a table that begins partway through a group still nests the groups after it" {
+  text = " Isles\n  Wick|1\nNorth\n Coast\n  Rye|2\nSouth\n  Deal|3"
+  report = marked(text, "B2 B5 B7", ["A1:A7"])
+  expect paths(report).map(path => path.split_text(" · ").sorted().join(" "))
+    == ["Isles Wick", "Coast North Rye", "Deal South"]
+}
+
 test "without indents, a label that has no figures begins a group" {
   report = marked("North\nWick|1\nSouth\nRye|2", "B2 B4", ["A1:A4"])
   expect paths(report) == ["North · Wick", "South · Rye"]
