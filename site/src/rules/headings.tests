@@ -41,6 +41,35 @@ test "an inner group ends where the next outer one begins, unless it isn't neste
   expect governing(report, "B5") == ["South Isles"]
 }
 
+type Depth = Int where 0 <= it < 3
+
+// Each title has one row under it. Titles start further right by an indent or by a column.
+test "a row is in the groups that are open above it, whichever comes first" (depths: List<Depth>) {
+  step = each(" ", "|")
+  titles = depths.first_items(6)
+  lines = List.filled_by(titles.size, i => "{step.repeat(titles[i])}T{i}\n{step.repeat(3)}x|1\n")
+  var report = report_of(lines.join("") + "end")
+  for i, depth in titles {
+    title = Cell { row: 2 * i, column: if step == "|" { depth } else { 0 } }
+    head(edit report, "Depth {depth}", title.address(), :right, :onward)
+  }
+
+  var open = List<(Depth, Text)>()
+  for i, depth in titles {
+    open.retain(it => it.0 < depth)
+    open.push((depth, "T{i}"))
+    found = governing(report, "E{2 * i + 2}")[0]
+    expect found.words().list().filter(it => it != "-").map(it => "{it}") == open.map(it => it.1)
+  }
+}
+
+test "a centered title is still outer to the groups that come after it" {
+  var report = report_of("    Men\nNorth\n Wick|1\nSouth\n Rye|2\n    Women\n Deal|3")
+  head(edit report, "Sex", "A1 A6", :right, :onward)
+  head(edit report, "Region", "A2 A4", :right, :onward)
+  expect governing(report, "B3 B5 B7") == ["Men North", "Men South", "Women -"]
+}
+
 test "a lower panel's headings hide those of the panel above" {
   var report = report_of("a|b\n1|2\nc|d\n3|4")
   head(edit report, "Column", "A1:B1 A3:B3", :down, :straight)
