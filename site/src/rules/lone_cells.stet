@@ -48,7 +48,7 @@ pub fn LoneCells.new(sheet: Sheet) -> LoneCells {
     prove is_alone(sheet, cell) == (before?.row != cell.row and after?.row != cell.row)
     prove every next: Cell { is_next_text(sheet, cell, next) == (after == next) }
     if before?.row == cell.row or after?.row == cell.row { continue }
-    if after is some(next) and start_of(sheet, next) > start_of(sheet, cell) {
+    if after is some(next) and sheet.start_of(next) > sheet.start_of(cell) {
       found.plain_titles.push(cell)
     } else {
       found.doubtful.push(cell)
@@ -57,8 +57,6 @@ pub fn LoneCells.new(sheet: Sheet) -> LoneCells {
 
   found
 }
-
-fn start_of(sheet: Sheet, cell: Cell) -> (Int, Int) { (cell.column, sheet.indent_at(cell)) }
 
 // The labels of doubtful rows whose blanks are marked as values.
 pub fn labels_of_missing_rows(sheet: Sheet) -> List<Cell> {

@@ -3,6 +3,7 @@ import json { Json }
 import ./cell { Block, Cell, Index, column_name, first_cell, parse_ranges }
 import ./headings { Decisions, Heading, Level }
 import ./mark { LevelId, Reach }
+import ./nesting { outer_first }
 import ./number { DecimalMark }
 import ./sheet { Sheet, has_same_text }
 
@@ -59,8 +60,9 @@ fn Report.within_sheet(self, original: Cell) -> Cell? {
   if @sheet.has(cell) { cell } else { none }
 }
 
-// The levels that have any headings, in the order in which a reader meets them. A blank cell is no
-// heading, even if it was marked along with its neighbors.
+// The levels that have any headings, in the order in which a reader meets them, but with outer
+// groups before inner ones. A blank cell is no heading, even if it was marked along with its
+// neighbors.
 pub fn Report.levels(self) -> List<Level> {
   // Headings that were marked at one level end up together, so that they can be rivals.
   claim every later in 0..result.size {
@@ -107,14 +109,30 @@ pub fn Report.levels(self) -> List<Level> {
     if @sheet.is_blank(cell) { continue }
     if not levels.has(id) {
       settings = @settings_of(id)
-      name = if settings.name.is_blank() { "Level {levels.size + 1}" } else { settings.name.trim() }
-      levels[id] = Level { id, name, is_nested: settings.is_nested, headings: [] }
+      levels[id] = Level {
+        id,
+        name: settings.name.trim(),
+        is_nested: settings.is_nested,
+        headings: [],
+      }
     }
 
     levels[id].headings.push(Heading { cell, reach })
   }
 
-  levels.values().map(level => Level { ..level, headings: @with_empty_groups(level.headings) })
+  found = levels.values().map(it => Level { ..it, headings: @with_empty_groups(it.headings) })
+  with_names(outer_first(@sheet, found))
+}
+
+fn with_names(levels: [Level]) -> List<Level> {
+  claim result.size == levels.size and every i, level in levels {
+    result[i].id == level.id and result[i].headings == level.headings
+  }
+
+  List.filled_by(levels.size, i => Level {
+    ..levels[i],
+    name: if levels[i].name.is_empty() { "Level {i + 1}" } else { levels[i].name },
+  })
 }
 
 spec fn is_marked(sheet: Sheet, heading: Heading, level: LevelId) -> Bool {

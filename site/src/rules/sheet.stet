@@ -58,6 +58,9 @@ pub fn Sheet.indent_at(self, cell: Cell) -> Int {
   @rows[cell.row][cell.column].text.cut_text(@text_at(cell)).0.char_count()
 }
 
+// How far to the right a cell's text starts: by its column, and then by its indent.
+pub fn Sheet.start_of(self, cell: Cell) -> (Int, Int) { (cell.column, @indent_at(cell)) }
+
 pub fn Sheet.mark_at(self, cell: Cell) -> Mark {
   if @has(cell) { @rows[cell.row][cell.column].mark } else { :unmarked }
 }
