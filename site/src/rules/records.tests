@@ -48,3 +48,11 @@ test "(1) is minus one, unless a note is written that way" {
   expect records[0].reading == :text and records[0].markers == ["1"]
   expect records[1].reading.as_number()?.plain() == "-2"
 }
+
+test "a heading that looks like nothing but a marker keeps its text" {
+  var report = report_of("(1)|(2)|*\n4|5|6\n1 Estimated")
+  head(edit report, "Model", "A1:C1", :down, :straight)
+  paint(edit report.sheet, "A2:C2", :value)
+  paint(edit report.sheet, "A3", :footnote)
+  expect Tidy(report).records.map(record => record.path()) == ["(1)", "(2)", "*"]
+}
