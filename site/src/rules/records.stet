@@ -76,6 +76,13 @@ pub fn Tidy.new(report: Report) -> Tidy {
     }
   }
 
+  // A value that has a heading is never exported as if it had none.
+  claim every record in result.records {
+    every i, ruling in record.rulings {
+      (ruling.heading() is none) == (record.headings[i] else "").is_empty()
+    }
+  }
+
   // It has the markers of its own cell and of its headings, and no others.
   claim every record in result.records {
     every marker: Text {
