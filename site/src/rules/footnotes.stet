@@ -120,6 +120,15 @@ pub fn Label.new(text: Str, notes: [Note]) -> Label {
   label
 }
 
+// A heading that looks like nothing but a marker, as a column's number may, keeps its text.
+pub fn Label.of_heading(text: Str, notes: [Note]) -> Label {
+  claim result.markers == Label(text, notes).markers
+  claim text.is_empty() or not result.text.is_empty()
+
+  label = Label(text, notes)
+  if label.text.is_empty() { Label { ..label, text } } else { label }
+}
+
 // Takes off a symbol or a superscript, which is a marker whether or not a note explains it.
 fn plain_marker(text: Str) -> (Text, Text)? {
   claim if result is some((rest, _)) { is_made_from(rest, text) }

@@ -185,7 +185,7 @@ fn label_of(sheet: Sheet, cell: Cell, toward: Direction, notes: [Note]) -> Text?
     side,
     it => sheet.mark_at(it).role() == :heading and not sheet.is_blank(it),
   )
-  Label(sheet.text_at(heading), notes).text
+  Label.of_heading(sheet.text_at(heading), notes).text
 }
 
 // A cell's rank as a total in this direction, or none if it's an ordinary part. A cell where a row

@@ -70,7 +70,8 @@ pub fn Tidy.new(report: Report) -> Tidy {
   claim every record in result.records {
     every i, ruling in record.rulings {
       match ruling.heading() {
-        some(cell) => record.headings[i] == Label(report.sheet.text_at(cell), result.notes).text
+        some(cell) =>
+          record.headings[i] == Label.of_heading(report.sheet.text_at(cell), result.notes).text
         none => record.headings[i] is none
       }
     }
@@ -100,7 +101,9 @@ pub fn Tidy.new(report: Report) -> Tidy {
 pub fn Record.new(report: Report, cell: Cell, levels: [Level], notes: [Note]) -> Record {
   figure = Figure(report.sheet.text_at(cell), report.decimal_mark, notes)
   found = rulings(levels, cell, report.decisions)
-  labels = found.map(ruling => ruling.heading().map(it => Label(report.sheet.text_at(it), notes)))
+  labels = found.map(ruling => {
+    ruling.heading().map(it => Label.of_heading(report.sheet.text_at(it), notes))
+  })
 
   Record {
     cell,
