@@ -21,6 +21,8 @@ test "a figure that could be misread is refused" {
   expect plain("12345678901234567") is none
 }
 
+test "two figures in one cell aren't read as one" { expect plain("1,200 300") is none }
+
 test "a number reads back from the way it's printed" (whole: i32, cents: u8, mark: DecimalMark) {
   number = Number { units: one * whole + one / 100 * cents, places: 2 }
   expect Number.parse(number.printed(mark), mark) == number
