@@ -23,6 +23,27 @@ test "a figure that could be misread is refused" {
 
 test "two figures in one cell aren't read as one" { expect plain("1,200 300") is none }
 
+table Between | text: Str  | kind: Str {
+  comma       | ","        | "comma"
+  point       | "."        | "point"
+  space       | " "        | "space"
+  no_break    | "\u{a0}"   | "space"
+  thin        | "\u{2009}" | "space"
+  narrow      | "\u{202f}" | "space"
+  apostrophe  | "'"        | "apostrophe"
+  curly       | "’"        | "apostrophe"
+}
+
+test "a figure separates all its thousands in one way" (signs: List<Between>, mark: DecimalMark) {
+  used = signs.filter(it => it.text != mark.sign).first_items(4)
+  read = plain("12" + used.map(it => "{it.text}345").join(""), mark: mark)
+  if used.all(it => it.kind == used[0].kind) {
+    expect read == "12" + "345".repeat(used.size)
+  } else {
+    expect read is none
+  }
+}
+
 test "a number reads back from the way it's printed" (whole: i32, cents: u8, mark: DecimalMark) {
   number = Number { units: one * whole + one / 100 * cents, places: 2 }
   expect Number.parse(number.printed(mark), mark) == number
