@@ -10,7 +10,8 @@ const currency_signs: List<Text> = ["$", "€", "£", "¥", "₹"]
 const minus_signs: List<Text> = ["-", "−", "–"]
 
 // Besides a comma or a point, any of these may separate thousands.
-const group_separators: List<Text> = [" ", "\u{a0}", "\u{2009}", "\u{202f}", "'", "’"]
+const spaces: List<Text> = [" ", "\u{a0}", "\u{2009}", "\u{202f}"]
+const apostrophes: List<Text> = ["'", "’"]
 
 pub table DecimalMark | sign: Str | separator: Str | sample: Str {
   point               | "."       | ","            | "1,234.5"
@@ -95,8 +96,10 @@ fn parse_unsigned(text: Str, mark: DecimalMark) -> Number? {
 fn ungrouped(text: Str, mark: DecimalMark) -> Text? {
   claim if result is some(digits) and has_digit(digits) { has_digit(text) }
 
+  if mixes_separators(text, mark) { return none }
+
   var uniform: Text = text
-  for separator in group_separators { uniform = uniform.replace(separator, mark.separator) }
+  for separator in spaces + apostrophes { uniform = uniform.replace(separator, mark.separator) }
   groups = uniform.split_text(mark.separator)
   if groups.size > 1 {
     if not 1 <= groups[0].size <= 3 or groups[0].starts_with("0") { return none }
@@ -105,4 +108,11 @@ fn ungrouped(text: Str, mark: DecimalMark) -> Text? {
   }
 
   uniform.replace(mark.separator, "")
+}
+
+// "1,200 300" is two figures.
+fn mixes_separators(text: Str, mark: DecimalMark) -> Bool {
+  has_space = spaces.any(it => text.contains(it))
+  has_apostrophe = apostrophes.any(it => text.contains(it))
+  Int(text.contains(mark.separator)) + Int(has_space) + Int(has_apostrophe) > 1
 }
