@@ -1,5 +1,5 @@
 import test_tabs { css, open_tab, role }
-import ../steps { mark, open_example, review }
+import ../steps { mark, open_example, paste, review, selected_texts }
 
 with test_tabs
 
@@ -40,4 +40,15 @@ test "a marker that stands in for a figure needs no second look" {
   tab.paste(css("h1"), "\ta\tb\tc\td\nHull\t4\t(1)\tx\t<5\n(1) Too few\nx Withheld")
   tab.click("Start with a draft")
   expect review(tab) == ["Values that can’t be read as numbers. E2"]
+}
+
+test "every cell that needs a look can be reached, though the first ten may never leave the list" {
+  tab = open_tab("/")
+  rows = List.filled_by(12, i => "Town {i}\t1\t{if i < 11 { "<5" } else { "1O4" }}\n")
+  paste(tab, "Town\tMay\tJune\n" + rows.join(""), "Start with a draft")
+  expect review(tab)[0].ends_with("C11 and 2 more")
+  tab.click(role(:button, "and 2 more"))
+  expect tab.is_focused(role(:button, "C12"))
+  tab.click(role(:button, "C13"))
+  expect selected_texts(tab) == ["1O4"]
 }
