@@ -52,3 +52,20 @@ test "every cell that needs a look can be reached, though the first ten may neve
   tab.click(role(:button, "C13"))
   expect selected_texts(tab) == ["1O4"]
 }
+
+test "whatever the trouble and however many cells have it, each can get a link" {
+  count = each(10, 11, 40)
+  tab = open_tab("/")
+  paste(tab, "x†\t1\t1\t3\n".repeat(count), "Mark it myself")
+  mark(tab, "A1:A{count} C1:C{count}", "Values")
+  mark(tab, "D1:D{count}", "Totals")
+  expect review(tab).size == 5
+  for row in 1..=5 {
+    more = css("#review li:nth-child({row}) button", showing: "more")
+    if tab.count(more) == 1 { tab.click(more) }
+  }
+
+  // Unchecked totals, unmarked numbers, look-alikes in two columns, texts and lone markers.
+  links = List.filled_by(5, i => tab.count(css("#review li:nth-child({i + 1}) button")))
+  expect links == [count, count, 2 * count, count, count]
+}
