@@ -1,5 +1,5 @@
 // What needs a second look, with a way to each cell.
-import ../rules/review { Trouble }
+import ../rules/review { Concern, Trouble }
 import ../work
 import ./cell_link { CellLink }
 
@@ -12,20 +12,41 @@ pub view ReviewList() {
   }
 
   <ul id="review">
-    for concern in work.concerns key concern.trouble {
-      // A real title never leaves the list, so those after it can't wait for their turn.
-      shown = if concern.trouble == :doubtful_title { concern.cells.size } else { most_links }
-      <li class.serious={concern.trouble is :rivals(_) | :wrong_total}>
-        <p>{describe(concern.trouble)}</p>
-        <div class="links">
-          for cell in concern.cells.first_items(shown) key cell { <CellLink cell={cell}/> }
-          if concern.cells.size > shown {
-            <span class="muted">"and {(concern.cells.size - shown).with_commas()} more"</span>
-          }
-        </div>
-      </li>
+    for i, concern in work.concerns key concern.trouble {
+      <ConcernItem concern={concern} position={i}/>
     }
   </ul>
+}
+
+view ConcernItem(concern: Concern, position: Int) {
+  var is_expanded = false
+
+  // The button goes, so the focus moves to the link that takes its place.
+  fn expand() {
+    @is_expanded = true
+    Window.focus("review-{position}-{most_links}")
+  }
+
+  // Titles can only be found here, and a real one never leaves the list, so they're all shown.
+  shown = if @is_expanded or concern.trouble == :doubtful_title {
+    concern.cells.size
+  } else {
+    most_links
+  }
+
+  <li class.serious={concern.trouble is :rivals(_) | :wrong_total}>
+    <p>{describe(concern.trouble)}</p>
+    <div class="links">
+      for i, cell in concern.cells.first_items(shown) key cell {
+        <CellLink cell={cell} id="review-{position}-{i}"/>
+      }
+      if concern.cells.size > shown {
+        <button class="link" on.click={expand()}>
+          "and {(concern.cells.size - shown).with_commas()} more"
+        </button>
+      }
+    </div>
+  </li>
 }
 
 fn describe(trouble: Trouble) -> Text {

@@ -1,5 +1,5 @@
 import test_tabs { css, open_tab, role }
-import ../steps { mark, open_example, paste, review, selected_texts }
+import ../steps { cell, mark, open_example, paste, review, selected_texts }
 
 with test_tabs
 
@@ -51,6 +51,10 @@ test "every cell that needs a look can be reached, though the first ten may neve
   expect tab.is_focused(role(:button, "C12"))
   tab.click(role(:button, "C13"))
   expect selected_texts(tab) == ["1O4"]
+
+  tab.click(cell("C2"))
+  tab.press("u")
+  expect tab.is_focused(css("#sheet"))
 }
 
 test "whatever the trouble and however many cells have it, each can get a link" {
