@@ -122,7 +122,11 @@ fn is_missing_column(report: Report, column: [Cell], body: Block) -> Bool {
   last.row < body.top and not filled(report, row_of(body, last.row)).is_empty()
 }
 
-fn is_missing(report: Report, cell: Cell) -> Bool { is_placeholder(report.sheet.text_at(cell)) }
+// Above the figures, "#" is more likely to mean "number".
+fn is_missing(report: Report, cell: Cell) -> Bool {
+  text = report.sheet.text_at(cell)
+  is_placeholder(text) and text != "#"
+}
 
 // A number in the first row is taken for a heading, as a year is.
 fn is_figure(report: Report, cell: Cell) -> Bool {

@@ -43,6 +43,10 @@ test "a first row or column of placeholders is values, and not headings" {
   expect drafted("Town|May|June\nHull|{missing}|1") == ["B2 May · Hull", "C2 June · Hull"]
 }
 
+test "a column that's headed # keeps its heading" {
+  expect drafted("Visits\nTown|#\nHull|1") == ["B3 # · Hull"]
+}
+
 test "a label that only sounds like a total is one if it adds up" {
   expect drafted("|Litres\nWhole milk|50\nSkimmed|20\nAll others|5\nAll milk|75")
     == ["B2 Litres · Whole milk", "B3 Litres · Skimmed", "B4 Litres · All others", "B5 = B2 B3 B4"]
