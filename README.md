@@ -8,6 +8,30 @@ browser. It's written in Stet, whose pages are experimental.
     stet prove          # proves the claims
     stet test           # runs the tests, many of them in Chromium
 
+## Open questions
+
+The spec doesn't settle these. Each can give a wrong export, or lose work, while To review is empty.
+
+1. **Should the page ask how to read `1.200`?** It guesses *Numbers*, and takes 1.200 for 1.2 unless
+   more cells read the other way. One stray `2,3` can likewise make 1,200 into 1.2. It could list
+   such figures until you confirm the setting.
+2. **Should a plain title that heads no value be listed?** A row of missing figures just above an
+   indented total is a plain title. It gets no record, and the total "adds up" without it.
+3. **Should a replaced table be kept?** An example or a paste replaces your work at once. Only Undo
+   brings it back, and that's lost on a reload or a change in another tab.
+4. **Should a total be listed if the page turned it round to make it fit?** A wrong subtotal that
+   equals the group below it is guessed to add that group, and passes.
+5. **Should `(1)` among figures be listed, if a note begins with `(1)`?** It's taken for a marker, so
+   a true -1 is exported with no value.
+6. **Should Draft list the edges that it's unsure of?** It takes a first row or column of figures
+   from 1900 to 2100, or of letters such as `x`, for headings. It takes a last row with only a label
+   or words such as "closed" for footnotes.
+7. **Should a marker inside a heading count?** The note for `Population* (000s)` or `Sales¹)` goes
+   with the whole table, since markers are only found at a cell's end.
+8. **Should plain text have a choice of separator?** With no tab it's read as CSV, so a lone column
+   of figures such as `1,200` is split in two. Two ditto marks (`"`) quote the rows between them.
+   The preview shows the first seven rows.
+
 ## How to use it
 
 1. **Paste** cells from a spreadsheet or a web page, or open a CSV file. If they didn't start at A1,
@@ -20,7 +44,8 @@ browser. It's written in Stet, whose pages are experimental.
 5. Go through **To review**, and **Export** as CSV or JSON.
 
 *Keep my marks* lays the same marks over a new table of the same size, such as next month's. It
-keeps *Starts at*, *Numbers* and the rounding too. The other two ways to start guess *Numbers*.
+goes by position, so check that no row has moved. It keeps *Starts at*, *Numbers* and the rounding
+too. The other two ways to start guess *Numbers*.
 
 An export has a column for each level, and then these:
 
@@ -48,14 +73,15 @@ selection, and shows the answer, is only tested.
 - Proved: that holds from the marks to the rows of an export. Values marks every selected cell,
   except that it may skip a blank in a plain title's row, a wholly blank row or a wholly blank column.
   Totals makes a total of every selected value, and of every selected cell with no mark that has
-  figures in its row and its column, even a blank. Neither changes the role of an unselected cell.
-- Only tested: that those gaps are in fact skipped, which other cells Totals takes, and what
-  Headings, Footnotes, Unmark and Draft mark.
+  marked figures in its row and its column, even a blank. Neither changes an unselected cell's role.
+- Only tested: that those gaps are in fact skipped, that Totals counts unmarked numbers as figures
+  too, and what Headings, Footnotes, Unmark and Draft mark.
 
 **An exported row says what its cell does.**
 
 - Proved: its value is the number that was read from its own cell, and it has that cell's text,
-  headings and original address. Every row has every column, and no two columns share a name.
+  headings and original address. A level's column is empty only if no heading of it governs the
+  value. Every row has every column, and no two columns share a name.
 - Only tested: reading a number and printing its digits, taking the markers off a heading, and
   writing the rows as CSV, as JSON or for a spreadsheet.
 
@@ -75,8 +101,8 @@ one of them.
   among exactly those. Until then the value is in To review, its level's column is empty, and
   `undecided` has the address of each rival. Clicking a value lights just its headings and any
   undecided rivals.
-- Only tested: the buttons that decide, and the wording of `undecided`. You can export while values
-  are flagged.
+- Only tested: which of two levels is the outer one, the buttons that decide, and the wording of
+  `undecided`. You can export while values are flagged.
 
 **Totals are checked against their parts.** A total adds the values in its row or column and passes
 over lesser totals. A total of a line of totals adds those as they're printed.
@@ -114,7 +140,8 @@ it's *doubtful*.
 
 - **Marking Values** marks a doubtful row's cells like any others. It skips plain titles, wholly
   blank rows and wholly blank columns. To get blank records for those, mark them on their own.
-- **Marking Totals** down a column takes in the blank of a doubtful row whose cells are values.
+- **Marking Totals** down a column takes in the blank of a doubtful row whose cells are values, as
+  it does in any row of figures.
 - **Marking Headings** doesn't guess that a doubtful row heads the rows below it, if its cells are
   values. It may while the row has none. Among groups, a label that has no figures and keeps to its
   own row is an empty group, so it still ends the inner groups above it.
@@ -135,14 +162,20 @@ The rule sees only the layout, so it has limits:
 ## Good to know
 
 - `(t)` or a letter after a figure is a footnote's marker only if a marked note begins with it.
-- Plain text with no tab is read as CSV, so a lone column of figures such as `1,200` is split in two.
+- A paste keeps a page's superscripts and indents. Digits that are struck out, hidden or off the line
+  don't join the figure beside them, so that cell is listed as no number. If one table is inside
+  another, only the plain text is read, and you're warned.
+- Levels come in the order in which they first appear, except that row groups come before those that
+  start further right.
+- Draft takes "Total" for a total, and words such as "All" or "Both" if at least half of the headings
+  that are worded alike add up. It stops trying those after six wordings that don't.
 - Totals are sums. Unmark a row of averages, or leave it as values.
 - A table can have 20,000 cells. At that size, each change takes a second or two, or much longer if
   there are many thousands of row headings. Marking headings is refused if it would leave more than
   16 levels.
 - One table is kept at a time, and it's shared by the browser's tabs. Undo doesn't outlast a reload.
-- The page has only been run in Chromium. The tests paste HTML that was written by hand, and none
-  from a real spreadsheet. Workbook files can't be opened, so copy their cells.
+- The page has only been run in Chromium. The tests paste HTML that was copied from it or written by
+  hand, and none from a real spreadsheet. Workbook files can't be opened, so copy their cells.
 
 ## Stet's parts
 
