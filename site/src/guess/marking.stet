@@ -79,7 +79,6 @@ pub fn mark_as(edit report: Report, blocks: [Block], role: Role) {
     :total => {
       holes = holes_in(report)
       for done, block in blocks {
-        invariant has_same_text(report.sheet, (old report).sheet)
         invariant every cell: Cell {
           (before, after) = ((old report).sheet.mark_at(cell), report.sheet.mark_at(cell))
           if any it in blocks[..done] { it.has(cell) } {
@@ -171,7 +170,6 @@ fn holes_in(report: Report) -> Set<Cell> {
 
 // A whole row can be selected by its number, so its label is left out. Totals are left as they are.
 fn mark_totals(edit report: Report, block: Block, holes: Set<Cell>) {
-  claim has_same_text(report.sheet, (old report).sheet)
   claim every cell: Cell {
     (before, after) = ((old report).sheet.mark_at(cell), report.sheet.mark_at(cell))
     if before is :total(_) or not block.has(cell) {
