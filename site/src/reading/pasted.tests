@@ -145,8 +145,9 @@ table Markup | html: Str {
   next_row   | "<tr>"
 }
 
+// Two of these stay within the limit on a sheet's cells.
 fn table_of(pieces: [Markup]) -> Text {
-  "<table><tr>" + pieces.map(it => it.html).join("") + "<tr><td>1,200</table>"
+  "<table><tr>" + pieces.first_items(50).map(it => it.html).join("") + "<tr><td>1,200</table>"
 }
 
 test "tables that are copied together are read as each would be alone" (
