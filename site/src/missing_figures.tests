@@ -1,6 +1,6 @@
 // Rows that hold only a label, from the paste to the records.
-import test_tabs { BrowserTab, css, open_tab, role }
-import ./steps { cell, facts_of, mark, paste, record_lines, review, selected_texts }
+import test_tabs { BrowserTab, css, role }
+import ./steps { cell, facts_of, mark, record_lines, review, selected_texts, start }
 
 with test_tabs
 
@@ -11,12 +11,6 @@ const spaced_groups = "||May||June\nNorth\n|Hull|1||2\n\nSouth\n|Rye|3||4\n|Deal
 
 const unchecked = "Totals that can’t be checked, because a number is missing."
 const doubtful = "Each of these is taken for a title, but may be a row of missing figures."
-
-fn start(table: Str, button: Str) -> BrowserTab {
-  tab = open_tab("/")
-  paste(tab, table.replace("|", "\t"), button)
-  tab
-}
 
 fn verdict(tab: BrowserTab, address: Str) -> Text { tab.name_of(cell(address, inside: " .sign")) }
 

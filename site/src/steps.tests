@@ -31,6 +31,13 @@ pub fn paste(tab: BrowserTab, text: Str, button: Str) {
   tab.click(button)
 }
 
+// Opens the page and pastes a table whose cells are separated by bars.
+pub fn start(table: Str, button: Str) -> BrowserTab {
+  tab = open_tab("/")
+  paste(tab, table.replace("|", "\t"), button)
+  tab
+}
+
 pub fn open_example(title: Str) -> BrowserTab {
   tab = open_tab("/")
   tab.click("Examples")
@@ -50,4 +57,10 @@ pub fn record_lines(tab: BrowserTab) -> List<Text> { tab.texts(css("#records tbo
 pub fn review(tab: BrowserTab) -> List<Text> {
   open_results(tab, "To review")
   tab.texts(css("#review li"))
+}
+
+// The addresses that To review links to.
+pub fn listed(tab: BrowserTab) -> Text {
+  open_results(tab, "To review")
+  tab.texts(css("#review .link")).join(" ")
 }
