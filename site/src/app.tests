@@ -1,5 +1,5 @@
 import test_tabs { css, open_tab, role }
-import ./steps { cell, cells_with, facts_of, mark }
+import ./steps { cell, cells_with, facts_of, mark, review }
 
 with test_tabs
 
@@ -50,7 +50,10 @@ test "the largest table can be drafted, checked and explored to its end" {
   tab = open_tab("/")
   tab.paste(css("h1"), largest_table())
   tab.click("Start with a draft")
-  expect tab.texts(role(:tab)) == ["Records 15,696", "Checks 2,133", "To review 0"]
+  expect tab.texts(role(:tab)) == ["Records 15,696", "Checks 2,133", "To review 1"]
+  expect review(tab)[0].ends_with("and 152 more")
+  tab.click("Keep 1,234.5")
+  expect review(tab).is_empty()
 
   tab.click(cell("B3"))
   tab.press("ctrl+end")

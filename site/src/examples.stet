@@ -103,7 +103,8 @@ fn budget() -> Report {
 
 fn unmarked(example: Example, text: Str) -> Report {
   rows = text.lines().map(line => line.split('|').list().map(cell => "{cell}"))
-  Report { title: example.title, sheet: Sheet(rows) catch _ { panic("an example is a table") } }
+  sheet = Sheet(rows) catch _ { panic("an example is a table") }
+  Report { title: example.title, sheet, decimal_mark_by: :example }
 }
 
 fn add_level(edit report: Report, name: Str, ranges: Str, toward: Direction, spread: Spread) {

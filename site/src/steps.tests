@@ -1,4 +1,5 @@
 // Steps and questions that the page tests share.
+import csv
 import test_tabs { BrowserTab, css, open_tab, role }
 import ./rules/helpers { at }
 
@@ -54,9 +55,25 @@ pub fn facts_of(tab: BrowserTab, address: Str) -> List<Text> {
 pub fn open_results(tab: BrowserTab, label: Str) { tab.click(css("[role=tab]", showing: label)) }
 pub fn record_lines(tab: BrowserTab) -> List<Text> { tab.texts(css("#records tbody tr")) }
 
+pub fn export_csv(tab: BrowserTab) -> Text {
+  tab.click("Export")
+  tab.click("Download CSV")
+  (tab.downloads().last() else panic("nothing was downloaded")).text()
+}
+
+// What the export has in one of its columns.
+pub fn exported(tab: BrowserTab, column: Str) -> List<Text> {
+  rows = csv.rows(export_csv(tab), ',')
+  position = rows[0].find(column) else panic("there's no such column")
+  rows[1..].map(row => row[position])
+}
+
+// What each item of To review says, and its links.
 pub fn review(tab: BrowserTab) -> List<Text> {
   open_results(tab, "To review")
-  tab.texts(css("#review li"))
+  List.filled_by(tab.count(css("#review li")), i => {
+    tab.texts(css("#review li:nth-child({i + 1}) :is(p, .link)")).join(" ")
+  })
 }
 
 // The addresses that To review links to.

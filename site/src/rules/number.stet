@@ -18,6 +18,10 @@ pub table DecimalMark | sign: Str | separator: Str | sample: Str {
   comma               | ","       | "."            | "1.234,5"
 }
 
+pub fn DecimalMark.other(self) -> DecimalMark {
+  if self == :point { :comma } else { :point }
+}
+
 pub type Places = Int where 0 <= it <= max_places
 
 // `units` counts in steps of the 18th decimal place, and `places` is how many were printed.
@@ -31,6 +35,12 @@ pub fn Number.plain(self) -> Text {
   (sign, size) = if @units < 0 { ("-", -@units) } else { ("", @units) }
   fraction = Int(size % one).zero_pad(max_places)
   if @places == 0 { "{sign}{size / one}" } else { "{sign}{size / one}.{fraction[..@places]}" }
+}
+
+// Without the zeros at the end of its fraction, so that 1.200 can't be taken for 1200.
+pub fn Number.shortest(self) -> Text {
+  text = @plain()
+  if @places == 0 { text } else { text.trim_end_chars(ascii_set("0")).trim_suffix(".") }
 }
 
 // As the report would print it, such as -1,234.50.

@@ -12,6 +12,11 @@ test "figures are read as reports print them" {
   expect plain(each("1.234,5", "1\u{a0}234,5 €", "1'234,5"), mark: :comma) == "1234.5"
 }
 
+test "only a fraction's last zeros are dropped from the shortest form" {
+  shortest = ["1.200", "10.000", "1,200", "(0.050)"].map(it => Number.parse(it, :point)?.shortest())
+  expect shortest.filter_map(it => it) == ["1.2", "10", "1200", "-0.05"]
+}
+
 test "a blank or a placeholder is no number, and certainly not zero" {
   expect plain(each("", "  ", "\u{a0}", "-", "–", "..", ".", "()", "$", "%", "n/a", "$ -")) is none
 }

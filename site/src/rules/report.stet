@@ -9,6 +9,9 @@ import ./sheet { Sheet, has_same_text }
 
 pub data LevelSettings { name: Text = "", is_nested: Bool = true }
 
+// Who chose the decimal mark. An example's is only known to suit that example.
+pub type Chooser = page | example | person
+
 pub data Report {
   title: Text = "",
   sheet: Sheet,
@@ -17,11 +20,17 @@ pub data Report {
   level_settings: Map<LevelId, LevelSettings> = Map(),
   decisions: Decisions = Map(),
   decimal_mark: DecimalMark = :point,
+  decimal_mark_by: Chooser = :page,
   // Whether the figures were rounded before they were printed, so that totals may be a little out.
   is_rounded: Bool = false,
 }
 
 pub Report is Json
+
+pub fn Report.choose_decimal_mark(edit self, mark: DecimalMark) {
+  @decimal_mark = mark
+  @decimal_mark_by = :person
+}
 
 pub fn Report.original(self, cell: Cell) -> Cell {
   Cell { row: @origin.row + cell.row, column: @origin.column + cell.column }
@@ -196,8 +205,12 @@ pub fn Report.carried_to(self, fresh: Report) -> Report {
   claim result.is_rounded == @is_rounded and result.level_settings == @level_settings
   claim result.decisions.size == 0
 
+  // The decimal mark is only settled for the new table if a person had settled it.
+  claim result.decimal_mark_by == if @decimal_mark_by == :person { :person } else { :page }
+
   var sheet = copy fresh.sheet
   for cell in sheet.whole().cells() { sheet.set_mark(cell, @sheet.mark_at(cell)) }
 
-  Report { ..self, title: fresh.title, sheet, decisions: Map() }
+  decimal_mark_by: Chooser = if @decimal_mark_by == :example { :page } else { @decimal_mark_by }
+  Report { ..self, title: fresh.title, sheet, decisions: Map(), decimal_mark_by }
 }

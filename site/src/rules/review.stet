@@ -1,15 +1,17 @@
 // What a person should look at before they trust the records.
 import ./cell { Cell }
 import ./figure { Figure }
-import ./footnotes { Label, is_explained }
+import ./footnotes { Label, Note, is_explained }
 import ./headings { Dispute }
 import ./lone_cells { doubtful_titles }
+import ./number { DecimalMark, Number }
 import ./records { Record, Tidy, is_open }
 import ./report { Report }
 import ./totals { Check }
 
 pub type Trouble =
   | rivals(List<Cell>)
+  | two_readings
   | wrong_total
   | doubtful_title
   | unchecked_total
@@ -24,11 +26,30 @@ pub spec fn is_listed(list: [Concern], trouble: Trouble, cell: Cell) -> Bool {
   any concern in list { concern.trouble == trouble and concern.cells.has(cell) }
 }
 
+spec fn could_be_two_numbers(report: Report, cell: Cell, notes: [Note]) -> Bool {
+  text = report.sheet.text_at(cell)
+  any first: DecimalMark {
+    any second: DecimalMark {
+      Figure(text, first, notes).reading is :number(a)
+        and Figure(text, second, notes).reading is :number(b)
+        and a.units != b.units
+    }
+  }
+}
+
 // The most serious come first.
 pub fn concerns(report: Report, tidy: Tidy, checks: [Check]) -> List<Concern> {
   // A value is listed with its rivals for just as long as it's undecided.
   claim every dispute: Dispute {
     is_listed(result, :rivals(dispute.rivals), dispute.cell) == is_open(tidy.records, dispute)
+  }
+
+  // A figure that could be two numbers is listed for just as long as the decimal mark is a guess.
+  claim every cell: Cell {
+    is_listed(result, :two_readings, cell)
+      == (report.decimal_mark_by == :page
+        and report.sheet.mark_at(cell) is :value | :total(_)
+        and could_be_two_numbers(report, cell, tidy.notes))
   }
 
   // A total is listed unless it has passed.
@@ -56,6 +77,7 @@ pub fn concerns(report: Report, tidy: Tidy, checks: [Check]) -> List<Concern> {
   unexplained =
     tidy.records.filter(record => record.markers.any(it => not is_explained(it, tidy.notes)))
   others: List<Concern> = [
+    Concern { trouble: :two_readings, cells: with_two_readings(report, tidy.notes) },
     Concern { trouble: :wrong_total, cells: wrong.map(check => check.cell) },
     Concern { trouble: :doubtful_title, cells: doubtful_titles(report.sheet, tidy) },
     Concern { trouble: :unchecked_total, cells: unchecked.map(check => check.cell) },
@@ -67,6 +89,21 @@ pub fn concerns(report: Report, tidy: Tidy, checks: [Check]) -> List<Concern> {
 
   tidy.disputes().map((rivals, cells) => Concern { trouble: :rivals(rivals), cells })
     + others.filter(concern => not concern.cells.is_empty())
+}
+
+fn with_two_readings(report: Report, notes: [Note]) -> List<Cell> {
+  if report.decimal_mark_by != :page { return [] }
+  report.sheet.figures().filter(cell => two_readings(report, cell, notes) is not none)
+}
+
+// The number that a cell is read as, and a different one that the other decimal mark would give.
+pub fn two_readings(report: Report, cell: Cell, notes: [Note]) -> (Number, Number)? {
+  claim (result is not none) == could_be_two_numbers(report, cell, notes)
+
+  text = report.sheet.text_at(cell)
+  now = try Figure(text, report.decimal_mark, notes).reading.as_number()
+  other = try Figure(text, report.decimal_mark.other(), notes).reading.as_number()
+  if now.units == other.units { none } else { (now, other) }
 }
 
 // A marker that stands in for a figure, such as "x" or "(1)", is meant to be there.

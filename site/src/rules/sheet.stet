@@ -98,6 +98,13 @@ pub fn Sheet.cells_marked(self, role: Role) -> List<Cell> {
   @whole().cells().filter(cell => @mark_at(cell).role() == role)
 }
 
+// Lists the values and the totals, in reading order.
+pub fn Sheet.figures(self) -> List<Cell> {
+  claim every cell: Cell { result.has(cell) == (@mark_at(cell) is :value | :total(_)) }
+
+  @whole().cells().filter(cell => @mark_at(cell) is :value | :total(_))
+}
+
 // Lists the cells that have any text, in reading order.
 pub fn Sheet.filled_cells(self) -> List<Cell> {
   claim every cell: Cell { result.has(cell) == not @is_blank(cell) }

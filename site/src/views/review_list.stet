@@ -1,6 +1,7 @@
 // What needs a second look, with a way to each cell.
 import ../rules/review { Concern, Trouble }
 import ../work
+import ./answers { DecimalMarkAnswers }
 import ./cell_link { CellLink }
 
 const most_links = 10
@@ -34,7 +35,7 @@ view ConcernItem(concern: Concern, position: Int) {
     most_links
   }
 
-  <li class.serious={concern.trouble is :rivals(_) | :wrong_total}>
+  <li class.serious={concern.trouble is :rivals(_) | :two_readings | :wrong_total}>
     <p>{describe(concern.trouble)}</p>
     <div class="links">
       for i, cell in concern.cells.first_items(shown) key cell {
@@ -46,6 +47,9 @@ view ConcernItem(concern: Concern, position: Int) {
         </button>
       }
     </div>
+    if concern.trouble == :two_readings and concern.cells.first() is some(sample) {
+      <DecimalMarkAnswers sample={sample}/>
+    }
   </li>
 }
 
@@ -55,6 +59,7 @@ fn describe(trouble: Trouble) -> Text {
       names = headings.map(cell => "“{work.report.sheet.text_at(cell)}”")
       "Values claimed by {names.join(" and ")}. Pick one to decide."
     }
+    :two_readings => "Figures that have two readings, since Numbers is only a guess."
     :wrong_total => "Totals that don’t add up."
     :doubtful_title => "Each of these is taken for a title, but may be a row of missing figures."
     :unchecked_total => "Totals that can’t be checked, because a number is missing."

@@ -72,7 +72,7 @@ pub view TableSettings() {
       "Numbers"
       <select
         value={work.report.decimal_mark}
-        on.change={work.change(report => report.decimal_mark = value)}
+        on.change={work.change(report => report.choose_decimal_mark(value))}
       >
         for mark in DecimalMark.all { <option value={mark.name}>{mark.sample}</option> }
       </select>

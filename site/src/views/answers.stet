@@ -1,0 +1,19 @@
+// The questions that To review asks, each of which is answered in one click.
+import ../rules/cell { Cell }
+import ../rules/number { DecimalMark }
+import ../rules/review { two_readings }
+import ../work
+
+pub view DecimalMarkAnswers(sample: Cell) {
+  fn choose(mark: DecimalMark) { work.change(report => report.choose_decimal_mark(mark)) }
+
+  (now, other) = two_readings(work.report, sample, work.tidy.notes) else return
+  guess = work.report.decimal_mark
+  name = "{work.report.address(sample)}, “{work.report.sheet.text_at(sample)}”,"
+
+  <div class="answers">
+    <span>"{name} is read as {now.shortest()}, but could be {other.shortest()}."</span>
+    <button class="small" on.click={choose(guess)}>"Keep {guess.sample}"</button>
+    <button class="small" on.click={choose(guess.other())}>"Switch to {guess.other().sample}"</button>
+  </div>
+}
