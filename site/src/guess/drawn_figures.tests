@@ -41,3 +41,36 @@ test "each value and total is read as its author meant, or else it's listed" (
     expect number?.plain() == figure.meant or listed.has(cell)
   }
 }
+
+type Loss = Int where 1 <= it <= 3
+
+table Opening | before: Str | after: Str {
+  bracketed   | "("         | ")"
+  defined     | "("         | ") ="
+  bare        | ""          | ""
+  closed      | ""          | ")"
+}
+
+test "whatever the notes begin with, each loss has its number, or else it's listed" (
+  losses: List<(Loss, Bool)>,
+  notes: List<(Loss, Opening)>,
+) {
+  var text = "\tMay\n"
+  for (loss, is_starred) in losses.first_items(4) {
+    text.add("Other\t({loss}){if is_starred { "*" } else { "" }}\n")
+  }
+
+  text.add("Sales\t10\n* Estimated\n")
+  for (number, opening) in notes.first_items(3) {
+    text.add("{opening.before}{number}{opening.after} Revised\n")
+  }
+
+  report = draft(Pasted { text }.report()) else panic("the table has figures")
+  tidy = Tidy(report)
+  listed = concerns(report, tidy, []).filter(it => it.trouble != :same_headings)
+  for i, (loss, _) in losses.first_items(4) {
+    record = tidy.records[i]
+    expect record.reading.as_number()?.plain() == "-{loss}"
+      or listed.any(it => it.cells.has(record.cell))
+  }
+}
