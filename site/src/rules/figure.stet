@@ -11,7 +11,28 @@ pub fn Reading.as_number(self) -> Number? {
 
 pub data Figure { reading: Reading, markers: List<Text> = [] }
 
-pub fn Figure.new(text: Str, mark: DecimalMark, notes: [Note]) -> Figure {
+// What "(1)" is where a note could claim it. It's a marker until a person says otherwise.
+pub type Brackets = unasked | markers | numbers
+
+pub fn Figure.new(
+  text: Str,
+  mark: DecimalMark,
+  notes: [Note],
+  brackets: Brackets = :unasked,
+) -> Figure {
+  claim (result.reading == :blank) == text.is_empty()
+  claim if result.reading is :number(_) { has_digit(text) }
+
+  figure = with_markers_first(text, mark, notes)
+  if brackets != :numbers or figure.reading != :text { return figure }
+
+  // With no notes, only symbols and superscripts come off.
+  bare = Label(text, [])
+  number = Number.parse(bare.text, mark) else return figure
+  Figure { reading: :number(number), markers: bare.markers }
+}
+
+fn with_markers_first(text: Str, mark: DecimalMark, notes: [Note]) -> Figure {
   claim (result.reading == :blank) == text.is_empty()
   claim if result.reading is :number(_) { has_digit(text) }
 

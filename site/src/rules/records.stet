@@ -35,11 +35,9 @@ pub type Tidy {
   }
 
 spec fn points_to(report: Report, record: Record, notes: [Note], marker: Text) -> Bool {
-  Figure(report.sheet.text_at(record.cell), report.decimal_mark, notes).markers.has(marker)
-    or any ruling in record.rulings {
-      ruling.heading() is some(cell)
-        and Label(report.sheet.text_at(cell), notes).markers.has(marker)
-    }
+  report.figure_at(record.cell, notes).markers.has(marker) or any ruling in record.rulings {
+    ruling.heading() is some(cell) and Label(report.sheet.text_at(cell), notes).markers.has(marker)
+  }
 }
 
 pub fn Tidy.new(report: Report) -> Tidy {
@@ -64,7 +62,8 @@ pub fn Tidy.new(report: Report) -> Tidy {
   claim result.notes == notes_in(report.sheet)
   claim every record in result.records {
     text = report.sheet.text_at(record.cell)
-    record.reading == Figure(text, report.decimal_mark, result.notes).reading
+    record.reading
+      == Figure(text, report.decimal_mark, result.notes, brackets: report.brackets).reading
   }
 
   claim every record in result.records {
@@ -99,7 +98,7 @@ pub fn Tidy.new(report: Report) -> Tidy {
 }
 
 pub fn Record.new(report: Report, cell: Cell, levels: [Level], notes: [Note]) -> Record {
-  figure = Figure(report.sheet.text_at(cell), report.decimal_mark, notes)
+  figure = report.figure_at(cell, notes)
   found = rulings(levels, cell, report.decisions)
   labels = found.map(ruling => {
     ruling.heading().map(it => Label.of_heading(report.sheet.text_at(it), notes))

@@ -49,6 +49,16 @@ test "(1) is minus one, unless a note is written that way" {
   expect records[1].reading.as_number()?.plain() == "-2"
 }
 
+test "once (1) is said to be a number, it's still a marker after a figure, and so is (a)" {
+  var report = report_of("(1)|(1)*|5 (1)|(a)\n(1) Revised\n(a) Withheld")
+  paint(edit report.sheet, "A1:D1", :value)
+  paint(edit report.sheet, "A2:A3", :footnote)
+  report.brackets = :numbers
+  read = Tidy(report).records
+    .map(it => "{it.reading.as_number()?.plain() else ""}|{it.markers.join("")}")
+  expect read == ["-1|", "-1|*", "5|1", "|a"]
+}
+
 test "a heading that looks like nothing but a marker keeps its text" {
   var report = report_of("(1)|(2)|*\n4|5|6\n1 Estimated")
   head(edit report, "Model", "A1:C1", :down, :straight)

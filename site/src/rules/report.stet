@@ -1,6 +1,8 @@
 // Everything that a person has pasted and said about it. All else is worked out from this.
 import json { Json }
 import ./cell { Block, Cell, Index, column_name, first_cell, parse_ranges }
+import ./figure { Brackets, Figure }
+import ./footnotes { Note }
 import ./headings { Decisions, Heading, Level }
 import ./mark { LevelId, Reach }
 import ./nesting { outer_first }
@@ -21,6 +23,7 @@ pub data Report {
   decisions: Decisions = Map(),
   decimal_mark: DecimalMark = :point,
   decimal_mark_by: Chooser = :page,
+  brackets: Brackets = :unasked,
   // Whether the figures were rounded before they were printed, so that totals may be a little out.
   is_rounded: Bool = false,
 }
@@ -30,6 +33,10 @@ pub Report is Json
 pub fn Report.choose_decimal_mark(edit self, mark: DecimalMark) {
   @decimal_mark = mark
   @decimal_mark_by = :person
+}
+
+pub fn Report.figure_at(self, cell: Cell, notes: [Note]) -> Figure {
+  Figure(@sheet.text_at(cell), @decimal_mark, notes, brackets: @brackets)
 }
 
 pub fn Report.original(self, cell: Cell) -> Cell {
@@ -203,7 +210,7 @@ pub fn Report.carried_to(self, fresh: Report) -> Report {
 
   claim result.origin == @origin and result.decimal_mark == @decimal_mark
   claim result.is_rounded == @is_rounded and result.level_settings == @level_settings
-  claim result.decisions.size == 0
+  claim result.brackets == @brackets and result.decisions.size == 0
 
   // The decimal mark is only settled for the new table if a person had settled it.
   claim result.decimal_mark_by == if @decimal_mark_by == :person { :person } else { :page }

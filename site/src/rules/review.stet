@@ -12,6 +12,7 @@ import ./totals { Check }
 pub type Trouble =
   | rivals(List<Cell>)
   | two_readings
+  | marker_or_number
   | wrong_total
   | doubtful_title
   | unchecked_total
@@ -30,8 +31,8 @@ spec fn could_be_two_numbers(report: Report, cell: Cell, notes: [Note]) -> Bool 
   text = report.sheet.text_at(cell)
   any first: DecimalMark {
     any second: DecimalMark {
-      Figure(text, first, notes).reading is :number(a)
-        and Figure(text, second, notes).reading is :number(b)
+      Figure(text, first, notes, brackets: report.brackets).reading is :number(a)
+        and Figure(text, second, notes, brackets: report.brackets).reading is :number(b)
         and a.units != b.units
     }
   }
@@ -52,6 +53,17 @@ pub fn concerns(report: Report, tidy: Tidy, checks: [Check]) -> List<Concern> {
         and could_be_two_numbers(report, cell, tidy.notes))
   }
 
+  // One in brackets that has no number, but could have, is listed until a person has said which.
+  claim every cell: Cell {
+    text = report.sheet.text_at(cell)
+    is_listed(result, :marker_or_number, cell)
+      == (report.brackets == :unasked
+        and report.sheet.mark_at(cell) is :value | :total(_)
+        and text.has('(')
+        and report.figure_at(cell, tidy.notes).reading is not :number(_)
+        and Figure(text, report.decimal_mark, tidy.notes, brackets: :numbers).reading is :number(_))
+  }
+
   // A total is listed unless it has passed.
   claim every cell: Cell {
     is_listed(result, :wrong_total, cell)
@@ -66,7 +78,7 @@ pub fn concerns(report: Report, tidy: Tidy, checks: [Check]) -> List<Concern> {
 
   // So is a number that has no mark, since it's in no record and no total.
   claim every cell: Cell {
-    figure = Figure(report.sheet.text_at(cell), report.decimal_mark, tidy.notes)
+    figure = report.figure_at(cell, tidy.notes)
     is_listed(result, :left_out, cell)
       == (report.sheet.mark_at(cell) == :unmarked and figure.reading is :number(_))
   }
@@ -78,6 +90,7 @@ pub fn concerns(report: Report, tidy: Tidy, checks: [Check]) -> List<Concern> {
     tidy.records.filter(record => record.markers.any(it => not is_explained(it, tidy.notes)))
   others: List<Concern> = [
     Concern { trouble: :two_readings, cells: with_two_readings(report, tidy.notes) },
+    Concern { trouble: :marker_or_number, cells: markers_or_numbers(report, tidy.notes) },
     Concern { trouble: :wrong_total, cells: wrong.map(check => check.cell) },
     Concern { trouble: :doubtful_title, cells: doubtful_titles(report.sheet, tidy) },
     Concern { trouble: :unchecked_total, cells: unchecked.map(check => check.cell) },
@@ -100,10 +113,20 @@ fn with_two_readings(report: Report, notes: [Note]) -> List<Cell> {
 pub fn two_readings(report: Report, cell: Cell, notes: [Note]) -> (Number, Number)? {
   claim (result is not none) == could_be_two_numbers(report, cell, notes)
 
-  text = report.sheet.text_at(cell)
-  now = try Figure(text, report.decimal_mark, notes).reading.as_number()
-  other = try Figure(text, report.decimal_mark.other(), notes).reading.as_number()
+  (text, mark) = (report.sheet.text_at(cell), report.decimal_mark.other())
+  other = try Figure(text, mark, notes, brackets: report.brackets).reading.as_number()
+  now = try report.figure_at(cell, notes).reading.as_number()
   if now.units == other.units { none } else { (now, other) }
+}
+
+fn markers_or_numbers(report: Report, notes: [Note]) -> List<Cell> {
+  if report.brackets != :unasked { return [] }
+  report.sheet.figures().filter(cell => {
+    text = report.sheet.text_at(cell)
+    text.has('(')
+      and report.figure_at(cell, notes).reading == :text
+      and Figure(text, report.decimal_mark, notes, brackets: :numbers).reading != :text
+  })
 }
 
 // A marker that stands in for a figure, such as "x" or "(1)", is meant to be there.
@@ -115,7 +138,7 @@ fn is_unread(report: Report, tidy: Tidy, record: Record) -> Bool {
 
 fn left_out(report: Report, tidy: Tidy) -> List<Cell> {
   report.sheet.cells_marked(:unmarked).filter(cell => {
-    Figure(report.sheet.text_at(cell), report.decimal_mark, tidy.notes).reading is :number(_)
+    report.figure_at(cell, tidy.notes).reading is :number(_)
   })
 }
 

@@ -54,7 +54,7 @@ pub fn check_all(report: Report, levels: [Level], notes: [Note]) -> List<Check> 
 }
 
 spec fn figure_in(report: Report, cell: Cell, notes: [Note]) -> Number? {
-  figure = Figure(report.sheet.text_at(cell), report.decimal_mark, notes)
+  figure = Figure(report.sheet.text_at(cell), report.decimal_mark, notes, brackets: report.brackets)
   if figure.reading is :number(number) { number } else { none }
 }
 
@@ -116,7 +116,7 @@ pub fn check(report: Report, cell: Cell, sum: Sum, levels: [Level], notes: [Note
 fn number_at(report: Report, cell: Cell, notes: [Note]) -> Number? {
   claim result == figure_in(report, cell, notes)
 
-  Figure(report.sheet.text_at(cell), report.decimal_mark, notes).reading.as_number()
+  report.figure_at(cell, notes).reading.as_number()
 }
 
 fn add_up(numbers: [Number]) -> Number? {

@@ -1,5 +1,6 @@
 // The questions that To review asks, each of which is answered in one click.
 import ../rules/cell { Cell }
+import ../rules/figure { Brackets }
 import ../rules/number { DecimalMark }
 import ../rules/review { two_readings }
 import ../work
@@ -15,5 +16,15 @@ pub view DecimalMarkAnswers(sample: Cell) {
     <span>"{name} is read as {now.shortest()}, but could be {other.shortest()}."</span>
     <button class="small" on.click={choose(guess)}>"Keep {guess.sample}"</button>
     <button class="small" on.click={choose(guess.other())}>"Switch to {guess.other().sample}"</button>
+  </div>
+}
+
+pub view BracketAnswers() {
+  fn choose(brackets: Brackets) { work.change(report => report.brackets = brackets) }
+
+  <div class="answers">
+    <span>"One answer covers the whole table."</span>
+    <button class="small" on.click={choose(:markers)}>"They’re markers"</button>
+    <button class="small" on.click={choose(:numbers)}>"They’re numbers"</button>
   </div>
 }

@@ -1,7 +1,7 @@
 // What needs a second look, with a way to each cell.
 import ../rules/review { Concern, Trouble }
 import ../work
-import ./answers { DecimalMarkAnswers }
+import ./answers { BracketAnswers, DecimalMarkAnswers }
 import ./cell_link { CellLink }
 
 const most_links = 10
@@ -35,7 +35,9 @@ view ConcernItem(concern: Concern, position: Int) {
     most_links
   }
 
-  <li class.serious={concern.trouble is :rivals(_) | :two_readings | :wrong_total}>
+  <li
+    class.serious={concern.trouble is :rivals(_) | :two_readings | :marker_or_number | :wrong_total}
+  >
     <p>{describe(concern.trouble)}</p>
     <div class="links">
       for i, cell in concern.cells.first_items(shown) key cell {
@@ -50,6 +52,7 @@ view ConcernItem(concern: Concern, position: Int) {
     if concern.trouble == :two_readings and concern.cells.first() is some(sample) {
       <DecimalMarkAnswers sample={sample}/>
     }
+    if concern.trouble == :marker_or_number { <BracketAnswers/> }
   </li>
 }
 
@@ -60,6 +63,8 @@ fn describe(trouble: Trouble) -> Text {
       "Values claimed by {names.join(" and ")}. Pick one to decide."
     }
     :two_readings => "Figures that have two readings, since Numbers is only a guess."
+    :marker_or_number =>
+      "Figures that are taken for a footnote’s marker, but may be negative numbers."
     :wrong_total => "Totals that don’t add up."
     :doubtful_title => "Each of these is taken for a title, but may be a row of missing figures."
     :unchecked_total => "Totals that can’t be checked, because a number is missing."

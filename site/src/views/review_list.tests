@@ -1,5 +1,5 @@
 import test_tabs { css, open_tab, role }
-import ../steps { cell, mark, open_example, paste, review, selected_texts }
+import ../steps { cell, listed, mark, open_example, paste, review, selected_texts }
 
 with test_tabs
 
@@ -35,10 +35,12 @@ test "a sound table has nothing to review, until its numbers are read the wrong 
   expect tab.texts(role(:tab)) == ["Records 12", "Checks 10", "To review 2"]
 }
 
-test "a marker that stands in for a figure needs no second look" {
+test "a marker that stands in for a figure needs no second look, once it's known to be one" {
   tab = open_tab("/")
   tab.paste(css("h1"), "\ta\tb\tc\td\nHull\t4\t(1)\tx\t<5\n(1) Too few\nx Withheld")
   tab.click("Start with a draft")
+  expect listed(tab) == "C2 E2"
+  tab.click("They’re markers")
   expect review(tab) == ["Values that can’t be read as numbers. E2"]
 }
 

@@ -85,6 +85,17 @@ pub view TableSettings() {
       />
       "Allow for rounding in totals"
     </label>
+    // To review asks first. The answer outlasts Undo, so it can be changed here.
+    if work.report.brackets != :unasked {
+      <label>
+        <input
+          type="checkbox"
+          checked={work.report.brackets == :numbers}
+          on.change={work.change(report => report.brackets = if checked { :numbers } else { :markers })}
+        />
+        "Read (1) as a number, not a marker"
+      </label>
+    }
   </section>
 }
 
