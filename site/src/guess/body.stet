@@ -42,6 +42,19 @@ pub fn Body.direction_from(self, block: Block) -> Direction {
   if @figures.all(cell => cell.column > block.right) { :right } else { :down }
 }
 
+// A year isn't a figure until it's marked as one, and nor is a code in the first column.
+pub fn holds_figure(report: Report, cell: Cell) -> Bool {
+  claim if report.sheet.mark_at(cell) is :value | :total(_) { result }
+  claim if result { report.sheet.has(cell) }
+
+  match report.sheet.mark_at(cell) {
+    :value | :total(_) => true
+    :unmarked =>
+      cell.column > 0 and is_number(report, cell) and not is_year(report.sheet.text_at(cell))
+    :heading(_, _) | :footnote => false
+  }
+}
+
 pub fn is_number(report: Report, cell: Cell) -> Bool {
   Figure(report.sheet.text_at(cell), report.decimal_mark, []).reading is :number(_)
 }

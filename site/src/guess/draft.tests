@@ -90,6 +90,40 @@ test "a title without an indent still makes totals of the rows under it" {
   expect drafted(table)[4..] == ["B9 = B3 B6", "B10 = B4 B7"]
 }
 
+test "a total that's indented deeper than its items adds them, whatever it's called" {
+  label = each("Total", "All sales", "Net sales")
+  expect drafted("|May\nHull|1\nRye|2\n  {label}|3")
+    == ["B2 May · Hull", "B3 May · Rye", "B4 = B2 B3"]
+}
+
+test "it does so with one item, a slip in it or a missing figure, if it's called a total" {
+  expect drafted("|May\nHull|1\n  Total|1") == ["B2 May · Hull", "B3 = B2"]
+  expect drafted("|May\nHull|1\nRye|{each("5", "..")}\n  Total|3")
+    == ["B2 May · Hull", "B3 May · Rye", "B4 = B2 B3"]
+}
+
+test "a row that's indented further still is no member of that total" {
+  expect drafted("|May\nRent|1\nWages|2\n  Total costs|3\n    Profit|9")
+    == ["B2 May · Rent", "B3 May · Wages", "B5 May · Profit", "B4 = B2 B3"]
+}
+
+test "nor is one that's indented with it" {
+  expect drafted("|May\nRent|1\nWages|2\n  All costs|3\n  Profit|9")
+    == ["B2 May · Rent", "B3 May · Wages", "B5 May · Profit", "B4 = B2 B3"]
+}
+
+test "a group with its figure on top is still one if its first member is called a total" {
+  assets = "|May\nAssets|10\n Total current|3\n  Cash|1\n  Stock|2\n Total fixed|7\n  Land|7"
+  expect drafted(assets)[3..] == ["B2 = B4 B5 B7", "B3 = B4 B5", "B6 = B7"]
+  expect drafted("|May\nAssets|3\n Total current|3\n  Cash|1\n  Stock|2")[2..]
+    == ["B2 = B4 B5", "B3 = B4 B5"]
+}
+
+test "so is one whose only member has the same figure" {
+  expect drafted("|May\nAbroad|0\nNorth|5\n Hull|5")
+    == ["B2 May · Abroad", "B4 May · North · Hull", "B3 = B4"]
+}
+
 expect draft(report_of("Just|words\nand|more")) is none
 
 table Wording | label: Str {

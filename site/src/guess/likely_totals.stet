@@ -1,16 +1,12 @@
 // Picks out the values that are really totals, by their headings.
-import unicode
-import ../rules/cell { Cell, Direction }
-import ../rules/footnotes { Label }
+import ../rules/cell { Cell, Direction, Index }
 import ../rules/mark { Sum }
 import ../rules/records { Tidy }
 import ../rules/report { Report }
 import ../rules/totals { check }
-import ./reach { is_parent }
+import ./outline { Outline }
 import ./sums { fit_sums, fit_sums_at, is_close }
-
-const sure_words: List<Text> = ["total", "totals", "subtotal", "subtotals"]
-const doubtful_words: List<Text> = ["all", "whole", "overall", "sum", "both"]
+import ./wording { may_say_total, says_total, words_at }
 
 // A trial that fails has tried every way of adding, so the search gives up after this many.
 const most_failures = 6
@@ -71,8 +67,12 @@ fn mark(edit report: Report, suspect: Suspect) {
 
 fn suspects(report: Report, tidy: Tidy) -> List<Suspect> {
   var found = Map<Cell, Suspect>()
-  for heading in report.sheet.cells_marked(:heading) {
-    if suspect_at(report, heading) is some(suspect) { found[heading] = suspect }
+  headings = report.sheet.cells_marked(:heading)
+  labels = headings.filter(it => report.sheet.mark_at(it).reach()?.toward == :right)
+  columns = Set.of(labels.map(it => it.column)).keys()
+  outlines = Map.of(columns, column => (column, Outline(report, column)))
+  for heading in headings {
+    if suspect_at(report, heading, outlines) is some(suspect) { found[heading] = suspect }
   }
 
   for record in tidy.records {
@@ -88,24 +88,14 @@ fn suspects(report: Report, tidy: Tidy) -> List<Suspect> {
   found.values()
 }
 
-fn suspect_at(report: Report, heading: Cell) -> Suspect? {
+fn suspect_at(report: Report, heading: Cell, outlines: Map<Index, Outline>) -> Suspect? {
   is_label = report.sheet.mark_at(heading).reach()?.toward == :right
-  if is_label and is_parent(report, heading) {
+  if is_label and outlines[heading.column].parents.has(heading) {
     return Suspect { heading, toward: :down, is_sure: true }
   }
 
   words = words_at(report, heading)
-  is_sure = words.any(word => sure_words.has(word))
-  if not is_sure and not words.any(word => doubtful_words.has(word)) { return none }
+  is_sure = says_total(words) or (is_label and outlines[heading.column].indented_totals.has(heading))
+  if not is_sure and not may_say_total(words) { return none }
   Suspect { heading, toward: if is_label { :up } else { :left }, is_sure }
-}
-
-// A heading's words in lower case, without its markers or punctuation.
-fn words_at(report: Report, heading: Cell) -> List<Text> {
-  var spaced = ""
-  for char in Label(report.sheet.text_at(heading), []).text.lower_ascii().chars {
-    spaced.push_char(if unicode.is_word_char(char) { char } else { ' ' })
-  }
-
-  spaced.words().list().map(word => "{word}")
 }

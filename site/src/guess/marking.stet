@@ -4,7 +4,7 @@ import ../rules/lone_cells { LoneCells, is_plain_title }
 import ../rules/mark { Mark, Role, Sum }
 import ../rules/report { Report }
 import ../rules/sheet { Sheet, has_same_text }
-import ./body { is_number, is_year }
+import ./body { holds_figure, is_number }
 import ./reach { mark_headings }
 import ./sums { fit_sums }
 
@@ -133,19 +133,6 @@ fn without_gaps(report: Report, block: Block) -> List<Cell> {
   }
 
   block.cells().filter(cell => rows.has(cell.row) and columns.has(cell.column))
-}
-
-// A year isn't a figure until it's marked as one, and nor is a code in the first column.
-fn holds_figure(report: Report, cell: Cell) -> Bool {
-  claim if report.sheet.mark_at(cell) is :value | :total(_) { result }
-  claim if result { report.sheet.has(cell) }
-
-  match report.sheet.mark_at(cell) {
-    :value | :total(_) => true
-    :unmarked =>
-      cell.column > 0 and is_number(report, cell) and not is_year(report.sheet.text_at(cell))
-    :heading(_, _) | :footnote => false
-  }
 }
 
 // The unmarked cells that have figures in their row and in their column.

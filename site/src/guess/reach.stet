@@ -4,6 +4,7 @@ import ../rules/lone_cells { labels_of_missing_rows }
 import ../rules/mark { LevelId, Reach, Spread }
 import ../rules/report { Report }
 import ./body { Body, is_year }
+import ./outline { Outline }
 
 // Figures that are marked as headings by mistake would make a level of each row, and hundreds of
 // levels would freeze the page.
@@ -11,8 +12,8 @@ pub const max_levels = 16
 
 pub data TooManyLevels {}
 
-// Headings belong together if they share a line and a reach and, for groups, an indent.
-data Band { line: Int, indent: Int, reach: Reach }
+// Headings belong together if they share a line and a reach and, for groups, a depth.
+data Band { line: Int, depth: Int, reach: Reach }
 
 // Cells that are headings already are left as they are.
 pub fn mark_headings(edit report: Report, blocks: [Block]) {
@@ -64,15 +65,17 @@ fn split_line(
   if line.is_empty() { return Map() }
 
   spread = spread_of(report, body, line[0], toward)
-  plain = Band { line: line_of(line[0], toward), indent: 0, reach: Reach { toward, spread } }
+  plain = Band { line: line_of(line[0], toward), depth: 0, reach: Reach { toward, spread } }
   if toward.is_vertical() { return line.group_by(_ => plain) }
 
-  indents = parent_indents(report, line[0])
+  outline = Outline(report, line[0].column)
+  depths = outline.group_depths()
   line.group_by(cell => {
-    indent = report.sheet.indent_at(cell)
-    is_group = if indents.is_empty() { not body.rows.has(cell.row) } else { indents.has(indent) }
-    if not is_group or report.sheet.is_blank(cell) { return plain }
-    Band { ..plain, indent, reach: Reach { toward, spread: :onward } }
+    if report.sheet.is_blank(cell) { return plain }
+    depth = outline.depths[cell]
+    is_group = if depths.is_empty() { not body.rows.has(cell.row) } else { depths.has(depth) }
+    if not is_group { return plain }
+    Band { ..plain, depth, reach: Reach { toward, spread: :onward } }
   })
 }
 
@@ -95,22 +98,10 @@ fn spread_of(report: Report, body: Body, heading: Cell, toward: Direction) -> Sp
 // In a column that indents its groups, only a label at a group's indent could be one.
 pub fn possible_groups(report: Report, labels: [Cell]) -> List<Cell> {
   labels.group_by(label => label.column).values().flat_map(column => {
-    indents = parent_indents(report, column[0])
-    column.filter(label => indents.is_empty() or indents.has(report.sheet.indent_at(label)))
+    outline = Outline(report, column[0].column)
+    depths = outline.group_depths()
+    column.filter(label => depths.is_empty() or depths.has(outline.depths[label]))
   })
-}
-
-// The indents in this cell's column at which some label has a deeper one under it.
-fn parent_indents(report: Report, cell: Cell) -> Set<Int> {
-  column = Block { ..report.sheet.whole(), left: cell.column, right: cell.column }
-  Set.of(column.cells().filter(it => is_parent(report, it)).map(it => report.sheet.indent_at(it)))
-}
-
-pub fn is_parent(report: Report, cell: Cell) -> Bool {
-  sheet = report.sheet
-  if sheet.is_blank(cell) { return false }
-  below = sheet.seek(cell, :down, it => not sheet.is_blank(it)) else return false
-  sheet.indent_at(below) > sheet.indent_at(cell)
 }
 
 // A band joins a level that it carries on, or whose headings it repeats over another panel.
@@ -122,6 +113,7 @@ fn level_to_join(report: Report, body: Body, band: Band, first: Cell) -> LevelId
   narrowed = Set.of(labels_of_missing_rows(sheet).filter(it => line_of(it, toward) == band.line))
   in_band = Set.of(split_line(report, body, narrowed.keys(), toward).get(band) else [])
 
+  outline = Outline(report, first.column)
   level = try levels.first_where(level => level.headings.any(it => {
     if narrowed.has(it.cell) and it.reach.toward == toward { return in_band.has(it.cell) }
     if it.reach != band.reach { return false }
@@ -130,7 +122,9 @@ fn level_to_join(report: Report, body: Body, band: Band, first: Cell) -> LevelId
         and has_value_between(report, it.cell, first)
     }
 
-    band.reach.spread == :straight or sheet.indent_at(it.cell) == sheet.indent_at(first)
+    if band.reach.spread == :straight { return true }
+    if toward.is_vertical() { return sheet.indent_at(it.cell) == sheet.indent_at(first) }
+    outline.depths[it.cell] == outline.depths[first]
   }))
 
   level.id
@@ -146,7 +140,7 @@ fn name_for(report: Report, band: Band, headings: [Cell]) -> Text {
   if headings.all(cell => is_year(sheet.text_at(cell))) { return "Year" }
   if band.reach.toward.is_vertical() { return "" }
   above = sheet.next(headings[0], :up) else return ""
-  if sheet.mark_at(above) == :unmarked and not is_parent(report, above) {
+  if sheet.mark_at(above) == :unmarked and not Outline(report, above.column).parents.has(above) {
     sheet.text_at(above)
   } else {
     ""

@@ -1,5 +1,6 @@
 import ../rules/cell { parse_ranges }
-import ../rules/helpers { paint, report_of }
+import ../rules/helpers { at, paint, report_of }
+import ../rules/mark { Sum }
 import ../rules/records { Tidy }
 
 // Marks each of `headings` in turn, before or after the values.
@@ -56,6 +57,20 @@ test "its label shares a level with others of its indent, in whatever order they
 test "headings that are marked one at a time, or twice, make one level" {
   report = marked("a|b\n1|2\na|b\n3|4", "A2:B2 A4:B4", ["A1", "B1", "A1:B1", "A3:B3"])
   expect paths(report) == ["a", "b", "a", "b"] and report.levels().size == 1
+}
+
+test "an indented total joins its items' level, even if it's marked on its own" {
+  text = "North\n Wick|1\nRye|2\n   Total|3"
+  report = marked(text, "B2:B3", each(["A1:A3", "A4"], ["A4", "A1:A3"]))
+  expect report.sheet.mark_at(at("A4")) == report.sheet.mark_at(at("A3"))
+}
+
+test "one that's marked as a total needn't be called one, or add up" {
+  var report = report_of("Hull|1\nRye|2\n  Net|9")
+  paint(edit report.sheet, "B1:B2", :value)
+  paint(edit report.sheet, "B3", :total(Sum { toward: :up }))
+  mark_headings(edit report, parse_ranges("A1:A3") else [])
+  expect report.levels().size == 1
 }
 
 test "headings may be centered, or come after their figures" {

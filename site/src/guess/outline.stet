@@ -1,0 +1,109 @@
+// What the indents in a column of labels mean. A label is a group if a deeper one follows it, but
+// accounts also indent a total deeper than the items that it adds.
+import ../rules/cell { Block, Cell, Index }
+import ../rules/figure { Figure }
+import ../rules/footnotes { is_placeholder }
+import ../rules/report { Report }
+import ./body { holds_figure }
+import ./wording { may_say_total, says_total, words_at }
+
+// An indented total has the depth of its items, and so do any figures that are indented with it.
+// Every other label's depth is its indent.
+pub data Outline {
+  depths: Map<Cell, Int> = Map(),
+  parents: Set<Cell> = Set(),
+  indented_totals: Set<Cell> = Set(),
+}
+
+pub fn Outline.new(report: Report, column: Index) -> Outline {
+  sheet = report.sheet
+  labels = Block { ..sheet.whole(), left: column, right: column }
+    .cells()
+    .filter(cell => not sheet.is_blank(cell))
+
+  // The list that a total could close begins at `first`.
+  var outline = Outline {}, first = 0
+  for i, label in labels {
+    if outline.depths.has(label) { continue }
+    indent = sheet.indent_at(label)
+    outline.depths[label] = indent
+    next = labels.get(i + 1) else break
+    if sheet.indent_at(next) <= indent { continue }
+    if not has_figures(report, label) {
+      outline.parents.add(label)
+      continue
+    }
+
+    if closes_list(report, labels[first..=i], labels[i + 1..]) {
+      outline.indented_totals.add(next)
+      outline.depths[next] = indent
+      for it in labels[i + 2..] {
+        if sheet.indent_at(it) < sheet.indent_at(next) or not has_figures(report, it) { break }
+        outline.depths[it] = indent
+      }
+    } else {
+      outline.parents.add(label)
+    }
+
+    first = i + 1
+  }
+
+  outline
+}
+
+// The depths at which some label is a group.
+pub fn Outline.group_depths(self) -> Set<Int> { Set.of(@parents.keys().map(it => @depths[it])) }
+
+// Whether the first of `rest` is the total of `items`, and not a member of the last of them.
+fn closes_list(report: Report, items: [Cell], rest: [Cell]) -> Bool {
+  (item, total) = (items[items.size - 1], rest[0])
+  (words, members) = (words_at(report, total), members_of(report, item, rest))
+
+  // One of several members might equal the sum of the items by chance.
+  is_likely = members.size == 1 or says_total(words) or may_say_total(words)
+  if is_likely and adds_up(report, total, items.reversed()) { return true }
+
+  is_marked = beside(report, total).any(cell => report.sheet.mark_at(cell).sum()?.toward == :up)
+  (is_marked or says_total(words))
+    and not adds_up(report, item, members)
+    and not adds_up(report, total, members_of(report, total, rest[1..]))
+}
+
+// The labels that are one step deeper than a label, out of those that follow it.
+fn members_of(report: Report, label: Cell, rest: [Cell]) -> List<Cell> {
+  sheet = report.sheet
+  end = rest.find_where(it => sheet.indent_at(it) <= sheet.indent_at(label)) else rest.size
+  rest[..end].filter(it => sheet.indent_at(it) <= sheet.indent_at(rest[0]))
+}
+
+// Whether most of a row's numbers are the sums of two or more rows from the start of `parts`.
+fn adds_up(report: Report, total: Cell, parts: [Cell]) -> Bool {
+  numbered = beside(report, total).filter(cell => units_at(report, cell) != 0)
+  fitting = numbered.count(cell => {
+    stated = units_at(report, cell)
+    numbers = parts.map(it => units_at(report, Cell { ..cell, row: it.row })).filter(it => it != 0)
+    var sum: i128 = 0
+    for i, number in numbers {
+      sum += number
+      if i > 0 and sum == stated { return true }
+    }
+
+    false
+  })
+
+  2 * fitting > numbered.size
+}
+
+// This only serves a guess at the layout, so a cell with no number may as well add nothing.
+fn units_at(report: Report, cell: Cell) -> i128 {
+  Figure(report.sheet.text_at(cell), report.decimal_mark, []).reading.as_number()?.units else 0
+}
+
+fn has_figures(report: Report, label: Cell) -> Bool {
+  beside(report, label)
+    .any(cell => holds_figure(report, cell) or is_placeholder(report.sheet.text_at(cell)))
+}
+
+fn beside(report: Report, label: Cell) -> List<Cell> {
+  Block { ..label.block(), left: label.column + 1, right: report.sheet.width() - 1 }.cells()
+}

@@ -1,0 +1,21 @@
+// Whether a heading sounds like a total's.
+import unicode
+import ../rules/cell { Cell }
+import ../rules/footnotes { Label }
+import ../rules/report { Report }
+
+const sure_words: List<Text> = ["total", "totals", "subtotal", "subtotals"]
+const doubtful_words: List<Text> = ["all", "whole", "overall", "sum", "both"]
+
+pub fn says_total(words: [Text]) -> Bool { words.any(word => sure_words.has(word)) }
+pub fn may_say_total(words: [Text]) -> Bool { words.any(word => doubtful_words.has(word)) }
+
+// A heading's words in lower case, without its markers or punctuation.
+pub fn words_at(report: Report, heading: Cell) -> List<Text> {
+  var spaced = ""
+  for char in Label(report.sheet.text_at(heading), []).text.lower_ascii().chars {
+    spaced.push_char(if unicode.is_word_char(char) { char } else { ' ' })
+  }
+
+  spaced.words().list().map(word => "{word}")
+}
