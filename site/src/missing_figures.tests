@@ -1,10 +1,12 @@
 // Rows that hold only a label, from the paste to the records.
 import test_tabs { BrowserTab, css, role }
-import ./steps { cell, facts_of, mark, record_lines, review, selected_texts, start }
+import ./steps { cell, facts_of, listed, mark, record_lines, review, selected_texts, start }
 
 with test_tabs
 
 const towns = "Town|Visits\nHull|10\nYork|\nRye|30\nTotal|40"
+const indented_total = "Town|Visits\nHull|10\nRye|30\nYork|\n  Total|40"
+const closed = "Town|May|June\nHull|1|2\nYork|3|4\nRye|closed|closed\nSource: Survey"
 const indented_group = "|May|June\nNorth\n  Hull|1|2\n  York||\n  Rye|3|4\n  Total|4|6"
 const flush_groups = "|May|June\nNorth\nHull|1|2\nYork|3|4\nSouth\nRye|5|6"
 const spaced_groups = "||May||June\nNorth\n|Hull|1||2\n\nSouth\n|Rye|3||4\n|Deal"
@@ -77,4 +79,12 @@ test "plain titles, blank rows and blank columns are skipped, but a last lone la
   tab = start(spaced_groups, "Mark it myself")
   mark(tab, "C2:E7", "Values")
   expect record_lines(tab) == ["C3 1", "E3 2", "C6 3", "E6 4", "C7 blank", "E7 blank"]
+}
+
+test "a row with only a label is listed, though an indented total makes it look like a title" {
+  expect listed(start(indented_total, "Start with a draft")) == "A4"
+}
+
+test "a last row that Draft takes for a footnote is listed, but a plain note isn't" {
+  expect listed(start(closed, "Start with a draft")) == "A4"
 }
