@@ -129,3 +129,24 @@ test "a draft either keeps a doubtful row's blanks, or lists it for review" (row
   dropped = drawn.doubtful_labels().filter(label => kept.count(it => it.row == label.row) != 2)
   expect addresses(listed) == addresses(dropped)
 }
+
+table Ending | text: Str {
+  nothing    | ""
+  total      | "\n   Total||9||9"
+  closed     | "\nRye||closed||closed\nDeal"
+}
+
+// The first row has figures, and no row is blank, so none of them is set apart as a note.
+test "however a table ends, each row has figures or heads some, or else it's listed" (
+  rows: List<Row>,
+  ending: Ending,
+) {
+  drawn = Drawn([Row.full(:flush, :both)] + rows.filter(row => row != :empty))
+  report = draft(report_of(drawn.text().cut_last('\n').0 + ending.text))
+    else panic("the table has figures")
+  tidy = Tidy(report)
+  headings = tidy.records.flat_map(record => record.rulings.filter_map(it => it.heading()))
+  listed = concerns(report, tidy, []).flat_map(concern => concern.cells)
+  seen = Set.of((report.sheet.figures() + headings + listed).map(cell => cell.row))
+  for row in 1..report.sheet.height() { expect seen.has(row) }
+}
