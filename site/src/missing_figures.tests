@@ -1,6 +1,9 @@
 // Rows that hold only a label, from the paste to the records.
 import test_tabs { BrowserTab, css, role }
-import ./steps { cell, facts_of, listed, mark, record_lines, review, selected_texts, start }
+import ./steps {
+  cell, export_csv, exported, facts_of, listed, mark, open_results, paste, record_lines, review,
+  select, selected_texts, start,
+}
 
 with test_tabs
 
@@ -87,4 +90,51 @@ test "a row with only a label is listed, though an indented total makes it look 
 
 test "a last row that Draft takes for a footnote is listed, but a plain note isn't" {
   expect listed(start(closed, "Start with a draft")) == "A4"
+}
+
+fn answer(tab: BrowserTab, address: Str, button: Str) {
+  open_results(tab, "To review")
+  tab.click(css("#review [aria-label={address}] button", text: button))
+}
+
+test "a row that's said to be what it was taken for leaves the list, and no mark changes" {
+  (table, address, button) = each(
+    (towns, "A3", "It’s a title"),
+    (indented_total, "A4", "It’s a title"),
+    (closed, "A4", "It’s a footnote"),
+  )
+  tab = start(table, "Start with a draft")
+  before = export_csv(tab)
+  answer(tab, address, button)
+  expect review(tab).is_empty() and export_csv(tab) == before
+  tab.click("Undo")
+  expect listed(tab) == address
+  tab.click("Redo")
+  tab.reload()
+  expect review(tab).is_empty()
+
+  // Next month's row may be another matter.
+  paste(tab, table.replace("|", "\t"), "Keep my marks")
+  expect listed(tab) == address
+}
+
+test "each row is answered on its own, and a new draft asks again" {
+  tab = start(flush_groups, "Start with a draft")
+  answer(tab, "A2", "It’s a title")
+  expect listed(tab) == "A5"
+  tab.press("ctrl+z")
+  expect listed(tab) == "A2 A5"
+  answer(tab, "A5", "It’s a title")
+  tab.click("Draft")
+  expect listed(tab) == "A2 A5"
+}
+
+test "a footnote that's marked by hand isn't listed" {
+  tab = start(closed, each("Mark it myself", "Start with a draft"))
+  tab.click("Clear")
+  mark(tab, "B2:C3", "Values")
+  mark(tab, "B1:C1 A2:A3", "Headings")
+  select(tab, "A4:C5")
+  tab.press("f")
+  expect exported(tab, "table_notes")[0].starts_with("Rye") and review(tab).is_empty()
 }

@@ -14,9 +14,9 @@ pub fn without_marks(report: Report) -> Report {
   claim every cell: Cell { result.sheet.mark_at(cell) == :unmarked }
 
   // An old decision mustn't settle a dispute between new marks.
-  claim result.decisions.size == 0
+  claim result.decisions.size == 0 and result.settled_rows.size == 0
 
-  var cleared = Report { ..copy report, level_settings: Map(), decisions: Map() }
+  var cleared = Report { ..copy report, level_settings: Map(), decisions: Map(), first_drafted_note: none, settled_rows: Map() }
   for cell in report.sheet.whole().cells() { cleared.sheet.set_mark(cell, :unmarked) }
 
   cleared
@@ -49,6 +49,7 @@ data Layout { heading_rows: List<Block>, labels: Block, values: Block, notes: Bl
 
 fn mark_layout(edit report: Report, layout: Layout, titles: [Cell]) {
   mark_as(edit report, [layout.notes], :footnote)
+  report.first_drafted_note = layout.notes.top
   mark_as(edit report, [layout.values], :value)
   mark_as(edit report, titles.map(title => row_of(layout.values, title.row)), :unmarked)
   mark_as(edit report, layout.heading_rows, :heading)

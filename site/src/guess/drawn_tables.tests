@@ -121,6 +121,7 @@ test "a draft either keeps a doubtful row's blanks, or lists it for review" (row
   tidy = Tidy(report)
   checks = check_all(report, tidy.levels, tidy.notes)
   listed = concerns(report, tidy, checks)
+    .filter(concern => concern.trouble != :idle_title)
     .flat_map(concern => concern.cells)
     .filter(cell => report.sheet.mark_at(cell).role() == :heading)
 

@@ -1,6 +1,6 @@
 // Footnotes, and the markers by which other cells point to them.
 import unicode
-import ./cell { Cell }
+import ./cell { Cell, Index }
 import ./sheet { Sheet }
 
 const symbols = "*†‡§¶".char_list()
@@ -47,6 +47,26 @@ pub fn notes_in(sheet: Sheet) -> List<Note> {
   }
 
   notes
+}
+
+// The first footnote in each row from `top` down to a blank row or a plain note. These rows may be
+// the table's last ones, with their figures missing.
+pub fn doubtful_notes(sheet: Sheet, top: Index) -> List<Cell> {
+  var found = List<Cell>()
+  for row in top..sheet.height() {
+    filled = sheet.row(row).filter(cell => not sheet.is_blank(cell))
+    if filled.is_empty() or is_plain_note(sheet.text_at(filled[0])) { break }
+    if filled.first_where(it => sheet.mark_at(it) == :footnote) is some(cell) { found.push(cell) }
+  }
+
+  found
+}
+
+// "Notes:" opens a note, and "Notebooks" doesn't.
+fn is_plain_note(text: Str) -> Bool {
+  lower = text.lower_ascii()
+  word = lower.first_bytes(lower.bytes.find_where(byte => byte is not 'a'..='z') else lower.size)
+  word is "source" | "sources" | "note" | "notes" or opening_marker(text.cut('\n').0) is not none
 }
 
 fn is_lone_marker(note: Note, next: Cell) -> Bool {

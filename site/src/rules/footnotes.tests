@@ -1,4 +1,4 @@
-import ./helpers { paint, sheet_of }
+import ./helpers { addresses, paint, sheet_of }
 
 fn notes_of(text: Str) -> List<Note> {
   var sheet = sheet_of(text)
@@ -32,6 +32,13 @@ test "each line of a cell is a note, and only a lone marker is joined to what's 
   paint(edit sheet, "A1:B3", :footnote)
   expect notes_in(sheet).map(note => note.text)
     == ["a Revised", "b Partial", "c Late", "d", "e Withheld"]
+}
+
+test "rows are in doubt as far as a blank one or a plain note" {
+  end = each("", "* Late", "(1) Late", "a|Late", "|Source: census", "NOTES", "Note 2. Late")
+  var sheet = sheet_of("Hull|1\nRye|closed\nNotebooks\n|closed\n{end}\nDeal")
+  paint(edit sheet, "A2:B6", :footnote)
+  expect addresses(doubtful_notes(sheet, 1)) == "A2 A3 B4"
 }
 
 test "markers come off the end of a cell" {

@@ -83,3 +83,27 @@ pub fn doubtful_titles(sheet: Sheet, tidy: Tidy) -> List<Cell> {
     titles.has(cell) and not (reach.toward.is_vertical() and cell.column >= first_column)
   })
 }
+
+// The plain titles that are marked as headings, but govern no value.
+pub fn idle_titles(sheet: Sheet, tidy: Tidy) -> List<Cell> {
+  claim every cell: Cell { result.has(cell) == is_idle_title(sheet, tidy, cell) }
+
+  var governing = Set<Cell>()
+  for record in tidy.records {
+    for ruling in record.rulings {
+      if ruling.heading() is some(heading) { governing.add(heading) }
+    }
+  }
+
+  LoneCells(sheet).plain_titles.filter(cell => {
+    sheet.mark_at(cell).role() == :heading and not governing.has(cell)
+  })
+}
+
+pub spec fn is_idle_title(sheet: Sheet, tidy: Tidy, cell: Cell) -> Bool {
+  is_plain_title(sheet, cell)
+    and sheet.mark_at(cell) is :heading(_, _)
+    and every record in tidy.records {
+      every ruling in record.rulings { ruling.heading() != cell }
+    }
+}

@@ -14,6 +14,9 @@ pub data LevelSettings { name: Text = "", is_nested: Bool = true }
 // Who chose the decimal mark. An example's is only known to suit that example.
 pub type Chooser = page | example | person
 
+// What a row with no figures was taken for.
+pub type RowKind = title | footnote
+
 pub data Report {
   title: Text = "",
   sheet: Sheet,
@@ -26,6 +29,10 @@ pub data Report {
   brackets: Brackets = :unasked,
   // Whether the figures were rounded before they were printed, so that totals may be a little out.
   is_rounded: Bool = false,
+  // Draft took every row from this one down for a footnote.
+  first_drafted_note: Index? = none,
+  // The rows that a person has said are what they were taken for.
+  settled_rows: Map<Index, RowKind> = Map(),
 }
 
 pub Report is Json
@@ -200,8 +207,8 @@ pub fn Report.add_level(edit self, name: Str = "") -> LevelId {
   id
 }
 
-// Lays these marks and settings over another table, such as next month's. Decisions were about this
-// table's values, so they're left behind.
+// Lays these marks and settings over another table, such as next month's. Decisions and settled rows
+// were about this table's cells, so they're left behind.
 pub fn Report.carried_to(self, fresh: Report) -> Report {
   claim has_same_text(result.sheet, fresh.sheet)
   claim every cell: Cell {
@@ -210,7 +217,8 @@ pub fn Report.carried_to(self, fresh: Report) -> Report {
 
   claim result.origin == @origin and result.decimal_mark == @decimal_mark
   claim result.is_rounded == @is_rounded and result.level_settings == @level_settings
-  claim result.brackets == @brackets and result.decisions.size == 0
+  claim result.brackets == @brackets and result.first_drafted_note == @first_drafted_note
+  claim result.decisions.size == 0 and result.settled_rows.size == 0
 
   // The decimal mark is only settled for the new table if a person had settled it.
   claim result.decimal_mark_by == if @decimal_mark_by == :person { :person } else { :page }
@@ -219,5 +227,5 @@ pub fn Report.carried_to(self, fresh: Report) -> Report {
   for cell in sheet.whole().cells() { sheet.set_mark(cell, @sheet.mark_at(cell)) }
 
   decimal_mark_by: Chooser = if @decimal_mark_by == :example { :page } else { @decimal_mark_by }
-  Report { ..self, title: fresh.title, sheet, decisions: Map(), decimal_mark_by }
+  Report { ..self, title: fresh.title, sheet, decisions: Map(), settled_rows: Map(), decimal_mark_by }
 }

@@ -1,12 +1,12 @@
 // What a person should look at before they trust the records.
 import ./cell { Cell }
 import ./figure { Figure }
-import ./footnotes { Label, Note, is_explained }
+import ./footnotes { Label, Note, doubtful_notes, is_explained }
 import ./headings { Dispute }
-import ./lone_cells { doubtful_titles }
+import ./lone_cells { doubtful_titles, idle_titles, is_idle_title }
 import ./number { DecimalMark, Number }
 import ./records { Record, Tidy, is_open }
-import ./report { Report }
+import ./report { Report, RowKind }
 import ./totals { Check }
 
 pub type Trouble =
@@ -15,11 +15,22 @@ pub type Trouble =
   | marker_or_number
   | wrong_total
   | doubtful_title
+  | idle_title
+  | doubtful_note
   | unchecked_total
   | left_out
   | same_headings
   | not_a_number
   | unexplained_marker
+
+// What each row that's listed for this trouble was taken for.
+pub fn Trouble.row_kind(self) -> RowKind? {
+  match self {
+    :doubtful_title | :idle_title => :title
+    :doubtful_note => :footnote
+    else => none
+  }
+}
 
 pub data Concern { trouble: Trouble, cells: List<Cell> }
 
@@ -64,6 +75,12 @@ pub fn concerns(report: Report, tidy: Tidy, checks: [Check]) -> List<Concern> {
         and Figure(text, report.decimal_mark, tidy.notes, brackets: :numbers).reading is :number(_))
   }
 
+  // So is a plain title that heads no value, until a person has said that it's a title.
+  claim every cell: Cell {
+    is_listed(result, :idle_title, cell)
+      == (is_idle_title(report.sheet, tidy, cell) and report.settled_rows.get(cell.row) != :title)
+  }
+
   // A total is listed unless it has passed.
   claim every cell: Cell {
     is_listed(result, :wrong_total, cell)
@@ -88,11 +105,16 @@ pub fn concerns(report: Report, tidy: Tidy, checks: [Check]) -> List<Concern> {
   unread = tidy.records.filter(record => is_unread(report, tidy, record))
   unexplained =
     tidy.records.filter(record => record.markers.any(it => not is_explained(it, tidy.notes)))
+  titles = unsettled(report, doubtful_titles(report.sheet, tidy), :title)
+  idle = unsettled(report, idle_titles(report.sheet, tidy), :title)
+  notes = report.first_drafted_note.map(top => doubtful_notes(report.sheet, top)) else []
   others: List<Concern> = [
     Concern { trouble: :two_readings, cells: with_two_readings(report, tidy.notes) },
     Concern { trouble: :marker_or_number, cells: markers_or_numbers(report, tidy.notes) },
     Concern { trouble: :wrong_total, cells: wrong.map(check => check.cell) },
-    Concern { trouble: :doubtful_title, cells: doubtful_titles(report.sheet, tidy) },
+    Concern { trouble: :doubtful_title, cells: titles },
+    Concern { trouble: :idle_title, cells: idle },
+    Concern { trouble: :doubtful_note, cells: unsettled(report, notes, :footnote) },
     Concern { trouble: :unchecked_total, cells: unchecked.map(check => check.cell) },
     Concern { trouble: :left_out, cells: left_out(report, tidy) },
     Concern { trouble: :same_headings, cells: look_alikes(tidy) },
@@ -102,6 +124,10 @@ pub fn concerns(report: Report, tidy: Tidy, checks: [Check]) -> List<Concern> {
 
   tidy.disputes().map((rivals, cells) => Concern { trouble: :rivals(rivals), cells })
     + others.filter(concern => not concern.cells.is_empty())
+}
+
+fn unsettled(report: Report, cells: [Cell], kind: RowKind) -> List<Cell> {
+  cells.filter(cell => report.settled_rows.get(cell.row) != kind)
 }
 
 fn with_two_readings(report: Report, notes: [Note]) -> List<Cell> {

@@ -45,6 +45,10 @@ pub fn Sheet.last_cell(self) -> Cell { Cell { row: @height() - 1, column: @width
 pub fn Sheet.whole(self) -> Block { Block.between(first_cell, @last_cell()) }
 pub fn Sheet.has(self, cell: Cell) -> Bool { cell.row < @height() and cell.column < @width() }
 
+pub fn Sheet.row(self, row: Index) -> List<Cell> {
+  Block { ..@whole(), top: row, bottom: row }.cells()
+}
+
 // What a cell says, without the space around it.
 pub fn Sheet.text_at(self, cell: Cell) -> Str {
   if @has(cell) { unicode.trim(@rows[cell.row][cell.column].text) } else { "" }

@@ -1,2 +1,10 @@
 .answers { display: flex; flex-basis: 100%; flex-wrap: wrap; gap: 4px 8px; align-items: center }
 span { overflow-wrap: anywhere }
+
+.label {
+  flex: 0 1 16em;
+  min-width: 0;
+  overflow: hidden;
+  text-overflow: ellipsis;
+  white-space: nowrap;
+}

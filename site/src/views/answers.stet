@@ -2,6 +2,7 @@
 import ../rules/cell { Cell }
 import ../rules/figure { Brackets }
 import ../rules/number { DecimalMark }
+import ../rules/report { RowKind }
 import ../rules/review { two_readings }
 import ../work
 
@@ -26,5 +27,16 @@ pub view BracketAnswers() {
     <span>"One answer covers the whole table."</span>
     <button class="small" on.click={choose(:markers)}>"They’re markers"</button>
     <button class="small" on.click={choose(:numbers)}>"They’re numbers"</button>
+  </div>
+}
+
+// `children` is the link to the row.
+pub view RowAnswers(cell: Cell, kind: RowKind, children: view()) {
+  <div class="answers" role="group" aria-label={work.report.address(cell)}>
+    children()
+    <span class="label">{work.report.sheet.text_at(cell)}</span>
+    <button class="small" on.click={work.change(report => report.settled_rows[cell.row] = kind)}>
+      "It’s a {kind.name}"
+    </button>
   </div>
 }

@@ -15,4 +15,5 @@ li {
 
 .serious { --tone: var(--bad) }
 .links { display: flex; flex-wrap: wrap; gap: 12px }
+.rows { flex-basis: 100%; gap: 4px }
 [aria-current] { font-weight: 700 }

@@ -1,7 +1,7 @@
 // What needs a second look, with a way to each cell.
 import ../rules/review { Concern, Trouble }
 import ../work
-import ./answers { BracketAnswers, DecimalMarkAnswers }
+import ./answers { BracketAnswers, DecimalMarkAnswers, RowAnswers }
 import ./cell_link { CellLink }
 
 const most_links = 10
@@ -28,7 +28,7 @@ view ConcernItem(concern: Concern, position: Int) {
     Window.focus("review-{position}-{most_links}")
   }
 
-  // Titles can only be found here, and a real one never leaves the list, so they're all shown.
+  // Titles can only be found here, so they're all shown.
   shown = if @is_expanded or concern.trouble == :doubtful_title {
     concern.cells.size
   } else {
@@ -39,9 +39,13 @@ view ConcernItem(concern: Concern, position: Int) {
     class.serious={concern.trouble is :rivals(_) | :two_readings | :marker_or_number | :wrong_total}
   >
     <p>{describe(concern.trouble)}</p>
-    <div class="links">
+    <div class="links" class.rows={concern.trouble.row_kind() is not none}>
       for i, cell in concern.cells.first_items(shown) key cell {
-        <CellLink cell={cell} id="review-{position}-{i}"/>
+        if concern.trouble.row_kind() is some(kind) {
+          <RowAnswers cell={cell} kind={kind}><CellLink cell={cell} id="review-{position}-{i}"/></RowAnswers>
+        } else {
+          <CellLink cell={cell} id="review-{position}-{i}"/>
+        }
       }
       if concern.cells.size > shown {
         <button class="link" on.click={expand()}>
@@ -67,6 +71,8 @@ fn describe(trouble: Trouble) -> Text {
       "Figures that are taken for a footnote’s marker, but may be negative numbers."
     :wrong_total => "Totals that don’t add up."
     :doubtful_title => "Each of these is taken for a title, but may be a row of missing figures."
+    :idle_title => "Each of these is a title that heads no value, so it may be a row of missing figures."
+    :doubtful_note => "Each of these is taken for a footnote, but may be a row of missing figures."
     :unchecked_total => "Totals that can’t be checked, because a number is missing."
     :left_out => "Numbers that aren’t marked, and so won’t be exported."
     :same_headings => "Values that their headings don’t tell apart."
