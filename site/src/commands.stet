@@ -3,7 +3,9 @@ import widgets/shortcuts { Command }
 import widgets/toasts
 import ./guess/draft { draft, without_marks }
 import ./guess/marking { mark_as }
-import ./guess/reach { max_levels }
+import ./guess/reach { TooManyLevels, max_levels }
+import ./guess/row_of_figures { mark_row_of_figures }
+import ./rules/cell { Index }
 import ./rules/mark { Role }
 import ./rules/report { Report }
 import ./selected
@@ -40,7 +42,15 @@ pub fn run(order: Order) {
 
 fn mark_selection(role: Role) {
   blocks = copy selected.blocks
-  work.change(report => mark_as(edit report, blocks, role)) catch _ {
+  change_marks(report => mark_as(edit report, blocks, role))
+}
+
+pub fn make_row_of_figures(row: Index) {
+  change_marks(report => mark_row_of_figures(edit report, row))
+}
+
+fn change_marks(make_change: fn(edit Report) fails TooManyLevels) {
+  work.change(make_change) catch _ {
     toasts.show("That would make more than {max_levels} levels of headings.", kind: :warning)
   }
 }

@@ -138,3 +138,53 @@ test "a footnote that's marked by hand isn't listed" {
   tab.press("f")
   expect exported(tab, "table_notes")[0].starts_with("Rye") and review(tab).is_empty()
 }
+
+const figures = "It’s a row of figures"
+
+// The records as the CSV has them, from the levels to `heading_cells`.
+fn rows_of(tab: BrowserTab) -> List<Text> {
+  export_csv(tab).lines()[1..].map(line => line.cut_text(",,,").0)
+}
+
+test "a doubtful title can be made a row of figures, even after it was said to be a title" {
+  tab = start(towns, "Start with a draft")
+  answer(tab, "A3", "It’s a title")
+  expect exported(tab, "value") == ["10", "30"] and review(tab).is_empty()
+  tab.click("Undo")
+  answer(tab, "A3", figures)
+  expect rows_of(tab) == [
+    "Visits,Hull,10,number,10,B2,B1 A2",
+    "Visits,York,,blank,,B3,B1 A3",
+    "Visits,Rye,30,number,30,B4,B1 A4",
+  ]
+  expect verdict(tab, "B5") == "Parts missing" and listed(tab) == "B5"
+  tab.click("Undo")
+  expect exported(tab, "value") == ["10", "30"] and listed(tab) == "A3"
+}
+
+test "so can a label above an indented total, which leaves no level empty" {
+  tab = start(indented_total, "Start with a draft")
+  answer(tab, "A4", figures)
+  expect rows_of(tab) == [
+    "Visits,Hull,10,number,10,B2,B1 A2",
+    "Visits,Rye,30,number,30,B3,B1 A3",
+    "Visits,York,,blank,,B4,B1 A4",
+  ]
+  expect verdict(tab, "B5") == "Parts missing" and listed(tab) == "B5"
+}
+
+test "so can a footnote, whose words are then its values" {
+  tab = start(closed, "Start with a draft")
+  answer(tab, "A4", figures)
+  expect export_csv(tab).lines()[5..] == [
+    "May,Rye,,text,closed,B4,B1 A4,,,Source: Survey",
+    "June,Rye,,text,closed,C4,C1 A4,,,Source: Survey",
+  ]
+  expect review(tab) == ["Values that can’t be read as numbers. B4 C4"]
+}
+
+test "a footnote stays listed when the one below it becomes a row of figures" {
+  tab = start("Town|Visits\nHull|1\nRye\nDeal", "Start with a draft")
+  answer(tab, "A4", figures)
+  expect listed(tab) == "A3"
+}

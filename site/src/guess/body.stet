@@ -1,6 +1,5 @@
 // Where a table's figures are, or seem to be if none have been marked yet.
 import ../rules/cell { Block, Cell, Direction, Index }
-import ../rules/figure { Figure }
 import ../rules/report { Report }
 
 pub data Body { figures: List<Cell>, rows: Set<Index>, columns: Set<Index> }
@@ -13,7 +12,7 @@ pub fn Body.new(report: Report, headings: [Block]) -> Body {
   if figures.is_empty() {
     figures = others.filter(cell => {
       sheet.mark_at(cell) == :unmarked
-        and is_number(report, cell)
+        and report.has_number_at(cell)
         and not is_year(sheet.text_at(cell))
     })
   }
@@ -50,13 +49,9 @@ pub fn holds_figure(report: Report, cell: Cell) -> Bool {
   match report.sheet.mark_at(cell) {
     :value | :total(_) => true
     :unmarked =>
-      cell.column > 0 and is_number(report, cell) and not is_year(report.sheet.text_at(cell))
+      cell.column > 0 and report.has_number_at(cell) and not is_year(report.sheet.text_at(cell))
     :heading(_, _) | :footnote => false
   }
-}
-
-pub fn is_number(report: Report, cell: Cell) -> Bool {
-  Figure(report.sheet.text_at(cell), report.decimal_mark, []).reading is :number(_)
 }
 
 // A year may have something after it, as in "2025p" or "2024/25".

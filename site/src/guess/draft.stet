@@ -5,7 +5,7 @@ import ../rules/footnotes { is_placeholder }
 import ../rules/lone_cells { LoneCells, doubtful_titles }
 import ../rules/records { Tidy }
 import ../rules/report { Report }
-import ./body { is_number, is_year }
+import ./body { is_year }
 import ./likely_totals { mark_likely_totals }
 import ./marking { mark_as }
 import ./reach { possible_groups }
@@ -131,7 +131,7 @@ fn is_missing(report: Report, cell: Cell) -> Bool {
 
 // A number in the first row is taken for a heading, as a year is.
 fn is_figure(report: Report, cell: Cell) -> Bool {
-  cell.row > 0 and is_number(report, cell) and not is_year(report.sheet.text_at(cell))
+  cell.row > 0 and report.has_number_at(cell) and not is_year(report.sheet.text_at(cell))
 }
 
 // Whether a cell has more letters than a placeholder such as "n/a" does.

@@ -4,9 +4,11 @@ import ../rules/helpers { addresses, report_of }
 import ../rules/mark { Role }
 import ../rules/records { Tidy }
 import ../rules/report { Report }
+import ../rules/review { concerns }
 import ../rules/totals { check_all }
 import ./draft { draft }
 import ./marking { mark_as }
+import ./row_of_figures { mark_row_of_figures }
 
 type Items = Int where 2 <= it <= 4
 type Indent = Int where 0 <= it <= 2
@@ -26,21 +28,23 @@ data Accounts {
   sums: List<Text> = [],
   values: List<Cell> = [],
   totals: List<Cell> = [],
+  // The items, by their position, that have only a label.
+  gaps: List<Int> = [],
 }
 
 fn Accounts.next_cell(self) -> Cell { Cell { row: @lines.size, column: 1 } }
 
 // No two sets of items have the same sum.
 fn Accounts.add_item(edit self, indent: Int, path: Str) -> (Cell, Int) {
-  (cell, figure) = (@next_cell(), 3 * 2.pow(@values.size))
-  @lines.push("{" ".repeat(indent)}Item {cell.row}|{figure}")
+  (cell, figure) = (@next_cell(), if @gaps.has(@values.size) { 0 } else { 3 * 2.pow(@values.size) })
+  @lines.push("{" ".repeat(indent)}Item {cell.row}|{if figure == 0 { "" } else { "{figure}" }}")
   @records.push("{path} · Item {cell.row}")
   @values.push(cell)
   (cell, figure)
 }
 
-fn Accounts.new(sections: [Section]) -> Accounts {
-  var accounts = Accounts {}
+fn Accounts.new(sections: [Section], gaps: List<Int> = []) -> Accounts {
+  var accounts = Accounts { gaps }
   for i, section in sections.first_items(3) {
     accounts.lines.push("Part {i}")
     var parts = List<(Cell, Int)>()
@@ -95,5 +99,36 @@ test "each item has a record, each total adds its items, and no level is empty" 
     expect tidy.records.map(record => record.path()) == accounts.records
     expect check_all(report, tidy.levels, []).map(it => addresses(it.parts)) == accounts.sums
     for i in 0..tidy.levels.size { expect tidy.records.any(it => it.headings[i] is not none) }
+  }
+}
+
+type Gap = Int where 0 <= it < 8
+
+// Only its sum would show that "All costs" is a total, and a label with figures indented under it
+// is a real title, so neither is drawn here.
+test "once each listed item is said to be a row of figures, it's as good as any other" (
+  first: Section,
+  rest: List<Section>,
+  gaps: List<Gap>,
+  is_upward: Bool,
+) {
+  sections = ([first] + rest).map(it => Section { ..it, wording: :plain, has_more: false })
+  accounts = Accounts(sections, gaps: gaps.first_items(3).map(gap => Int(gap)))
+  var report = draft(report_of(accounts.lines.join("\n"))) else panic("the table has figures")
+  listed = concerns(report, Tidy(report), [])
+    .filter(concern => concern.trouble.row_kind() is not none)
+    .flat_map(concern => concern.cells)
+    .filter(cell => report.sheet.text_at(cell).starts_with("Item"))
+  for label in if is_upward { listed.reversed() } else { listed } {
+    mark_row_of_figures(edit report, label.row)
+  }
+
+  tidy = Tidy(report)
+  checks = check_all(report, tidy.levels, [])
+  expect tidy.records.map(record => record.path()) == accounts.records
+  expect checks.map(it => addresses(it.parts)) == accounts.sums
+  for i in 0..tidy.levels.size { expect tidy.records.any(it => it.headings[i] is not none) }
+  for check in checks {
+    expect (check.verdict == :agrees) == not check.parts.any(it => report.sheet.is_blank(it))
   }
 }

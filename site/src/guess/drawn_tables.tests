@@ -2,10 +2,12 @@
 import ../rules/cell { Block, Cell }
 import ../rules/helpers { addresses, report_of }
 import ../rules/records { Tidy }
+import ../rules/report { Report }
 import ../rules/review { concerns }
 import ../rules/totals { check_all }
 import ./draft { draft }
 import ./marking { mark_as }
+import ./row_of_figures { mark_row_of_figures }
 
 // Where a label starts, from left to right. Labels are in columns A and B.
 table Place      | column: Int | indent: Int {
@@ -150,4 +152,30 @@ test "however a table ends, each row has figures or heads some, or else it's lis
   listed = concerns(report, tidy, []).flat_map(concern => concern.cells)
   seen = Set.of((report.sheet.figures() + headings + listed).map(cell => cell.row))
   for row in 1..report.sheet.height() { expect seen.has(row) }
+}
+
+fn listed_rows(report: Report) -> List<Cell> {
+  concerns(report, Tidy(report), [])
+    .filter(concern => concern.trouble.row_kind() is not none)
+    .flat_map(concern => concern.cells)
+}
+
+test "any listed row that's said to be figures has its own records, and passes no total" (
+  rows: List<Row>,
+  ending: Ending,
+) {
+  drawn = Drawn([Row.full(:flush, :both)] + rows)
+  start = draft(report_of(drawn.text().cut_last('\n').0 + ending.text))
+    else panic("the table has figures")
+  for label in listed_rows(start) {
+    var report = copy start
+    mark_row_of_figures(edit report, label.row)
+    tidy = Tidy(report)
+    governed = tidy.records.filter(record => record.rulings.any(it => it.heading() == label))
+    expect governed.map(it => it.cell) == [Cell { ..label, column: 2 }, Cell { ..label, column: 4 }]
+    expect not listed_rows(report).has(label)
+    for check in check_all(report, tidy.levels, tidy.notes) {
+      expect not (check.verdict.is_good() and check.parts.any(part => part.row == label.row))
+    }
+  }
 }

@@ -4,7 +4,7 @@ import ../rules/lone_cells { LoneCells, is_plain_title }
 import ../rules/mark { Mark, Role, Sum }
 import ../rules/report { Report }
 import ../rules/sheet { Sheet, has_same_text }
-import ./body { holds_figure, is_number }
+import ./body { holds_figure }
 import ./reach { mark_headings }
 import ./sums { fit_sums }
 
@@ -171,7 +171,7 @@ fn mark_totals(edit report: Report, block: Block, holes: Set<Cell>) {
   var cells = block.cells().filter(
     cell => holes.has(cell) or match report.sheet.mark_at(cell) {
       :value | :total(_) => true
-      :unmarked => is_number(report, cell)
+      :unmarked => report.has_number_at(cell)
       :heading(_, _) | :footnote => false
     }
   )

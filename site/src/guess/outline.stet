@@ -6,6 +6,7 @@ import ../rules/footnotes { is_placeholder }
 import ../rules/report { Report }
 import ./body { holds_figure }
 import ./wording { may_say_total, says_total, words_at }
+import ../rules/sheet { Sheet }
 
 // An indented total has the depth of its items, and so do any figures that are indented with it.
 // Every other label's depth is its indent.
@@ -17,9 +18,7 @@ pub data Outline {
 
 pub fn Outline.new(report: Report, column: Index) -> Outline {
   sheet = report.sheet
-  labels = Block { ..sheet.whole(), left: column, right: column }
-    .cells()
-    .filter(cell => not sheet.is_blank(cell))
+  labels = sheet.column(column).filter(cell => not sheet.is_blank(cell))
 
   // The list that a total could close begins at `first`.
   var outline = Outline {}, first = 0
@@ -53,6 +52,13 @@ pub fn Outline.new(report: Report, column: Index) -> Outline {
 
 // The depths at which some label is a group.
 pub fn Outline.group_depths(self) -> Set<Int> { Set.of(@parents.keys().map(it => @depths[it])) }
+
+// The total that's indented under an item, if there is one, and the labels that are indented with
+// it.
+pub fn Outline.leveled_with(self, sheet: Sheet, item: Cell) -> List<Cell> {
+  below = @depths.keys().filter(label => label > item)
+  below.first_items(below.find_where(it => @depths[it] == sheet.indent_at(it)) else below.size)
+}
 
 // Whether the first of `rest` is the total of `items`, and not a member of the last of them.
 fn closes_list(report: Report, items: [Cell], rest: [Cell]) -> Bool {

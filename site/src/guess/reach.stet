@@ -79,6 +79,13 @@ fn split_line(
   })
 }
 
+// The labels in a row heading's column that would be put at one level with it, including itself.
+pub fn labels_like(report: Report, label: Cell) -> List<Cell> {
+  line = report.sheet.column(label.column).filter(cell => not report.sheet.is_blank(cell))
+  split_line(report, Body(report, []), line, :right).values().first_where(it => it.has(label))
+    else panic("a label has text, so it's in some band")
+}
+
 // Headings spread if some figures have a blank where their heading would be. If that comes before
 // the first heading, they're probably centered.
 fn spread_of(report: Report, body: Body, heading: Cell, toward: Direction) -> Spread {

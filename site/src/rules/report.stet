@@ -106,7 +106,7 @@ pub fn Report.levels(self) -> List<Level> {
 
   claim every level in result {
     every heading in level.headings {
-      heading.is_empty_group == heads_nothing(@sheet, heading, level.headings)
+      heading.is_empty_group == heads_nothing(self, heading, level.headings)
     }
   }
 
@@ -162,18 +162,24 @@ spec fn is_marked(sheet: Sheet, heading: Heading, level: LevelId) -> Bool {
   sheet.mark_at(heading.cell) == :heading(level, heading.reach) and not sheet.is_blank(heading.cell)
 }
 
-// Whether a label keeps to its own row, which has nothing more in it, in a level of groups.
-spec fn heads_nothing(sheet: Sheet, label: Heading, level: [Heading]) -> Bool {
+// Whether a label keeps to its own row, which has no number after it, in a level of groups.
+spec fn heads_nothing(report: Report, label: Heading, level: [Heading]) -> Bool {
   toward = label.reach.toward
   has_groups = any other in level {
     other.reach.toward == toward and other.reach.spread == :onward
   }
 
   is_row_empty = every cell: Cell {
-    if label.cell.steps_to(cell, toward) > 0 { sheet.is_blank(cell) }
+    if label.cell.steps_to(cell, toward) > 0 { not report.has_number_at(cell) }
   }
 
   toward is :right | :left and label.reach.spread == :straight and has_groups and is_row_empty
+}
+
+pub fn Report.has_number_at(self, cell: Cell) -> Bool {
+  claim if result { @sheet.has(cell) }
+
+  Figure(@sheet.text_at(cell), @decimal_mark, []).reading is :number(_)
 }
 
 fn Report.with_empty_groups(self, headings: [Heading]) -> List<Heading> {
@@ -183,7 +189,7 @@ fn Report.with_empty_groups(self, headings: [Heading]) -> List<Heading> {
   }
 
   claim every heading in result {
-    heading.is_empty_group == heads_nothing(@sheet, heading, result) or not @sheet.has(heading.cell)
+    heading.is_empty_group == heads_nothing(self, heading, result) or not @sheet.has(heading.cell)
   }
 
   reaches = Set.of(headings.map(it => it.reach))
@@ -192,7 +198,7 @@ fn Report.with_empty_groups(self, headings: [Heading]) -> List<Heading> {
     is_empty_group = spread == :straight
       and not toward.is_vertical()
       and reaches.has(Reach { toward, spread: :onward })
-      and @sheet.seek(heading.cell, toward, it => not @sheet.is_blank(it)) is none
+      and @sheet.seek(heading.cell, toward, it => @has_number_at(it)) is none
     Heading { ..heading, is_empty_group }
   })
 }

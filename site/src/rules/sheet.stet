@@ -49,6 +49,10 @@ pub fn Sheet.row(self, row: Index) -> List<Cell> {
   Block { ..@whole(), top: row, bottom: row }.cells()
 }
 
+pub fn Sheet.column(self, column: Index) -> List<Cell> {
+  Block { ..@whole(), left: column, right: column }.cells()
+}
+
 // What a cell says, without the space around it.
 pub fn Sheet.text_at(self, cell: Cell) -> Str {
   if @has(cell) { unicode.trim(@rows[cell.row][cell.column].text) } else { "" }

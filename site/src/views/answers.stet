@@ -1,4 +1,5 @@
 // The questions that To review asks, each of which is answered in one click.
+import ../commands
 import ../rules/cell { Cell }
 import ../rules/figure { Brackets }
 import ../rules/number { DecimalMark }
@@ -38,5 +39,6 @@ pub view RowAnswers(cell: Cell, kind: RowKind, children: view()) {
     <button class="small" on.click={work.change(report => report.settled_rows[cell.row] = kind)}>
       "It’s a {kind.name}"
     </button>
+    <button class="small" on.click={commands.make_row_of_figures(cell.row)}>"It’s a row of figures"</button>
   </div>
 }

@@ -1,0 +1,135 @@
+// Makes an ordinary row of one that was taken for a title or a footnote.
+import ../rules/cell { Cell, Index }
+import ../rules/headings { rulings }
+import ../rules/mark { Mark, Reach, Sum }
+import ../rules/report { Report }
+import ../rules/sheet { Sheet, has_same_text }
+import ./body { Body }
+import ./outline { Outline }
+import ./reach { TooManyLevels, labels_like, max_levels }
+import ./sums { fit_sums }
+
+const own_row = Reach { toward: :right, spread: :straight }
+
+pub fn mark_row_of_figures(edit report: Report, row: Index) {
+  spec before = (old report).sheet
+
+  // Each of its cells in a column of figures is a figure too, unless it was the row's title.
+  claim every cell: Cell {
+    every other: Cell {
+      if cell.row == row
+          and before.has(cell)
+          and other.column == cell.column
+          and not is_title(before, cell) {
+        if before.mark_at(other) is :value | :total(_) {
+          report.sheet.mark_at(cell) is :value | :total(_)
+        }
+      }
+    }
+  }
+
+  // It's only a total if another in its column adds across.
+  claim every cell: Cell {
+    if cell.row == row and report.sheet.mark_at(cell) is :total(_) {
+      any other: Cell {
+        other.column == cell.column and adds_across(before.mark_at(other))
+      }
+    }
+  }
+
+  // Its labels head only their own row, and none of it is a footnote.
+  claim every cell: Cell {
+    if cell.row == row { is_ordinary(report.sheet.mark_at(cell)) }
+  }
+
+  claim every cell: Cell {
+    if cell.row != row {
+      report.sheet.mark_at(cell).role() == before.mark_at(cell).role()
+    }
+  }
+
+  columns = Body(report, []).columns
+  cells = report.sheet.row(row)
+  labels = cells.filter(cell => {
+    is_title(report.sheet, cell) or not (report.sheet.is_blank(cell) or columns.has(cell.column))
+  })
+
+  marks = cells.map(cell => if columns.has(cell.column) {
+    figure_mark(report.sheet, cell)
+  } else {
+    Mark.unmarked
+  })
+
+  reopen_sums_under(edit report, row)
+  for i, cell in cells {
+    if not labels.has(cell) { report.sheet.set_mark(cell, marks[i]) }
+  }
+
+  for label in labels { mark_label(edit report, label) }
+  fit_sums(edit report)
+  if report.levels().size > max_levels { fail TooManyLevels {} }
+}
+
+spec fn is_ordinary(mark: Mark) -> Bool {
+  match mark {
+    :heading(_, reach) => reach.spread == :straight and reach.toward is :left | :right
+    :footnote => false
+    else => true
+  }
+}
+
+fn is_title(sheet: Sheet, cell: Cell) -> Bool {
+  sheet.mark_at(cell).role() == :heading and not sheet.is_blank(cell)
+}
+
+fn adds_across(mark: Mark) -> Bool { mark is :total(sum) and not sum.toward.is_vertical() }
+
+// A table's panels may have their totals in different columns, so the nearest figure decides.
+fn figure_mark(sheet: Sheet, cell: Cell) -> Mark {
+  nearest = sheet.column(cell.column)
+    .filter(it => sheet.mark_at(it) == :value or adds_across(sheet.mark_at(it)))
+    .min_by(it => (it.row - cell.row).abs())
+  nearest.map(it => sheet.mark_at(it)) else :value
+}
+
+// A sum that was guessed under a title may have been stretched or turned round to get past it.
+fn reopen_sums_under(edit report: Report, row: Index) {
+  levels = report.levels()
+  for cell in report.sheet.cells_marked(:total) {
+    :total(sum) = report.sheet.mark_at(cell) else continue
+    if not sum.is_guessed or not sum.toward.is_vertical() { continue }
+    if rulings(levels, cell, report.decisions).any(it => it.heading()?.row == row) {
+      report.sheet.set_mark(cell, :total(Sum { toward: :up, is_guessed: true }))
+    }
+  }
+}
+
+// A label joins the level of those like it, and so does a total that's indented under it.
+fn mark_label(edit report: Report, label: Cell) {
+  (level, reach) = match model_for(report, label).map(it => report.sheet.mark_at(it)) {
+    some(:heading(level, reach)) => (level, reach)
+    _ if is_first_in_row(report.sheet, label) =>
+      (report.sheet.mark_at(label).level() else report.add_level(), own_row)
+    else => return report.sheet.set_mark(label, :unmarked)
+  }
+
+  for total in Outline(report, label.column).leveled_with(report.sheet, label) {
+    if is_title(report.sheet, total) { report.sheet.set_mark(total, :heading(level, reach)) }
+  }
+
+  report.sheet.set_mark(label, :heading(level, Reach { ..reach, spread: :straight }))
+}
+
+fn is_first_in_row(sheet: Sheet, cell: Cell) -> Bool {
+  sheet.seek(cell, :left, it => not sheet.is_blank(it)) is none
+}
+
+// The nearest row heading that's like this label, and if possible one that has values beside it.
+fn model_for(report: Report, label: Cell) -> Cell? {
+  sheet = report.sheet
+  rows = Set.of(sheet.cells_marked(:value).map(cell => cell.row))
+  totals = Outline(report, label.column).leveled_with(sheet, label)
+  labels_like(report, label)
+    .filter(it => sheet.mark_at(it).reach()?.toward is some(:left | :right) and not totals.has(it))
+    .min_by(it => (it == label, not rows.has(it.row), (it.row - label.row).abs()))
+}

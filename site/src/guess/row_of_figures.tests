@@ -1,0 +1,61 @@
+import ../rules/helpers { addresses, at, paint, report_of }
+import ../rules/records { Tidy }
+import ../rules/totals { check_all }
+import ./draft { draft }
+
+fn drafted(text: Str) -> Report { draft(report_of(text)) else panic("the table has figures") }
+
+// Each record, and each total's parts and verdict, once a row is said to be figures.
+fn answered(start: Report, label: Str) -> List<Text> {
+  var report = copy start
+  mark_row_of_figures(edit report, at(label).row)
+  tidy = Tidy(report)
+  checks = check_all(report, tidy.levels, tidy.notes)
+  tidy.records.map(it => "{it.cell.address()} {it.path()}")
+    + checks.map(it => "{it.cell.address()} = {addresses(it.parts)} {it.verdict.name}")
+}
+
+test "its cell in a column of totals is a total" {
+  report = drafted("|a|b|Total\nHull|1|2|3\nYork\nRye|3|4|7\nTotal|4|6|10")
+  found = answered(report, "A3")
+  expect found.filter(it => it.contains("York")) == ["B3 a · York", "C3 b · York"]
+  expect found.filter(it => it.starts_with("D"))
+    == ["D2 = B2 C2 agrees", "D3 = B3 C3 unstated", "D4 = B4 C4 agrees", "D5 = D2 D3 D4 incomplete"]
+}
+
+test "a total that was turned round to get past the title adds it" {
+  report = drafted("|May\nHull|10\nYork\nRye|30\nTotal|40\nDeal|15\nLooe|25")
+  expect report.sheet.mark_at(at("B5")).sum()?.toward == :down
+  expect answered(report, "A3").last() == "B5 = B2 B3 B4 incomplete"
+}
+
+test "a sum that a person chose is left alone" {
+  var report = drafted("|May\nHull|10\nYork\nRye|30\nTotal|40\nDeal|15\nLooe|25")
+  paint(edit report.sheet, "B5", :total(Sum { toward: :down }))
+  expect answered(report, "A3").last() == "B5 = B6 B7 agrees"
+}
+
+test "a last row leaves the groups that its indent leaves, and no others" {
+  groups = "|May\nNorth\n Isles\n  Wick|1\n"
+  missing = each("", "|closed", "|shut in 2024")
+  expect answered(drafted("{groups}Abroad{missing}"), "A5")[1] == "B5 May · Abroad"
+  expect answered(drafted("{groups} Coast{missing}"), "A5")[1] == "B5 May · North · Coast"
+  expect answered(drafted("{groups}  Rye{missing}"), "A5")[1] == "B5 May · North · Isles · Rye"
+}
+
+test "each of its labels joins its own column's level" {
+  report = drafted("Site|Team|May\nHull|Day|1\nRye|Night|closed")
+  expect answered(report, "A3") == ["C2 May · Hull · Day", "C3 May · Rye · Night"]
+}
+
+test "a column that was unmarked stays out of it" {
+  var report = drafted("|May|June\nHull|1|2\nRye|closed|closed")
+  paint(edit report.sheet, "B1:B2", :unmarked)
+  expect answered(report, "A3") == ["C2 June · Hull", "C3 June · Rye"]
+}
+
+test "its label heads it even if no other row has one" {
+  var report = drafted("|May\nHull|1\nRye|closed")
+  paint(edit report.sheet, "A2", :unmarked)
+  expect answered(report, "A3") == ["B2 May", "B3 May · Rye"]
+}
