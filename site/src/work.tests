@@ -1,5 +1,5 @@
-import test_tabs { open_blank_tab, open_tab }
-import ./steps { cell, cells_with, mark, open_example, record_lines }
+import test_tabs { BrowserTab, open_blank_tab, open_tab }
+import ./steps { cell, cells_with, mark, open_example, record_lines, start }
 
 with test_tabs
 
@@ -36,4 +36,20 @@ test "a saved table that's ragged or empty is ignored" {
   tab.store(:local, "report", `{"sheet":{"rows":` + rows + "}}")
   tab.visit("/")
   expect cells_with(tab, "wrong") == ["989"]
+}
+
+const towns = "Town|Visits\nHull|10\nYork|\nRye|30\nTotal|40"
+
+fn choose_example(tab: BrowserTab, title: Str) {
+  tab.click("Examples")
+  tab.click(title)
+}
+
+fn saved_text(tab: BrowserTab) -> Text { tab.stored(:local, "report") else "" }
+
+test "a table that an example replaces is still in the browser after a reload" {
+  tab = start(towns, "Start with a draft")
+  choose_example(tab, "Cycle counts")
+  tab.reload()
+  expect saved_text(tab).contains("York")
 }
