@@ -1,5 +1,5 @@
 import test_tabs { BrowserTab, open_blank_tab, open_tab }
-import ./steps { cell, cells_with, mark, open_example, record_lines, start }
+import ./steps { cell, cells_with, mark, open_example, paste, record_lines, start }
 
 with test_tabs
 
@@ -50,6 +50,19 @@ fn saved_text(tab: BrowserTab) -> Text { tab.stored(:local, "report") else "" }
 test "a table that an example replaces is still in the browser after a reload" {
   tab = start(towns, "Start with a draft")
   choose_example(tab, "Cycle counts")
+  tab.reload()
+  expect saved_text(tab).contains("York")
+}
+
+test "whatever replaces it, and whichever examples are looked at next, it's still saved" {
+  way = each("Cycle counts", "Mark it myself", "Start with a draft", "Keep my marks")
+  tab = start(towns, "Start with a draft")
+  if way == "Cycle counts" {
+    for title in [way, "Museum budget", "Fish landings"] { choose_example(tab, title) }
+  } else {
+    paste(tab, towns.replace("York", "Deal").replace("|", "\t"), way)
+  }
+
   tab.reload()
   expect saved_text(tab).contains("York")
 }
