@@ -1,6 +1,7 @@
 // What the toolbar's buttons and their keys do.
 import widgets/shortcuts { Command }
 import widgets/toasts
+import ./desk { Desk }
 import ./guess/draft { draft, without_marks }
 import ./guess/marking { mark_as }
 import ./guess/reach { TooManyLevels, max_levels }
@@ -55,10 +56,12 @@ fn change_marks(make_change: fn(edit Report) fails TooManyLevels) {
   }
 }
 
-// Undo brings back the table that this replaces.
-pub fn open(opened: Report) {
+pub fn open(opened: Report) { change_table(desk => desk.open(opened)) }
+pub fn bring_back() { change_table(desk => desk.bring_back()) }
+
+fn change_table(make_change: fn(edit Desk)) {
   selected.select([])
-  work.change(report => report = opened)
+  work.change_desk(make_change)
   Window.scroll("scroller", 0, 0)
 }
 
