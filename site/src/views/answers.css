@@ -1,4 +1,4 @@
-.answers { display: flex; flex-basis: 100%; flex-wrap: wrap; gap: 4px 8px; align-items: center }
+.answers { display: flex; flex-basis: 100%; min-width: 0; flex-wrap: wrap; gap: 4px 8px; align-items: center }
 span { overflow-wrap: anywhere }
 
 .label {

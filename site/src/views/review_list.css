@@ -1,4 +1,4 @@
-ul { display: grid; gap: 6px; margin: 10px 0 0; padding: 0; list-style: none }
+ul { display: grid; grid-template-columns: minmax(0, 1fr); gap: 6px; margin: 10px 0 0; padding: 0; list-style: none }
 p { margin: 0 }
 
 li {
@@ -15,5 +15,5 @@ li {
 
 .serious { --tone: var(--bad) }
 .links { display: flex; flex-wrap: wrap; gap: 12px }
-.rows { flex-basis: 100%; gap: 4px }
+.rows { flex-basis: 100%; min-width: 0; gap: 4px }
 [aria-current] { font-weight: 700 }
