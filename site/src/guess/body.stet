@@ -6,6 +6,12 @@ pub data Body { figures: List<Cell>, rows: Set<Index>, columns: Set<Index> }
 
 // Nothing in `headings` is a figure, though a year may look like one.
 pub fn Body.new(report: Report, headings: [Block]) -> Body {
+  claim every cell: Cell {
+    if headings.is_empty() and report.sheet.mark_at(cell) is :value | :total(_) {
+      result.columns.has(cell.column)
+    }
+  }
+
   sheet = report.sheet
   others = sheet.whole().cells().filter(cell => not headings.any(block => block.has(cell)))
   var figures = others.filter(cell => sheet.mark_at(cell) is :value | :total(_))

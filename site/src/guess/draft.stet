@@ -16,7 +16,14 @@ pub fn without_marks(report: Report) -> Report {
   // An old decision mustn't settle a dispute between new marks.
   claim result.decisions.size == 0 and result.settled_rows.size == 0
 
-  var cleared = Report { ..copy report, level_settings: Map(), decisions: Map(), first_drafted_note: none, settled_rows: Map() }
+  var cleared = Report {
+    ..copy report,
+    level_settings: Map(),
+    decisions: Map(),
+    first_drafted_note: none,
+    settled_rows: Map(),
+  }
+
   for cell in report.sheet.whole().cells() { cleared.sheet.set_mark(cell, :unmarked) }
 
   cleared

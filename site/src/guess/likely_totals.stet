@@ -95,7 +95,8 @@ fn suspect_at(report: Report, heading: Cell, outlines: Map<Index, Outline>) -> S
   }
 
   words = words_at(report, heading)
-  is_sure = says_total(words) or (is_label and outlines[heading.column].indented_totals.has(heading))
+  is_sure =
+    says_total(words) or (is_label and outlines[heading.column].indented_totals.has(heading))
   if not is_sure and not may_say_total(words) { return none }
   Suspect { heading, toward: if is_label { :up } else { :left }, is_sure }
 }

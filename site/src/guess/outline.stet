@@ -56,7 +56,9 @@ pub fn Outline.group_depths(self) -> Set<Int> { Set.of(@parents.keys().map(it =>
 // The total that's indented under an item, if there is one, and the labels that are indented with
 // it.
 pub fn Outline.leveled_with(self, sheet: Sheet, item: Cell) -> List<Cell> {
-  below = @depths.keys().filter(label => label > item)
+  claim every label in result { label.row > item.row }
+
+  below = @depths.keys().filter(label => label.row > item.row)
   below.first_items(below.find_where(it => @depths[it] == sheet.indent_at(it)) else below.size)
 }
 

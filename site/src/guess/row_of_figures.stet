@@ -12,29 +12,19 @@ import ./sums { fit_sums }
 const own_row = Reach { toward: :right, spread: :straight }
 
 pub fn mark_row_of_figures(edit report: Report, row: Index) {
+  require row < report.sheet.height()
   spec before = (old report).sheet
 
   // Each of its cells in a column of figures is a figure too, unless it was the row's title.
   claim every cell: Cell {
-    every other: Cell {
-      if cell.row == row
-          and before.has(cell)
-          and other.column == cell.column
-          and not is_title(before, cell) {
-        if before.mark_at(other) is :value | :total(_) {
-          report.sheet.mark_at(cell) is :value | :total(_)
-        }
-      }
+    if cell.row == row and before.has(cell) and is_among_figures(before, cell) {
+      is_title(before, cell) or report.sheet.mark_at(cell) is :value | :total(_)
     }
   }
 
   // It's only a total if another in its column adds across.
   claim every cell: Cell {
-    if cell.row == row and report.sheet.mark_at(cell) is :total(_) {
-      any other: Cell {
-        other.column == cell.column and adds_across(before.mark_at(other))
-      }
-    }
+    if cell.row == row and report.sheet.mark_at(cell) is :total(_) { is_among_totals(before, cell) }
   }
 
   // Its labels head only their own row, and none of it is a footnote.
@@ -48,26 +38,57 @@ pub fn mark_row_of_figures(edit report: Report, row: Index) {
     }
   }
 
+  sheet = copy report.sheet
   columns = Body(report, []).columns
-  cells = report.sheet.row(row)
-  labels = cells.filter(cell => {
-    is_title(report.sheet, cell) or not (report.sheet.is_blank(cell) or columns.has(cell.column))
+  labels = sheet.row(row).filter(cell => {
+    is_title(sheet, cell) or not (sheet.is_blank(cell) or columns.has(cell.column))
   })
 
-  marks = cells.map(cell => if columns.has(cell.column) {
-    figure_mark(report.sheet, cell)
-  } else {
-    Mark.unmarked
-  })
-
+  // The labels come last, since their level depends on the row's having figures.
   reopen_sums_under(edit report, row)
-  for i, cell in cells {
-    if not labels.has(cell) { report.sheet.set_mark(cell, marks[i]) }
+  others = sheet.row(row).filter(cell => not labels.has(cell))
+  prove every label in labels { label.row == row }
+  spec reopened = report.sheet
+  for done, cell in others {
+    invariant has_same_text(report.sheet, sheet)
+    invariant every it: Cell {
+      report.sheet.mark_at(it)
+        == if others[..done].has(it) { mark_for(sheet, columns, it) } else { reopened.mark_at(it) }
+    }
+
+    report.sheet.set_mark(cell, mark_for(sheet, columns, cell))
   }
 
-  for label in labels { mark_label(edit report, label) }
+  spec filled = report.sheet
+  for done, label in labels {
+    invariant every it: Cell {
+      mark = report.sheet.mark_at(it)
+      if labels[..done].has(it) {
+        is_ordinary(mark) and mark is not :total(_)
+      } else if it.row == row {
+        mark == filled.mark_at(it)
+      } else {
+        mark.role() == filled.mark_at(it).role()
+      }
+    }
+
+    mark_label(edit report, label)
+  }
+
   fit_sums(edit report)
   if report.levels().size > max_levels { fail TooManyLevels {} }
+}
+
+spec fn is_among_figures(sheet: Sheet, cell: Cell) -> Bool {
+  any other: Cell {
+    other.column == cell.column and sheet.mark_at(other) is :value | :total(_)
+  }
+}
+
+spec fn is_among_totals(sheet: Sheet, cell: Cell) -> Bool {
+  any other: Cell {
+    other.column == cell.column and adds_across(sheet.mark_at(other))
+  }
 }
 
 spec fn is_ordinary(mark: Mark) -> Bool {
@@ -85,7 +106,16 @@ fn is_title(sheet: Sheet, cell: Cell) -> Bool {
 fn adds_across(mark: Mark) -> Bool { mark is :total(sum) and not sum.toward.is_vertical() }
 
 // A table's panels may have their totals in different columns, so the nearest figure decides.
-fn figure_mark(sheet: Sheet, cell: Cell) -> Mark {
+fn mark_for(sheet: Sheet, figure_columns: Set<Index>, cell: Cell) -> Mark {
+  claim if figure_columns.has(cell.column) {
+    result is :value | :total(_)
+  } else {
+    result == :unmarked
+  }
+
+  claim if result is :total(_) { is_among_totals(sheet, cell) }
+
+  if not figure_columns.has(cell.column) { return :unmarked }
   nearest = sheet.column(cell.column)
     .filter(it => sheet.mark_at(it) == :value or adds_across(sheet.mark_at(it)))
     .min_by(it => (it.row - cell.row).abs())
@@ -94,6 +124,11 @@ fn figure_mark(sheet: Sheet, cell: Cell) -> Mark {
 
 // A sum that was guessed under a title may have been stretched or turned round to get past it.
 fn reopen_sums_under(edit report: Report, row: Index) {
+  claim has_same_text(report.sheet, (old report).sheet)
+  claim every cell: Cell {
+    report.sheet.mark_at(cell).role() == (old report).sheet.mark_at(cell).role()
+  }
+
   levels = report.levels()
   for cell in report.sheet.cells_marked(:total) {
     :total(sum) = report.sheet.mark_at(cell) else continue
@@ -106,6 +141,16 @@ fn reopen_sums_under(edit report: Report, row: Index) {
 
 // A label joins the level of those like it, and so does a total that's indented under it.
 fn mark_label(edit report: Report, label: Cell) {
+  claim is_ordinary(report.sheet.mark_at(label)) and report.sheet.mark_at(label) is not :total(_)
+  claim every cell: Cell {
+    (before, after) = ((old report).sheet.mark_at(cell), report.sheet.mark_at(cell))
+    if cell.row != label.row {
+      after.role() == before.role()
+    } else {
+      cell == label or after == before
+    }
+  }
+
   (level, reach) = match model_for(report, label).map(it => report.sheet.mark_at(it)) {
     some(:heading(level, reach)) => (level, reach)
     _ if is_first_in_row(report.sheet, label) =>

@@ -88,13 +88,7 @@ pub fn doubtful_titles(sheet: Sheet, tidy: Tidy) -> List<Cell> {
 pub fn idle_titles(sheet: Sheet, tidy: Tidy) -> List<Cell> {
   claim every cell: Cell { result.has(cell) == is_idle_title(sheet, tidy, cell) }
 
-  var governing = Set<Cell>()
-  for record in tidy.records {
-    for ruling in record.rulings {
-      if ruling.heading() is some(heading) { governing.add(heading) }
-    }
-  }
-
+  governing = Set.of(tidy.records.flat_map(it => it.rulings.filter_map(ruling => ruling.heading())))
   LoneCells(sheet).plain_titles.filter(cell => {
     sheet.mark_at(cell).role() == :heading and not governing.has(cell)
   })

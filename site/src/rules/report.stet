@@ -213,8 +213,8 @@ pub fn Report.add_level(edit self, name: Str = "") -> LevelId {
   id
 }
 
-// Lays these marks and settings over another table, such as next month's. Decisions and settled rows
-// were about this table's cells, so they're left behind.
+// Lays these marks and settings over another table, such as next month's. Decisions and settled
+// rows were about this table's cells, so they're left behind.
 pub fn Report.carried_to(self, fresh: Report) -> Report {
   claim has_same_text(result.sheet, fresh.sheet)
   claim every cell: Cell {
@@ -233,5 +233,12 @@ pub fn Report.carried_to(self, fresh: Report) -> Report {
   for cell in sheet.whole().cells() { sheet.set_mark(cell, @sheet.mark_at(cell)) }
 
   decimal_mark_by: Chooser = if @decimal_mark_by == :example { :page } else { @decimal_mark_by }
-  Report { ..self, title: fresh.title, sheet, decisions: Map(), settled_rows: Map(), decimal_mark_by }
+  Report {
+    ..self,
+    title: fresh.title,
+    sheet,
+    decisions: Map(),
+    settled_rows: Map(),
+    decimal_mark_by,
+  }
 }

@@ -163,9 +163,8 @@ fn is_unread(report: Report, tidy: Tidy, record: Record) -> Bool {
 }
 
 fn left_out(report: Report, tidy: Tidy) -> List<Cell> {
-  report.sheet.cells_marked(:unmarked).filter(cell => {
-    report.figure_at(cell, tidy.notes).reading is :number(_)
-  })
+  report.sheet.cells_marked(:unmarked)
+    .filter(cell => { report.figure_at(cell, tidy.notes).reading is :number(_) })
 }
 
 // In tidy data, a value's headings tell it from every other. An undecided one is flagged already.

@@ -46,6 +46,10 @@ pub fn Sheet.whole(self) -> Block { Block.between(first_cell, @last_cell()) }
 pub fn Sheet.has(self, cell: Cell) -> Bool { cell.row < @height() and cell.column < @width() }
 
 pub fn Sheet.row(self, row: Index) -> List<Cell> {
+  claim every cell: Cell {
+    result.has(cell) == (cell.row == row and cell.column < @width())
+  }
+
   Block { ..@whole(), top: row, bottom: row }.cells()
 }
 

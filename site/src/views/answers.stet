@@ -17,7 +17,9 @@ pub view DecimalMarkAnswers(sample: Cell) {
   <div class="answers">
     <span>"{name} is read as {now.shortest()}, but could be {other.shortest()}."</span>
     <button class="small" on.click={choose(guess)}>"Keep {guess.sample}"</button>
-    <button class="small" on.click={choose(guess.other())}>"Switch to {guess.other().sample}"</button>
+    <button class="small" on.click={choose(guess.other())}>
+      "Switch to {guess.other().sample}"
+    </button>
   </div>
 }
 
@@ -39,6 +41,8 @@ pub view RowAnswers(cell: Cell, kind: RowKind, children: view()) {
     <button class="small" on.click={work.change(report => report.settled_rows[cell.row] = kind)}>
       "It’s a {kind.name}"
     </button>
-    <button class="small" on.click={commands.make_row_of_figures(cell.row)}>"It’s a row of figures"</button>
+    <button class="small" on.click={commands.make_row_of_figures(cell.row)}>
+      "It’s a row of figures"
+    </button>
   </div>
 }

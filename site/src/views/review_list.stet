@@ -42,7 +42,9 @@ view ConcernItem(concern: Concern, position: Int) {
     <div class="links" class.rows={concern.trouble.row_kind() is not none}>
       for i, cell in concern.cells.first_items(shown) key cell {
         if concern.trouble.row_kind() is some(kind) {
-          <RowAnswers cell={cell} kind={kind}><CellLink cell={cell} id="review-{position}-{i}"/></RowAnswers>
+          <RowAnswers cell={cell} kind={kind}>
+            <CellLink cell={cell} id="review-{position}-{i}"/>
+          </RowAnswers>
         } else {
           <CellLink cell={cell} id="review-{position}-{i}"/>
         }
@@ -71,7 +73,8 @@ fn describe(trouble: Trouble) -> Text {
       "Figures that are taken for a footnote’s marker, but may be negative numbers."
     :wrong_total => "Totals that don’t add up."
     :doubtful_title => "Each of these is taken for a title, but may be a row of missing figures."
-    :idle_title => "Each of these is a title that heads no value, so it may be a row of missing figures."
+    :idle_title =>
+      "Each of these is a title that heads no value, so it may be a row of missing figures."
     :doubtful_note => "Each of these is taken for a footnote, but may be a row of missing figures."
     :unchecked_total => "Totals that can’t be checked, because a number is missing."
     :left_out => "Numbers that aren’t marked, and so won’t be exported."

@@ -91,7 +91,9 @@ pub view TableSettings() {
         <input
           type="checkbox"
           checked={work.report.brackets == :numbers}
-          on.change={work.change(report => report.brackets = if checked { :numbers } else { :markers })}
+          on.change={work.change(
+            report => report.brackets = if checked { :numbers } else { :markers }
+          )}
         />
         "Read (1) as a number, not a marker"
       </label>
