@@ -20,8 +20,10 @@ live saved = storage.slot(
   on.outside_change: follow_other_tab(),
 )
 
-// This is a copy, so that work can go on even if the browser won't save it.
-var desk = saved_desk()
+// These are copies, so that work can go on even if the browser won't save it. If `report` were a
+// live part of a Desk, any change to it would work out all the records again.
+pub var report: Report = @saved.value.report.value
+pub var replaced: Frozen<Report>? = @saved.value.replaced
 
 // Undo takes back both tables, or undoing a swap would lose one.
 pub var history = undo.History<Desk>.new(max_steps: 100)
@@ -29,8 +31,6 @@ pub var history = undo.History<Desk>.new(max_steps: 100)
 // Whether the open table could only be saved without the replaced one.
 pub var is_short_of_room = false
 
-pub live report = @desk.report
-pub live replaced = @desk.replaced
 pub live tidy = Tidy(@report)
 pub live checks = check_all(@report, @tidy.levels, @tidy.notes)
 pub live verdicts = Map.of(@checks, check => (check.cell, check.verdict))
@@ -42,34 +42,38 @@ pub fn change<E>(make_change: fn(edit Report) fails E) fails E {
 }
 
 pub fn change_desk<E>(make_change: fn(edit Desk) fails E) fails E {
-  @history.change(edit @desk, make_change)
-  save()
+  var desk = current_desk()
+  @history.change(edit desk, make_change)
+  keep(desk)
 }
 
 pub fn step_back() {
-  if @history.undo(edit @desk) { save() }
+  var desk = current_desk()
+  if @history.undo(edit desk) { keep(desk) }
 }
 
 pub fn step_forward() {
-  if @history.redo(edit @desk) { save() }
+  var desk = current_desk()
+  if @history.redo(edit desk) { keep(desk) }
 }
 
-fn save() {
-  @saved.set(Saved { report: Flat(@desk.report), replaced: @desk.replaced })
+fn current_desk() -> Desk { Desk { report: @report, replaced: @replaced } }
+
+fn keep(take desk: Desk) {
+  @report = desk.report
+  @replaced = desk.replaced
+  @saved.set(Saved { report: Flat(@report), replaced: @replaced })
   @is_short_of_room = false
-  if @saved.has_failed and @desk.replaced is not none {
-    @saved.set(Saved { report: Flat(@desk.report) })
+  if @saved.has_failed and @replaced is not none {
+    @saved.set(Saved { report: Flat(@report) })
     @is_short_of_room = not @saved.has_failed
   }
 }
 
-fn saved_desk() -> Desk {
-  Desk { report: @saved.value.report.value, replaced: @saved.value.replaced }
-}
-
 // The history goes too, or Undo would erase what the other tab did.
 fn follow_other_tab() {
-  @desk = saved_desk()
+  @report = @saved.value.report.value
+  @replaced = @saved.value.replaced
   @is_short_of_room = false
   @history.clear()
 }
