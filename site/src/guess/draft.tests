@@ -117,6 +117,10 @@ test "a group with its figure on top is still one if its first member is called 
   expect drafted(assets)[3..] == ["B2 = B4 B5 B7", "B3 = B4 B5", "B6 = B7"]
   expect drafted("|May\nAssets|3\n Total current|3\n  Cash|1\n  Stock|2")[2..]
     == ["B2 = B4 B5", "B3 = B4 B5"]
+
+  // Rounded figures needn't add up exactly.
+  expect drafted("|May\nAssets|4\n Total current|4\n  Cash|1\n  Stock|2")[2..]
+    == ["B2 = B4 B5", "B3 = B4 B5"]
 }
 
 test "so is one whose only member has the same figure" {

@@ -74,7 +74,7 @@ fn closes_list(report: Report, items: [Cell], rest: [Cell]) -> Bool {
   is_marked = beside(report, total).any(cell => report.sheet.mark_at(cell).sum()?.toward == :up)
   (is_marked or says_total(words))
     and not adds_up(report, item, members)
-    and not adds_up(report, total, members_of(report, total, rest[1..]))
+    and members_of(report, total, rest[1..]).size < 2
 }
 
 // The labels that are one step deeper than a label, out of those that follow it.
