@@ -49,6 +49,21 @@ spec fn could_be_two_numbers(report: Report, cell: Cell, notes: [Note]) -> Bool 
   }
 }
 
+spec fn is_in_doubt(report: Report, cell: Cell, notes: [Note]) -> Bool {
+  report.decimal_mark_by == :page
+    and report.sheet.mark_at(cell) is :value | :total(_)
+    and could_be_two_numbers(report, cell, notes)
+}
+
+spec fn may_be_a_loss(report: Report, cell: Cell, notes: [Note]) -> Bool {
+  text = report.sheet.text_at(cell)
+  report.brackets == :unasked
+    and report.sheet.mark_at(cell) is :value | :total(_)
+    and text.has('(')
+    and report.figure_at(cell, notes).reading is not :number(_)
+    and Figure(text, report.decimal_mark, notes, brackets: :numbers).reading is :number(_)
+}
+
 // The most serious come first.
 pub fn concerns(report: Report, tidy: Tidy, checks: [Check]) -> List<Concern> {
   // A value is listed with its rivals for just as long as it's undecided.
@@ -58,21 +73,12 @@ pub fn concerns(report: Report, tidy: Tidy, checks: [Check]) -> List<Concern> {
 
   // A figure that could be two numbers is listed for just as long as the decimal mark is a guess.
   claim every cell: Cell {
-    is_listed(result, :two_readings, cell)
-      == (report.decimal_mark_by == :page
-        and report.sheet.mark_at(cell) is :value | :total(_)
-        and could_be_two_numbers(report, cell, tidy.notes))
+    is_listed(result, :two_readings, cell) == is_in_doubt(report, cell, tidy.notes)
   }
 
   // One in brackets that has no number, but could have, is listed until a person has said which.
   claim every cell: Cell {
-    text = report.sheet.text_at(cell)
-    is_listed(result, :marker_or_number, cell)
-      == (report.brackets == :unasked
-        and report.sheet.mark_at(cell) is :value | :total(_)
-        and text.has('(')
-        and report.figure_at(cell, tidy.notes).reading is not :number(_)
-        and Figure(text, report.decimal_mark, tidy.notes, brackets: :numbers).reading is :number(_))
+    is_listed(result, :marker_or_number, cell) == may_be_a_loss(report, cell, tidy.notes)
   }
 
   // So is a plain title that heads no value, until a person has said that it's a title.
@@ -122,15 +128,26 @@ pub fn concerns(report: Report, tidy: Tidy, checks: [Check]) -> List<Concern> {
     Concern { trouble: :unexplained_marker, cells: unexplained.map(record => record.cell) },
   ]
 
+  // This keeps the search through so long a list short.
+  prove every cell: Cell {
+    is_listed(others, :wrong_total, cell) == wrong.any(check => check.cell == cell)
+  }
+
   tidy.disputes().map((rivals, cells) => Concern { trouble: :rivals(rivals), cells })
     + others.filter(concern => not concern.cells.is_empty())
 }
 
 fn unsettled(report: Report, cells: [Cell], kind: RowKind) -> List<Cell> {
+  claim every cell: Cell {
+    result.has(cell) == (cells.has(cell) and report.settled_rows.get(cell.row) != kind)
+  }
+
   cells.filter(cell => report.settled_rows.get(cell.row) != kind)
 }
 
 fn with_two_readings(report: Report, notes: [Note]) -> List<Cell> {
+  claim every cell: Cell { result.has(cell) == is_in_doubt(report, cell, notes) }
+
   if report.decimal_mark_by != :page { return [] }
   report.sheet.figures().filter(cell => two_readings(report, cell, notes) is not none)
 }
@@ -146,6 +163,8 @@ pub fn two_readings(report: Report, cell: Cell, notes: [Note]) -> (Number, Numbe
 }
 
 fn markers_or_numbers(report: Report, notes: [Note]) -> List<Cell> {
+  claim every cell: Cell { result.has(cell) == may_be_a_loss(report, cell, notes) }
+
   if report.brackets != :unasked { return [] }
   report.sheet.figures().filter(cell => {
     text = report.sheet.text_at(cell)
