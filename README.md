@@ -8,30 +8,6 @@ browser. It's written in Stet, whose pages are experimental.
     stet prove          # proves the claims
     stet test           # runs the tests, many of them in Chromium
 
-## Open questions
-
-The spec doesn't settle these. Each can give a wrong export, or lose work, while To review is empty.
-
-1. **Should the page ask how to read `1.200`?** It guesses *Numbers*, and takes 1.200 for 1.2 unless
-   more cells read the other way. One stray `2,3` can likewise make 1,200 into 1.2. It could list
-   such figures until you confirm the setting.
-2. **Should a plain title that heads no value be listed?** A row of missing figures just above an
-   indented total is a plain title. It gets no record, and the total "adds up" without it.
-3. **Should a replaced table be kept?** An example or a paste replaces your work at once. Only Undo
-   brings it back, and that's lost on a reload or a change in another tab.
-4. **Should a total be listed if the page turned it round to make it fit?** A wrong subtotal that
-   equals the group below it is guessed to add that group, and passes.
-5. **Should `(1)` among figures be listed, if a note begins with `(1)`?** It's taken for a marker, so
-   a true -1 is exported with no value.
-6. **Should Draft list the edges that it's unsure of?** It takes a first row or column of figures
-   from 1900 to 2100, or of letters such as `x`, for headings. It takes a last row with only a label
-   or words such as "closed" for footnotes.
-7. **Should a marker inside a heading count?** The note for `Population* (000s)` or `Sales¹)` goes
-   with the whole table, since markers are only found at a cell's end.
-8. **Should plain text have a choice of separator?** With no tab it's read as CSV, so a lone column
-   of figures such as `1,200` is split in two. Two ditto marks (`"`) quote the rows between them.
-   The preview shows the first seven rows.
-
 ## How to use it
 
 1. **Paste** cells from a spreadsheet or a web page, or open a CSV file. If they didn't start at A1,
@@ -41,11 +17,16 @@ The spec doesn't settle these. Each can give a wrong export, or lose work, while
    drag from it. *Draft* guesses all the marks, and Undo takes back any change.
 3. **Click a heading** to set its level and which way it reaches. Each level becomes a column.
 4. **Click a value** to light up its headings, or a total to light up its parts.
-5. Go through **To review**, and **Export** as CSV or JSON.
+5. Go through **To review**, answer what it asks, and **Export** as CSV or JSON.
 
 *Keep my marks* lays the same marks over a new table of the same size, such as next month's. It
-goes by position, so check that no row has moved. It keeps *Starts at*, *Numbers* and the rounding
-too. The other two ways to start guess *Numbers*.
+goes by position, so check that no row has moved. It keeps *Starts at*, *Numbers*, the rounding
+and your answers about figures too, but no answer about a row. The other two ways to start guess
+*Numbers*.
+
+*Bring back the replaced table* swaps the open table with the last one that an example or a paste
+replaced, even after a reload. An example that you haven't changed isn't kept. If the browser has no
+room for both, only the open one is saved, and the page says so.
 
 An export has a column for each level, and then these:
 
@@ -61,6 +42,19 @@ An export has a column for each level, and then these:
 
 The CSV is for programs, so its text is unaltered, even if it begins with `=`. For a spreadsheet,
 use *Copy for a spreadsheet*, which defuses formulas.
+
+## What To review asks
+
+Each answer takes one click, is saved, and can be undone.
+
+- **Is `1.200` 1.2 or 1200?** While *Numbers* is a guess, each value and total that the other setting
+  would read as a different number is listed. Keep the guess, switch, or set *Numbers* yourself. An
+  example's setting isn't a guess, until Keep my marks carries it to another table.
+- **Is `(1)` a marker or -1?** That's asked if a note begins with `(1)`, and of `(1)*` too. They're
+  markers until you answer, for the whole table. As numbers they don't point to the note. You can
+  change the answer under *This table*.
+- **Is this row a title or a footnote, or are its figures missing?** See "A row that holds only a
+  label". Draft and Clear forget these answers, and keep the other two.
 
 ## The rules, and what's proved
 
@@ -115,6 +109,32 @@ over lesser totals. A total of a line of totals adds those as they're printed.
 - Only tested: which groups end a sum, which figures have the same heading, the rank of a cell where
   two lines of totals cross, and the size of a figure's last digit.
 
+**A figure that could be read as two numbers stays in To review until you've settled it.**
+
+- Proved: while *Numbers* is a guess, just those values and totals are listed that the two settings
+  read as different numbers. Keep my marks only leaves it settled if you had settled it. Until you
+  answer for `(1)`, just those in brackets are listed that have no number, and would have one if you
+  said that they're numbers.
+- Only tested: the readings themselves, the buttons, and that nothing else settles either question.
+
+**After *It's a row of figures*, each of the row's values yields exactly one record, and no total with
+one of its blanks as a part adds up.**
+
+- Proved: each of its cells in a column that has a value or a total becomes one or the other, unless
+  it was a heading with text. It's only a total if one in its column adds across. None of the row is
+  a footnote, its headings reach only along it, and no other row's cell changes its role. The rules
+  above then give the records and the checks. A plain title that's a heading and governs no value is
+  listed until you say that it's a title.
+- Only tested: that the label becomes a heading, and at which level, that a column of totals gets a
+  total, which totals take the row as a part, and which other rows are listed.
+
+**The last table that was replaced is kept.**
+
+- Proved: opening another table keeps the one that was open, unless that's an unchanged example or
+  the same table, and then the kept one stays. Bringing it back swaps the two, with the same
+  exceptions, which leave none kept.
+- Only tested: telling an unchanged example, Undo, and saving the two.
+
 **No footnote is lost.**
 
 - Proved: each line of a footnote's cell is in some note. A row is exported with the notes that its
@@ -124,13 +144,14 @@ over lesser totals. A total of a line of totals adds those as they're printed.
 **After Keep my marks, the same text is read as the same number.**
 
 - Proved: that holds so long as the footnotes are the same. A new note that begins with `(1)` makes
-  that text a marker, and not -1. Every mark is carried over, with the levels' settings, *Starts at*,
-  *Numbers* and the rounding. No decision is.
+  that text a marker, unless you've said that they're numbers. Every mark is carried over, with the
+  levels' settings, *Starts at*, *Numbers*, that answer and the rounding. No decision is, and no row
+  stays confirmed as a title or a footnote.
 
 It's also proved that the page's guesses at sums never change one that you chose, and that Clear
-leaves no mark or decision. Everything else is only tested: reading pastes, the guesses themselves,
-the rest of To review, and saving. The limits on a table's size and on its levels are checked as you
-paste and mark.
+leaves no mark, decision or confirmed row. Everything else is only tested: reading pastes, the
+guesses themselves, the rest of To review, and saving. The limits on a table's size and on its levels
+are checked as you paste and mark.
 
 ## A row that holds only a label
 
@@ -143,21 +164,53 @@ it's *doubtful*.
 - **Marking Totals** down a column takes in the blank of a doubtful row whose cells are values, as
   it does in any row of figures.
 - **Marking Headings** doesn't guess that a doubtful row heads the rows below it, if its cells are
-  values. It may while the row has none. Among groups, a label that has no figures and keeps to its
-  own row is an empty group, so it still ends the inner groups above it.
+  values. It may while the row has none. Among groups, a label that has no number in its row and
+  keeps to that row is an empty group, so it still ends the inner groups above it.
 - **Draft** may take a doubtful row for a title, since many tables don't indent their groups. Where
   it takes the label for an ordinary row heading, or it would head nothing, the blanks are values.
 - **To review** lists a doubtful row's label for as long as it governs values in other rows. A
-  column's heading, which stands over the figures, isn't a row's label. If the row's figures are
-  missing, mark its blanks as Values, and then unmark its label and mark it as a heading again.
+  column's heading, which stands over the figures, isn't a row's label. It also lists a plain title
+  that's marked as a heading but governs no value, and each row that Draft took for a footnote, down
+  to the first blank row or plain note. A plain note begins with a marker, or with the word "Source"
+  or "Note", in any case and perhaps plural.
+- ***It's a title*** or ***It's a footnote*** takes a row off that list, and changes no mark.
+- ***It's a row of figures*** makes its cells in the figures' columns values, or totals in a column
+  of totals. Its label joins the level of those like it, as does a total that's indented under it,
+  and heads only its own row. Sums that the page guessed under it are guessed again.
 
 The rule sees only the layout, so it has limits:
 
-- A row of missing figures is plainly a title if the next row starts further right, as an indented
-  or unlabeled total does. It's skipped, and it isn't listed, so mark it on its own.
+- A row of missing figures is plainly a title if the next row starts further right. If that row is
+  marked as values, as Draft marks an unlabeled total, the title governs them and isn't listed.
 - A title with no indent under it is doubtful, so Values gives it blank records. Leave it out of the
   selection, or unmark it. Draft does the same to such a title if another comes straight after it.
-- Draft takes the rows after the last figure for footnotes, even one that's only a label.
+- A last row whose label looks like a marker, such as "B" or "3 Rivers", is a plain note.
+- In a table that was drafted before the page asked about footnotes, none is listed until you draft
+  it again.
+
+## An indented total
+
+A row with figures is a group if a deeper label follows it, unless that's the total of the items
+before it. Such a total is put at its items' level, along with any figures that are indented with it.
+
+- It's known by its sum, if it adds two or more of the rows just above it, and is either the only
+  row at its indent or worded like a total.
+- Otherwise it has to say "Total", or be marked as a total of what's above before its label is
+  marked. Even then the row stays a group if it adds up its own members, or if the total has two or
+  more members itself.
+
+## Limits
+
+Each of these can give a wrong export while To review is empty.
+
+- The page turns a guessed total round if that makes it fit. So a wrong subtotal that equals the
+  group below it passes.
+- Draft takes a first row or column of figures from 1900 to 2100, or of letters such as `x`, for
+  headings.
+- Markers are only found at a cell's end, so the note for `Population* (000s)` or `Sales¹)` goes with
+  the whole table.
+- Plain text with no tab is read as CSV, so a lone column of figures such as `1,200` is split in two.
+  Two ditto marks (`"`) quote the rows between them. The preview shows the first seven rows.
 
 ## Good to know
 
@@ -170,10 +223,11 @@ The rule sees only the layout, so it has limits:
 - Draft takes "Total" for a total, and words such as "All" or "Both" if at least half of the headings
   that are worded alike add up. It stops trying those after six wordings that don't.
 - Totals are sums. Unmark a row of averages, or leave it as values.
-- A table can have 20,000 cells. At that size, each change takes a second or two, or much longer if
+- A table can have 20,000 cells. At that size, each change takes a few seconds, or much longer if
   there are many thousands of row headings. Marking headings is refused if it would leave more than
   16 levels.
-- One table is kept at a time, and it's shared by the browser's tabs. Undo doesn't outlast a reload.
+- The open table and the replaced one are shared by the browser's tabs. Undo takes back a change to
+  both, and doesn't outlast a reload.
 - The page has only been run in Chromium. The tests paste HTML that was copied from it or written by
   hand, and none from a real spreadsheet. Workbook files can't be opened, so copy their cells.
 
