@@ -28,7 +28,7 @@ test "each value and total is read as its author meant, or else it's listed" (
   last = figures.last() else return
 
   // The total has one part, which is written alike, so it adds up however they're read.
-  lines = figures.map(it => "Town {it.name}\t{it.text}\n").join("")
+  lines = List.filled_by(figures.size, i => "Town {i}\t{figures[i].text}\n").join("")
   text = "\tMay\nHull\t7\nTotal\t7\nRye\t{last.text}\nTotal\t{last.text}\n{lines}* Estimated"
   report = draft(Pasted { text }.report()) else panic("the table has figures")
   tidy = Tidy(report)
