@@ -21,8 +21,8 @@ browser. It's written in Stet, whose pages are experimental.
 
 *Keep my marks* lays the same marks over a new table of the same size, such as next month's. It
 goes by position, so check that no row has moved. It keeps *Starts at*, *Numbers*, the rounding
-and your answers about figures too, but no answer about a row. The other two ways to start guess
-*Numbers*.
+and your answers about figures too, but no answer about a row and no acceptance. The other two ways
+to start guess *Numbers*.
 
 *Bring back the replaced table* swaps the open table with the last one that an example or a paste
 replaced, even after a reload. An example that you haven't changed isn't kept. If the browser has no
@@ -39,9 +39,57 @@ An export has a column for each level, and then these:
 | `undecided` | Any rival headings. That level's own column is then empty |
 | `footnotes` | The notes that the value or its headings point to |
 | `table_notes` | The notes that no record points to, such as the source |
+| `part_of` | Only in a table with an *Of which* mark: the address of the value's whole, or of both, with the one above first |
 
 The CSV is for programs, so its text is unaltered, even if it begins with `=`. For a spreadsheet,
 use *Copy for a spreadsheet*, which defuses formulas.
+
+*Download checks* gives a CSV with a row for each total, in reading order:
+
+| Column | What it holds |
+|-|-|
+| `cell`, `stated` | The total's original address, and its number |
+| `computed` | What its parts come to, if it has any and they all have numbers |
+| `difference` | `stated` less `computed`, if there are both |
+| `verdict`, `accepted` | The verdict as the page words it, and `yes` or nothing |
+| `added`, `subtracted` | The original addresses of its parts, with spaces between them |
+
+## What a total is made of
+
+You say all of this in the side panel. It's saved, and Undo takes it back. Draft and Clear forget
+it, and Keep my marks keeps all but acceptances.
+
+**Chosen parts.** Select totals in one row, click *Chosen rows*, and pick the rows that they add and
+those that they subtract. Each takes the figures in its own column. Totals in one column have
+*Chosen columns*. *Ordinary sum* goes back to the sum that they had.
+
+- A part is a value, or another total as it's printed. One that has no number, or is marked as
+  neither, gives "Parts missing".
+- To an ordinary total, one with chosen rows is a total of its column, of the kind that it was, and
+  one with chosen columns is a total of its row.
+
+**Not a sum** is for a total such as an average or a share. It has no parts and isn't in To review.
+Other totals treat it as before.
+
+**Of which** marks the selected rows or columns. Each figure in such a row is inside its *whole*,
+the nearest value or total above it that isn't in another such row. For a column it's the nearest
+to the left, so a figure that's in both has two wholes.
+
+- Its values yield records as usual. An ordinary total that runs through it passes over all of it,
+  and one that runs along it adds it as usual. A total of *Of which* rows needs chosen parts.
+- Draft gives this mark where a heading begins with "of which", in any case, and to the rows that
+  are indented under it. Those rows don't make their whole a total.
+
+**Counted twice** is the verdict of any total, whatever its arithmetic says, if following its parts
+down to their values leads in a circle, or on balance adds a value twice or subtracts it twice.
+
+- Following stops at a total that has no parts, such as one that's *Not a sum*, which then counts
+  as a value does.
+- Counting a whole also counts the figures inside it, once each, unless its parts count them already.
+
+**Accept as printed** takes the selected totals off To review, except those counted twice. They keep
+their verdicts. An acceptance lapses once the total's number, its parts, their signs or their
+numbers change, and then only Undo brings it back.
 
 ## What To review asks
 
@@ -222,7 +270,6 @@ Each of these can give a wrong export while To review is empty.
   start further right.
 - Draft takes "Total" for a total, and words such as "All" or "Both" if at least half of the headings
   that are worded alike add up. It stops trying those after six wordings that don't.
-- Totals are sums. Unmark a row of averages, or leave it as values.
 - A table can have 20,000 cells. At that size, each change takes a few seconds, or much longer if
   there are many thousands of row headings. Marking headings is refused if it would leave more than
   16 levels.
