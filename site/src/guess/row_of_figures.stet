@@ -103,7 +103,7 @@ fn is_title(sheet: Sheet, cell: Cell) -> Bool {
   sheet.mark_at(cell).role() == :heading and not sheet.is_blank(cell)
 }
 
-fn adds_across(mark: Mark) -> Bool { mark is :total(sum) and not sum.toward.is_vertical() }
+fn adds_across(mark: Mark) -> Bool { mark is :total(sum) and not sum.bearing().is_vertical() }
 
 // A table's panels may have their totals in different columns, so the nearest figure decides.
 fn mark_for(sheet: Sheet, figure_columns: Set<Index>, cell: Cell) -> Mark {

@@ -21,6 +21,26 @@ pub type Direction = down | right | up | left
 pub fn Direction.is_vertical(self) -> Bool { self is :down | :up }
 pub fn Direction.is_along(self, other: Direction) -> Bool { @is_vertical() == other.is_vertical() }
 
+// A table's lines are its rows or its columns.
+pub table Lines | noun: Str {
+  rows          | "row"
+  columns       | "column"
+}
+
+// The lines that a walk in this direction passes through.
+pub fn Direction.crosses(self) -> Lines {
+  if @is_vertical() { :rows } else { :columns }
+}
+
+// Up through the rows, or left through the columns.
+pub fn Lines.backward(self) -> Direction {
+  if self == :rows { :up } else { :left }
+}
+
+pub fn Cell.line(self, lines: Lines) -> Index {
+  if lines == :rows { @row } else { @column }
+}
+
 // How many steps lead straight to another cell. It isn't positive if that's behind or to one side.
 pub spec fn Cell.steps_to(self, other: Cell, toward: Direction) -> Int {
   match toward {

@@ -1,5 +1,5 @@
-import ./cell { Cell, Direction, parse_ranges }
-import ./mark { Mark, Reach, Spread }
+import ./cell { Cell, Direction, Lines, parse_ranges }
+import ./mark { Choice, Mark, Reach, Spread, Sum }
 import ./report { Report }
 import ./sheet { Sheet }
 
@@ -28,4 +28,15 @@ pub fn head(edit report: Report, name: Str, ranges: Str, toward: Direction, spre
   known = report.level_settings.keys().first_where(id => report.settings_of(id).name == name)
   id = known else report.add_level(name: name)
   paint(edit report.sheet, ranges, :heading(id, Reach { toward, spread }))
+}
+
+// Marks totals that add the rows or the columns of some cells, and subtract those of others.
+pub fn choose(edit report: Report, ranges: Str, lines: Lines, added: Str, less: Str = "") {
+  choice = Choice {
+    lines,
+    added: cells_in(added).map(cell => cell.line(lines)),
+    subtracted: cells_in(less).map(cell => cell.line(lines)),
+  }
+
+  paint(edit report.sheet, ranges, :total(Sum { toward: :up, makeup: :chosen(choice) }))
 }

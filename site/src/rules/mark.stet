@@ -1,5 +1,5 @@
 // What a person can say about a cell.
-import ./cell { Direction }
+import ./cell { Direction, Index, Lines }
 
 // The headings of one level, such as the years, become one column of the records.
 pub type LevelId = Int
@@ -17,14 +17,29 @@ pub table Rank | label: Str {
   grand_total  | "Grand total"
 }
 
+// The rows or the columns that a person has chosen for a total. A line is in one list at most.
+pub data Choice { lines: Lines, added: List<Index> = [], subtracted: List<Index> = [] }
+
+pub type Makeup = ordinary | chosen(Choice)
+
 // `toward` points from a total to its parts. With `same_heading`, it only takes those that are
 // headed as it is, as a total for "Women" takes each year's "Women" and skips the "Men" between.
 // One that `is_guessed` was the page's idea, which it may revise as more cells are marked.
+// Those are kept whatever its `makeup`, so that it can go back to the ordinary sum.
 pub data Sum {
   toward: Direction,
   rank: Rank = :subtotal,
   same_heading: Bool = false,
   is_guessed: Bool = false,
+  makeup: Makeup = :ordinary,
+}
+
+// Which way it adds, as other totals see it.
+pub fn Sum.bearing(self) -> Direction {
+  match @makeup {
+    :chosen(choice) if choice.lines != @toward.crosses() => choice.lines.backward()
+    else => @toward
+  }
 }
 
 // A cell has just one mark, so nothing can be both a value and a total.

@@ -1,8 +1,8 @@
 // Which cells a total adds up.
-import ./cell { Cell, Direction }
+import ./cell { Cell, Direction, Index }
 import ./footnotes { Label, Note }
 import ./headings { Level, rulings }
-import ./mark { Rank, Sum }
+import ./mark { Choice, Rank, Sum }
 import ./report { Report }
 import ./sheet { Sheet }
 
@@ -48,7 +48,29 @@ spec fn is_part(
     }
 }
 
-// Lesser totals on the way are passed over, so that no figure counts twice.
+// Whether a cell is where one of these rows or columns meets a total's own column or row.
+pub spec fn is_in_lines(total: Cell, choice: Choice, lines: [Index], cell: Cell) -> Bool {
+  match choice.lines {
+    :rows => cell.column == total.column and lines.has(cell.row)
+    :columns => cell.row == total.row and lines.has(cell.column)
+  }
+}
+
+// `subtracted` has those of `cells` that aren't added.
+pub data Parts { cells: List<Cell> = [], subtracted: List<Cell> = [] }
+
+// A chosen part is one however it's marked, so that a total can't pass by leaving it out.
+pub fn chosen_parts(sheet: Sheet, total: Cell, choice: Choice) -> Parts {
+  line = if choice.lines == :rows { sheet.column(total.column) } else { sheet.row(total.row) }
+  cells = line.filter(cell => {
+    choice.added.has(cell.line(choice.lines)) or choice.subtracted.has(cell.line(choice.lines))
+  })
+
+  Parts { cells, subtracted: cells.filter(cell => choice.subtracted.has(cell.line(choice.lines))) }
+}
+
+// The parts of an ordinary sum. Lesser totals on the way are passed over, so that no figure counts
+// twice.
 pub fn parts_of(
   report: Report,
   total: Cell,
@@ -81,7 +103,7 @@ pub fn parts_of(
 
   claim every part in result {
     if report.sheet.mark_at(part) is :total(its) {
-      its.toward.is_vertical() != sum.toward.is_vertical()
+      its.bearing().is_vertical() != sum.toward.is_vertical()
     }
   }
 
@@ -192,10 +214,10 @@ fn label_of(sheet: Sheet, cell: Cell, toward: Direction, notes: [Note]) -> Text?
 // of totals crosses a column of them is marked for one direction, but is a total in both.
 fn rank_along(sheet: Sheet, cell: Cell, toward: Direction) -> Rank? {
   own = try sheet.mark_at(cell).sum()
-  if own.toward.is_along(toward) { return own.rank }
+  if own.bearing().is_along(toward) { return own.rank }
 
-  first_part = try sheet.seek(cell, own.toward, it => match sheet.mark_at(it) {
-    :total(other) => other.toward.is_along(toward)
+  first_part = try sheet.seek(cell, own.bearing(), it => match sheet.mark_at(it) {
+    :total(other) => other.bearing().is_along(toward)
     else => sheet.mark_at(it) == :value
   })
 

@@ -5,7 +5,7 @@ import ./footnotes { Note }
 import ./headings { Level }
 import ./mark { Sum }
 import ./number { Number }
-import ./parts { parts_of }
+import ./parts { Parts, chosen_parts, parts_of }
 import ./report { Report }
 
 pub table Verdict | label: Str {
@@ -19,10 +19,12 @@ pub table Verdict | label: Str {
 
 pub fn Verdict.is_good(self) -> Bool { self is :agrees | :within_rounding }
 
-// `added` is the sum of the parts that have a number, if any do, and `gaps` are the other parts.
+// `added` is what the parts that have a number come to, if any do, and `gaps` are the other parts.
+// `subtracted` has those of the parts that count against it.
 pub data Check {
   key cell: Cell,
   parts: List<Cell>,
+  subtracted: List<Cell>,
   gaps: List<Cell>,
   stated: Number?,
   added: Number?,
@@ -58,6 +60,15 @@ spec fn figure_in(report: Report, cell: Cell, notes: [Note]) -> Number? {
   if figure.reading is :number(number) { number } else { none }
 }
 
+// A cell that's marked as neither a value nor a total has no number to give.
+spec fn part_in(report: Report, cell: Cell, notes: [Note]) -> Number? {
+  if report.sheet.mark_at(cell) is :value | :total(_) {
+    figure_in(report, cell, notes)
+  } else {
+    none
+  }
+}
+
 spec fn is_rounding_error(difference: Int, last_digits: Int) -> Bool {
   difference != 0 and -last_digits <= 2 * difference <= last_digits
 }
@@ -69,20 +80,29 @@ pub fn check(report: Report, cell: Cell, sum: Sum, levels: [Level], notes: [Note
       and every part in result.parts { not report.sheet.is_blank(part) }
   }
 
-  claim result.parts == parts_of(report, cell, sum, levels, notes)
+  claim match sum.makeup {
+    :ordinary =>
+      result.parts == parts_of(report, cell, sum, levels, notes) and result.subtracted.is_empty()
+    :chosen(choice) => Parts { cells: result.parts, subtracted: result.subtracted }
+      == chosen_parts(report.sheet, cell, choice)
+  }
 
-  // It adds up just when it equals the sum of what's read from its parts.
+  // It adds up just when it equals what's read from the parts that it adds, less the others.
   spec given = figure_in(report, cell, notes)
   spec is_complete = not result.parts.is_empty()
-    and every part in result.parts { figure_in(report, part, notes) is not none }
-  spec exact = result.parts.sum(part => figure_in(report, part, notes)?.units else 0)
+    and every part in result.parts { part_in(report, part, notes) is not none }
+  spec exact = result.parts.sum(part => {
+    units = part_in(report, part, notes)?.units else 0
+    if result.subtracted.has(part) { -units } else { units }
+  })
+
   claim (result.verdict == :agrees)
     == (is_complete and given is some(total) and total.units == exact)
   claim (result.verdict is :agrees | :within_rounding | :differs)
     == (is_complete and given is not none)
 
   // Rounding excuses half a last digit for each figure, and only if it's allowed.
-  spec digits = result.parts.sum(part => figure_in(report, part, notes)?.last_digit() else 0)
+  spec digits = result.parts.sum(part => part_in(report, part, notes)?.last_digit() else 0)
   claim (result.verdict == :within_rounding)
     == (report.is_rounded
       and is_complete
@@ -91,13 +111,17 @@ pub fn check(report: Report, cell: Cell, sum: Sum, levels: [Level], notes: [Note
 
   // The figures that are shown beside the verdict are the ones that it came from.
   claim result.cell == cell and result.stated == given
-  claim result.gaps == result.parts.filter(part => figure_in(report, part, notes) is none)
+  claim result.gaps == result.parts.filter(part => part_in(report, part, notes) is none)
   claim (result.added is none)
-    == every part in result.parts { figure_in(report, part, notes) is none }
+    == every part in result.parts { part_in(report, part, notes) is none }
   claim if result.added is some(added) { added.units == exact }
 
-  parts = parts_of(report, cell, sum, levels, notes)
-  numbers = parts.map(part => number_at(report, part, notes))
+  Parts { cells: parts, subtracted } = match sum.makeup {
+    :ordinary => Parts { cells: parts_of(report, cell, sum, levels, notes) }
+    :chosen(choice) => chosen_parts(report.sheet, cell, choice)
+  }
+
+  numbers = parts.map(part => term_at(report, part, notes, subtracted.has(part)))
   stated = number_at(report, cell, notes)
 
   var gaps = List<Cell>()
@@ -105,18 +129,29 @@ pub fn check(report: Report, cell: Cell, sum: Sum, levels: [Level], notes: [Note
     if number is none { gaps.push(parts[i]) }
   }
 
-  prove numbers.filter_map(it => it).sum(it => it.units)
-    == parts.sum(part => figure_in(report, part, notes)?.units else 0)
+  prove numbers.filter_map(it => it).sum(it => it.units) == parts.sum(part => {
+    units = part_in(report, part, notes)?.units else 0
+    if subtracted.has(part) { -units } else { units }
+  })
+
   prove numbers.filter_map(it => it).sum(it => it.last_digit())
-    == parts.sum(part => figure_in(report, part, notes)?.last_digit() else 0)
+    == parts.sum(part => part_in(report, part, notes)?.last_digit() else 0)
   verdict = judge(stated, numbers, report.is_rounded)
-  Check { cell, parts, gaps, stated, added: add_up(numbers.filter_map(it => it)), verdict }
+  added = add_up(numbers.filter_map(it => it))
+  Check { cell, parts, subtracted, gaps, stated, added, verdict }
 }
 
 fn number_at(report: Report, cell: Cell, notes: [Note]) -> Number? {
   claim result == figure_in(report, cell, notes)
 
   report.figure_at(cell, notes).reading.as_number()
+}
+
+// What a part brings to its total.
+fn term_at(report: Report, part: Cell, notes: [Note], is_subtracted: Bool) -> Number? {
+  if report.sheet.mark_at(part) is not :value | :total(_) { return none }
+  number = try number_at(report, part, notes)
+  if is_subtracted { Number { ..number, units: -number.units } } else { number }
 }
 
 fn add_up(numbers: [Number]) -> Number? {

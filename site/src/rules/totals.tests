@@ -1,6 +1,6 @@
 import ./cell { Direction }
-import ./helpers { addresses, at, head, paint, report_of }
-import ./mark { Rank }
+import ./helpers { addresses, at, choose, head, paint, report_of }
+import ./mark { Mark, Rank }
 
 fn figures(text: Str) -> Report {
   var report = report_of(text)
@@ -108,4 +108,43 @@ test "the largest figures can be added up in the longest table" {
   paint(edit report.sheet, "A2:A20000", :value)
   total(edit report, "A1", :down)
   expect checked(report, "A1").difference()?.plain() == "-19999999999999998000.0"
+}
+
+test "chosen rows may be above or below, and each total takes them in its own column" {
+  var report = figures("9|90\n7|7\n5|51\n4|40")
+  choose(edit report, "A3:B3", :rows, "A1", less: "A4")
+  (first, second) = (checked(report, "A3"), checked(report, "B3"))
+  expect first.verdict == :agrees and addresses(first.parts) == "A1 A4"
+  expect addresses(second.parts) == "B1 B4" and addresses(second.subtracted) == "B4"
+  expect second.verdict == :differs and second.difference()?.plain() == "1"
+}
+
+test "a chosen part that's a total is taken as it's printed, and a loss is subtracted as one" {
+  var report = figures("1|2|4|(3)|7")
+  total(edit report, "C1", :left)
+  choose(edit report, "E1", :columns, "C1", less: "D1")
+  expect checked(report, "C1").verdict == :differs and checked(report, "E1").verdict == :agrees
+}
+
+test "a chosen part is missing if it has no number, or is neither a value nor a total" {
+  (text, mark) = each(("", Mark.value), ("..", :value), ("0", :unmarked), ("0", :footnote))
+  var report = figures("5|{text}|5")
+  paint(edit report.sheet, "B1", mark)
+  choose(edit report, "C1", :columns, "A1", less: "B1")
+  expect checked(report, "C1").verdict == :incomplete
+  expect addresses(checked(report, "C1").gaps) == "B1"
+}
+
+test "rounding counts the parts that are subtracted too" {
+  (stated, verdict) = each((9, Verdict.within_rounding), (5, :within_rounding), (10, :differs))
+  var report = Report { ..figures("10|1|2|{stated}"), is_rounded: true }
+  choose(edit report, "D1", :columns, "A1", less: "B1:C1")
+  expect checked(report, "D1").verdict == verdict
+}
+
+test "to an ordinary total, one with chosen columns is a total of its row" {
+  var report = figures("5|1|4\n7|2|5\n12|3|9")
+  choose(edit report, "C1:C2", :columns, "A1", less: "B1")
+  total(edit report, "C3", :up)
+  expect addresses(checked(report, "C3").parts) == "C1 C2"
 }
