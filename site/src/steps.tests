@@ -1,7 +1,7 @@
 // Steps and questions that the page tests share.
 import csv
 import test_tabs { BrowserTab, css, open_tab, role }
-import ./rules/helpers { at }
+import ./rules/helpers { at, cells_in }
 
 // The sheet's cell at this address, counting from its own corner.
 pub fn cell(address: Str, inside: Str = "") -> Text {
@@ -80,4 +80,47 @@ pub fn review(tab: BrowserTab) -> List<Text> {
 pub fn listed(tab: BrowserTab) -> Text {
   open_results(tab, "To review")
   tab.texts(css("#review .link")).join(" ")
+}
+
+// Types each row's number or column's letter into a field such as "Add rows".
+pub fn pick(tab: BrowserTab, field: Str, names: Str) {
+  for name in names.words() {
+    tab.type(field, name)
+    tab.press("enter")
+  }
+}
+
+// `lines` is "rows" or "columns". Any parts that were chosen before are dropped.
+pub fn choose_parts(tab: BrowserTab, totals: Str, lines: Str, added: Str, less: Str = "") {
+  select(tab, totals)
+  tab.click("Ordinary sum")
+  tab.click("Chosen {lines}")
+  pick(tab, "Add {lines}", added)
+  pick(tab, "Subtract {lines}", less)
+}
+
+// The verdict that the sheet shows for each of these totals.
+pub fn verdicts(tab: BrowserTab, ranges: Str) -> List<Text> {
+  cells_in(ranges).map(it => tab.name_of(cell(it.address(), inside: " .sign:first-child")))
+}
+
+pub const table_p = """
+  |2025|2024
+  Products|120|110
+  Services|30|25
+  Total revenue|150|135
+  Wages|70|60
+  Depreciation|20|15
+  Total costs|90|75
+  Operating income|60|61
+  Before depreciation|80|76
+  """
+
+// Table P, with its last two rows marked as the totals that they are.
+pub fn start_accounts() -> BrowserTab {
+  tab = start(table_p, "Start with a draft")
+  mark(tab, "B8:C9", "Totals")
+  choose_parts(tab, "B8:C8", "rows", "4", less: "7")
+  choose_parts(tab, "B9:C9", "rows", "6 8")
+  tab
 }

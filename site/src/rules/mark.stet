@@ -20,7 +20,21 @@ pub table Rank | label: Str {
 // The rows or the columns that a person has chosen for a total. A line is in one list at most.
 pub data Choice { lines: Lines, added: List<Index> = [], subtracted: List<Index> = [] }
 
+// Sets the lines that it adds, or those that it subtracts, and takes them out of the other list.
+pub fn Choice.with_lines(self, wanted: List<Index>, is_subtracted: Bool) -> Choice {
+  others = (if is_subtracted { @added } else { @subtracted }).filter(line => not wanted.has(line))
+  if is_subtracted {
+    Choice { ..self, added: others, subtracted: wanted }
+  } else {
+    Choice { ..self, added: wanted, subtracted: others }
+  }
+}
+
 pub type Makeup = ordinary | chosen(Choice)
+
+pub fn Makeup.choice(self) -> Choice? {
+  if self is :chosen(choice) { choice } else { none }
+}
 
 // `toward` points from a total to its parts. With `same_heading`, it only takes those that are
 // headed as it is, as a total for "Women" takes each year's "Women" and skips the "Men" between.

@@ -1,6 +1,6 @@
 // Everything that a person has pasted and said about it. All else is worked out from this.
 import json { Json }
-import ./cell { Block, Cell, Index, column_name, first_cell, parse_ranges }
+import ./cell { Block, Cell, Index, Lines, column_name, first_cell, parse_ranges }
 import ./figure { Brackets, Figure }
 import ./footnotes { Note }
 import ./headings { Decisions, Heading, Level }
@@ -55,6 +55,11 @@ pub fn Report.address(self, cell: Cell) -> Text {
   claim result == "{column_name(@origin.column + cell.column)}{@origin.row + cell.row + 1}"
 
   @original(cell).address()
+}
+
+// A row's number or a column's letter in the original spreadsheet.
+pub fn Report.line_name(self, lines: Lines, line: Index) -> Text {
+  if lines == :rows { "{@origin.row + line + 1}" } else { column_name(@origin.column + line) }
 }
 
 // Blocks as ranges of the original spreadsheet, such as "B4:C5 F8".

@@ -1,7 +1,7 @@
 // A table as it was pasted, and the mark on each of its cells.
 import json { Json }
 import unicode
-import ./cell { Block, Cell, Direction, Index, first_cell, is_in_reading_order }
+import ./cell { Block, Cell, Direction, Index, Lines, first_cell, is_in_reading_order }
 import ./mark { Mark, Role }
 
 // Every change works the records out afresh, which gets slow beyond this.
@@ -55,6 +55,14 @@ pub fn Sheet.row(self, row: Index) -> List<Cell> {
 
 pub fn Sheet.column(self, column: Index) -> List<Cell> {
   Block { ..@whole(), left: column, right: column }.cells()
+}
+
+pub fn Sheet.line(self, lines: Lines, line: Index) -> List<Cell> {
+  if lines == :rows { @row(line) } else { @column(line) }
+}
+
+pub fn Sheet.count_of(self, lines: Lines) -> Index {
+  if lines == :rows { @height() } else { @width() }
 }
 
 // What a cell says, without the space around it.

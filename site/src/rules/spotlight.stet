@@ -5,7 +5,7 @@ import ./records { Record, Tidy }
 import ./totals { Check }
 
 // `level` is the position of the level that ties the two cells together. A total's part has none.
-pub data Light { level: Int? = none, is_rival: Bool = false }
+pub data Light { level: Int? = none, is_rival: Bool = false, is_subtracted: Bool = false }
 
 spec fn names(ruling: Ruling, heading: Cell) -> Bool {
   ruling.heading() == heading or (ruling is :disputed(rivals) and rivals.has(heading))
@@ -25,11 +25,12 @@ pub fn lights_for(cell: Cell, tidy: Tidy, checks: [Check]) -> Map<Cell, Light> {
   claim if every record in tidy.records { record.cell != cell }
       and checks.first_where(it => it.cell == cell) is some(check) {
     every other: Cell { result.has(other) == check.parts.has(other) }
+      and every part in check.parts { result.get(part)?.is_subtracted == check.subtracted.has(part) }
   }
 
   if tidy.record_at(cell) is some(record) { return headings_of(record) }
   if checks.first_where(it => it.cell == cell) is some(check) {
-    return Map.of(check.parts, part => (part, Light {}))
+    return Map.of(check.parts, part => (part, Light { is_subtracted: check.subtracted.has(part) }))
   }
 
   var governed = Map<Cell, Light>()

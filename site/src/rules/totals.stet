@@ -31,6 +31,8 @@ pub data Check {
   verdict: Verdict,
 }
 
+pub fn Check.added_parts(self) -> List<Cell> { @parts.filter(part => not @subtracted.has(part)) }
+
 // How much the total is above its parts.
 pub fn Check.difference(self) -> Number? {
   (stated, added) = (try @stated, try @added)

@@ -1,7 +1,7 @@
 // One total, beside the sum of its parts.
 import ../rules/totals { Check }
 import ../work
-import ./words { explain, printed }
+import ./words { explain, parts_text, printed }
 
 pub view CheckCard(check: Check) {
   <p class="alert" class.success={check.verdict.is_good()} class.danger={check.verdict == :differs}>
@@ -13,5 +13,8 @@ pub view CheckCard(check: Check) {
       <dt>"Sum of {(check.parts.size - check.gaps.size).with_noun("part", "parts")}"</dt>
       <dd>{printed(work.report, check.added)}</dd>
     </div>
+    if not check.subtracted.is_empty() {
+      <div><dt>"Parts"</dt><dd>{parts_text(work.report, check)}</dd></div>
+    }
   </dl>
 }

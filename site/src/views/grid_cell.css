@@ -47,6 +47,7 @@ td.is-footnote {
 }
 
 td.part { --tone: var(--total) }
+td.part.subtracted { --tone: var(--heading) }
 td.lit { --tint: 32% }
 td.lit.is-heading:not(.rival) { --tint: 100%; color: var(--card) }
 td.rival { outline: 2px dashed var(--tone); outline-offset: -2px }
@@ -71,7 +72,8 @@ td.lit.is-heading:not(.rival) .content { background: var(--tone) }
   text-align: center;
 }
 
-.content .sign { margin-right: auto }
+.content .sign:not(:has(+ .sign)) { margin-right: auto }
 .sign:is(.is-agrees, .is-within_rounding) { color: var(--good) }
 .sign.is-differs { background: var(--bad); color: var(--card) }
+.sign.minus { background: var(--heading); color: var(--card) }
 .sign.undecided { background: var(--dispute); color: var(--card) }

@@ -24,12 +24,16 @@ pub view GridCell(cell: Cell, layout: Layout) {
     class="is-{@mark.role().name} tone-{tone(@light?.level else level_of(@mark))}"
     class.lit={@light is not none}
     class.rival={@light?.is_rival == true}
-    class.part={@light == Light {}}
+    class.part={@light is some(light) and light.level is none}
+    class.subtracted={@light?.is_subtracted == true}
     class.disputed={@is_disputed}
     class.wrong={work.verdicts.get(cell) == :differs}
   >
     <div class="content" style.max-width="{@room}px">
       if work.verdicts.get(cell) is some(verdict) { <VerdictSign verdict={verdict}/> }
+      if @light?.is_subtracted == true {
+        <span class="sign minus" role="img" aria-label="Subtracted">"−"</span>
+      }
       if @is_disputed {
         <span class="sign undecided" role="img" aria-label="Undecided">"?"</span>
       }

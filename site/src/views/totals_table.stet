@@ -5,7 +5,7 @@ import ../rules/totals { Check, Verdict }
 import ../work
 import ./cell_link { CellLink }
 import ./grid_cell { VerdictSign }
-import ./words { printed, some_addresses }
+import ./words { parts_text, printed }
 
 // `position` is the check's place in `work.checks`.
 pub data TotalRow { position: Int, urgency: Int }
@@ -60,6 +60,6 @@ view TotalField(check: Check, field: Str) {
     "added" => "{printed(work.report, check.added)} + ?"
     "difference" if check.gaps.is_empty() => "{printed(work.report, check.difference())}"
     "difference" => "?"
-    else => <span class="muted">{some_addresses(work.report, check.parts)}</span>
+    else => <span class="muted">{parts_text(work.report, check)}</span>
   }
 }

@@ -43,6 +43,13 @@ pub fn some_addresses(report: Report, cells: [Cell]) -> Text {
   if shown.size == cells.size { listed } else { "{listed} and {cells.size - shown.size} more" }
 }
 
+// A total's parts, as in "B2, B3 minus B7". Every one that's subtracted is named.
+pub fn parts_text(report: Report, check: Check) -> Text {
+  added = some_addresses(report, check.added_parts())
+  if check.subtracted.is_empty() { return added }
+  "{added} minus {check.subtracted.map(cell => report.address(cell)).join(", ")}".trim()
+}
+
 pub fn explain(report: Report, check: Check) -> Text {
   difference = printed(report, check.difference())
   gap = match difference.strip_prefix("-") {
@@ -50,10 +57,14 @@ pub fn explain(report: Report, check: Check) -> Text {
     none => "{difference} more than its parts"
   }
 
+  strays = check.gaps.filter(cell => report.sheet.mark_at(cell) is not :value | :total(_))
   match check.verdict {
-    :agrees => "It equals the sum of its parts."
+    :agrees if check.subtracted.is_empty() => "It equals the sum of its parts."
+    :agrees => "It equals the parts that it adds, less those that it subtracts."
     :within_rounding => "It’s {gap}, which rounding can explain."
     :differs => "It’s {gap}."
+    :incomplete if not strays.is_empty() =>
+      "It can’t be checked, since there’s no value or total in {some_addresses(report, strays)}."
     :incomplete =>
       "It can’t be checked, since there’s no number in {some_addresses(report, check.gaps)}."
     :unstated => "It has no number to check."
