@@ -124,3 +124,10 @@ pub fn start_accounts() -> BrowserTab {
   choose_parts(tab, "B9:C9", "rows", "6 8")
   tab
 }
+
+pub const trial = """
+  |Drug||Placebo||Total
+  |n|%|n|%|n|%
+  Male|30|60.0|20|40.0|50|50.0
+  Female|20|40.0|30|60.0|50|50.0
+  """

@@ -30,7 +30,7 @@ pub fn Choice.with_lines(self, wanted: List<Index>, is_subtracted: Bool) -> Choi
   }
 }
 
-pub type Makeup = ordinary | chosen(Choice)
+pub type Makeup = ordinary | chosen(Choice) | not_a_sum
 
 pub fn Makeup.choice(self) -> Choice? {
   if self is :chosen(choice) { choice } else { none }

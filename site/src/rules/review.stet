@@ -87,7 +87,7 @@ pub fn concerns(report: Report, tidy: Tidy, checks: [Check]) -> List<Concern> {
       == (is_idle_title(report.sheet, tidy, cell) and report.settled_rows.get(cell.row) != :title)
   }
 
-  // A total is listed unless it has passed.
+  // A total is listed unless it has passed or isn't a sum.
   claim every cell: Cell {
     is_listed(result, :wrong_total, cell)
       == any check in checks { check.cell == cell and check.verdict == :differs }
@@ -95,7 +95,7 @@ pub fn concerns(report: Report, tidy: Tidy, checks: [Check]) -> List<Concern> {
 
   claim every cell: Cell {
     is_listed(result, :unchecked_total, cell) == any check in checks {
-      check.cell == cell and check.verdict is not :agrees | :within_rounding | :differs
+      check.cell == cell and check.verdict is not :agrees | :within_rounding | :differs | :not_a_sum
     }
   }
 

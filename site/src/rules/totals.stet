@@ -15,6 +15,7 @@ pub table Verdict | label: Str {
   incomplete      | "Parts missing"
   unstated        | "No total given"
   no_parts        | "No parts found"
+  not_a_sum       | "Not a sum"
 }
 
 pub fn Verdict.is_good(self) -> Bool { self is :agrees | :within_rounding }
@@ -87,7 +88,10 @@ pub fn check(report: Report, cell: Cell, sum: Sum, levels: [Level], notes: [Note
       result.parts == parts_of(report, cell, sum, levels, notes) and result.subtracted.is_empty()
     :chosen(choice) => Parts { cells: result.parts, subtracted: result.subtracted }
       == chosen_parts(report.sheet, cell, choice)
+    :not_a_sum => result.parts.is_empty() and result.subtracted.is_empty()
   }
+
+  claim (result.verdict == :not_a_sum) == (sum.makeup == :not_a_sum)
 
   // It adds up just when it equals what's read from the parts that it adds, less the others.
   spec given = figure_in(report, cell, notes)
@@ -121,6 +125,7 @@ pub fn check(report: Report, cell: Cell, sum: Sum, levels: [Level], notes: [Note
   Parts { cells: parts, subtracted } = match sum.makeup {
     :ordinary => Parts { cells: parts_of(report, cell, sum, levels, notes) }
     :chosen(choice) => chosen_parts(report.sheet, cell, choice)
+    :not_a_sum => Parts {}
   }
 
   numbers = parts.map(part => term_at(report, part, notes, subtracted.has(part)))
@@ -138,7 +143,7 @@ pub fn check(report: Report, cell: Cell, sum: Sum, levels: [Level], notes: [Note
 
   prove numbers.filter_map(it => it).sum(it => it.last_digit())
     == parts.sum(part => part_in(report, part, notes)?.last_digit() else 0)
-  verdict = judge(stated, numbers, report.is_rounded)
+  verdict: Verdict = if sum.makeup == :not_a_sum { :not_a_sum } else { judge(stated, numbers, report.is_rounded) }
   added = add_up(numbers.filter_map(it => it))
   Check { cell, parts, subtracted, gaps, stated, added, verdict }
 }
@@ -169,6 +174,7 @@ fn judge(stated: Number?, parts: [Number?], is_rounded: Bool) -> Verdict {
   spec exact = parts.filter_map(it => it).sum(it => it.units)
   claim (result == :agrees) == (is_complete and stated is some(given) and given.units == exact)
   claim if result == :within_rounding { is_rounded }
+  claim result != :not_a_sum
   claim if is_rounded and is_complete and stated is some(given) {
     digits = parts.filter_map(it => it).sum(it => it.last_digit()) + given.last_digit()
     (result == :within_rounding) == is_rounding_error(given.units - exact, digits)

@@ -9,10 +9,12 @@ pub view CheckCard(check: Check) {
   </p>
   <dl class="facts">
     <div><dt>"The table says"</dt><dd>{printed(work.report, check.stated)}</dd></div>
-    <div>
-      <dt>"Sum of {(check.parts.size - check.gaps.size).with_noun("part", "parts")}"</dt>
-      <dd>{printed(work.report, check.added)}</dd>
-    </div>
+    if check.verdict != :not_a_sum {
+      <div>
+        <dt>"Sum of {(check.parts.size - check.gaps.size).with_noun("part", "parts")}"</dt>
+        <dd>{printed(work.report, check.added)}</dd>
+      </div>
+    }
     if not check.subtracted.is_empty() {
       <div><dt>"Parts"</dt><dd>{parts_text(work.report, check)}</dd></div>
     }

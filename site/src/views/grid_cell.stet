@@ -62,6 +62,7 @@ pub view VerdictSign(verdict: Verdict) {
       :within_rounding => "≈"
       :differs => "≠"
       :incomplete | :unstated | :no_parts => "…"
+      :not_a_sum => "○"
     }
   </span>
 }

@@ -80,6 +80,7 @@ view MakeupFields(cells: List<Cell>, makeups: List<Makeup>) {
     <button aria-pressed={shared(makeups) == :ordinary} on.click={set(:ordinary)}>
       "Ordinary sum"
     </button>
+    <button aria-pressed={shared(makeups) == :not_a_sum} on.click={set(:not_a_sum)}>"Not a sum"</button>
     for lines in Lines.all {
       <button
         aria-pressed={@chosen_lines == lines}

@@ -16,6 +16,7 @@ table urgency(verdict: Verdict) -> Int {
   :incomplete or :unstated or :no_parts => 1
   :within_rounding                      => 2
   :agrees                               => 3
+  :not_a_sum => 4
 }
 
 pub view TotalsTable() {

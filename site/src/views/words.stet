@@ -69,6 +69,7 @@ pub fn explain(report: Report, check: Check) -> Text {
       "It can’t be checked, since there’s no number in {some_addresses(report, check.gaps)}."
     :unstated => "It has no number to check."
     :no_parts => "No values were found for it to add."
+    :not_a_sum => "It isn’t a sum, so it has no parts to be checked against."
   }
 }
 
