@@ -31,6 +31,20 @@ test "the sheet, the card and Checks all show which parts are subtracted" {
   expect tab.is_visible("It can’t be checked, since there’s no value or total in B7.")
 }
 
+test "a total that counts a value twice is listed with it, though its figures add up" {
+  tab = start("Town|Visits\nHull|10\nYork|0\nTotal|10\nCoast|10", "Start with a draft")
+  mark(tab, "B5", "Totals")
+  choose_parts(tab, "B5", "rows", "3 4")
+  expect verdicts(tab, "B4:B5") == ["Adds up", "Counted twice"] and listed(tab) == "B5"
+  expect tab.texts(css("#review .answers span")) == ["It counts B3 twice."]
+
+  choose_parts(tab, "B5", "rows", "4")
+  expect verdicts(tab, "B5") == ["Adds up"]
+  choose_parts(tab, "B4", "rows", "5")
+  expect verdicts(tab, "B4:B5") == ["Counted twice", "Counted twice"] and listed(tab) == "B4 B5"
+  expect tab.texts(css("#review .answers span"))[1] == "Its parts lead in a circle, through B5."
+}
+
 const towns = "Town|May|June\nHull|1|10\nYork|2|20\nTotal|3|30\nRye|4|40"
 
 test "parts are picked with the mouse, and the total goes back to the sum that it had" {
@@ -61,6 +75,7 @@ test "parts are picked with a finger on a phone" {
   tab.resize(360, 740)
   tab.visit("/")
   paste(tab, towns.replace("|", "\t"), "Start with a draft")
+  tab.tap("Dismiss")  // The notice about the draft would cover the field.
   for target in [cell("B4"), "Chosen rows", "Add rows", role(:option, "5 · Rye")] {
     tab.tap(target)
   }

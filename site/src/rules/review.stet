@@ -13,6 +13,7 @@ pub type Trouble =
   | rivals(List<Cell>)
   | two_readings
   | marker_or_number
+  | counted_twice
   | wrong_total
   | doubtful_title
   | idle_title
@@ -94,8 +95,13 @@ pub fn concerns(report: Report, tidy: Tidy, checks: [Check]) -> List<Concern> {
   }
 
   claim every cell: Cell {
+    is_listed(result, :counted_twice, cell)
+      == any check in checks { check.cell == cell and check.verdict == :counted_twice }
+  }
+
+  claim every cell: Cell {
     is_listed(result, :unchecked_total, cell) == any check in checks {
-      check.cell == cell and check.verdict is not :agrees | :within_rounding | :differs | :not_a_sum
+      check.cell == cell and check.verdict is not :agrees | :within_rounding | :differs | :counted_twice | :not_a_sum
     }
   }
 
@@ -106,6 +112,7 @@ pub fn concerns(report: Report, tidy: Tidy, checks: [Check]) -> List<Concern> {
       == (report.sheet.mark_at(cell) == :unmarked and figure.reading is :number(_))
   }
 
+  twice = checks.filter(check => check.verdict == :counted_twice)
   wrong = checks.filter(check => check.verdict == :differs)
   unchecked = checks.filter(check => check.verdict is :incomplete | :unstated | :no_parts)
   unread = tidy.records.filter(record => is_unread(report, tidy, record))
@@ -117,6 +124,7 @@ pub fn concerns(report: Report, tidy: Tidy, checks: [Check]) -> List<Concern> {
   others: List<Concern> = [
     Concern { trouble: :two_readings, cells: with_two_readings(report, tidy.notes) },
     Concern { trouble: :marker_or_number, cells: markers_or_numbers(report, tidy.notes) },
+    Concern { trouble: :counted_twice, cells: twice.map(check => check.cell) },
     Concern { trouble: :wrong_total, cells: wrong.map(check => check.cell) },
     Concern { trouble: :doubtful_title, cells: titles },
     Concern { trouble: :idle_title, cells: idle },

@@ -1,5 +1,6 @@
 // Checks each total against its parts.
 import ./cell { Cell }
+import ./double_counts { Fault, Sums, Term, double_counts }
 import ./figure { Figure }
 import ./footnotes { Note }
 import ./headings { Level }
@@ -15,13 +16,16 @@ pub table Verdict | label: Str {
   incomplete      | "Parts missing"
   unstated        | "No total given"
   no_parts        | "No parts found"
+  counted_twice   | "Counted twice"
   not_a_sum       | "Not a sum"
 }
 
 pub fn Verdict.is_good(self) -> Bool { self is :agrees | :within_rounding }
+pub fn Verdict.is_wrong(self) -> Bool { self is :differs | :counted_twice }
 
 // `added` is what the parts that have a number come to, if any do, and `gaps` are the other parts.
-// `subtracted` has those of the parts that count against it.
+// `subtracted` has those of the parts that count against it. One that's counted twice has a
+// `fault`.
 pub data Check {
   key cell: Cell,
   parts: List<Cell>,
@@ -30,6 +34,7 @@ pub data Check {
   stated: Number?,
   added: Number?,
   verdict: Verdict,
+  fault: Fault? = none,
 }
 
 pub fn Check.added_parts(self) -> List<Cell> { @parts.filter(part => not @subtracted.has(part)) }
@@ -49,13 +54,33 @@ pub fn check_all(report: Report, levels: [Level], notes: [Note]) -> List<Check> 
 
   claim every checked in result {
     report.sheet.mark_at(checked.cell) is :total(sum)
-      and checked == check(report, checked.cell, sum, levels, notes)
+      and checked == check(report, checked.cell, sum, levels, notes).with_fault(checked.fault)
   }
 
-  report.sheet.cells_marked(:total).map(cell => {
+  checks = report.sheet.cells_marked(:total).map(cell => {
     :total(sum) = report.sheet.mark_at(cell) else panic("it's marked as a total")
     check(report, cell, sum, levels, notes)
   })
+
+  faults = double_counts(sums_in(report, checks))
+  checks.map(it => it.with_fault(faults.get(it.cell)))
+}
+
+// A fault overrules the arithmetic.
+fn Check.with_fault(self, fault: Fault?) -> Check {
+  Check { ..self, fault, verdict: if fault is none { @verdict } else { :counted_twice } }
+}
+
+fn sums_in(report: Report, checks: [Check]) -> Sums {
+  var sums = Sums()
+  for it in checks {
+    terms = it.parts
+      .filter(part => report.sheet.mark_at(part) is :value | :total(_))
+      .map(part => Term { cell: part, sign: if it.subtracted.has(part) { -1 } else { 1 } })
+    if not terms.is_empty() { sums[it.cell] = terms }
+  }
+
+  sums
 }
 
 spec fn figure_in(report: Report, cell: Cell, notes: [Note]) -> Number? {
@@ -76,6 +101,7 @@ spec fn is_rounding_error(difference: Int, last_digits: Int) -> Bool {
   difference != 0 and -last_digits <= 2 * difference <= last_digits
 }
 
+// Only does the arithmetic. It takes all the totals to tell whether one counts anything twice.
 pub fn check(report: Report, cell: Cell, sum: Sum, levels: [Level], notes: [Note]) -> Check {
   // A total is neither passed nor failed on the strength of a blank cell.
   claim if result.verdict is :agrees | :within_rounding | :differs {
@@ -92,6 +118,7 @@ pub fn check(report: Report, cell: Cell, sum: Sum, levels: [Level], notes: [Note
   }
 
   claim (result.verdict == :not_a_sum) == (sum.makeup == :not_a_sum)
+  claim result.verdict != :counted_twice
 
   // It adds up just when it equals what's read from the parts that it adds, less the others.
   spec given = figure_in(report, cell, notes)
@@ -143,7 +170,12 @@ pub fn check(report: Report, cell: Cell, sum: Sum, levels: [Level], notes: [Note
 
   prove numbers.filter_map(it => it).sum(it => it.last_digit())
     == parts.sum(part => part_in(report, part, notes)?.last_digit() else 0)
-  verdict: Verdict = if sum.makeup == :not_a_sum { :not_a_sum } else { judge(stated, numbers, report.is_rounded) }
+  verdict: Verdict = if sum.makeup == :not_a_sum {
+    :not_a_sum
+  } else {
+    judge(stated, numbers, report.is_rounded)
+  }
+
   added = add_up(numbers.filter_map(it => it))
   Check { cell, parts, subtracted, gaps, stated, added, verdict }
 }
@@ -174,7 +206,7 @@ fn judge(stated: Number?, parts: [Number?], is_rounded: Bool) -> Verdict {
   spec exact = parts.filter_map(it => it).sum(it => it.units)
   claim (result == :agrees) == (is_complete and stated is some(given) and given.units == exact)
   claim if result == :within_rounding { is_rounded }
-  claim result != :not_a_sum
+  claim result is not :not_a_sum | :counted_twice
   claim if is_rounded and is_complete and stated is some(given) {
     digits = parts.filter_map(it => it).sum(it => it.last_digit()) + given.last_digit()
     (result == :within_rounding) == is_rounding_error(given.units - exact, digits)

@@ -6,6 +6,7 @@ import ../rules/number { DecimalMark }
 import ../rules/report { RowKind }
 import ../rules/review { two_readings }
 import ../work
+import ./words { explain }
 
 pub view DecimalMarkAnswers(sample: Cell) {
   fn choose(mark: DecimalMark) { work.change(report => report.choose_decimal_mark(mark)) }
@@ -45,4 +46,11 @@ pub view RowAnswers(cell: Cell, kind: RowKind, children: view()) {
       "It’s a row of figures"
     </button>
   </div>
+}
+
+// `children` is the link to a total that's counted twice.
+pub view FaultOf(total: Cell, children: view()) {
+  check = work.checks.first_where(it => it.cell == total) else return
+
+  <div class="answers">children() <span>{explain(work.report, check)}</span></div>
 }

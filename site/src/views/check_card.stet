@@ -4,7 +4,7 @@ import ../work
 import ./words { explain, parts_text, printed }
 
 pub view CheckCard(check: Check) {
-  <p class="alert" class.success={check.verdict.is_good()} class.danger={check.verdict == :differs}>
+  <p class="alert" class.success={check.verdict.is_good()} class.danger={check.verdict.is_wrong()}>
     {explain(work.report, check)}
   </p>
   <dl class="facts">

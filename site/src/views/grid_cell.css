@@ -74,6 +74,7 @@ td.lit.is-heading:not(.rival) .content { background: var(--tone) }
 
 .content .sign:not(:has(+ .sign)) { margin-right: auto }
 .sign:is(.is-agrees, .is-within_rounding) { color: var(--good) }
-.sign.is-differs { background: var(--bad); color: var(--card) }
+.sign.is-counted_twice { font-size: 9px }
+.sign:is(.is-differs, .is-counted_twice) { background: var(--bad); color: var(--card) }
 .sign.minus { background: var(--heading); color: var(--card) }
 .sign.undecided { background: var(--dispute); color: var(--card) }

@@ -27,7 +27,7 @@ pub view GridCell(cell: Cell, layout: Layout) {
     class.part={@light is some(light) and light.level is none}
     class.subtracted={@light?.is_subtracted == true}
     class.disputed={@is_disputed}
-    class.wrong={work.verdicts.get(cell) == :differs}
+    class.wrong={work.verdicts.get(cell)?.is_wrong() == true}
   >
     <div class="content" style.max-width="{@room}px">
       if work.verdicts.get(cell) is some(verdict) { <VerdictSign verdict={verdict}/> }
@@ -62,6 +62,7 @@ pub view VerdictSign(verdict: Verdict) {
       :within_rounding => "≈"
       :differs => "≠"
       :incomplete | :unstated | :no_parts => "…"
+      :counted_twice => "2×"
       :not_a_sum => "○"
     }
   </span>

@@ -1,7 +1,7 @@
 // What needs a second look, with a way to each cell.
 import ../rules/review { Concern, Trouble }
 import ../work
-import ./answers { BracketAnswers, DecimalMarkAnswers, RowAnswers }
+import ./answers { BracketAnswers, DecimalMarkAnswers, FaultOf, RowAnswers }
 import ./cell_link { CellLink }
 
 const most_links = 10
@@ -36,15 +36,17 @@ view ConcernItem(concern: Concern, position: Int) {
   }
 
   <li
-    class.serious={concern.trouble is :rivals(_) | :two_readings | :marker_or_number | :wrong_total}
+    class.serious={concern.trouble is :rivals(_) | :two_readings | :marker_or_number | :counted_twice | :wrong_total}
   >
     <p>{describe(concern.trouble)}</p>
-    <div class="links" class.rows={concern.trouble.row_kind() is not none}>
+    <div class="links" class.rows={concern.trouble.row_kind() is not none or concern.trouble == :counted_twice}>
       for i, cell in concern.cells.first_items(shown) key cell {
         if concern.trouble.row_kind() is some(kind) {
           <RowAnswers cell={cell} kind={kind}>
             <CellLink cell={cell} id="review-{position}-{i}"/>
           </RowAnswers>
+        } else if concern.trouble == :counted_twice {
+          <FaultOf total={cell}><CellLink cell={cell} id="review-{position}-{i}"/></FaultOf>
         } else {
           <CellLink cell={cell} id="review-{position}-{i}"/>
         }
@@ -71,6 +73,7 @@ fn describe(trouble: Trouble) -> Text {
     :two_readings => "Figures that have two readings, since Numbers is only a guess."
     :marker_or_number =>
       "Figures that are taken for a footnote’s marker, but may be negative numbers."
+    :counted_twice => "Totals that count a figure twice."
     :wrong_total => "Totals that don’t add up."
     :doubtful_title => "Each of these is taken for a title, but may be a row of missing figures."
     :idle_title =>

@@ -12,7 +12,7 @@ pub data TotalRow { position: Int, urgency: Int }
 pub TotalRow is fields.Fields
 
 table urgency(verdict: Verdict) -> Int {
-  :differs                              => 0
+  :differs or :counted_twice                            => 0
   :incomplete or :unstated or :no_parts => 1
   :within_rounding                      => 2
   :agrees                               => 3

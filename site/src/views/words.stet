@@ -1,5 +1,6 @@
 // The words, arrows and colors that several views share.
 import ../rules/cell { Cell, Direction }
+import ../rules/double_counts { Fault }
 import ../rules/mark { Reach, Spread }
 import ../rules/number { Number }
 import ../rules/report { Report }
@@ -50,6 +51,11 @@ pub fn parts_text(report: Report, check: Check) -> Text {
   "{added} minus {check.subtracted.map(cell => report.address(cell)).join(", ")}".trim()
 }
 
+fn blame(report: Report, fault: Fault) -> Text {
+  name = report.address(fault.figure)
+  if fault.is_circular { "Its parts lead in a circle, through {name}." } else { "It counts {name} twice." }
+}
+
 pub fn explain(report: Report, check: Check) -> Text {
   difference = printed(report, check.difference())
   gap = match difference.strip_prefix("-") {
@@ -69,6 +75,7 @@ pub fn explain(report: Report, check: Check) -> Text {
       "It can’t be checked, since there’s no number in {some_addresses(report, check.gaps)}."
     :unstated => "It has no number to check."
     :no_parts => "No values were found for it to add."
+    :counted_twice => blame(report, check.fault else panic("that verdict comes with a fault"))
     :not_a_sum => "It isn’t a sum, so it has no parts to be checked against."
   }
 }

@@ -1,0 +1,86 @@
+// Follows totals down to their values, to find any that's counted twice.
+import ./cell { Cell }
+
+// `sign` is -1 for a part that's subtracted.
+pub type Sign = Int where it == 1 or it == -1
+pub data Term { cell: Cell, sign: Sign }
+
+// The totals that have parts to follow. Any other figure counts as a value.
+pub type Sums = Map<Cell, List<Term>>
+
+// A figure that's counted twice, or one that's among its own parts.
+pub data Fault { figure: Cell, is_circular: Bool = false }
+
+// How many times a figure adds each value, on balance.
+type Tally = Map<Cell, Int>
+
+// Returns a fault for each total that has one.
+pub fn double_counts(sums: Sums) -> Map<Cell, Fault> {
+  tallies = tally_all(sums)
+  var faults = Map<Cell, Fault>()
+  for total, _ in sums {
+    match tallies.get(total) {
+      some(tally) => if first_repeated(tally) is some(figure) { faults[total] = Fault { figure } }
+      none => faults[total] = obstacle(sums, tallies, total)
+    }
+  }
+
+  faults
+}
+
+fn first_repeated(tally: Tally) -> Cell? {
+  tally.keys().filter(value => not -1 <= tally[value] <= 1).min()
+}
+
+// A figure gets no tally if it leads in a circle, or if a count is too large to keep.
+fn tally_all(sums: Sums) -> Map<Cell, Tally> {
+  var tallies = Map<Cell, Tally>()
+  for figure in parts_first(sums) {
+    if tally_of(sums, tallies, figure) is some(tally) { tallies[figure] = tally }
+  }
+
+  tallies
+}
+
+fn tally_of(sums: Sums, tallies: Map<Cell, Tally>, figure: Cell) -> Tally? {
+  var tally = Map<Cell, Int>()
+  terms = sums.get(figure) else {
+    tally[figure] = 1
+    return tally
+  }
+
+  for term in terms {
+    for value, times in try tallies.get(term.cell) {
+      tally[value] = try (tally.get(value) else 0).checked_add(try times.checked_mul(term.sign))
+    }
+  }
+
+  tally
+}
+
+// Each figure comes after its parts, except where they lead back to it.
+fn parts_first(sums: Sums) -> List<Cell> {
+  var order = List<Cell>(), seen = Set<Cell>(), stack = sums.keys().map(total => (total, false))
+  while stack.pop() is some((figure, is_ready)) {
+    if is_ready { order.push(figure) }
+    if seen.has(figure) { continue }
+    seen.add(figure)
+    stack.push((figure, true))
+    if sums.get(figure) is some(terms) { stack.extend(terms.map(term => (term.cell, false))) }
+  }
+
+  order
+}
+
+// Finds why a total has no tally, by following its parts that have none.
+fn obstacle(sums: Sums, tallies: Map<Cell, Tally>, total: Cell) -> Fault {
+  var seen = Set<Cell>(), figure = total
+  while sums[figure].first_where(term => not tallies.has(term.cell)) is some(term) {
+    seen.add(figure)
+    figure = term.cell
+    if seen.has(figure) { return Fault { figure, is_circular: true } }
+  }
+
+  repeated = sums[figure].filter_map(term => first_repeated(tallies[term.cell]))
+  Fault { figure: repeated.min() else panic("only a huge count overflows") }
+}
