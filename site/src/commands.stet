@@ -6,7 +6,8 @@ import ./guess/draft { draft, without_marks }
 import ./guess/marking { mark_as }
 import ./guess/reach { TooManyLevels, max_levels }
 import ./guess/row_of_figures { mark_row_of_figures }
-import ./rules/cell { Index }
+import ./guess/sums { fit_sums }
+import ./rules/cell { Index, Lines }
 import ./rules/mark { Role }
 import ./rules/report { Report }
 import ./selected
@@ -48,6 +49,13 @@ fn mark_selection(role: Role) {
 
 pub fn make_row_of_figures(row: Index) {
   change_marks(report => mark_row_of_figures(edit report, row))
+}
+
+pub fn mark_of_which(lines: Lines, picked: [Index], is_marked: Bool) {
+  work.change(report => {
+    for line in picked { report.of_which.set(lines, line, is_marked) }
+    fit_sums(edit report)
+  })
 }
 
 fn change_marks(make_change: fn(edit Report) fails TooManyLevels) {

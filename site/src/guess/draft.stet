@@ -3,6 +3,7 @@ import unicode
 import ../rules/cell { Block, Cell, Index }
 import ../rules/footnotes { is_placeholder }
 import ../rules/lone_cells { LoneCells, doubtful_titles }
+import ../rules/of_which { OfWhich }
 import ../rules/records { Tidy }
 import ../rules/report { Report }
 import ./body { is_year }
@@ -15,6 +16,7 @@ pub fn without_marks(report: Report) -> Report {
 
   // An old decision mustn't settle a dispute between new marks.
   claim result.decisions.size == 0 and result.settled_rows.size == 0
+  claim result.of_which.is_empty()
 
   var cleared = Report {
     ..copy report,
@@ -22,6 +24,7 @@ pub fn without_marks(report: Report) -> Report {
     decisions: Map(),
     first_drafted_note: none,
     settled_rows: Map(),
+    of_which: OfWhich {},
   }
 
   for cell in report.sheet.whole().cells() { cleared.sheet.set_mark(cell, :unmarked) }

@@ -12,6 +12,11 @@ const fixed_columns: List<Text> = [
   "table_notes",
 ]
 
+// A table that has an "of which" row or column gets one more.
+fn last_columns(report: Report) -> List<Text> {
+  if report.of_which.is_empty() { fixed_columns } else { fixed_columns + ["part_of"] }
+}
+
 pub type Field = missing | number(Text) | text(Text)
 
 pub fn Field.as_text(self) -> Text {
@@ -82,6 +87,11 @@ pub fn Flat.new(report: Report, tidy: Tidy) -> Flat {
     result.field(i, "heading_cells")?.as_text() == cells.map(cell => report.address(cell)).join(" ")
   }
 
+  claim every i, record in tidy.records {
+    report.of_which.is_empty()
+      or result.field(i, "part_of")?.as_text() == report.addresses(report.wholes_of(record.cell))
+  }
+
   // `undecided` is filled in just for a disputed value, and gives the address of every rival.
   claim every i, record in tidy.records {
     (result.field(i, "undecided") == :missing)
@@ -112,20 +122,20 @@ pub fn Flat.new(report: Report, tidy: Tidy) -> Flat {
 
   table_notes = joined(tidy.table_notes().map(note => note.text))
   Flat {
-    columns: level_columns(tidy) + fixed_columns,
+    columns: level_columns(tidy, last_columns(report)) + last_columns(report),
     rows: tidy.records.map(record => row_for(report, tidy, record, table_notes)),
   }
 }
 
 // A name that's taken gets a number, since JSON would otherwise lose one of the two columns.
-fn level_columns(tidy: Tidy) -> List<Text> {
+fn level_columns(tidy: Tidy, taken: [Text]) -> List<Text> {
   claim result.size == tidy.levels.size
-  claim result.all_distinct(name => name) and every name in result { not fixed_columns.has(name) }
+  claim result.all_distinct(name => name) and every name in result { not taken.has(name) }
 
   var names = List<Text>()
   for level in tidy.levels {
     var name = level.name, copies = 1
-    while names.has(name) or fixed_columns.has(name) {
+    while names.has(name) or taken.has(name) {
       copies += 1
       name = "{level.name} {copies}"
     }
@@ -155,7 +165,9 @@ fn row_for(report: Report, tidy: Tidy, record: Record, table_notes: Field) -> Li
     table_notes,
   ]
 
-  record.headings.map(heading => text_field(heading else "")) + rest
+  row = record.headings.map(heading => text_field(heading else "")) + rest
+  if report.of_which.is_empty() { return row }
+  row + [text_field(report.addresses(report.wholes_of(record.cell)))]
 }
 
 fn disputes(report: Report, tidy: Tidy, record: Record) -> List<Text> {

@@ -6,8 +6,17 @@ import ./mark { Choice, Rank, Sum }
 import ./report { Report }
 import ./sheet { Sheet }
 
-spec fn is_of_its_kind(sheet: Sheet, total: Cell, sum: Sum, notes: [Note], cell: Cell) -> Bool {
+spec fn is_passed_over(report: Report, cell: Cell, toward: Direction) -> Bool {
+  match toward {
+    :up | :down => report.of_which.rows.has(cell.row)
+    :left | :right => report.of_which.columns.has(cell.column)
+  }
+}
+
+spec fn is_of_its_kind(report: Report, total: Cell, sum: Sum, notes: [Note], cell: Cell) -> Bool {
+  sheet = report.sheet
   sheet.mark_at(cell) is :value | :total(_)
+    and not is_passed_over(report, cell, sum.toward)
     and (not sum.same_heading
       or label_of(sheet, cell, sum.toward, notes) == label_of(sheet, total, sum.toward, notes))
 }
@@ -25,8 +34,8 @@ spec fn ends_sum(
     keeps_to(group, total, sum) and not groups_of(report, cell, groupings).has(group)
   }
 
-  is_peer = rank_along(report.sheet, cell, sum.toward) is some(rank) and Int(rank) >= Int(sum.rank)
-  is_of_its_kind(report.sheet, total, sum, notes, cell) and (is_outside or is_peer)
+  is_peer = rank_along(report, cell, sum.toward) is some(rank) and Int(rank) >= Int(sum.rank)
+  is_of_its_kind(report, total, sum, notes, cell) and (is_outside or is_peer)
 }
 
 spec fn is_part(
@@ -39,8 +48,8 @@ spec fn is_part(
 ) -> Bool {
   steps = total.steps_to(cell, sum.toward)
   steps > 0
-    and is_of_its_kind(report.sheet, total, sum, notes, cell)
-    and rank_along(report.sheet, cell, sum.toward) is none
+    and is_of_its_kind(report, total, sum, notes, cell)
+    and rank_along(report, cell, sum.toward) is none
     and every other: Cell {
       if 0 < total.steps_to(other, sum.toward) <= steps {
         not ends_sum(report, total, sum, levels, notes, other)
@@ -92,14 +101,18 @@ pub fn parts_of(
     }
   }
 
-  // Whatever the helpers say, no value short of a part is skipped, and nothing counts twice through
-  // a subtotal in the same line.
+  // Whatever the helpers say, no value short of a part is skipped unless it's "of which", and
+  // nothing counts twice through such a line or through a subtotal in the same line.
   claim every part in result {
     every cell: Cell {
       is_nearer = 0 < total.steps_to(cell, sum.toward) < total.steps_to(part, sum.toward)
-      if is_nearer and report.sheet.mark_at(cell) == :value { result.has(cell) or sum.same_heading }
+      if is_nearer and report.sheet.mark_at(cell) == :value {
+        result.has(cell) or sum.same_heading or is_passed_over(report, cell, sum.toward)
+      }
     }
   }
+
+  claim every part in result { not is_passed_over(report, part, sum.toward) }
 
   claim every part in result {
     if report.sheet.mark_at(part) is :total(its) {
@@ -132,9 +145,10 @@ pub fn parts_of(
 
     cell = next
     if sheet.mark_at(cell) is not :value | :total(_) { continue }
+    if report.of_which.covers(cell, sum.toward.crosses()) { continue }
     if sum.same_heading and label_of(sheet, cell, sum.toward, notes) != label { continue }
     if not bounds.all(group => groups_of(report, cell, groupings).has(group)) { break }
-    match rank_along(sheet, cell, sum.toward) {
+    match rank_along(report, cell, sum.toward) {
       none => parts.push(cell)
       some(rank) => if Int(rank) >= Int(sum.rank) { break }
     }
@@ -155,11 +169,10 @@ pub proof fn blanks_are_parts_too(
   cell: Cell,
 ) {
   require a.sheet.has(total) and are_marked_alike(a.sheet, b.sheet)
-  require identical(a.decisions, b.decisions)
+  require identical(a.decisions, b.decisions) and identical(a.of_which, b.of_which)
 
-  claim is_of_its_kind(a.sheet, total, sum, notes, cell)
-    == is_of_its_kind(b.sheet, total, sum, notes, cell)
-  claim rank_along(a.sheet, cell, sum.toward) == rank_along(b.sheet, cell, sum.toward)
+  claim is_of_its_kind(a, total, sum, notes, cell) == is_of_its_kind(b, total, sum, notes, cell)
+  claim rank_along(a, cell, sum.toward) == rank_along(b, cell, sum.toward)
   claim ends_sum(a, total, sum, levels, notes, cell) == ends_sum(b, total, sum, levels, notes, cell)
 }
 
@@ -212,11 +225,13 @@ fn label_of(sheet: Sheet, cell: Cell, toward: Direction, notes: [Note]) -> Text?
 
 // A cell's rank as a total in this direction, or none if it's an ordinary part. A cell where a row
 // of totals crosses a column of them is marked for one direction, but is a total in both.
-fn rank_along(sheet: Sheet, cell: Cell, toward: Direction) -> Rank? {
+fn rank_along(report: Report, cell: Cell, toward: Direction) -> Rank? {
+  sheet = report.sheet
   own = try sheet.mark_at(cell).sum()
   if own.bearing().is_along(toward) { return own.rank }
 
   first_part = try sheet.seek(cell, own.bearing(), it => match sheet.mark_at(it) {
+    _ if report.of_which.covers(it, own.bearing().crosses()) => false
     :total(other) => other.bearing().is_along(toward)
     else => sheet.mark_at(it) == :value
   })

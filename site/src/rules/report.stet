@@ -7,6 +7,7 @@ import ./headings { Decisions, Heading, Level }
 import ./mark { LevelId, Reach }
 import ./nesting { outer_first }
 import ./number { DecimalMark }
+import ./of_which { OfWhich }
 import ./sheet { Sheet, has_same_text }
 
 pub data LevelSettings { name: Text = "", is_nested: Bool = true }
@@ -33,6 +34,7 @@ pub data Report {
   first_drafted_note: Index? = none,
   // The rows that a person has said are what they were taken for.
   settled_rows: Map<Index, RowKind> = Map(),
+  of_which: OfWhich = OfWhich {},
 }
 
 pub Report is Json
@@ -56,6 +58,11 @@ pub fn Report.address(self, cell: Cell) -> Text {
 
   @original(cell).address()
 }
+
+// The original addresses of some cells, with spaces between them.
+pub fn Report.addresses(self, cells: [Cell]) -> Text { cells.map(cell => @address(cell)).join(" ") }
+
+pub fn Report.wholes_of(self, cell: Cell) -> List<Cell> { @of_which.wholes_of(@sheet, cell) }
 
 // A row's number or a column's letter in the original spreadsheet.
 pub fn Report.line_name(self, lines: Lines, line: Index) -> Text {
@@ -229,6 +236,7 @@ pub fn Report.carried_to(self, fresh: Report) -> Report {
   claim result.origin == @origin and result.decimal_mark == @decimal_mark
   claim result.is_rounded == @is_rounded and result.level_settings == @level_settings
   claim result.brackets == @brackets and result.first_drafted_note == @first_drafted_note
+  claim result.of_which == @of_which
   claim result.decisions.size == 0 and result.settled_rows.size == 0
 
   // The decimal mark is only settled for the new table if a person had settled it.

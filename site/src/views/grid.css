@@ -45,3 +45,8 @@ thead th:first-child { z-index: 5 }
 th button { display: block; width: 100%; height: 27px; text-align: center; cursor: pointer }
 th:hover { color: var(--foreground) }
 table:focus-visible thead th:first-child { box-shadow: inset 0 0 0 2px var(--ring) }
+
+/* It goes under a row's number, and beside a column's letter. */
+.of-which { margin-left: 6px; color: var(--foreground); font-size: 9px; font-style: italic }
+tbody th button { line-height: 12px }
+tbody .of-which { display: block; margin: 0 }

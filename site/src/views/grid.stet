@@ -1,6 +1,6 @@
 // The sheet, in which cells are selected with a pointer or the keys.
 import extra/data_table/cells { move_for }
-import ../rules/cell { Block, Cell, Index, column_name }
+import ../rules/cell { Block, Cell, Index, Lines }
 import ../selected
 import ../work
 import ./grid_cell { GridCell, cell_id }
@@ -67,7 +67,7 @@ view ColumnLetters(layout: Layout) {
         scope="col"
         style.width="{layout.span(column)}px"
       >
-        {column_name(work.report.origin.column + column)}
+        <LineName lines={:columns} line={column}/>
       </Edge>
     }
   </tr>
@@ -76,12 +76,17 @@ view ColumnLetters(layout: Layout) {
 view GridRow(row: Index, layout: Layout) {
   <tr>
     <Edge block={Block { ..work.report.sheet.whole(), top: row, bottom: row }} scope="row">
-      "{work.report.origin.row + row + 1}"
+      <LineName lines={:rows} line={row}/>
     </Edge>
     for column in 0..work.report.sheet.width() {
       <GridCell cell={Cell { row, column }} layout={layout}/>
     }
   </tr>
+}
+
+view LineName(lines: Lines, line: Index) {
+  {work.report.line_name(lines, line)}
+  if work.report.of_which.has(lines, line) { <span class="of-which">"of which"</span> }
 }
 
 // A row's number or a column's letter, which selects all of it.

@@ -46,6 +46,7 @@ td.is-footnote {
   font-style: italic;
 }
 
+td.of-which { border-style: dashed; font-style: italic }
 td.part { --tone: var(--total) }
 td.part.subtracted { --tone: var(--heading) }
 td.lit { --tint: 32% }

@@ -1,5 +1,5 @@
 // One cell of the sheet.
-import ../rules/cell { Cell }
+import ../rules/cell { Cell, Lines }
 import ../rules/mark { Mark }
 import ../rules/spotlight { Light }
 import ../rules/totals { Verdict }
@@ -16,6 +16,7 @@ pub view GridCell(cell: Cell, layout: Layout) {
   live room = layout.span(cell.column, count: 1 + blanks_after(work.report.sheet, cell))
   live light: Light? = selected.lights.get(cell)
   live is_disputed = work.tidy.record_at(cell)?.is_disputed() else false
+  live is_of_which = Lines.all.any(lines => work.report.of_which.covers(cell, lines))
 
   <td
     id={cell_id(cell)}
@@ -26,6 +27,7 @@ pub view GridCell(cell: Cell, layout: Layout) {
     class.rival={@light?.is_rival == true}
     class.part={@light is some(light) and light.level is none}
     class.subtracted={@light?.is_subtracted == true}
+    class.of-which={@is_of_which}
     class.disputed={@is_disputed}
     class.wrong={work.verdicts.get(cell)?.is_wrong() == true}
   >

@@ -5,6 +5,7 @@ import ../selected
 import ../work
 import ./check_card { CheckCard }
 import ./heading_form { HeadingForm }
+import ./of_which_form { OfWhichForm }
 import ./record_card { RecordCard }
 import ./total_form { TotalForm }
 
@@ -19,6 +20,7 @@ pub view Inspector() {
       <ManyCells/>
     }
     <Form/>
+    <OfWhichForm/>
   </section>
 }
 

@@ -17,6 +17,7 @@ pub data RecordRow {
   amount: F64?,
   value: Text,
   footnotes: Text,
+  part_of: Text,
 }
 
 pub RecordRow is fields.Fields
@@ -49,6 +50,7 @@ fn row_for(position: Int, record: Record) -> RecordRow {
     amount: number?.to_float(),
     value: number else work.report.sheet.text_at(record.cell),
     footnotes: footnotes_of(work.tidy, record).join(" "),
+    part_of: work.report.addresses(work.report.wholes_of(record.cell)),
   }
 }
 
@@ -62,6 +64,7 @@ fn record_columns() -> List<Column> {
     "value", "address", "path",
   ]))
   all.push(data_table.column("footnotes", "Footnotes"))
+  if not work.report.of_which.is_empty() { all.push(data_table.column("part_of", "Part of")) }
   all
 }
 
@@ -73,6 +76,7 @@ view RecordField(row: RecordRow, field: Str) {
       {if row.value.is_empty() { "blank" } else { "“{row.value}”" }}
     </i>
     "footnotes" => <span class="footnotes muted">{row.footnotes}</span>
+    "part_of" => "{row.part_of}"
     else => {
       level = field.trim_prefix("level-").to_int() else return
       record = work.tidy.record_at(row.cell) else return

@@ -1,0 +1,41 @@
+import test_tabs { css }
+import ./steps {
+  cell, cells_with, export_csv, exported, facts_of, listed, mark, paste, record_lines, select,
+  start, verdicts,
+}
+
+with test_tabs
+
+const staff =
+  "|Staff|Women|Agency|Total\nHull|10|4|5|15\nWick|3|1|2|5\nYork|20|9|1|21\nTotal|30|13|6|36"
+
+test "a row and a column are marked by hand, shown in the sheet, saved and taken back" {
+  tab = start(staff, "Start with a draft")
+  select(tab, "C3")
+  tab.click("Mark row 3 as Of which")
+  tab.click("Mark column C as Of which")
+  expect tab.is_visible("It’s inside C2 and B3.")
+  tab.reload()
+  expect tab.texts(css("#sheet th:has(.of-which)")) == ["Cof which", "3 of which"]
+  expect cells_with(tab, "of-which") == ["Women", "4", "Wick", "3", "1", "2", "5", "9", "13"]
+  expect record_lines(tab)[4] == "C3 Women Wick 1 C2 B3"
+  expect exported(tab, "part_of") == ["", "B2", "", "B2", "C2 B3", "D2", "", "B4", ""]
+  expect listed(tab) == ""
+
+  select(tab, "A3:E3")
+  expect tab.count(css("#inspector [type=checkbox]")) == 1
+  tab.click("Mark row 3 as Of which")
+  expect listed(tab) == "B5 C5 D5 E5"
+  tab.click("Undo")
+  expect listed(tab) == ""
+}
+
+test "Keep my marks keeps the mark, and Draft and Clear forget it" {
+  tab = start(staff, "Start with a draft")
+  select(tab, "B3:C4")
+  tab.click("Mark 2 columns as Of which")
+  paste(tab, staff.replace("|", "\t"), "Keep my marks")
+  expect tab.count(css("#sheet th .of-which")) == 2
+  tab.click(each("Draft", "Clear"))
+  expect tab.count(css("#sheet th .of-which")) == 0
+}
