@@ -39,3 +39,45 @@ test "Keep my marks keeps the mark, and Draft and Clear forget it" {
   tab.click(each("Draft", "Clear"))
   expect tab.count(css("#sheet th .of-which")) == 0
 }
+
+const table_q = """
+  |2024|2025
+  Food|100|110
+    of which: fruit|20|25
+  Housing|200|210
+  Transport|50|60
+  Total|350|380
+  """
+
+test "an of which row costs no record, and is left out of the total" {
+  tab = start(table_q, "Start with a draft")
+  expect verdicts(tab, "B6:C6") == ["Adds up", "Adds up"] and listed(tab) == ""
+  expect exported(tab, "part_of") == ["", "", "B2", "C2", "", "", "", ""]
+  tab.type("Starts at", "C10")
+  tab.press("enter")
+  expect exported(tab, "cell")[2] == "D12" and exported(tab, "part_of")[2] == "D11"
+
+  select(tab, "D12")
+  tab.click("Mark row 12 as Of which")
+  expect exported(tab, "cell").size == 8 and not export_csv(tab).contains("part_of")
+  tab.click(cell("B6"))
+  expect tab.is_visible("It’s 20 less than its parts.")
+}
+
+const table_r = """
+  |Men|Women|Total
+  Food|60|40|100
+    of which:
+      Fruit|10|5|15
+      Meat|20||20
+  Housing|120|80|200
+  Total|180|120|300
+  """
+
+test "rows under an of which title are passed over, and have their own totals" {
+  tab = start(table_r, "Start with a draft")
+  expect exported(tab, "cell") == ["B2", "C2", "B4", "C4", "B5", "C5", "B6", "C6"]
+  expect exported(tab, "part_of") == ["", "", "B2", "C2", "B2", "C2", "", ""]
+  expect verdicts(tab, "D2 D4 D6 B7:D7") == List.filled(6, "Adds up")
+  expect listed(tab) == "D5" and verdicts(tab, "D5") == ["Parts missing"]
+}

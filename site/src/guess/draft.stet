@@ -7,6 +7,7 @@ import ../rules/of_which { OfWhich }
 import ../rules/records { Tidy }
 import ../rules/report { Report }
 import ./body { is_year }
+import ./likely_of_which { mark_of_which_columns, mark_of_which_rows }
 import ./likely_totals { mark_likely_totals }
 import ./marking { mark_as }
 import ./reach { possible_groups }
@@ -39,8 +40,11 @@ pub fn draft(report: Report) -> Report? {
 
 // A doubtful row is tried as a title if its indent allows. One that then heads nothing would vanish
 // without a trace, so it's marked again as a row of missing figures.
-fn with_guessed_marks(unmarked: Report) -> Report? {
+fn with_guessed_marks(take unmarked: Report) -> Report? {
   layout = try find_layout(unmarked)
+
+  // These rows come first, since they change what the indents mean.
+  mark_of_which_rows(edit unmarked, layout.labels)
   doubtful = LoneCells(unmarked.sheet).doubtful.filter(cell => layout.labels.has(cell))
   var titles = possible_groups(unmarked, doubtful)
   loop {
@@ -64,6 +68,7 @@ fn mark_layout(edit report: Report, layout: Layout, titles: [Cell]) {
   mark_as(edit report, titles.map(title => row_of(layout.values, title.row)), :unmarked)
   mark_as(edit report, layout.heading_rows, :heading)
   mark_as(edit report, [layout.labels], :heading)
+  mark_of_which_columns(edit report)
 }
 
 fn row_of(block: Block, row: Index) -> Block { Block { ..block, top: row, bottom: row } }

@@ -6,7 +6,7 @@ import ../rules/report { Report }
 import ../rules/totals { check }
 import ./outline { Outline }
 import ./sums { fit_sums, fit_sums_at, is_close }
-import ./wording { may_say_total, says_total, words_at }
+import ./wording { may_say_total, says_of_which, says_total, words_at }
 
 // A trial that fails has tried every way of adding, so the search gives up after this many.
 const most_failures = 6
@@ -75,26 +75,44 @@ fn suspects(report: Report, tidy: Tidy) -> List<Suspect> {
     if suspect_at(report, heading, outlines) is some(suspect) { found[heading] = suspect }
   }
 
+  lone = lone_of_which(report, headings)
   for record in tidy.records {
-    for heading in record.rulings.filter_map(ruling => ruling.heading()) {
+    governing = record.rulings.filter_map(ruling => ruling.heading())
+    for heading in governing {
       if not found.has(heading) { continue }
 
       // Only the figures beside a group's label are its totals. The rest are its members.
       is_member = found[heading].toward == :down and heading.row != record.cell.row
-      if not is_member { found[heading].cells.push(record.cell) }
+
+      // An "of which" line under "Total" holds values if that has figures of its own beside it, or
+      // if there's no line like it to add.
+      lines = found[heading].toward.crosses()
+      is_inside = report.of_which.covers(record.cell, lines)
+        and heading.line(lines) != record.cell.line(lines)
+        and (found[heading].cells.first()?.row == heading.row or governing.any(it => lone.has(it)))
+      if not is_member and not is_inside { found[heading].cells.push(record.cell) }
     }
   }
 
   found.values()
 }
 
+// The "of which" headings that no other is worded like.
+fn lone_of_which(report: Report, headings: [Cell]) -> Set<Cell> {
+  wordings = headings.group_by(it => words_at(report, it))
+  lone = wordings.keys().filter(words => says_of_which(words) and wordings[words].size == 1)
+  Set.of(lone.map(words => wordings[words][0]))
+}
+
 fn suspect_at(report: Report, heading: Cell, outlines: Map<Index, Outline>) -> Suspect? {
   is_label = report.sheet.mark_at(heading).reach()?.toward == :right
-  if is_label and outlines[heading.column].parents.has(heading) {
+  is_group = is_label and outlines[heading.column].parents.has(heading)
+  if is_group and not outlines[heading.column].wholes.has(heading) {
     return Suspect { heading, toward: :down, is_sure: true }
   }
 
   words = words_at(report, heading)
+  if says_of_which(words) { return none }
   is_sure =
     says_total(words) or (is_label and outlines[heading.column].indented_totals.has(heading))
   if not is_sure and not may_say_total(words) { return none }

@@ -9,16 +9,35 @@ import ./wording { may_say_total, says_total, words_at }
 import ../rules/sheet { Sheet }
 
 // An indented total has the depth of its items, and so do any figures that are indented with it.
-// Every other label's depth is its indent.
+// Every other label's depth is its indent. `wholes` has the parents whose members are all "of which" rows.
 pub data Outline {
   depths: Map<Cell, Int> = Map(),
   parents: Set<Cell> = Set(),
+  wholes: Set<Cell> = Set(),
   indented_totals: Set<Cell> = Set(),
 }
 
 pub fn Outline.new(report: Report, column: Index) -> Outline {
   sheet = report.sheet
   labels = sheet.column(column).filter(cell => not sheet.is_blank(cell))
+
+  // Totals pass over "of which" rows, so those have no say in which labels are totals.
+  var outline = outline_of(report, labels.filter(it => not report.of_which.covers(it, :rows)))
+  for i, label in labels {
+    if not report.of_which.covers(label, :rows) { continue }
+    outline.depths[label] = sheet.indent_at(label)
+    above = labels.get(i - 1) else continue
+    if sheet.indent_at(above) < sheet.indent_at(label) and not outline.parents.has(above) {
+      outline.parents.add(above)
+      outline.wholes.add(above)
+    }
+  }
+
+  outline
+}
+
+fn outline_of(report: Report, labels: [Cell]) -> Outline {
+  sheet = report.sheet
 
   // The list that a total could close begins at `first`.
   var outline = Outline {}, first = 0
@@ -58,7 +77,7 @@ pub fn Outline.group_depths(self) -> Set<Int> { Set.of(@parents.keys().map(it =>
 pub fn Outline.leveled_with(self, sheet: Sheet, item: Cell) -> List<Cell> {
   claim every label in result { label.row > item.row }
 
-  below = @depths.keys().filter(label => label.row > item.row)
+  below = @depths.keys().filter(label => label.row > item.row).sorted()
   below.first_items(below.find_where(it => @depths[it] == sheet.indent_at(it)) else below.size)
 }
 

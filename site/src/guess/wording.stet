@@ -1,4 +1,4 @@
-// Whether a heading sounds like a total's.
+// Whether a heading sounds like a total's, or like a part of another figure.
 import unicode
 import ../rules/cell { Cell }
 import ../rules/footnotes { Label }
@@ -9,6 +9,7 @@ const doubtful_words: List<Text> = ["all", "whole", "overall", "sum", "both"]
 
 pub fn says_total(words: [Text]) -> Bool { words.any(word => sure_words.has(word)) }
 pub fn may_say_total(words: [Text]) -> Bool { words.any(word => doubtful_words.has(word)) }
+pub fn says_of_which(words: [Text]) -> Bool { words is ["of", "which", ..] }
 
 // A heading's words in lower case, without its markers or punctuation.
 pub fn words_at(report: Report, heading: Cell) -> List<Text> {

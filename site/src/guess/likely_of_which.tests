@@ -1,0 +1,99 @@
+import ../rules/helpers { addresses, report_of }
+import ../rules/totals { check_all }
+import ./draft { draft }
+
+// Each record with its wholes, and each total with its parts.
+fn outcome(report: Report) -> List<Text> {
+  tidy = Tidy(report)
+  tidy.records.map(
+    it => ([it.cell] + report.wholes_of(it.cell)).map(cell => cell.address()).join(" in ")
+  )
+    + check_all(report, tidy.levels, tidy.notes)
+      .map(it => "{it.cell.address()} = {addresses(it.parts)}")
+}
+
+fn drafted(text: Str) -> Report { draft(report_of(text)) else panic("the table has figures") }
+
+test "a heading has to begin with the two words, in any case" {
+  (label, outcome_of_b3) = each(
+    ("OF WHICH fruit", "B3 in B2"),
+    ("(Of\u{a0}which¹: fruit)", "B3 in B2"),
+    ("of which total loss", "B3 in B2"),
+    ("Fruit, of which some", "B3"),
+    ("of whichever", "B3"),
+  )
+
+  expect outcome(drafted("|May\nFood|9\n{label}|2")) == ["B2", outcome_of_b3]
+}
+
+test "rows in a later column are under it too, as far as the next label or a row with none" {
+  expect outcome(drafted("||May\nFood|Fresh|9\nof which|Fruit|2\n|Meat|3\n{each("Rent", "")}||4"))
+    == ["C2", "C3 in C2", "C4 in C2", "C5"]
+}
+
+test "a group that has other members is still their total" {
+  expect outcome(drafted("|May\nFood|9\n of which organic|2\n Fruit|4\n Meat|5"))
+    == ["B3 in B2", "B4", "B5", "B2 = B4 B5"]
+}
+
+test "one of those rows isn't the total of the rows under it" {
+  expect outcome(drafted("|May\nFood|9\n of which fruit|5\n  Apples|2\n  Pears|3"))
+    == ["B2", "B3 in B2", "B4 in B2", "B5 in B2"]
+}
+
+test "a heading that spreads marks its columns, but not a total's" {
+  expect outcome(drafted("|Staff|of which\n||women|nurses|Total\nHull|9|4|2|9"))
+    == ["B3", "C3 in B3", "D3 in B3", "E3 = B3"]
+  expect outcome(drafted("||of which\n|Staff|women|Agency\nHull|9|4|2")) == ["B3", "C3 in B3", "D3"]
+}
+
+test "such a column under Total holds values, unless there are others like it" {
+  expect outcome(drafted("|Men|Women|Total\n||||of which nurses\nHull|4|5|9|2"))
+    == ["B3", "C3", "E3 in D3", "D3 = B3 C3"]
+  repeated = "|Hull||York||Total\n" + "|n|of which nurses".repeat(3) + "\nMay|4|1|5|2|9|3"
+  expect drafted(repeated).sheet.cells_marked(:total).map(it => it.address()) == ["F3", "G3"]
+}
+
+// What follows an item or a total.
+table Breakdown | lines: Str {
+  nothing       | ""
+  flush         | "of which: fruit|1\n"
+  indented      | "  of which: fruit|1\n"
+  missing       | "  Of which fruit|\n  of which meat|1\n"
+  titled        | "  of which:\n    Fruit|1\n    Meat|..\n"
+  nested        | "  of which fruit|2\n    of which pears|1\n"
+}
+
+test "whatever such rows a list has, its items are records and its total adds just those" (
+  first: Breakdown,
+  second: Breakdown,
+  rest: List<Breakdown>,
+  last: Breakdown,
+) {
+  total = each("Total", "All items", "  Total", "  Net cost")
+  var text = "|May\n", expected = List<Text>(), items = List<Text>(), sum = 0
+  breakdowns = [first, second] + rest.first_items(2) + [last]
+
+  // By the rule, a total that's indented under such a row is one of them too.
+  if total.starts_with(" ") and breakdowns[breakdowns.size - 2] == :flush { return }
+  for i, breakdown in breakdowns {
+    (whole, is_total) = ("B{text.lines().size + 1}", i == breakdowns.size - 1)
+    if is_total {
+      text.add("{total}|{sum}\n")
+    } else {
+      text.add("Item {i}|{10 * 2.pow(i)}\n")
+      sum += 10 * 2.pow(i)
+      items.push(whole)
+      expected.push(whole)
+    }
+
+    for line in breakdown.lines.lines() {
+      text.add("{line}\n")
+      if line.has('|') { expected.push("B{text.lines().size} in {whole}") }
+    }
+
+    if is_total { expected.push("{whole} = {items.join(" ")}") }
+  }
+
+  expect outcome(drafted(text)) == expected
+}
