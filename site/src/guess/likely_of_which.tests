@@ -1,6 +1,8 @@
 import ../rules/helpers { addresses, report_of }
+import ../rules/lone_cells { doubtful_titles }
 import ../rules/totals { check_all }
 import ./draft { draft }
+import ./row_of_figures { mark_row_of_figures }
 
 // Each record with its wholes, and each total with its parts.
 fn outcome(report: Report) -> List<Text> {
@@ -95,5 +97,12 @@ test "whatever such rows a list has, its items are records and its total adds ju
     if is_total { expected.push("{whole} = {items.join(" ")}") }
   }
 
-  expect outcome(drafted(text)) == expected
+  // A row with only a label is doubtful as ever, if it isn't indented under the total.
+  var report = drafted(text)
+  for label in doubtful_titles(report.sheet, Tidy(report)) {
+    expect last == :missing and total.starts_with(" ")
+    mark_row_of_figures(edit report, label.row)
+  }
+
+  expect outcome(report) == expected
 }
