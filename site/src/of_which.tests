@@ -1,7 +1,7 @@
 import test_tabs { css }
 import ./steps {
-  cell, cells_with, export_csv, exported, facts_of, listed, mark, paste, record_lines, select,
-  start, verdicts,
+  cell, cells_with, choose_parts, export_csv, exported, facts_of, listed, paste, pick, record_lines,
+  select, start, verdicts,
 }
 
 with test_tabs
@@ -80,4 +80,19 @@ test "rows under an of which title are passed over, and have their own totals" {
   expect exported(tab, "part_of") == ["", "", "B2", "C2", "B2", "C2", "", ""]
   expect verdicts(tab, "D2 D4 D6 B7:D7") == List.filled(6, "Adds up")
   expect listed(tab) == "D5" and verdicts(tab, "D5") == ["Parts missing"]
+}
+
+test "an of which column may be subtracted from its whole, but not added to it" {
+  tab = start(
+    "|Staff|of which women|Agency|Total\nHull|10|0|5|15\nYork|20|9|1|21",
+    "Start with a draft",
+  )
+  expect exported(tab, "part_of") == ["", "B2", "", "", "B3", ""]
+  expect verdicts(tab, "E2:E3") == ["Adds up", "Adds up"]
+  choose_parts(tab, "E2:E3", "columns", "B C D")
+  expect verdicts(tab, "E2:E3") == ["Counted twice", "Counted twice"]
+  pick(tab, "Subtract columns", "C")
+  expect verdicts(tab, "E2:E3") == ["Adds up", "Doesn’t add up"]
+  expect facts_of(tab, "E3") == ["The table says 21", "Sum of 3 parts 12", "Parts B3, D3 minus C3"]
+  expect tab.is_visible("It’s 9 more than its parts.")
 }

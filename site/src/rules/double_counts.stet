@@ -14,9 +14,56 @@ pub data Fault { figure: Cell, is_circular: Bool = false }
 // How many times a figure adds each value, on balance.
 type Tally = Map<Cell, Int>
 
+// The figures that are inside each whole.
+pub type Insides = Map<Cell, List<Cell>>
+
+// The values that counting each whole also counts.
+type Contents = Map<Cell, Map<Cell, Sign>>
+
 // Returns a fault for each total that has one.
-pub fn double_counts(sums: Sums) -> Map<Cell, Fault> {
-  tallies = tally_all(sums)
+pub fn double_counts(sums: Sums, insides: Insides) -> Map<Cell, Fault> {
+  faults_in(sums, contents_of(sums, insides))
+}
+
+// A total inside a whole stands for its values, unless it's worked out from the whole's own, as
+// "of which other" may be the whole less the rest. Those are tallied first, with just the values.
+fn contents_of(sums: Sums, insides: Insides) -> Contents {
+  var contents = Contents(), inner_totals = List<(Cell, Cell)>()
+  for whole, figures in insides {
+    // Where such a row crosses such a column, a figure is inside one that's inside the whole.
+    for figure in figures + figures.flat_map(it => insides.get(it) else []) {
+      if sums.has(figure) {
+        inner_totals.push((whole, figure))
+      } else {
+        contents.get_or_insert(whole, Map())[figure] = 1
+      }
+    }
+  }
+
+  if inner_totals.is_empty() { return contents }
+  (values, tallies) = (copy contents, tally_all(sums, contents))
+  for (whole, total) in inner_totals {
+    tally = tallies.get(total) else continue
+    is_from_whole = tally.any((value, _) => {
+      (value == whole or tallies.get(whole)?.has(value) == true)
+        and values.get(whole)?.has(value) != true
+    })
+
+    if is_from_whole { continue }
+    for value, times in tally {
+      if times != 0 {
+        _ = contents
+          .get_or_insert(whole, Map())
+          .get_or_insert(value, if times > 0 { 1 } else { -1 })
+      }
+    }
+  }
+
+  contents
+}
+
+fn faults_in(sums: Sums, contents: Contents) -> Map<Cell, Fault> {
+  tallies = tally_all(sums, contents)
   var faults = Map<Cell, Fault>()
   for total, _ in sums {
     match tallies.get(total) {
@@ -33,10 +80,12 @@ fn first_repeated(tally: Tally) -> Cell? {
 }
 
 // A figure gets no tally if it leads in a circle, or if a count is too large to keep.
-fn tally_all(sums: Sums) -> Map<Cell, Tally> {
+fn tally_all(sums: Sums, contents: Contents) -> Map<Cell, Tally> {
   var tallies = Map<Cell, Tally>()
   for figure in parts_first(sums) {
-    if tally_of(sums, tallies, figure) is some(tally) { tallies[figure] = tally }
+    var tally = tally_of(sums, tallies, figure) else continue
+    if contents.get(figure) is some(inside) { fill(edit tally, inside) }
+    tallies[figure] = tally
   }
 
   tallies
@@ -56,6 +105,13 @@ fn tally_of(sums: Sums, tallies: Map<Cell, Tally>, figure: Cell) -> Tally? {
   }
 
   tally
+}
+
+// What's inside a whole counts once, even if the whole's parts count it too.
+fn fill(edit tally: Tally, inside: Map<Cell, Sign>) {
+  for value, sign in inside {
+    if (tally.get(value) else 0) == 0 { tally[value] = sign }
+  }
 }
 
 // Each figure comes after its parts, except where they lead back to it.

@@ -1,4 +1,5 @@
-import ./helpers { choose, paint, report_of }
+import ./cell { Direction, Lines }
+import ./helpers { cells_in, choose, paint, report_of }
 import ./mark { Sum }
 import ./report { Report }
 import ./totals { check_all }
@@ -67,6 +68,61 @@ test "a count that doubles in every row is still only a fault" {
   expect faults(report) == List.filled_by(68, i => "A{i + 3}: A1")
 }
 
+fn with_of_which(take report: Report, lines: Lines, ranges: Str) -> Report {
+  for cell in cells_in(ranges) { report.of_which.set(lines, cell.line(lines), true) }
+
+  report
+}
+
+test "what's inside a whole may be subtracted from it, or added to another, but not added to it" {
+  var report = with_of_which(ones(8), :rows, "A2:A3")
+  choose(edit report, "A5", :rows, "A1 A3")
+  choose(edit report, "A6", :rows, "A1", less: "A2:A3")
+  choose(edit report, "A7", :rows, "A2:A4")
+  choose(edit report, "A8", :rows, "A2 A6")
+  expect faults(report) == ["A5: A3"]
+}
+
+test "a whole that's a total counts what's inside it, once even if that's its part" {
+  var report = with_of_which(ones(5), :rows, "A3")
+  choose(edit report, "A2", :rows, each("A1", "A3", "A1 A3"))
+  choose(edit report, "A4", :rows, "A2")
+  choose(edit report, "A5", :rows, "A2:A3")
+  expect faults(report) == ["A5: A3"]
+}
+
+test "a total inside a whole stands for its values" {
+  var report = with_of_which(ones(7), :rows, "A2:A3")
+  choose(edit report, "A3", :rows, "A2 A4")
+  choose(edit report, "A5", :rows, "A1 A4")
+  choose(edit report, "A6", :rows, "A1")
+  choose(edit report, "A7", :rows, "A1 A4", less: "A3")
+  expect faults(report) == ["A5: A4"]
+}
+
+test "one that's worked out from its whole is no circle, and spoils no total of that whole" {
+  var report = with_of_which(ones(6), :rows, "A3:A4")
+  choose(edit report, "A4", :rows, each("A2", "A1:A2"), less: "A3")
+  choose(edit report, "A5", :rows, "A1:A2")
+  choose(edit report, "A6", :rows, "A2 A4")
+  expect faults(report) == ["A6: A2"]
+}
+
+test "a figure with two wholes is counted once by the whole of both" {
+  var report =
+    with_of_which(with_of_which(report_of("9|4|9\n3|1|3\n9|4|9"), :rows, "A2"), :columns, "B1")
+  paint(edit report.sheet, "A1:B2", :value)
+  paint(edit report.sheet, "C1:C2", :total(Sum { toward: :left }))
+  paint(edit report.sheet, "A3:C3", :total(Sum { toward: each(Direction.up, :left) }))
+  paint(edit report.sheet, "A3:B3", :total(Sum { toward: :up }))
+  expect check_all(report, [], []).all(it => it.verdict == :agrees)
+
+  // This adds A1 to B2, and to nothing else that's inside it.
+  choose(edit report, "B3", :rows, "B2")
+  choose(edit report, "C3", :columns, "A3:B3")
+  expect faults(report) == ["C3: B2"]
+}
+
 type Place = Int where 0 <= it < 6
 
 // The slow way, with each path written out. It returns none for a circle.
@@ -93,7 +149,7 @@ test "the faults are those that following every path finds" (
     sums.get_or_insert(Cell { row: total, column: 0 }, []).push(term)
   }
 
-  found = double_counts(sums)
+  found = double_counts(sums, Map())
   for total, _ in sums {
     values = expand(sums, total, 1, []) else {
       expect found[total].is_circular and expand(sums, found[total].figure, 1, []) is none

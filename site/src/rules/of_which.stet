@@ -23,6 +23,17 @@ pub fn OfWhich.wholes_of(self, sheet: Sheet, cell: Cell) -> List<Cell> {
   [@whole_of(sheet, cell, :rows), @whole_of(sheet, cell, :columns)].filter_map(whole => whole)
 }
 
+// The figures that are inside each whole.
+pub fn OfWhich.insides(self, sheet: Sheet) -> Map<Cell, List<Cell>> {
+  var found = Map<Cell, List<Cell>>()
+  if @is_empty() { return found }
+  for figure in sheet.figures() {
+    for whole in @wholes_of(sheet, figure) { found.get_or_insert(whole, []).push(figure) }
+  }
+
+  found
+}
+
 fn OfWhich.whole_of(self, sheet: Sheet, cell: Cell, lines: Lines) -> Cell? {
   if not @covers(cell, lines) { return none }
   sheet.seek(

@@ -62,7 +62,7 @@ pub fn check_all(report: Report, levels: [Level], notes: [Note]) -> List<Check> 
     check(report, cell, sum, levels, notes)
   })
 
-  faults = double_counts(sums_in(report, checks))
+  faults = double_counts(sums_in(report, checks), report.of_which.insides(report.sheet))
   checks.map(it => it.with_fault(faults.get(it.cell)))
 }
 
