@@ -37,6 +37,7 @@ test "a total that counts a value twice is listed with it, though its figures ad
   choose_parts(tab, "B5", "rows", "3 4")
   expect verdicts(tab, "B4:B5") == ["Adds up", "Counted twice"] and listed(tab) == "B5"
   expect tab.texts(css("#review .answers span")) == ["It counts B3 twice."]
+  expect not tab.is_visible("Accept as printed")
 
   choose_parts(tab, "B5", "rows", "4")
   expect verdicts(tab, "B5") == ["Adds up"]

@@ -5,6 +5,7 @@ import storage
 import extra/undo
 import ./desk { Desk }
 import ./examples { Example }
+import ./rules/acceptance { drop_lapsed, is_accepted }
 import ./rules/records { Tidy }
 import ./rules/report { Report }
 import ./rules/review
@@ -34,11 +35,15 @@ pub var is_short_of_room = false
 pub live tidy = Tidy(@report)
 pub live checks = check_all(@report, @tidy.levels, @tidy.notes)
 pub live verdicts = Map.of(@checks, check => (check.cell, check.verdict))
+pub live accepted = Set.of(@checks.filter(it => is_accepted(@report, it)).map(it => it.cell))
 pub live concerns = review.concerns(@report, @tidy, @checks)
 
 // Makes one step that can be undone.
 pub fn change<E>(make_change: fn(edit Report) fails E) fails E {
-  change_desk(it => make_change(edit it.report))
+  change_desk(it => {
+    make_change(edit it.report)
+    drop_lapsed(edit it.report)
+  })
 }
 
 pub fn change_desk<E>(make_change: fn(edit Desk) fails E) fails E {

@@ -17,7 +17,7 @@ pub fn without_marks(report: Report) -> Report {
 
   // An old decision mustn't settle a dispute between new marks.
   claim result.decisions.size == 0 and result.settled_rows.size == 0
-  claim result.of_which.is_empty()
+  claim result.of_which.is_empty() and result.acceptances.size == 0
 
   var cleared = Report {
     ..copy report,
@@ -26,6 +26,7 @@ pub fn without_marks(report: Report) -> Report {
     first_drafted_note: none,
     settled_rows: Map(),
     of_which: OfWhich {},
+    acceptances: Map(),
   }
 
   for cell in report.sheet.whole().cells() { cleared.sheet.set_mark(cell, :unmarked) }

@@ -1,5 +1,6 @@
 // Everything that a person has pasted and said about it. All else is worked out from this.
 import json { Json }
+import ./acceptance { Acceptance }
 import ./cell { Block, Cell, Index, Lines, column_name, first_cell, parse_ranges }
 import ./figure { Brackets, Figure }
 import ./footnotes { Note }
@@ -35,6 +36,7 @@ pub data Report {
   // The rows that a person has said are what they were taken for.
   settled_rows: Map<Index, RowKind> = Map(),
   of_which: OfWhich = OfWhich {},
+  acceptances: Map<Cell, Acceptance> = Map(),
 }
 
 pub Report is Json
@@ -225,8 +227,8 @@ pub fn Report.add_level(edit self, name: Str = "") -> LevelId {
   id
 }
 
-// Lays these marks and settings over another table, such as next month's. Decisions and settled
-// rows were about this table's cells, so they're left behind.
+// Lays these marks and settings over another table, such as next month's. Decisions, settled rows
+// and acceptances were about this table's cells, so they're left behind.
 pub fn Report.carried_to(self, fresh: Report) -> Report {
   claim has_same_text(result.sheet, fresh.sheet)
   claim every cell: Cell {
@@ -237,7 +239,7 @@ pub fn Report.carried_to(self, fresh: Report) -> Report {
   claim result.is_rounded == @is_rounded and result.level_settings == @level_settings
   claim result.brackets == @brackets and result.first_drafted_note == @first_drafted_note
   claim result.of_which == @of_which
-  claim result.decisions.size == 0 and result.settled_rows.size == 0
+  claim result.decisions.size == 0 and result.settled_rows.size == 0 and result.acceptances.size == 0
 
   // The decimal mark is only settled for the new table if a person had settled it.
   claim result.decimal_mark_by == if @decimal_mark_by == :person { :person } else { :page }
@@ -252,6 +254,7 @@ pub fn Report.carried_to(self, fresh: Report) -> Report {
     sheet,
     decisions: Map(),
     settled_rows: Map(),
+    acceptances: Map(),
     decimal_mark_by,
   }
 }

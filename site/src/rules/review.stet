@@ -1,4 +1,5 @@
 // What a person should look at before they trust the records.
+import ./acceptance { is_accepted }
 import ./cell { Cell }
 import ./figure { Figure }
 import ./footnotes { Label, Note, doubtful_notes, is_explained }
@@ -88,10 +89,10 @@ pub fn concerns(report: Report, tidy: Tidy, checks: [Check]) -> List<Concern> {
       == (is_idle_title(report.sheet, tidy, cell) and report.settled_rows.get(cell.row) != :title)
   }
 
-  // A total is listed unless it has passed or isn't a sum.
+  // A total is listed unless it has passed, isn't a sum or has been accepted.
   claim every cell: Cell {
     is_listed(result, :wrong_total, cell)
-      == any check in checks { check.cell == cell and check.verdict == :differs }
+      == any check in checks { check.cell == cell and check.verdict == :differs and not is_accepted(report, check) }
   }
 
   claim every cell: Cell {
@@ -102,6 +103,7 @@ pub fn concerns(report: Report, tidy: Tidy, checks: [Check]) -> List<Concern> {
   claim every cell: Cell {
     is_listed(result, :unchecked_total, cell) == any check in checks {
       check.cell == cell and check.verdict is not :agrees | :within_rounding | :differs | :counted_twice | :not_a_sum
+        and not is_accepted(report, check)
     }
   }
 
@@ -113,8 +115,9 @@ pub fn concerns(report: Report, tidy: Tidy, checks: [Check]) -> List<Concern> {
   }
 
   twice = checks.filter(check => check.verdict == :counted_twice)
-  wrong = checks.filter(check => check.verdict == :differs)
-  unchecked = checks.filter(check => check.verdict is :incomplete | :unstated | :no_parts)
+  open = checks.filter(check => not is_accepted(report, check))
+  wrong = open.filter(check => check.verdict == :differs)
+  unchecked = open.filter(check => check.verdict is :incomplete | :unstated | :no_parts)
   unread = tidy.records.filter(record => is_unread(report, tidy, record))
   unexplained =
     tidy.records.filter(record => record.markers.any(it => not is_explained(it, tidy.notes)))

@@ -24,12 +24,13 @@ pub fn Verdict.is_good(self) -> Bool { self is :agrees | :within_rounding }
 pub fn Verdict.is_wrong(self) -> Bool { self is :differs | :counted_twice }
 
 // `added` is what the parts that have a number come to, if any do, and `gaps` are the other parts.
-// `subtracted` has those of the parts that count against it. One that's counted twice has a
-// `fault`.
+// `subtracted` has those of the parts that count against it. `terms` has what each part brings,
+// which is negated for those. A total that's counted twice has a `fault`.
 pub data Check {
   key cell: Cell,
   parts: List<Cell>,
   subtracted: List<Cell>,
+  terms: List<Number?>,
   gaps: List<Cell>,
   stated: Number?,
   added: Number?,
@@ -177,7 +178,7 @@ pub fn check(report: Report, cell: Cell, sum: Sum, levels: [Level], notes: [Note
   }
 
   added = add_up(numbers.filter_map(it => it))
-  Check { cell, parts, subtracted, gaps, stated, added, verdict }
+  Check { cell, parts, subtracted, terms: numbers, gaps, stated, added, verdict }
 }
 
 fn number_at(report: Report, cell: Cell, notes: [Note]) -> Number? {

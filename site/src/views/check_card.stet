@@ -4,8 +4,9 @@ import ../work
 import ./words { explain, parts_text, printed }
 
 pub view CheckCard(check: Check) {
-  <p class="alert" class.success={check.verdict.is_good()} class.danger={check.verdict.is_wrong()}>
+  <p class="alert" class.success={check.verdict.is_good()} class.danger={check.verdict.is_wrong() and not work.accepted.has(check.cell)}>
     {explain(work.report, check)}
+    if work.accepted.has(check.cell) { " You’ve accepted it as printed." }
   </p>
   <dl class="facts">
     <div><dt>"The table says"</dt><dd>{printed(work.report, check.stated)}</dd></div>

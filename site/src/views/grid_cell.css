@@ -77,5 +77,7 @@ td.lit.is-heading:not(.rival) .content { background: var(--tone) }
 .sign:is(.is-agrees, .is-within_rounding) { color: var(--good) }
 .sign.is-counted_twice { font-size: 9px }
 .sign:is(.is-differs, .is-counted_twice) { background: var(--bad); color: var(--card) }
+.accepted .sign.is-differs { background: var(--muted-foreground) }
+.sign.ok { font-size: 9px }
 .sign.minus { background: var(--heading); color: var(--card) }
 .sign.undecided { background: var(--dispute); color: var(--card) }

@@ -16,6 +16,7 @@ pub view GridCell(cell: Cell, layout: Layout) {
   live room = layout.span(cell.column, count: 1 + blanks_after(work.report.sheet, cell))
   live light: Light? = selected.lights.get(cell)
   live is_disputed = work.tidy.record_at(cell)?.is_disputed() else false
+  live is_accepted = work.accepted.has(cell)
   live is_of_which = Lines.all.any(lines => work.report.of_which.covers(cell, lines))
 
   <td
@@ -29,10 +30,12 @@ pub view GridCell(cell: Cell, layout: Layout) {
     class.subtracted={@light?.is_subtracted == true}
     class.of-which={@is_of_which}
     class.disputed={@is_disputed}
-    class.wrong={work.verdicts.get(cell)?.is_wrong() == true}
+    class.wrong={work.verdicts.get(cell)?.is_wrong() == true and not @is_accepted}
+    class.accepted={@is_accepted}
   >
     <div class="content" style.max-width="{@room}px">
       if work.verdicts.get(cell) is some(verdict) { <VerdictSign verdict={verdict}/> }
+      if @is_accepted { <span class="sign ok" role="img" aria-label="Accepted">"OK"</span> }
       if @light?.is_subtracted == true {
         <span class="sign minus" role="img" aria-label="Subtracted">"−"</span>
       }

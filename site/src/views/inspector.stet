@@ -3,6 +3,7 @@ import ../rules/cell { Cell }
 import ../rules/mark { Role }
 import ../selected
 import ../work
+import ./accept_buttons { AcceptButtons }
 import ./check_card { CheckCard }
 import ./heading_form { HeadingForm }
 import ./of_which_form { OfWhichForm }
@@ -19,6 +20,7 @@ pub view Inspector() {
     } else {
       <ManyCells/>
     }
+    <AcceptButtons/>
     <Form/>
     <OfWhichForm/>
   </section>

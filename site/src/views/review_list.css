@@ -13,6 +13,7 @@ li {
   background: color-mix(in srgb, var(--tone) 11%, transparent);
 }
 
+small { flex-basis: 100% }
 .serious { --tone: var(--bad) }
 .links { display: flex; flex-wrap: wrap; gap: 12px }
 .rows { flex-basis: 100%; min-width: 0; gap: 4px }

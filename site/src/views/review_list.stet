@@ -36,10 +36,19 @@ view ConcernItem(concern: Concern, position: Int) {
   }
 
   <li
-    class.serious={concern.trouble is :rivals(_) | :two_readings | :marker_or_number | :counted_twice | :wrong_total}
+    class.serious={
+      concern.trouble is :rivals(_)
+        | :two_readings
+        | :marker_or_number
+        | :counted_twice
+        | :wrong_total
+    }
   >
     <p>{describe(concern.trouble)}</p>
-    <div class="links" class.rows={concern.trouble.row_kind() is not none or concern.trouble == :counted_twice}>
+    <div
+      class="links"
+      class.rows={concern.trouble.row_kind() is not none or concern.trouble == :counted_twice}
+    >
       for i, cell in concern.cells.first_items(shown) key cell {
         if concern.trouble.row_kind() is some(kind) {
           <RowAnswers cell={cell} kind={kind}>
@@ -61,6 +70,9 @@ view ConcernItem(concern: Concern, position: Int) {
       <DecimalMarkAnswers sample={sample}/>
     }
     if concern.trouble == :marker_or_number { <BracketAnswers/> }
+    if concern.trouble is :wrong_total | :unchecked_total {
+      <small>"Select any of these to say what it’s made of, or to accept it as printed."</small>
+    }
   </li>
 }
 

@@ -55,6 +55,7 @@ view TotalField(check: Check, field: Str) {
     "urgency" => {
       "{check.verdict.label} "
       <span aria-hidden="true"><VerdictSign verdict={check.verdict}/></span>
+      if work.accepted.has(check.cell) { " " <span class="badge">"accepted"</span> }
     }
     "stated" => "{printed(work.report, check.stated)}"
     "added" if check.gaps.is_empty() => "{printed(work.report, check.added)}"

@@ -1,0 +1,47 @@
+import test_tabs { css, open_tab }
+import ./steps {
+  cell, listed, mark, open_results, paste, pick, select, start_accounts, table_p, verdicts,
+}
+
+with test_tabs
+
+test "an accepted total leaves To review until its parts change, and Undo brings that back" {
+  tab = start_accounts()
+  mark(tab, "C8", "Accept as printed")
+  tab.reload()
+  expect listed(tab) == "" and verdicts(tab, "C8") == ["Doesn’t add up"]
+  expect tab.name_of(cell("C8", inside: " .ok")) == "Accepted"
+  open_results(tab, "Checks")
+  expect tab.texts(css("#totals tbody tr"))[0] == "C8 Doesn’t add up ≠ accepted 61 60 1 C4 minus C7"
+
+  select(tab, "C8")
+  tab.click("Remove: 4 · Total revenue")
+  pick(tab, "Add rows", "2 3")
+  expect tab.is_visible("It’s 1 more than its parts.") and listed(tab) == "C8"
+  for _ in 0..3 { tab.click("Undo") }
+  expect listed(tab) == ""
+    and tab.is_visible("It’s 1 more than its parts. You’ve accepted it as printed.")
+
+  // Choosing the old parts again is no acceptance.
+  tab.click("Remove: 4 · Total revenue")
+  pick(tab, "Add rows", "4")
+  expect listed(tab) == "C8"
+}
+
+test "Keep my marks keeps the parts, but not the acceptance" {
+  tab = start_accounts()
+  mark(tab, "C8", "Accept as printed")
+  paste(tab, table_p.replace("|90|", "||").replace("|", "\t"), "Keep my marks")
+  expect verdicts(tab, "B8 B9 C8") == ["Parts missing", "Adds up", "Doesn’t add up"]
+  expect listed(tab) == "C8 B7 B8"
+}
+
+test "all the listed totals in a selection are accepted at once, and any can be withdrawn" {
+  tab = open_tab("/")
+  mark(tab, "A1:G10", "Accept as printed (3 totals)")
+  expect listed(tab) == "C11"
+  mark(tab, "D9", "Withdraw acceptance")
+  expect listed(tab) == "D9 C11"
+  tab.click("Draft")
+  expect listed(tab).contains("E10 D9 C10 C11")
+}
