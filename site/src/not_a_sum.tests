@@ -1,5 +1,7 @@
 import test_tabs
-import ./steps { cells_with, facts_of, listed, mark, paste, record_lines, start, trial, verdicts }
+import ./steps {
+  cells_with, check_lines, facts_of, listed, mark, paste, record_lines, start, trial, verdicts,
+}
 
 with test_tabs
 
@@ -11,6 +13,7 @@ test "a share that isn't a sum has no parts, and leaves To review" {
   expect record_lines(tab).size == 8 and listed(tab) == ""
   expect verdicts(tab, "F3:F4 G3:G4") == ["Adds up", "Adds up", "Not a sum", "Not a sum"]
   expect facts_of(tab, "G3") == ["The table says 50.0"] and cells_with(tab, "lit").is_empty()
+  expect check_lines(tab)[2] == "G3,50.0,,,Not a sum,,,"
 
   paste(tab, trial.replace("50.0", "").replace("|", "\t"), "Keep my marks")
   expect verdicts(tab, "G3") == ["Not a sum"]

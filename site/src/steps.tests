@@ -61,6 +61,13 @@ pub fn export_csv(tab: BrowserTab) -> Text {
   (tab.downloads().last() else panic("nothing was downloaded")).text()
 }
 
+pub fn check_lines(tab: BrowserTab) -> List<Text> {
+  tab.click("Export")
+  tab.click("Download checks")
+  text = (tab.downloads().last() else panic("nothing was downloaded")).text()
+  text.lines().map(line => "{line}")
+}
+
 // What the export has in one of its columns.
 pub fn exported(tab: BrowserTab, column: Str) -> List<Text> {
   rows = csv.rows(export_csv(tab), ',')

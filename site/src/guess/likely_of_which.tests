@@ -99,10 +99,9 @@ test "whatever such rows a list has, its items are records and its total adds ju
 
   // A row with only a label is doubtful as ever, if it isn't indented under the total.
   var report = drafted(text)
-  for label in doubtful_titles(report.sheet, Tidy(report)) {
-    expect last == :missing and total.starts_with(" ")
-    mark_row_of_figures(edit report, label.row)
-  }
+  titles = doubtful_titles(report.sheet, Tidy(report))
+  expect titles.is_empty() or (last == :missing and total.starts_with(" "))
+  for label in titles { mark_row_of_figures(edit report, label.row) }
 
   expect outcome(report) == expected
 }

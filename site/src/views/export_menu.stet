@@ -1,18 +1,30 @@
-// The ways to take the records away.
+// The ways to take the records and the checks away.
 import browser
 import icons { Icon }
 import extra/data_table/clipboard_text
 import widgets/menus
 import widgets/toasts
 import ../rules/flat { Flat }
+import ../rules/flat_checks { flat_checks }
 import ../work
 
 pub view ExportMenu() {
-  <menus.Menu disabled={work.tidy.records.is_empty()}>
+  live is_empty = work.tidy.records.is_empty()
+
+  <menus.Menu disabled={@is_empty and work.checks.is_empty()}>
     view label() { <Icon name={icons.download}/> "Export" }
-    <menus.MenuItem on.click={download(flat().to_csv(), "csv")}>"Download CSV"</menus.MenuItem>
-    <menus.MenuItem on.click={download(flat().to_json(), "json")}>"Download JSON"</menus.MenuItem>
-    <menus.MenuItem on.click={copy_records()}>"Copy for a spreadsheet"</menus.MenuItem>
+    <menus.MenuItem disabled={@is_empty} on.click={download(flat().to_csv(), "csv")}>
+      "Download CSV"
+    </menus.MenuItem>
+    <menus.MenuItem disabled={@is_empty} on.click={download(flat().to_json(), "json")}>
+      "Download JSON"
+    </menus.MenuItem>
+    <menus.MenuItem disabled={@is_empty} on.click={copy_records()}>
+      "Copy for a spreadsheet"
+    </menus.MenuItem>
+    <menus.MenuItem disabled={work.checks.is_empty()} on.click={download_checks()}>
+      "Download checks"
+    </menus.MenuItem>
   </menus.Menu>
 }
 
@@ -22,6 +34,12 @@ fn download(text: Str, extension: Str) {
   name = if work.report.title.is_blank() { "records" } else { work.report.title }
   Files.download(File([text], "{name}.{extension}"))
   announce("Exported")
+}
+
+fn download_checks() {
+  name = if work.report.title.is_blank() { "checks" } else { "{work.report.title} checks" }
+  Files.download(File([flat_checks(work.report, work.checks).to_csv()], "{name}.csv"))
+  toasts.show("Exported {work.checks.size.with_noun("check", "checks")}.", kind: :success)
 }
 
 action copy_records() {

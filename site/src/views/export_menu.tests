@@ -1,7 +1,7 @@
 import csv
 import json
 import test_tabs { BrowserTab, open_tab }
-import ../steps { cell, mark, open_example, paste }
+import ../steps { cell, check_lines, mark, open_example, paste }
 
 with test_tabs
 
@@ -52,4 +52,17 @@ test "there's nothing to export until a value is marked" {
   tab = open_tab("/")
   mark(tab, "A1:G13", "Unmark")
   expect tab.is_disabled("Export")
+}
+
+test "the checks have original addresses and plain numbers, and need no records" {
+  tab = open_example("Museum budget")
+  tab.type("Starts at", "C10")
+  tab.press("enter")
+  expect check_lines(tab)[2] == "E11,2203.4,2203.4,0.0,Adds up,,E14 E15 E17 E18 E20 E21,"
+  expect tab.downloads()[0].name == "Museum budget checks.csv"
+
+  mark(tab, "D14:E15 D17:E18 D20:E21", "Unmark")
+  expect check_lines(tab)[1] == "D11,2140.0,,,No parts found,,,"
+  tab.click("Export")
+  expect tab.is_disabled("Download CSV")
 }
