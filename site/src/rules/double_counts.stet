@@ -5,7 +5,8 @@ import ./cell { Cell }
 pub type Sign = Int where it == 1 or it == -1
 pub data Term { cell: Cell, sign: Sign }
 
-// The totals that have parts to follow. Any other figure counts as a value.
+// The totals that have parts to follow, and each of their parts once. Any other figure counts as a
+// value.
 pub type Sums = Map<Cell, List<Term>>
 
 // A figure that's counted twice, or one that's among its own parts.
@@ -41,12 +42,12 @@ fn contents_of(sums: Sums, insides: Insides) -> Contents {
   }
 
   if inner_totals.is_empty() { return contents }
-  (values, tallies) = (copy contents, tally_all(sums, contents))
+  (values, tallies) =
+    (copy contents, tally_all(sums, contents, inner_totals.flat_map(it => [it.0, it.1])))
   for (whole, total) in inner_totals {
     tally = tallies.get(total) else continue
     is_from_whole = tally.any((value, _) => {
-      (value == whole or tallies.get(whole)?.has(value) == true)
-        and values.get(whole)?.has(value) != true
+      tallies.get(whole)?.has(value) == true and values.get(whole)?.has(value) != true
     })
 
     if is_from_whole { continue }
@@ -63,9 +64,12 @@ fn contents_of(sums: Sums, insides: Insides) -> Contents {
 }
 
 fn faults_in(sums: Sums, contents: Contents) -> Map<Cell, Fault> {
-  tallies = tally_all(sums, contents)
+  // Most totals only add values, each once, and tallying them all would slow a large table.
+  suspects =
+    sums.keys().filter(total => sums[total].any(it => not is_plain(sums, contents, it.cell)))
+  tallies = tally_all(sums, contents, suspects)
   var faults = Map<Cell, Fault>()
-  for total, _ in sums {
+  for total in suspects {
     match tallies.get(total) {
       some(tally) => if first_repeated(tally) is some(figure) { faults[total] = Fault { figure } }
       none => faults[total] = obstacle(sums, tallies, total)
@@ -75,15 +79,26 @@ fn faults_in(sums: Sums, contents: Contents) -> Map<Cell, Fault> {
   faults
 }
 
-fn first_repeated(tally: Tally) -> Cell? {
-  tally.keys().filter(value => not -1 <= tally[value] <= 1).min()
+// Whether a figure counts nothing but itself. Such a figure needs no tally.
+fn is_plain(sums: Sums, contents: Contents, figure: Cell) -> Bool {
+  not sums.has(figure) and not contents.has(figure)
 }
 
-// A figure gets no tally if it leads in a circle, or if a count is too large to keep.
-fn tally_all(sums: Sums, contents: Contents) -> Map<Cell, Tally> {
+fn first_repeated(tally: Tally) -> Cell? {
+  var first: Cell? = none
+  for value, times in tally {
+    if not -1 <= times <= 1 { first = min(first else value, value) }
+  }
+
+  first
+}
+
+// Tallies these figures and their parts, except any that leads in a circle or whose count
+// overflows.
+fn tally_all(sums: Sums, contents: Contents, figures: [Cell]) -> Map<Cell, Tally> {
   var tallies = Map<Cell, Tally>()
-  for figure in parts_first(sums) {
-    var tally = tally_of(sums, tallies, figure) else continue
+  for figure in parts_first(sums, contents, figures) {
+    var tally = tally_of(sums, contents, tallies, figure) else continue
     if contents.get(figure) is some(inside) { fill(edit tally, inside) }
     tallies[figure] = tally
   }
@@ -91,7 +106,7 @@ fn tally_all(sums: Sums, contents: Contents) -> Map<Cell, Tally> {
   tallies
 }
 
-fn tally_of(sums: Sums, tallies: Map<Cell, Tally>, figure: Cell) -> Tally? {
+fn tally_of(sums: Sums, contents: Contents, tallies: Map<Cell, Tally>, figure: Cell) -> Tally? {
   var tally = Map<Cell, Int>()
   terms = sums.get(figure) else {
     tally[figure] = 1
@@ -99,12 +114,25 @@ fn tally_of(sums: Sums, tallies: Map<Cell, Tally>, figure: Cell) -> Tally? {
   }
 
   for term in terms {
+    if is_plain(sums, contents, term.cell) {
+      if not add(edit tally, term.cell, 1, term.sign) { return none }
+      continue
+    }
+
     for value, times in try tallies.get(term.cell) {
-      tally[value] = try (tally.get(value) else 0).checked_add(try times.checked_mul(term.sign))
+      if not add(edit tally, value, times, term.sign) { return none }
     }
   }
 
   tally
+}
+
+// Returns false if the count would overflow.
+fn add(edit tally: Tally, value: Cell, times: Int, sign: Sign) -> Bool {
+  edit count = tally.get_or_insert(value, 0)
+  sum = if sign > 0 { count.checked_add(times) } else { count.checked_sub(times) }
+  count = sum else return false
+  true
 }
 
 // What's inside a whole counts once, even if the whole's parts count it too.
@@ -115,14 +143,17 @@ fn fill(edit tally: Tally, inside: Map<Cell, Sign>) {
 }
 
 // Each figure comes after its parts, except where they lead back to it.
-fn parts_first(sums: Sums) -> List<Cell> {
-  var order = List<Cell>(), seen = Set<Cell>(), stack = sums.keys().map(total => (total, false))
+fn parts_first(sums: Sums, contents: Contents, figures: [Cell]) -> List<Cell> {
+  var order = List<Cell>(), seen = Set<Cell>(), stack = figures.map(figure => (figure, false))
   while stack.pop() is some((figure, is_ready)) {
     if is_ready { order.push(figure) }
     if seen.has(figure) { continue }
     seen.add(figure)
     stack.push((figure, true))
-    if sums.get(figure) is some(terms) { stack.extend(terms.map(term => (term.cell, false))) }
+    terms = sums.get(figure) else continue
+    stack.extend(
+      terms.filter(it => not is_plain(sums, contents, it.cell)).map(it => (it.cell, false))
+    )
   }
 
   order
@@ -131,12 +162,13 @@ fn parts_first(sums: Sums) -> List<Cell> {
 // Finds why a total has no tally, by following its parts that have none.
 fn obstacle(sums: Sums, tallies: Map<Cell, Tally>, total: Cell) -> Fault {
   var seen = Set<Cell>(), figure = total
-  while sums[figure].first_where(term => not tallies.has(term.cell)) is some(term) {
+  while sums[figure].first_where(term => sums.has(term.cell) and not tallies.has(term.cell))
+      is some(term) {
     seen.add(figure)
     figure = term.cell
     if seen.has(figure) { return Fault { figure, is_circular: true } }
   }
 
-  repeated = sums[figure].filter_map(term => first_repeated(tallies[term.cell]))
+  repeated = sums[figure].filter_map(term => first_repeated(try tallies.get(term.cell)))
   Fault { figure: repeated.min() else panic("only a huge count overflows") }
 }

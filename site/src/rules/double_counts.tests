@@ -146,7 +146,8 @@ test "the faults are those that following every path finds" (
     if a == b and not has_circles { continue }
     (total, part) = if has_circles { (a, b) } else { (max(a, b), min(a, b)) }
     term = Term { cell: Cell { row: part, column: 0 }, sign: if is_added { 1 } else { -1 } }
-    sums.get_or_insert(Cell { row: total, column: 0 }, []).push(term)
+    edit terms = sums.get_or_insert(Cell { row: total, column: 0 }, [])
+    if not terms.any(it => it.cell == term.cell) { terms.push(term) }
   }
 
   found = double_counts(sums, Map())
