@@ -62,7 +62,7 @@ fn mostly_adds_up(report: Report, totals: [Cell], tidy: Tidy) -> Bool {
 
 fn mark(edit report: Report, suspect: Suspect) {
   sum = Sum { toward: suspect.toward, is_guessed: true }
-  for cell in suspect.cells { report.sheet.set_mark(cell, :total(sum)) }
+  for cell in suspect.cells { report.sheet.set_mark(cell, :total(copy sum)) }
 }
 
 fn suspects(report: Report, tidy: Tidy) -> List<Suspect> {

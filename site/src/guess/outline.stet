@@ -9,7 +9,8 @@ import ./wording { may_say_total, says_total, words_at }
 import ../rules/sheet { Sheet }
 
 // An indented total has the depth of its items, and so do any figures that are indented with it.
-// Every other label's depth is its indent. `wholes` has the parents whose members are all "of which" rows.
+// Every other label's depth is its indent. `wholes` has the parents whose members are all "of
+// which" rows.
 pub data Outline {
   depths: Map<Cell, Int> = Map(),
   parents: Set<Cell> = Set(),

@@ -75,7 +75,7 @@ fn fit_line(edit report: Report, line: Line, levels: [Level], notes: [Note]) -> 
 
   sample = line.cells.first_items(sample_size)
   enough = 2 * sample.size + 1
-  var best = line.sum, best_score = score(report, sample, line.sum, levels, notes)
+  var best = copy line.sum, best_score = score(report, sample, line.sum, levels, notes)
   for sum in candidates(line) {
     if best_score >= close_points * sample.size { break }
     points = score(report, sample, sum, levels, notes)
@@ -86,7 +86,7 @@ fn fit_line(edit report: Report, line: Line, levels: [Level], notes: [Note]) -> 
     }
   }
 
-  for cell in line.cells { report.sheet.set_mark(cell, :total(best)) }
+  for cell in line.cells { report.sheet.set_mark(cell, :total(copy best)) }
 
   best_score >= enough
 }

@@ -10,6 +10,14 @@ const columns: List<Text> = [
 ]
 
 pub fn flat_checks(report: Report, checks: [Check]) -> Flat {
+  claim result.rows.size == checks.size
+
+  // No sum or difference is written that took a missing part for zero.
+  claim every i, check in checks {
+    (result.rows[i][2] == :missing) == (check.added is none or not check.gaps.is_empty())
+      and (result.rows[i][3] == :missing) == (result.rows[i][2] == :missing or check.stated is none)
+  }
+
   Flat { columns, rows: checks.map(check => row_for(report, check)) }
 }
 

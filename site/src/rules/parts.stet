@@ -58,7 +58,7 @@ spec fn is_part(
 }
 
 // Whether a cell is where one of these rows or columns meets a total's own column or row.
-pub spec fn is_in_lines(total: Cell, choice: Choice, lines: [Index], cell: Cell) -> Bool {
+spec fn is_in_lines(total: Cell, choice: Choice, lines: [Index], cell: Cell) -> Bool {
   match choice.lines {
     :rows => cell.column == total.column and lines.has(cell.row)
     :columns => cell.row == total.row and lines.has(cell.column)
@@ -70,6 +70,18 @@ pub data Parts { cells: List<Cell> = [], subtracted: List<Cell> = [] }
 
 // A chosen part is one however it's marked, so that a total can't pass by leaving it out.
 pub fn chosen_parts(sheet: Sheet, total: Cell, choice: Choice) -> Parts {
+  claim every cell: Cell {
+    if sheet.has(total) {
+      is_chosen = is_in_lines(total, choice, choice.added, cell)
+        or is_in_lines(total, choice, choice.subtracted, cell)
+      result.cells.has(cell) == (sheet.has(cell) and is_chosen)
+        and result.subtracted.has(cell)
+          == (sheet.has(cell) and is_in_lines(total, choice, choice.subtracted, cell))
+    }
+  }
+
+  claim result.cells.all_distinct(part => part)
+
   line = if choice.lines == :rows { sheet.column(total.column) } else { sheet.row(total.row) }
   cells = line.filter(cell => {
     choice.added.has(cell.line(choice.lines)) or choice.subtracted.has(cell.line(choice.lines))

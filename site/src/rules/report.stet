@@ -239,7 +239,9 @@ pub fn Report.carried_to(self, fresh: Report) -> Report {
   claim result.is_rounded == @is_rounded and result.level_settings == @level_settings
   claim result.brackets == @brackets and result.first_drafted_note == @first_drafted_note
   claim result.of_which == @of_which
-  claim result.decisions.size == 0 and result.settled_rows.size == 0 and result.acceptances.size == 0
+  claim result.decisions.size == 0
+    and result.settled_rows.size == 0
+    and result.acceptances.size == 0
 
   // The decimal mark is only settled for the new table if a person had settled it.
   claim result.decimal_mark_by == if @decimal_mark_by == :person { :person } else { :page }

@@ -8,7 +8,7 @@ import ./lone_cells { doubtful_titles, idle_titles, is_idle_title }
 import ./number { DecimalMark, Number }
 import ./records { Record, Tidy, is_open }
 import ./report { Report, RowKind }
-import ./totals { Check }
+import ./totals { Check, Verdict }
 
 pub type Trouble =
   | rivals(List<Cell>)
@@ -91,8 +91,9 @@ pub fn concerns(report: Report, tidy: Tidy, checks: [Check]) -> List<Concern> {
 
   // A total is listed unless it has passed, isn't a sum or has been accepted.
   claim every cell: Cell {
-    is_listed(result, :wrong_total, cell)
-      == any check in checks { check.cell == cell and check.verdict == :differs and not is_accepted(report, check) }
+    is_listed(result, :wrong_total, cell) == any check in checks {
+      check.cell == cell and check.verdict == :differs and not is_accepted(report, check)
+    }
   }
 
   claim every cell: Cell {
@@ -102,7 +103,8 @@ pub fn concerns(report: Report, tidy: Tidy, checks: [Check]) -> List<Concern> {
 
   claim every cell: Cell {
     is_listed(result, :unchecked_total, cell) == any check in checks {
-      check.cell == cell and check.verdict is not :agrees | :within_rounding | :differs | :counted_twice | :not_a_sum
+      check.cell == cell
+        and check.verdict is not :agrees | :within_rounding | :differs | :counted_twice | :not_a_sum
         and not is_accepted(report, check)
     }
   }
@@ -114,10 +116,9 @@ pub fn concerns(report: Report, tidy: Tidy, checks: [Check]) -> List<Concern> {
       == (report.sheet.mark_at(cell) == :unmarked and figure.reading is :number(_))
   }
 
-  twice = checks.filter(check => check.verdict == :counted_twice)
-  open = checks.filter(check => not is_accepted(report, check))
-  wrong = open.filter(check => check.verdict == :differs)
-  unchecked = open.filter(check => check.verdict is :incomplete | :unstated | :no_parts)
+  twice = totals_with(report, checks, [:counted_twice])
+  wrong = totals_with(report, checks, [:differs])
+  unchecked = totals_with(report, checks, [:incomplete, :unstated, :no_parts])
   unread = tidy.records.filter(record => is_unread(report, tidy, record))
   unexplained =
     tidy.records.filter(record => record.markers.any(it => not is_explained(it, tidy.notes)))
@@ -127,25 +128,47 @@ pub fn concerns(report: Report, tidy: Tidy, checks: [Check]) -> List<Concern> {
   others: List<Concern> = [
     Concern { trouble: :two_readings, cells: with_two_readings(report, tidy.notes) },
     Concern { trouble: :marker_or_number, cells: markers_or_numbers(report, tidy.notes) },
-    Concern { trouble: :counted_twice, cells: twice.map(check => check.cell) },
-    Concern { trouble: :wrong_total, cells: wrong.map(check => check.cell) },
+    Concern { trouble: :counted_twice, cells: twice },
+    Concern { trouble: :wrong_total, cells: wrong },
     Concern { trouble: :doubtful_title, cells: titles },
     Concern { trouble: :idle_title, cells: idle },
     Concern { trouble: :doubtful_note, cells: unsettled(report, notes, :footnote) },
-    Concern { trouble: :unchecked_total, cells: unchecked.map(check => check.cell) },
+    Concern { trouble: :unchecked_total, cells: unchecked },
     Concern { trouble: :left_out, cells: left_out(report, tidy) },
     Concern { trouble: :same_headings, cells: look_alikes(tidy) },
     Concern { trouble: :not_a_number, cells: unread.map(record => record.cell) },
     Concern { trouble: :unexplained_marker, cells: unexplained.map(record => record.cell) },
   ]
 
-  // This keeps the search through so long a list short.
-  prove every cell: Cell {
-    is_listed(others, :wrong_total, cell) == wrong.any(check => check.cell == cell)
+  after_disputes(tidy, others)
+}
+
+// Puts the undecided values first, and drops the concerns that have no cells.
+fn after_disputes(tidy: Tidy, others: [Concern]) -> List<Concern> {
+  proved require every other in others { other.trouble is not :rivals(_) }
+  claim every dispute: Dispute {
+    is_listed(result, :rivals(dispute.rivals), dispute.cell) == is_open(tidy.records, dispute)
+  }
+
+  claim every trouble: Trouble {
+    every cell: Cell {
+      trouble is :rivals(_) or is_listed(result, trouble, cell) == is_listed(others, trouble, cell)
+    }
   }
 
   tidy.disputes().map((rivals, cells) => Concern { trouble: :rivals(rivals), cells })
     + others.filter(concern => not concern.cells.is_empty())
+}
+
+// The totals that have one of these verdicts, and haven't been accepted.
+fn totals_with(report: Report, checks: [Check], verdicts: [Verdict]) -> List<Cell> {
+  claim every cell: Cell {
+    result.has(cell) == any check in checks {
+      check.cell == cell and verdicts.has(check.verdict) and not is_accepted(report, check)
+    }
+  }
+
+  checks.filter(it => verdicts.has(it.verdict) and not is_accepted(report, it)).map(it => it.cell)
 }
 
 fn unsettled(report: Report, cells: [Cell], kind: RowKind) -> List<Cell> {
@@ -193,6 +216,11 @@ fn is_unread(report: Report, tidy: Tidy, record: Record) -> Bool {
 }
 
 fn left_out(report: Report, tidy: Tidy) -> List<Cell> {
+  claim every cell: Cell {
+    figure = report.figure_at(cell, tidy.notes)
+    result.has(cell) == (report.sheet.mark_at(cell) == :unmarked and figure.reading is :number(_))
+  }
+
   report.sheet.cells_marked(:unmarked)
     .filter(cell => { report.figure_at(cell, tidy.notes).reading is :number(_) })
 }

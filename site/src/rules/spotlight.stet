@@ -25,7 +25,9 @@ pub fn lights_for(cell: Cell, tidy: Tidy, checks: [Check]) -> Map<Cell, Light> {
   claim if every record in tidy.records { record.cell != cell }
       and checks.first_where(it => it.cell == cell) is some(check) {
     every other: Cell { result.has(other) == check.parts.has(other) }
-      and every part in check.parts { result.get(part)?.is_subtracted == check.subtracted.has(part) }
+      and every part in check.parts {
+        result.get(part)?.is_subtracted == check.subtracted.has(part)
+      }
   }
 
   if tidy.record_at(cell) is some(record) { return headings_of(record) }

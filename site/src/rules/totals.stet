@@ -1,6 +1,6 @@
 // Checks each total against its parts.
 import ./cell { Cell }
-import ./double_counts { Fault, Sums, Term, double_counts }
+import ./double_counts { Fault, Sums, Term, counts_once, double_counts, has_each_part_once }
 import ./figure { Figure }
 import ./footnotes { Note }
 import ./headings { Level }
@@ -58,13 +58,26 @@ pub fn check_all(report: Report, levels: [Level], notes: [Note]) -> List<Check> 
       and checked == check(report, checked.cell, sum, levels, notes).with_fault(checked.fault)
   }
 
+  // Unless that's its verdict, a total counts nothing twice and leads in no circle.
+  claim any sums: Sums {
+    are_sums_of(sums, report, result) and every checked in result {
+      checked.verdict == :counted_twice
+        or not sums.has(checked.cell)
+        or counts_once(sums, report.of_which.insides(report.sheet), checked.cell)
+    }
+  }
+
   checks = report.sheet.cells_marked(:total).map(cell => {
     :total(sum) = report.sheet.mark_at(cell) else panic("it's marked as a total")
     check(report, cell, sum, levels, notes)
   })
 
-  faults = double_counts(sums_in(report, checks), report.of_which.insides(report.sheet))
-  checks.map(it => it.with_fault(faults.get(it.cell)))
+  sums = sums_in(report, checks)
+  faults = double_counts(sums, report.of_which.insides(report.sheet))
+  judged = checks.map(it => it.with_fault(faults.get(it.cell)))
+  prove judged.map(it => it.cell) == report.sheet.cells_marked(:total)
+  prove are_sums_of(sums, report, judged)
+  judged
 }
 
 // A fault overrules the arithmetic.
@@ -72,16 +85,51 @@ fn Check.with_fault(self, fault: Fault?) -> Check {
   Check { ..self, fault, verdict: if fault is none { @verdict } else { :counted_twice } }
 }
 
+// Whether `sums` has just the totals that have figures among their parts, with those and their
+// signs.
+spec fn are_sums_of(sums: Sums, report: Report, checks: [Check]) -> Bool {
+  (every total, _ in sums {
+    any it in checks { it.cell == total }
+  })
+    and every it in checks {
+      every term: Term {
+        (sums.get(it.cell)?.has(term) == true) == is_term(report, it.parts, it.subtracted, term)
+      }
+    }
+}
+
+spec fn is_term(report: Report, parts: [Cell], subtracted: [Cell], term: Term) -> Bool {
+  parts.has(term.cell)
+    and report.sheet.mark_at(term.cell) is :value | :total(_)
+    and (term.sign == -1) == subtracted.has(term.cell)
+}
+
 fn sums_in(report: Report, checks: [Check]) -> Sums {
+  proved require checks.all_distinct(it => it.cell)
+  proved require every it in checks { it.parts.all_distinct(part => part) }
+  claim has_each_part_once(result) and are_sums_of(result, report, checks)
+
   var sums = Sums()
-  for it in checks {
-    terms = it.parts
-      .filter(part => report.sheet.mark_at(part) is :value | :total(_))
-      .map(part => Term { cell: part, sign: if it.subtracted.has(part) { -1 } else { 1 } })
+  for done, it in checks {
+    invariant has_each_part_once(sums) and are_sums_of(sums, report, checks[..done])
+
+    terms = terms_of(report, it)
     if not terms.is_empty() { sums[it.cell] = terms }
   }
 
   sums
+}
+
+fn terms_of(report: Report, checked: Check) -> List<Term> {
+  claim every term: Term {
+    result.has(term) == is_term(report, checked.parts, checked.subtracted, term)
+  }
+
+  claim if checked.parts.all_distinct(part => part) { result.all_distinct(term => term.cell) }
+
+  checked.parts
+    .filter(part => report.sheet.mark_at(part) is :value | :total(_))
+    .map(part => Term { cell: part, sign: if checked.subtracted.has(part) { -1 } else { 1 } })
 }
 
 spec fn figure_in(report: Report, cell: Cell, notes: [Note]) -> Number? {
@@ -118,6 +166,7 @@ pub fn check(report: Report, cell: Cell, sum: Sum, levels: [Level], notes: [Note
     :not_a_sum => result.parts.is_empty() and result.subtracted.is_empty()
   }
 
+  claim result.parts.all_distinct(part => part)
   claim (result.verdict == :not_a_sum) == (sum.makeup == :not_a_sum)
   claim result.verdict != :counted_twice
 
@@ -145,6 +194,11 @@ pub fn check(report: Report, cell: Cell, sum: Sum, levels: [Level], notes: [Note
 
   // The figures that are shown beside the verdict are the ones that it came from.
   claim result.cell == cell and result.stated == given
+  claim result.terms.size == result.parts.size and every i, part in result.parts {
+    units = part_in(report, part, notes)?.units
+    result.terms[i]?.units == if result.subtracted.has(part) { units.map(it => -it) } else { units }
+  }
+
   claim result.gaps == result.parts.filter(part => part_in(report, part, notes) is none)
   claim (result.added is none)
     == every part in result.parts { part_in(report, part, notes) is none }

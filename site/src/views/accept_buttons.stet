@@ -14,18 +14,22 @@ pub view AcceptButtons() {
   }
 
   if not @open.is_empty() {
-    <button on.click={
-      checks = copy @open
-      work.change(report => accept(edit report, checks))
-    }>
+    <button
+      on.click={
+        checks = copy @open
+        work.change(report => accept(edit report, checks))
+      }
+    >
       "Accept as printed{count(@open.size)}"
     </button>
   }
   if not @accepted.is_empty() {
-    <button on.click={
-      cells = copy @accepted
-      work.change(report => withdraw(edit report, cells))
-    }>
+    <button
+      on.click={
+        cells = copy @accepted
+        work.change(report => withdraw(edit report, cells))
+      }
+    >
       "Withdraw acceptance{count(@accepted.size)}"
     </button>
   }

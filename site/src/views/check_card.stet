@@ -4,7 +4,11 @@ import ../work
 import ./words { explain, parts_text, printed }
 
 pub view CheckCard(check: Check) {
-  <p class="alert" class.success={check.verdict.is_good()} class.danger={check.verdict.is_wrong() and not work.accepted.has(check.cell)}>
+  <p
+    class="alert"
+    class.success={check.verdict.is_good()}
+    class.danger={check.verdict.is_wrong() and not work.accepted.has(check.cell)}
+  >
     {explain(work.report, check)}
     if work.accepted.has(check.cell) { " You’ve accepted it as printed." }
   </p>

@@ -22,7 +22,13 @@ pub view ChoiceFields(total: Cell, choice: Choice, on.change: Choice) {
   }
 }
 
-view LinesField(label: Str, total: Cell, lines: Lines, chosen: List<Index>, on.change: List<Index>) {
+view LinesField(
+  label: Str,
+  total: Cell,
+  lines: Lines,
+  chosen: List<Index>,
+  on.change: List<Index>,
+) {
   var query = ""
   live options = matches(total, lines, chosen, @query).map(line => option_for(lines, line))
 

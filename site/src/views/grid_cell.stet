@@ -35,7 +35,9 @@ pub view GridCell(cell: Cell, layout: Layout) {
   >
     <div class="content" style.max-width="{@room}px">
       if work.verdicts.get(cell) is some(verdict) { <VerdictSign verdict={verdict}/> }
-      if @is_accepted { <span class="sign ok" role="img" aria-label="Accepted">"OK"</span> }
+      if @is_accepted {
+        <span class="sign ok" role="img" aria-label="Accepted">"OK"</span>
+      }
       if @light?.is_subtracted == true {
         <span class="sign minus" role="img" aria-label="Subtracted">"−"</span>
       }

@@ -14,6 +14,7 @@ pub view OfWhichForm() {
 view LinesBox(lines: Lines, picked: List<Index>) {
   // Selecting a whole row isn't a way to mean every column.
   if picked.is_empty() or picked.size == work.report.sheet.count_of(lines) { return }
+
   name = if picked.size == 1 {
     "{lines.noun} {work.report.line_name(lines, picked[0])}"
   } else {
@@ -32,6 +33,8 @@ view LinesBox(lines: Lines, picked: List<Index>) {
 
 view Wholes(cell: Cell) {
   if work.report.sheet.mark_at(cell) is not :value | :total(_) { return }
+
   wholes = work.report.wholes_of(cell).map(whole => work.report.address(whole))
+
   if not wholes.is_empty() { <small>"It’s inside {wholes.join(" and ")}."</small> }
 }

@@ -65,8 +65,11 @@ pub view TotalForm(cells: List<Cell>) {
 
 view MakeupFields(cells: List<Cell>, makeups: List<Makeup>) {
   live choices = makeups.filter_map(makeup => makeup.choice())
-  live chosen_lines: Lines? =
-    if @choices.size == makeups.size { shared(@choices.map(it => it.lines)) } else { none }
+  live chosen_lines: Lines? = if @choices.size == makeups.size {
+    shared(@choices.map(it => it.lines))
+  } else {
+    none
+  }
 
   fn set(makeup: Makeup) { change_sum(cells, it => it.makeup = makeup) }
 
@@ -80,7 +83,9 @@ view MakeupFields(cells: List<Cell>, makeups: List<Makeup>) {
     <button aria-pressed={shared(makeups) == :ordinary} on.click={set(:ordinary)}>
       "Ordinary sum"
     </button>
-    <button aria-pressed={shared(makeups) == :not_a_sum} on.click={set(:not_a_sum)}>"Not a sum"</button>
+    <button aria-pressed={shared(makeups) == :not_a_sum} on.click={set(:not_a_sum)}>
+      "Not a sum"
+    </button>
     for lines in Lines.all {
       <button
         aria-pressed={@chosen_lines == lines}

@@ -12,11 +12,11 @@ pub data TotalRow { position: Int, urgency: Int }
 pub TotalRow is fields.Fields
 
 table urgency(verdict: Verdict) -> Int {
-  :differs or :counted_twice                            => 0
+  :differs or :counted_twice            => 0
   :incomplete or :unstated or :no_parts => 1
   :within_rounding                      => 2
   :agrees                               => 3
-  :not_a_sum => 4
+  :not_a_sum                            => 4
 }
 
 pub view TotalsTable() {

@@ -53,7 +53,11 @@ pub fn parts_text(report: Report, check: Check) -> Text {
 
 fn blame(report: Report, fault: Fault) -> Text {
   name = report.address(fault.figure)
-  if fault.is_circular { "Its parts lead in a circle, through {name}." } else { "It counts {name} twice." }
+  if fault.is_circular {
+    "Its parts lead in a circle, through {name}."
+  } else {
+    "It counts {name} twice."
+  }
 }
 
 pub fn explain(report: Report, check: Check) -> Text {
