@@ -54,6 +54,10 @@ pub fn Sheet.row(self, row: Index) -> List<Cell> {
 }
 
 pub fn Sheet.column(self, column: Index) -> List<Cell> {
+  claim every cell: Cell {
+    result.has(cell) == (cell.column == column and cell.row < @height())
+  }
+
   Block { ..@whole(), left: column, right: column }.cells()
 }
 

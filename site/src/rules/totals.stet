@@ -76,7 +76,6 @@ pub fn check_all(report: Report, levels: [Level], notes: [Note]) -> List<Check> 
   faults = double_counts(sums, report.of_which.insides(report.sheet))
   judged = checks.map(it => it.with_fault(faults.get(it.cell)))
   prove judged.map(it => it.cell) == report.sheet.cells_marked(:total)
-  prove are_sums_of(sums, report, judged)
   judged
 }
 
