@@ -1,5 +1,5 @@
 import test_tabs { css, open_tab, role }
-import ./steps { cell, cells_with, facts_of, mark, review }
+import ./steps { cell, cells_with, check_lines, choose_parts, facts_of, mark, review }
 
 with test_tabs
 
@@ -60,6 +60,11 @@ test "the largest table can be drafted, checked and explored to its end" {
   expect tab.bounding_box(css("rect.selection")).overlaps(tab.bounding_box(cell("J2000")))
   expect facts_of(tab, "I1998")
     == ["Level 1 h I1", "Town Region 18 A1889", "Level 3 Town 109 A1998"]
+
+  choose_parts(tab, "J3:J111", "columns", "B", less: "C")
+  mark(tab, "A1:J2000", "Accept as printed (109 totals)")
+  checks = check_lines(tab)
+  expect checks.size == 2134 and checks[1] == "J3,7568,0,7568,Doesn’t add up,yes,B3,C3"
 
   mark(tab, "B3:I1000", "Headings")
   expect tab.is_visible("That would make more than 16 levels of headings.")

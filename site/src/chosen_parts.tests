@@ -130,3 +130,11 @@ test "Keep my marks keeps chosen parts, and Draft and Clear forget them" {
   mark(tab, "B8:C8", "Totals")
   expect tab.attribute("Ordinary sum", "aria-pressed") == "true"
 }
+
+test "a row of figures takes the chosen columns of the totals beside it" {
+  tab = start("|In|Out|Total\nHull|5|2|3\nYork\nRye|9|1|8", "Start with a draft")
+  choose_parts(tab, "D2 D4", "columns", "B", less: "C")
+  open_results(tab, "To review")
+  tab.click("It’s a row of figures")
+  expect facts_of(tab, "D3")[2] == "Parts B3 minus C3"
+}

@@ -1,7 +1,7 @@
 import test_tabs { BrowserTab, open_blank_tab, open_tab }
 import ./steps {
   cell, cells_with, mark, export_csv, exported, open_example, open_results, paste, record_lines,
-  review, start,
+  review, start, verdicts,
 }
 
 with test_tabs
@@ -140,4 +140,12 @@ test "a table that the version before answers saved still opens" {
   )
   tab.visit("/")
   expect record_lines(tab) == ["A1 1200"] and review(tab).size == 1
+}
+
+test "a total that was saved before parts could be chosen is an ordinary sum" {
+  tab = open_blank_tab()
+  total = `{"text":"7","mark":{"total":{"toward":"left","rank":"subtotal"}}}`
+  tab.store(:local, "report", `{"sheet":{"rows":[[{"text":"7","mark":"value"},` + total + "]]}}")
+  tab.visit("/")
+  expect verdicts(tab, "B1") == ["Adds up"]
 }

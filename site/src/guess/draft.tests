@@ -197,6 +197,7 @@ table Piece | text: Str {
   other     | "Looe*"
   indented  | "  Rye"
   total     | "Total"
+  of_which  | " of which"
 }
 
 test "any table can be drafted" (rows: List<List<Piece>>) {

@@ -163,3 +163,19 @@ test "the faults are those that following every path finds" (
     expect found.get(total) == twice.min().map(figure => Fault { figure })
   }
 }
+
+// The fourth row and the fourth column hold totals.
+test "wherever such rows and columns stand, ordinary totals count nothing twice" (
+  rows: List<Place>,
+  columns: List<Place>,
+  corner_adds_up: Bool,
+) {
+  var report = report_of("1|1|1|1|1|1\n".repeat(6))
+  for line in rows.filter(it => it != 3) { report.of_which.set(:rows, line, true) }
+  for line in columns.filter(it => it != 3) { report.of_which.set(:columns, line, true) }
+  paint(edit report.sheet, "A1:F6", :value)
+  paint(edit report.sheet, "A4:F4", :total(Sum { toward: :up }))
+  paint(edit report.sheet, "D1:D6", :total(Sum { toward: :left }))
+  if corner_adds_up { paint(edit report.sheet, "D4", :total(Sum { toward: :up })) }
+  expect faults(report).is_empty()
+}
