@@ -16,7 +16,8 @@ browser. It's written in Stet, whose pages are experimental.
    to unmark). Shift stretches a selection and Control adds to it. With a finger, tap a cell and then
    drag from it. *Draft* guesses all the marks, and Undo takes back any change.
 3. **Click a heading** to set its level and which way it reaches. Each level becomes a column.
-4. **Click a value** to light up its headings, or a total to light up its parts.
+4. **Click a value** to light up its headings, or a total to light up its parts and say what it's
+   made of.
 5. Go through **To review**, answer what it asks, and **Export** as CSV or JSON.
 
 *Keep my marks* lays the same marks over a new table of the same size, such as next month's. It
@@ -69,7 +70,8 @@ those that they subtract. Each takes the figures in its own column. Totals in on
   one with chosen columns is a total of its row.
 
 **Not a sum** is for a total such as an average or a share. It has no parts and isn't in To review.
-Other totals treat it as before.
+Other totals treat it as before. Like an accepted total, it's still asked about if its number has
+two readings.
 
 **Of which** marks the selected rows or columns. Each figure in such a row is inside its *whole*,
 the nearest value or total above it that isn't in another such row. For a column it's the nearest
@@ -78,14 +80,17 @@ to the left, so a figure that's in both has two wholes.
 - Its values yield records as usual. An ordinary total that runs through it passes over all of it,
   and one that runs along it adds it as usual. A total of *Of which* rows needs chosen parts.
 - Draft gives this mark where a heading begins with "of which", in any case, and to the rows that
-  are indented under it. Those rows don't make their whole a total.
+  are indented under it or start in a later column. Those rows don't make their whole a total, and
+  nor does a word such as "total" after "of which". A column's heading also marks the columns that
+  it spreads to on its right, except a total's, unless it's centered.
 
 **Counted twice** is the verdict of any total, whatever its arithmetic says, if following its parts
 down to their values leads in a circle, or on balance adds a value twice or subtracts it twice.
 
 - Following stops at a total that has no parts, such as one that's *Not a sum*, which then counts
   as a value does.
-- Counting a whole also counts the figures inside it, once each, unless its parts count them already.
+- Counting a whole also counts the figures inside it, once each, unless its parts count them
+  already. A total inside a whole stands for its values, unless it's worked out from the whole's own.
 
 **Accept as printed** takes the selected totals off To review, except those counted twice. They keep
 their verdicts. An acceptance lapses once the total's number, its parts, their signs or their
@@ -122,7 +127,7 @@ selection, and shows the answer, is only tested.
 **An exported row says what its cell does.**
 
 - Proved: its value is the number that was read from its own cell, and it has that cell's text,
-  headings and original address. A level's column is empty only if no heading of it governs the
+  headings, original address and any wholes. A level's column is empty only if no heading of it governs the
   value. Every row has every column, and no two columns share a name.
 - Only tested: reading a number and printing its digits, taking the markers off a heading, and
   writing the rows as CSV, as JSON or for a spreadsheet.
@@ -132,7 +137,7 @@ selection, and shows the answer, is only tested.
 - Proved: a record is blank just when its cell is, and its row then has no value. Text with no digit,
   such as a dash, is never a number. A marked blank is a total's part wherever a number would be, and
   a total that's blank or has a blank part is neither passed nor failed.
-- A blank with no mark is no part, so a total passes over it.
+- A blank with no mark is no part of an ordinary sum, which passes over it.
 
 **A value that two headings of one level claim is flagged.** A heading loses its claim only to one that
 reaches in the same direction and is plainly nearer: no farther by rows or by columns, and nearer by
@@ -146,16 +151,38 @@ one of them.
 - Only tested: which of two levels is the outer one, the buttons that decide, and the wording of
   `undecided`. You can export while values are flagged.
 
-**Totals are checked against their parts.** A total adds the values in its row or column and passes
-over lesser totals. A total of a line of totals adds those as they're printed.
+**Totals are checked against their parts.** An ordinary total adds the values in its row or column and
+passes over lesser totals. A total of a line of totals adds those as they're printed.
 
-- Proved: each total is checked once. Its parts are marked figures in its own row or column, on the
-  side that it adds, each taken once. No value is left out before the place where the sum ends,
-  unless you ask for just those with the same heading. It "adds up" just when it equals the exact sum
-  of the numbers read from its parts. Rounding excuses half a last digit per figure, and only if you
-  allow it. A total that differs or can't be checked is in To review, as is a number with no mark.
+- Proved: each total is checked once. An ordinary one's parts are marked figures in its own row or
+  column, on the side that it adds, each taken once, and none is in an *Of which* line that it runs
+  through. No other value is left out before the place where the sum ends, unless you ask for just
+  those with the same heading. Unless it's counted twice, it "adds up" just when it equals the exact
+  sum of the numbers read from its parts. Rounding excuses half a last digit per figure, and only if
+  you allow it. A total that's counted twice is in To review, and so is one that differs or can't be
+  checked until you accept it, and a number with no mark.
 - Only tested: which groups end a sum, which figures have the same heading, the rank of a cell where
   two lines of totals cross, and the size of a figure's last digit.
+
+**A total with chosen parts adds up only if it equals those added less those subtracted, each has a
+number, and nothing is counted twice.**
+
+- Proved: its parts are just the cells of the chosen lines in its own column or row, with their
+  signs. It adds up only if each is a value or a total with a number, and they come to its own. A
+  total that isn't "Counted twice" leads in no circle, and on balance adds or subtracts no value
+  twice, counting the values inside each whole. A figure's wholes are the ones described above.
+  Clicking a total lights just its parts, and tells apart those that are subtracted.
+- Only tested: that a total is only called "Counted twice" when it should be, which figure is named,
+  which values a whole counts through a total or another whole that's inside it, and which lines
+  Draft marks as *Of which*.
+
+**An acceptance never changes a verdict, and never covers figures other than those that you accepted.**
+
+- Proved: every check comes out the same whatever has been accepted. An acceptance only covers a
+  total whose number, parts, signs and parts' numbers are those that were accepted, and never one
+  that's counted twice. Accepting and withdrawing change nothing else, and touch no other total.
+  In the downloaded checks, `computed` and `difference` are empty if a part has no number.
+- Only tested: that one which has lapsed doesn't come back, and the rest of the downloaded checks.
 
 **A figure that could be read as two numbers stays in To review until you've settled it.**
 
@@ -193,13 +220,14 @@ one of its blanks as a part adds up.**
 
 - Proved: that holds so long as the footnotes are the same. A new note that begins with `(1)` makes
   that text a marker, unless you've said that they're numbers. Every mark is carried over, with the
-  levels' settings, *Starts at*, *Numbers*, that answer and the rounding. No decision is, and no row
-  stays confirmed as a title or a footnote.
+  levels' settings, *Starts at*, *Numbers*, that answer and the rounding. That includes chosen parts,
+  *Not a sum* and *Of which*. No decision or acceptance is, and no row stays confirmed as a title or
+  a footnote.
 
 It's also proved that the page's guesses at sums never change one that you chose, and that Clear
-leaves no mark, decision or confirmed row. Everything else is only tested: reading pastes, the
-guesses themselves, the rest of To review, and saving. The limits on a table's size and on its levels
-are checked as you paste and mark.
+leaves no mark, decision, acceptance or confirmed row. Everything else is only tested: reading pastes,
+the guesses themselves, the rest of To review, and saving. The limits on a table's size and on its
+levels are checked as you paste and mark.
 
 ## A row that holds only a label
 
@@ -223,7 +251,7 @@ it's *doubtful*.
   or "Note", in any case and perhaps plural.
 - ***It's a title*** or ***It's a footnote*** takes a row off that list, and changes no mark.
 - ***It's a row of figures*** makes its cells in the figures' columns values, or totals in a column
-  of totals. Its label joins the level of those like it, as does a total that's indented under it,
+  of totals, made up as the nearest one is. Its label joins the level of those like it, as does a total that's indented under it,
   and heads only its own row. Sums that the page guessed under it are guessed again.
 
 The rule sees only the layout, so it has limits:
@@ -270,6 +298,8 @@ Each of these can give a wrong export while To review is empty.
   start further right.
 - Draft takes "Total" for a total, and words such as "All" or "Both" if at least half of the headings
   that are worded alike add up. It stops trying those after six wordings that don't.
+- *Add rows* and the fields like it offer the 50 nearest lines. Type a number, a letter or a heading
+  to find another.
 - A table can have 20,000 cells. At that size, each change takes a few seconds, or much longer if
   there are many thousands of row headings. Marking headings is refused if it would leave more than
   16 levels.
@@ -281,7 +311,7 @@ Each of these can give a wrong export while To review is empty.
 ## Stet's parts
 
 The page uses the starter's look, data_table, panes, undo, uploads, icons, dialog, toasts, tabs,
-menus, tooltips and shortcuts. The sheet and the preview of a paste don't use data_table or its grid,
-whose columns are the named fields of a record. A pasted sheet has no such fields, and needs several
+menus, tooltips, shortcuts and combobox. The sheet and the preview of a paste don't use data_table or
+its grid, whose columns are the named fields of a record. A pasted sheet has no such fields, and needs several
 blocks selected at once, text that runs over cells, and lines drawn across them. It does use that
 package's rules for the arrow keys. Files are dropped on the whole page, and not on a DropZone.
