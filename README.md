@@ -127,8 +127,8 @@ selection, and shows the answer, is only tested.
 **An exported row says what its cell does.**
 
 - Proved: its value is the number that was read from its own cell, and it has that cell's text,
-  headings, original address and any wholes. A level's column is empty only if no heading of it governs the
-  value. Every row has every column, and no two columns share a name.
+  headings, original address and any wholes. A level's column is empty only if no heading of it
+  governs the value. Every row has every column, and no two columns share a name.
 - Only tested: reading a number and printing its digits, taking the markers off a heading, and
   writing the rows as CSV, as JSON or for a spreadsheet.
 
@@ -151,8 +151,8 @@ one of them.
 - Only tested: which of two levels is the outer one, the buttons that decide, and the wording of
   `undecided`. You can export while values are flagged.
 
-**Totals are checked against their parts.** An ordinary total adds the values in its row or column and
-passes over lesser totals. A total of a line of totals adds those as they're printed.
+**Totals are checked against their parts.** An ordinary total adds the values in its row or column
+and passes over lesser totals. A total of a line of totals adds those as they're printed.
 
 - Proved: each total is checked once. An ordinary one's parts are marked figures in its own row or
   column, on the side that it adds, each taken once, and none is in an *Of which* line that it runs
@@ -225,9 +225,9 @@ one of its blanks as a part adds up.**
   a footnote.
 
 It's also proved that the page's guesses at sums never change one that you chose, and that Clear
-leaves no mark, decision, acceptance or confirmed row. Everything else is only tested: reading pastes,
-the guesses themselves, the rest of To review, and saving. The limits on a table's size and on its
-levels are checked as you paste and mark.
+leaves no mark, decision, acceptance or confirmed row. Everything else is only tested: reading
+pastes, the guesses themselves, the rest of To review, and saving. The limits on a table's size and
+on its levels are checked as you paste and mark.
 
 ## A row that holds only a label
 
@@ -251,8 +251,9 @@ it's *doubtful*.
   or "Note", in any case and perhaps plural.
 - ***It's a title*** or ***It's a footnote*** takes a row off that list, and changes no mark.
 - ***It's a row of figures*** makes its cells in the figures' columns values, or totals in a column
-  of totals, made up as the nearest one is. Its label joins the level of those like it, as does a total that's indented under it,
-  and heads only its own row. Sums that the page guessed under it are guessed again.
+  of totals, made up as the nearest one is. Its label joins the level of those like it, as does a
+  total that's indented under it, and heads only its own row. Sums that the page guessed under it
+  are guessed again.
 
 The rule sees only the layout, so it has limits:
 
@@ -311,7 +312,8 @@ Each of these can give a wrong export while To review is empty.
 ## Stet's parts
 
 The page uses the starter's look, data_table, panes, undo, uploads, icons, dialog, toasts, tabs,
-menus, tooltips, shortcuts and combobox. The sheet and the preview of a paste don't use data_table or
-its grid, whose columns are the named fields of a record. A pasted sheet has no such fields, and needs several
-blocks selected at once, text that runs over cells, and lines drawn across them. It does use that
-package's rules for the arrow keys. Files are dropped on the whole page, and not on a DropZone.
+menus, tooltips, shortcuts and combobox. The sheet and the preview of a paste don't use data_table
+or its grid, whose columns are the named fields of a record. A pasted sheet has no such fields, and
+needs several blocks selected at once, text that runs over cells, and lines drawn across them. It
+does use that package's rules for the arrow keys. Files are dropped on the whole page, and not on a
+DropZone.

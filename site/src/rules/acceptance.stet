@@ -70,6 +70,10 @@ pub fn accept(edit report: Report, checks: [Check]) {
     }
   }
 
+  claim every cell, seen in before.acceptances {
+    report.acceptances.get(cell) == seen or any checked in checks { checked.cell == cell }
+  }
+
   claim if checks.all_distinct(it => it.cell) {
     every checked in checks {
       if checked.verdict is :differs | :incomplete | :unstated | :no_parts {
