@@ -21,9 +21,9 @@ browser. It's written in Stet, whose pages are experimental.
 5. Go through **To review**, answer what it asks, and **Export** as CSV or JSON.
 
 *Keep my marks* lays the same marks over a new table of the same size, such as next month's. It
-goes by position, so check that no row has moved. It keeps *Starts at*, *Numbers*, the rounding
-and your answers about figures too, but no answer about a row and no acceptance. The other two ways
-to start guess *Numbers*.
+goes by position, so check that no row has moved. It keeps *Starts at*, *Numbers*, the rounding,
+the symbols for zero and your answers about figures too, but no answer about a row and no
+acceptance. The other two ways to start guess *Numbers*.
 
 *Bring back the replaced table* swaps the open table with the last one that an example or a paste
 replaced, even after a reload. An example that you haven't changed isn't kept. If the browser has no
@@ -55,6 +55,24 @@ use *Copy for a spreadsheet*, which defuses formulas.
 | `verdict`, `accepted` | The verdict as the page words it, and `yes` or nothing |
 | `added`, `subtracted` | The original addresses of its parts, with spaces between them |
 
+## A dash that means zero
+
+Select any cells, even the whole table, and click *Read as zero* in the side panel. The symbols of
+the selected values and totals that have no number then mean zero, in every value and total of the
+table. The page never guesses one.
+
+- A cell's *symbol* is its text without its footnote markers, in any letter case. Different dashes
+  are different symbols. One that a note explains, as `— Nil` does, can be chosen like any other.
+- A blank has no symbol, and nor has a cell with only a marker, such as `*` or `(1)`. Nor has one
+  with a digit of any kind, such as `<5` or `½`.
+- Such a record has the `value` 0 and the `value_type` `number`, with its `as_written` and footnotes
+  as before. The sheet shows "= 0" beside it.
+- Totals are checked with that zero. It's exact, so it adds nothing to the allowance for rounding.
+- Choosing or removing a symbol changes no mark. An acceptance lapses if it changes a number in that
+  total.
+- *This table* lists the symbols, and you can remove each. They're saved, and Undo takes a change
+  back. Draft, Clear and Keep my marks keep them, and the other ways to start have none.
+
 ## What a total is made of
 
 You say all of this in the side panel. It's saved, and Undo takes it back. Draft and Clear forget
@@ -78,11 +96,16 @@ the nearest value or total above it that isn't in another such row. For a column
 to the left, so a figure that's in both has two wholes.
 
 - Its values yield records as usual. An ordinary total that runs through it passes over all of it,
-  and one that runs along it adds it as usual. A total of *Of which* rows needs chosen parts.
+  and one that runs along it adds it as usual.
+- A total that's in an *Of which* column itself, and adds across only the figures with the same
+  heading, takes them from such columns too. So "of which women" under "Total" adds the other "of
+  which women" columns. Rows go likewise. Any other total of such lines needs chosen parts.
 - Draft gives this mark where a heading begins with "of which", in any case, and to the rows that
   are indented under it or start in a later column. Those rows don't make their whole a total, and
   nor does a word such as "total" after "of which". A column's heading also marks the columns that
   it spreads to on its right, except a total's, unless it's centered.
+- Draft takes such a line for a total if "Total" spreads over it from an earlier row or column of
+  headings, and there's another like it to add. One that just follows "Total" in a list holds values.
 
 **Counted twice** is the verdict of any total, whatever its arithmetic says, if following its parts
 down to their values leads in a circle, or on balance adds a value twice or subtracts it twice.
