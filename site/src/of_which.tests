@@ -1,7 +1,7 @@
 import test_tabs { css }
 import ./steps {
-  cell, cells_with, choose_parts, export_csv, exported, facts_of, listed, paste, pick, record_lines,
-  select, start, verdicts,
+  cell, cells_with, check_lines, choose_parts, export_csv, exported, facts_of, listed, paste, pick,
+  record_lines, select, start, verdicts,
 }
 
 with test_tabs
@@ -95,4 +95,22 @@ test "an of which column may be subtracted from its whole, but not added to it" 
   expect verdicts(tab, "E2:E3") == ["Adds up", "Doesn’t add up"]
   expect facts_of(tab, "E3") == ["The table says 21", "Sum of 3 parts 12", "Parts B3, D3 minus C3"]
   expect tab.is_visible("It’s 9 more than its parts.")
+}
+
+const table_w = """
+  |Doctors||Nurses||Total
+  |All|of which women|All|of which women|All|of which women
+  Hull|10|4|20|15|30|19
+  York|8|3|12|9|20|12
+  """
+
+test "a total of the of which women columns adds those" {
+  tab = start(table_w, "Start with a draft")
+  expect record_lines(tab).size == 8 and listed(tab) == ""
+  expect check_lines(tab)[1..] == [
+    "F3,30,30,0,Adds up,,B3 D3,",
+    "G3,19,19,0,Adds up,,C3 E3,",
+    "F4,20,20,0,Adds up,,B4 D4,",
+    "G4,12,12,0,Adds up,,C4 E4,",
+  ]
 }

@@ -1,5 +1,6 @@
 import ./flat { Flat }
 import ./helpers { addresses, at, head, paint, report_of }
+import ./cell { Direction }
 import ./mark { Sum }
 import ./records { Tidy }
 import ./report { Report }
@@ -50,4 +51,40 @@ test "a value in such a column doesn't hide that its row is one of subtotals" {
   paint(edit report.sheet, "C1:C3", :total(Sum { toward: :left }))
   paint(edit report.sheet, "C4", :total(Sum { toward: :up, rank: :total }))
   expect parts(report).last() == "C1 C3"
+}
+
+test "a total takes figures from such lines only if it's in one and keeps to its heading" {
+  (is_in_one, same_heading, expected) =
+    each((true, true, "2 3 5"), (true, false, "1 3"), (false, true, "3"), (false, false, "1 3"))
+
+  lines = each(Lines.rows, :columns)
+  headings = ["All", "Women", "Women", "Men", "Women*", "Women"]
+  (text, labels, toward, place) = match lines {
+    :rows => (headings.map(it => "{it}|1").join("\n"), "A1:A6", Direction.right, "B6")
+    :columns => (headings.join("|") + "\n1|1|1|1|1|1", "A1:F1", Direction.down, "F2")
+  }
+
+  var report = figures(text)
+  head(edit report, "Sex", labels, toward, :straight)
+  for line in [1, 3, 4] { report.of_which.set(lines, line, true) }
+  report.of_which.set(lines, 5, is_in_one)
+  paint(edit report.sheet, place, :total(Sum { toward: lines.backward(), same_heading }))
+  expect check_all(report, [], [])[0].parts.map(it => "{it.line(lines) + 1}").join(" ") == expected
+}
+
+test "such a total stops at an earlier one with its heading" {
+  var report = figures("All|Women|Women|All|Women|Women\n9|4|4|8|3|3", columns: [1, 2, 4, 5])
+  head(edit report, "Sex", "A1:F1", :down, :straight)
+  paint(edit report.sheet, "C2 F2", :total(Sum { toward: :left, same_heading: true }))
+  expect parts(report) == ["B2", "E2"]
+}
+
+test "such a total is a subtotal of its column just if its own parts are" {
+  var report = figures("All|Women|Women\n5|1|1\n5|1|1\n7|2|2\n12|3|3", columns: [1, 2])
+  head(edit report, "Sex", "A1:C1", :down, :straight)
+  paint(edit report.sheet, "C2:C4", :total(Sum { toward: :left, same_heading: true }))
+  paint(edit report.sheet, "C5", :total(Sum { toward: :up, rank: :total }))
+  (subtotal, expected) = each(("B3", "C2 C4"), ("A3", "C2 C3 C4"))
+  paint(edit report.sheet, subtotal, :total(Sum { toward: :up }))
+  expect parts(report).last() == expected
 }

@@ -6,17 +6,22 @@ import ./mark { Choice, Rank, Sum }
 import ./report { Report }
 import ./sheet { Sheet }
 
-spec fn is_passed_over(report: Report, cell: Cell, toward: Direction) -> Bool {
+spec fn is_of_which(report: Report, cell: Cell, toward: Direction) -> Bool {
   match toward {
     :up | :down => report.of_which.rows.has(cell.row)
     :left | :right => report.of_which.columns.has(cell.column)
   }
 }
 
+spec fn is_passed_over(report: Report, total: Cell, sum: Sum, cell: Cell) -> Bool {
+  is_of_which(report, cell, sum.toward)
+    and not (sum.same_heading and is_of_which(report, total, sum.toward))
+}
+
 spec fn is_of_its_kind(report: Report, total: Cell, sum: Sum, notes: [Note], cell: Cell) -> Bool {
   sheet = report.sheet
   sheet.mark_at(cell) is :value | :total(_)
-    and not is_passed_over(report, cell, sum.toward)
+    and not is_passed_over(report, total, sum, cell)
     and (not sum.same_heading
       or label_of(sheet, cell, sum.toward, notes) == label_of(sheet, total, sum.toward, notes))
 }
@@ -113,18 +118,25 @@ pub fn parts_of(
     }
   }
 
-  // Whatever the helpers say, no value short of a part is skipped unless it's "of which", and
-  // nothing counts twice through such a line or through a subtotal in the same line.
+  // Whatever the helpers say, no value short of a part is skipped unless it's "of which". Only a
+  // total in a like line takes such a figure, and none takes a subtotal in the same line.
   claim every part in result {
     every cell: Cell {
       is_nearer = 0 < total.steps_to(cell, sum.toward) < total.steps_to(part, sum.toward)
       if is_nearer and report.sheet.mark_at(cell) == :value {
-        result.has(cell) or sum.same_heading or is_passed_over(report, cell, sum.toward)
+        result.has(cell) or sum.same_heading or is_of_which(report, cell, sum.toward)
       }
     }
   }
 
-  claim every part in result { not is_passed_over(report, part, sum.toward) }
+  claim every part in result {
+    if is_of_which(report, part, sum.toward) {
+      is_of_which(report, total, sum.toward)
+        and sum.same_heading
+        and label_of(report.sheet, part, sum.toward, notes)
+          == label_of(report.sheet, total, sum.toward, notes)
+    }
+  }
 
   claim every part in result {
     if report.sheet.mark_at(part) is :total(its) {
@@ -157,7 +169,7 @@ pub fn parts_of(
 
     cell = next
     if sheet.mark_at(cell) is not :value | :total(_) { continue }
-    if report.of_which.covers(cell, sum.toward.crosses()) { continue }
+    if passes_over(report, total, sum, cell) { continue }
     if sum.same_heading and label_of(sheet, cell, sum.toward, notes) != label { continue }
     if not bounds.all(group => groups_of(report, cell, groupings).has(group)) { break }
     match rank_along(report, cell, sum.toward) {
@@ -167,6 +179,13 @@ pub fn parts_of(
   }
 
   parts.sorted()
+}
+
+// A sum passes over "of which" lines, unless it's in one itself and keeps to its own heading.
+fn passes_over(report: Report, total: Cell, sum: Sum, cell: Cell) -> Bool {
+  lines = sum.toward.crosses()
+  report.of_which.covers(cell, lines)
+    and not (sum.same_heading and report.of_which.covers(total, lines))
 }
 
 // Nothing that `is_part` asks of a cell depends on what the figures say, so a blank is taken just
@@ -242,8 +261,14 @@ fn rank_along(report: Report, cell: Cell, toward: Direction) -> Rank? {
   own = try sheet.mark_at(cell).sum()
   if own.bearing().is_along(toward) { return own.rank }
 
-  first_part = try sheet.seek(cell, own.bearing(), it => match sheet.mark_at(it) {
-    _ if report.of_which.covers(it, own.bearing().crosses()) => false
+  // Chosen parts have no regard to headings.
+  across = Sum {
+    toward: own.bearing(),
+    same_heading: own.same_heading and own.makeup.choice() is none,
+  }
+
+  first_part = try sheet.seek(cell, across.toward, it => match sheet.mark_at(it) {
+    _ if passes_over(report, cell, across, it) => false
     :total(other) => other.bearing().is_along(toward)
     else => sheet.mark_at(it) == :value
   })
