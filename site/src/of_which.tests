@@ -1,7 +1,7 @@
 import test_tabs { css }
 import ./steps {
-  cell, cells_with, check_lines, choose_parts, export_csv, exported, facts_of, listed, paste, pick,
-  record_lines, select, start, verdicts,
+  cell, cells_with, check_lines, choose_parts, export_csv, exported, facts_of, listed, mark, paste,
+  pick, record_lines, select, start, verdicts,
 }
 
 with test_tabs
@@ -113,4 +113,14 @@ test "a total of the of which women columns adds those" {
     "F4,20,20,0,Adds up,,B4 D4,",
     "G4,12,12,0,Adds up,,C4 E4,",
   ]
+}
+
+test "in a list, an of which row that's marked as a total adds the rows like it" {
+  women = "\n  of which women"
+  tab = start(
+    "|Hull\nDoctors|10{women}|4\nNurses|20{women}|15\nTotal|30{women}|19",
+    "Start with a draft",
+  )
+  mark(tab, "B7", "Totals")
+  expect check_lines(tab)[1..] == ["B6,30,30,0,Adds up,,B2 B4,", "B7,19,19,0,Adds up,,B3 B5,"]
 }

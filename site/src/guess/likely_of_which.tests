@@ -56,6 +56,38 @@ test "such a column under Total holds values, unless there are others like it" {
   expect drafted(repeated).sheet.cells_marked(:total).map(it => it.address()) == ["F3", "G3"]
 }
 
+fn sums_in(text: Str) -> List<Text> { outcome(drafted(text)).filter(it => it.has('=')) }
+
+test "the total of such columns is found on either side of them, and in a row of totals" {
+  columns = "\n" + "|All|of which women".repeat(3)
+  expect sums_in("|Total||Doctors||Nurses{columns}\nHull|30|19|10|4|20|15")
+    == ["B3 = D3 F3", "C3 = E3 G3"]
+
+  rows = "\nHull|10|4|20|15|30|19\nYork|8|3|12|9|20|12\nTotal|18|7|32|24|50|31"
+  expect sums_in("|Doctors||Nurses||Total{columns}{rows}").filter(it => it.starts_with("G"))
+    == ["G3 = C3 E3", "G4 = C4 E4", "G5 = G3 G4"]
+}
+
+const staff_by_rows = """
+  ||Hull
+  Doctors|All|10
+  |of which women|4
+  Nurses|All|20
+  |of which women|15
+  Total|All|30
+  |of which women|19
+  """
+
+test "rows go likewise where their labels have a column of their own" {
+  expect outcome(drafted(staff_by_rows.replace("All", each("All", ""))))
+    == ["C2", "C3 in C2", "C4", "C5 in C4", "C6 = C2 C4", "C7 = C3 C5"]
+}
+
+test "such a row holds values if the only ones like it are under totals too" {
+  text = "||May\nHull||9\nTotal||9\n|of which men|2\nRye||5\nTotal||5\n|of which men|1"
+  expect outcome(drafted(text)) == ["C2", "C4 in C3", "C5", "C7 in C6", "C3 = C2", "C6 = C5"]
+}
+
 // What follows an item or a total.
 table Breakdown | lines: Str {
   nothing       | ""

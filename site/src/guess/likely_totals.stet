@@ -1,7 +1,7 @@
 // Picks out the values that are really totals, by their headings.
 import ../rules/cell { Cell, Direction, Index }
 import ../rules/mark { Sum }
-import ../rules/records { Tidy }
+import ../rules/records { Record, Tidy }
 import ../rules/report { Report }
 import ../rules/totals { check }
 import ./outline { Outline }
@@ -76,6 +76,7 @@ fn suspects(report: Report, tidy: Tidy) -> List<Suspect> {
   }
 
   lone = lone_of_which(report, headings)
+  addable = addable_rows(report, tidy, found)
   for record in tidy.records {
     governing = record.rulings.filter_map(ruling => ruling.heading())
     for heading in governing {
@@ -84,17 +85,43 @@ fn suspects(report: Report, tidy: Tidy) -> List<Suspect> {
       // Only the figures beside a group's label are its totals. The rest are its members.
       is_member = found[heading].toward == :down and heading.row != record.cell.row
 
-      // An "of which" line under "Total" holds values if that has figures of its own beside it, or
-      // if there's no line like it to add.
+      // An "of which" line under "Total" holds values if there's no line like it to add. So does a
+      // row that follows the total's own in a list, with no later column for its label.
       lines = found[heading].toward.crosses()
+      is_stacked =
+        label_of(record) is some(label) and label.column > heading.column and addable.has(label)
+      is_beside = found[heading].cells.first()?.row == heading.row
       is_inside = report.of_which.covers(record.cell, lines)
         and heading.line(lines) != record.cell.line(lines)
-        and (found[heading].cells.first()?.row == heading.row or governing.any(it => lone.has(it)))
+        and ((is_beside and not is_stacked) or governing.any(it => lone.has(it)))
       if not is_member and not is_inside { found[heading].cells.push(record.cell) }
     }
   }
 
   found.values()
+}
+
+// The last heading in a value's own row.
+fn label_of(record: Record) -> Cell? {
+  record.rulings
+    .filter_map(ruling => ruling.heading())
+    .filter(it => it.row == record.cell.row)
+    .max()
+}
+
+// The labels of the "of which" rows that are worded like one that's under no total.
+fn addable_rows(report: Report, tidy: Tidy, found: Map<Cell, Suspect>) -> Set<Cell> {
+  var labels = Set<Cell>(), parts = Set<Cell>()
+  for record in tidy.records {
+    if not report.of_which.covers(record.cell, :rows) { continue }
+    label = label_of(record) else continue
+    labels.add(label)
+    governing = record.rulings.filter_map(ruling => ruling.heading())
+    if not governing.any(it => found.get(it)?.toward == :up) { parts.add(label) }
+  }
+
+  wordings = Set.of(parts.map(it => words_at(report, it)))
+  labels.filter(it => wordings.has(words_at(report, it)))
 }
 
 // The "of which" headings that no other is worded like.
