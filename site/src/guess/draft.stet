@@ -18,6 +18,7 @@ pub fn without_marks(report: Report) -> Report {
   // An old decision mustn't settle a dispute between new marks.
   claim result.decisions.size == 0 and result.settled_rows.size == 0
   claim result.of_which.is_empty() and result.acceptances.size == 0
+  claim result.zero_symbols == report.zero_symbols
 
   var cleared = Report {
     ..copy report,

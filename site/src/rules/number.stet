@@ -25,10 +25,16 @@ pub fn DecimalMark.other(self) -> DecimalMark {
 pub type Places = Int where 0 <= it <= max_places
 
 // `units` counts in steps of the 18th decimal place, and `places` is how many were printed.
-pub data Number { units: i128, places: Places }
+// One that `is_exact` wasn't printed in digits, so it can't have been rounded.
+pub data Number { units: i128, places: Places, is_exact: Bool = false }
 
-// The size of a step in the last digit that was printed.
-pub fn Number.last_digit(self) -> i128 { 10.pow(max_places - @places) }
+// What a symbol such as a dash means, once a person has said so.
+pub const exact_zero = Number { units: 0, places: 0, is_exact: true }
+
+// The size of a step in the last digit that was printed, if any was.
+pub fn Number.last_digit(self) -> i128 {
+  if @is_exact { 0 } else { 10.pow(max_places - @places) }
+}
 
 // As a program would read it, such as -1234.50.
 pub fn Number.plain(self) -> Text {

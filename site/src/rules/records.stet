@@ -4,6 +4,7 @@ import ./figure { Figure, Reading }
 import ./footnotes { Label, Note, notes_in }
 import ./headings { Dispute, Level, Ruling, rulings }
 import ./report { Report }
+import ./zeros { figure_or_zero, reading_in }
 
 // `rulings` and `headings` have an item for each level. `markers` are the cell's own, and then
 // those of its headings.
@@ -61,9 +62,7 @@ pub fn Tidy.new(report: Report) -> Tidy {
   // What a record says is read from its own cell, and from the headings that were ruled its own.
   claim result.notes == notes_in(report.sheet)
   claim every record in result.records {
-    text = report.sheet.text_at(record.cell)
-    record.reading
-      == Figure(text, report.decimal_mark, result.notes, brackets: report.brackets).reading
+    record.reading == reading_in(report, record.cell, result.notes)
   }
 
   claim every record in result.records {
@@ -98,7 +97,7 @@ pub fn Tidy.new(report: Report) -> Tidy {
 }
 
 pub fn Record.new(report: Report, cell: Cell, levels: [Level], notes: [Note]) -> Record {
-  figure = report.figure_at(cell, notes)
+  figure = figure_or_zero(report, cell, notes)
   found = rulings(levels, cell, report.decisions)
   labels = found.map(ruling => {
     ruling.heading().map(it => Label.of_heading(report.sheet.text_at(it), notes))

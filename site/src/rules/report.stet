@@ -29,6 +29,8 @@ pub data Report {
   decimal_mark: DecimalMark = :point,
   decimal_mark_by: Chooser = :page,
   brackets: Brackets = :unasked,
+  // The symbols, such as a dash, that a person has said mean zero.
+  zero_symbols: Set<Text> = Set(),
   // Whether the figures were rounded before they were printed, so that totals may be a little out.
   is_rounded: Bool = false,
   // Draft took every row from this one down for a footnote.
@@ -46,6 +48,7 @@ pub fn Report.choose_decimal_mark(edit self, mark: DecimalMark) {
   @decimal_mark_by = :person
 }
 
+// What a cell says by itself, whatever the symbols for zero.
 pub fn Report.figure_at(self, cell: Cell, notes: [Note]) -> Figure {
   Figure(@sheet.text_at(cell), @decimal_mark, notes, brackets: @brackets)
 }
@@ -238,7 +241,7 @@ pub fn Report.carried_to(self, fresh: Report) -> Report {
   claim result.origin == @origin and result.decimal_mark == @decimal_mark
   claim result.is_rounded == @is_rounded and result.level_settings == @level_settings
   claim result.brackets == @brackets and result.first_drafted_note == @first_drafted_note
-  claim result.of_which == @of_which
+  claim result.of_which == @of_which and result.zero_symbols == @zero_symbols
   claim result.decisions.size == 0
     and result.settled_rows.size == 0
     and result.acceptances.size == 0

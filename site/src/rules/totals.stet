@@ -1,13 +1,13 @@
 // Checks each total against its parts.
 import ./cell { Cell }
 import ./double_counts { Fault, Sums, Term, counts_once, double_counts, has_each_part_once }
-import ./figure { Figure }
 import ./footnotes { Note }
 import ./headings { Level }
 import ./mark { Sum }
 import ./number { Number }
 import ./parts { Parts, chosen_parts, parts_of }
 import ./report { Report }
+import ./zeros { figure_or_zero, reading_in }
 
 pub table Verdict | label: Str {
   agrees          | "Adds up"
@@ -132,8 +132,7 @@ fn terms_of(report: Report, checked: Check) -> List<Term> {
 }
 
 spec fn figure_in(report: Report, cell: Cell, notes: [Note]) -> Number? {
-  figure = Figure(report.sheet.text_at(cell), report.decimal_mark, notes, brackets: report.brackets)
-  if figure.reading is :number(number) { number } else { none }
+  if reading_in(report, cell, notes) is :number(number) { number } else { none }
 }
 
 // A cell that's marked as neither a value nor a total has no number to give.
@@ -237,7 +236,7 @@ pub fn check(report: Report, cell: Cell, sum: Sum, levels: [Level], notes: [Note
 fn number_at(report: Report, cell: Cell, notes: [Note]) -> Number? {
   claim result == figure_in(report, cell, notes)
 
-  report.figure_at(cell, notes).reading.as_number()
+  figure_or_zero(report, cell, notes).reading.as_number()
 }
 
 // What a part brings to its total.
