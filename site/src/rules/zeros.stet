@@ -43,6 +43,12 @@ pub fn symbol_at(report: Report, cell: Cell, notes: [Note]) -> Text? {
   symbol_of(report.sheet.text_at(cell), notes)
 }
 
+pub fn is_read_as_zero(report: Report, cell: Cell, notes: [Note]) -> Bool {
+  not report.zero_symbols.is_empty()
+    and symbol_at(report, cell, notes) is some(symbol)
+    and report.zero_symbols.has(symbol)
+}
+
 pub fn read_as_zero(edit report: Report, cells: [Cell], notes: [Note]) {
   report.zero_symbols.extend(cells.filter_map(cell => symbol_at(report, cell, notes)))
 }

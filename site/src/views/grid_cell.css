@@ -29,7 +29,7 @@ td[aria-selected="true"] { touch-action: none }
 }
 
 .text { overflow: hidden; text-overflow: ellipsis }
-.blank { color: var(--muted-foreground); font-size: 11px }
+.blank, .zero { color: var(--muted-foreground); font-size: 11px }
 .arrow { font-size: 10px; font-weight: 400; opacity: 0.8 }
 
 .is-unmarked { --tint: 0% }

@@ -3,6 +3,7 @@ import ../rules/cell { Cell, Lines }
 import ../rules/mark { Mark }
 import ../rules/spotlight { Light }
 import ../rules/totals { Verdict }
+import ../rules/zeros { is_read_as_zero }
 import ../selected
 import ../work
 import ./layout { Layout, blanks_after, indent_width }
@@ -17,6 +18,7 @@ pub view GridCell(cell: Cell, layout: Layout) {
   live light: Light? = selected.lights.get(cell)
   live is_disputed = work.tidy.record_at(cell)?.is_disputed() else false
   live is_accepted = work.accepted.has(cell)
+  live is_zero = is_read_as_zero(work.report, cell, work.tidy.notes)
   live is_of_which = Lines.all.any(lines => work.report.of_which.covers(cell, lines))
 
   <td
@@ -49,6 +51,7 @@ pub view GridCell(cell: Cell, layout: Layout) {
         <span class="text" style.margin-left="{work.report.sheet.indent_at(cell) * indent_width}px">
           {@text}
         </span>
+        if @is_zero { <i class="zero">"= 0"</i> }
         if @mark is :heading(_, reach) {
           <span class="arrow" aria-hidden="true">{arrow(reach)}</span>
         }

@@ -9,6 +9,7 @@ import ./heading_form { HeadingForm }
 import ./of_which_form { OfWhichForm }
 import ./record_card { RecordCard }
 import ./total_form { TotalForm }
+import ./zero_symbols { ReadAsZero }
 
 pub view Inspector() {
   <section id="inspector" aria-label="The selection" tabindex="-1">
@@ -20,6 +21,7 @@ pub view Inspector() {
     } else {
       <ManyCells/>
     }
+    <ReadAsZero/>
     <AcceptButtons/>
     <Form/>
     <OfWhichForm/>

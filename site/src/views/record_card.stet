@@ -8,7 +8,12 @@ import ./words { tone }
 
 pub view RecordCard(record: Record) {
   match record.reading {
-    :number(number) => <p class="figure">{number.plain()}</p>
+    :number(number) => {
+      <p class="figure">{number.plain()}</p>
+      if number.is_exact {
+        <p>"It’s written “{work.report.sheet.text_at(record.cell)}”, which you read as zero."</p>
+      }
+    }
     :blank => {
       <p class="figure muted">"Blank"</p>
       <p>"Its record has no value. It’s never counted as zero."</p>

@@ -7,6 +7,7 @@ import ../rules/report { LevelSettings }
 import ../selected
 import ../work
 import ./words { arrow, shared, tone }
+import ./zero_symbols { ZeroSymbols }
 
 pub view Levels() {
   if work.tidy.levels.is_empty() { return }
@@ -98,6 +99,7 @@ pub view TableSettings() {
         "Read (1) as a number, not a marker"
       </label>
     }
+    <ZeroSymbols/>
   </section>
 }
 

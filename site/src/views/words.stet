@@ -37,11 +37,15 @@ pub fn printed(report: Report, number: Number?) -> Text {
   number?.printed(report.decimal_mark) else "—"
 }
 
-// The first few addresses, as in "B4, B5, B6 and 2 more".
+// The first few items, as in "B4, B5, B6 and 2 more".
+pub fn some_of<T>(items: [T], name: fn(T) -> Text) -> Text {
+  shown = items.first_items(4)
+  listed = shown.map(name).join(", ")
+  if shown.size == items.size { listed } else { "{listed} and {items.size - shown.size} more" }
+}
+
 pub fn some_addresses(report: Report, cells: [Cell]) -> Text {
-  shown = cells.first_items(4)
-  listed = shown.map(cell => report.address(cell)).join(", ")
-  if shown.size == cells.size { listed } else { "{listed} and {cells.size - shown.size} more" }
+  some_of(cells, cell => report.address(cell))
 }
 
 // A total's parts, as in "B2, B3 minus B7". Every one that's subtracted is named.
