@@ -138,6 +138,17 @@ pub proof fn kept_marks_read_alike(
   }
 }
 
+// Choosing or removing symbols adds or drops no record, and changes no printed number or footnote.
+pub proof fn symbols_leave_records_alone(report: Report, symbols: Set<Text>) {
+  spec before = Tidy(report)
+  spec after = Tidy(Report { ..report, zero_symbols: symbols })
+  claim after.records.size == before.records.size and every i, record in before.records {
+    printed = report.figure_at(record.cell, before.notes).reading
+    after.records[i] == Record { ..record, reading: after.records[i].reading }
+      and (printed == :text or (record.reading == printed and after.records[i].reading == printed))
+  }
+}
+
 pub fn Tidy.record_at(self, cell: Cell) -> read Record? {
   claim if result is some(found) { found.cell == cell and @records.has(found) }
   claim every it in @records {
