@@ -59,17 +59,20 @@ use *Copy for a spreadsheet*, which defuses formulas.
 
 Select any cells, even the whole table, and click *Read as zero* in the side panel. The symbols of
 the selected values and totals that have no number then mean zero, in every value and total of the
-table. The page never guesses one.
+table. The button shows while there's such a symbol to choose, and names them. The page never
+guesses one.
 
 - A cell's *symbol* is its text without its footnote markers, in any letter case. Different dashes
-  are different symbols. One that a note explains, as `— Nil` does, can be chosen like any other.
+  are different symbols. One that a note explains, as `— Nil` or `x Withheld` does, can be chosen
+  like any other.
 - A blank has no symbol, and nor has a cell with only a marker, such as `*` or `(1)`. Nor has one
   with a digit of any kind, such as `<5` or `½`.
 - Such a record has the `value` 0 and the `value_type` `number`, with its `as_written` and footnotes
   as before. The sheet shows "= 0" beside it.
 - Totals are checked with that zero. It's exact, so it adds nothing to the allowance for rounding.
-- Choosing or removing a symbol changes no mark. An acceptance lapses if it changes a number in that
-  total.
+- Choosing or removing a symbol changes no mark, but a total's acceptance lapses if one of its
+  figures gains or loses a zero. Later guesses at totals count the zeros. Guesses at the layout
+  don't, so Draft can still take a last row of "nil" for a footnote.
 - *This table* lists the symbols, and you can remove each. They're saved, and Undo takes a change
   back. Draft, Clear and Keep my marks keep them, and the other ways to start have none.
 
@@ -158,9 +161,25 @@ selection, and shows the answer, is only tested.
 **Blank cells never become zeros.**
 
 - Proved: a record is blank just when its cell is, and its row then has no value. Text with no digit,
-  such as a dash, is never a number. A marked blank is a total's part wherever a number would be, and
-  a total that's blank or has a blank part is neither passed nor failed.
+  such as a dash, is never a number unless you've chosen its symbol. A marked blank is a total's part
+  wherever a number would be, and a total that's blank or has a blank part is neither passed nor
+  failed.
 - A blank with no mark is no part of an ordinary sum, which passes over it.
+
+**A value or total with no number of its own is read as zero just when you've chosen its symbol.**
+
+- Proved: that holds in the records and in the checks, and the zero adds nothing to the allowance for
+  rounding. *Read as zero* adds just the symbols of the selected values and totals that have no
+  number, and changes nothing else. A blank has no symbol, and nor has text with a digit from 0 to 9
+  outside its markers.
+- Only tested: what a cell's symbol is, which means taking off its markers, ignoring case and finding
+  other kinds of digit. So are removing a symbol, that Draft keeps them, and that nothing else adds
+  one.
+
+**Choosing or removing a symbol adds or drops no record, and changes no printed number.**
+
+- Proved: whatever the symbols, the same cells have records, with the same headings and markers. A
+  value or total that has a number of its own is read as that number.
 
 **A value that two headings of one level claim is flagged.** A heading loses its claim only to one that
 reaches in the same direction and is plainly nearer: no farther by rows or by columns, and nearer by
@@ -178,12 +197,13 @@ one of them.
 and passes over lesser totals. A total of a line of totals adds those as they're printed.
 
 - Proved: each total is checked once. An ordinary one's parts are marked figures in its own row or
-  column, on the side that it adds, each taken once, and none is in an *Of which* line that it runs
-  through. No other value is left out before the place where the sum ends, unless you ask for just
-  those with the same heading. Unless it's counted twice, it "adds up" just when it equals the exact
-  sum of the numbers read from its parts. Rounding excuses half a last digit per figure, and only if
-  you allow it. A total that's counted twice is in To review, and so is one that differs or can't be
-  checked until you accept it, and a number with no mark.
+  column, on the side that it adds, each taken once. It takes those in the *Of which* lines that it
+  runs through just if it's in one itself, and keeps to its own heading. No other value is left out
+  before the place where the sum ends, unless you ask for just those with the same heading. Unless
+  it's counted twice, it "adds up" just when it equals the exact sum of the numbers read from its
+  parts. Rounding excuses half a last digit per printed number, and only if you allow it. A total
+  that's counted twice is in To review, and so is one that differs or can't be checked until you
+  accept it, and a number with no mark.
 - Only tested: which groups end a sum, which figures have the same heading, the rank of a cell where
   two lines of totals cross, and the size of a figure's last digit.
 
@@ -243,14 +263,14 @@ one of its blanks as a part adds up.**
 
 - Proved: that holds so long as the footnotes are the same. A new note that begins with `(1)` makes
   that text a marker, unless you've said that they're numbers. Every mark is carried over, with the
-  levels' settings, *Starts at*, *Numbers*, that answer and the rounding. That includes chosen parts,
-  *Not a sum* and *Of which*. No decision or acceptance is, and no row stays confirmed as a title or
-  a footnote.
+  levels' settings, *Starts at*, *Numbers*, that answer, the symbols for zero and the rounding. That
+  includes chosen parts, *Not a sum* and *Of which*. No decision or acceptance is, and no row stays
+  confirmed as a title or a footnote.
 
 It's also proved that the page's guesses at sums never change one that you chose, and that Clear
-leaves no mark, decision, acceptance or confirmed row. Everything else is only tested: reading
-pastes, the guesses themselves, the rest of To review, and saving. The limits on a table's size and
-on its levels are checked as you paste and mark.
+keeps the symbols for zero but leaves no mark, decision, acceptance or confirmed row. Everything else
+is only tested: reading pastes, the guesses themselves, the rest of To review, and saving. The limits
+on a table's size and on its levels are checked as you paste and mark.
 
 ## A row that holds only a label
 
@@ -339,4 +359,5 @@ menus, tooltips, shortcuts and combobox. The sheet and the preview of a paste do
 or its grid, whose columns are the named fields of a record. A pasted sheet has no such fields, and
 needs several blocks selected at once, text that runs over cells, and lines drawn across them. It
 does use that package's rules for the arrow keys. Files are dropped on the whole page, and not on a
-DropZone.
+DropZone. The symbols for zero aren't in a MultiSelect, since they're chosen in the sheet, and its
+field would have nothing to offer.
