@@ -137,9 +137,14 @@ Each answer takes one click, is saved, and can be undone.
 
 ## The rules, and what's proved
 
-The rules are in site/src/rules and site/src/guess, apart from the page's state and views. The
-proofs cover calls that return, and stop at the page: that it passes each rule the right table and
-selection, and shows the answer, is only tested.
+The rules are in site/src/rules and site/src/guess. All the proofs share these gaps:
+
+- **They take the marks as they stand.** Draft guesses which cells are values. Even when you mark by
+  hand, the page guesses how far a heading reaches and what a total adds. A wrong guess can give a
+  wrong export while To review is empty, as "Limits" and REVIEWS.md show.
+- **They start once a paste has been read, and stop at the page.** That the page passes each rule the
+  right table and selection, and shows the answer, is only tested.
+- They don't rule out a crash or a hang.
 
 **Each value yields exactly one record, and totals yield none.**
 
@@ -153,8 +158,9 @@ selection, and shows the answer, is only tested.
 **An exported row says what its cell does.**
 
 - Proved: its value is the number that was read from its own cell, and it has that cell's text,
-  headings, original address and any wholes. A level's column is empty only if no heading of it
-  governs the value. Every row has every column, and no two columns share a name.
+  headings, original address and any wholes. A level's column is empty only if none of its headings
+  claims the value, or you've yet to decide between rivals. Every row has every column, and no two
+  columns share a name.
 - Only tested: reading a number and printing its digits, taking the markers off a heading, and
   writing the rows as CSV, as JSON or for a spreadsheet.
 
@@ -164,7 +170,8 @@ selection, and shows the answer, is only tested.
   such as a dash, is never a number unless you've chosen its symbol. A marked blank is a total's part
   wherever a number would be, and a total that's blank or has a blank part is neither passed nor
   failed.
-- A blank with no mark is no part of an ordinary sum, which passes over it.
+- A blank here is a cell with nothing but white space. One that only looks empty, because it has a
+  zero-width space or transparent text, isn't covered, and can become a zero.
 
 **A value or total with no number of its own is read as zero just when you've chosen its symbol.**
 
@@ -185,9 +192,9 @@ selection, and shows the answer, is only tested.
 reaches in the same direction and is plainly nearer: no farther by rows or by columns, and nearer by
 one of them.
 
-- Proved: every marked heading that has text is in its level, and just those with a claim are counted,
-  given how far each spreads and where an inner group ends. Two or more stay flagged until you choose
-  among exactly those. Until then the value is in To review, its level's column is empty, and
+- Proved: every marked heading that has text claims just the values that it reaches, unless it loses
+  them in that way or its outer group has ended. A value with rivals stays flagged until you choose
+  among exactly those. While it's flagged it's in To review, its level's column is empty, and
   `undecided` has the address of each rival. Clicking a value lights just its headings and any
   undecided rivals.
 - Only tested: which of two levels is the outer one, the buttons that decide, and the wording of
@@ -196,16 +203,20 @@ one of them.
 **Totals are checked against their parts.** An ordinary total adds the values in its row or column
 and passes over lesser totals. A total of a line of totals adds those as they're printed.
 
-- Proved: each total is checked once. An ordinary one's parts are marked figures in its own row or
-  column, on the side that it adds, each taken once. It takes those in the *Of which* lines that it
-  runs through just if it's in one itself, and keeps to its own heading. No other value is left out
-  before the place where the sum ends, unless you ask for just those with the same heading. Unless
-  it's counted twice, it "adds up" just when it equals the exact sum of the numbers read from its
-  parts. Rounding excuses half a last digit per printed number, and only if you allow it. A total
-  that's counted twice is in To review, and so is one that differs or can't be checked until you
-  accept it, and a number with no mark.
-- Only tested: which groups end a sum, which figures have the same heading, the rank of a cell where
+- Proved, of its parts: an ordinary total takes each value on the side that it adds, once, up to where
+  its sum ends. If it's set to *Add only figures with the same heading*, it skips the others. It skips
+  the *Of which* lines that it runs through, unless it has that setting and is in such a line itself.
+- Proved, of its verdict: each total is checked once. Unless it's counted twice, it "adds up" just
+  when it equals the exact sum of its parts. Rounding excuses half a last digit per printed number,
+  and only if you allow it. A total that's counted twice is in To review. So is one that differs or
+  can't be checked, until you accept it.
+- Only tested: which groups end a sum, which figures have the same heading, the kind of total where
   two lines of totals cross, and the size of a figure's last digit.
+- "Adds up" doesn't say that those are the right parts. Until you set a sum yourself, the page looks
+  for a side, a kind and a same-heading setting that make it fit, so a wrong total can pass. Click
+  it to see its parts.
+- An ordinary sum passes over any cell with no mark. It's proved that To review lists such a cell if
+  it has a number. A blank, a dash or `<5` isn't listed.
 
 **A total with chosen parts adds up only if it equals those added less those subtracted, each has a
 number, and nothing is counted twice.**
@@ -231,9 +242,11 @@ number, and nothing is counted twice.**
 
 - Proved: while *Numbers* is a guess, just those values and totals are listed that the two settings
   read as different numbers. Keep my marks only leaves it settled if you had settled it. Until you
-  answer for `(1)`, just those in brackets are listed that have no number, and would have one if you
-  said that they're numbers.
+  answer for `(1)`, a figure in brackets is listed just if *They're numbers* would give it a number
+  that it lacks now.
 - Only tested: the readings themselves, the buttons, and that nothing else settles either question.
+- No other doubt is asked about. With notes (1) and (2), `$(1)` is read as -1, and `(2)(1)` as two
+  markers with no number, and neither is listed.
 
 **After *It's a row of figures*, each of the row's values yields exactly one record, and no total with
 one of its blanks as a part adds up.**
@@ -267,10 +280,11 @@ one of its blanks as a part adds up.**
   includes chosen parts, *Not a sum* and *Of which*. No decision or acceptance is, and no row stays
   confirmed as a title or a footnote.
 
-It's also proved that the page's guesses at sums never change one that you chose, and that Clear
+It's also proved that the search for sums that fit never changes one that you set, and that Clear
 keeps the symbols for zero but leaves no mark, decision, acceptance or confirmed row. Everything else
-is only tested: reading pastes, the guesses themselves, the rest of To review, and saving. The limits
-on a table's size and on its levels are checked as you paste and mark.
+is only tested, including the rest of To review, saving, and that *It's a row of figures* keeps the
+sums that you set in other rows. The limits on a table's size and on its levels are checked as you
+paste and mark.
 
 ## A row that holds only a label
 
