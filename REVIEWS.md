@@ -131,3 +131,131 @@ say otherwise.
   and so does the second line of a note that runs over two rows.
 - **Plain text can be split wrongly.** A lone column's `1,200` gives 200, and two ditto marks swallow
   a row. In my tries something else was listed each time, but not the damage.
+
+## 2027-01-08, a second look, at 4ba95d2
+
+I ran the built page in Chromium where the review above didn't look: the paste dialog, CSV files,
+the layout of copied web pages, tables in several panels, and the keys. These held:
+
+- About 4,000 random selections and clicks, in 135 tables of odd text, raised no error.
+- Keys pressed in a menu, a drop-down list or the dialog change no mark. A level's name that's still
+  being typed reaches the export. *Copy for a spreadsheet* defuses formulas and keeps negative numbers.
+- CSV files with semicolons, decimal commas or old Mac line ends are read rightly, and one with an
+  unclosed quote is refused.
+- With 500 panels, 1,600 subtotals, 900 notes or 9,990 row headings, the slowest step was a Draft of
+  16 s, with three browsers running.
+
+### Bugs, worst first
+
+As above, a bar separates cells, each table is started with a draft, and **To review is empty unless
+I say otherwise.**
+
+**1. Pasting over text with Windows line ends joins the old table's last digits to the new one's.**
+In *Paste a table*, open a CSV file of `Town,May\r\nRye,10\r\nDeal,25\r\n`. Select all the text in the
+box, and paste this over it, copied from a web page:
+
+    Town|May|June
+    Hull|3|4
+    York|5|6
+
+C3 should be 6, since all of the old text was replaced. It's exported as 65, or as 625 if the file
+has no last line end. It's also 65 if the old text was pasted and not opened. With `\n` it's right.
+The box shows the 65, but marking can't mend it.
+
+**2. Totals that are indented under "Total" are exported as observations, and aren't checked.**
+
+    Town|May
+    Men
+      Hull|1
+      York|3
+    Women
+      Hull|5
+      York|7
+    Total
+      Hull|6
+      York|10
+
+There should be four records that come to 16, since totals yield none and README.md says that Draft
+takes "Total" for a total. There are six that come to 32, and no checks, so 99 in B10 goes unnoticed
+too. It's the same with the Total group first, or with figures beside the three titles. With the
+titles in a column of their own it's right. Marking B9:B10 as Totals gives "No parts found" until you
+set their sum yourself.
+
+**3. A row of units, `£000`, is exported as zeros.**
+
+    |2025|2024
+    Item|£000|£000
+    Wages|70|60
+    Rent|1|2
+    Total|71|62
+
+Row 2 should be headings, as it is with `£'000`. There are two more records, `2025,Item,0` and
+`2024,Item,0`, the real ones lose their unit, and the totals add up with the zeros among their parts.
+`$000` and `(000)` go the same way, and column numbers `(1)|(2)` give -1 and -2. It's only listed if
+A2 is blank and the next row has figures, as values that their headings don't tell apart.
+
+**4. A note under the first of two panels becomes a row, and its value gets the other panel's note.**
+
+    Town|May|June
+    Hull|3*|4
+    * Estimated.
+
+    Town|May|June
+    York|5*|6
+    * Revised.
+
+There should be four records, and B2 should have "* Estimated." There are six, two of them blanks for
+a town called "* Estimated.", and B2 has only "* Revised." After I mark row 3 as Footnotes, B2 and B6
+each have both notes, and no mark can say which is whose.
+
+**5. Some of a web page's indents are lost or turned round,** though README.md says that a paste
+keeps them. Copy this with Hull and York indented by `padding: 2px 24px` or by
+`padding-inline-start: 24px`:
+
+    Town|May
+    North|3
+      Hull|1
+      York|2
+
+North should be their total, as it is with `padding-left: 24px`. The sheet has no indents, and the
+three records come to 6. With `td {padding: 4px 20px}`, and `padding-left: 8px` for the titles, the
+titles are indented under their members. A next group's title, "South", is then put under York, and
+York is listed as a total that doesn't add up.
+
+**6. A web page's cells aren't always put where the page shows them.** To review lists something in
+each case, but doesn't say that cells have moved.
+
+- Drag from "2025" to the last figure of `|2025|2024`, `Wages|70|60`, `Rent|1|2`, and copy. The years
+  land one column to the left, and all four figures are exported under 2024.
+- A `<tfoot>` that's written before `<tbody>`, as HTML 4 required, lands above the body. Every value's
+  address is then wrong, and a note in it heads them all. If it has only a total, nothing is listed.
+- A `rowspan="2"` in a `<thead>` of one row pushes the body's first row to the right. With
+  `rowspan="0"`, the rows after the first move left, so a June figure is exported under May.
+
+**7. Two markers become one.** `3<sup>1</sup><sup>2</sup>`, copied with notes 1 and 2, should have both
+notes. It has the marker "12", which is listed as unexplained, and both notes go with the whole table.
+
+### More inputs for the first review's bugs
+
+- **Bug 1 is in rows too.** In `Region|Town|Pop`, `North|Hull|3`, `North|York|4`, `Abroad||5`, the 5 is
+  exported under "York", even when marked by hand. And with `||Restated` under `|2025|2024`, 2025's
+  figures are "Restated" too.
+- **Bug 3 isn't only about years.** With `Town|July|August` as a second panel under `Town|May|June`,
+  its first figure is exported under both "May" and "July", even when marked by hand.
+- **Bug 8 isn't only about color.** `<span style="font-size:0">1</span>6` gives 16, and `<del>-</del>6`
+  gives -6.
+
+### For the owner to decide
+
+- **A figure in brackets is always negative,** unless it's a marker. A standard error of `(0.12)` is
+  exported as -0.12, and no setting changes that.
+- **Units are dropped.** `$5`, `€6` and `7%` add up to `$18`. With the note "k = thousand", `5k` is 5.
+  A title such as "Sales, £ million" in A1 isn't exported at all.
+- **"Whole" or "Both" is a total if it fits by chance.** `Whole|12` under `Skimmed|12` has no record.
+- **Draft only knows English totals.** A row "Insgesamt" is exported with its parts, and so is "Total1",
+  whose marker has lost its superscript.
+- **A heading can lose its end to a note.** The grade `A*` is exported as "A", and `R²` as "R", each
+  with a note that was meant for another cell. "Wages [note 1]" doesn't get "Note 1: Provisional".
+- **A merged figure leaves blanks.** One that spans two rows gives the second a `blank` record.
+- **A figure that's wholly struck out is exported** like any other.
+- **A CSV file with a tab in one quoted cell** isn't split at its commas, and Draft gives up on it.
