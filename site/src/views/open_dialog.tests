@@ -1,5 +1,5 @@
 import test_tabs { BrowserTab, css, open_tab, role }
-import ../steps { cell, cells_with, mark, paste, record_lines }
+import ../steps { cell, cells_with, exported, mark, paste, record_lines }
 
 with test_tabs
 
@@ -49,6 +49,25 @@ test "it stays out when the text is edited, or more of the table is pasted into 
   tab.type("Your table’s text", tab.value("Your table’s text") + "\n1 Estimated")
   tab.click("Start with a draft")
   expect record_lines(tab) == ["B2 May Hull 40 1 Estimated", "B3 May Rye 50 1 Estimated"]
+}
+
+const towns_text = "Town\tMay\tJune\nHull\t3\t4\nYork\t5\t6"
+const towns_html = "<table><tr><td>" + towns_text.replace("\t", "<td>").replace("\n", "<tr><td>")
+
+test "a table that's pasted over text with Windows line ends takes none of its digits" {
+  text = "Town,May\r\nRye,10\r\nDeal,25" + each("\r\n", "")
+  tab = open_tab("/")
+  if each(true, false) {
+    tab.add_file("old.csv", "text/csv", text.bytes)
+    tab.drop_files(css("h1"), ["old.csv"])
+  } else {
+    tab.paste(css("h1"), text)
+  }
+
+  tab.press_in("Your table’s text", "ctrl+a")
+  tab.paste("Your table’s text", towns_text, html: towns_html)
+  tab.click("Start with a draft")
+  expect exported(tab, "value") == ["3", "4", "5", "6"] and tab.value("Name") == ""
 }
 
 test "there's a warning when only the plain text can be read" {
