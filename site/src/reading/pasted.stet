@@ -19,6 +19,9 @@ pub fn Pasted.is_read_as_html(self) -> Bool { html_table.depth_of_tables(@html) 
 
 // Text that reads as this does, so that a person can edit it without losing what the HTML said.
 pub fn Pasted.editable_text(self) -> Text {
+  // A text field would change a carriage return, and its selection would then be of other text.
+  claim not result.has('\r')
+
   if not @is_read_as_html() { return @text }
   rows = html_table.read_rows(@html) catch _ { return @text }
 

@@ -70,6 +70,28 @@ test "a table that's pasted over text with Windows line ends takes none of its d
   expect exported(tab, "value") == ["3", "4", "5", "6"] and tab.value("Name") == ""
 }
 
+test "whatever the line ends, a paste replaces just the lines that are selected" {
+  set_time_limit(2m)
+  (first, second) = each(("\n", "\n"), ("\r\n", "\r\n"), ("\r", "\r"), ("\r\n", "\r"))
+  lines: List<Text> = ["Côte\t1\n", "Rye\t22\n", "Deal\t333\n"]
+  text = "Côte\t1{first}Rye\t22{second}Deal\t333{first}"
+  tab = open_tab("/")
+  for from in 0..=lines.size {
+    for to in from..=lines.size {
+      tab.paste(css("h1"), text)
+      tab.press_in("Your table’s text", "ctrl+home")
+      for i in 0..to {
+        tab.press(if i < from { "down" } else { "shift+down" })
+      }
+
+      tab.paste("Your table’s text", "York\t6", html: "<table><td>York<td>6</table>")
+      expect tab.value("Your table’s text")
+        == lines[..from].join("") + "York\t6" + lines[to..].join("")
+      tab.click("Cancel")
+    }
+  }
+}
+
 test "there's a warning when only the plain text can be read" {
   is_nested = each(true, false)
   tab = open_tab("/")
