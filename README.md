@@ -280,6 +280,11 @@ one of its blanks as a part adds up.**
   includes chosen parts, *Not a sum* and *Of which*. No decision or acceptance is, and no row stays
   confirmed as a title or a footnote.
 
+**A paste in *Paste a table* replaces just what you selected, whatever the line ends.**
+
+- Proved: the text that's given to the box has no carriage return, which the box would change.
+- Only tested: putting the paste in the selection's place.
+
 It's also proved that the search for sums that fit never changes one that you set, and that Clear
 keeps the symbols for zero but leaves no mark, decision, acceptance or confirmed row. Everything else
 is only tested, including the rest of To review, saving, and that *It's a row of figures* keeps the

@@ -22,6 +22,10 @@ pub fn Pasted.editable_text(self) -> Text {
   // A text field would change a carriage return, and its selection would then be of other text.
   claim not result.has('\r')
 
+  @plain_text().replace("\r\n", "\n").replace("\r", "\n")
+}
+
+fn Pasted.plain_text(self) -> Text {
   if not @is_read_as_html() { return @text }
   rows = html_table.read_rows(@html) catch _ { return @text }
 
