@@ -1,5 +1,5 @@
 // A symbol that means zero, from the selection to the exports.
-import test_tabs { BrowserTab, css }
+import test_tabs { BrowserTab, css, open_tab }
 import ./steps { check_lines, exported, listed, mark, paste, select, start, verdicts }
 
 with test_tabs
@@ -114,4 +114,20 @@ test "the keys still work once either button has gone" {
   tab.click("Stop reading — as zero")
   tab.press("ctrl+z")
   expect symbols(tab) == ["—"]
+}
+
+test "a cell with only a character of no width stays blank, and its total isn't passed" {
+  (filler, is_html) =
+    each(("\u{200b}", false), ("\u{200b}", true), ("\u{2060}", true), ("\u{feff}", false))
+
+  text = "Item\t2025\t2024\nWages\t70\t60\nRent\t{filler}\t—\nTotal\t70\t60"
+  html = "<table><tr><td>" + text.replace("\t", "<td>").replace("\n", "<tr><td>")
+  tab = open_tab("/")
+  tab.paste(css("h1"), text, html: if is_html { html } else { "" })
+  tab.click("Start with a draft")
+  mark(tab, "A1:C4", "Read as zero")
+  expect symbols(tab) == ["—"]
+  expect exported(tab, "value") == ["70", "60", "", "0"]
+  expect exported(tab, "value_type")[2] == "blank"
+  expect verdicts(tab, "B4:C4") == ["Parts missing", "Adds up"]
 }
