@@ -170,8 +170,8 @@ The rules are in site/src/rules and site/src/guess. All the proofs share these g
   such as a dash, is never a number unless you've chosen its symbol. A marked blank is a total's part
   wherever a number would be, and a total that's blank or has a blank part is neither passed nor
   failed.
-- A blank here is a cell with nothing but white space. One that only looks empty, because it has a
-  zero-width space or transparent text, isn't covered, and can become a zero.
+- A blank is a cell with nothing but spaces and characters of no width, such as a zero-width space.
+  Which characters those are is only tested.
 
 **A value or total with no number of its own is read as zero just when you've chosen its symbol.**
 

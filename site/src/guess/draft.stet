@@ -110,6 +110,7 @@ fn filled(report: Report, block: Block) -> List<Cell> {
 fn find_body(report: Report) -> Block? {
   columns = filled(report, report.sheet.whole()).group_by(cell => cell.column)
   lefts = columns.keys().sorted()
+  if lefts.is_empty() { return none }
   var first = 1 + try lefts[1..].find_where(column => {
     start = columns[column].find_where(cell => is_figure(report, cell)) else return false
     below = columns[column][start..]

@@ -1,8 +1,8 @@
 // A table as it was pasted, and the mark on each of its cells.
 import json { Json }
-import unicode
 import ./cell { Block, Cell, Direction, Index, Lines, first_cell, is_in_reading_order }
 import ./mark { Mark, Role }
+import ./visible { visible_text }
 
 // Every change works the records out afresh, which gets slow beyond this.
 pub const max_cells = 20_000
@@ -23,11 +23,11 @@ pub fn Sheet.new(texts: [List<Text>]) -> Sheet {
   // No text is lost, moved or made up.
   claim if succeeds {
     every cell: Cell {
-      result.text_at(cell) == unicode.trim(texts.get(cell.row)?.get(cell.column) else "")
+      result.text_at(cell) == visible_text(texts.get(cell.row)?.get(cell.column) else "")
     }
   }
 
-  last_filled = texts.map(row => row.find_last_where(text => not unicode.trim(text).is_empty()))
+  last_filled = texts.map(row => row.find_last_where(text => not visible_text(text).is_empty()))
   height = (last_filled.find_last_where(last => last is not none) else fail Refusal.empty) + 1
   width = (last_filled.filter_map(last => last).max() else 0) + 1
   if width > max_cells / height { fail Refusal.too_large }
@@ -69,9 +69,9 @@ pub fn Sheet.count_of(self, lines: Lines) -> Index {
   if lines == :rows { @height() } else { @width() }
 }
 
-// What a cell says, without the space around it.
+// What a cell says, without the space around it. One that shows nothing says nothing.
 pub fn Sheet.text_at(self, cell: Cell) -> Str {
-  if @has(cell) { unicode.trim(@rows[cell.row][cell.column].text) } else { "" }
+  if @has(cell) { visible_text(@rows[cell.row][cell.column].text) } else { "" }
 }
 
 pub fn Sheet.is_blank(self, cell: Cell) -> Bool { @text_at(cell).is_empty() }

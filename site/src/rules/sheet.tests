@@ -12,6 +12,11 @@ test "an empty table is refused, and so is one with too many cells" {
   expect sheet_of("a|b\n".repeat(10_001)) fails Refusal.too_large
 }
 
+test "a cell that shows something keeps its characters of no width" {
+  text = each("\u{200b}Wick", "12\u{200b}", "✔\u{fe0f}", "\u{301}")
+  expect sheet_of(text).text_at(at("A1")) == text
+}
+
 test "an indent is measured, and is no part of the text" {
   sheet = sheet_of("North\n\u{a0} Wick ")
   expect sheet.text_at(at("A2")) == "Wick"

@@ -5,16 +5,18 @@ import ./figure { Figure, Reading }
 import ./footnotes { Label, Note }
 import ./number { Number, exact_zero, has_digit }
 import ./report { Report }
+import ./visible { shows_nothing }
 
 // A cell's text without its markers, and with its case folded. There's none if that leaves nothing,
 // or has a digit.
 pub fn symbol_of(text: Str, notes: [Note]) -> Text? {
   claim if result is not none {
-    not text.is_empty() and not has_digit(Label(text, notes).text)
+    bare = Label(text, notes).text
+    not text.is_empty() and not shows_nothing(bare) and not has_digit(bare)
   }
 
   bare = Label(text, notes).text
-  if bare.is_empty() or has_numeral(bare) { none } else { unicode.fold_full(bare) }
+  if shows_nothing(bare) or has_numeral(bare) { none } else { unicode.fold_full(bare) }
 }
 
 // Besides 0 to 9, "½" and the digits of other scripts say that there's some amount.
