@@ -171,7 +171,8 @@ The rules are in site/src/rules and site/src/guess. All the proofs share these g
   wherever a number would be, and a total that's blank or has a blank part is neither passed nor
   failed.
 - A blank is a cell with nothing but spaces and characters of no width, such as a zero-width space.
-  Which characters those are is only tested.
+  Which characters those are is only tested. So is that a web page's cell is pasted as a blank if
+  all its text is hidden, transparent or of no size. White text on white is pasted as it's written.
 
 **A value or total with no number of its own is read as zero just when you've chosen its symbol.**
 

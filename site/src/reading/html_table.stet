@@ -60,12 +60,12 @@ fn Reader.open(edit self, tag: Tag) {
       @cell = tag
 
       // A cell's alignment moves all of its text, and so sets none of it apart.
-      style = Style { keeps_line_breaks: @style_of(tag).keeps_line_breaks }
-      @shown.open(tag.name, style, Spacing(tag, @styles))
+      Style { keeps_line_breaks, is_invisible, .. } = @style_of(tag)
+      @shown.open(tag, Style { keeps_line_breaks, is_invisible }, Spacing(tag, @styles))
     }
     "style" | "script" | "title" => @inside = tag.name
     else => if not html.is_void(tag.name) {
-      @shown.open(tag.name, @style_of(tag), Spacing(tag, @styles))
+      @shown.open(tag, @style_of(tag), Spacing(tag, @styles))
     }
   }
 }
@@ -102,7 +102,7 @@ fn Reader.add_text(edit self, text: Str) {
 fn Reader.flush(edit self) {
   text = @shown.take_lines()
   if @cell.take() is some(tag) {
-    @place(tag, " ".repeat(@shown.indent else 0) + text)
+    @place(tag, if @shown.shows_anything { " ".repeat(@shown.indent else 0) + text } else { "" })
   } else if not text.is_empty() {
     @rows.push([text])
   }

@@ -73,6 +73,18 @@ test "digits with a little room between them are read as if it were a space" {
   expect read.map(it => it.as_number()?.plain() else "text") == ["12345", "text", "12.5"]
 }
 
+test "a cell is empty if its styles hide all of it, unless an inner element shows its text again" {
+  (hides, shows) = each(
+    ("visibility: hidden", "visibility: visible"),
+    ("color: rgba(0, 0, 0, 0)", "color: red"),
+    ("color: transparent", "background-clip: text"),
+    ("font-size: 0px", "font: 1rem serif"),
+  )
+
+  source = "<table><td style='{hides}'><b>1</b><td style='{hides}'><b style='{shows}'>2</b><td>3"
+  expect read_rows(source) == [["", "2", "3"]]
+}
+
 test "a subscript stays in its word" {
   expect read_rows("<table><td>CO<sub>2</sub>, PM<sub>2.5</sub>") == [["CO2, PM2.5"]]
 }

@@ -1,8 +1,11 @@
 // The text of a pasted cell or paragraph, as a person sees it. Digits that its styles set apart
 // mustn't run together into another figure.
 import unicode
+import html { Tag }
 import html/appearance { Style }
 import ../rules/footnotes { superscript }
+import ../rules/visible { shows_nothing }
+import ./hiding { Hiding }
 import ./spacing { Spacing }
 
 const pixels_per_space = 4.0
@@ -22,6 +25,7 @@ data Setting {
   keeps_lines: Bool = false,
   keeps_spaces: Bool = false,
   pixels_in: F64 = 0.0,
+  hiding: Hiding = Hiding {},
 }
 
 data Element { name: Text, gap: Gap, is_block: Bool, setting: Setting }
@@ -35,17 +39,19 @@ pub type ShownText {
   // The first text comes after this many kept spaces, and `indent` counts its margins too.
   spaces: Int = 0,
   pub readonly indent: Int? = none,
+  pub readonly shows_anything: Bool = false,
 }
 
 pub fn ShownText.new() -> ShownText { ShownText {} }
 
-pub fn ShownText.open(edit self, name: Str, style: Style, spacing: Spacing) {
-  outer = @setting()
+pub fn ShownText.open(edit self, tag: Tag, style: Style, spacing: Spacing) {
+  (name, outer) = (tag.name, @setting())
   setting = Setting {
     is_raised: name == "sup" or style.position == :raised or outer.is_raised,
     keeps_lines: style.keeps_line_breaks else (name == "pre" or outer.keeps_lines),
     keeps_spaces: spacing.keeps_spaces else outer.keeps_spaces,
     pixels_in: outer.pixels_in + spacing.pixels,
+    hiding: outer.hiding.within(tag, style),
   }
 
   element = Element { name, gap: gap_for(name, style), is_block: style.is_block, setting }
@@ -82,6 +88,7 @@ pub fn ShownText.break_line(edit self) {
 pub fn ShownText.add(edit self, source: Str) {
   text: Text = if @setting().keeps_lines { source } else { source.replace("\n", " ") }
   if @indent is none { @measure_indent(source) }
+  if not (@setting().hiding.hides() or shows_nothing(source)) { @shows_anything = true }
   if @setting().is_raised { return @raised.add(text) }
 
   @end_superscript()
