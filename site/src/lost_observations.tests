@@ -1,0 +1,20 @@
+// Observations that Draft could take for headings or totals, from the paste to the exports.
+import test_tabs
+import ./steps { exported, listed, mark, start, verdicts }
+
+with test_tabs
+
+test "a column that's mostly nil is values" {
+  tab = start("Town|May|June\nHull|3|4\nRye|nil|2\nYork|nil|6", "Start with a draft")
+  expect exported(tab, "value") == ["3", "4", "", "2", "", "6"]
+  expect exported(tab, "heading_cells")[0] == "B1 A2"
+  expect exported(tab, "value_type")[2..5] == ["text", "number", "text"]
+}
+
+test "a first row of dashes is values, and keeps its footnote to itself" {
+  tab = start("|2025|2024\nRent|—|—*\nWages|70|60\nTotal|70|60\n* Waived.", "Start with a draft")
+  expect exported(tab, "footnotes") == ["", "* Waived.", "", ""]
+  expect exported(tab, "value") == ["", "", "70", "60"]
+  mark(tab, "B2", "Read as zero")
+  expect verdicts(tab, "B4:C4") == ["Adds up", "Adds up"] and listed(tab) == ""
+}
