@@ -72,7 +72,7 @@ guesses one.
 - Totals are checked with that zero. It's exact, so it adds nothing to the allowance for rounding.
 - Choosing or removing a symbol changes no mark, but a total's acceptance lapses if one of its
   figures gains or loses a zero. Later guesses at totals count the zeros. Guesses at the layout
-  don't, so Draft can still take a last row of "nil" for a footnote.
+  are the same whatever you've chosen.
 - *This table* lists the symbols, and you can remove each. They're saved, and Undo takes a change
   back. Draft, Clear and Keep my marks keep them, and the other ways to start have none.
 
@@ -291,6 +291,17 @@ keeps the symbols for zero but leaves no mark, decision, acceptance or confirmed
 is only tested, including the rest of To review, saving, and that *It's a row of figures* keeps the
 sums that you set in other rows. The limits on a table's size and on its levels are checked as you
 paste and mark.
+
+## What Draft takes for values
+
+**Any dash, "nil" or a bound such as `<5`** does as well as a number to make a row or a column values,
+even with a currency sign or a marker. It's still text until you read it as zero. These stay headings:
+
+- A row or a column of bands, which has a range such as `5–14` or `15+`, or two bounds that meet, as
+  `<65` and `≥65` do.
+- A row above the first number that also has words, or bounds that differ, unless it has a label and
+  the rows above already tell its columns apart.
+- A column that has more labels than dashes, and no other figure.
 
 ## A row that holds only a label
 

@@ -1,7 +1,7 @@
 // A first draft of all of a table's marks, for a person to correct.
 import unicode
 import ../rules/cell { Block, Cell, Index }
-import ../rules/footnotes { is_placeholder }
+import ../rules/footnotes { is_note_row, is_placeholder }
 import ../rules/lone_cells { LoneCells, doubtful_titles }
 import ../rules/of_which { OfWhich }
 import ../rules/records { Tidy }
@@ -11,6 +11,7 @@ import ./likely_of_which { mark_of_which_columns, mark_of_which_rows }
 import ./likely_totals { mark_likely_totals }
 import ./marking { mark_as }
 import ./reach { possible_groups }
+import ./stand_ins { are_bands, stand_in_at }
 
 pub fn without_marks(report: Report) -> Report {
   claim every cell: Cell { result.sheet.mark_at(cell) == :unmarked }
@@ -110,11 +111,11 @@ fn filled(report: Report, block: Block) -> List<Cell> {
 fn find_body(report: Report) -> Block? {
   columns = filled(report, report.sheet.whole()).group_by(cell => cell.column)
   lefts = columns.keys().sorted()
-  if lefts.is_empty() { return none }
+  beside = filled(report, Block { ..report.sheet.whole(), top: 1, left: try lefts.get(1) })
+  top = try (beside.first_where(it => is_figure(report, it)) else beside.last())?.row
+  bottom = try beside.last_where(cell => not is_wordy(report, cell))?.row
   var first = 1 + try lefts[1..].find_where(column => {
-    start = columns[column].find_where(cell => is_figure(report, cell)) else return false
-    below = columns[column][start..]
-    below.count(cell => is_figure(report, cell)) >= below.count(cell => is_wordy(report, cell))
+    has_figures(report, columns[column].filter(cell => 0 < cell.row <= bottom), top)
   })
 
   body = try body_from(report, lefts[first])
@@ -123,15 +124,73 @@ fn find_body(report: Report) -> Block? {
   body_from(report, lefts[first])
 }
 
-// The body begins at its first figure, or at the rows of placeholders just above that.
+// Words are counted from a column's first figure. A dash may stand for a label too, so for dashes
+// they're counted from `top`, where the table's numbers begin.
+fn has_figures(report: Report, column: [Cell], top: Index) -> Bool {
+  number = column.find_where(cell => is_figure(report, cell))
+  if number is some(start) and outnumber_words(report, column[start..]) { return true }
+
+  first = column.first_where(cell => stands_in(report, cell)) else return false
+  below = column.filter(cell => cell.row >= min(top, first.row))
+  if are_bands(report, below) { return false }
+  sure = below.find_where(cell => stand_in_at(report, cell) is not none | some(:dash))
+  (sure is some(start) and outnumber_words(report, below[start..]))
+    or 2 * below.count(cell => stands_in(report, cell) or is_missing(report, cell)) >= below.size
+}
+
+fn outnumber_words(report: Report, cells: [Cell]) -> Bool {
+  figures = cells.count(cell => is_figure(report, cell) or stands_in(report, cell))
+  figures >= cells.count(cell => is_wordy(report, cell))
+}
+
+// The body begins at its first row of figures, or at the rows of placeholders just above that.
 fn body_from(report: Report, left: Index) -> Block? {
   whole = report.sheet.whole()
   beside = filled(report, Block { ..whole, left })
-  figure = try beside.first_where(cell => is_figure(report, cell))
-  heading = beside.last_where(cell => cell.row < figure.row and not is_missing(report, cell))
+  top = try first_row_of_figures(report, beside, left)
+  heading = beside.last_where(cell => cell.row < top and not is_missing(report, cell))
   first = try beside.first_where(cell => cell.row > (heading?.row else 0))
-  last = try beside.last_where(cell => not is_wordy(report, cell))
+  last = try beside.last_where(cell => not is_wordy(report, cell) and not is_key(report, cell))
   Block { top: first.row, left, bottom: last.row, right: whole.right }
+}
+
+// A stand-in does as well as a number, unless its row may still be one of the headings.
+fn first_row_of_figures(report: Report, beside: [Cell], left: Index) -> Index? {
+  var above = Map<Index, Text>()
+  for row, cells in beside.group_by(cell => cell.row) {
+    if cells.any(cell => is_figure(report, cell)) { return row }
+    if row > 0 and cells.any(cell => stands_in(report, cell)) and not are_bands(report, cells) {
+      headings: List<Text> = cells.map(cell => above.get(cell.column) else "")
+      if could_head_nothing(report, cells) { return row }
+      if is_labeled(report, row, left) and tell_apart(headings) { return row }
+    }
+
+    for cell in cells {
+      above.get_or_insert(cell.column, "").add(report.sheet.text_at(cell))
+    }
+  }
+
+  none
+}
+
+// Whether a row has no words, and no two bounds that differ.
+fn could_head_nothing(report: Report, row: [Cell]) -> Bool {
+  bounds = row.filter_map(it => stand_in_at(report, it)).filter(it => it is :under(_) | :over(_))
+  Set.of(bounds).size <= 1 and row.all(cell => stands_in(report, cell) or is_missing(report, cell))
+}
+
+fn tell_apart(headings: [Text]) -> Bool {
+  not headings.has("") and every i in 1..headings.size { headings[i] != headings[i - 1] }
+}
+
+fn is_labeled(report: Report, row: Index, left: Index) -> Bool {
+  report.sheet.seek(Cell { row, column: left }, :left, it => not report.sheet.is_blank(it))
+    is not none
+}
+
+// Whether a "nil" is what a note says of a symbol, as in the row "— | Nil".
+fn is_key(report: Report, cell: Cell) -> Bool {
+  stand_in_at(report, cell) == :nil and is_note_row(report.sheet, cell.row)
 }
 
 // Whether a column has only placeholders, if anything, under the row that heads the body's columns.
@@ -152,9 +211,12 @@ fn is_figure(report: Report, cell: Cell) -> Bool {
   cell.row > 0 and report.has_number_at(cell) and not is_year(report.sheet.text_at(cell))
 }
 
-// Whether a cell has more letters than a placeholder such as "n/a" does.
+fn stands_in(report: Report, cell: Cell) -> Bool { stand_in_at(report, cell) is not none }
+
+// Whether a cell has more letters than a placeholder such as "n/a" does, and isn't a stand-in.
 fn is_wordy(report: Report, cell: Cell) -> Bool {
   report.sheet.text_at(cell).char_list().count(unicode.is_letter) > 2
+    and not stands_in(report, cell)
 }
 
 // A row with no numbers heads another panel if it has different words in every cell.

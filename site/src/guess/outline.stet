@@ -5,6 +5,7 @@ import ../rules/figure { Figure }
 import ../rules/footnotes { is_placeholder }
 import ../rules/report { Report }
 import ./body { holds_figure }
+import ./stand_ins { stand_in_at }
 import ./wording { may_say_total, says_total, words_at }
 import ../rules/sheet { Sheet }
 
@@ -128,8 +129,11 @@ fn units_at(report: Report, cell: Cell) -> i128 {
 }
 
 fn has_figures(report: Report, label: Cell) -> Bool {
-  beside(report, label)
-    .any(cell => holds_figure(report, cell) or is_placeholder(report.sheet.text_at(cell)))
+  beside(report, label).any(cell => {
+    holds_figure(report, cell)
+      or is_placeholder(report.sheet.text_at(cell))
+      or stand_in_at(report, cell) is not none
+  })
 }
 
 fn beside(report: Report, label: Cell) -> List<Cell> {

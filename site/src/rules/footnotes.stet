@@ -62,6 +62,16 @@ pub fn doubtful_notes(sheet: Sheet, top: Index) -> List<Cell> {
   found
 }
 
+// Whether a row is a plain note. "3 Rivers" begins like one, but is a label if it has a cell beside
+// it, and so are "B" and "(a) Rent" if they have several.
+pub fn is_note_row(sheet: Sheet, row: Index) -> Bool {
+  texts = sheet.row(row).filter(it => not sheet.is_blank(it)).map(it => "{sheet.text_at(it)}")
+  [first, ..] = texts else return false
+  signs = [first[0] is '0'..='9' | 'a'..='z' | 'A'..='Z', first.has(' '), texts.size > 2]
+  could_be_label = signs.count(it => it) >= 2 and not first.has(':')
+  is_plain_note(first) and (not could_be_label or texts.all(text => is_plain_note(text)))
+}
+
 // "Notes:" opens a note, and "Notebooks" doesn't.
 fn is_plain_note(text: Str) -> Bool {
   lower = text.lower_ascii()
