@@ -1,6 +1,6 @@
 // Observations that Draft could take for headings or totals, from the paste to the exports.
 import test_tabs
-import ./steps { exported, listed, mark, start, verdicts }
+import ./steps { exported, listed, mark, review, start, verdicts }
 
 with test_tabs
 
@@ -17,4 +17,10 @@ test "a first row of dashes is values, and keeps its footnote to itself" {
   expect exported(tab, "value") == ["", "", "70", "60"]
   mark(tab, "B2", "Read as zero")
   expect verdicts(tab, "B4:C4") == ["Adds up", "Adds up"] and listed(tab) == ""
+}
+
+test "a row of words among the figures is values, and heads no other row" {
+  tab = start("Town|May|June\nHull|1|2\nYork|closed|flooded\nRye|3|4", "Start with a draft")
+  expect exported(tab, "heading_cells") == ["B1 A2", "C1 A2", "B1 A3", "C1 A3", "B1 A4", "C1 A4"]
+  expect review(tab) == ["Values that can’t be read as numbers. B3 C3"]
 }
