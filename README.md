@@ -303,6 +303,17 @@ even with a currency sign or a marker. It's still text until you read it as zero
   the rows above already tell its columns apart.
 - A column that has more labels than dashes, and no other figure.
 
+**A labeled row of words straight under a row of figures is values, unless it repeats earlier
+headings.** It's then a row of figures itself, even if it's the last, and To review lists its words as
+values that can't be read as numbers. It repeats headings if each of its words is one of them, in any
+order or case. A plain note at the end, such as `Source:|Survey`, is still a note.
+
+- The rule's limit is that a second panel's *new* headings are taken for values, if their row has a
+  label and comes straight under the figures. Mark them as Headings.
+- It says nothing of a row with no label, or one that comes first, or after a blank row or a title. If
+  all its words differ, Draft takes that for headings, and nothing is listed. At the table's end it's
+  taken for a footnote.
+
 ## A row that holds only a label
 
 Such a row may be a group's title, or a row whose figures are missing. It's *plainly a title* if the

@@ -9,7 +9,8 @@ with test_tabs
 
 const towns = "Town|Visits\nHull|10\nYork|\nRye|30\nTotal|40"
 const indented_total = "Town|Visits\nHull|10\nRye|30\nYork|\n  Total|40"
-const closed = "Town|May|June\nHull|1|2\nYork|3|4\nRye|closed|closed\nSource: Survey"
+const last_label = "Town|May|June\nHull|1|2\nYork|3|4\nRye\nSource: Survey"
+const closed = "Town|May|June\nHull|1|2\nYork\nRye|closed|closed\nSource: Survey"
 const indented_group = "|May|June\nNorth\n  Hull|1|2\n  York||\n  Rye|3|4\n  Total|4|6"
 const flush_groups = "|May|June\nNorth\nHull|1|2\nYork|3|4\nSouth\nRye|5|6"
 const spaced_groups = "||May||June\nNorth\n|Hull|1||2\n\nSouth\n|Rye|3||4\n|Deal"
@@ -89,7 +90,8 @@ test "a row with only a label is listed, though an indented total makes it look 
 }
 
 test "a last row that Draft takes for a footnote is listed, but a plain note isn't" {
-  expect listed(start(closed, "Start with a draft")) == "A4"
+  (table, rows) = each((last_label, "A4"), (closed, "A3 A4"))
+  expect listed(start(table, "Start with a draft")) == rows
 }
 
 fn answer(tab: BrowserTab, address: Str, button: Str) {
@@ -101,7 +103,7 @@ test "a row that's said to be what it was taken for leaves the list, and no mark
   (table, address, button) = each(
     (towns, "A3", "It’s a title"),
     (indented_total, "A4", "It’s a title"),
-    (closed, "A4", "It’s a footnote"),
+    (last_label, "A4", "It’s a footnote"),
   )
   tab = start(table, "Start with a draft")
   before = export_csv(tab)
@@ -130,7 +132,7 @@ test "each row is answered on its own, and a new draft asks again" {
 }
 
 test "a footnote that's marked by hand isn't listed" {
-  tab = start(closed, each("Mark it myself", "Start with a draft"))
+  tab = start(last_label, each("Mark it myself", "Start with a draft"))
   tab.click("Clear")
   mark(tab, "B2:C3", "Values")
   mark(tab, "B1:C1 A2:A3", "Headings")
@@ -175,7 +177,7 @@ test "so can a label above an indented total, which leaves no level empty" {
 
 test "so can a footnote, whose words are then its values" {
   tab = start(closed, "Start with a draft")
-  answer(tab, "A4", figures)
+  for label in ["A4", "A3"] { answer(tab, label, figures) }
   expect export_csv(tab).lines()[5..] == [
     "May,Rye,,text,closed,B4,B1 A4,,,Source: Survey",
     "June,Rye,,text,closed,C4,C1 A4,,,Source: Survey",

@@ -12,6 +12,7 @@ import ./likely_totals { mark_likely_totals }
 import ./marking { mark_as }
 import ./reach { possible_groups }
 import ./stand_ins { are_bands, stand_in_at }
+import ./wording { wording_at }
 
 pub fn without_marks(report: Report) -> Report {
   claim every cell: Cell { result.sheet.mark_at(cell) == :unmarked }
@@ -77,22 +78,52 @@ fn mark_layout(edit report: Report, layout: Layout, titles: [Cell]) {
 fn row_of(block: Block, row: Index) -> Block { Block { ..block, top: row, bottom: row } }
 
 fn find_layout(report: Report) -> Layout? {
-  body = try find_body(report)
+  (body, heading_rows) = try with_rows_of_words(report, try find_body(report))
   whole = report.sheet.whole()
-  beside = Block { ..whole, left: body.left, bottom: body.bottom }
-  rows = filled(report, beside).group_by(cell => cell.row)
-  heading_rows = rows.keys().filter(row => row < body.top or is_heading_row(report, rows[row]))
-  if heading_rows.size == rows.size { return none }
-
   first_label = heading_rows.filter(row => row < body.top).last().map(row => row + 1) else 0
   labels = Block { top: first_label, left: 0, bottom: body.bottom, right: body.left - 1 }
   has_names = labels.top < body.top and opens_with_names(report, labels)
   Layout {
-    heading_rows: heading_rows.map(row => row_of(beside, row)),
+    heading_rows: heading_rows.map(row => row_of(body, row)),
     labels,
     values: Block { ..body, top: if has_names { labels.top + 1 } else { labels.top } },
     notes: Block { ..whole, top: body.bottom + 1 },
   }
+}
+
+// A labeled row of words straight under a row of figures is one too, unless it repeats earlier
+// headings. Returns the body with any such rows at its end, and the rows that are headings.
+fn with_rows_of_words(report: Report, body: Block) -> (Block, List<Index>)? {
+  var heading_rows = List<Index>(), earlier = Map<Text, Int>(), last_figures: Index? = none
+  var bottom = body.bottom
+  beside = filled(report, Block { ..report.sheet.whole(), left: body.left })
+  for row, cells in beside.group_by(cell => cell.row) {
+    is_words = cells.all(cell => is_wordy(report, cell))
+    has_label = is_labeled(report, row, body.left)
+    follows_figures = is_words and has_label and last_figures == row - 1
+    is_heading = row < body.top
+      or if follows_figures { repeats(report, cells, earlier) } else { heads_panel(report, cells) }
+    if row > bottom {
+      if not follows_figures or is_heading or is_note_row(report.sheet, row) { break }
+      bottom = row
+    }
+
+    if is_heading {
+      heading_rows.push(row)
+      for cell in cells { earlier.get_or_insert(wording_at(report, cell), 0) += 1 }
+    } else if has_label or not is_words {
+      last_figures = row
+    }
+  }
+
+  if last_figures is none { none } else { (Block { ..body, bottom }, heading_rows) }
+}
+
+// `earlier` counts the headings that have each wording.
+fn repeats(report: Report, row: [Cell], earlier: Map<Text, Int>) -> Bool {
+  row
+    .group_by(cell => wording_at(report, cell))
+    .all((wording, cells) => cells.size <= (earlier.get(wording) else 0))
 }
 
 // Several columns of labels may have their names in a row of its own, under a blank corner. The row
@@ -113,9 +144,11 @@ fn find_body(report: Report) -> Block? {
   lefts = columns.keys().sorted()
   beside = filled(report, Block { ..report.sheet.whole(), top: 1, left: try lefts.get(1) })
   top = try (beside.first_where(it => is_figure(report, it)) else beside.last())?.row
-  bottom = try beside.last_where(cell => not is_wordy(report, cell))?.row
+
+  // A row that's all words doesn't tell labels from figures.
+  rows = Set.of(beside.filter(cell => not is_wordy(report, cell)).map(cell => cell.row))
   var first = 1 + try lefts[1..].find_where(column => {
-    has_figures(report, columns[column].filter(cell => 0 < cell.row <= bottom), top)
+    has_figures(report, columns[column].filter(cell => rows.has(cell.row)), top)
   })
 
   body = try body_from(report, lefts[first])
@@ -219,8 +252,8 @@ fn is_wordy(report: Report, cell: Cell) -> Bool {
     and not stands_in(report, cell)
 }
 
-// A row with no numbers heads another panel if it has different words in every cell.
-fn is_heading_row(report: Report, row: [Cell]) -> Bool {
+// Any other row with no numbers heads another panel if it has different words in every cell.
+fn heads_panel(report: Report, row: [Cell]) -> Bool {
   texts = Set.of(row.map(cell => "{report.sheet.text_at(cell)}"))
   row.size > 1 and texts.size == row.size and row.all(cell => is_wordy(report, cell))
 }

@@ -137,6 +137,7 @@ table Ending | text: Str {
   nothing    | ""
   total      | "\n   Total||9||9"
   closed     | "\nRye||closed||closed\nDeal"
+  set_apart  | "\nDeal\nRye||closed||closed"
 }
 
 // The first row has figures, and no row is blank, so none of them is set apart as a note.

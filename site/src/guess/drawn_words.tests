@@ -43,6 +43,17 @@ test "each row has its own records, unless it repeats the headings" (rows: List<
 
 fn values_in(text: Str) -> Text { addresses(drafted(text).sheet.cells_marked(:value)) }
 
+test "words under the figures don't outvote them, however many rows there are" {
+  text = "Town|May|June\nHull|1|2\n" + "York|closed|flooded\n".repeat(3) + "Rye|closed|3"
+  expect drafted(text).sheet.cells_marked(:value).size == 10
+}
+
+test "a last label may begin like a note" {
+  label = each("B", "3 Rivers", "(a) Rent", "Notes payable")
+  expect values_in("|May|June\nHull|1|2\n{label}|{each("nil|nil", "closed|flooded")}")
+    == "B2 C2 B3 C3"
+}
+
 test "headings are repeated in any order or case, and with any markers" {
   row = each("Town|May|June", "Port|June|May", "Town|MAY*|JUNE")
   expect values_in("Town|May|June\nHull|1|2\n{row}\nRye|3|4") == "B2 C2 B4 C4"

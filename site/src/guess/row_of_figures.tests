@@ -36,26 +36,26 @@ test "a sum that a person chose is left alone" {
 }
 
 test "a last row leaves the groups that its indent leaves, and no others" {
-  groups = "|May\nNorth\n Isles\n  Wick|1\n"
+  groups = "|May\nNorth\n Isles\n  Wick|1\n\n"
   missing = each("", "|closed", "|shut in 2024")
-  expect answered(drafted("{groups}Abroad{missing}"), "A5")[1] == "B5 May · Abroad"
-  expect answered(drafted("{groups} Coast{missing}"), "A5")[1] == "B5 May · North · Coast"
-  expect answered(drafted("{groups}  Rye{missing}"), "A5")[1] == "B5 May · North · Isles · Rye"
+  expect answered(drafted("{groups}Abroad{missing}"), "A6")[1] == "B6 May · Abroad"
+  expect answered(drafted("{groups} Coast{missing}"), "A6")[1] == "B6 May · North · Coast"
+  expect answered(drafted("{groups}  Rye{missing}"), "A6")[1] == "B6 May · North · Isles · Rye"
 }
 
 test "each of its labels joins its own column's level" {
-  report = drafted("Site|Team|May\nHull|Day|1\nRye|Night|closed")
-  expect answered(report, "A3") == ["C2 May · Hull · Day", "C3 May · Rye · Night"]
+  report = drafted("Site|Team|May\nHull|Day|1\n\nRye|Night|closed")
+  expect answered(report, "A4") == ["C2 May · Hull · Day", "C4 May · Rye · Night"]
 }
 
 test "a column that was unmarked stays out of it" {
-  var report = drafted("|May|June\nHull|1|2\nRye|closed|closed")
+  var report = drafted("|May|June\nHull|1|2\n\nRye|closed|closed")
   paint(edit report.sheet, "B1:B2", :unmarked)
-  expect answered(report, "A3") == ["C2 June · Hull", "C3 June · Rye"]
+  expect answered(report, "A4") == ["C2 June · Hull", "C4 June · Rye"]
 }
 
 test "its label heads it even if no other row has one" {
-  var report = drafted("|May\nHull|1\nRye|closed")
+  var report = drafted("|May\nHull|1\n\nRye|closed")
   paint(edit report.sheet, "A2", :unmarked)
-  expect answered(report, "A3") == ["B2 May", "B3 May · Rye"]
+  expect answered(report, "A4") == ["B2 May", "B4 May · Rye"]
 }

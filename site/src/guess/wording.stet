@@ -1,7 +1,7 @@
 // Whether a heading sounds like a total's, or like a part of another figure.
 import unicode
 import ../rules/cell { Cell }
-import ../rules/footnotes { Label }
+import ../rules/footnotes { Label, Note }
 import ../rules/report { Report }
 
 const sure_words: List<Text> = ["total", "totals", "subtotal", "subtotals"]
@@ -19,4 +19,10 @@ pub fn words_at(report: Report, heading: Cell) -> List<Text> {
   }
 
   spaced.words().list().map(word => "{word}")
+}
+
+// What a heading says, whatever its case and its markers. "<5" and "5+" have the same words, but
+// not the same wording.
+pub fn wording_at(report: Report, heading: Cell, notes: [Note] = []) -> Text {
+  unicode.fold_full(Label.of_heading(report.sheet.text_at(heading), notes).text)
 }
