@@ -1,6 +1,6 @@
 // Observations that Draft could take for headings or totals, from the paste to the exports.
 import test_tabs
-import ./steps { exported, listed, mark, review, start, verdicts }
+import ./steps { check_lines, exported, listed, mark, review, start, verdicts }
 
 with test_tabs
 
@@ -23,4 +23,11 @@ test "a row of words among the figures is values, and heads no other row" {
   tab = start("Town|May|June\nHull|1|2\nYork|closed|flooded\nRye|3|4", "Start with a draft")
   expect exported(tab, "heading_cells") == ["B1 A2", "C1 A2", "B1 A3", "C1 A3", "B1 A4", "C1 A4"]
   expect review(tab) == ["Values that can’t be read as numbers. B3 C3"]
+}
+
+test "the row above an indented note is values" {
+  tab = start("Town|May|June\nHull|1|2\nYork|3|4\n  Source: Survey", "Start with a draft")
+  expect exported(tab, "value") == ["1", "2", "3", "4"]
+  expect exported(tab, "table_notes")[0] == "Source: Survey"
+  expect check_lines(tab).size == 1 and listed(tab) == ""
 }
