@@ -1,0 +1,48 @@
+// What has to hold of a note, however it's indented.
+import ../rules/helpers { addresses, report_of }
+import ../rules/records { Tidy }
+import ../rules/totals { check_all }
+import ./draft { draft }
+
+table Line | text: Str {
+  item     | "Hull|1"
+  member   | " York|2"
+  deep     | "  Rye|3"
+  title    | "North"
+  total    | "Total|3"
+  of_which | " of which men|1"
+}
+
+table Note | text: Str {
+  source   | "Source: Survey"
+  starred  | "* Estimated"
+  lettered | "(a) Revised"
+  sentence | "Figures are rounded"
+}
+
+type Indent = Int where 0 <= it <= 3
+
+// The levels, each record, and each total's parts.
+fn outcome(text: Str) -> List<Text> {
+  report = draft(report_of(text)) else panic("the table has figures")
+  tidy = Tidy(report)
+  tidy.levels.map(level => level.name)
+    + tidy.records.map(it => "{it.cell.address()} {it.path()}")
+    + check_all(report, tidy.levels, tidy.notes)
+      .map(it => "{it.cell.address()} = {addresses(it.parts)}")
+}
+
+test "notes under a table change none of its levels, records or totals" (
+  lines: List<Line>,
+  notes: List<(Indent, Note)>,
+) {
+  table = "Town|May\nDeal|5\n" + lines.first_items(6).map(it => "{it.text}\n").join("")
+  under = notes.first_items(3).map(((indent, note)) => " ".repeat(indent) + note.text)
+  expect outcome(table + each("", "\n") + under.join("\n")) == outcome(table)
+}
+
+test "nor does a plain note among the rows make a total of the one above it" {
+  note = each(Note.source, :starred, :lettered)
+  found = outcome("Town|May\nHull|1\nYork|3\n  {note.text}\nRye|5")
+  expect found.has("B3 May · York") and not found.any(it => it.has('='))
+}
