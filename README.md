@@ -352,8 +352,8 @@ The rule sees only the layout, so it has limits:
 
 ## An indented total
 
-A row with figures is a group if a deeper label follows it, unless that's the total of the items
-before it. Such a total is put at its items' level, along with any figures that are indented with it.
+A row with figures is a group if a deeper label follows it, unless that's a note, or the total of the
+items before it. Such a total is put at its items' level, along with any figures that are indented with it.
 
 - It's known by its sum, if it adds two or more of the rows just above it, and is either the only
   row at its indent or worded like a total.

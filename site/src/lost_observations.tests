@@ -1,6 +1,6 @@
 // Observations that Draft could take for headings or totals, from the paste to the exports.
 import test_tabs
-import ./steps { check_lines, exported, listed, mark, review, start, verdicts }
+import ./steps { cells_with, exported, listed, mark, review, start, verdicts }
 
 with test_tabs
 
@@ -29,5 +29,5 @@ test "the row above an indented note is values" {
   tab = start("Town|May|June\nHull|1|2\nYork|3|4\n  Source: Survey", "Start with a draft")
   expect exported(tab, "value") == ["1", "2", "3", "4"]
   expect exported(tab, "table_notes")[0] == "Source: Survey"
-  expect check_lines(tab).size == 1 and listed(tab) == ""
+  expect cells_with(tab, "is-total").is_empty() and listed(tab) == ""
 }

@@ -48,6 +48,8 @@ fn with_guessed_marks(take unmarked: Report) -> Report? {
   layout = try find_layout(unmarked)
 
   // These rows come first, since they change what the indents mean.
+  mark_as(edit unmarked, [layout.notes], :footnote)
+  unmarked.first_drafted_note = layout.notes.top
   mark_of_which_rows(edit unmarked, layout.labels)
   doubtful = LoneCells(unmarked.sheet).doubtful.filter(cell => layout.labels.has(cell))
   var titles = possible_groups(unmarked, doubtful)
@@ -66,8 +68,6 @@ fn with_guessed_marks(take unmarked: Report) -> Report? {
 data Layout { heading_rows: List<Block>, labels: Block, values: Block, notes: Block }
 
 fn mark_layout(edit report: Report, layout: Layout, titles: [Cell]) {
-  mark_as(edit report, [layout.notes], :footnote)
-  report.first_drafted_note = layout.notes.top
   mark_as(edit report, [layout.values], :value)
   mark_as(edit report, titles.map(title => row_of(layout.values, title.row)), :unmarked)
   mark_as(edit report, layout.heading_rows, :heading)

@@ -41,7 +41,12 @@ test "notes under a table change none of its levels, records or totals" (
   expect outcome(table + each("", "\n") + under.join("\n")) == outcome(table)
 }
 
-test "nor does a plain note among the rows make a total of the one above it" {
+test "a title that begins like a note still heads its members" {
+  expect outcome("|May\nNorth|3\n 1 Coast\n  Hull|3")[4..]
+    == ["B4 May · North · 1 Coast · Hull", "B2 = B4"]
+}
+
+test "a plain note among the rows makes no total of the one above it" {
   note = each(Note.source, :starred, :lettered)
   found = outcome("Town|May\nHull|1\nYork|3\n  {note.text}\nRye|5")
   expect found.has("B3 May · York") and not found.any(it => it.has('='))

@@ -2,7 +2,7 @@
 // accounts also indent a total deeper than the items that it adds.
 import ../rules/cell { Block, Cell, Index }
 import ../rules/figure { Figure }
-import ../rules/footnotes { is_placeholder }
+import ../rules/footnotes { is_note_row, is_placeholder }
 import ../rules/report { Report }
 import ./body { holds_figure }
 import ./stand_ins { stand_in_at }
@@ -21,7 +21,9 @@ pub data Outline {
 
 pub fn Outline.new(report: Report, column: Index) -> Outline {
   sheet = report.sheet
-  labels = sheet.column(column).filter(cell => not sheet.is_blank(cell))
+  filled = sheet.column(column).filter(cell => not sheet.is_blank(cell))
+  notes = Set.of(filled.filter(cell => is_note(report, cell)))
+  labels = filled.filter(cell => not notes.has(cell))
 
   // Totals pass over "of which" rows, so those have no say in which labels are totals.
   var outline = outline_of(report, labels.filter(it => not report.of_which.covers(it, :rows)))
@@ -35,7 +37,20 @@ pub fn Outline.new(report: Report, column: Index) -> Outline {
     }
   }
 
+  for note in notes { outline.depths[note] = sheet.indent_at(note) }
+
   outline
+}
+
+// A note is no member of a group, whether or not it's marked yet. A title may begin like one, as
+// "1 Coast" does, but it has something indented under it.
+fn is_note(report: Report, cell: Cell) -> Bool {
+  sheet = report.sheet
+  if sheet.mark_at(cell) == :footnote { return true }
+  next = sheet.seek(cell, :down, it => not sheet.is_blank(it))
+  sheet.seek(cell, :right, it => not sheet.is_blank(it)) is none
+    and is_note_row(sheet, cell.row)
+    and not (next is some(below) and sheet.indent_at(below) > sheet.indent_at(cell))
 }
 
 fn outline_of(report: Report, labels: [Cell]) -> Outline {
