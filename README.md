@@ -194,11 +194,12 @@ reaches in the same direction and is plainly nearer: no farther by rows or by co
 one of them.
 
 - Proved: every marked heading that has text claims just the values that it reaches, unless it loses
-  them in that way or its outer group has ended. A value with rivals stays flagged until you choose
+  them in that way, its outer group has ended, or they're outside the lines that the page has kept it
+  to. A value with rivals stays flagged until you choose
   among exactly those. While it's flagged it's in To review, its level's column is empty, and
   `undecided` has the address of each rival. Clicking a value lights just its headings and any
   undecided rivals.
-- Only tested: which of two levels is the outer one, the buttons that decide, and the wording of
+- Only tested: which of two levels is the outer one, which lines are a subheading's own, the buttons that decide, and the wording of
   `undecided`. You can export while values are flagged.
 
 **Totals are checked against their parts.** An ordinary total adds the values in its row or column
@@ -313,6 +314,20 @@ order or case. A plain note at the end, such as `Source:|Survey`, is still a not
 - It says nothing of a row with no label, or one that comes first, or after a blank row or a title. If
   all its words differ, Draft takes that for headings, and nothing is listed. At the table's end it's
   taken for a footnote.
+
+## A subheading and its outer heading
+
+When the page guesses that a heading spreads, in a draft or as you mark, it keeps it to the rows or
+columns of its own outer heading. A figure with no subheading of its own has an empty column for that
+level. A heading that's centered over its columns reaches them all.
+
+- An outer heading is one that's behind it, with no figures between them. It may spread, or be
+  repeated in each row or column. A column that two outer headings claim is inside neither.
+- A row's label that isn't repeated may only be its code. So it doesn't end a title, and one such as
+  `7` or `E06` doesn't end a heading that has more labels inside it.
+- A unit that's written under just one of several years goes with that year. To take a heading
+  further, click it and choose its spread. The page leaves alone a spread that you chose, and those in
+  a table that was saved before it had this rule.
 
 ## A row that holds only a label
 

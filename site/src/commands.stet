@@ -6,6 +6,7 @@ import ./guess/draft { draft, without_marks }
 import ./guess/marking { mark_as }
 import ./guess/reach { TooManyLevels, max_levels }
 import ./guess/row_of_figures { mark_row_of_figures }
+import ./guess/spans { fit_spans }
 import ./guess/sums { fit_sums }
 import ./rules/cell { Index, Lines }
 import ./rules/mark { Role }
@@ -80,8 +81,14 @@ pub fn begin(fresh: Report, start: Start) {
   open(match start {
     :unmarked => fresh
     :drafted => drafted(fresh)
-    :same_marks => work.report.carried_to(fresh)
+    :same_marks => with_same_marks(fresh)
   })
+}
+
+fn with_same_marks(fresh: Report) -> Report {
+  var report = work.report.carried_to(fresh)
+  fit_spans(edit report)
+  report
 }
 
 fn drafted(report: Report) -> Report {

@@ -1,6 +1,6 @@
 // How far a guessed subheading reaches, from the paste to the export.
 import test_tabs
-import ./steps { exported, listed, mark, start }
+import ./steps { exported, listed, mark, paste, select, start }
 
 with test_tabs
 
@@ -29,4 +29,32 @@ test "nor does a row" {
 test "a word under one year is about that year alone" {
   tab = start("|2025|2024\n||Restated\nWages|70|60", "Start with a draft")
   expect exported(tab, "Level 2") == ["", "Restated"]
+}
+
+const kept_in = "It keeps to its own outer heading, until you choose how it spreads."
+
+test "that outlasts a reload, but a spread that you choose goes as far as you say" {
+  tab = start(table_r, "Start with a draft")
+  tab.reload()
+  select(tab, "B3")
+  expect tab.is_visible(kept_in)
+  tab.click("And down")
+  expect not tab.is_visible(kept_in)
+  mark(tab, "C2:C4", "Values")
+  expect exported(tab, "Town") == ["Hull", "York", "York"]
+  tab.click("Undo")
+  expect exported(tab, "Town") == ["Hull", "York", ""]
+}
+
+test "it follows the outer headings of the table that the marks are kept for" {
+  tab = start(table_r, "Start with a draft")
+  paste(tab, "Region\tTown\tPop\nNorth\tHull\t3\nSouth\t\t4\nSouth\tRye\t5", "Keep my marks")
+  expect exported(tab, "Town") == ["Hull", "", "Rye"]
+}
+
+test "it follows a new row of figures" {
+  tab = start("Region|Town|Pop\nNorth|Hull|3\nNorth||4\nAbroad", "Start with a draft")
+  expect listed(tab) == "A4 C2 C3"
+  tab.click("It’s a row of figures")
+  expect exported(tab, "Town") == ["Hull", "Hull", ""]
 }

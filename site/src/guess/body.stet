@@ -1,5 +1,5 @@
 // Where a table's figures are, or seem to be if none have been marked yet.
-import ../rules/cell { Block, Cell, Direction, Index }
+import ../rules/cell { Block, Cell, Direction, Index, Lines }
 import ../rules/report { Report }
 
 pub data Body { figures: List<Cell>, rows: Set<Index>, columns: Set<Index> }
@@ -28,6 +28,17 @@ pub fn Body.new(report: Report, headings: [Block]) -> Body {
     columns: Set.of(figures.map(cell => cell.column)),
     figures,
   }
+}
+
+pub fn Body.lines(self, lines: Lines) -> read Set<Index> {
+  if lines == :rows { @rows } else { @columns }
+}
+
+// Where a heading's row or column meets each line of figures, in order.
+pub fn Body.places(self, heading: Cell, toward: Direction) -> List<Cell> {
+  @lines(toward.sides()).keys().sorted().map(line => {
+    if toward.is_vertical() { Cell { ..heading, column: line } } else { Cell { ..heading, row: line } }
+  })
 }
 
 // Which way the figures lie. Headings usually come first, so below and to the right are tried

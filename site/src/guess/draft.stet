@@ -25,6 +25,7 @@ pub fn without_marks(report: Report) -> Report {
   var cleared = Report {
     ..copy report,
     level_settings: Map(),
+    guessed_spreads: Map(),
     decisions: Map(),
     first_drafted_note: none,
     settled_rows: Map(),

@@ -132,7 +132,7 @@ test "it holds in a second panel, whose own outer headings are free of the first
   outer = "|Area|People\n"
   expect paths(outer + panel + each("{outer}", "") + panel)[3..]
     == ["Area · Hull", "People · Men · Hull", "People · Women · Hull"]
-  expect paths("|May|June|July\nHull|1|2|3\n\n|Summer||Fall\nRye|4|5|6")[4] == "June · Summer · Rye"
+  expect paths("|May|June|July\nHull|1|2|3\n\n|Summer||Fall\nRye|4|5|6")[4] == "June · Rye · Summer"
 }
 
 test "a code that names one row is no outer heading to a group" {

@@ -1,5 +1,6 @@
 // A first guess at the level and the reach of headings that have just been marked.
-import ../rules/cell { Block, Cell, Direction }
+import ../rules/cell { Block, Cell, Direction, opposite }
+import ../rules/headings { Span }
 import ../rules/lone_cells { labels_of_missing_rows }
 import ../rules/mark { LevelId, Reach, Spread }
 import ../rules/report { Report }
@@ -34,7 +35,11 @@ pub fn mark_headings(edit report: Report, blocks: [Block]) {
     first = filled.first() else continue
     id = level_to_join(report, body, band, first)
       else report.add_level(name: name_for(report, band, filled))
-    for cell in cells { report.sheet.set_mark(cell, :heading(id, band.reach)) }
+    for cell in cells {
+      report.sheet.set_mark(cell, :heading(id, band.reach))
+      if band.reach.spread != :straight { report.guessed_spreads[cell] = Span {} }
+    }
+
     if report.levels().size > max_levels { fail TooManyLevels {} }
   }
 
@@ -87,19 +92,47 @@ pub fn labels_like(report: Report, label: Cell) -> List<Cell> {
 }
 
 // Headings spread if some figures have a blank where their heading would be. If that comes before
-// the first heading, they're probably centered.
+// the first heading, they're probably centered, unless the blank is under another outer heading.
 fn spread_of(report: Report, body: Body, heading: Cell, toward: Direction) -> Spread {
-  places = if toward.is_vertical() {
-    body.columns.keys().sorted().map(column => Cell { ..heading, column })
-  } else {
-    body.rows.keys().sorted().map(row => Cell { ..heading, row })
-  }
-
+  places = body.places(heading, toward)
   match places.find_where(cell => report.sheet.is_blank(cell)) {
     none => :straight
-    some(0) => :both_ways
+    some(0) if not are_flush(report, body, places, toward) => :both_ways
     some(_) => :onward
   }
+}
+
+// Whether the first heading under each outer one starts where that does.
+fn are_flush(report: Report, body: Body, places: [Cell], toward: Direction) -> Bool {
+  starts = outer_starts(report, body, places[0], toward)
+  var has_begun = false
+  for i, cell in places {
+    is_heading = not report.sheet.is_blank(cell)
+    if starts.has(i) { has_begun = is_heading }
+    if is_heading and not has_begun { return false }
+  }
+
+  not starts.is_empty()
+}
+
+// The places at which the text changes in a line behind a heading's. This goes by the text alone,
+// so that it's the same whichever line is marked first.
+fn outer_starts(report: Report, body: Body, heading: Cell, toward: Direction) -> Set<Int> {
+  var starts = Set<Int>(), cell = heading
+  while report.sheet.next(cell, opposite(toward)) is some(behind) {
+    if body.lines(toward.crosses()).has(behind.line(toward.crosses())) { break }
+    var last = ""
+    for i, place in body.places(behind, toward) {
+      text = report.sheet.text_at(place)
+      if text.is_empty() { continue }
+      if not last.is_empty() and text != last { starts.add(i) }
+      last = text
+    }
+
+    cell = behind
+  }
+
+  starts
 }
 
 // In a column that indents its groups, only a label at a group's indent could be one.
@@ -123,12 +156,17 @@ fn level_to_join(report: Report, body: Body, band: Band, first: Cell) -> LevelId
   outline = Outline(report, first.column)
   level = try levels.first_where(level => level.headings.any(it => {
     if narrowed.has(it.cell) and it.reach.toward == toward { return in_band.has(it.cell) }
-    if it.reach != band.reach { return false }
+    if it.reach.toward != toward { return false }
+
+    // Subheadings seem centered where they're repeated without their outer headings.
     if line_of(it.cell, toward) != band.line {
-      return sheet.text_at(it.cell) == sheet.text_at(first)
+      return (it.reach == band.reach
+          or (it.reach.spread, band.reach.spread) == (:onward, :both_ways))
+        and sheet.text_at(it.cell) == sheet.text_at(first)
         and has_value_between(report, it.cell, first)
     }
 
+    if it.reach != band.reach { return false }
     if band.reach.spread == :straight { return true }
     if toward.is_vertical() { return sheet.indent_at(it.cell) == sheet.indent_at(first) }
     outline.depths[it.cell] == outline.depths[first]

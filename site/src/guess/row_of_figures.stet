@@ -7,6 +7,7 @@ import ../rules/sheet { Sheet, has_same_text }
 import ./body { Body }
 import ./outline { Outline }
 import ./reach { TooManyLevels, labels_like, max_levels }
+import ./spans { fit_spans }
 import ./sums { fit_sums }
 
 const own_row = Reach { toward: :right, spread: :straight }
@@ -75,6 +76,7 @@ pub fn mark_row_of_figures(edit report: Report, row: Index) {
     mark_label(edit report, label)
   }
 
+  fit_spans(edit report)
   fit_sums(edit report)
   if report.levels().size > max_levels { fail TooManyLevels {} }
 }

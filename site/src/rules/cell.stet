@@ -32,6 +32,18 @@ pub fn Direction.crosses(self) -> Lines {
   if @is_vertical() { :rows } else { :columns }
 }
 
+// The lines that such a walk has on each side of it.
+pub fn Direction.sides(self) -> Lines {
+  if @is_vertical() { :columns } else { :rows }
+}
+
+pub table opposite(toward: Direction) -> Direction {
+  :down  => :up
+  :up    => :down
+  :right => :left
+  :left  => :right
+}
+
 // Up through the rows, or left through the columns.
 pub fn Lines.backward(self) -> Direction {
   if self == :rows { :up } else { :left }

@@ -1,16 +1,23 @@
 // Which headings govern a cell.
-import ./cell { Cell, Direction }
+import ./cell { Cell, Direction, Index }
 import ./mark { LevelId, Reach }
 
+// The rows or the columns that a heading may spread over. They're between these two, and it has no
+// end on a side that has none.
+pub data Span { after: Index? = none, before: Index? = none }
+
+fn Span.has(self, line: Index) -> Bool { (@after else -1) < line and line < (@before else line + 1) }
+
 // An empty group is a label that keeps to its own row, with no figures, in a level of groups.
-pub data Heading { cell: Cell, reach: Reach, is_empty_group: Bool = false }
+pub data Heading { cell: Cell, reach: Reach, is_empty_group: Bool = false, span: Span = Span {} }
 
 // An empty group ends the groups before it, just as if it spread like them.
 pub fn Heading.grouping_reach(self) -> Reach {
   if @is_empty_group { Reach { ..@reach, spread: :onward } } else { @reach }
 }
 
-// If a level `is_nested`, its headings end where a heading of an earlier level begins.
+// If a level `is_nested`, its headings keep to their spans, and end where a heading of an earlier
+// level begins.
 pub data Level { key id: LevelId, name: Text, is_nested: Bool, headings: List<Heading> }
 
 // A decision is about exactly these rivals, so it lapses if they change.
@@ -32,7 +39,7 @@ pub fn Ruling.heading(self) -> Cell? {
 }
 
 // How far a cell is in front of a heading. It's negative if the cell is behind.
-fn Heading.ahead(self, cell: Cell) -> Int {
+pub fn Heading.ahead(self, cell: Cell) -> Int {
   match @reach.toward {
     :down => cell.row - @cell.row
     :up => @cell.row - cell.row
@@ -72,7 +79,10 @@ pub fn Level.could_nest_in(self, outer: Level) -> Bool {
 fn Level.reaches(self, heading: Heading, cell: Cell, outer: [Heading]) -> Bool {
   claim result == is_in_reach(self, heading, cell, outer)
 
-  heading.covers(cell) and not (@is_nested and outer.any(it => heading.is_ended_by(it)))
+  if not heading.covers(cell) { return false }
+  if not @is_nested { return true }
+  heading.span.has(cell.line(heading.reach.toward.sides()))
+    and not outer.any(it => heading.is_ended_by(it))
 }
 
 // One heading hides another only if it faces the same way and is plainly nearer. If it's nearer by
@@ -169,9 +179,16 @@ spec fn ends_group(outer: Heading, inner: Heading) -> Bool {
   are_groups and outer.reach.toward == inner.reach.toward and is_later
 }
 
+spec fn is_outside(heading: Heading, cell: Cell) -> Bool {
+  line = if heading.reach.toward is :down | :up { cell.column } else { cell.row }
+  (heading.span.after is some(after) and line <= after)
+    or (heading.span.before is some(before) and line >= before)
+}
+
 spec fn is_in_reach(level: Level, heading: Heading, cell: Cell, outer: [Heading]) -> Bool {
   faces(heading, cell)
     and spreads_over(heading, cell)
+    and not (level.is_nested and is_outside(heading, cell))
     and not (level.is_nested and any other in outer { ends_group(other, heading) })
 }
 

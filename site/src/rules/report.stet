@@ -4,7 +4,7 @@ import ./acceptance { Acceptance }
 import ./cell { Block, Cell, Index, Lines, column_name, first_cell, parse_ranges }
 import ./figure { Brackets, Figure }
 import ./footnotes { Note }
-import ./headings { Decisions, Heading, Level }
+import ./headings { Decisions, Heading, Level, Span }
 import ./mark { LevelId, Reach }
 import ./nesting { outer_first }
 import ./number { DecimalMark }
@@ -25,6 +25,8 @@ pub data Report {
   // Where the sheet's first cell was in the spreadsheet that it was copied from.
   origin: Cell = first_cell,
   level_settings: Map<LevelId, LevelSettings> = Map(),
+  // The headings whose spread was the page's idea, and the lines that each keeps to.
+  guessed_spreads: Map<Cell, Span> = Map(),
   decisions: Decisions = Map(),
   decimal_mark: DecimalMark = :point,
   decimal_mark_by: Chooser = :page,
@@ -110,7 +112,7 @@ pub fn Report.levels(self) -> List<Level> {
   }
 
   claim every level in result {
-    every heading in level.headings { is_marked(@sheet, heading, level.id) }
+    every heading in level.headings { is_marked(self, heading, level.id) }
   }
 
   claim every cell: Cell {
@@ -131,7 +133,7 @@ pub fn Report.levels(self) -> List<Level> {
   marked = @sheet.cells_marked(:heading)
   for done, cell in marked {
     invariant every id, level in levels {
-      level.id == id and every heading in level.headings { is_marked(@sheet, heading, id) }
+      level.id == id and every heading in level.headings { is_marked(self, heading, id) }
     }
 
     invariant every other: Cell {
@@ -157,7 +159,7 @@ pub fn Report.levels(self) -> List<Level> {
       }
     }
 
-    levels[id].headings.push(Heading { cell, reach })
+    levels[id].headings.push(Heading { cell, reach, span: @span_at(cell) })
   }
 
   found = levels.values().map(it => Level { ..it, headings: @with_empty_groups(it.headings) })
@@ -175,8 +177,10 @@ fn with_names(levels: [Level]) -> List<Level> {
   })
 }
 
-spec fn is_marked(sheet: Sheet, heading: Heading, level: LevelId) -> Bool {
-  sheet.mark_at(heading.cell) == :heading(level, heading.reach) and not sheet.is_blank(heading.cell)
+spec fn is_marked(report: Report, heading: Heading, level: LevelId) -> Bool {
+  report.sheet.mark_at(heading.cell) == :heading(level, heading.reach)
+    and not report.sheet.is_blank(heading.cell)
+    and heading.span == report.span_at(heading.cell)
 }
 
 // Whether a label keeps to its own row, which has no number after it, in a level of groups.
@@ -200,7 +204,8 @@ pub fn Report.has_number_at(self, cell: Cell) -> Bool {
 }
 
 fn Report.with_empty_groups(self, headings: [Heading]) -> List<Heading> {
-  claim result.map(it => (it.cell, it.reach)) == headings.map(it => (it.cell, it.reach))
+  claim result.map(it => (it.cell, it.reach, it.span))
+    == headings.map(it => (it.cell, it.reach, it.span))
   claim every cell: Cell {
     result.count(it => it.cell == cell) == headings.count(it => it.cell == cell)
   }
@@ -219,6 +224,9 @@ fn Report.with_empty_groups(self, headings: [Heading]) -> List<Heading> {
     Heading { ..heading, is_empty_group }
   })
 }
+
+// A spread that a person has chosen has no ends.
+pub fn Report.span_at(self, heading: Cell) -> Span { @guessed_spreads.get(heading) else Span {} }
 
 pub fn Report.settings_of(self, id: LevelId) -> LevelSettings {
   @level_settings.get(id) else LevelSettings {}
@@ -242,6 +250,7 @@ pub fn Report.carried_to(self, fresh: Report) -> Report {
   claim result.is_rounded == @is_rounded and result.level_settings == @level_settings
   claim result.brackets == @brackets and result.first_drafted_note == @first_drafted_note
   claim result.of_which == @of_which and result.zero_symbols == @zero_symbols
+  claim result.guessed_spreads == @guessed_spreads
   claim result.decisions.size == 0
     and result.settled_rows.size == 0
     and result.acceptances.size == 0

@@ -1,7 +1,9 @@
 // Sets the level of the selected headings, and which way they reach.
+import ../guess/spans { fit_spans }
 import ../rules/cell { Block, Cell, Direction }
-import ../rules/headings { Heading }
+import ../rules/headings { Heading, Span }
 import ../rules/mark { LevelId, Reach, Spread }
+import ../rules/report { Report }
 import ../work
 import ./words { arrow, shared }
 
@@ -26,7 +28,7 @@ pub view HeadingForm(cells: List<Cell>) {
     "Reaches"
     <div class="segmented" role="group" aria-label="Reaches">
       for way in Direction.all {
-        <button aria-pressed={@toward == way} on.click={change_reach(cells, it => it.toward = way)}>
+        <button aria-pressed={@toward == way} on.click={turn(cells, way)}>
           "{arrow(Reach { toward: way, spread: :straight })} {way.name}"
         </button>
       }
@@ -35,13 +37,23 @@ pub view HeadingForm(cells: List<Cell>) {
   if @toward is some(toward) {
     <div class="spreads" role="group" aria-label="Spreads">
       for way in Spread.all {
-        <button aria-pressed={@spread == way} on.click={change_reach(cells, it => it.spread = way)}>
+        <button aria-pressed={@spread == way} on.click={choose_spread(cells, way)}>
           <Diagram reach={Reach { toward, spread: way }}/>
           {spread_label(toward.is_vertical(), way)}
         </button>
       }
     </div>
+    if cells.any(cell => is_kept_in(cell)) {
+      <p class="muted">"It keeps to its own outer heading, until you choose how it spreads."</p>
+    }
   }
+}
+
+fn is_kept_in(cell: Cell) -> Bool {
+  :heading(level, reach) = work.report.sheet.mark_at(cell) else return false
+  reach.spread != :straight
+    and work.report.settings_of(level).is_nested
+    and work.report.span_at(cell) != Span {}
 }
 
 view LevelField(cells: List<Cell>, chosen: LevelId?) {
@@ -58,15 +70,26 @@ view LevelField(cells: List<Cell>, chosen: LevelId?) {
   </label>
 }
 
-fn change_reach(cells: [Cell], change: fn(edit Reach)) {
-  work.change(
-    report => for cell in cells {
-      :heading(level, before) = report.sheet.mark_at(cell) else continue
-      var reach = before
-      change(edit reach)
-      report.sheet.set_mark(cell, :heading(level, reach))
-    }
-  )
+fn turn(cells: [Cell], toward: Direction) {
+  work.change(report => change_reach(edit report, cells, it => it.toward = toward))
+}
+
+fn choose_spread(cells: [Cell], spread: Spread) {
+  work.change(report => {
+    for cell in cells { _ = report.guessed_spreads.swap_remove(cell) }
+    change_reach(edit report, cells, it => it.spread = spread)
+  })
+}
+
+fn change_reach(edit report: Report, cells: [Cell], change: fn(edit Reach)) {
+  for cell in cells {
+    :heading(level, before) = report.sheet.mark_at(cell) else continue
+    var reach = before
+    change(edit reach)
+    report.sheet.set_mark(cell, :heading(level, reach))
+  }
+
+  fit_spans(edit report)
 }
 
 fn move_to_level(cells: [Cell], existing: LevelId?) {
@@ -76,6 +99,8 @@ fn move_to_level(cells: [Cell], existing: LevelId?) {
       reach = report.sheet.mark_at(cell).reach() else continue
       report.sheet.set_mark(cell, :heading(level, reach))
     }
+
+    fit_spans(edit report)
   })
 }
 
