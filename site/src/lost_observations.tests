@@ -1,6 +1,7 @@
 // Observations that Draft could take for headings or totals, from the paste to the exports.
 import test_tabs
-import ./steps { cells_with, exported, listed, mark, review, start, verdicts }
+import test_tabs { role }
+import ./steps { cells_with, check_lines, exported, listed, mark, review, start, verdicts }
 
 with test_tabs
 
@@ -30,4 +31,11 @@ test "the row above an indented note is values" {
   expect exported(tab, "value") == ["1", "2", "3", "4"]
   expect exported(tab, "table_notes")[0] == "Source: Survey"
   expect cells_with(tab, "is-total").is_empty() and listed(tab) == ""
+}
+
+test "a Total that has a column to itself heads only its own row" {
+  tab = start("||May|June\n|Hull|1|2\n|York|3|4\nTotal||4|6", "Start with a draft")
+  expect tab.texts(role(:tab))[0] == "Records 4" and listed(tab) == ""
+  expect exported(tab, "heading_cells") == ["C1 B2", "D1 B2", "C1 B3", "D1 B3"]
+  expect check_lines(tab)[1..] == ["C4,4,4,0,Adds up,,C2 C3,", "D4,6,6,0,Adds up,,D2 D3,"]
 }
