@@ -325,6 +325,8 @@ level. A heading that's centered over its columns reaches them all.
   repeated in each row or column. A column that two outer headings claim is inside neither.
 - A row's label that isn't repeated may only be its code. So it doesn't end a title, and one such as
   `7` or `E06` doesn't end a heading that has more labels inside it.
+- A label with blanks before it keeps to its own row or column, if that has figures but no
+  subheading, and it sounds like a total or comes last.
 - A unit that's written under just one of several years goes with that year. To take a heading
   further, click it and choose its spread. The page leaves alone a spread that you chose, and those in
   a table that was saved before it had this rule.
@@ -398,7 +400,8 @@ Each of these can give a wrong export while To review is empty.
 - Levels come in the order in which they first appear, except that row groups come before those that
   start further right.
 - Draft takes "Total" for a total, and words such as "All" or "Both" if at least half of the headings
-  that are worded alike add up. It stops trying those after six wordings that don't.
+  that are worded alike add up. It stops trying those after six wordings that don't. A "Total" that's
+  over every figure only makes totals of its own row or column, if that has no other label.
 - *Add rows* and the fields like it offer the 50 nearest lines. Type a number, a letter or a heading
   to find another.
 - A table can have 20,000 cells. At that size, each change takes a few seconds, or much longer if

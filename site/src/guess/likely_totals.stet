@@ -98,7 +98,21 @@ fn suspects(report: Report, tidy: Tidy) -> List<Suspect> {
     }
   }
 
-  found.values()
+  found.values().map(suspect => leaving_parts(tidy, suspect))
+}
+
+// A heading that's over every figure would leave its totals nothing to add. So only its own line can
+// hold totals, and only if that has no other label.
+fn leaving_parts(tidy: Tidy, suspect: Suspect) -> Suspect {
+  if suspect.cells.size < tidy.records.size { return suspect }
+  lines = suspect.toward.crosses()
+  own = tidy.records.filter(record => {
+    line = record.cell.line(lines)
+    record.rulings.filter_map(it => it.heading()).filter(it => it.line(lines) == line)
+      == [suspect.heading]
+  })
+
+  Suspect { ..suspect, cells: if own.size < tidy.records.size { own.map(it => it.cell) } else { [] } }
 }
 
 // The last heading in a value's own row.

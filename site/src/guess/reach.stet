@@ -6,6 +6,7 @@ import ../rules/mark { LevelId, Reach, Spread }
 import ../rules/report { Report }
 import ./body { Body, is_year }
 import ./outline { Outline }
+import ./wording { may_say_total, says_total, words_at }
 
 // Figures that are marked as headings by mistake would make a level of each row, and hundreds of
 // levels would freeze the page.
@@ -40,20 +41,47 @@ pub fn mark_headings(edit report: Report, blocks: [Block]) {
       if band.reach.spread != :straight { report.guessed_spreads[cell] = Span {} }
     }
 
+    for cell in own_line_labels(report, body, first, band.reach.toward) {
+      if cells.has(cell) { keep_to_own_line(edit report, cell) }
+    }
+
     if report.levels().size > max_levels { fail TooManyLevels {} }
   }
 
   // A row of missing figures heads no other, even if the rest of its level spreads.
   marked = Set.of(bands.values().flatten())
   for label in labels_of_missing_rows(report.sheet) {
-    if marked.has(label) { keep_to_own_row(edit report, label) }
+    is_across = report.sheet.mark_at(label).reach()?.toward is some(:left | :right)
+    if marked.has(label) and is_across { keep_to_own_line(edit report, label) }
   }
 }
 
-fn keep_to_own_row(edit report: Report, label: Cell) {
-  if report.sheet.mark_at(label) is :heading(id, reach) and not reach.toward.is_vertical() {
+fn keep_to_own_line(edit report: Report, label: Cell) {
+  if report.sheet.mark_at(label) is :heading(id, reach) {
     report.sheet.set_mark(label, :heading(id, Reach { ..reach, spread: :straight }))
   }
+}
+
+// A line that begins with blanks may have labels for figures that the lines inside it leave without
+// one. Such a label isn't centered over the others, if it sounds like a total or comes last.
+fn own_line_labels(report: Report, body: Body, heading: Cell, toward: Direction) -> List<Cell> {
+  places = body.places(heading, toward)
+  if not (places.first() is some(first) and report.sheet.is_blank(first)) { return [] }
+  bare = places.filter(cell => not has_subheading(report, body, cell, toward))
+  if bare.size == places.size { return [] }
+  bare.filter(cell => {
+    words = words_at(report, cell)
+    says_total(words) or may_say_total(words) or (places.last() == cell and not words.is_empty())
+  })
+}
+
+fn has_subheading(report: Report, body: Body, heading: Cell, toward: Direction) -> Bool {
+  figures = body.lines(toward.crosses())
+  next = report.sheet.seek(heading, toward, it => {
+    figures.has(it.line(toward.crosses())) or not report.sheet.is_blank(it)
+  })
+
+  next is some(cell) and not figures.has(cell.line(toward.crosses()))
 }
 
 fn line_of(cell: Cell, toward: Direction) -> Int {
@@ -97,9 +125,15 @@ fn spread_of(report: Report, body: Body, heading: Cell, toward: Direction) -> Sp
   places = body.places(heading, toward)
   match places.find_where(cell => report.sheet.is_blank(cell)) {
     none => :straight
+    some(0) if not toward.is_vertical() and are_all_totals(report, places) => :onward
     some(0) if not are_flush(report, body, places, toward) => :both_ways
     some(_) => :onward
   }
+}
+
+// If such labels were centered, they would leave their totals nothing to add.
+fn are_all_totals(report: Report, places: [Cell]) -> Bool {
+  places.all(cell => report.sheet.is_blank(cell) or says_total(words_at(report, cell)))
 }
 
 // Whether the first heading under each outer one starts where that does.
@@ -149,8 +183,9 @@ fn level_to_join(report: Report, body: Body, band: Band, first: Cell) -> LevelId
   (sheet, toward) = (report.sheet, band.reach.toward)
   levels = report.levels()
 
-  // These are kept to their own rows, so their reach doesn't tell their band.
-  narrowed = Set.of(labels_of_missing_rows(sheet).filter(it => line_of(it, toward) == band.line))
+  // These are kept to their own lines, so their reach doesn't tell their band.
+  missing = labels_of_missing_rows(sheet).filter(it => line_of(it, toward) == band.line)
+  narrowed = Set.of(missing + own_line_labels(report, body, first, toward))
   in_band = Set.of(split_line(report, body, narrowed.keys(), toward).get(band) else [])
 
   outline = Outline(report, first.column)

@@ -2,6 +2,7 @@ import ../rules/cell { parse_ranges }
 import ../rules/helpers { at, paint, report_of }
 import ../rules/mark { Sum }
 import ../rules/records { Tidy }
+import ./spans { fit_spans }
 
 // Marks each of `headings` in turn, before or after the values.
 fn marked(text: Str, values: Str, headings: [Str], are_values_first: Bool = true) -> Report {
@@ -9,6 +10,7 @@ fn marked(text: Str, values: Str, headings: [Str], are_values_first: Bool = true
   if are_values_first { paint(edit report.sheet, values, :value) }
   for ranges in headings { mark_headings(edit report, parse_ranges(ranges) else []) }
   paint(edit report.sheet, values, :value)
+  fit_spans(edit report)
   report
 }
 
@@ -71,6 +73,13 @@ test "one that's marked as a total needn't be called one, or add up" {
   paint(edit report.sheet, "B3", :total(Sum { toward: :up }))
   mark_headings(edit report, parse_ranges("A1:A3") else [])
   expect report.levels().size == 1
+}
+
+test "labels of their own lines share a level, however they're marked" {
+  order = each(["A1:A5"], ["A2", "A4", "A5"], ["A5", "A2", "A4"])
+  report = marked("|Hull|1\nSubtotal||1\n|Rye|2\nSubtotal||2\nNet||3", "C1:C5", order + ["B1:B5"])
+  expect paths(report) == ["Hull", "Subtotal", "Rye", "Subtotal", "Net"]
+  expect report.levels().size == 2
 }
 
 test "headings may be centered, or come after their figures" {
