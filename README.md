@@ -108,7 +108,8 @@ to the left, so a figure that's in both has two wholes.
   nor does a word such as "total" after "of which". A column's heading also marks the columns that
   it spreads to on its right, except a total's, unless it's centered.
 - Draft takes such a line for a total if "Total" spreads over it from an earlier row or column of
-  headings, and there's another like it to add. One that just follows "Total" in a list holds values.
+  headings, and there's another like it to add. One that just follows "Total" in a list, with no
+  indent, holds values.
 
 **Counted twice** is the verdict of any total, whatever its arithmetic says, if following its parts
 down to their values leads in a circle, or on balance adds a value twice or subtracts it twice.
@@ -256,8 +257,8 @@ one of its blanks as a part adds up.**
 - Proved: each of its cells in a column that has a value or a total becomes one or the other, unless
   it was a heading with text. It's only a total if one in its column adds across. None of the row is
   a footnote, its headings reach only along it, and no other row's cell changes its role. The rules
-  above then give the records and the checks. A plain title that's a heading and governs no value is
-  listed until you say that it's a title.
+  above then give the records and the checks. A plain title that's a heading and governs no value, and no
+  total of like rows, is listed until you say that it's a title.
 - Only tested: that the label becomes a heading, and at which level, that a column of totals gets a
   total, which totals take the row as a part, and which other rows are listed.
 
@@ -348,7 +349,8 @@ it's *doubtful*.
   it takes the label for an ordinary row heading, or it would head nothing, the blanks are values.
 - **To review** lists a doubtful row's label for as long as it governs values in other rows. A
   column's heading, which stands over the figures, isn't a row's label. It also lists a plain title
-  that's marked as a heading but governs no value, and each row that Draft took for a footnote, down
+  that's marked as a heading but governs no value, unless it heads a total of like rows as "Total" does
+  over "Hull". And it lists each row that Draft took for a footnote, down
   to the first blank row or plain note. A plain note begins with a marker, or with the word "Source"
   or "Note", in any case and perhaps plural.
 - ***It's a title*** or ***It's a footnote*** takes a row off that list, and changes no mark.
@@ -378,12 +380,26 @@ items before it. Such a total is put at its items' level, along with any figures
   marked. Even then the row stays a group if it adds up its own members, or if the total has two or
   more members itself.
 
+## Rows that are indented under "Total"
+
+Draft takes such a row for a total if two or more other groups have a row with its label, in any case
+and with any markers. It gives it those as chosen parts. That goes for an *Of which* row too, and
+wherever the Total group comes. Other rows there stay values, and a figure beside "Total" is checked as
+it would be without this rule.
+
+- A deeper row needs the same titles between it and its group. A Total that's inside another group only
+  looks in that group.
+- With several Totals, each adds the groups as far as the next, or all of them if that's fewer than two.
+- Groups such as "Total imports" and "Total exports" hold values, unless two groups that aren't called
+  totals have their rows.
+
 ## Limits
 
 Each of these can give a wrong export while To review is empty.
 
 - The page turns a guessed total round if that makes it fit. So a wrong subtotal that equals the
   group below it passes.
+- Rows that are indented under "All" or "Both sexes" are values, even if they add the other groups'.
 - Draft takes a first row or column of figures from 1900 to 2100, or of letters such as `x`, for
   headings.
 - Markers are only found at a cell's end, so the note for `Population* (000s)` or `Sales¹)` goes with

@@ -121,6 +121,7 @@ test "in a list, an of which row that's marked as a total adds the rows like it"
     "|Hull\nDoctors|10{women}|4\nNurses|20{women}|15\nTotal|30{women}|19",
     "Start with a draft",
   )
+  mark(tab, "B7", "Values")
   mark(tab, "B7", "Totals")
   expect check_lines(tab)[1..] == ["B6,30,30,0,Adds up,,B2 B4,", "B7,19,19,0,Adds up,,B3 B5,"]
 }

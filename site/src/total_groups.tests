@@ -48,7 +48,7 @@ test "that holds if Total comes first, but not if there's no other group" {
   tab = start(table_f, "Start with a draft")
   expect exported(tab, "cell") == ["B6", "B7", "B9", "B10"] and listed(tab) == ""
   expect check_lines(tab)[1..] == [
-    "B2,16,16,0,Adds up,,B6 B7 B9 B10,", "B3,6,6,0,Adds up,,B6 B9,",
+    "B2,16,16,0,Adds up,,B3 B4,", "B3,6,6,0,Adds up,,B6 B9,",
     "B4,10,10,0,Adds up,,B7 B10,", "B5,4,4,0,Adds up,,B6 B7,", "B8,12,12,0,Adds up,,B9 B10,",
   ]
 

@@ -12,6 +12,7 @@ import ./likely_totals { mark_likely_totals }
 import ./marking { mark_as }
 import ./reach { possible_groups }
 import ./stand_ins { are_bands, stand_in_at }
+import ./total_groups { mark_total_groups }
 import ./wording { wording_at }
 
 pub fn without_marks(report: Report) -> Report {
@@ -58,6 +59,7 @@ fn with_guessed_marks(take unmarked: Report) -> Report? {
     var report = copy unmarked
     mark_layout(edit report, layout, titles)
     over_totals = mark_likely_totals(edit report)
+    mark_total_groups(edit report)
     if titles.is_empty() { return report }
 
     in_use = Set.of(doubtful_titles(report.sheet, Tidy(report)) + over_totals)

@@ -1,10 +1,12 @@
 // What has to hold of a group that's headed "Total", whatever the other groups have.
-import ../rules/cell { Cell }
-import ../rules/helpers { addresses, report_of }
+import ../rules/cell { Cell, parse_ranges }
+import ../rules/helpers { addresses, at, report_of }
+import ../rules/mark { Role }
 import ../rules/records { Tidy }
 import ../rules/review { concerns }
 import ../rules/totals { check_all }
 import ./draft { draft }
+import ./marking { mark_as }
 
 // Two of these have the same words.
 table Member | label: Str {
@@ -112,11 +114,21 @@ test "groups that are all called totals of something hold values" {
   expect sums_in("{groups};Total; Goods|7") == ["B9 = B3 B5 B7", "0 listed"]
 }
 
-test "Total's own figure is checked against the other groups, even if it's wrong" {
+test "Total's own figure is still checked against the rows under it" {
   groups = "Men|4; Hull|1; York|3;Women|12; Hull|5; York|7"
-  total = "Total|12; Hull|6; York|10"
-  expect sums_in("|May;{groups};{total}").has("B8 = B3 B4 B6 B7")
-  expect sums_in("|May;{total};{groups}").has("B2 = B6 B7 B9 B10")
+  total = "Total|{each(16, 17)}; Hull|6; York|10"
+  expect sums_in("|May;{groups};{total}").has("B8 = B9 B10")
+  expect sums_in("|May;{total};{groups}").has("B2 = B3 B4")
+}
+
+test "those rows are still its members if their labels are marked again" {
+  text = "|May\nMen\n Hull|1\nWomen\n Hull|5\nTotal|9\n Hull|6"
+  var report = draft(report_of(text)) else panic("the table has figures")
+  for role in [Role.unmarked, :heading] {
+    mark_as(edit report, parse_ranges("A2:A7") else [], role)
+  }
+
+  expect report.sheet.mark_at(at("A7")) == report.sheet.mark_at(at("A5"))
 }
 
 test "such a row adds down in a column of totals too" {

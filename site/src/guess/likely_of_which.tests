@@ -106,6 +106,7 @@ test "whatever such rows a list has, its items are records and its total adds ju
 ) {
   total = each("Total", "All items", "  Total", "  Net cost")
   var text = "|May\n", expected = List<Text>(), items = List<Text>(), sum = 0
+  var like_rows = Map<Text, List<Text>>(), like_sums = List<Text>()
   breakdowns = [first, second] + rest.first_items(2) + [last]
 
   // By the rule, a total that's indented under such a row is one of them too.
@@ -123,10 +124,20 @@ test "whatever such rows a list has, its items are records and its total adds ju
 
     for line in breakdown.lines.lines() {
       text.add("{line}\n")
-      if line.has('|') { expected.push("B{text.lines().size} in {whole}") }
+      if not line.has('|') { continue }
+
+      // One that's indented under "Total" adds those like it, if two of the items have one.
+      cell = "B{text.lines().size}"
+      edit like = like_rows.get_or_insert(line.cut('|').0.lower_ascii(), [])
+      if is_total and total == "Total" and line.starts_with(" ") and like.size >= 2 {
+        like_sums.push("{cell} = {like.join(" ")}")
+      } else {
+        expected.push("{cell} in {whole}")
+        like.push(cell)
+      }
     }
 
-    if is_total { expected.push("{whole} = {items.join(" ")}") }
+    if is_total { expected.extend(["{whole} = {items.join(" ")}"] + like_sums) }
   }
 
   // A row with only a label is doubtful as ever, if it isn't indented under the total.

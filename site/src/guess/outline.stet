@@ -107,7 +107,10 @@ fn closes_list(report: Report, items: [Cell], rest: [Cell]) -> Bool {
   is_likely = members.size == 1 or says_total(words) or may_say_total(words)
   if is_likely and adds_up(report, total, items.reversed()) { return true }
 
-  is_marked = beside(report, total).any(cell => report.sheet.mark_at(cell).sum()?.toward == :up)
+  is_marked = beside(report, total).any(cell => {
+    report.sheet.mark_at(cell) is :total(sum) and sum.toward == :up and not sum.same_heading
+  })
+
   (is_marked or says_total(words))
     and not adds_up(report, item, members)
     and members_of(report, total, rest[1..]).size < 2

@@ -6,7 +6,9 @@ import ./mark { LevelId, Reach }
 // end on a side that has none.
 pub data Span { after: Index? = none, before: Index? = none }
 
-fn Span.has(self, line: Index) -> Bool { (@after else -1) < line and line < (@before else line + 1) }
+fn Span.has(self, line: Index) -> Bool {
+  (@after else -1) < line and line < (@before else line + 1)
+}
 
 // An empty group is a label that keeps to its own row, with no figures, in a level of groups.
 pub data Heading { cell: Cell, reach: Reach, is_empty_group: Bool = false, span: Span = Span {} }

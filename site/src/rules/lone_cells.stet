@@ -1,6 +1,8 @@
 // A row that holds only a label may be a group's title, or a row whose figures are missing.
 import ./cell { Cell }
+import ./headings { rulings }
 import ./records { Tidy }
+import ./report { Report }
 import ./sheet { Sheet }
 
 // The cells that have their row's only text. One is plainly a title if the next row with any text
@@ -84,20 +86,45 @@ pub fn doubtful_titles(sheet: Sheet, tidy: Tidy) -> List<Cell> {
   })
 }
 
-// The plain titles that are marked as headings, but govern no value.
-pub fn idle_titles(sheet: Sheet, tidy: Tidy) -> List<Cell> {
-  claim every cell: Cell { result.has(cell) == is_idle_title(sheet, tidy, cell) }
+// The plain titles that are marked as headings, but govern no value and no total of like rows.
+pub fn idle_titles(report: Report, tidy: Tidy) -> List<Cell> {
+  claim every cell: Cell { result.has(cell) == is_idle_title(report, tidy, cell) }
 
+  sheet = report.sheet
   governing = Set.of(tidy.records.flat_map(it => it.rulings.filter_map(ruling => ruling.heading())))
+  over_totals = headings_of_like_totals(report, tidy)
   LoneCells(sheet).plain_titles.filter(cell => {
-    sheet.mark_at(cell).role() == :heading and not governing.has(cell)
+    sheet.mark_at(cell).role() == :heading and not governing.has(cell) and not over_totals.has(cell)
   })
 }
 
-pub spec fn is_idle_title(sheet: Sheet, tidy: Tidy, cell: Cell) -> Bool {
-  is_plain_title(sheet, cell)
-    and sheet.mark_at(cell) is :heading(_, _)
+pub spec fn is_idle_title(report: Report, tidy: Tidy, cell: Cell) -> Bool {
+  is_plain_title(report.sheet, cell)
+    and report.sheet.mark_at(cell) is :heading(_, _)
+    and not heads_like_total(report, tidy, cell)
     and every record in tidy.records {
       every ruling in record.rulings { ruling.heading() != cell }
     }
+}
+
+spec fn heads_like_total(report: Report, tidy: Tidy, cell: Cell) -> Bool {
+  any total: Cell {
+    report.sheet.mark_at(total) is :total(sum)
+      and sum.same_heading
+      and sum.toward is :up | :down
+      and any ruling in rulings(tidy.levels, total, report.decisions) { ruling.heading() == cell }
+  }
+}
+
+// A total of the rows that are headed as it is, such as "Hull" under "Total", is a group's member.
+fn headings_of_like_totals(report: Report, tidy: Tidy) -> Set<Cell> {
+  claim every cell: Cell { result.has(cell) == heads_like_total(report, tidy, cell) }
+
+  totals = report.sheet.figures().filter(cell => {
+    report.sheet.mark_at(cell) is :total(sum) and sum.same_heading and sum.toward.is_vertical()
+  })
+
+  Set.of(totals.flat_map(total => {
+    rulings(tidy.levels, total, report.decisions).filter_map(ruling => ruling.heading())
+  }))
 }

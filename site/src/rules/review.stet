@@ -83,10 +83,10 @@ pub fn concerns(report: Report, tidy: Tidy, checks: [Check]) -> List<Concern> {
     is_listed(result, :marker_or_number, cell) == may_be_a_loss(report, cell, tidy.notes)
   }
 
-  // So is a plain title that heads no value, until a person has said that it's a title.
+  // So is a plain title that heads nothing, until a person has said that it's a title.
   claim every cell: Cell {
     is_listed(result, :idle_title, cell)
-      == (is_idle_title(report.sheet, tidy, cell) and report.settled_rows.get(cell.row) != :title)
+      == (is_idle_title(report, tidy, cell) and report.settled_rows.get(cell.row) != :title)
   }
 
   // A total is listed unless it has passed, isn't a sum or has been accepted.
@@ -123,7 +123,7 @@ pub fn concerns(report: Report, tidy: Tidy, checks: [Check]) -> List<Concern> {
   unexplained =
     tidy.records.filter(record => record.markers.any(it => not is_explained(it, tidy.notes)))
   titles = unsettled(report, doubtful_titles(report.sheet, tidy), :title)
-  idle = unsettled(report, idle_titles(report.sheet, tidy), :title)
+  idle = unsettled(report, idle_titles(report, tidy), :title)
   notes = report.first_drafted_note.map(top => doubtful_notes(report.sheet, top)) else []
   others: List<Concern> = [
     Concern { trouble: :two_readings, cells: with_two_readings(report, tidy.notes) },
