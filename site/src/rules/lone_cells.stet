@@ -112,8 +112,12 @@ spec fn heads_like_total(report: Report, tidy: Tidy, cell: Cell) -> Bool {
     report.sheet.mark_at(total) is :total(sum)
       and sum.same_heading
       and sum.toward is :up | :down
-      and any ruling in rulings(tidy.levels, total, report.decisions) { ruling.heading() == cell }
+      and governs(report, tidy, cell, total)
   }
+}
+
+spec fn governs(report: Report, tidy: Tidy, heading: Cell, cell: Cell) -> Bool {
+  any ruling in rulings(tidy.levels, cell, report.decisions) { ruling.heading() == heading }
 }
 
 // A total of the rows that are headed as it is, such as "Hull" under "Total", is a group's member.
@@ -124,7 +128,14 @@ fn headings_of_like_totals(report: Report, tidy: Tidy) -> Set<Cell> {
     report.sheet.mark_at(cell) is :total(sum) and sum.same_heading and sum.toward.is_vertical()
   })
 
-  Set.of(totals.flat_map(total => {
-    rulings(tidy.levels, total, report.decisions).filter_map(ruling => ruling.heading())
-  }))
+  var found = Set<Cell>()
+  for done, total in totals {
+    invariant every cell: Cell {
+      found.has(cell) == any it in totals[..done] { governs(report, tidy, cell, it) }
+    }
+
+    found.extend(rulings(tidy.levels, total, report.decisions).filter_map(it => it.heading()))
+  }
+
+  found
 }
