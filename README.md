@@ -303,7 +303,8 @@ even with a currency sign or a marker. It's still text until you read it as zero
   `<65` and `≥65` do.
 - A row above the first number that also has words, or bounds that differ, unless it has a label and
   the rows above already tell its columns apart.
-- A column that has more labels than dashes, and no other figure.
+- A column with no number, if it has more words than dashes and no other figure, or if its words are
+  all that tells two rows apart.
 
 **A labeled row of words straight under a row of figures is values, unless it repeats earlier
 headings.** It's then a row of figures itself, even if it's the last, and To review lists its words as

@@ -168,10 +168,19 @@ fn has_figures(report: Report, column: [Cell], top: Index) -> Bool {
 
   first = column.first_where(cell => stands_in(report, cell)) else return false
   below = column.filter(cell => cell.row >= min(top, first.row))
-  if are_bands(report, below) { return false }
+  if are_bands(report, below) or below.any(cell => is_needed_label(report, cell)) { return false }
   sure = below.find_where(cell => stand_in_at(report, cell) is not none | some(:dash))
   (sure is some(start) and outnumber_words(report, below[start..]))
     or 2 * below.count(cell => stands_in(report, cell) or is_missing(report, cell)) >= below.size
+}
+
+// Whether a cell has words, and nothing before it tells its row from the one above.
+fn is_needed_label(report: Report, cell: Cell) -> Bool {
+  sheet = report.sheet
+  is_wordy(report, cell)
+    and sheet.seek(cell, :left, it => {
+      not sheet.is_blank(it) and sheet.text_at(it) != sheet.text_at(Cell { ..it, row: it.row - 1 })
+    }) is none
 }
 
 fn outnumber_words(report: Report, cells: [Cell]) -> Bool {

@@ -81,6 +81,11 @@ test "so does a row that tells apart the columns under one heading" {
   expect drafted("|{each("Risk", "Risk|Risk|Risk")}\nTown|{row}\nHull|3|4|5").size == 3
 }
 
+test "so does a column whose words are all that tells two rows apart" {
+  expect drafted("Town|Age|May\nHull|<18|1\n{each("", "Hull")}|Adults|3")
+    == ["C2 May · Hull · <18", "C3 May · Hull · Adults"]
+}
+
 test "a dash in place of a label leaves its column labels" {
   expect drafted("Region|Town|Pop\nNorth|Hull|3\nNorth|York|4\nAbroad|—|5")
     == ["C2 Pop · North · Hull", "C3 Pop · North · York", "C4 Pop · Abroad · —"]
