@@ -86,6 +86,10 @@ test "so does a column whose words are all that tells two rows apart" {
     == ["C2 May · Hull · <18", "C3 May · Hull · Adults"]
 }
 
+test "codes that would only be numbers with the other decimal mark stay labels" {
+  expect drafted("Town|Code|May\nHull|1,1|3\nYork|1,2|4")[0] == "C2 May · Hull · 1,1"
+}
+
 test "a dash in place of a label leaves its column labels" {
   expect drafted("Region|Town|Pop\nNorth|Hull|3\nNorth|York|4\nAbroad|—|5")
     == ["C2 Pop · North · Hull", "C3 Pop · North · York", "C4 Pop · Abroad · —"]

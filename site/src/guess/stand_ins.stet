@@ -23,7 +23,8 @@ pub fn stand_in_at(report: Report, cell: Cell) -> StandIn? {
   if bound_in(report, text, lower_bounds) is some(limit) { return :over(limit) }
 
   unmarked = without_markers(report.sheet.text_at(cell))
-  if number_in(report, unmarked) is none or is_year(unmarked) { none } else { :noted }
+  is_number = Number.parse(unmarked, report.decimal_mark) is not none
+  if is_number and not is_year(unmarked) { :noted } else { none }
 }
 
 // Whether some cells name bands, as "<5" does beside "5–14", "15+" or "≥5".
