@@ -37,7 +37,11 @@ pub fn Body.lines(self, lines: Lines) -> read Set<Index> {
 // Where a heading's row or column meets each line of figures, in order.
 pub fn Body.places(self, heading: Cell, toward: Direction) -> List<Cell> {
   @lines(toward.sides()).keys().sorted().map(line => {
-    if toward.is_vertical() { Cell { ..heading, column: line } } else { Cell { ..heading, row: line } }
+    if toward.is_vertical() {
+      Cell { ..heading, column: line }
+    } else {
+      Cell { ..heading, row: line }
+    }
   })
 }
 

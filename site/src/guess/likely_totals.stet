@@ -101,8 +101,8 @@ fn suspects(report: Report, tidy: Tidy) -> List<Suspect> {
   found.values().map(suspect => leaving_parts(tidy, suspect))
 }
 
-// A heading that's over every figure would leave its totals nothing to add. So only its own line can
-// hold totals, and only if that has no other label.
+// A heading that's over every figure would leave its totals nothing to add. So only its own line
+// can hold totals, and only if that has no other label.
 fn leaving_parts(tidy: Tidy, suspect: Suspect) -> Suspect {
   if suspect.cells.size < tidy.records.size { return suspect }
   lines = suspect.toward.crosses()
@@ -112,7 +112,10 @@ fn leaving_parts(tidy: Tidy, suspect: Suspect) -> Suspect {
       == [suspect.heading]
   })
 
-  Suspect { ..suspect, cells: if own.size < tidy.records.size { own.map(it => it.cell) } else { [] } }
+  Suspect {
+    ..suspect,
+    cells: if own.size < tidy.records.size { own.map(it => it.cell) } else { [] },
+  }
 }
 
 // The last heading in a value's own row.

@@ -83,8 +83,8 @@ fn like_members(report: Report, figures: Map<Index, List<Cell>>) -> List<List<Me
   alike.values()
 }
 
-// A Total that's inside another group keeps to that group. Those come first, so that one further out
-// adds their parts and not them.
+// A Total that's inside another group keeps to that group. Those come first, so that one further
+// out adds their parts and not them.
 fn totals_among(report: Report, members: [Member], totals: Set<Cell>) -> List<Found> {
   var found = List<Found>(), taken = Set<Index>()
   scopes = Set.of(members.filter(it => totals.has(it.title)).map(it => it.outer))
@@ -99,7 +99,8 @@ fn totals_among(report: Report, members: [Member], totals: Set<Cell>) -> List<Fo
       totals.has(title) and (not are_named_parts or says_only_total(words_at(report, title)))
     })
 
-    (sums, parts) = (sides.get(true)?.filter(it => it.outer == scope) else [], sides.get(false) else [])
+    (sums, parts) =
+      (sides.get(true)?.filter(it => it.outer == scope) else [], sides.get(false) else [])
     if not are_enough(parts) { continue }
     for i, member in sums {
       taken.add(member.row)

@@ -8,7 +8,11 @@ const sure_words: List<Text> = ["total", "totals", "subtotal", "subtotals"]
 const doubtful_words: List<Text> = ["all", "whole", "overall", "sum", "both"]
 
 pub fn says_total(words: [Text]) -> Bool { words.any(word => sure_words.has(word)) }
-pub fn says_only_total(words: [Text]) -> Bool { words.all(it => sure_words.has(it) or it == "grand") }
+
+pub fn says_only_total(words: [Text]) -> Bool {
+  words.all(it => sure_words.has(it) or it == "grand")
+}
+
 pub fn may_say_total(words: [Text]) -> Bool { words.any(word => doubtful_words.has(word)) }
 pub fn says_of_which(words: [Text]) -> Bool { words is ["of", "which", ..] }
 

@@ -1,7 +1,7 @@
 // The text of a pasted cell or paragraph, as a person sees it. Digits that its styles set apart
 // mustn't run together into another figure.
-import unicode
 import html { Tag }
+import unicode
 import html/appearance { Style }
 import ../rules/footnotes { superscript }
 import ../rules/visible { shows_nothing }
