@@ -71,15 +71,15 @@ guesses one.
   as before. The sheet shows "= 0" beside it.
 - Totals are checked with that zero. It's exact, so it adds nothing to the allowance for rounding.
 - Choosing or removing a symbol changes no mark, but a total's acceptance lapses if one of its
-  figures gains or loses a zero. Later guesses at totals count the zeros. Guesses at the layout
-  are the same whatever you've chosen.
+  figures gains or loses a zero. Later guesses at totals count the zeros. Guesses at the layout are
+  the same whatever you've chosen.
 - *This table* lists the symbols, and you can remove each. They're saved, and Undo takes a change
   back. Draft, Clear and Keep my marks keep them, and the other ways to start have none.
 
 ## What a total is made of
 
-You say all of this in the side panel. It's saved, and Undo takes it back. Draft and Clear forget
-it, and Keep my marks keeps all but acceptances.
+You say all of this in the side panel, and Draft guesses some of it. It's saved, and Undo takes it
+back. Draft and Clear forget it, and Keep my marks keeps all but acceptances.
 
 **Chosen parts.** Select totals in one row, click *Chosen rows*, and pick the rows that they add and
 those that they subtract. Each takes the figures in its own column. Totals in one column have
@@ -172,8 +172,8 @@ The rules are in site/src/rules and site/src/guess. All the proofs share these g
   wherever a number would be, and a total that's blank or has a blank part is neither passed nor
   failed.
 - A blank is a cell with nothing but spaces and characters of no width, such as a zero-width space.
-  Which characters those are is only tested. So is that a web page's cell is pasted as a blank if
-  all its text is hidden, transparent or of no size. White text on white is pasted as it's written.
+  Which characters those are is only tested. So is that a web page's cell is pasted as a blank if all
+  its text is hidden, transparent or of no size. White text on white is pasted as it's written.
 
 **A value or total with no number of its own is read as zero just when you've chosen its symbol.**
 
@@ -196,12 +196,12 @@ one of them.
 
 - Proved: every marked heading that has text claims just the values that it reaches, unless it loses
   them in that way, its outer group has ended, or they're outside the lines that the page has kept it
-  to. A value with rivals stays flagged until you choose
-  among exactly those. While it's flagged it's in To review, its level's column is empty, and
-  `undecided` has the address of each rival. Clicking a value lights just its headings and any
-  undecided rivals.
-- Only tested: which of two levels is the outer one, which lines are a subheading's own, the buttons that decide, and the wording of
-  `undecided`. You can export while values are flagged.
+  to. A value with rivals stays flagged until you choose among exactly those. While it's flagged it's
+  in To review, its level's column is empty, and `undecided` has the address of each rival. Clicking
+  a value lights just its headings and any undecided rivals.
+- Only tested: which of two levels is the outer one, that a guessed subheading is kept to its own
+  outer heading, the buttons that decide, and the wording of `undecided`. You can export while values
+  are flagged.
 
 **Totals are checked against their parts.** An ordinary total adds the values in its row or column
 and passes over lesser totals. A total of a line of totals adds those as they're printed.
@@ -257,8 +257,8 @@ one of its blanks as a part adds up.**
 - Proved: each of its cells in a column that has a value or a total becomes one or the other, unless
   it was a heading with text. It's only a total if one in its column adds across. None of the row is
   a footnote, its headings reach only along it, and no other row's cell changes its role. The rules
-  above then give the records and the checks. A plain title that's a heading and governs no value, and no
-  total of like rows, is listed until you say that it's a title.
+  above then give the records and the checks. A plain title that's a heading and governs no value,
+  and no total of like rows, is listed until you say that it's a title.
 - Only tested: that the label becomes a heading, and at which level, that a column of totals gets a
   total, which totals take the row as a part, and which other rows are listed.
 
@@ -296,8 +296,9 @@ paste and mark.
 
 ## What Draft takes for values
 
-**Any dash, "nil" or a bound such as `<5`** does as well as a number to make a row or a column values,
-even with a currency sign or a marker. It's still text until you read it as zero. These stay headings:
+**Any dash, "nil" or a bound such as `<5`** does as well as a number to make a row or a column
+values, even with a currency sign or a marker. It's still text until you read it as zero. These stay
+headings:
 
 - A row or a column of bands, which has a range such as `5–14` or `15+`, or two bounds that meet, as
   `<65` and `≥65` do.
@@ -307,15 +308,15 @@ even with a currency sign or a marker. It's still text until you read it as zero
   all that tells two rows apart.
 
 **A labeled row of words straight under a row of figures is values, unless it repeats earlier
-headings.** It's then a row of figures itself, even if it's the last, and To review lists its words as
-values that can't be read as numbers. It repeats headings if each of its words is one of them, in any
-order or case. A plain note at the end, such as `Source:|Survey`, is still a note.
+headings.** It's then a row of figures itself, even if it's the last, and To review lists its words
+as values that can't be read as numbers. It repeats headings if each of its words is one of them, in
+any order or case. A plain note at the end, such as `Source:|Survey`, is still a note.
 
 - The rule's limit is that a second panel's *new* headings are taken for values, if their row has a
   label and comes straight under the figures. Mark them as Headings.
-- It says nothing of a row with no label, or one that comes first, or after a blank row or a title. If
-  all its words differ, Draft takes that for headings, and nothing is listed. At the table's end it's
-  taken for a footnote.
+- It says nothing of a row with no label, or one that comes first, or after a blank row or a title.
+  If all its words differ, Draft takes that for headings, and nothing is listed. At the table's end
+  it's taken for a footnote.
 
 ## A subheading and its outer heading
 
@@ -330,8 +331,8 @@ level. A heading that's centered over its columns reaches them all.
 - A label with blanks before it keeps to its own row or column, if that has figures but no
   subheading, and it sounds like a total or comes last.
 - A unit that's written under just one of several years goes with that year. To take a heading
-  further, click it and choose its spread. The page leaves alone a spread that you chose, and those in
-  a table that was saved before it had this rule.
+  further, click it and choose its spread. The page leaves alone a spread that you chose, and those
+  in a table that was saved before it had this rule.
 
 ## A row that holds only a label
 
@@ -350,10 +351,10 @@ it's *doubtful*.
   it takes the label for an ordinary row heading, or it would head nothing, the blanks are values.
 - **To review** lists a doubtful row's label for as long as it governs values in other rows. A
   column's heading, which stands over the figures, isn't a row's label. It also lists a plain title
-  that's marked as a heading but governs no value, unless it heads a total of like rows as "Total" does
-  over "Hull". And it lists each row that Draft took for a footnote, down
-  to the first blank row or plain note. A plain note begins with a marker, or with the word "Source"
-  or "Note", in any case and perhaps plural.
+  that's marked as a heading but governs no value, unless it heads a total of like rows as "Total"
+  does over "Hull". And it lists each row that Draft took for a footnote, down to the first blank row
+  or plain note. A plain note begins with a marker, or with the word "Source" or "Note", in any case
+  and perhaps plural.
 - ***It's a title*** or ***It's a footnote*** takes a row off that list, and changes no mark.
 - ***It's a row of figures*** makes its cells in the figures' columns values, or totals in a column
   of totals, made up as the nearest one is. Its label joins the level of those like it, as does a
@@ -373,7 +374,8 @@ The rule sees only the layout, so it has limits:
 ## An indented total
 
 A row with figures is a group if a deeper label follows it, unless that's a note, or the total of the
-items before it. Such a total is put at its items' level, along with any figures that are indented with it.
+items before it. Such a total is put at its items' level, along with any figures that are indented
+with it.
 
 - It's known by its sum, if it adds two or more of the rows just above it, and is either the only
   row at its indent or worded like a total.
@@ -385,14 +387,15 @@ items before it. Such a total is put at its items' level, along with any figures
 
 Draft takes such a row for a total if two or more other groups have a row with its label, in any case
 and with any markers. It gives it those as chosen parts. That goes for an *Of which* row too, and
-wherever the Total group comes. Other rows there stay values, and a figure beside "Total" is checked as
-it would be without this rule.
+wherever the Total group comes. Other rows there stay values, and a figure beside "Total" is checked
+as it would be without this rule.
 
-- A deeper row needs the same titles between it and its group. A Total that's inside another group only
-  looks in that group.
-- With several Totals, each adds the groups as far as the next, or all of them if that's fewer than two.
-- Groups such as "Total imports" and "Total exports" hold values, unless two groups that aren't called
-  totals have their rows.
+- A deeper row needs the same titles between it and its group. A Total that's inside another group
+  only looks in that group.
+- With several Totals, each adds the groups as far as the next, or all of them if that's fewer than
+  two.
+- Groups such as "Total imports" and "Total exports" hold values, unless two groups that aren't
+  called totals have their rows.
 
 ## Limits
 

@@ -1,5 +1,9 @@
 # Reviews
 
+These have been fixed since: bugs 1, 2 and 4 of the first review, and bugs 1 and 2 of the second. So
+have the first's "of which women" in a one-column list, and the part of its bug 8 where all of a cell
+is hidden. The rest are open.
+
 ## 2027-01-08, at 31fd6f9
 
 I ran the built page in Chromium on about 80 tables written by hand, some of them copied from a web
