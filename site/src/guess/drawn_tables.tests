@@ -161,6 +161,12 @@ fn listed_rows(report: Report) -> List<Cell> {
     .flat_map(concern => concern.cells)
 }
 
+test "a title is still listed if a total under it was only fitted to rows with the same label" {
+  rows = "York||1||1\n York\n|York|1\n  York||1\n||1\n| York|||1"
+  report = draft(report_of("||May||June\n{rows}")) else panic("the table has figures")
+  expect addresses(listed_rows(report)) == "A3"
+}
+
 test "any listed row that's said to be figures has its own records, and passes no total" (
   rows: List<Row>,
   ending: Ending,

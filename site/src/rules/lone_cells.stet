@@ -111,6 +111,7 @@ spec fn heads_like_total(report: Report, tidy: Tidy, cell: Cell) -> Bool {
   any total: Cell {
     report.sheet.mark_at(total) is :total(sum)
       and sum.same_heading
+      and not sum.is_guessed
       and sum.toward is :up | :down
       and governs(report, tidy, cell, total)
   }
@@ -121,11 +122,13 @@ spec fn governs(report: Report, tidy: Tidy, heading: Cell, cell: Cell) -> Bool {
 }
 
 // A total of the rows that are headed as it is, such as "Hull" under "Total", is a group's member.
+// One whose sum is only guessed may have been fitted that way by chance.
 fn headings_of_like_totals(report: Report, tidy: Tidy) -> Set<Cell> {
   claim every cell: Cell { result.has(cell) == heads_like_total(report, tidy, cell) }
 
   totals = report.sheet.figures().filter(cell => {
-    report.sheet.mark_at(cell) is :total(sum) and sum.same_heading and sum.toward.is_vertical()
+    :total(sum) = report.sheet.mark_at(cell) else return false
+    sum.same_heading and sum.toward.is_vertical() and not sum.is_guessed
   })
 
   var found = Set<Cell>()
