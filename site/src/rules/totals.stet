@@ -223,6 +223,7 @@ pub fn check(report: Report, cell: Cell, sum: Sum, levels: [Level], notes: [Note
 
   prove numbers.filter_map(it => it).sum(it => it.last_digit())
     == parts.sum(part => part_in(report, part, notes)?.last_digit() else 0)
+  prove numbers.any(it => it is none) == any part in parts { part_in(report, part, notes) is none }
   verdict: Verdict = if sum.makeup == :not_a_sum {
     :not_a_sum
   } else {
