@@ -39,3 +39,24 @@ test "a Total that has a column to itself heads only its own row" {
   expect exported(tab, "heading_cells") == ["C1 B2", "D1 B2", "C1 B3", "D1 B3"]
   expect check_lines(tab)[1..] == ["C4,4,4,0,Adds up,,C2 C3,", "D4,6,6,0,Adds up,,D2 D3,"]
 }
+
+test "numbers in the first row are headings" {
+  tab = start("Town|10|20\nHull|3|4", "Start with a draft")
+  expect exported(tab, "value") == ["3", "4"] and exported(tab, "Level 1") == ["10", "20"]
+}
+
+test "numbers in the first column are labels" {
+  tab = start("Code|Town|May\n101|Hull|3\n102|York|4", "Start with a draft")
+  expect exported(tab, "cell") == ["C2", "C3"] and exported(tab, "Code") == ["101", "102"]
+}
+
+test "a number that looks like a year is a value among other figures" {
+  tab = start("Town|May|June\nHull|1950|4\nYork|5|2010", "Start with a draft")
+  expect exported(tab, "value") == ["1950", "4", "5", "2010"]
+}
+
+test "a group whose own figures are missing has totals that aren't given" {
+  tab = start("|May|June\nNorth|..|nil\n  Hull|1|2\n  York|3|4", "Start with a draft")
+  expect exported(tab, "Level 2") == List.filled(4, "North")
+  expect check_lines(tab)[1..] == ["B2,,4,,No total given,,B3 B4,", "C2,,6,,No total given,,C3 C4,"]
+}

@@ -190,3 +190,13 @@ test "a footnote stays listed when the one below it becomes a row of figures" {
   answer(tab, "A4", figures)
   expect listed(tab) == "A3"
 }
+
+test "a last row with one word is values, unless a blank row sets it apart as a note" {
+  tab = start("Town|May|June\nHull|1|2\nPrepared by|Finance", "Start with a draft")
+  expect exported(tab, "cell") == ["B2", "C2", "B3", "C3"] and listed(tab) == "B3"
+  expect exported(tab, "value_type") == ["number", "number", "text", "blank"]
+
+  paste(tab, "Town\tMay\tJune\nHull\t1\t2\n\nPrepared by\tFinance", "Start with a draft")
+  expect exported(tab, "table_notes") == List.filled(2, "Prepared by | Finance")
+  expect review(tab).is_empty()
+}

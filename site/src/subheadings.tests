@@ -58,3 +58,10 @@ test "it follows a new row of figures" {
   tab.click("It’s a row of figures")
   expect exported(tab, "Town") == ["Hull", "Hull", ""]
 }
+
+test "a unit under one year reaches the next once its spread is chosen" {
+  tab = start("|2025|2024\n|£m\nWages|70|60", "Start with a draft")
+  expect exported(tab, "heading_cells") == ["B1 B2 A3", "C1 A3"]
+  mark(tab, "B2", "And right")
+  expect exported(tab, "heading_cells") == ["B1 B2 A3", "C1 B2 A3"]
+}

@@ -1,6 +1,6 @@
 // Rows that are indented under "Total", from the paste to the exports.
 import test_tabs
-import ./steps { check_lines, exported, listed, paste, start }
+import ./steps { check_lines, exported, listed, paste, review, start }
 
 with test_tabs
 
@@ -64,4 +64,10 @@ test "it holds for an of which row" {
   )
   expect exported(tab, "value") == ["10", "4", "20", "15"] and listed(tab) == ""
   expect check_lines(tab)[1..] == ["B6,30,30,0,Adds up,,B2 B4,", "B7,19,19,0,Adds up,,B3 B5,"]
+}
+
+test "rows under Total that no other group has are values, and its parts" {
+  tab = start("Item|May\nWages|70\nRent|30\nTotal|100\n  Paid|80\n  Owed|20", "Start with a draft")
+  expect exported(tab, "value") == ["70", "30", "80", "20"] and review(tab).is_empty()
+  expect check_lines(tab)[1..] == ["B4,100,100,0,Adds up,,B5 B6,"]
 }

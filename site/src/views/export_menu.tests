@@ -1,7 +1,7 @@
 import csv
 import json
 import test_tabs { BrowserTab, open_tab }
-import ../steps { cell, check_lines, mark, open_example, paste }
+import ../steps { cell, check_lines, mark, open_example, paste, start }
 
 with test_tabs
 
@@ -65,4 +65,10 @@ test "the checks have original addresses and plain numbers, and need no records"
   expect check_lines(tab)[1] == "D11,2140.0,,,No parts found,,,"
   tab.click("Export")
   expect tab.is_disabled("Download CSV")
+}
+
+test "the downloads of a table with no name are named for what they hold" {
+  tab = start("Stadt;Mai;Juni\rKiel;1,5;2,25\rUlm;3;4\rTotal;4,5;6,25", "Start with a draft")
+  for choice in ["Download CSV", "Download JSON", "Download checks"] { export_as(tab, choice) }
+  expect tab.downloads().map(file => "{file.name}") == ["records.csv", "records.json", "checks.csv"]
 }

@@ -1,5 +1,5 @@
 import test_tabs { BrowserTab, css, open_tab, role }
-import ../steps { cell, cells_with, exported, mark, paste, record_lines }
+import ../steps { cell, cells_with, exported, mark, paste, record_lines, review, start, verdicts }
 
 with test_tabs
 
@@ -172,4 +172,27 @@ test "Clear takes off every mark, and Draft guesses them again" {
   expect tab.count(css("#sheet td[id]:not(.is-unmarked)")) == 0
   tab.click("Draft")
   expect record_lines(tab) == before
+}
+
+test "a paste with semicolons, decimal commas and only carriage returns is read" {
+  tab = start("Stadt;Mai;Juni\rKiel;1,5;2,25\rUlm;3;4\rTotal;4,5;6,25", "Start with a draft")
+  expect exported(tab, "value") == ["1.5", "2.25", "3", "4"]
+  expect verdicts(tab, "B4:C4") == ["Adds up", "Adds up"] and review(tab).is_empty()
+}
+
+test "a paste of too many cells is refused, with no way to start" {
+  tab = open_tab("/")
+  tab.paste(css("h1"), "a\t1\n".repeat(10_001))
+  expect tab.texts(css("dialog .alert"))
+    == ["That’s more than 20,000 cells. Paste a part at a time."]
+  for way in ["Start with a draft", "Mark it myself", "Keep my marks"] {
+    expect not tab.is_visible(way)
+  }
+}
+
+test "a table with no figures is opened with no marks, and the page says why" {
+  tab = start("Just|words\nand|more", "Start with a draft")
+  expect tab.is_visible("This table’s layout couldn’t be guessed, so mark it by hand.")
+  expect cells_with(tab, "is-unmarked") == ["Just", "words", "and", "more"]
+  expect tab.is_disabled("Export")
 }

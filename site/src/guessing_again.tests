@@ -1,0 +1,32 @@
+// Which changes make the page guess again, from the click to the exports.
+import test_tabs
+import ./steps { check_lines, exported, mark, paste, select, start }
+
+with test_tabs
+
+const total_between_towns = """
+  Town|May
+  Hull|10
+  Rye|30
+  Total|40
+  Deal|15
+  Looe|20
+  """
+
+test "neither kept marks nor a change to a heading turn a guessed sum round to make it fit" {
+  tab = start(total_between_towns, "Start with a draft")
+  paste(tab, total_between_towns.replace("40", "35").replace("|", "\t"), "Keep my marks")
+  wrong: List<Text> = ["B4,35,40,-5,Doesn’t add up,,B2 B3,"]
+  expect check_lines(tab)[1..] == wrong
+
+  if each(true, false) {
+    select(tab, "A2")
+    tab.type("Level", "A new level")
+    expect exported(tab, "Level 2") == ["Hull", "", "", ""]
+  } else {
+    mark(tab, "B1", "And right")
+    expect tab.attribute("And right", "aria-pressed") == "true"
+  }
+
+  expect check_lines(tab)[1..] == wrong
+}
