@@ -1,10 +1,12 @@
 // Where a table's figures are, or seem to be if none have been marked yet.
 import ../rules/cell { Block, Cell, Direction, Index, Lines }
 import ../rules/report { Report }
+import ./look { has_amount }
 
 pub data Body { figures: List<Cell>, rows: Set<Index>, columns: Set<Index> }
 
-// Nothing in `headings` is a figure, though a year may look like one.
+// Until some figures are marked, every unmarked amount outside `headings` is one. Unlike
+// `holds_figure`, that takes in the first column, since a table may have no labels there.
 pub fn Body.new(report: Report, headings: [Block]) -> Body {
   claim every cell: Cell {
     if headings.is_empty() and report.sheet.mark_at(cell) is :value | :total(_) {
@@ -16,11 +18,7 @@ pub fn Body.new(report: Report, headings: [Block]) -> Body {
   others = sheet.whole().cells().filter(cell => not headings.any(block => block.has(cell)))
   var figures = others.filter(cell => sheet.mark_at(cell) is :value | :total(_))
   if figures.is_empty() {
-    figures = others.filter(cell => {
-      sheet.mark_at(cell) == :unmarked
-        and report.has_number_at(cell)
-        and not is_year(sheet.text_at(cell))
-    })
+    figures = others.filter(cell => sheet.mark_at(cell) == :unmarked and has_amount(report, cell))
   }
 
   Body {
@@ -62,21 +60,15 @@ pub fn Body.direction_from(self, block: Block) -> Direction {
   if @figures.all(cell => cell.column > block.right) { :right } else { :down }
 }
 
-// A year isn't a figure until it's marked as one, and nor is a code in the first column.
+// Whether a cell is marked as a figure, or is likely to be. An amount in the first column may be a
+// row's code, so like a year, it only counts once it's marked.
 pub fn holds_figure(report: Report, cell: Cell) -> Bool {
   claim if report.sheet.mark_at(cell) is :value | :total(_) { result }
   claim if result { report.sheet.has(cell) }
 
   match report.sheet.mark_at(cell) {
     :value | :total(_) => true
-    :unmarked =>
-      cell.column > 0 and report.has_number_at(cell) and not is_year(report.sheet.text_at(cell))
+    :unmarked => cell.column > 0 and has_amount(report, cell)
     :heading(_, _) | :footnote => false
   }
-}
-
-// A year may have something after it, as in "2025p" or "2024/25".
-pub fn is_year(text: Str) -> Bool {
-  year = text.first_bytes(4).parse_digits(10) else return false
-  1900 <= year <= 2100 and text.get(4) is not some('0'..='9' | '.' | ',')
 }

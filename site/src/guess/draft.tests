@@ -98,7 +98,7 @@ test "a total that's indented deeper than its items adds them, whatever it's cal
 
 test "it does so with one item, a slip in it or a missing figure, if it's called a total" {
   expect drafted("|May\nHull|1\n  Total|1") == ["B2 May · Hull", "B3 = B2"]
-  expect drafted("|May\nHull|1\nRye|{each("5", "..")}\n  Total|3")
+  expect drafted("|May\nHull|1\nRye|{each("5", "..", "#", "nil")}\n  Total|3")
     == ["B2 May · Hull", "B3 May · Rye", "B4 = B2 B3"]
 }
 

@@ -94,3 +94,13 @@ test "a dash in place of a label leaves its column labels" {
   expect drafted("Region|Town|Pop\nNorth|Hull|3\nNorth|York|4\nAbroad|—|5")
     == ["C2 Pop · North · Hull", "C3 Pop · North · York", "C4 Pop · Abroad · —"]
 }
+
+test "words above a dash make its column labels, and words above any other hint don't" {
+  (entry, records) = each(("—", 3), ("$ -", 3), ("<5", 6), ("nil", 6), ("3 (a)", 6))
+  expect drafted("Town|May|June\nHull|closed|1\nRye|flooded|2\nYork|{entry}|3").size == records
+}
+
+test "alone in the first row, only a plain dash makes a column of missing figures" {
+  (entry, first) = each(("-", "B3"), ("--", "C3"))
+  expect drafted("|{entry}\n||May\nHull||1")[0].starts_with(first)
+}

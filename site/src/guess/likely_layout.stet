@@ -1,10 +1,8 @@
 // Where an unmarked table's headings, labels, values and notes seem to be.
-import unicode
 import ../rules/cell { Block, Cell, Index }
-import ../rules/footnotes { is_note_row, is_placeholder }
+import ../rules/footnotes { is_note_row }
 import ../rules/report { Report }
-import ./body { is_year }
-import ./stand_ins { are_bands, stand_in_at }
+import ./look { are_bands, bound_at, has_amount, is_wordy, look_at }
 import ./wording { wording_at }
 
 pub data Layout { heading_rows: List<Block>, labels: Block, values: Block, notes: Block }
@@ -77,12 +75,12 @@ fn find_body(report: Report) -> Block? {
   columns = filled(report, report.sheet.whole()).group_by(cell => cell.column)
   lefts = columns.keys().sorted()
   beside = filled(report, Block { ..report.sheet.whole(), top: 1, left: try lefts.get(1) })
-  top = try (beside.first_where(it => is_figure(report, it)) else beside.last())?.row
+  top = try (beside.first_where(it => has_amount(report, it)) else beside.last())?.row
 
   // A row that's all words doesn't tell labels from figures.
   rows = Set.of(beside.filter(cell => not is_wordy(report, cell)).map(cell => cell.row))
   var first = 1 + try lefts[1..].find_where(column => {
-    has_figures(report, columns[column].filter(cell => rows.has(cell.row)), top)
+    is_column_of_figures(report, columns[column].filter(cell => rows.has(cell.row)), top)
   })
 
   body = try body_from(report, lefts[first])
@@ -91,18 +89,22 @@ fn find_body(report: Report) -> Block? {
   body_from(report, lefts[first])
 }
 
-// Words are counted from a column's first figure. A dash may stand for a label too, so for dashes
-// they're counted from `top`, where the table's numbers begin.
-fn has_figures(report: Report, column: [Cell], top: Index) -> Bool {
-  number = column.find_where(cell => is_figure(report, cell))
-  if number is some(start) and outnumber_words(report, column[start..]) { return true }
+// A column holds figures by its amounts, or else by its hints. `top` is the row where the table's
+// amounts begin, so any words from there down aren't the column's heading.
+fn is_column_of_figures(report: Report, column: [Cell], top: Index) -> Bool {
+  if outnumber_words(report, column, it => has_amount(report, it)) { return true }
 
-  first = column.first_where(cell => stands_in(report, cell)) else return false
-  below = column.filter(cell => cell.row >= min(top, first.row))
-  if are_bands(report, below) or below.any(cell => is_needed_label(report, cell)) { return false }
-  sure = below.find_where(cell => stand_in_at(report, cell) is not none | some(:dash))
-  (sure is some(start) and outnumber_words(report, below[start..]))
-    or 2 * below.count(cell => stands_in(report, cell) or is_missing(report, cell)) >= below.size
+  first_hint = column.first_where(it => look_at(report, it).is_hint) else return false
+  below = column.filter(it => it.row >= min(top, first_hint.row))
+  are_labels = are_bands(report, below) or below.any(it => is_needed_label(report, it))
+  not are_labels and are_mostly_hints(report, below)
+}
+
+// A dash may stand for a label, so the words above one count against it. Those above any other hint
+// don't.
+fn are_mostly_hints(report: Report, cells: [Cell]) -> Bool {
+  outnumber_words(report, cells, it => look_at(report, it).is_sure_hint())
+    or 2 * cells.count(it => look_at(report, it).is_hint_or_missing()) >= cells.size
 }
 
 // Whether a cell has words, and nothing before it tells its row from the one above.
@@ -114,9 +116,11 @@ fn is_needed_label(report: Report, cell: Cell) -> Bool {
     }) is none
 }
 
-fn outnumber_words(report: Report, cells: [Cell]) -> Bool {
-  figures = cells.count(cell => is_figure(report, cell) or stands_in(report, cell))
-  figures >= cells.count(cell => is_wordy(report, cell))
+// Whether amounts and hints are at least as many as words, from the first cell that `is_start`.
+fn outnumber_words(report: Report, cells: [Cell], is_start: fn(Cell) -> Bool) -> Bool {
+  start = cells.find_where(is_start) else return false
+  figures = cells[start..].count(it => look_at(report, it).is_amount_or_hint())
+  figures >= cells[start..].count(it => is_wordy(report, it))
 }
 
 // The body begins at its first row of figures, or at the rows of placeholders just above that.
@@ -124,18 +128,19 @@ fn body_from(report: Report, left: Index) -> Block? {
   whole = report.sheet.whole()
   beside = filled(report, Block { ..whole, left })
   top = try first_row_of_figures(report, beside, left)
-  heading = beside.last_where(cell => cell.row < top and not is_missing(report, cell))
+  heading = beside.last_where(cell => cell.row < top and not look_at(report, cell).is_missing)
   first = try beside.first_where(cell => cell.row > (heading?.row else 0))
   last = try beside.last_where(cell => not is_wordy(report, cell) and not is_key(report, cell))
   Block { top: first.row, left, bottom: last.row, right: whole.right }
 }
 
-// A stand-in does as well as a number, unless its row may still be one of the headings.
+// A hint does as well as an amount, unless its row may still be one of the headings. The first row
+// always is, since numbers such as 10 and 20 may head columns as years do.
 fn first_row_of_figures(report: Report, beside: [Cell], left: Index) -> Index? {
   var above = Map<Index, Text>()
   for row, cells in beside.group_by(cell => cell.row) {
-    if cells.any(cell => is_figure(report, cell)) { return row }
-    if row > 0 and cells.any(cell => stands_in(report, cell)) and not are_bands(report, cells) {
+    if row > 0 and cells.any(it => has_amount(report, it)) { return row }
+    if row > 0 and cells.any(it => look_at(report, it).is_hint) and not are_bands(report, cells) {
       headings: List<Text> = cells.map(cell => above.get(cell.column) else "")
       if could_head_nothing(report, cells) { return row }
       if is_labeled(report, row, left) and tell_apart(headings) { return row }
@@ -151,8 +156,8 @@ fn first_row_of_figures(report: Report, beside: [Cell], left: Index) -> Index? {
 
 // Whether a row has no words, and no two bounds that differ.
 fn could_head_nothing(report: Report, row: [Cell]) -> Bool {
-  bounds = row.filter_map(it => stand_in_at(report, it)).filter(it => it is :under(_) | :over(_))
-  Set.of(bounds).size <= 1 and row.all(cell => stands_in(report, cell) or is_missing(report, cell))
+  row.all(it => look_at(report, it).is_hint_or_missing())
+    and Set.of(row.filter_map(it => bound_at(report, it))).size <= 1
 }
 
 fn tell_apart(headings: [Text]) -> Bool {
@@ -166,33 +171,14 @@ fn is_labeled(report: Report, row: Index, left: Index) -> Bool {
 
 // Whether a "nil" is what a note says of a symbol, as in the row "— | Nil".
 fn is_key(report: Report, cell: Cell) -> Bool {
-  stand_in_at(report, cell) == :nil and is_note_row(report.sheet, cell.row)
+  look_at(report, cell) == :nil and is_note_row(report.sheet, cell.row)
 }
 
 // Whether a column has only placeholders, if anything, under the row that heads the body's columns.
 fn is_missing_column(report: Report, column: [Cell], body: Block) -> Bool {
-  texts = column.filter(cell => cell.row <= body.bottom and not is_missing(report, cell))
+  texts = column.filter(cell => cell.row <= body.bottom and not look_at(report, cell).is_missing)
   last = texts.last() else return column[0].row <= body.bottom
   last.row < body.top and not filled(report, row_of(body, last.row)).is_empty()
-}
-
-// Above the figures, "#" is more likely to mean "number".
-fn is_missing(report: Report, cell: Cell) -> Bool {
-  text = report.sheet.text_at(cell)
-  is_placeholder(text) and text != "#"
-}
-
-// A number in the first row is taken for a heading, as a year is.
-fn is_figure(report: Report, cell: Cell) -> Bool {
-  cell.row > 0 and report.has_number_at(cell) and not is_year(report.sheet.text_at(cell))
-}
-
-fn stands_in(report: Report, cell: Cell) -> Bool { stand_in_at(report, cell) is not none }
-
-// Whether a cell has more letters than a placeholder such as "n/a" does, and isn't a stand-in.
-fn is_wordy(report: Report, cell: Cell) -> Bool {
-  report.sheet.text_at(cell).char_list().count(unicode.is_letter) > 2
-    and not stands_in(report, cell)
 }
 
 // Any other row with no numbers heads another panel if it has different words in every cell.

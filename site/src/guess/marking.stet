@@ -157,7 +157,8 @@ fn holes_in(report: Report) -> Set<Cell> {
   Set.of(unmarked.filter(cell => rows.has(cell.row) and columns.has(cell.column)))
 }
 
-// A whole row can be selected by its number, so its label is left out. Totals are left as they are.
+// A whole row can be selected by its number, so its label is left out. Any number is taken, even a
+// year or a code, since a person has selected it. Totals are left as they are.
 fn mark_totals(edit report: Report, block: Block, holes: Set<Cell>) {
   claim every cell: Cell {
     (before, after) = ((old report).sheet.mark_at(cell), report.sheet.mark_at(cell))

@@ -2,12 +2,12 @@
 // accounts also indent a total deeper than the items that it adds.
 import ../rules/cell { Block, Cell, Index }
 import ../rules/figure { Figure }
-import ../rules/footnotes { is_note_row, is_placeholder }
+import ../rules/footnotes { is_note_row }
 import ../rules/report { Report }
-import ./body { holds_figure }
-import ./stand_ins { stand_in_at }
-import ./wording { may_say_total, says_total, words_at }
 import ../rules/sheet { Sheet }
+import ./body { holds_figure }
+import ./look { look_at }
+import ./wording { may_say_total, says_total, words_at }
 
 // An indented total has the depth of its items, and so do any figures that are indented with it.
 // Every other label's depth is its indent. `wholes` has the parents whose members are all "of
@@ -64,7 +64,7 @@ fn outline_of(report: Report, labels: [Cell]) -> Outline {
     outline.depths[label] = indent
     next = labels.get(i + 1) else break
     if sheet.indent_at(next) <= indent { continue }
-    if not has_figures(report, label) {
+    if not has_figures_beside(report, label) {
       outline.parents.add(label)
       continue
     }
@@ -73,7 +73,10 @@ fn outline_of(report: Report, labels: [Cell]) -> Outline {
       outline.indented_totals.add(next)
       outline.depths[next] = indent
       for it in labels[i + 2..] {
-        if sheet.indent_at(it) < sheet.indent_at(next) or not has_figures(report, it) { break }
+        if sheet.indent_at(it) < sheet.indent_at(next) or not has_figures_beside(report, it) {
+          break
+        }
+
         outline.depths[it] = indent
       }
     } else {
@@ -146,12 +149,10 @@ fn units_at(report: Report, cell: Cell) -> i128 {
   Figure(report.sheet.text_at(cell), report.decimal_mark, []).reading.as_number()?.units else 0
 }
 
-fn has_figures(report: Report, label: Cell) -> Bool {
-  beside(report, label).any(cell => {
-    holds_figure(report, cell)
-      or is_placeholder(report.sheet.text_at(cell))
-      or stand_in_at(report, cell) is not none
-  })
+// The row is known to be a label's, so whatever may stand for a figure counts, even a placeholder.
+fn has_figures_beside(report: Report, label: Cell) -> Bool {
+  beside(report, label)
+    .any(cell => holds_figure(report, cell) or look_at(report, cell) is not :amount | :other)
 }
 
 fn beside(report: Report, label: Cell) -> List<Cell> {

@@ -4,7 +4,8 @@ import ../rules/headings { Span }
 import ../rules/lone_cells { labels_of_missing_rows }
 import ../rules/mark { LevelId, Reach, Spread }
 import ../rules/report { Report }
-import ./body { Body, is_year }
+import ./body { Body }
+import ./look { is_year }
 import ./outline { Outline }
 import ./wording { may_say_total, says_total, words_at }
 

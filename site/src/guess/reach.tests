@@ -86,3 +86,8 @@ test "headings may be centered, or come after their figures" {
   report = marked("|a||\n1|2|3|x\np|q|r", "A2:C2", ["A1:C1", "D2", "A3:C3"])
   expect paths(report) == ["a · x · p", "a · x · q", "a · x · r"]
 }
+
+test "amounts in the first column tell which way a heading faces, before they're marked" {
+  expect paths(marked("Visits\n1\n2", "A2:A3", ["A1"], are_values_first: false))
+    == ["Visits", "Visits"]
+}

@@ -2,7 +2,8 @@
 import ../rules/cell { Cell, Direction, Index }
 import ../rules/headings { Heading, Level, Ruling, Span, rulings }
 import ../rules/report { Report }
-import ./body { Body, is_year }
+import ./body { Body }
+import ./look { is_year }
 import ./outline { Outline }
 import ./wording { wording_at }
 

@@ -1,12 +1,12 @@
 // Footnotes, and the markers by which other cells point to them.
 import unicode
 import ./cell { Cell, Index }
+import ./placeholders { placeholders }
 import ./sheet { Sheet }
 
 const symbols = "*†‡§¶".char_list()
 const raised = "⁰¹²³⁴⁵⁶⁷⁸⁹ᵃᵇᶜᵈᵉᶠᵍʰⁱʲᵏˡᵐⁿᵒᵖʳˢᵗᵘᵛʷˣʸᶻ".char_list()
 const lowered = "0123456789abcdefghijklmnoprstuvwxyz".char_list()
-const placeholders: List<Text> = ["..", "...", "…", ":", "-", "–", "—", "~", "#", "n/a", "n.a."]
 const units: List<Text> = ["m²", "m³", "km²", "km³", "cm²", "cm³", "ft²", "ft³", "mi²"]
 
 // `text` is the whole note. `marker` is in its plain form, so "(a)", "a." and "ᵃ" are all "a".
@@ -112,9 +112,6 @@ fn marker_length(chars: [Char]) -> Int {
 
   if raised.has(first) { 1 } else { 0 }
 }
-
-// Whether this is a usual way to write that a figure is missing.
-pub fn is_placeholder(text: Str) -> Bool { placeholders.has(text.lower_ascii()) }
 
 fn is_raised_digit(char: Char) -> Bool { raised[..10].has(char) }
 fn is_short_number(text: Str) -> Bool { text.size <= 3 and text.parse_digits(10) is not none }
