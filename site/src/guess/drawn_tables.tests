@@ -110,7 +110,7 @@ test "a doubtful row of values is headed by its label, and no row below is" (row
     mark_as(edit report, [block], :heading)
     records = Tidy(report).records
     for label in drawn.doubtful_labels().filter(it => report.sheet.mark_at(it) != :unmarked) {
-      governed = records.filter(record => record.rulings.any(it => it.heading() == label))
+      governed = records.filter(record => record.heading_cells().has(label))
       expect governed.map(it => it.cell.row).filter(row => row >= label.row)
         == [label.row, label.row]
     }
@@ -149,7 +149,7 @@ test "however a table ends, each row has figures or heads some, or else it's lis
   report = draft(report_of(drawn.text().cut_last('\n').0 + ending.text))
     else panic("the table has figures")
   tidy = Tidy(report)
-  headings = tidy.records.flat_map(record => record.rulings.filter_map(it => it.heading()))
+  headings = tidy.records.flat_map(record => record.heading_cells())
   listed = concerns(report, tidy, []).flat_map(concern => concern.cells)
   seen = Set.of((report.sheet.figures() + headings + listed).map(cell => cell.row))
   for row in 1..report.sheet.height() { expect seen.has(row) }
@@ -178,7 +178,7 @@ test "any listed row that's said to be figures has its own records, and passes n
     var report = copy start
     mark_row_of_figures(edit report, label.row)
     tidy = Tidy(report)
-    governed = tidy.records.filter(record => record.rulings.any(it => it.heading() == label))
+    governed = tidy.records.filter(record => record.heading_cells().has(label))
     expect governed.map(it => it.cell) == [Cell { ..label, column: 2 }, Cell { ..label, column: 4 }]
     expect not listed_rows(report).has(label)
     for check in check_all(report, tidy.levels, tidy.notes) {

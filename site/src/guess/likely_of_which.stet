@@ -32,7 +32,7 @@ pub fn mark_of_which_columns(edit report: Report) {
   if spreading.is_empty() { return }
   totals = Set.of(headings.filter(it => says_total(words_at(report, it))).map(it => it.column))
   for record in Tidy(report).records {
-    is_under = record.rulings.any(ruling => ruling.heading() is some(it) and spreading.has(it))
+    is_under = record.heading_cells().any(it => spreading.has(it))
     if is_under and not totals.has(record.cell.column) {
       report.of_which.set(:columns, record.cell.column, true)
     }

@@ -78,7 +78,7 @@ fn suspects(report: Report, tidy: Tidy) -> List<Suspect> {
   lone = lone_of_which(report, headings)
   addable = addable_rows(report, tidy, found)
   for record in tidy.records {
-    governing = record.rulings.filter_map(ruling => ruling.heading())
+    governing = record.heading_cells()
     for heading in governing {
       if not found.has(heading) { continue }
 
@@ -108,7 +108,7 @@ fn leaving_parts(tidy: Tidy, suspect: Suspect) -> Suspect {
   lines = suspect.toward.crosses()
   own = tidy.records.filter(record => {
     line = record.cell.line(lines)
-    record.rulings.filter_map(it => it.heading()).filter(it => it.line(lines) == line)
+    record.heading_cells().filter(it => it.line(lines) == line)
       == [suspect.heading]
   })
 
@@ -120,8 +120,7 @@ fn leaving_parts(tidy: Tidy, suspect: Suspect) -> Suspect {
 
 // The last heading in a value's own row.
 fn label_of(record: Record) -> Cell? {
-  record.rulings
-    .filter_map(ruling => ruling.heading())
+  record.heading_cells()
     .filter(it => it.row == record.cell.row)
     .max()
 }
@@ -133,7 +132,7 @@ fn addable_rows(report: Report, tidy: Tidy, found: Map<Cell, Suspect>) -> Set<Ce
     if not report.of_which.covers(record.cell, :rows) { continue }
     label = label_of(record) else continue
     labels.add(label)
-    governing = record.rulings.filter_map(ruling => ruling.heading())
+    governing = record.heading_cells()
     if not governing.any(it => found.get(it)?.toward == :up) { parts.add(label) }
   }
 

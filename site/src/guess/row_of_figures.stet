@@ -1,6 +1,6 @@
 // Makes an ordinary row of one that was taken for a title or a footnote.
 import ../rules/cell { Cell, Index }
-import ../rules/headings { rulings }
+import ../rules/headings { headings_over }
 import ../rules/mark { Mark, Reach, Sum }
 import ../rules/report { Report }
 import ../rules/sheet { Sheet, has_same_text }
@@ -135,7 +135,7 @@ fn reopen_sums_under(edit report: Report, row: Index) {
   for cell in report.sheet.cells_marked(:total) {
     :total(sum) = report.sheet.mark_at(cell) else continue
     if not sum.is_guessed or not sum.toward.is_vertical() { continue }
-    if rulings(levels, cell, report.decisions).any(it => it.heading()?.row == row) {
+    if headings_over(levels, cell, report.decisions).any(it => it.row == row) {
       report.sheet.set_mark(cell, :total(Sum { toward: :up, is_guessed: true }))
     }
   }

@@ -1,7 +1,7 @@
 // Picks out the rows that are indented under "Total", and add the like rows of the other groups.
 import ../rules/cell { Cell, Direction, Index }
 import ../rules/footnotes { notes_in }
-import ../rules/headings { rulings }
+import ../rules/headings { headings_over }
 import ../rules/mark { Choice, Makeup, Reach, Sum }
 import ../rules/parts { parts_of }
 import ../rules/report { Report }
@@ -68,8 +68,7 @@ fn like_members(report: Report, figures: Map<Index, List<Cell>>) -> List<List<Me
   var alike = Map<List<Text>, List<Member>>()
   (levels, notes) = (report.levels(), notes_in(report.sheet))
   for row, cells in figures {
-    labels = rulings(levels, cells[0], report.decisions)
-      .filter_map(ruling => ruling.heading())
+    labels = headings_over(levels, cells[0], report.decisions)
       .filter(it => report.sheet.mark_at(it).reach()?.toward == :right)
       .sorted_by(it => (it.column, it.row))
     for i, title in labels {

@@ -153,13 +153,12 @@ fn row_for(report: Report, tidy: Tidy, record: Record, table_notes: Field) -> Li
     :text => (Field.missing, "text")
   }
 
-  heading_cells = record.rulings.filter_map(ruling => ruling.heading())
   rest: List<Field> = [
     value,
     :text(value_type),
     text_field(report.sheet.text_at(record.cell)),
     :text(report.address(record.cell)),
-    text_field(heading_cells.map(cell => report.address(cell)).join(" ")),
+    text_field(report.addresses(record.heading_cells())),
     joined(disputes(report, tidy, record)),
     joined(footnotes_of(tidy, record)),
     table_notes,

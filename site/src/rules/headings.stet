@@ -268,3 +268,8 @@ pub fn rulings(levels: [Level], cell: Cell, decisions: Decisions) -> List<Ruling
 
   found
 }
+
+// The cells of the headings that govern a cell, in the order of their levels.
+pub fn headings_over(levels: [Level], cell: Cell, decisions: Decisions) -> List<Cell> {
+  rulings(levels, cell, decisions).filter_map(ruling => ruling.heading())
+}

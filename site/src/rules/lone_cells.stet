@@ -1,6 +1,6 @@
 // A row that holds only a label may be a group's title, or a row whose figures are missing.
 import ./cell { Cell }
-import ./headings { rulings }
+import ./headings { headings_over, rulings }
 import ./records { Tidy }
 import ./report { Report }
 import ./sheet { Sheet }
@@ -72,10 +72,8 @@ pub fn doubtful_titles(sheet: Sheet, tidy: Tidy) -> List<Cell> {
   first_column = tidy.records.map(record => record.cell.column).min() else return []
   var titles = Set<Cell>()
   for record in tidy.records {
-    for ruling in record.rulings {
-      if ruling.heading() is some(heading) and heading.row != record.cell.row {
-        titles.add(heading)
-      }
+    for heading in record.heading_cells() {
+      if heading.row != record.cell.row { titles.add(heading) }
     }
   }
 
@@ -91,7 +89,7 @@ pub fn idle_titles(report: Report, tidy: Tidy) -> List<Cell> {
   claim every cell: Cell { result.has(cell) == is_idle_title(report, tidy, cell) }
 
   sheet = report.sheet
-  governing = Set.of(tidy.records.flat_map(it => it.rulings.filter_map(ruling => ruling.heading())))
+  governing = Set.of(tidy.records.flat_map(it => it.heading_cells()))
   over_totals = headings_of_like_totals(report, tidy)
   LoneCells(sheet).plain_titles.filter(cell => {
     sheet.mark_at(cell).role() == :heading and not governing.has(cell) and not over_totals.has(cell)
@@ -137,7 +135,7 @@ fn headings_of_like_totals(report: Report, tidy: Tidy) -> Set<Cell> {
       found.has(cell) == any it in totals[..done] { governs(report, tidy, cell, it) }
     }
 
-    found.extend(rulings(tidy.levels, total, report.decisions).filter_map(it => it.heading()))
+    found.extend(headings_over(tidy.levels, total, report.decisions))
   }
 
   found

@@ -1,7 +1,7 @@
 // Which cells a total adds up.
 import ./cell { Cell, Direction, Index }
 import ./footnotes { Label, Note }
-import ./headings { Level, rulings }
+import ./headings { Level, headings_over }
 import ./mark { Choice, Rank, Sum }
 import ./report { Report }
 import ./sheet { Sheet }
@@ -224,7 +224,7 @@ fn is_grouping(level: Level, toward: Direction) -> Bool {
 }
 
 fn groups_of(report: Report, cell: Cell, groupings: [Level]) -> List<Cell> {
-  rulings(groupings, cell, report.decisions).filter_map(ruling => ruling.heading())
+  headings_over(groupings, cell, report.decisions)
 }
 
 // A subtotal keeps to the groups that it's in, and a total to one that it stands at the head of.

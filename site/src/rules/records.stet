@@ -22,6 +22,9 @@ pub fn Record.is_disputed(self) -> Bool {
   @rulings.any(ruling => ruling is :disputed(_))
 }
 
+// The cells of the headings that govern it, in the order of their levels.
+pub fn Record.heading_cells(self) -> List<Cell> { @rulings.filter_map(ruling => ruling.heading()) }
+
 // Its headings in a line, such as "2024 · North · Wick".
 pub fn Record.path(self) -> Text { @headings.filter_map(heading => heading).join(" · ") }
 
