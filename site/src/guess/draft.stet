@@ -9,7 +9,6 @@ import ./likely_of_which { mark_of_which_columns, mark_of_which_rows }
 import ./likely_totals { mark_likely_totals }
 import ./marking { mark_as }
 import ./reach { possible_groups }
-import ./total_groups { mark_total_groups }
 
 pub fn without_marks(report: Report) -> Report {
   claim every cell: Cell { result.sheet.mark_at(cell) == :unmarked }
@@ -55,7 +54,6 @@ fn with_guessed_marks(take unmarked: Report) -> Report? {
     var report = copy unmarked
     mark_layout(edit report, layout, titles)
     over_totals = mark_likely_totals(edit report)
-    mark_total_groups(edit report)
     if titles.is_empty() { return report }
 
     in_use = Set.of(doubtful_titles(report.sheet, Tidy(report)) + over_totals)
