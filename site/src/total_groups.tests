@@ -1,6 +1,6 @@
 // Rows that are indented under "Total", from the paste to the exports.
 import test_tabs
-import ./steps { check_lines, exported, listed, paste, review, start }
+import ./steps { check_lines, exported, listed, mark, paste, review, start }
 
 with test_tabs
 
@@ -70,4 +70,12 @@ test "rows under Total that no other group has are values, and its parts" {
   tab = start("Item|May\nWages|70\nRent|30\nTotal|100\n  Paid|80\n  Owed|20", "Start with a draft")
   expect exported(tab, "value") == ["70", "30", "80", "20"] and review(tab).is_empty()
   expect check_lines(tab)[1..] == ["B4,100,100,0,Adds up,,B5 B6,"]
+}
+
+test "a total of like rows keeps to its own label once it's made an ordinary sum" {
+  tab = start(table_g, "Start with a draft")
+  mark(tab, "B9", "Ordinary sum")
+  expect tab.is_checked("Add only figures with the same heading")
+  tab.click("Grand total")  // As a subtotal, it stops where its own group does.
+  expect check_lines(tab)[1] == "B9,6,6,0,Adds up,,B3 B6," and listed(tab) == ""
 }

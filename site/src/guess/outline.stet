@@ -110,6 +110,7 @@ fn closes_list(report: Report, items: [Cell], rest: [Cell]) -> Bool {
   is_likely = members.size == 1 or says_total(words) or may_say_total(words)
   if is_likely and adds_up(report, total, items.reversed()) { return true }
 
+  // A sum that keeps to its own label, even by a guess, adds like rows and not the list above it.
   is_marked = beside(report, total).any(cell => {
     report.sheet.mark_at(cell) is :total(sum) and sum.toward == :up and not sum.same_heading
   })

@@ -2,7 +2,7 @@
 import ../rules/cell { Cell, Direction, Index }
 import ../rules/footnotes { notes_in }
 import ../rules/headings { headings_over }
-import ../rules/mark { Choice, Makeup, Reach, Sum }
+import ../rules/mark { Makeup, Reach, Sum }
 import ../rules/parts { parts_of }
 import ../rules/report { Report }
 import ./outline { Outline }
@@ -26,14 +26,12 @@ pub fn mark_total_groups(edit report: Report) {
   keep_parts(edit report, titles.keys().flat_map(row => figures.get(row) else []))
   for Found { member, parts } in found {
     toward: Direction = if parts[0] < member.row { :up } else { :down }
-    sum = Sum { toward, same_heading: true, makeup: adding(parts) }
+    sum = Sum.of_like_rows(toward, parts)
     for cell in figures[member.row] { report.sheet.set_mark(cell, :total(copy sum)) }
   }
 
   fit_sums(edit report)
 }
-
-fn adding(rows: List<Index>) -> Makeup { :chosen(Choice { lines: :rows, added: rows }) }
 
 // A figure beside "Total" goes on adding the rows under it, though they become totals themselves.
 fn keep_parts(edit report: Report, cells: [Cell]) {
@@ -41,8 +39,8 @@ fn keep_parts(edit report: Report, cells: [Cell]) {
   for cell in cells {
     :total(sum) = report.sheet.mark_at(cell) else continue
     if sum.toward != :down { continue }
-    rows = parts_of(report, cell, sum, levels, notes).map(part => part.row)
-    report.sheet.set_mark(cell, :total(Sum { ..sum, is_guessed: false, makeup: adding(rows) }))
+    makeup = Makeup.adding_rows(parts_of(report, cell, sum, levels, notes).map(part => part.row))
+    report.sheet.set_mark(cell, :total(Sum { ..sum, is_guessed: false, makeup }))
   }
 }
 

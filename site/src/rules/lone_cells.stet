@@ -119,14 +119,12 @@ spec fn governs(report: Report, tidy: Tidy, heading: Cell, cell: Cell) -> Bool {
   any ruling in rulings(tidy.levels, cell, report.decisions) { ruling.heading() == heading }
 }
 
-// A total of the rows that are headed as it is, such as "Hull" under "Total", is a group's member.
-// One whose sum is only guessed may have been fitted that way by chance.
+// A total of like rows, such as "Hull" under "Total", is a group's member as a value would be.
 fn headings_of_like_totals(report: Report, tidy: Tidy) -> Set<Cell> {
   claim every cell: Cell { result.has(cell) == heads_like_total(report, tidy, cell) }
 
   totals = report.sheet.figures().filter(cell => {
-    :total(sum) = report.sheet.mark_at(cell) else return false
-    sum.same_heading and sum.toward.is_vertical() and not sum.is_guessed
+    report.sheet.mark_at(cell) is :total(sum) and sum.adds_like_rows()
   })
 
   var found = Set<Cell>()

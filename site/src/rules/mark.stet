@@ -32,6 +32,10 @@ pub fn Choice.with_lines(self, wanted: List<Index>, is_subtracted: Bool) -> Choi
 
 pub type Makeup = ordinary | chosen(Choice) | not_a_sum
 
+pub fn Makeup.adding_rows(rows: List<Index>) -> Makeup {
+  :chosen(Choice { lines: :rows, added: rows })
+}
+
 pub fn Makeup.choice(self) -> Choice? {
   if self is :chosen(choice) { choice } else { none }
 }
@@ -46,6 +50,22 @@ pub data Sum {
   same_heading: Bool = false,
   is_guessed: Bool = false,
   makeup: Makeup = :ordinary,
+}
+
+// A total of like rows, such as "Hull" under "Total", adds the rows that are labeled as it is. They
+// are chosen, so that a wrong figure can't be fitted to some other sum. Chosen parts ignore
+// `same_heading`, but that's what tells this total from others, and the ordinary sum that it can go
+// back to keeps to its label too.
+pub fn Sum.of_like_rows(toward: Direction, rows: List<Index>) -> Sum {
+  claim if toward is :up | :down { result.adds_like_rows() }
+
+  Sum { toward, same_heading: true, makeup: Makeup.adding_rows(rows) }
+}
+
+// Whether it's such a total, or one that a person has kept to its own label. A sum that's only
+// guessed may have been fitted that way by chance.
+pub fn Sum.adds_like_rows(self) -> Bool {
+  @same_heading and @toward.is_vertical() and not @is_guessed
 }
 
 // Which way it adds, as other totals see it.
