@@ -2,12 +2,11 @@
 import widgets/shortcuts { Command }
 import widgets/toasts
 import ./desk { Desk }
+import ./guess/adjusting { set_of_which, with_kept_marks }
 import ./guess/draft { draft, without_marks }
 import ./guess/marking { mark_as }
 import ./guess/reach { TooManyLevels, max_levels }
 import ./guess/row_of_figures { mark_row_of_figures }
-import ./guess/spans { fit_spans }
-import ./guess/sums { fit_sums }
 import ./rules/cell { Index, Lines }
 import ./rules/mark { Role }
 import ./rules/report { Report }
@@ -53,10 +52,7 @@ pub fn make_row_of_figures(row: Index) {
 }
 
 pub fn mark_of_which(lines: Lines, picked: [Index], is_marked: Bool) {
-  work.change(report => {
-    for line in picked { report.of_which.set(lines, line, is_marked) }
-    fit_sums(edit report)
-  })
+  work.change(report => set_of_which(edit report, lines, picked, is_marked))
 }
 
 fn change_marks(make_change: fn(edit Report) fails TooManyLevels) {
@@ -81,14 +77,8 @@ pub fn begin(fresh: Report, start: Start) {
   open(match start {
     :unmarked => fresh
     :drafted => drafted(fresh)
-    :same_marks => with_same_marks(fresh)
+    :same_marks => with_kept_marks(work.report, fresh)
   })
-}
-
-fn with_same_marks(fresh: Report) -> Report {
-  var report = work.report.carried_to(fresh)
-  fit_spans(edit report)
-  report
 }
 
 fn drafted(report: Report) -> Report {

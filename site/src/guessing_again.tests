@@ -30,3 +30,16 @@ test "neither kept marks nor a change to a heading turn a guessed sum round to m
 
   expect check_lines(tab)[1..] == wrong
 }
+
+test "a guessed sum is fitted again once a cell is marked, or a row is made Of which" {
+  tab = start(total_between_towns, "Start with a draft")
+  paste(tab, total_between_towns.replace("40", "35").replace("|", "\t"), "Keep my marks")
+  if each(true, false) {
+    mark(tab, "B2", "Values")
+  } else {
+    select(tab, "B3")
+    tab.click("Mark row 3 as Of which")
+  }
+
+  expect check_lines(tab)[1..] == ["B4,35,35,0,Adds up,,B5 B6,"]
+}

@@ -6,8 +6,7 @@ import ../rules/report { Report }
 import ../rules/sheet { Sheet, has_same_text }
 import ./body { holds_figure }
 import ./reach { mark_headings }
-import ./spans { fit_spans }
-import ./sums { fit_sums }
+import ./revise { revise_guesses }
 
 spec fn is_in_blank_line(sheet: Sheet, cell: Cell) -> Bool {
   is_row_blank = every other: Cell {
@@ -96,8 +95,7 @@ pub fn mark_as(edit report: Report, blocks: [Block], role: Role) {
     :unmarked => for block in blocks { paint(edit report, block.cells(), :unmarked) }
   }
 
-  fit_spans(edit report)
-  fit_sums(edit report)
+  revise_guesses(edit report, :roles)
 }
 
 fn paint(edit report: Report, cells: List<Cell>, mark: Mark) {

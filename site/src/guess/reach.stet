@@ -1,6 +1,5 @@
 // A first guess at the level and the reach of headings that have just been marked.
 import ../rules/cell { Block, Cell, Direction, opposite }
-import ../rules/headings { Span }
 import ../rules/lone_cells { labels_of_missing_rows }
 import ../rules/mark { LevelId, Reach, Spread }
 import ../rules/report { Report }
@@ -39,7 +38,7 @@ pub fn mark_headings(edit report: Report, blocks: [Block]) {
       else report.add_level(name: name_for(report, band, filled))
     for cell in cells {
       report.sheet.set_mark(cell, :heading(id, band.reach))
-      if band.reach.spread != :straight { report.guessed_spreads[cell] = Span {} }
+      if band.reach.spread != :straight { report.guess_spread(cell) }
     }
 
     for cell in own_line_labels(report, body, first, band.reach.toward) {

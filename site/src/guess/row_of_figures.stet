@@ -7,8 +7,7 @@ import ../rules/sheet { Sheet, has_same_text }
 import ./body { Body }
 import ./outline { Outline }
 import ./reach { TooManyLevels, labels_like, max_levels }
-import ./spans { fit_spans }
-import ./sums { fit_sums }
+import ./revise { revise_guesses }
 
 const own_row = Reach { toward: :right, spread: :straight }
 
@@ -76,8 +75,7 @@ pub fn mark_row_of_figures(edit report: Report, row: Index) {
     mark_label(edit report, label)
   }
 
-  fit_spans(edit report)
-  fit_sums(edit report)
+  revise_guesses(edit report, :roles)
   if report.levels().size > max_levels { fail TooManyLevels {} }
 }
 

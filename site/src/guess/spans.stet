@@ -1,6 +1,6 @@
 // Keeps each heading whose spread was guessed to the lines of its own outer heading.
 import ../rules/cell { Cell, Direction, Index }
-import ../rules/headings { Heading, Level, Ruling, Span, rulings }
+import ../rules/headings { Heading, Level, Ruling, Span, endless, rulings }
 import ../rules/report { Report }
 import ./body { Body }
 import ./look { is_year }
@@ -10,12 +10,13 @@ import ./wording { wording_at }
 // The headings of a level that face one way, and the levels that are outer to them.
 data Stack { inner: Level, toward: Direction, outer: List<Level>, are_titles: Bool }
 
-// The spans depend on the other marks, so they're worked out afresh whenever those change.
+// The spans depend on the other marks, so they're worked out afresh. A cell that's no longer a
+// heading loses its guess.
 pub fn fit_spans(edit report: Report) {
   claim identical(report, Report { ..old report, guessed_spreads: report.guessed_spreads })
 
   guessed = report.guessed_spreads.keys().filter(it => report.sheet.mark_at(it).role() == :heading)
-  report.guessed_spreads = Map.of(guessed, cell => (cell, Span {}))
+  report.guessed_spreads = Map.of(guessed, cell => (cell, endless))
   if guessed.is_empty() { return }
 
   // An outer heading may have a span of its own, so that comes first.
@@ -32,7 +33,7 @@ fn stacks(report: Report, body: Body) -> List<Stack> {
     levels = all_levels.map(level => facing(level, toward))
     figures = body.lines(toward.crosses()).keys().sorted()
     for inner in levels {
-      if not inner.headings.any(it => report.guessed_spreads.has(it.cell)) { continue }
+      if not inner.headings.any(it => report.is_spread_guessed(it.cell)) { continue }
       are_titles = not toward.is_vertical() and has_titles(report, body, inner)
       has_members = levels.any(level => stands_over(inner, level, figures))
       outer = levels.filter(level => {
@@ -91,7 +92,7 @@ fn spans_in(report: Report, body: Body, stack: Stack) -> Map<Cell, Span> {
   outer = report.levels()
     .filter(level => stack.outer.any(it => it.id == level.id))
     .map(level => facing(level, stack.toward))
-  guessed = stack.inner.headings.map(it => it.cell).filter(it => report.guessed_spreads.has(it))
+  guessed = stack.inner.headings.map(it => it.cell).filter(it => report.is_spread_guessed(it))
   for _, cells in guessed.group_by(cell => cell.line(stack.toward.crosses())) {
     own = Set.of(cells)
     places = Set.of(body.places(cells[0], stack.toward) + cells).keys().sorted()

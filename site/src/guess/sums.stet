@@ -19,7 +19,7 @@ spec fn is_guess(sheet: Sheet, cell: Cell) -> Bool {
   sheet.mark_at(cell) is :total(sum) and sum.is_guessed
 }
 
-spec fn differs_only_in_guesses(before: Sheet, after: Sheet) -> Bool {
+pub spec fn differs_only_in_guesses(before: Sheet, after: Sheet) -> Bool {
   every cell: Cell {
     if is_guess(before, cell) {
       is_guess(after, cell)

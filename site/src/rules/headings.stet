@@ -6,12 +6,14 @@ import ./mark { LevelId, Reach }
 // end on a side that has none.
 pub data Span { after: Index? = none, before: Index? = none }
 
+pub const endless = Span {}
+
 fn Span.has(self, line: Index) -> Bool {
   (@after else -1) < line and line < (@before else line + 1)
 }
 
 // An empty group is a label that keeps to its own row, with no figures, in a level of groups.
-pub data Heading { cell: Cell, reach: Reach, is_empty_group: Bool = false, span: Span = Span {} }
+pub data Heading { cell: Cell, reach: Reach, is_empty_group: Bool = false, span: Span = endless }
 
 // An empty group ends the groups before it, just as if it spread like them.
 pub fn Heading.grouping_reach(self) -> Reach {
@@ -71,8 +73,9 @@ fn Heading.is_ended_by(self, outer: Heading) -> Bool {
   @reach.spread == :onward and outer.grouping_reach() == @reach and @aside(outer.cell) > 0
 }
 
-// Whether `is_nested` could make any difference.
-pub fn Level.could_nest_in(self, outer: Level) -> Bool {
+// Whether a heading of `outer` could end one of this level's groups. This says nothing of spans,
+// which `is_nested` governs too.
+pub fn Level.could_be_ended_by(self, outer: Level) -> Bool {
   reaches = Set.of(outer.headings.map(heading => heading.reach))
   @headings.any(heading => heading.reach.spread == :onward and reaches.has(heading.reach))
 }

@@ -4,7 +4,7 @@ import ./acceptance { Acceptance }
 import ./cell { Block, Cell, Index, Lines, column_name, first_cell, parse_ranges }
 import ./figure { Brackets, Figure }
 import ./footnotes { Note }
-import ./headings { Decisions, Heading, Level, Span }
+import ./headings { Decisions, Heading, Level, Span, endless }
 import ./mark { LevelId, Reach }
 import ./nesting { outer_first }
 import ./number { DecimalMark }
@@ -226,7 +226,21 @@ fn Report.with_empty_groups(self, headings: [Heading]) -> List<Heading> {
 }
 
 // A spread that a person has chosen has no ends.
-pub fn Report.span_at(self, heading: Cell) -> Span { @guessed_spreads.get(heading) else Span {} }
+pub fn Report.span_at(self, heading: Cell) -> Span { @guessed_spreads.get(heading) else endless }
+
+pub fn Report.is_spread_guessed(self, heading: Cell) -> Bool { @guessed_spreads.has(heading) }
+
+// Says that a heading's spread is the page's idea. It has no ends until the spans are next fitted.
+pub fn Report.guess_spread(edit self, heading: Cell) { @guessed_spreads[heading] = endless }
+
+// Says that it's a person's choice.
+pub fn Report.settle_spread(edit self, heading: Cell) { _ = @guessed_spreads.swap_remove(heading) }
+
+// Whether a heading would spread further, if it weren't kept to its outer heading.
+pub fn Report.is_kept_in(self, heading: Cell) -> Bool {
+  :heading(level, reach) = @sheet.mark_at(heading) else return false
+  reach.spread != :straight and @settings_of(level).is_nested and @span_at(heading) != endless
+}
 
 pub fn Report.settings_of(self, id: LevelId) -> LevelSettings {
   @level_settings.get(id) else LevelSettings {}

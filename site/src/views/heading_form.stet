@@ -1,9 +1,8 @@
 // Sets the level of the selected headings, and which way they reach.
-import ../guess/spans { fit_spans }
+import ../guess/adjusting { choose_spread, move_to_level, turn_headings }
 import ../rules/cell { Block, Cell, Direction }
-import ../rules/headings { Heading, Span }
+import ../rules/headings { Heading }
 import ../rules/mark { LevelId, Reach, Spread }
-import ../rules/report { Report }
 import ../work
 import ./words { arrow, shared }
 
@@ -23,12 +22,20 @@ pub view HeadingForm(cells: List<Cell>) {
   live toward = shared(@reaches.map(reach => reach.toward))
   live spread = shared(@reaches.map(reach => reach.spread))
 
+  fn turn(way: Direction) {
+    work.change(report => turn_headings(edit report, cells, way))
+  }
+
+  fn choose(way: Spread) {
+    work.change(report => choose_spread(edit report, cells, way))
+  }
+
   <LevelField cells={cells} chosen={shared(@marks.filter_map(mark => mark.level()))}/>
   <div class="field">
     "Reaches"
     <div class="segmented" role="group" aria-label="Reaches">
       for way in Direction.all {
-        <button aria-pressed={@toward == way} on.click={turn(cells, way)}>
+        <button aria-pressed={@toward == way} on.click={turn(way)}>
           "{arrow(Reach { toward: way, spread: :straight })} {way.name}"
         </button>
       }
@@ -37,23 +44,16 @@ pub view HeadingForm(cells: List<Cell>) {
   if @toward is some(toward) {
     <div class="spreads" role="group" aria-label="Spreads">
       for way in Spread.all {
-        <button aria-pressed={@spread == way} on.click={choose_spread(cells, way)}>
+        <button aria-pressed={@spread == way} on.click={choose(way)}>
           <Diagram reach={Reach { toward, spread: way }}/>
           {spread_label(toward.is_vertical(), way)}
         </button>
       }
     </div>
-    if cells.any(cell => is_kept_in(cell)) {
+    if cells.any(cell => work.report.is_kept_in(cell)) {
       <p class="muted">"It keeps to its own outer heading, until you choose how it spreads."</p>
     }
   }
-}
-
-fn is_kept_in(cell: Cell) -> Bool {
-  :heading(level, reach) = work.report.sheet.mark_at(cell) else return false
-  reach.spread != :straight
-    and work.report.settings_of(level).is_nested
-    and work.report.span_at(cell) != Span {}
 }
 
 view LevelField(cells: List<Cell>, chosen: LevelId?) {
@@ -61,47 +61,13 @@ view LevelField(cells: List<Cell>, chosen: LevelId?) {
     "Level"
     <select
       value={chosen.map(id => "{id}") else ""}
-      on.change={move_to_level(cells, value.to_int())}
+      on.change={work.change(report => move_to_level(edit report, cells, value.to_int()))}
     >
       if chosen is none { <option value="" disabled>"Several levels"</option> }
       for level in work.tidy.levels { <option value="{level.id}">{level.name}</option> }
       <option value="new">"A new level"</option>
     </select>
   </label>
-}
-
-fn turn(cells: [Cell], toward: Direction) {
-  work.change(report => change_reach(edit report, cells, it => it.toward = toward))
-}
-
-fn choose_spread(cells: [Cell], spread: Spread) {
-  work.change(report => {
-    for cell in cells { _ = report.guessed_spreads.swap_remove(cell) }
-    change_reach(edit report, cells, it => it.spread = spread)
-  })
-}
-
-fn change_reach(edit report: Report, cells: [Cell], change: fn(edit Reach)) {
-  for cell in cells {
-    :heading(level, before) = report.sheet.mark_at(cell) else continue
-    var reach = before
-    change(edit reach)
-    report.sheet.set_mark(cell, :heading(level, reach))
-  }
-
-  fit_spans(edit report)
-}
-
-fn move_to_level(cells: [Cell], existing: LevelId?) {
-  work.change(report => {
-    level = existing else report.add_level()
-    for cell in cells {
-      reach = report.sheet.mark_at(cell).reach() else continue
-      report.sheet.set_mark(cell, :heading(level, reach))
-    }
-
-    fit_spans(edit report)
-  })
 }
 
 table diagram_start(toward: Direction) -> Cell {

@@ -42,7 +42,7 @@ view LevelRow(level: Level, position: Int) {
       if shared(level.headings.map(heading => heading.reach)) is some(reach) { " {arrow(reach)}" }
     </button>
   </div>
-  if work.tidy.levels.first_items(position).any(outer => level.could_nest_in(outer)) {
+  if work.tidy.levels.first_items(position).any(outer => level.could_be_ended_by(outer)) {
     <label class="nested">
       <input
         type="checkbox"
