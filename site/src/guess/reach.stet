@@ -1,5 +1,6 @@
 // A first guess at the level and the reach of headings that have just been marked.
 import ../rules/cell { Block, Cell, Direction, opposite }
+import ../rules/headings { Heading }
 import ../rules/lone_cells { labels_of_missing_rows }
 import ../rules/mark { LevelId, Reach, Spread }
 import ../rules/report { Report }
@@ -24,7 +25,7 @@ pub fn mark_headings(edit report: Report, blocks: [Block]) {
   for block in blocks {
     toward = body.direction_from(block)
     fresh = block.cells().filter(cell => report.sheet.mark_at(cell).role() != :heading)
-    for _, line in fresh.group_by(cell => line_of(cell, toward)) {
+    for _, line in fresh.group_by(cell => cell.line(toward.crosses())) {
       for band, cells in split_line(report, body, line, toward) {
         bands.get_or_insert(band, []).extend(cells)
       }
@@ -84,10 +85,6 @@ fn has_subheading(report: Report, body: Body, heading: Cell, toward: Direction) 
   next is some(cell) and not figures.has(cell.line(toward.crosses()))
 }
 
-fn line_of(cell: Cell, toward: Direction) -> Int {
-  if toward.is_vertical() { cell.row } else { cell.column }
-}
-
 // A row of headings is one band. A column has one for each depth of group, and one for the rest.
 fn split_line(
   report: Report,
@@ -98,7 +95,7 @@ fn split_line(
   if line.is_empty() { return Map() }
 
   spread = spread_of(report, body, line[0], toward)
-  plain = Band { line: line_of(line[0], toward), depth: 0, reach: Reach { toward, spread } }
+  plain = Band { line: line[0].line(toward.crosses()), depth: 0, reach: Reach { toward, spread } }
   if toward.is_vertical() { return line.group_by(_ => plain) }
 
   outline = Outline(report, line[0].column)
@@ -180,34 +177,55 @@ pub fn possible_groups(report: Report, labels: [Cell]) -> List<Cell> {
 
 // A band joins a level that it carries on, or whose headings it repeats over another panel.
 fn level_to_join(report: Report, body: Body, band: Band, first: Cell) -> LevelId? {
-  (sheet, toward) = (report.sheet, band.reach.toward)
-  levels = report.levels()
-
-  // These are kept to their own lines, so their reach doesn't tell their band.
-  missing = labels_of_missing_rows(sheet).filter(it => line_of(it, toward) == band.line)
-  narrowed = Set.of(missing + own_line_labels(report, body, first, toward))
-  in_band = Set.of(split_line(report, body, narrowed.keys(), toward).get(band) else [])
-
+  toward = band.reach.toward
+  narrowed = narrowed_labels(report, body, band, first)
   outline = Outline(report, first.column)
-  level = try levels.first_where(level => level.headings.any(it => {
-    if narrowed.has(it.cell) and it.reach.toward == toward { return in_band.has(it.cell) }
-    if it.reach.toward != toward { return false }
-
-    // Subheadings seem centered where they're repeated without their outer headings.
-    if line_of(it.cell, toward) != band.line {
-      return (it.reach == band.reach
-          or (it.reach.spread, band.reach.spread) == (:onward, :both_ways))
-        and sheet.text_at(it.cell) == sheet.text_at(first)
-        and has_value_between(report, it.cell, first)
+  level = try report.levels().first_where(level => level.headings.any(heading => {
+    if heading.reach.toward != toward { return false }
+    if narrowed.get(heading.cell) is some(own_band) { return own_band == band }
+    if heading.cell.line(toward.crosses()) == band.line {
+      carries_on(report, outline, band, first, heading)
+    } else {
+      repeats_over_panel(report, band, first, heading)
     }
-
-    if it.reach != band.reach { return false }
-    if band.reach.spread == :straight { return true }
-    if toward.is_vertical() { return sheet.indent_at(it.cell) == sheet.indent_at(first) }
-    outline.depths[it.cell] == outline.depths[first]
   }))
 
   level.id
+}
+
+// The labels in a band's line that are kept to their own rows or columns, so that their reach
+// doesn't tell their band. Each has the band that it would be in.
+fn narrowed_labels(report: Report, body: Body, band: Band, first: Cell) -> Map<Cell, Band> {
+  toward = band.reach.toward
+  missing =
+    labels_of_missing_rows(report.sheet).filter(it => it.line(toward.crosses()) == band.line)
+  labels = Set.of(missing + own_line_labels(report, body, first, toward)).keys()
+  var bands = Map<Cell, Band>()
+  for own_band, cells in split_line(report, body, labels, toward) {
+    for cell in cells { bands[cell] = own_band }
+  }
+
+  bands
+}
+
+// Whether a band has the reach of a heading in its own line and, if they spread, its depth too.
+fn carries_on(report: Report, outline: Outline, band: Band, first: Cell, heading: Heading) -> Bool {
+  if heading.reach != band.reach { return false }
+  if band.reach.spread == :straight { return true }
+  if band.reach.toward.is_vertical() {
+    report.sheet.indent_at(heading.cell) == report.sheet.indent_at(first)
+  } else {
+    outline.depths[heading.cell] == outline.depths[first]
+  }
+}
+
+// Whether a band begins with the text of a heading in another line, with values between the two.
+fn repeats_over_panel(report: Report, band: Band, first: Cell, heading: Heading) -> Bool {
+  // Subheadings seem centered where they're repeated without their outer headings.
+  seems_centered = (heading.reach.spread, band.reach.spread) == (:onward, :both_ways)
+  (heading.reach == band.reach or seems_centered)
+    and report.sheet.text_at(heading.cell) == report.sheet.text_at(first)
+    and has_value_between(report, heading.cell, first)
 }
 
 fn has_value_between(report: Report, a: Cell, b: Cell) -> Bool {

@@ -61,7 +61,7 @@ fn guessed_lines(report: Report, cells: [Cell]) -> List<Line> {
   for cell in cells {
     sum = report.sheet.mark_at(cell).sum() else continue
     if not sum.is_guessed { continue }
-    position: Int = if sum.toward.is_vertical() { cell.row } else { cell.column }
+    position: Int = cell.line(sum.toward.crosses())
     lines.get_or_insert((sum, position), Line { sum, cells: [] }).cells.push(cell)
   }
 
