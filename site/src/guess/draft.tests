@@ -1,18 +1,7 @@
 import ../examples { Example }
-import ../rules/helpers { addresses, report_of }
-import ../rules/records { Tidy }
+import ../rules/helpers { report_of }
 import ../rules/sheet { Sheet }
-import ../rules/totals { check_all }
-
-// Each record, and each total's parts.
-fn outcome(report: Report) -> List<Text> {
-  tidy = Tidy(report)
-  checks = check_all(report, tidy.levels, tidy.notes)
-  tidy.records.map(it => "{it.cell.address()} {it.path()}{it.markers.join("")}")
-    + checks.map(it => "{it.cell.address()} = {addresses(it.parts)}")
-}
-
-fn drafted(text: Str) -> List<Text> { draft(report_of(text)).map(outcome) else [] }
+import ./outcomes { drafted, outcome }
 
 test "the draft of each example comes to the same as its marks, which were made by hand" {
   report = each(Example.landings, :cycling, :budget).report()
@@ -26,105 +15,106 @@ test "a title, two columns of labels and a block of totals" {
     Site|Team|M|F|M|F|M|F
     Hull|Day|1|2|30|40|31|42
     """
-  expect drafted(table) == [
+  expect outcome(drafted(table)) == [
     "C4 2024 · M · Hull · Day", "D4 2024 · F · Hull · Day", "E4 2025 · M · Hull · Day",
     "F4 2025 · F · Hull · Day", "G4 = C4 E4", "H4 = D4 F4",
   ]
 }
 
 test "years down the side are labels, and a last row of placeholders is still values" {
-  expect drafted("Year|Rain\n2024|610\n2025|n/a\nSource: gauge")
+  expect outcome(drafted("Year|Rain\n2024|610\n2025|n/a\nSource: gauge"))
     == ["B2 Rain · 2024", "B3 Rain · 2025"]
 }
 
 test "a first row or column of placeholders is values, and not headings" {
-  expect drafted("Town|Visits\nHull|..\nYork|1") == ["B2 Visits · Hull", "B3 Visits · York"]
+  expect outcome(drafted("Town|Visits\nHull|..\nYork|1"))
+    == ["B2 Visits · Hull", "B3 Visits · York"]
   missing = each("n/a", "")
-  expect drafted("Town|May|June\nHull|{missing}|1") == ["B2 May · Hull", "C2 June · Hull"]
+  expect outcome(drafted("Town|May|June\nHull|{missing}|1")) == ["B2 May · Hull", "C2 June · Hull"]
 }
 
 test "a column that's headed # keeps its heading" {
-  expect drafted("Visits\nTown|#\nHull|1") == ["B3 # · Hull"]
+  expect outcome(drafted("Visits\nTown|#\nHull|1")) == ["B3 # · Hull"]
 }
 
 test "a label that only sounds like a total is one if it adds up" {
-  expect drafted("|Litres\nWhole milk|50\nSkimmed|20\nAll others|5\nAll milk|75")
+  expect outcome(drafted("|Litres\nWhole milk|50\nSkimmed|20\nAll others|5\nAll milk|75"))
     == ["B2 Litres · Whole milk", "B3 Litres · Skimmed", "B4 Litres · All others", "B5 = B2 B3 B4"]
 }
 
 test "a total is found whatever is written around the word" {
   label = each("Total:", "Total, north", "Total\u{a0}north", "(Sub-total)", "Subtotals", "All:")
-  expect drafted("|May\nHull|1\nYork|2\n{label}|3")[2..] == ["B4 = B2 B3"]
+  expect outcome(drafted("|May\nHull|1\nYork|2\n{label}|3"))[2..] == ["B4 = B2 B3"]
 }
 
 test "the seventh group's total is found as the first one's is" {
   groups = List.filled_by(7, i => "Town {i}\n Men|1\n Women|2\n Both sexes|3\n")
-  expect drafted("|May\n" + groups.join("")).last() == "B29 = B27 B28"
+  expect outcome(drafted("|May\n" + groups.join(""))).last() == "B29 = B27 B28"
 }
 
 test "a row that would head nothing has missing figures, even if it's the first or the last" {
-  expect drafted("|May\nNorth\n  York\n  Hull|1\n  Total|1")
+  expect outcome(drafted("|May\nNorth\n  York\n  Hull|1\n  Total|1"))
     == ["B3 May · North · York", "B4 May · North · Hull", "B5 = B3 B4"]
 
   label = each("York", "All others")
-  expect drafted("|May\nHull|1\n{label}\nTotal|1")
+  expect outcome(drafted("|May\nHull|1\n{label}\nTotal|1"))
     == ["B2 May · Hull", "B3 May · {label}", "B4 = B2 B3"]
 }
 
 test "a group's total doesn't take in a row of missing figures that's outside the group" {
-  expect drafted("|May\n North|1\n  Hull|1\n Abroad\nTotal|1")[..3]
+  expect outcome(drafted("|May\n North|1\n  Hull|1\n Abroad\nTotal|1"))[..3]
     == ["B3 May · North · Hull", "B4 May · Abroad", "B2 = B3"]
 }
 
 test "a first row with two labels has missing figures, unless they name their columns" {
-  expect drafted(each("Site|Team|May", "||May") + "\nHull|Day\n|Night|1")
+  expect outcome(drafted(each("Site|Team|May", "||May") + "\nHull|Day\n|Night|1"))
     == ["C2 May · Hull · Day", "C3 May · Hull · Night"]
-  expect drafted("Site|Team|May\nHull|Day\nRye|Night|1")
+  expect outcome(drafted("Site|Team|May\nHull|Day\nRye|Night|1"))
     == ["C2 May · Hull · Day", "C3 May · Rye · Night"]
-  expect drafted("||May\nSite|Team\nRye|Night|1") == ["C3 May · Site · Team · Rye · Night"]
+  expect outcome(drafted("||May\nSite|Team\nRye|Night|1")) == ["C3 May · Site · Team · Rye · Night"]
 }
 
 test "a title without an indent still makes totals of the rows under it" {
   title = each("Total", "All regions")
   table = "|May\nNorth\nMen|1\nWomen|2\nSouth\nMen|10\nWomen|20\n{title}\nMen|11\nWomen|22"
-  expect drafted(table)[4..] == ["B9 = B3 B6", "B10 = B4 B7"]
+  expect outcome(drafted(table))[4..] == ["B9 = B3 B6", "B10 = B4 B7"]
 }
 
 test "a total that's indented deeper than its items adds them, whatever it's called" {
   label = each("Total", "All sales", "Net sales")
-  expect drafted("|May\nHull|1\nRye|2\n  {label}|3")
+  expect outcome(drafted("|May\nHull|1\nRye|2\n  {label}|3"))
     == ["B2 May · Hull", "B3 May · Rye", "B4 = B2 B3"]
 }
 
 test "it does so with one item, a slip in it or a missing figure, if it's called a total" {
-  expect drafted("|May\nHull|1\n  Total|1") == ["B2 May · Hull", "B3 = B2"]
-  expect drafted("|May\nHull|1\nRye|{each("5", "..", "#", "nil")}\n  Total|3")
+  expect outcome(drafted("|May\nHull|1\n  Total|1")) == ["B2 May · Hull", "B3 = B2"]
+  expect outcome(drafted("|May\nHull|1\nRye|{each("5", "..", "#", "nil")}\n  Total|3"))
     == ["B2 May · Hull", "B3 May · Rye", "B4 = B2 B3"]
 }
 
 test "a row that's indented further still is no member of that total" {
-  expect drafted("|May\nRent|1\nWages|2\n  Total costs|3\n    Profit|9")
+  expect outcome(drafted("|May\nRent|1\nWages|2\n  Total costs|3\n    Profit|9"))
     == ["B2 May · Rent", "B3 May · Wages", "B5 May · Profit", "B4 = B2 B3"]
 }
 
 test "nor is one that's indented with it" {
-  expect drafted("|May\nRent|1\nWages|2\n  All costs|3\n  Profit|9")
+  expect outcome(drafted("|May\nRent|1\nWages|2\n  All costs|3\n  Profit|9"))
     == ["B2 May · Rent", "B3 May · Wages", "B5 May · Profit", "B4 = B2 B3"]
 }
 
 test "a group with its figure on top is still one if its first member is called a total" {
   assets = "|May\nAssets|10\n Total current|3\n  Cash|1\n  Stock|2\n Total fixed|7\n  Land|7"
-  expect drafted(assets)[3..] == ["B2 = B4 B5 B7", "B3 = B4 B5", "B6 = B7"]
-  expect drafted("|May\nAssets|3\n Total current|3\n  Cash|1\n  Stock|2")[2..]
+  expect outcome(drafted(assets))[3..] == ["B2 = B4 B5 B7", "B3 = B4 B5", "B6 = B7"]
+  expect outcome(drafted("|May\nAssets|3\n Total current|3\n  Cash|1\n  Stock|2"))[2..]
     == ["B2 = B4 B5", "B3 = B4 B5"]
 
   // Rounded figures needn't add up exactly.
-  expect drafted("|May\nAssets|4\n Total current|4\n  Cash|1\n  Stock|2")[2..]
+  expect outcome(drafted("|May\nAssets|4\n Total current|4\n  Cash|1\n  Stock|2"))[2..]
     == ["B2 = B4 B5", "B3 = B4 B5"]
 }
 
 test "so is one whose only member has the same figure" {
-  expect drafted("|May\nAbroad|0\nNorth|5\n Hull|5")
+  expect outcome(drafted("|May\nAbroad|0\nNorth|5\n Hull|5"))
     == ["B2 May · Abroad", "B4 May · North · Hull", "B3 = B4"]
 }
 
@@ -150,12 +140,13 @@ test "however many groups there are, and however their totals are worded, none i
     totals.push("B{5 * i + 6} = B{5 * i + 3} B{5 * i + 4} B{5 * i + 5}")
   }
 
-  expect drafted(text)[3 * groups.size..] == totals
+  expect outcome(drafted(text))[3 * groups.size..] == totals
 }
 
 test "a total with a slip in it is still one, if most that are worded alike add up" {
   groups = [3, 9, 3].map(total => "Town\n Men|1\n Women|2\n Both sexes|{total}\n")
-  expect drafted("|May\n" + groups.join(""))[6..] == ["B5 = B3 B4", "B9 = B7 B8", "B13 = B11 B12"]
+  expect outcome(drafted("|May\n" + groups.join("")))[6..]
+    == ["B5 = B3 B4", "B9 = B7 B8", "B13 = B11 B12"]
 }
 
 table Entry | text: Str {
@@ -186,7 +177,7 @@ test "wherever figures are missing, each cell has a record under its own heading
     }
   }
 
-  expect drafted(text).map(line => line.replace("Visits · ", "")) == expected
+  expect outcome(drafted(text)).map(line => line.replace("Visits · ", "")) == expected
 }
 
 table Piece | text: Str {

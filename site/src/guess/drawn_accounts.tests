@@ -4,10 +4,9 @@ import ../rules/helpers { addresses, report_of }
 import ../rules/mark { Role }
 import ../rules/records { Tidy }
 import ../rules/report { Report }
-import ../rules/review { concerns }
 import ../rules/totals { check_all }
-import ./draft { draft }
 import ./marking { mark_as }
+import ./outcomes { drafted, listed_rows }
 import ./row_of_figures { mark_row_of_figures }
 
 type Items = Int where 2 <= it <= 4
@@ -88,9 +87,8 @@ test "each item has a record, each total adds its items, and no level is empty" 
   rest: List<Section>,
 ) {
   accounts = Accounts([first] + rest)
-  drafted = draft(report_of(accounts.lines.join("\n"))) else panic("the table has figures")
   for report in [
-    drafted,
+    drafted(accounts.lines.join("\n")),
     accounts.by_hand([:value, :total, :heading]),
     accounts.by_hand([:value, :heading, :total]),
     accounts.by_hand([:heading, :value, :total]),
@@ -114,11 +112,8 @@ test "once each listed item is said to be a row of figures, it's as good as any 
 ) {
   sections = ([first] + rest).map(it => Section { ..it, wording: :plain, has_more: false })
   accounts = Accounts(sections, gaps: gaps.first_items(3).map(gap => Int(gap)))
-  var report = draft(report_of(accounts.lines.join("\n"))) else panic("the table has figures")
-  listed = concerns(report, Tidy(report), [])
-    .filter(concern => concern.trouble.row_kind() is not none)
-    .flat_map(concern => concern.cells)
-    .filter(cell => report.sheet.text_at(cell).starts_with("Item"))
+  var report = drafted(accounts.lines.join("\n"))
+  listed = listed_rows(report).filter(cell => report.sheet.text_at(cell).starts_with("Item"))
   for label in if is_upward { listed.reversed() } else { listed } {
     mark_row_of_figures(edit report, label.row)
   }

@@ -4,7 +4,7 @@ import ../rules/cell { Cell }
 import ../rules/records { Tidy }
 import ../rules/review { concerns }
 import ../rules/totals { check_all }
-import ./draft { draft }
+import ./outcomes { with_draft }
 
 // Each way to write a figure, and the number that its author meant.
 table Written      | text: Str | meant: Str {
@@ -30,7 +30,7 @@ test "each value and total is read as its author meant, or else it's listed" (
   // The total has one part, which is written alike, so it adds up however they're read.
   lines = List.filled_by(figures.size, i => "Town {i}\t{figures[i].text}\n").join("")
   text = "\tMay\nHull\t7\nTotal\t7\nRye\t{last.text}\nTotal\t{last.text}\n{lines}* Estimated"
-  report = draft(Pasted { text }.report()) else panic("the table has figures")
+  report = with_draft(Pasted { text }.report())
   tidy = Tidy(report)
   checks = check_all(report, tidy.levels, tidy.notes)
   listed = concerns(report, tidy, checks).flat_map(concern => concern.cells)
@@ -65,7 +65,7 @@ test "whatever the notes begin with, each loss has its number, or else it's list
     text.add("{opening.before}{number}{opening.after} Revised\n")
   }
 
-  report = draft(Pasted { text }.report()) else panic("the table has figures")
+  report = with_draft(Pasted { text }.report())
   tidy = Tidy(report)
   listed = concerns(report, tidy, []).filter(it => it.trouble != :same_headings)
   for i, (loss, _) in losses.first_items(4) {

@@ -1,8 +1,5 @@
 // What has to hold of a note, however it's indented.
-import ../rules/helpers { addresses, report_of }
-import ../rules/records { Tidy }
-import ../rules/totals { check_all }
-import ./draft { draft }
+import ./outcomes { drafted, outcome }
 
 table Line | text: Str {
   item     | "Hull|1"
@@ -22,14 +19,9 @@ table Note | text: Str {
 
 type Indent = Int where 0 <= it <= 3
 
-// The levels, each record, and each total's parts.
-fn outcome(text: Str) -> List<Text> {
-  report = draft(report_of(text)) else panic("the table has figures")
-  tidy = Tidy(report)
-  tidy.levels.map(level => level.name)
-    + tidy.records.map(it => "{it.cell.address()} {it.path()}")
-    + check_all(report, tidy.levels, tidy.notes)
-      .map(it => "{it.cell.address()} = {addresses(it.parts)}")
+fn levels_and_outcome(text: Str) -> List<Text> {
+  report = drafted(text)
+  report.levels().map(level => level.name) + outcome(report)
 }
 
 test "notes under a table change none of its levels, records or totals" (
@@ -38,16 +30,16 @@ test "notes under a table change none of its levels, records or totals" (
 ) {
   table = "Town|May\nDeal|5\n" + lines.first_items(6).map(it => "{it.text}\n").join("")
   under = notes.first_items(3).map(((indent, note)) => " ".repeat(indent) + note.text)
-  expect outcome(table + each("", "\n") + under.join("\n")) == outcome(table)
+  expect levels_and_outcome(table + each("", "\n") + under.join("\n")) == levels_and_outcome(table)
 }
 
 test "a title that begins like a note still heads its members" {
-  expect outcome("|May\nNorth|3\n 1 Coast\n  Hull|3")[4..]
+  expect levels_and_outcome("|May\nNorth|3\n 1 Coast\n  Hull|3")[4..]
     == ["B4 May · North · 1 Coast · Hull", "B2 = B4"]
 }
 
 test "a plain note among the rows makes no total of the one above it" {
   note = each(Note.source, :starred, :lettered)
-  found = outcome("Town|May\nHull|1\nYork|3\n  {note.text}\nRye|5")
+  found = levels_and_outcome("Town|May\nHull|1\nYork|3\n  {note.text}\nRye|5")
   expect found.has("B3 May · York") and not found.any(it => it.has('='))
 }

@@ -1,13 +1,6 @@
 // What has to hold of a dash, "nil" or a bound, wherever it stands for a figure.
 import ../rules/cell { Cell }
-import ../rules/helpers { report_of }
-import ../rules/records { Tidy }
-import ./draft { draft }
-
-fn drafted(text: Str) -> List<Text> {
-  report = draft(report_of(text)) else return []
-  Tidy(report).records.map(it => "{it.cell.address()} {it.path()}")
-}
+import ./outcomes { drafted, records_in }
 
 table Written | text: Str {
   number      | "7"
@@ -51,56 +44,58 @@ test "whatever stands for each figure, every cell has a record under its own hea
   }
 
   notes = "* Waived\n(a) Estimated\n—|Nil"
-  expect drafted(text + notes).map(line => line.replace("Visits · ", "")) == expected
+  expect records_in(drafted(text + notes)).map(line => line.replace("Visits · ", "")) == expected
 }
 
 test "one of them is enough for a first row or column that also has a word" {
   entry = each("—", "$ -", "nil", "<5")
-  expect drafted("Town|May|June\nHull|{entry}|closed\nRye|1|2").size == 4
-  expect drafted("Town|May|June\nHull|closed|1\nRye|{entry}|2").size == 4
+  expect records_in(drafted("Town|May|June\nHull|{entry}|closed\nRye|1|2")).size == 4
+  expect records_in(drafted("Town|May|June\nHull|closed|1\nRye|{entry}|2")).size == 4
 }
 
 test "a first row of currency dashes or of bounds is values" {
   row = each("Rent|$ -|$ -", "Rent|<5|<5")
-  expect drafted("|2025|2024\n{row}\nWages|70|60\nTotal|70|60\n* Waived.")
+  expect records_in(drafted("|2025|2024\n{row}\nWages|70|60\nTotal|70|60\n* Waived."))
     == ["B2 2025 · Rent", "C2 2024 · Rent", "B3 2025 · Wages", "C3 2024 · Wages"]
 }
 
 test "bands stay headings, wherever they stand" {
   bands = each("<5|5–14|15+", "<5|5 to 14|≥15", "≤64|≥65|n/a", "Nil|1–4|5+")
   above = each("", "Visits\n", "|Age\n", "|Young|Older|Oldest\n")
-  records = drafted("{above}Town|{bands}\nHull|3|4|5")
+  records = records_in(drafted("{above}Town|{bands}\nHull|3|4|5"))
   expect records.size == 3 and records[0].ends_with("{bands.cut('|').0} · Hull")
 
   rows = bands.split('|').list().map(band => "Hull|{band}|3")
-  expect drafted("Town|Age|May\n" + rows.join("\n"))[0] == "C2 May · Hull · {bands.cut('|').0}"
+  expect records_in(drafted("Town|Age|May\n" + rows.join("\n")))[0]
+    == "C2 May · Hull · {bands.cut('|').0}"
 }
 
 test "so does a row that tells apart the columns under one heading" {
   row = each("Nil|Low|High", "—|Men|Women", "<5|<10|<20")
-  expect drafted("|{each("Risk", "Risk|Risk|Risk")}\nTown|{row}\nHull|3|4|5").size == 3
+  expect records_in(drafted("|{each("Risk", "Risk|Risk|Risk")}\nTown|{row}\nHull|3|4|5")).size == 3
 }
 
 test "so does a column whose words are all that tells two rows apart" {
-  expect drafted("Town|Age|May\nHull|<18|1\n{each("", "Hull")}|Adults|3")
+  expect records_in(drafted("Town|Age|May\nHull|<18|1\n{each("", "Hull")}|Adults|3"))
     == ["C2 May · Hull · <18", "C3 May · Hull · Adults"]
 }
 
 test "codes that would only be numbers with the other decimal mark stay labels" {
-  expect drafted("Town|Code|May\nHull|1,1|3\nYork|1,2|4")[0] == "C2 May · Hull · 1,1"
+  expect records_in(drafted("Town|Code|May\nHull|1,1|3\nYork|1,2|4"))[0] == "C2 May · Hull · 1,1"
 }
 
 test "a dash in place of a label leaves its column labels" {
-  expect drafted("Region|Town|Pop\nNorth|Hull|3\nNorth|York|4\nAbroad|—|5")
+  expect records_in(drafted("Region|Town|Pop\nNorth|Hull|3\nNorth|York|4\nAbroad|—|5"))
     == ["C2 Pop · North · Hull", "C3 Pop · North · York", "C4 Pop · Abroad · —"]
 }
 
 test "words above a dash make its column labels, and words above any other hint don't" {
   (entry, records) = each(("—", 3), ("$ -", 3), ("<5", 6), ("nil", 6), ("3 (a)", 6))
-  expect drafted("Town|May|June\nHull|closed|1\nRye|flooded|2\nYork|{entry}|3").size == records
+  expect records_in(drafted("Town|May|June\nHull|closed|1\nRye|flooded|2\nYork|{entry}|3")).size
+    == records
 }
 
 test "alone in the first row, only a plain dash makes a column of missing figures" {
   (entry, first) = each(("-", "B3"), ("--", "C3"))
-  expect drafted("|{entry}\n||May\nHull||1")[0].starts_with(first)
+  expect records_in(drafted("|{entry}\n||May\nHull||1"))[0].starts_with(first)
 }

@@ -1,12 +1,11 @@
 // What has to hold of the guessed reach of subheadings, across columns and down rows.
-import ../rules/cell { Block, Cell }
-import ../rules/helpers { report_of }
+import ../rules/cell { Block }
 import ../rules/mark { Role }
 import ../rules/records { Tidy }
 import ../rules/report { Report }
 import ../rules/sheet { Sheet }
-import ./draft { draft }
 import ./marking { mark_as }
+import ./outcomes { drafted, paths, with_draft }
 
 // What's under one outer heading. Each character is a line of figures, and a letter is a
 // subheading.
@@ -64,8 +63,8 @@ fn Drawn.by_hand(self, is_across: Bool, order: [Int]) -> Report {
 }
 
 fn Drawn.every_way(self, is_across: Bool) -> List<Report> {
-  drafted = draft(@report(is_across)) else panic("the table has figures")
-  [drafted] + [[2, 0, 1], [2, 1, 0], [0, 1, 2], [1, 2, 0]].map(it => @by_hand(is_across, it))
+  [with_draft(@report(is_across))]
+    + [[2, 0, 1], [2, 1, 0], [0, 1, 2], [1, 2, 0]].map(it => @by_hand(is_across, it))
 }
 
 // Each record's headings and undecided rivals, with the outer one first.
@@ -108,13 +107,8 @@ test "each one reaches all of its own values, whether or not they're centered" (
   for report in drawn.every_way(is_across) { expect claims(report) == drawn.meant }
 }
 
-fn paths(text: Str) -> List<Text> {
-  report = draft(report_of(text)) else panic("the table has figures")
-  Tidy(report).records.map(record => record.path())
-}
-
 test "it holds at each of three levels" {
-  expect paths("|Area|People\n||Adults||Young\n||Men|Women\nHull|1|2|3|4") == [
+  expect paths(drafted("|Area|People\n||Adults||Young\n||Men|Women\nHull|1|2|3|4")) == [
     "Area · Hull",
     "People · Adults · Men · Hull",
     "People · Adults · Women · Hull",
@@ -123,24 +117,26 @@ test "it holds at each of three levels" {
 }
 
 test "it holds under centered headings, and those reach all their columns" {
-  expect paths("||People|||Area\n|Men|Women\nHull|1|2|3|4|5|6")[2..]
+  expect paths(drafted("||People|||Area\n|Men|Women\nHull|1|2|3|4|5|6"))[2..]
     == ["People · Women · Hull", "Area · Hull", "Area · Hull", "Area · Hull"]
 }
 
 test "it holds in a second panel, whose own outer headings are free of the first's" {
   panel = "||Men|Women\nHull|1|2|3\n"
   outer = "|Area|People\n"
-  expect paths(outer + panel + each("{outer}", "") + panel)[3..]
+  expect paths(drafted(outer + panel + each("{outer}", "") + panel))[3..]
     == ["Area · Hull", "People · Men · Hull", "People · Women · Hull"]
-  expect paths("|May|June|July\nHull|1|2|3\n\n|Summer||Fall\nRye|4|5|6")[4] == "June · Rye · Summer"
+  expect paths(drafted("|May|June|July\nHull|1|2|3\n\n|Summer||Fall\nRye|4|5|6"))[4]
+    == "June · Rye · Summer"
 }
 
 test "a code that names one row is no outer heading to a group" {
   (a, b) = each(("1", "2"), ("E12", "E06"))
-  expect paths("|||May\n{a}|North|Hull|3\n{b}||York|4")[1] == "May · {b} · North · York"
-  expect paths("||May\nA|North|7\nB| Hull|3\nC| York|4")[1] == "May · C · North · York"
+  expect paths(drafted("|||May\n{a}|North|Hull|3\n{b}||York|4"))[1] == "May · {b} · North · York"
+  expect paths(drafted("||May\nA|North|7\nB| Hull|3\nC| York|4"))[1] == "May · C · North · York"
 }
 
 test "a title ends with the outer heading that's repeated beside its members" {
-  expect paths("Region|Town|May\nNorth|Isles\nNorth| Wick|3\nAbroad||5").last() == "May · Abroad"
+  expect paths(drafted("Region|Town|May\nNorth|Isles\nNorth| Wick|3\nAbroad||5")).last()
+    == "May · Abroad"
 }

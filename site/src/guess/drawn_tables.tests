@@ -2,11 +2,10 @@
 import ../rules/cell { Block, Cell }
 import ../rules/helpers { addresses, report_of }
 import ../rules/records { Tidy }
-import ../rules/report { Report }
 import ../rules/review { concerns }
 import ../rules/totals { check_all }
-import ./draft { draft }
 import ./marking { mark_as }
+import ./outcomes { drafted, listed_rows }
 import ./row_of_figures { mark_row_of_figures }
 
 // Where a label starts, from left to right. Labels are in columns A and B.
@@ -119,7 +118,7 @@ test "a doubtful row of values is headed by its label, and no row below is" (row
 
 test "a draft either keeps a doubtful row's blanks, or lists it for review" (rows: List<Row>) {
   drawn = Drawn(rows)
-  report = draft(report_of(drawn.text())) else panic("the table has figures")
+  report = drafted(drawn.text())
   tidy = Tidy(report)
   checks = check_all(report, tidy.levels, tidy.notes)
   listed = concerns(report, tidy, checks)
@@ -146,8 +145,7 @@ test "however a table ends, each row has figures or heads some, or else it's lis
   ending: Ending,
 ) {
   drawn = Drawn([Row.full(:flush, :both)] + rows.filter(row => row != :empty))
-  report = draft(report_of(drawn.text().cut_last('\n').0 + ending.text))
-    else panic("the table has figures")
+  report = drafted(drawn.text().cut_last('\n').0 + ending.text)
   tidy = Tidy(report)
   headings = tidy.records.flat_map(record => record.heading_cells())
   listed = concerns(report, tidy, []).flat_map(concern => concern.cells)
@@ -155,15 +153,9 @@ test "however a table ends, each row has figures or heads some, or else it's lis
   for row in 1..report.sheet.height() { expect seen.has(row) }
 }
 
-fn listed_rows(report: Report) -> List<Cell> {
-  concerns(report, Tidy(report), [])
-    .filter(concern => concern.trouble.row_kind() is not none)
-    .flat_map(concern => concern.cells)
-}
-
 test "a title is still listed if a total under it was only fitted to rows with the same label" {
   rows = "York||1||1\n York\n|York|1\n  York||1\n||1\n| York|||1"
-  report = draft(report_of("||May||June\n{rows}")) else panic("the table has figures")
+  report = drafted("||May||June\n{rows}")
   expect addresses(listed_rows(report)) == "A3"
 }
 
@@ -172,8 +164,7 @@ test "any listed row that's said to be figures has its own records, and passes n
   ending: Ending,
 ) {
   drawn = Drawn([Row.full(:flush, :both)] + rows)
-  start = draft(report_of(drawn.text().cut_last('\n').0 + ending.text))
-    else panic("the table has figures")
+  start = drafted(drawn.text().cut_last('\n').0 + ending.text)
   for label in listed_rows(start) {
     var report = copy start
     mark_row_of_figures(edit report, label.row)

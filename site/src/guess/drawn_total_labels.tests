@@ -1,19 +1,9 @@
 // What has to hold of a total whose label is further out than those of its items.
 import ../rules/cell { Cell }
-import ../rules/helpers { addresses, report_of }
-import ../rules/records { Tidy }
+import ../rules/helpers { addresses }
 import ../rules/report { Report }
 import ../rules/sheet { Sheet }
-import ../rules/totals { check_all }
-import ./draft { draft }
-
-// Each record, and each total's parts.
-fn outcome(unmarked: Report) -> List<Text> {
-  report = draft(unmarked) else panic("the table has figures")
-  tidy = Tidy(report)
-  tidy.records.map(it => "{it.cell.address()} {it.path()}")
-    + check_all(report, tidy.levels, []).map(it => "{it.cell.address()} = {addresses(it.parts)}")
-}
+import ./outcomes { drafted, outcome, with_draft }
 
 type Items = Int where 2 <= it <= 4
 
@@ -48,18 +38,19 @@ test "each item has a record under its own headings, and each total adds its own
   }
 
   turned = List.filled_by(3, i => lines.map(line => "{line[i]}"))
-  expect outcome(Report { sheet: Sheet(if is_across { turned } else { lines }) }) == records + sums
+  report = with_draft(Report { sheet: Sheet(if is_across { turned } else { lines }) })
+  expect outcome(report) == records + sums
 }
 
 test "a total with a slip in it still has all its parts, though it equals the last" {
-  expect outcome(report_of("||May\n|Hull|1\n|York|3\nTotal|{each("", "(2 towns)")}|3"))
+  expect outcome(drafted("||May\n|Hull|1\n|York|3\nTotal|{each("", "(2 towns)")}|3"))
     == ["C2 May · Hull", "C3 May · York", "C4 = C2 C3"]
 }
 
 test "a heading that says Total doesn't make totals of all the figures" {
-  expect outcome(report_of("||May\nTotal||4\n|Hull|1\n|York|3"))
+  expect outcome(drafted("||May\nTotal||4\n|Hull|1\n|York|3"))
     == ["C3 May · Total · Hull", "C4 May · Total · York", "C2 = C3 C4"]
-  expect outcome(report_of("|Total visits\nTown|May|June\nHull|1|2"))
+  expect outcome(drafted("|Total visits\nTown|May|June\nHull|1|2"))
     == ["B3 Total visits · May · Hull", "C3 Total visits · June · Hull"]
-  expect outcome(report_of("Town|Total\nHull|1\nYork|2")) == ["B2 Total · Hull", "B3 Total · York"]
+  expect outcome(drafted("Town|Total\nHull|1\nYork|2")) == ["B2 Total · Hull", "B3 Total · York"]
 }

@@ -1,15 +1,6 @@
 // What has to hold of a labeled row of words, wherever it stands under the figures.
-import ../rules/cell { Cell }
-import ../rules/helpers { addresses, report_of }
-import ../rules/records { Tidy }
-import ../rules/report { Report }
-import ./draft { draft }
-
-fn drafted(text: Str) -> Report { draft(report_of(text)) else panic("the table has figures") }
-
-fn paths(report: Report) -> List<Text> {
-  Tidy(report).records.map(it => "{it.cell.address()} {it.path()}")
-}
+import ../rules/helpers { addresses }
+import ./outcomes { drafted, records_in }
 
 table Row     | cells: Str {
   figures     | "1|2"
@@ -38,7 +29,7 @@ test "each row has its own records, unless it repeats the headings" (rows: List<
   notes = each("", "Source:|Survey", "*|Estimated", "Town|May|June", "\nKey|Not counted")
 
   // The corner of repeated headings is taken for a title over the rows below.
-  expect paths(drafted(text + notes)).map(it => "{it.trim_suffix(" · Town")}") == expected
+  expect records_in(drafted(text + notes)).map(it => "{it.trim_suffix(" · Town")}") == expected
 }
 
 fn values_in(text: Str) -> Text { addresses(drafted(text).sheet.cells_marked(:value)) }

@@ -1,20 +1,12 @@
-import ../rules/helpers { addresses, report_of }
 import ../rules/lone_cells { doubtful_titles }
-import ../rules/totals { check_all }
-import ./draft { draft }
+import ./outcomes { drafted, sums_in }
 import ./row_of_figures { mark_row_of_figures }
 
 // Each record with its wholes, and each total with its parts.
-fn outcome(report: Report) -> List<Text> {
-  tidy = Tidy(report)
-  tidy.records.map(
-    it => ([it.cell] + report.wholes_of(it.cell)).map(cell => cell.address()).join(" in ")
-  )
-    + check_all(report, tidy.levels, tidy.notes)
-      .map(it => "{it.cell.address()} = {addresses(it.parts)}")
+fn wholes_and_sums(report: Report) -> List<Text> {
+  values = Tidy(report).records.map(it => [it.cell] + report.wholes_of(it.cell))
+  values.map(cells => cells.map(it => it.address()).join(" in ")) + sums_in(report)
 }
-
-fn drafted(text: Str) -> Report { draft(report_of(text)) else panic("the table has figures") }
 
 test "a heading has to begin with the two words, in any case" {
   (label, outcome_of_b3) = each(
@@ -25,46 +17,47 @@ test "a heading has to begin with the two words, in any case" {
     ("of whichever", "B3"),
   )
 
-  expect outcome(drafted("|May\nFood|9\n{label}|2")) == ["B2", outcome_of_b3]
+  expect wholes_and_sums(drafted("|May\nFood|9\n{label}|2")) == ["B2", outcome_of_b3]
 }
 
 test "rows in a later column are under it too, as far as the next label or a row with none" {
-  expect outcome(drafted("||May\nFood|Fresh|9\nof which|Fruit|2\n|Meat|3\n{each("Rent", "")}||4"))
-    == ["C2", "C3 in C2", "C4 in C2", "C5"]
+  expect wholes_and_sums(
+    drafted("||May\nFood|Fresh|9\nof which|Fruit|2\n|Meat|3\n{each("Rent", "")}||4")
+  ) == ["C2", "C3 in C2", "C4 in C2", "C5"]
 }
 
 test "a group that has other members is still their total" {
-  expect outcome(drafted("|May\nFood|9\n of which organic|2\n Fruit|4\n Meat|5"))
+  expect wholes_and_sums(drafted("|May\nFood|9\n of which organic|2\n Fruit|4\n Meat|5"))
     == ["B3 in B2", "B4", "B5", "B2 = B4 B5"]
 }
 
 test "one of those rows isn't the total of the rows under it" {
-  expect outcome(drafted("|May\nFood|9\n of which fruit|5\n  Apples|2\n  Pears|3"))
+  expect wholes_and_sums(drafted("|May\nFood|9\n of which fruit|5\n  Apples|2\n  Pears|3"))
     == ["B2", "B3 in B2", "B4 in B2", "B5 in B2"]
 }
 
 test "a heading that spreads marks its columns, but not a total's" {
-  expect outcome(drafted("|Staff|of which\n||women|nurses|Total\nHull|9|4|2|9"))
+  expect wholes_and_sums(drafted("|Staff|of which\n||women|nurses|Total\nHull|9|4|2|9"))
     == ["B3", "C3 in B3", "D3 in B3", "E3 = B3"]
-  expect outcome(drafted("||of which\n|Staff|women|Agency\nHull|9|4|2")) == ["B3", "C3 in B3", "D3"]
+  expect wholes_and_sums(drafted("||of which\n|Staff|women|Agency\nHull|9|4|2"))
+    == ["B3", "C3 in B3", "D3"]
 }
 
 test "such a column under Total holds values, unless there are others like it" {
-  expect outcome(drafted("|Men|Women|Total\n||||of which nurses\nHull|4|5|9|2"))
+  expect wholes_and_sums(drafted("|Men|Women|Total\n||||of which nurses\nHull|4|5|9|2"))
     == ["B3", "C3", "E3 in D3", "D3 = B3 C3"]
   repeated = "|Hull||York||Total\n" + "|n|of which nurses".repeat(3) + "\nMay|4|1|5|2|9|3"
   expect drafted(repeated).sheet.cells_marked(:total).map(it => it.address()) == ["F3", "G3"]
 }
 
-fn sums_in(text: Str) -> List<Text> { outcome(drafted(text)).filter(it => it.has('=')) }
-
 test "the total of such columns is found on either side of them, and in a row of totals" {
   columns = "\n" + "|All|of which women".repeat(3)
-  expect sums_in("|Total||Doctors||Nurses{columns}\nHull|30|19|10|4|20|15")
+  expect sums_in(drafted("|Total||Doctors||Nurses{columns}\nHull|30|19|10|4|20|15"))
     == ["B3 = D3 F3", "C3 = E3 G3"]
 
   rows = "\nHull|10|4|20|15|30|19\nYork|8|3|12|9|20|12\nTotal|18|7|32|24|50|31"
-  expect sums_in("|Doctors||Nurses||Total{columns}{rows}").filter(it => it.starts_with("G"))
+  expect sums_in(drafted("|Doctors||Nurses||Total{columns}{rows}"))
+      .filter(it => it.starts_with("G"))
     == ["G3 = C3 E3", "G4 = C4 E4", "G5 = G3 G4"]
 }
 
@@ -79,13 +72,14 @@ const staff_by_rows = """
   """
 
 test "rows go likewise where their labels have a column of their own" {
-  expect outcome(drafted(staff_by_rows.replace("All", each("All", ""))))
+  expect wholes_and_sums(drafted(staff_by_rows.replace("All", each("All", ""))))
     == ["C2", "C3 in C2", "C4", "C5 in C4", "C6 = C2 C4", "C7 = C3 C5"]
 }
 
 test "such a row holds values if the only ones like it are under totals too" {
   text = "||May\nHull||9\nTotal||9\n|of which men|2\nRye||5\nTotal||5\n|of which men|1"
-  expect outcome(drafted(text)) == ["C2", "C4 in C3", "C5", "C7 in C6", "C3 = C2", "C6 = C5"]
+  expect wholes_and_sums(drafted(text))
+    == ["C2", "C4 in C3", "C5", "C7 in C6", "C3 = C2", "C6 = C5"]
 }
 
 // What follows an item or a total.
@@ -146,5 +140,5 @@ test "whatever such rows a list has, its items are records and its total adds ju
   expect titles.is_empty() or (last == :missing and total.starts_with(" "))
   for label in titles { mark_row_of_figures(edit report, label.row) }
 
-  expect outcome(report) == expected
+  expect wholes_and_sums(report) == expected
 }

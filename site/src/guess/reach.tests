@@ -1,7 +1,7 @@
 import ../rules/cell { parse_ranges }
 import ../rules/helpers { at, paint, report_of }
 import ../rules/mark { Sum }
-import ../rules/records { Tidy }
+import ./outcomes { paths }
 import ./spans { fit_spans }
 
 // Marks each of `headings` in turn, before or after the values.
@@ -13,8 +13,6 @@ fn marked(text: Str, values: Str, headings: [Str], are_values_first: Bool = true
   fit_spans(edit report)
   report
 }
-
-fn paths(report: Report) -> List<Text> { Tidy(report).records.map(record => record.path()) }
 
 test "stacked rows become levels, whatever is marked first" (are_values_first: Bool) {
   text = "|2024||2025\nPort|a|b|a\nWick|1|2|3"

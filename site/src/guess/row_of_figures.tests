@@ -1,18 +1,11 @@
-import ../rules/helpers { addresses, at, paint, report_of }
-import ../rules/records { Tidy }
-import ../rules/totals { check_all }
-import ./draft { draft }
-
-fn drafted(text: Str) -> Report { draft(report_of(text)) else panic("the table has figures") }
+import ../rules/helpers { at, paint }
+import ./outcomes { checks_in, drafted, records_in, sum_line }
 
 // Each record, and each total's parts and verdict, once a row is said to be figures.
 fn answered(start: Report, label: Str) -> List<Text> {
   var report = copy start
   mark_row_of_figures(edit report, at(label).row)
-  tidy = Tidy(report)
-  checks = check_all(report, tidy.levels, tidy.notes)
-  tidy.records.map(it => "{it.cell.address()} {it.path()}")
-    + checks.map(it => "{it.cell.address()} = {addresses(it.parts)} {it.verdict.name}")
+  records_in(report) + checks_in(report).map(it => "{sum_line(it)} {it.verdict.name}")
 }
 
 test "its cell in a column of totals is a total" {

@@ -1,6 +1,7 @@
 // What has to hold of a cell that shows nothing, whatever it's filled with.
 import json
 import ../guess/draft { draft }
+import ../guess/outcomes { with_draft }
 import ../rules/flat { Flat }
 import ../rules/flat_checks { flat_checks }
 import ../rules/records { Tidy }
@@ -48,7 +49,7 @@ fn from_page(text: Str) -> Report {
 
 // The table's size, records and checks, once it's drafted and all of it is read as zero.
 fn exports(pasted: Report) -> List<Text> {
-  var report = draft(pasted) else panic("the table has figures")
+  var report = with_draft(pasted)
   read_as_zero(edit report, pasted.sheet.whole().cells(), [])
   tidy = Tidy(report)
   checks = flat_checks(report, check_all(report, tidy.levels, tidy.notes))
