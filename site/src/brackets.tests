@@ -37,7 +37,7 @@ test "either answer can be undone, and outlasts a reload and Keep my marks" {
   expect listed(tab) == "B3" and exported(tab, "value")[2] == ""
   tab.click(answer)
   tab.reload()
-  paste(tab, accounts.replace("10", "11").replace("|", "\t"), "Keep my marks")
+  paste(tab, accounts.replace("10", "11"), "Keep my marks")
   expect exported(tab, "value") == ["11", "12", value, "-2", "3", "4"] and review(tab).is_empty()
 }
 

@@ -75,7 +75,7 @@ test "parts are picked with a finger on a phone" {
   tab.add_touch_screen()
   tab.resize(360, 740)
   tab.visit("/")
-  paste(tab, towns.replace("|", "\t"), "Start with a draft")
+  paste(tab, towns, "Start with a draft")
   tab.tap("Dismiss")  // The notice about the draft would cover the field.
   for target in [cell("B4"), "Chosen rows", "Add rows", role(:option, "5 · Rye")] {
     tab.tap(target)
@@ -124,7 +124,7 @@ test "a row of a long table is found by typing, however far away it is" {
 
 test "Keep my marks keeps chosen parts, and Draft and Clear forget them" {
   tab = start_accounts()
-  paste(tab, table_p.replace("|61", "|60").replace("|", "\t"), "Keep my marks")
+  paste(tab, table_p.replace("|61", "|60"), "Keep my marks")
   expect verdicts(tab, "C8") == ["Adds up"]
   tab.click(each("Draft", "Clear"))
   mark(tab, "B8:C8", "Totals")

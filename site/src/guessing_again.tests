@@ -15,7 +15,7 @@ const total_between_towns = """
 
 test "neither kept marks nor a change to a heading turn a guessed sum round to make it fit" {
   tab = start(total_between_towns, "Start with a draft")
-  paste(tab, total_between_towns.replace("40", "35").replace("|", "\t"), "Keep my marks")
+  paste(tab, total_between_towns.replace("40", "35"), "Keep my marks")
   wrong: List<Text> = ["B4,35,40,-5,Doesn’t add up,,B2 B3,"]
   expect check_lines(tab)[1..] == wrong
 
@@ -33,7 +33,7 @@ test "neither kept marks nor a change to a heading turn a guessed sum round to m
 
 test "a guessed sum is fitted again once a cell is marked, or a row is made Of which" {
   tab = start(total_between_towns, "Start with a draft")
-  paste(tab, total_between_towns.replace("40", "35").replace("|", "\t"), "Keep my marks")
+  paste(tab, total_between_towns.replace("40", "35"), "Keep my marks")
   if each(true, false) {
     mark(tab, "B2", "Values")
   } else {

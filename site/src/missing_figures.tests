@@ -1,8 +1,8 @@
 // Rows that hold only a label, from the paste to the records.
 import test_tabs { BrowserTab, css, role }
 import ./steps {
-  cell, export_csv, exported, facts_of, listed, mark, open_results, paste, record_lines, review,
-  select, selected_texts, start,
+  export_csv, exported, facts_of, listed, mark, open_results, paste, record_lines, review, select,
+  selected_texts, start, verdicts,
 }
 
 with test_tabs
@@ -18,8 +18,6 @@ const spaced_groups = "||May||June\nNorth\n|Hull|1||2\n\nSouth\n|Rye|3||4\n|Deal
 const unchecked = "Totals that can’t be checked, because a number is missing."
 const doubtful = "Each of these is taken for a title, but may be a row of missing figures."
 
-fn verdict(tab: BrowserTab, address: Str) -> Text { tab.name_of(cell(address, inside: " .sign")) }
-
 test "a missing figure that's marked as a value has a record, and its total isn't passed" {
   tab = start(towns, "Mark it myself")
   mark(tab, "B2:B4", "Values")
@@ -28,7 +26,7 @@ test "a missing figure that's marked as a value has a record, and its total isn'
   mark(tab, "A2:A5", "Headings")
   expect record_lines(tab) == ["B2 Visits Hull 10", "B3 Visits York blank", "B4 Visits Rye 30"]
   expect facts_of(tab, "B4") == ["Level 1 Visits B1", "Town Rye A4"]
-  expect verdict(tab, "B5") == "Parts missing"
+  expect verdicts(tab, "B5") == ["Parts missing"]
 }
 
 test "a group keeps its row of missing figures, by hand or in a draft" {
@@ -45,7 +43,7 @@ test "a group keeps its row of missing figures, by hand or in a draft" {
     "B3 May North Hull 1", "C3 June North Hull 2", "B4 May North York blank",
     "C4 June North York blank", "B5 May North Rye 3", "C5 June North Rye 4",
   ]
-  expect verdict(tab, "B6") == "Parts missing" and verdict(tab, "C6") == "Parts missing"
+  expect verdicts(tab, "B6:C6") == ["Parts missing", "Parts missing"]
   expect review(tab) == ["{unchecked} B6 C6"]
 }
 
@@ -116,7 +114,7 @@ test "a row that's said to be what it was taken for leaves the list, and no mark
   expect review(tab).is_empty()
 
   // Next month's row may be another matter.
-  paste(tab, table.replace("|", "\t"), "Keep my marks")
+  paste(tab, table, "Keep my marks")
   expect listed(tab) == address
 }
 
@@ -159,7 +157,7 @@ test "a doubtful title can be made a row of figures, even after it was said to b
     "Visits,York,,blank,,B3,B1 A3",
     "Visits,Rye,30,number,30,B4,B1 A4",
   ]
-  expect verdict(tab, "B5") == "Parts missing" and listed(tab) == "B5"
+  expect verdicts(tab, "B5") == ["Parts missing"] and listed(tab) == "B5"
   tab.click("Undo")
   expect exported(tab, "value") == ["10", "30"] and listed(tab) == "A3"
 }
@@ -172,7 +170,7 @@ test "so can a label above an indented total, which leaves no level empty" {
     "Visits,Rye,30,number,30,B3,B1 A3",
     "Visits,York,,blank,,B4,B1 A4",
   ]
-  expect verdict(tab, "B5") == "Parts missing" and listed(tab) == "B5"
+  expect verdicts(tab, "B5") == ["Parts missing"] and listed(tab) == "B5"
 }
 
 test "so can a footnote, whose words are then its values" {
@@ -196,7 +194,7 @@ test "a last row with one word is values, unless a blank row sets it apart as a 
   expect exported(tab, "cell") == ["B2", "C2", "B3", "C3"] and listed(tab) == "B3"
   expect exported(tab, "value_type") == ["number", "number", "text", "blank"]
 
-  paste(tab, "Town\tMay\tJune\nHull\t1\t2\n\nPrepared by\tFinance", "Start with a draft")
+  paste(tab, "Town|May|June\nHull|1|2\n\nPrepared by|Finance", "Start with a draft")
   expect exported(tab, "table_notes") == List.filled(2, "Prepared by | Finance")
   expect review(tab).is_empty()
 }

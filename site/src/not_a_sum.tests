@@ -15,7 +15,7 @@ test "a share that isn't a sum has no parts, and leaves To review" {
   expect facts_of(tab, "G3") == ["The table says 50.0"] and cells_with(tab, "lit").is_empty()
   expect check_lines(tab)[2] == "G3,50.0,,,Not a sum,,,"
 
-  paste(tab, trial.replace("50.0", "").replace("|", "\t"), "Keep my marks")
+  paste(tab, trial.replace("50.0", ""), "Keep my marks")
   expect verdicts(tab, "G3") == ["Not a sum"]
   mark(tab, "G3", "Ordinary sum")
   expect listed(tab) == "G3"

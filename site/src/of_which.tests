@@ -34,7 +34,7 @@ test "Keep my marks keeps the mark, and Draft and Clear forget it" {
   tab = start(staff, "Start with a draft")
   select(tab, "B3:C4")
   tab.click("Mark 2 columns as Of which")
-  paste(tab, staff.replace("|", "\t"), "Keep my marks")
+  paste(tab, staff, "Keep my marks")
   expect tab.count(css("#sheet th .of-which")) == 2
   tab.click(each("Draft", "Clear"))
   expect tab.count(css("#sheet th .of-which")) == 0

@@ -1,7 +1,7 @@
 // Steps and questions that the page tests share.
 import csv
 import test_tabs { BrowserTab, css, open_tab, role }
-import ./rules/helpers { at, cells_in }
+import ./rules/helpers { at, cells_in, with_tabs }
 
 // The sheet's cell at this address, counting from its own corner.
 pub fn cell(address: Str, inside: Str = "") -> Text {
@@ -27,22 +27,27 @@ pub fn mark(tab: BrowserTab, ranges: Str, button: Str) {
   tab.click(role(:button, button))
 }
 
-pub fn paste(tab: BrowserTab, text: Str, button: Str) {
-  tab.paste(css("h1"), text)
+// Pastes a table whose cells are separated by bars, and clicks a way to start.
+pub fn paste(tab: BrowserTab, table: Str, button: Str) {
+  tab.paste(css("h1"), with_tabs(table))
   tab.click(button)
 }
 
-// Opens the page and pastes a table whose cells are separated by bars.
+// Opens the page and pastes a table.
 pub fn start(table: Str, button: Str) -> BrowserTab {
   tab = open_tab("/")
-  paste(tab, table.replace("|", "\t"), button)
+  paste(tab, table, button)
   tab
+}
+
+pub fn choose_example(tab: BrowserTab, title: Str) {
+  tab.click("Examples")
+  tab.click(title)
 }
 
 pub fn open_example(title: Str) -> BrowserTab {
   tab = open_tab("/")
-  tab.click("Examples")
-  tab.click(title)
+  choose_example(tab, title)
   tab
 }
 
@@ -55,17 +60,20 @@ pub fn facts_of(tab: BrowserTab, address: Str) -> List<Text> {
 pub fn open_results(tab: BrowserTab, label: Str) { tab.click(css("[role=tab]", showing: label)) }
 pub fn record_lines(tab: BrowserTab) -> List<Text> { tab.texts(css("#records tbody tr")) }
 
-pub fn export_csv(tab: BrowserTab) -> Text {
+pub fn export_as(tab: BrowserTab, choice: Str) {
   tab.click("Export")
-  tab.click("Download CSV")
+  tab.click(choice)
+}
+
+fn download(tab: BrowserTab, choice: Str) -> Text {
+  export_as(tab, choice)
   (tab.downloads().last() else panic("nothing was downloaded")).text()
 }
 
+pub fn export_csv(tab: BrowserTab) -> Text { download(tab, "Download CSV") }
+
 pub fn check_lines(tab: BrowserTab) -> List<Text> {
-  tab.click("Export")
-  tab.click("Download checks")
-  text = (tab.downloads().last() else panic("nothing was downloaded")).text()
-  text.lines().map(line => "{line}")
+  download(tab, "Download checks").lines().map(line => "{line}")
 }
 
 // What the export has in one of its columns.

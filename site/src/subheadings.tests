@@ -48,7 +48,7 @@ test "that outlasts a reload, but a spread that you choose goes as far as you sa
 
 test "it follows the outer headings of the table that the marks are kept for" {
   tab = start(table_r, "Start with a draft")
-  paste(tab, "Region\tTown\tPop\nNorth\tHull\t3\nSouth\t\t4\nSouth\tRye\t5", "Keep my marks")
+  paste(tab, "Region|Town|Pop\nNorth|Hull|3\nSouth||4\nSouth|Rye|5", "Keep my marks")
   expect exported(tab, "Town") == ["Hull", "", "Rye"]
 }
 

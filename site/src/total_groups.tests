@@ -22,11 +22,7 @@ test "rows under Total that other groups have too are checked, and yield no reco
   expect exported(tab, "value") == ["1", "3", "5", "7"] and listed(tab) == ""
   expect check_lines(tab)[1..] == ["B9,6,6,0,Adds up,,B3 B6,", "B10,10,10,0,Adds up,,B4 B7,"]
 
-  paste(
-    tab,
-    table_g.replace("10", "99").replace("|", "\t"),
-    each("Start with a draft", "Keep my marks"),
-  )
+  paste(tab, table_g.replace("10", "99"), each("Start with a draft", "Keep my marks"))
   expect exported(tab, "value") == ["1", "3", "5", "7"] and listed(tab) == "B10"
   expect check_lines(tab)[2] == "B10,99,10,89,Doesn’t add up,,B4 B7,"
 }
@@ -52,7 +48,7 @@ test "that holds if Total comes first, but not if there's no other group" {
     "B4,10,10,0,Adds up,,B7 B10,", "B5,4,4,0,Adds up,,B6 B7,", "B8,12,12,0,Adds up,,B9 B10,",
   ]
 
-  paste(tab, table_f.cut_text("Men").0.replace("|", "\t"), "Start with a draft")
+  paste(tab, table_f.cut_text("Men").0, "Start with a draft")
   expect exported(tab, "value") == ["6", "10"]
 }
 

@@ -24,7 +24,7 @@ test "one click switches, and that outlasts a reload and Keep my marks" {
   tab.reload()
   expect exported(tab, "value") == ["1200", "2300", "3100", "4500"] and review(tab).is_empty()
 
-  paste(tab, german.replace("1.200", "1.250").replace("|", "\t"), "Keep my marks")
+  paste(tab, german.replace("1.200", "1.250"), "Keep my marks")
   expect exported(tab, "value")[0] == "1250" and review(tab).is_empty()
 }
 
@@ -54,7 +54,7 @@ test "nothing else settles it" {
   tab.click("Clear")
   tab.click("Draft")
   tab.reload()
-  paste(tab, german.replace("1.200", "1.250").replace("|", "\t"), "Keep my marks")
+  paste(tab, german.replace("1.200", "1.250"), "Keep my marks")
   expect listed(tab) == "B2 C2 B3 C3"
 }
 

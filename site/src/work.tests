@@ -1,7 +1,7 @@
 import test_tabs { BrowserTab, open_blank_tab, open_tab }
 import ./steps {
-  cell, cells_with, mark, export_csv, exported, open_example, open_results, paste, record_lines,
-  review, start, verdicts,
+  cell, cells_with, choose_example, export_csv, exported, mark, open_example, open_results, paste,
+  record_lines, review, start, verdicts,
 }
 
 with test_tabs
@@ -43,11 +43,6 @@ test "a saved table that's ragged or empty is ignored" {
 
 const towns = "Town|Visits\nHull|10\nYork|\nRye|30\nTotal|40"
 
-fn choose_example(tab: BrowserTab, title: Str) {
-  tab.click("Examples")
-  tab.click(title)
-}
-
 fn saved_text(tab: BrowserTab) -> Text { tab.stored(:local, "report") else "" }
 
 test "a table that an example replaces is still in the browser after a reload" {
@@ -63,7 +58,7 @@ test "whatever replaces it, and whichever examples are looked at next, it's stil
   if way == "Cycle counts" {
     for title in [way, "Museum budget", "Fish landings"] { choose_example(tab, title) }
   } else {
-    paste(tab, towns.replace("York", "Deal").replace("|", "\t"), way)
+    paste(tab, towns.replace("York", "Deal"), way)
   }
 
   tab.reload()
@@ -91,7 +86,7 @@ test "two tables change places with their answers, and undoing that loses neithe
   tab = start(towns, "Start with a draft")
   open_results(tab, "To review")
   tab.click("It’s a title")
-  paste(tab, "\tMay\nDeal\t7", "Start with a draft")
+  paste(tab, "|May\nDeal|7", "Start with a draft")
   tab.click(bring_back)
   expect exported(tab, "cell") == ["B2", "B4"] and review(tab).is_empty()
   tab.click("Undo")
@@ -120,7 +115,7 @@ fn leave_room(tab: BrowserTab, room: Int) {
 test "with no room for both tables, the open one is saved, and the page says so" {
   tab = start(towns + "\n\nNote: " + "long ".repeat(1000), "Start with a draft")
   leave_room(tab, 200)
-  paste(tab, "\tMay\nDeal\t7", "Start with a draft")
+  paste(tab, "|May\nDeal|7", "Start with a draft")
   expect tab.screen().contains("no room for both tables")
   expect tab.screen().split_text("saved").size == 2  // No notice says that the save failed.
   expect saved_text(tab).contains("Deal") and not saved_text(tab).contains("York")

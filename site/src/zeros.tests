@@ -52,7 +52,7 @@ test "a symbol outlasts a reload and Draft, and removing it can be undone" {
 
 test "Keep my marks keeps the symbol and not its place, and a fresh start has none" {
   tab = start_with_dash()
-  next = table_n.replace("—|15|..", "9|15|—").replace("|", "\t")
+  next = table_n.replace("—|15|..", "9|15|—")
   paste(tab, next, "Keep my marks")
   expect exported(tab, "value")[3..6] == ["9", "15", "0"]
   checks = check_lines(tab)

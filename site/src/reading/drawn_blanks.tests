@@ -4,6 +4,7 @@ import ../guess/draft { draft }
 import ../guess/outcomes { with_draft }
 import ../rules/flat { Flat }
 import ../rules/flat_checks { flat_checks }
+import ../rules/helpers { with_tabs }
 import ../rules/records { Tidy }
 import ../rules/report { Report }
 import ../rules/totals { check_all }
@@ -59,7 +60,7 @@ fn exports(pasted: Report) -> List<Text> {
 
 test "however it's pasted or opened, it's as good as an empty cell" (fillers: List<Filler>) {
   text = accounts.replace("_", fillers.first_items(4).map(it => it.text).join(""))
-  expected = exports(Pasted { text: accounts.replace("_", "").replace("|", "\t") }.report())
+  expected = exports(Pasted { text: with_tabs(accounts.replace("_", "")) }.report())
   expect exports(Pasted { text: text.replace("|", each("\t", ",")) }.report()) == expected
   expect exports(from_page(text)) == expected
 }

@@ -8,6 +8,9 @@ pub fn sheet_of(text: Str) -> Sheet {
   Sheet(text.lines().map(line => line.split('|').list().map(cell => "{cell}")))
 }
 
+// The same lines as a spreadsheet would copy them.
+pub fn with_tabs(text: Str) -> Text { text.replace("|", "\t") }
+
 pub fn at(address: Str) -> Cell { Cell.parse(address) else panic("that isn't an address") }
 
 // The cells of ranges such as "A1:B2 D4".

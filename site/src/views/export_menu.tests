@@ -1,14 +1,9 @@
 import csv
 import json
-import test_tabs { BrowserTab, open_tab }
-import ../steps { cell, check_lines, mark, open_example, paste, start }
+import test_tabs { open_tab }
+import ../steps { cell, check_lines, export_as, mark, open_example, paste, start }
 
 with test_tabs
-
-fn export_as(tab: BrowserTab, choice: Str) {
-  tab.click("Export")
-  tab.click(choice)
-}
 
 test "the CSV has every record, even while a search hides some" {
   tab = open_tab("/")
@@ -39,7 +34,7 @@ test "an export warns of undecided values, and has the decision once it's made" 
 
 test "a formula is defused in a copy for a spreadsheet, and unaltered in the CSV" {
   tab = open_tab("/")
-  paste(tab, "Hull\t=1+1\t(5)", "Mark it myself")
+  paste(tab, "Hull|=1+1|(5)", "Mark it myself")
   mark(tab, "B1:C1", "Values")
   export_as(tab, "Copy for a spreadsheet")
   copied = csv.rows(tab.copied() else "", '\t')

@@ -26,7 +26,7 @@ test "a total's card says how far out it is, or why it can't be checked" {
 test "a subtotal's parts stop at its group, though the group before has no subtotal" {
   tab = open_tab("/")
   table = "Town|Visits\nEast\n  Deal|9\nNorth\n  Hull|1\n  York|2\n  Total|3"
-  paste(tab, table.replace("|", "\t"), "Start with a draft")
+  paste(tab, table, "Start with a draft")
   expect facts_of(tab, "B7") == ["The table says 3", "Sum of 2 parts 3"]
 }
 

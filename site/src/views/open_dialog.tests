@@ -114,26 +114,19 @@ test "marks can be kept for another table of the same size" {
   expect cells_with(tab, "wrong") == ["75"]
 }
 
-const july = "\tJuli\tAugust\nKiel\t1.250\t2.350\nUlm\t3.150\t4.550"
+const july = "|Juli|August\nKiel|1.250|2.350\nUlm|3.150|4.550"
 
 fn open_with_decimal_commas() -> BrowserTab {
   tab = open_tab("/")
-  paste(tab, "\tMai\tJuni\nKiel\t1.200\t2.300\nUlm\t3.100\t4.500", "Start with a draft")
+  paste(tab, "|Mai|Juni\nKiel|1.200|2.300\nUlm|3.100|4.500", "Start with a draft")
   tab.type("Numbers", "1.234,5")
   tab
-}
-
-fn exported_values(tab: BrowserTab) -> List<Text> {
-  tab.click("Export")
-  tab.click("Download CSV")
-  text = tab.downloads()[0].text()
-  text.lines().map(line => "{line.split(',').list()[2]}")
 }
 
 test "kept marks keep the way that numbers are read" {
   tab = open_with_decimal_commas()
   paste(tab, july, "Keep my marks")
-  expect exported_values(tab) == ["value", "1250", "2350", "3150", "4550"]
+  expect exported(tab, "value") == ["1250", "2350", "3150", "4550"]
   expect tab.value("Numbers") == "comma"
 }
 
