@@ -1,7 +1,7 @@
 import test_tabs { css, open_tab }
 import ./steps {
-  cell, check_lines, listed, mark, open_results, paste, pick, select, start_accounts, table_p,
-  verdicts,
+  cell, check_lines, income_statement, listed, mark, open_results, paste, pick, select,
+  start_accounts, verdicts,
 }
 
 with test_tabs
@@ -44,7 +44,7 @@ test "an accepted total leaves To review until its parts change, and Undo brings
 test "Keep my marks keeps the parts, but not the acceptance" {
   tab = start_accounts()
   mark(tab, "C8", "Accept as printed")
-  paste(tab, table_p.replace("|90|", "||"), "Keep my marks")
+  paste(tab, income_statement.replace("|90|", "||"), "Keep my marks")
   expect verdicts(tab, "B8 B9 C8") == ["Parts missing", "Adds up", "Doesn’t add up"]
   expect listed(tab) == "C8 B7 B8"
   expect check_lines(tab)[3..7] == [

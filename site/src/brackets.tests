@@ -18,7 +18,7 @@ test "a loss that's taken for a marker is listed" {
 
 const note = "(1) Includes currency losses."
 
-test "as numbers they have values, and only point to the note through a heading" {
+test "losses that are said to be numbers only point to a note through their heading" {
   tab = start(accounts.replace("Tax|3", "Tax|(1)"), "Start with a draft")
   expect listed(tab) == "B3 B4"
   expect exported(tab, "value") == ["10", "12", "", "-2", "", "4"]
@@ -28,7 +28,7 @@ test "as numbers they have values, and only point to the note through a heading"
   expect exported(tab, "footnotes") == ["", "", note, note, "", ""]
 }
 
-test "either answer can be undone, and outlasts a reload and Keep my marks" {
+test "either answer about (1) can be undone, and outlasts a reload and Keep my marks" {
   (answer, value) = each(("They’re numbers", "-1"), ("They’re markers", ""))
   tab = start(accounts, "Start with a draft")
   open_results(tab, "To review")
@@ -41,7 +41,7 @@ test "either answer can be undone, and outlasts a reload and Keep my marks" {
   expect exported(tab, "value") == ["11", "12", value, "-2", "3", "4"] and review(tab).is_empty()
 }
 
-test "a total is listed too, and the answer can be changed afterwards" {
+test "a total of (1) is listed too, and the answer can be changed afterwards" {
   tab = start("|May\nHull|2\nRye|(3)\nTotal|(1)\n(1) Revised", "Start with a draft")
   expect review(tab)[0].ends_with("may be negative numbers. B4")
   tab.click("They’re markers")

@@ -1,7 +1,7 @@
 import test_tabs { css, open_blank_tab, role }
 import ./steps {
-  cell, cells_with, choose_parts, facts_of, listed, mark, open_results, paste, pick, record_lines,
-  select, start, start_accounts, table_p, verdicts,
+  cell, cells_with, choose_parts, facts_of, income_statement, listed, mark, open_results, paste,
+  pick, record_lines, select, start, start_accounts, verdicts,
 }
 
 with test_tabs
@@ -124,7 +124,7 @@ test "a row of a long table is found by typing, however far away it is" {
 
 test "Keep my marks keeps chosen parts, and Draft and Clear forget them" {
   tab = start_accounts()
-  paste(tab, table_p.replace("|61", "|60"), "Keep my marks")
+  paste(tab, income_statement.replace("|61", "|60"), "Keep my marks")
   expect verdicts(tab, "C8") == ["Adds up"]
   tab.click(each("Draft", "Clear"))
   mark(tab, "B8:C8", "Totals")

@@ -12,7 +12,7 @@ const revenue = """
       Total revenue|15|13
   """
 
-test "the item above it keeps its records, by hand or in a draft" {
+test "the item above an indented total keeps its records, by hand or in a draft" {
   button = each("Start with a draft", "Mark it myself")
   tab = start(revenue, button)
   if button == "Mark it myself" {

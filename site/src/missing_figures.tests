@@ -162,7 +162,7 @@ test "a doubtful title can be made a row of figures, even after it was said to b
   expect exported(tab, "value") == ["10", "30"] and listed(tab) == "A3"
 }
 
-test "so can a label above an indented total, which leaves no level empty" {
+test "a label above an indented total can be made a row of figures, and leaves no level empty" {
   tab = start(indented_total, "Start with a draft")
   answer(tab, "A4", figures)
   expect rows_of(tab) == [
@@ -173,7 +173,7 @@ test "so can a label above an indented total, which leaves no level empty" {
   expect verdicts(tab, "B5") == ["Parts missing"] and listed(tab) == "B5"
 }
 
-test "so can a footnote, whose words are then its values" {
+test "a footnote can be made a row of figures, whose words are then its values" {
   tab = start(closed, "Start with a draft")
   for label in ["A4", "A3"] { answer(tab, label, figures) }
   expect export_csv(tab).lines()[5..] == [

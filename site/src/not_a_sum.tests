@@ -21,7 +21,7 @@ test "a share that isn't a sum has no parts, and leaves To review" {
   expect listed(tab) == "G3"
 }
 
-test "other totals still stop at it, or add it as it's printed" {
+test "other totals still stop at one that isn't a sum, or add it as it's printed" {
   tab = start("|a|b|Total\nHull|1|2|9\nTotal|1|2|3\nRye|4|5|8\nTotal|4|5|8", "Start with a draft")
   mark(tab, "B3 D4", "Not a sum")
   expect facts_of(tab, "B5")[1] == "Sum of 1 part 4" and facts_of(tab, "D5")[1] == "Sum of 1 part 8"

@@ -9,7 +9,7 @@ with test_tabs
 const staff =
   "|Staff|Women|Agency|Total\nHull|10|4|5|15\nWick|3|1|2|5\nYork|20|9|1|21\nTotal|30|13|6|36"
 
-test "a row and a column are marked by hand, shown in the sheet, saved and taken back" {
+test "“of which” lines are marked by hand, shown in the sheet, saved and taken back" {
   tab = start(staff, "Start with a draft")
   select(tab, "C3")
   tab.click("Mark row 3 as Of which")
@@ -30,7 +30,7 @@ test "a row and a column are marked by hand, shown in the sheet, saved and taken
   expect listed(tab) == ""
 }
 
-test "Keep my marks keeps the mark, and Draft and Clear forget it" {
+test "Keep my marks keeps the Of which mark, and Draft and Clear forget it" {
   tab = start(staff, "Start with a draft")
   select(tab, "B3:C4")
   tab.click("Mark 2 columns as Of which")
@@ -40,7 +40,7 @@ test "Keep my marks keeps the mark, and Draft and Clear forget it" {
   expect tab.count(css("#sheet th .of-which")) == 0
 }
 
-const table_q = """
+const spending = """
   |2024|2025
   Food|100|110
     of which: fruit|20|25
@@ -50,7 +50,7 @@ const table_q = """
   """
 
 test "an of which row costs no record, and is left out of the total" {
-  tab = start(table_q, "Start with a draft")
+  tab = start(spending, "Start with a draft")
   expect verdicts(tab, "B6:C6") == ["Adds up", "Adds up"] and listed(tab) == ""
   expect exported(tab, "part_of") == ["", "", "B2", "C2", "", "", "", ""]
   tab.type("Starts at", "C10")
@@ -64,7 +64,7 @@ test "an of which row costs no record, and is left out of the total" {
   expect tab.is_visible("It’s 20 less than its parts.")
 }
 
-const table_r = """
+const spending_by_sex = """
   |Men|Women|Total
   Food|60|40|100
     of which:
@@ -75,7 +75,7 @@ const table_r = """
   """
 
 test "rows under an of which title are passed over, and have their own totals" {
-  tab = start(table_r, "Start with a draft")
+  tab = start(spending_by_sex, "Start with a draft")
   expect exported(tab, "cell") == ["B2", "C2", "B4", "C4", "B5", "C5", "B6", "C6"]
   expect exported(tab, "part_of") == ["", "", "B2", "C2", "B2", "C2", "", ""]
   expect verdicts(tab, "D2 D4 D6 B7:D7") == List.filled(6, "Adds up")
@@ -97,7 +97,7 @@ test "an of which column may be subtracted from its whole, but not added to it" 
   expect tab.is_visible("It’s 9 more than its parts.")
 }
 
-const table_w = """
+const doctors_and_nurses = """
   |Doctors||Nurses||Total
   |All|of which women|All|of which women|All|of which women
   Hull|10|4|20|15|30|19
@@ -105,7 +105,7 @@ const table_w = """
   """
 
 test "a total of the of which women columns adds those" {
-  tab = start(table_w, "Start with a draft")
+  tab = start(doctors_and_nurses, "Start with a draft")
   expect record_lines(tab).size == 8 and listed(tab) == ""
   expect check_lines(tab)[1..] == [
     "F3,30,30,0,Adds up,,B3 D3,",

@@ -119,7 +119,7 @@ pub fn verdicts(tab: BrowserTab, ranges: Str) -> List<Text> {
   cells_in(ranges).map(it => tab.name_of(cell(it.address(), inside: " .sign:first-child")))
 }
 
-pub const table_p = """
+pub const income_statement = """
   |2025|2024
   Products|120|110
   Services|30|25
@@ -131,9 +131,9 @@ pub const table_p = """
   Before depreciation|80|76
   """
 
-// Table P, with its last two rows marked as the totals that they are.
+// The income statement, with its last two rows marked as the totals that they are.
 pub fn start_accounts() -> BrowserTab {
-  tab = start(table_p, "Start with a draft")
+  tab = start(income_statement, "Start with a draft")
   mark(tab, "B8:C9", "Totals")
   choose_parts(tab, "B8:C8", "rows", "4", less: "7")
   choose_parts(tab, "B9:C9", "rows", "6 8")

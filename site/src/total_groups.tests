@@ -4,7 +4,7 @@ import ./steps { check_lines, exported, listed, mark, paste, review, start }
 
 with test_tabs
 
-const table_g = """
+const total_last = """
   Town|May
   Men
     Hull|1
@@ -18,16 +18,16 @@ const table_g = """
   """
 
 test "rows under Total that other groups have too are checked, and yield no record" {
-  tab = start(table_g, "Start with a draft")
+  tab = start(total_last, "Start with a draft")
   expect exported(tab, "value") == ["1", "3", "5", "7"] and listed(tab) == ""
   expect check_lines(tab)[1..] == ["B9,6,6,0,Adds up,,B3 B6,", "B10,10,10,0,Adds up,,B4 B7,"]
 
-  paste(tab, table_g.replace("10", "99"), each("Start with a draft", "Keep my marks"))
+  paste(tab, total_last.replace("10", "99"), each("Start with a draft", "Keep my marks"))
   expect exported(tab, "value") == ["1", "3", "5", "7"] and listed(tab) == "B10"
   expect check_lines(tab)[2] == "B10,99,10,89,Doesn’t add up,,B4 B7,"
 }
 
-const table_f = """
+const total_first = """
   Town|May
   Total|16
     Hull|6
@@ -40,19 +40,19 @@ const table_f = """
     York|7
   """
 
-test "that holds if Total comes first, but not if there's no other group" {
-  tab = start(table_f, "Start with a draft")
+test "rows under a Total that comes first are checked too, unless there's no other group" {
+  tab = start(total_first, "Start with a draft")
   expect exported(tab, "cell") == ["B6", "B7", "B9", "B10"] and listed(tab) == ""
   expect check_lines(tab)[1..] == [
     "B2,16,16,0,Adds up,,B3 B4,", "B3,6,6,0,Adds up,,B6 B9,",
     "B4,10,10,0,Adds up,,B7 B10,", "B5,4,4,0,Adds up,,B6 B7,", "B8,12,12,0,Adds up,,B9 B10,",
   ]
 
-  paste(tab, table_f.cut_text("Men").0, "Start with a draft")
+  paste(tab, total_first.cut_text("Men").0, "Start with a draft")
   expect exported(tab, "value") == ["6", "10"]
 }
 
-test "it holds for an of which row" {
+test "an “of which” row under Total is checked against those like it, and yields no record" {
   women = "\n  of which women"
   tab = start(
     "|May\nDoctors|10{women}|4\nNurses|20{women}|15\nTotal|30{women}|19",
@@ -69,7 +69,7 @@ test "rows under Total that no other group has are values, and its parts" {
 }
 
 test "a total of like rows keeps to its own label once it's made an ordinary sum" {
-  tab = start(table_g, "Start with a draft")
+  tab = start(total_last, "Start with a draft")
   mark(tab, "B9", "Ordinary sum")
   expect tab.is_checked("Add only figures with the same heading")
   tab.click("Grand total")  // As a subtotal, it stops where its own group does.

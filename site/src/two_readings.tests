@@ -11,11 +11,11 @@ test "figures that may be a thousand times too small are listed" {
   expect listed(start(german, "Start with a draft")) == "B2 C2 B3 C3"
 }
 
-test "so are those that one stray comma has shrunk" {
+test "figures that one stray comma has shrunk are listed" {
   expect listed(start(stray_comma, "Start with a draft")) == "B2 C2 B3"
 }
 
-test "one click switches, and that outlasts a reload and Keep my marks" {
+test "one click switches the decimal mark, and that outlasts a reload and Keep my marks" {
   tab = start(german, "Start with a draft")
   expect review(tab).size == 1
   expect tab.is_visible("B2, “1.200”, is read as 1.2, but could be 1200.")
@@ -28,7 +28,7 @@ test "one click switches, and that outlasts a reload and Keep my marks" {
   expect exported(tab, "value")[0] == "1250" and review(tab).is_empty()
 }
 
-test "one click confirms the guess, and Undo asks again" {
+test "one click confirms the guessed decimal mark, and Undo asks again" {
   tab = start(german, "Start with a draft")
   expect review(tab).size == 1
   tab.click("Keep 1,234.5")
@@ -37,7 +37,7 @@ test "one click confirms the guess, and Undo asks again" {
   expect listed(tab) == "B2 C2 B3 C3"
 }
 
-test "setting Numbers settles it too" {
+test "setting Numbers settles the decimal mark" {
   tab = start(stray_comma, "Start with a draft")
   tab.type("Numbers", "1,234.5")
   expect exported(tab, "value") == ["1200", "2300", "3100", ""]
@@ -49,7 +49,7 @@ test "a figure that only one setting can read isn't listed" {
   expect review(tab).is_empty()
 }
 
-test "nothing else settles it" {
+test "Clear, Draft, a reload and Keep my marks leave the decimal mark a guess" {
   tab = start(german, "Start with a draft")
   tab.click("Clear")
   tab.click("Draft")

@@ -52,7 +52,7 @@ test "a table that an example replaces is still in the browser after a reload" {
   expect saved_text(tab).contains("York")
 }
 
-test "whatever replaces it, and whichever examples are looked at next, it's still saved" {
+test "a replaced table is still saved, whatever replaces it and whichever examples come next" {
   way = each("Cycle counts", "Mark it myself", "Start with a draft", "Keep my marks")
   tab = start(towns, "Start with a draft")
   if way == "Cycle counts" {

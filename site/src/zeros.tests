@@ -4,7 +4,7 @@ import ./steps { check_lines, exported, listed, mark, paste, select, start, verd
 
 with test_tabs
 
-const table_n = """
+const costs = """
   |2025|2024|2023
   Wages|70|60|50
   Rent|—|15|..
@@ -19,7 +19,7 @@ fn symbols(tab: BrowserTab) -> List<Text> { tab.texts(css("#zero-symbols button"
 fn zeros(tab: BrowserTab) -> List<Text> { tab.texts(css("#sheet td:has(.zero) .text")) }
 
 fn start_with_dash() -> BrowserTab {
-  tab = start(table_n, "Start with a draft")
+  tab = start(costs, "Start with a draft")
   mark(tab, "B3", "Read as zero")
   tab
 }
@@ -52,7 +52,7 @@ test "a symbol outlasts a reload and Draft, and removing it can be undone" {
 
 test "Keep my marks keeps the symbol and not its place, and a fresh start has none" {
   tab = start_with_dash()
-  next = table_n.replace("—|15|..", "9|15|—")
+  next = costs.replace("—|15|..", "9|15|—")
   paste(tab, next, "Keep my marks")
   expect exported(tab, "value")[3..6] == ["9", "15", "0"]
   checks = check_lines(tab)
@@ -86,7 +86,7 @@ test "each dash is chosen by itself, and is exact, and a minus sign stays one" {
 }
 
 test "the whole table gives all its symbols in one step, and Clear keeps them" {
-  tab = start(table_n, "Start with a draft")
+  tab = start(costs, "Start with a draft")
   select(tab, "A1:D6")
   expect tab.is_visible("“—”, “..” will mean zero in every value and total.")
   tab.click("Read as zero")
@@ -98,7 +98,7 @@ test "the whole table gives all its symbols in one step, and Clear keeps them" {
 }
 
 test "an acceptance lapses when a part becomes zero, and stays lapsed without the symbol" {
-  tab = start(table_n, "Start with a draft")
+  tab = start(costs, "Start with a draft")
   mark(tab, "C5:D5", "Accept as printed (2 totals)")
   mark(tab, "B3", "Read as zero")
   expect listed(tab) == "C5 D3"
@@ -106,7 +106,7 @@ test "an acceptance lapses when a part becomes zero, and stays lapsed without th
   expect listed(tab) == "B5 C5 B3 D3 C4"
 }
 
-test "the keys still work once either button has gone" {
+test "the keys still work once the button that adds or removes a symbol has gone" {
   tab = start_with_dash()
   tab.press("ctrl+z")
   expect symbols(tab).is_empty()

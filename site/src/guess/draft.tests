@@ -86,18 +86,18 @@ test "a total that's indented deeper than its items adds them, whatever it's cal
     == ["B2 May · Hull", "B3 May · Rye", "B4 = B2 B3"]
 }
 
-test "it does so with one item, a slip in it or a missing figure, if it's called a total" {
+test "an indented Total adds its items, even with one item, a slip or a missing figure" {
   expect outcome(drafted("|May\nHull|1\n  Total|1")) == ["B2 May · Hull", "B3 = B2"]
   expect outcome(drafted("|May\nHull|1\nRye|{each("5", "..", "#", "nil")}\n  Total|3"))
     == ["B2 May · Hull", "B3 May · Rye", "B4 = B2 B3"]
 }
 
-test "a row that's indented further still is no member of that total" {
+test "a row that's indented under an indented total is no member of it" {
   expect outcome(drafted("|May\nRent|1\nWages|2\n  Total costs|3\n    Profit|9"))
     == ["B2 May · Rent", "B3 May · Wages", "B5 May · Profit", "B4 = B2 B3"]
 }
 
-test "nor is one that's indented with it" {
+test "a row that's level with an indented total is no member of the items above" {
   expect outcome(drafted("|May\nRent|1\nWages|2\n  All costs|3\n  Profit|9"))
     == ["B2 May · Rent", "B3 May · Wages", "B5 May · Profit", "B4 = B2 B3"]
 }
@@ -113,7 +113,7 @@ test "a group with its figure on top is still one if its first member is called 
     == ["B2 = B4 B5", "B3 = B4 B5"]
 }
 
-test "so is one whose only member has the same figure" {
+test "a group with its figure on top is still one if its only member has the same figure" {
   expect outcome(drafted("|May\nAbroad|0\nNorth|5\n Hull|5"))
     == ["B2 May · Abroad", "B4 May · North · Hull", "B3 = B4"]
 }

@@ -95,7 +95,7 @@ test "no subheading reaches a value under another outer heading" (
 }
 
 // A table that centers some subheadings and not others may be read either way.
-test "each one reaches all of its own values, whether or not they're centered" (
+test "each subheading reaches all of its own values, whether or not it's centered" (
   first: Group,
   rest: List<Group>,
   is_repeated: Bool,
@@ -107,7 +107,7 @@ test "each one reaches all of its own values, whether or not they're centered" (
   for report in drawn.every_way(is_across) { expect claims(report) == drawn.meant }
 }
 
-test "it holds at each of three levels" {
+test "subheadings keep to their outer headings at each of three levels" {
   expect paths(drafted("|Area|People\n||Adults||Young\n||Men|Women\nHull|1|2|3|4")) == [
     "Area · Hull",
     "People · Adults · Men · Hull",
@@ -116,12 +116,12 @@ test "it holds at each of three levels" {
   ]
 }
 
-test "it holds under centered headings, and those reach all their columns" {
+test "subheadings keep to centered outer headings, which reach all their columns" {
   expect paths(drafted("||People|||Area\n|Men|Women\nHull|1|2|3|4|5|6"))[2..]
     == ["People · Women · Hull", "Area · Hull", "Area · Hull", "Area · Hull"]
 }
 
-test "it holds in a second panel, whose own outer headings are free of the first's" {
+test "a second panel's subheadings keep to its outer headings, which are free of the first's" {
   panel = "||Men|Women\nHull|1|2|3\n"
   outer = "|Area|People\n"
   expect paths(drafted(outer + panel + each("{outer}", "") + panel))[3..]

@@ -88,7 +88,7 @@ test "a Total inside a group adds that group's rows, and one outside adds them a
     == ["B8 = B4 B6", "B15 = B11 B13", "B17 = B4 B6 B11 B13", "0 listed"]
 }
 
-test "a deeper row adds those that are under the same titles" {
+test "a deeper row under Total adds the like rows that are under the same titles" {
   groups = [("Men", 1), ("Women", 2), ("Total", 3)].map(
     ((name, n)) => "{name}; North;  Other|{n}; South;  Other|{10 * n}"
   )
@@ -123,7 +123,7 @@ test "Total's own figure is still checked against the rows under it" {
   expect sums_and_listed("|May;{total};{groups}").has("B2 = B3 B4")
 }
 
-test "those rows are still its members if their labels are marked again" {
+test "the rows under Total are still its members if their labels are marked again" {
   text = "|May\nMen\n Hull|1\nWomen\n Hull|5\nTotal|9\n Hull|6"
   var report = drafted(text)
   for role in [Role.unmarked, :heading] {
@@ -133,7 +133,7 @@ test "those rows are still its members if their labels are marked again" {
   expect report.sheet.mark_at(at("A7")) == report.sheet.mark_at(at("A5"))
 }
 
-test "such a row adds down in a column of totals too" {
+test "a row under Total adds its like rows in a column of totals too" {
   rows = "Men; Hull|1|2|3;Women; Hull|4|5|9;Total; Hull|5|7|12"
   expect sums_and_listed("|May|June|{each("Total", "Both")};{rows}")
     == ["D3 = B3 C3", "D5 = B5 C5", "B7 = B3 B5", "C7 = C3 C5", "D7 = D3 D5", "0 listed"]

@@ -8,7 +8,7 @@ fn wholes_and_sums(report: Report) -> List<Text> {
   values.map(cells => cells.map(it => it.address()).join(" in ")) + sums_in(report)
 }
 
-test "a heading has to begin with the two words, in any case" {
+test "an “of which” heading has to begin with those two words, in any case" {
   (label, outcome_of_b3) = each(
     ("OF WHICH fruit", "B3 in B2"),
     ("(Of\u{a0}which¹: fruit)", "B3 in B2"),
@@ -20,37 +20,37 @@ test "a heading has to begin with the two words, in any case" {
   expect wholes_and_sums(drafted("|May\nFood|9\n{label}|2")) == ["B2", outcome_of_b3]
 }
 
-test "rows in a later column are under it too, as far as the next label or a row with none" {
+test "rows in a later column are “of which” rows too, as far as the next label or a row with none" {
   expect wholes_and_sums(
     drafted("||May\nFood|Fresh|9\nof which|Fruit|2\n|Meat|3\n{each("Rent", "")}||4")
   ) == ["C2", "C3 in C2", "C4 in C2", "C5"]
 }
 
-test "a group that has other members is still their total" {
+test "a group with an “of which” row is still the total of its other members" {
   expect wholes_and_sums(drafted("|May\nFood|9\n of which organic|2\n Fruit|4\n Meat|5"))
     == ["B3 in B2", "B4", "B5", "B2 = B4 B5"]
 }
 
-test "one of those rows isn't the total of the rows under it" {
+test "an “of which” row isn't the total of the rows under it" {
   expect wholes_and_sums(drafted("|May\nFood|9\n of which fruit|5\n  Apples|2\n  Pears|3"))
     == ["B2", "B3 in B2", "B4 in B2", "B5 in B2"]
 }
 
-test "a heading that spreads marks its columns, but not a total's" {
+test "an “of which” heading that spreads marks its columns, but not a total's" {
   expect wholes_and_sums(drafted("|Staff|of which\n||women|nurses|Total\nHull|9|4|2|9"))
     == ["B3", "C3 in B3", "D3 in B3", "E3 = B3"]
   expect wholes_and_sums(drafted("||of which\n|Staff|women|Agency\nHull|9|4|2"))
     == ["B3", "C3 in B3", "D3"]
 }
 
-test "such a column under Total holds values, unless there are others like it" {
+test "an “of which” column under Total holds values, unless there are others like it" {
   expect wholes_and_sums(drafted("|Men|Women|Total\n||||of which nurses\nHull|4|5|9|2"))
     == ["B3", "C3", "E3 in D3", "D3 = B3 C3"]
   repeated = "|Hull||York||Total\n" + "|n|of which nurses".repeat(3) + "\nMay|4|1|5|2|9|3"
   expect drafted(repeated).sheet.cells_marked(:total).map(it => it.address()) == ["F3", "G3"]
 }
 
-test "the total of such columns is found on either side of them, and in a row of totals" {
+test "an “of which” column's total is found on either side of its parts, and in a row of totals" {
   columns = "\n" + "|All|of which women".repeat(3)
   expect sums_in(drafted("|Total||Doctors||Nurses{columns}\nHull|30|19|10|4|20|15"))
     == ["B3 = D3 F3", "C3 = E3 G3"]
@@ -71,12 +71,12 @@ const staff_by_rows = """
   |of which women|19
   """
 
-test "rows go likewise where their labels have a column of their own" {
+test "an “of which” row under Total adds those like it, if their labels have their own column" {
   expect wholes_and_sums(drafted(staff_by_rows.replace("All", each("All", ""))))
     == ["C2", "C3 in C2", "C4", "C5 in C4", "C6 = C2 C4", "C7 = C3 C5"]
 }
 
-test "such a row holds values if the only ones like it are under totals too" {
+test "an “of which” row holds values if the only ones like it are under totals too" {
   text = "||May\nHull||9\nTotal||9\n|of which men|2\nRye||5\nTotal||5\n|of which men|1"
   expect wholes_and_sums(drafted(text))
     == ["C2", "C4 in C3", "C5", "C7 in C6", "C3 = C2", "C6 = C5"]
@@ -92,7 +92,7 @@ table Breakdown | lines: Str {
   nested        | "  of which fruit|2\n    of which pears|1\n"
 }
 
-test "whatever such rows a list has, its items are records and its total adds just those" (
+test "whatever “of which” rows a list has, its items are records and its total adds just those" (
   first: Breakdown,
   second: Breakdown,
   rest: List<Breakdown>,

@@ -26,7 +26,7 @@ test "a year or a code can be a plain title, but a figure that's alone in its ro
   expect addresses(report.sheet.cells_marked(:value)) == "D3 D4 D5"
 }
 
-test "nor can one that looks like a year, once it's marked as a value" {
+test "a lone number that looks like a year is no title, once it's marked as a value" {
   var report = report_of("|2024\n||3")
   mark(edit report, "B1 C1:C2", :value)
   expect addresses(report.sheet.cells_marked(:value)) == "B1 C1 C2"

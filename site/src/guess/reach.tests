@@ -43,12 +43,12 @@ test "a row of missing figures leaves the groups above it, and begins none" {
   expect paths(report) == ["North · Isles · Wick", "Abroad", "South · Rye"]
 }
 
-test "it does so even if the next label isn't marked" {
+test "a row of missing figures leaves the groups above it, even if the next label isn't marked" {
   report = marked("North\n Isles\n  Wick|1\nAbroad\nAt sea|2", "B3:B5", ["A1:A4"])
   expect paths(report)[1] == "Abroad" and not paths(report)[2].contains("Abroad")
 }
 
-test "its label shares a level with others of its indent, in whatever order they're marked" {
+test "a missing row's label shares a level with others of its indent, in any order of marking" {
   order = each(["A1", "A2", "A3", "A4", "A5"], ["A3", "A5", "A4", "A2", "A1"])
   report = marked("North\n Wick|1\nAbroad\nSouth\n Rye|2", "B2:B3 B5", order)
   expect paths(report) == ["North · Wick", "Abroad", "South · Rye"] and report.levels().size == 2
@@ -65,7 +65,7 @@ test "an indented total joins its items' level, even if it's marked on its own" 
   expect report.sheet.mark_at(at("A4")) == report.sheet.mark_at(at("A3"))
 }
 
-test "one that's marked as a total needn't be called one, or add up" {
+test "an indented row that's marked as a total needn't be called one, or add up" {
   var report = report_of("Hull|1\nRye|2\n  Net|9")
   paint(edit report.sheet, "B1:B2", :value)
   paint(edit report.sheet, "B3", :total(Sum { toward: :up }))

@@ -58,14 +58,18 @@ fn exports(pasted: Report) -> List<Text> {
     + report.zero_symbols.keys()
 }
 
-test "however it's pasted or opened, it's as good as an empty cell" (fillers: List<Filler>) {
+test "a cell that shows nothing is as good as an empty one, however it's pasted or opened" (
+  fillers: List<Filler>,
+) {
   text = accounts.replace("_", fillers.first_items(4).map(it => it.text).join(""))
   expected = exports(Pasted { text: with_tabs(accounts.replace("_", "")) }.report())
   expect exports(Pasted { text: text.replace("|", each("\t", ",")) }.report()) == expected
   expect exports(from_page(text)) == expected
 }
 
-test "it's blank in a table that was saved with it read as zero" (filler: Filler) {
+test "a cell that shows nothing is blank, even in a table that was saved with it read as zero" (
+  filler: Filler,
+) {
   text = json.encode("{filler.text}")
   saved =
     `{"sheet":{"rows":[[{"text":` + text + `,"mark":"value"}]]},"zero_symbols":[` + text + "]}"
@@ -73,7 +77,7 @@ test "it's blank in a table that was saved with it read as zero" (filler: Filler
   expect Tidy(report).records[0].reading == :blank and draft(report) is none
 }
 
-test "with a marker after it, it still has no symbol" (filler: Filler) {
+test "a cell that shows only a marker has no symbol, whatever it's filled with" (filler: Filler) {
   report = Pasted { text: "\tMay\nHull\t1\nRye\t{filler.text}*" }.report()
   expect exports(report).size == 3
 }

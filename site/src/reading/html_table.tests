@@ -54,7 +54,7 @@ test "digits join a figure only if they look like part of it" (others: List<Wrap
   }
 }
 
-test "nor does a point or a comma join them" {
+test "a point or a comma doesn't join digits that look apart from a figure" {
   wrapper = Wrapper.all[each(0..Wrapper.all.size)]
   sign = each(".", ",")
   cells: List<Text> = ["12" + wrapper.around("{sign}345"), wrapper.around("12{sign}") + "345"]

@@ -28,7 +28,7 @@ test "an acceptance covers no other numbers, even if they're out by as much" {
   expect accepted(Report { ..marked(text), acceptances: with_acceptance().acceptances }).is_empty()
 }
 
-test "nor other parts or signs, even if they come to the same" {
+test "an acceptance covers no other parts or signs, even if they come to the same" {
   var report = with_acceptance()
   (added, less) = each(("A1 D1", "C1"), ("A1", "B1"), ("A1", "B1 D1"))
   choose(edit report, "E1", :columns, added, less: less)
@@ -40,14 +40,14 @@ test "nor other parts or signs, even if they come to the same" {
   expect accepted(report).is_empty()
 }
 
-test "it outlasts a change to anything else" {
+test "an acceptance outlasts a change to anything but its figures" {
   var report = Report { ..with_acceptance(), origin: at("C9"), is_rounded: each(true, false) }
   paint(edit report.sheet, "C1", :unmarked)
   drop_lapsed(edit report)
   expect accepted(report) == ["E1"]
 }
 
-test "it doesn't cover a total that comes to count a value twice, though its parts are the same" {
+test "an acceptance doesn't cover a total that comes to count a value twice, with the same parts" {
   var report = with_acceptance()
   choose(edit report, "D1", :columns, "A1")
   drop_lapsed(edit report)

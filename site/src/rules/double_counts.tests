@@ -100,7 +100,7 @@ test "a total inside a whole stands for its values" {
   expect faults(report) == ["A5: A4"]
 }
 
-test "one that's worked out from its whole is no circle, and spoils no total of that whole" {
+test "a total that's worked out from its whole is no circle, and spoils no total of that whole" {
   var report = with_of_which(ones(6), :rows, "A3:A4")
   choose(edit report, "A4", :rows, each("A2", "A1:A2"), less: "A3")
   choose(edit report, "A5", :rows, "A1:A2")
@@ -165,7 +165,7 @@ test "the faults are those that following every path finds" (
 }
 
 // The fourth row and the fourth column hold totals.
-test "wherever such rows and columns stand, ordinary totals count nothing twice" (
+test "wherever “of which” lines stand, ordinary totals count nothing twice" (
   rows: List<Place>,
   columns: List<Place>,
   corner_adds_up: Bool,

@@ -123,7 +123,7 @@ fn model_claimants(headings: [Heading], cell: Cell) -> List<Cell> {
   unbeaten.map(it => it.cell)
 }
 
-test "from the marks to the rulings, it matches a plain model" (placed: List<Placed>) {
+test "from the marks to the rulings, headings match a plain model" (placed: List<Placed>) {
   var report = report_of("x|x|x|x\n".repeat(4)), headings = Map<Cell, Heading>()
   for it in placed {
     cell = Cell { row: it.row, column: it.column }

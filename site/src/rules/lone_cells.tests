@@ -5,7 +5,7 @@ test "a label is plainly a title if the next row with text starts further right"
   expect addresses(found.plain_titles) == "B1" and found.doubtful.is_empty()
 }
 
-test "it's doubtful if that row starts level with it or further left, or there's none" {
+test "a label is doubtful if the next row starts level with it or further left, or there's none" {
   found = LoneCells(sheet_of("| York\n" + each("| Rye|1", "|Rye|1", "    Rye||1", "")))
   expect addresses(found.doubtful) == "B1" and found.plain_titles.is_empty()
 }

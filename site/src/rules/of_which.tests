@@ -18,7 +18,7 @@ fn figures(text: Str, rows: List<Index> = [], columns: List<Index> = []) -> Repo
 
 fn parts(report: Report) -> List<Text> { check_all(report, [], []).map(it => addresses(it.parts)) }
 
-test "a whole is the nearest value or total that isn't in another such line" {
+test "a whole is the nearest value or total that isn't in another “of which” line" {
   var report = figures("1\n9\n8\nx\n3\n2", rows: [0, 4, 5])
   paint(edit report.sheet, "A3", :total(Sum { toward: :up }))
   paint(edit report.sheet, "A4", :unmarked)
@@ -38,14 +38,14 @@ test "part_of comes last, with the whole above before the one to the left" {
   expect columns[0] == "part_of" and columns.last() == "table_notes"
 }
 
-test "a total passes over a blank or another total in such a row, but adds along it" {
+test "a total passes over a blank or another total in an “of which” row, but adds along it" {
   var report = figures("5|4|9\n|1|1\n1|1|2\n5|4|9", rows: [1, 2])
   paint(edit report.sheet, "C1:C2", :total(Sum { toward: :left }))
   paint(edit report.sheet, "A3 A4:C4", :total(Sum { toward: :up }))
   expect parts(report) == ["A1 B1", "A2 B2", "A1", "A1", "B1", "C1"]
 }
 
-test "a value in such a column doesn't hide that its row is one of subtotals" {
+test "a value in an “of which” column doesn't hide that its row is one of subtotals" {
   var report = figures("5|1|5\n5|1|5\n7|2|7\n12|3|12", columns: [1])
   paint(edit report.sheet, "A2", :total(Sum { toward: :up }))
   paint(edit report.sheet, "C1:C3", :total(Sum { toward: :left }))
@@ -53,7 +53,7 @@ test "a value in such a column doesn't hide that its row is one of subtotals" {
   expect parts(report).last() == "C1 C3"
 }
 
-test "a total takes figures from such lines only if it's in one and keeps to its heading" {
+test "a total takes figures from “of which” lines only if it's in one and keeps to its heading" {
   (is_in_one, same_heading, expected) =
     each((true, true, "2 3 5"), (true, false, "1 3"), (false, true, "3"), (false, false, "1 3"))
 
@@ -72,14 +72,14 @@ test "a total takes figures from such lines only if it's in one and keeps to its
   expect check_all(report, [], [])[0].parts.map(it => "{it.line(lines) + 1}").join(" ") == expected
 }
 
-test "such a total stops at an earlier one with its heading" {
+test "a total that adds “of which” lines stops at an earlier one with its heading" {
   var report = figures("All|Women|Women|All|Women|Women\n9|4|4|8|3|3", columns: [1, 2, 4, 5])
   head(edit report, "Sex", "A1:F1", :down, :straight)
   paint(edit report.sheet, "C2 F2", :total(Sum { toward: :left, same_heading: true }))
   expect parts(report) == ["B2", "E2"]
 }
 
-test "such a total is a subtotal of its column just if its own parts are" {
+test "a total that adds “of which” lines is a subtotal of its column just if its own parts are" {
   var report = figures("All|Women|Women\n5|1|1\n5|1|1\n7|2|2\n12|3|3", columns: [1, 2])
   head(edit report, "Sex", "A1:C1", :down, :straight)
   paint(edit report.sheet, "C2:C4", :total(Sum { toward: :left, same_heading: true }))

@@ -53,7 +53,7 @@ test "a dash that a note explains can be chosen, and still points to that note" 
   expect tidy.notes_for(tidy.records[0]).map(note => note.text) == ["– Nil or negligible"]
 }
 
-test "the zero adds nothing to the allowance for rounding, as a part or as the total" {
+test "a symbol's zero adds nothing to the allowance for rounding, as a part or as the total" {
   (row, verdict) = each(
     ("3.6|1.2|—|2.3", Verdict.within_rounding),
     ("3.7|1.2|—|2.3", :differs),

@@ -41,7 +41,7 @@ test "a marker stays out of its figure when the footnotes are a table of their o
   expect record_lines(tab) == ["B2 May Hull 40 1 Estimated"]
 }
 
-test "it stays out when the text is edited, or more of the table is pasted into it" {
+test "a marker stays out of its figure when the text is edited, or more is pasted into it" {
   tab = open_tab("/")
   tab.paste(css("h1"), marked_text, html: marked_html)
   tab.type("Your table’s text", tab.value("Your table’s text") + "\n")
@@ -130,7 +130,7 @@ test "kept marks keep the way that numbers are read" {
   expect tab.value("Numbers") == "comma"
 }
 
-test "the other ways to start guess it afresh" {
+test "a start that doesn't keep the marks guesses the decimal mark afresh" {
   tab = open_with_decimal_commas()
   paste(tab, july, each("Mark it myself", "Start with a draft"))
   expect tab.value("Numbers") == "point"

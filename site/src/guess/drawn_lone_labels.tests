@@ -1,4 +1,4 @@
-// What has to hold of rows without figures, wherever they stand in a table.
+// What has to hold of rows with only a label, wherever they stand in a table.
 import ../rules/cell { Block, Cell }
 import ../rules/helpers { addresses, report_of }
 import ../rules/records { Tidy }

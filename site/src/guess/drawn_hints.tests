@@ -47,7 +47,7 @@ test "whatever stands for each figure, every cell has a record under its own hea
   expect records_in(drafted(text + notes)).map(line => line.replace("Visits · ", "")) == expected
 }
 
-test "one of them is enough for a first row or column that also has a word" {
+test "one dash, nil or bound makes values of a first row or column that also has a word" {
   entry = each("—", "$ -", "nil", "<5")
   expect records_in(drafted("Town|May|June\nHull|{entry}|closed\nRye|1|2")).size == 4
   expect records_in(drafted("Town|May|June\nHull|closed|1\nRye|{entry}|2")).size == 4
@@ -70,12 +70,12 @@ test "bands stay headings, wherever they stand" {
     == "C2 May · Hull · {bands.cut('|').0}"
 }
 
-test "so does a row that tells apart the columns under one heading" {
+test "a row of hints stays headings if it tells apart the columns under one heading" {
   row = each("Nil|Low|High", "—|Men|Women", "<5|<10|<20")
   expect records_in(drafted("|{each("Risk", "Risk|Risk|Risk")}\nTown|{row}\nHull|3|4|5")).size == 3
 }
 
-test "so does a column whose words are all that tells two rows apart" {
+test "a column with a bound stays labels if its words are all that tells two rows apart" {
   expect records_in(drafted("Town|Age|May\nHull|<18|1\n{each("", "Hull")}|Adults|3"))
     == ["C2 May · Hull · <18", "C3 May · Hull · Adults"]
 }

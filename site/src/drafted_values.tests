@@ -1,4 +1,4 @@
-// Observations that Draft could take for headings or totals, from the paste to the exports.
+// Which cells Draft takes for values, from the paste to the exports.
 import test_tabs
 import test_tabs { role }
 import ./steps { cells_with, check_lines, exported, listed, mark, review, start, verdicts }
