@@ -9,14 +9,14 @@ pub data Body { figures: List<Cell>, rows: Set<Index>, columns: Set<Index> }
 // `holds_figure`, that takes in the first column, since a table may have no labels there.
 pub fn Body.new(report: Report, headings: [Block]) -> Body {
   claim every cell: Cell {
-    if headings.is_empty() and report.sheet.mark_at(cell) is :value | :total(_) {
+    if headings.is_empty() and report.sheet.mark_at(cell).is_figure() {
       result.columns.has(cell.column)
     }
   }
 
   sheet = report.sheet
   others = sheet.whole().cells().filter(cell => not headings.any(block => block.has(cell)))
-  var figures = others.filter(cell => sheet.mark_at(cell) is :value | :total(_))
+  var figures = others.filter(cell => sheet.mark_at(cell).is_figure())
   if figures.is_empty() {
     figures = others.filter(cell => sheet.mark_at(cell) == :unmarked and has_amount(report, cell))
   }
@@ -63,7 +63,7 @@ pub fn Body.direction_from(self, block: Block) -> Direction {
 // Whether a cell is marked as a figure, or is likely to be. An amount in the first column may be a
 // row's code, so like a year, it only counts once it's marked.
 pub fn holds_figure(report: Report, cell: Cell) -> Bool {
-  claim if report.sheet.mark_at(cell) is :value | :total(_) { result }
+  claim if report.sheet.mark_at(cell).is_figure() { result }
   claim if result { report.sheet.has(cell) }
 
   match report.sheet.mark_at(cell) {

@@ -42,7 +42,7 @@ pub fn mark_as(edit report: Report, blocks: [Block], role: Role) {
 
   // Totals leaves no selected value behind, to be exported as a record.
   claim every cell: Cell {
-    was_figure = (old report).sheet.mark_at(cell) is :value | :total(_)
+    was_figure = (old report).sheet.mark_at(cell).is_figure()
     if role == :total and was_figure and any block in blocks { block.has(cell) } {
       report.sheet.mark_at(cell) is :total(_)
     }
@@ -82,7 +82,7 @@ pub fn mark_as(edit report: Report, blocks: [Block], role: Role) {
         invariant every cell: Cell {
           (before, after) = ((old report).sheet.mark_at(cell), report.sheet.mark_at(cell))
           if any it in blocks[..done] { it.has(cell) } {
-            after is :total(_) or (before is not :value | :total(_) and not holes.has(cell))
+            after is :total(_) or (not before.is_figure() and not holes.has(cell))
           } else {
             after == before
           }

@@ -18,7 +18,7 @@ pub fn mark_row_of_figures(edit report: Report, row: Index) {
   // Each of its cells in a column of figures is a figure too, unless it was the row's title.
   claim every cell: Cell {
     if cell.row == row and before.has(cell) and is_among_figures(before, cell) {
-      is_title(before, cell) or report.sheet.mark_at(cell) is :value | :total(_)
+      is_title(before, cell) or report.sheet.mark_at(cell).is_figure()
     }
   }
 
@@ -81,7 +81,7 @@ pub fn mark_row_of_figures(edit report: Report, row: Index) {
 
 spec fn is_among_figures(sheet: Sheet, cell: Cell) -> Bool {
   any other: Cell {
-    other.column == cell.column and sheet.mark_at(other) is :value | :total(_)
+    other.column == cell.column and sheet.mark_at(other).is_figure()
   }
 }
 
@@ -107,11 +107,7 @@ fn adds_across(mark: Mark) -> Bool { mark is :total(sum) and not sum.bearing().i
 
 // A table's panels may have their totals in different columns, so the nearest figure decides.
 fn mark_for(sheet: Sheet, figure_columns: Set<Index>, cell: Cell) -> Mark {
-  claim if figure_columns.has(cell.column) {
-    result is :value | :total(_)
-  } else {
-    result == :unmarked
-  }
+  claim if figure_columns.has(cell.column) { result.is_figure() } else { result == :unmarked }
 
   claim if result is :total(_) { is_among_totals(sheet, cell) }
 

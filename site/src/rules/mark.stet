@@ -97,6 +97,14 @@ pub fn Mark.role(self) -> Role {
   }
 }
 
+// A figure is a value or a total, whether or not its cell has a number.
+pub fn Mark.is_figure(self) -> Bool {
+  // Other claims use this too, so it's pinned down here.
+  claim result == (self == :value or self is :total(_))
+
+  self is :value | :total(_)
+}
+
 pub fn Mark.sum(self) -> Sum? {
   if self is :total(sum) { sum } else { none }
 }

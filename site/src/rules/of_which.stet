@@ -36,7 +36,7 @@ spec fn could_be_whole(
       and not marks.columns.has(other.column)
   }
 
-  is_in_line and sheet.mark_at(other) is :value | :total(_)
+  is_in_line and sheet.mark_at(other).is_figure()
 }
 
 spec fn is_whole(marks: OfWhich, sheet: Sheet, cell: Cell, lines: Lines, whole: Cell) -> Bool {
@@ -65,7 +65,7 @@ pub fn OfWhich.insides(self, sheet: Sheet) -> Map<Cell, List<Cell>> {
   claim every figure: Cell {
     every whole: Cell {
       (result.get(whole)?.has(figure) == true)
-        == (sheet.mark_at(figure) is :value | :total(_) and @wholes_of(sheet, figure).has(whole))
+        == (sheet.mark_at(figure).is_figure() and @wholes_of(sheet, figure).has(whole))
     }
   }
 
@@ -98,9 +98,5 @@ fn OfWhich.whole_of(self, sheet: Sheet, cell: Cell, lines: Lines) -> Cell? {
   }
 
   if not @covers(cell, lines) { return none }
-  sheet.seek(
-    cell,
-    lines.backward(),
-    it => sheet.mark_at(it) is :value | :total(_) and not @covers(it, lines),
-  )
+  sheet.seek(cell, lines.backward(), it => sheet.mark_at(it).is_figure() and not @covers(it, lines))
 }

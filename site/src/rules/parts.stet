@@ -20,7 +20,7 @@ spec fn is_passed_over(report: Report, total: Cell, sum: Sum, cell: Cell) -> Boo
 
 spec fn is_of_its_kind(report: Report, total: Cell, sum: Sum, notes: [Note], cell: Cell) -> Bool {
   sheet = report.sheet
-  sheet.mark_at(cell) is :value | :total(_)
+  sheet.mark_at(cell).is_figure()
     and not is_passed_over(report, total, sum, cell)
     and (not sum.same_heading
       or label_of(sheet, cell, sum.toward, notes) == label_of(sheet, total, sum.toward, notes))
@@ -106,7 +106,7 @@ pub fn parts_of(
 ) -> List<Cell> {
   // Its parts are marked figures in its own row or column, on the side that it adds, each once.
   claim every part in result {
-    report.sheet.mark_at(part) is :value | :total(_) and total.steps_to(part, sum.toward) > 0
+    report.sheet.mark_at(part).is_figure() and total.steps_to(part, sum.toward) > 0
   }
 
   claim result.all_distinct(part => part)
@@ -168,7 +168,7 @@ pub fn parts_of(
     }
 
     cell = next
-    if sheet.mark_at(cell) is not :value | :total(_) { continue }
+    if not sheet.mark_at(cell).is_figure() { continue }
     if passes_over(report, total, sum, cell) { continue }
     if sum.same_heading and label_of(sheet, cell, sum.toward, notes) != label { continue }
     if not bounds.all(group => groups_of(report, cell, groupings).has(group)) { break }

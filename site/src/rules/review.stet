@@ -53,14 +53,14 @@ spec fn could_be_two_numbers(report: Report, cell: Cell, notes: [Note]) -> Bool 
 
 spec fn is_in_doubt(report: Report, cell: Cell, notes: [Note]) -> Bool {
   report.decimal_mark_by == :page
-    and report.sheet.mark_at(cell) is :value | :total(_)
+    and report.sheet.mark_at(cell).is_figure()
     and could_be_two_numbers(report, cell, notes)
 }
 
 spec fn may_be_a_loss(report: Report, cell: Cell, notes: [Note]) -> Bool {
   text = report.sheet.text_at(cell)
   report.brackets == :unasked
-    and report.sheet.mark_at(cell) is :value | :total(_)
+    and report.sheet.mark_at(cell).is_figure()
     and text.has('(')
     and report.figure_at(cell, notes).reading is not :number(_)
     and Figure(text, report.decimal_mark, notes, brackets: :numbers).reading is :number(_)

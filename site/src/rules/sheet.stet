@@ -124,9 +124,9 @@ pub fn Sheet.cells_marked(self, role: Role) -> List<Cell> {
 
 // Lists the values and the totals, in reading order.
 pub fn Sheet.figures(self) -> List<Cell> {
-  claim every cell: Cell { result.has(cell) == (@mark_at(cell) is :value | :total(_)) }
+  claim every cell: Cell { result.has(cell) == @mark_at(cell).is_figure() }
 
-  @whole().cells().filter(cell => @mark_at(cell) is :value | :total(_))
+  @whole().cells().filter(cell => @mark_at(cell).is_figure())
 }
 
 // Lists the cells that have any text, in reading order.

@@ -99,7 +99,7 @@ spec fn are_sums_of(sums: Sums, report: Report, checks: [Check]) -> Bool {
 
 spec fn is_term(report: Report, parts: [Cell], subtracted: [Cell], term: Term) -> Bool {
   parts.has(term.cell)
-    and report.sheet.mark_at(term.cell) is :value | :total(_)
+    and report.sheet.mark_at(term.cell).is_figure()
     and (term.sign == -1) == subtracted.has(term.cell)
 }
 
@@ -127,7 +127,7 @@ fn terms_of(report: Report, checked: Check) -> List<Term> {
   claim if checked.parts.all_distinct(part => part) { result.all_distinct(term => term.cell) }
 
   checked.parts
-    .filter(part => report.sheet.mark_at(part) is :value | :total(_))
+    .filter(part => report.sheet.mark_at(part).is_figure())
     .map(part => Term { cell: part, sign: if checked.subtracted.has(part) { -1 } else { 1 } })
 }
 
@@ -137,11 +137,7 @@ spec fn figure_in(report: Report, cell: Cell, notes: [Note]) -> Number? {
 
 // A cell that's marked as neither a value nor a total has no number to give.
 spec fn part_in(report: Report, cell: Cell, notes: [Note]) -> Number? {
-  if report.sheet.mark_at(cell) is :value | :total(_) {
-    figure_in(report, cell, notes)
-  } else {
-    none
-  }
+  if report.sheet.mark_at(cell).is_figure() { figure_in(report, cell, notes) } else { none }
 }
 
 spec fn is_rounding_error(difference: Int, last_digits: Int) -> Bool {
@@ -242,7 +238,7 @@ fn number_at(report: Report, cell: Cell, notes: [Note]) -> Number? {
 
 // What a part brings to its total.
 fn term_at(report: Report, part: Cell, notes: [Note], is_subtracted: Bool) -> Number? {
-  if report.sheet.mark_at(part) is not :value | :total(_) { return none }
+  if not report.sheet.mark_at(part).is_figure() { return none }
   number = try number_at(report, part, notes)
   if is_subtracted { Number { ..number, units: -number.units } } else { number }
 }

@@ -62,14 +62,14 @@ pub fn figure_or_zero(report: Report, cell: Cell, notes: [Note]) -> Figure {
 
 // The symbol of a value or a total that has no number of its own.
 pub fn symbol_at(report: Report, cell: Cell, notes: [Note]) -> Text? {
-  if report.sheet.mark_at(cell) is not :value | :total(_) { return none }
+  if not report.sheet.mark_at(cell).is_figure() { return none }
   if report.figure_at(cell, notes).reading != :text { return none }
   symbol_of(report.sheet.text_at(cell), notes)
 }
 
 pub fn is_read_as_zero(report: Report, cell: Cell, notes: [Note]) -> Bool {
   claim result
-    == (report.sheet.mark_at(cell) is :value | :total(_)
+    == (report.sheet.mark_at(cell).is_figure()
       and reading_in(report, cell, notes) != report.figure_at(cell, notes).reading)
 
   symbol_at(report, cell, notes) is some(symbol) and report.zero_symbols.has(symbol)
@@ -83,7 +83,7 @@ pub fn read_as_zero(edit report: Report, cells: [Cell], notes: [Note]) {
   claim every symbol: Text {
     report.zero_symbols.has(symbol)
       == (before.zero_symbols.has(symbol) or any cell in cells {
-        before.sheet.mark_at(cell) is :value | :total(_)
+        before.sheet.mark_at(cell).is_figure()
           and before.figure_at(cell, notes).reading is not :number(_)
           and symbol_of(before.sheet.text_at(cell), notes) == symbol
       })

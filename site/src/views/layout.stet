@@ -38,12 +38,8 @@ fn width_needed(sheet: Sheet, cell: Cell) -> Int {
 
 // As in a spreadsheet, a long text runs on over the blank cells beside it.
 pub fn blanks_after(sheet: Sheet, cell: Cell) -> Int {
-  if sheet.is_blank(cell) or sheet.mark_at(cell) is :value | :total(_) { return 0 }
-  next = sheet.seek(
-    cell,
-    :right,
-    it => not sheet.is_blank(it) or sheet.mark_at(it) is :value | :total(_),
-  )
+  if sheet.is_blank(cell) or sheet.mark_at(cell).is_figure() { return 0 }
+  next = sheet.seek(cell, :right, it => not sheet.is_blank(it) or sheet.mark_at(it).is_figure())
   (next?.column else sheet.width()) - cell.column - 1
 }
 

@@ -32,7 +32,7 @@ view LinesBox(lines: Lines, picked: List<Index>) {
 }
 
 view Wholes(cell: Cell) {
-  if work.report.sheet.mark_at(cell) is not :value | :total(_) { return }
+  if not work.report.sheet.mark_at(cell).is_figure() { return }
 
   wholes = work.report.wholes_of(cell).map(whole => work.report.address(whole))
 

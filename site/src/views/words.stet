@@ -71,7 +71,7 @@ pub fn explain(report: Report, check: Check) -> Text {
     none => "{difference} more than its parts"
   }
 
-  strays = check.gaps.filter(cell => report.sheet.mark_at(cell) is not :value | :total(_))
+  strays = check.gaps.filter(cell => not report.sheet.mark_at(cell).is_figure())
   match check.verdict {
     :agrees if check.subtracted.is_empty() => "It equals the sum of its parts."
     :agrees => "It equals the parts that it adds, less those that it subtracts."
