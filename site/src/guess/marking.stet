@@ -127,8 +127,8 @@ fn without_gaps(report: Report, block: Block) -> List<Cell> {
   rows = Set.of(filled.filter(cell => block.has(cell) or not titles.has(cell)).map(it => it.row))
   prove every cell: Cell {
     if not sheet.is_blank(cell) {
-      is_title = is_plain_title(sheet, cell) and not block.has(cell)
-      columns.has(cell.column) and (rows.has(cell.row) or is_title)
+      is_skipped = is_plain_title(sheet, cell) and not block.has(cell)
+      columns.has(cell.column) and (rows.has(cell.row) or is_skipped)
     }
   }
 

@@ -15,10 +15,10 @@ pub fn mark_row_of_figures(edit report: Report, row: Index) {
   require row < report.sheet.height()
   spec before = (old report).sheet
 
-  // Each of its cells in a column of figures is a figure too, unless it was the row's title.
+  // Each of its cells in a column of figures is a figure too, unless it was a heading with text.
   claim every cell: Cell {
     if cell.row == row and before.has(cell) and is_among_figures(before, cell) {
-      is_title(before, cell) or report.sheet.mark_at(cell).is_figure()
+      has_heading(before, cell) or report.sheet.mark_at(cell).is_figure()
     }
   }
 
@@ -41,7 +41,7 @@ pub fn mark_row_of_figures(edit report: Report, row: Index) {
   sheet = copy report.sheet
   columns = Body(report, []).columns
   labels = sheet.row(row).filter(cell => {
-    is_title(sheet, cell) or not (sheet.is_blank(cell) or columns.has(cell.column))
+    has_heading(sheet, cell) or not (sheet.is_blank(cell) or columns.has(cell.column))
   })
 
   // The labels come last, since their level depends on the row's having figures.
@@ -99,7 +99,7 @@ spec fn is_ordinary(mark: Mark) -> Bool {
   }
 }
 
-fn is_title(sheet: Sheet, cell: Cell) -> Bool {
+fn has_heading(sheet: Sheet, cell: Cell) -> Bool {
   sheet.mark_at(cell).role() == :heading and not sheet.is_blank(cell)
 }
 
@@ -155,7 +155,7 @@ fn mark_label(edit report: Report, label: Cell) {
   }
 
   for total in Outline(report, label.column).leveled_with(report.sheet, label) {
-    if is_title(report.sheet, total) { report.sheet.set_mark(total, :heading(level, reach)) }
+    if has_heading(report.sheet, total) { report.sheet.set_mark(total, :heading(level, reach)) }
   }
 
   report.sheet.set_mark(label, :heading(level, Reach { ..reach, spread: :straight }))

@@ -48,7 +48,7 @@ fn keep_parts(edit report: Report, cells: [Cell]) {
 fn total_titles(report: Report) -> Set<Cell> {
   labels = report.sheet.cells_marked(:heading).filter(cell => {
     words = words_at(report, cell)
-    is_title(report, cell) and says_total(words) and not says_of_which(words)
+    heads_rows_below(report, cell) and says_total(words) and not says_of_which(words)
   })
 
   Set.of(labels.group_by(cell => cell.column).values().flat_map(column => {
@@ -57,7 +57,7 @@ fn total_titles(report: Report) -> Set<Cell> {
   }))
 }
 
-fn is_title(report: Report, heading: Cell) -> Bool {
+fn heads_rows_below(report: Report, heading: Cell) -> Bool {
   report.sheet.mark_at(heading).reach() == Reach { toward: :right, spread: :onward }
 }
 
@@ -72,7 +72,7 @@ fn like_members(report: Report, figures: Map<Index, List<Cell>>) -> List<List<Me
     for i, title in labels {
       if labels.get(i + 1)?.column != title.column { continue }
       wordings = labels[i + 1..].map(it => wording_at(report, it, notes: notes))
-      outer = labels[..i].filter(it => is_title(report, it))
+      outer = labels[..i].filter(it => heads_rows_below(report, it))
       alike.get_or_insert(wordings, []).push(Member { row, title, outer })
     }
   }

@@ -2,7 +2,7 @@ import ./helpers { addresses, at, head, paint, report_of }
 import ./mark { Reach, Spread }
 
 // Where a group's subtotal stands, and how its label spreads over it.
-table Layout  | is_at_head: Bool | spread: Spread {
+table Placing | is_at_head: Bool | spread: Spread {
   total_last  | false            | :onward
   total_first | true             | :onward
   label_last  | true             | :backward
@@ -30,7 +30,7 @@ test "a subtotal adds just its group, and a total every group, however they lie"
   groups: List<Group>,
 ) {
   axis = each(Axis.rows, :columns)
-  layout = each(Layout.total_last, :total_first, :label_last)
+  placing = each(Placing.total_last, :total_first, :label_last)
 
   // Every figure is blank.
   var report =
@@ -38,14 +38,14 @@ test "a subtotal adds just its group, and a total every group, however they lie"
   var expected = Map<Cell, List<Cell>>(), all = List<Cell>(), start = 0
   for group in groups.first_items(5) {
     end = start + group.members
-    (own, toward) = if layout.is_at_head { (start, axis.onward) } else { (end, axis.backward) }
-    label = axis.cell(if layout.spread == :onward { start } else { end }, 0)
+    (own, toward) = if placing.is_at_head { (start, axis.onward) } else { (end, axis.backward) }
+    label = axis.cell(if placing.spread == :onward { start } else { end }, 0)
     report.sheet.set_mark(label, :heading(1, Reach {
       toward: axis.sideways,
-      spread: layout.spread,
+      spread: placing.spread,
     }))
 
-    members = List.filled_by(group.members, i => axis.cell(start + Int(layout.is_at_head) + i, 1))
+    members = List.filled_by(group.members, i => axis.cell(start + Int(placing.is_at_head) + i, 1))
     for cell in members { report.sheet.set_mark(cell, :value) }
     if group.has_subtotal {
       report.sheet.set_mark(axis.cell(own, 1), :total(Sum { toward }))

@@ -22,7 +22,7 @@ table {
   -webkit-user-select: none;
 }
 
-/* layout.stet counts on this height. */
+/* geometry.stet counts on this height. */
 th {
   position: sticky;
   z-index: 3;

@@ -4,22 +4,22 @@ import ../rules/cell { Block, Cell, Index, Lines }
 import ../selected
 import ../work
 import ./grid_cell { GridCell, cell_id }
-import ./layout { Layout, gutter_width }
+import ./geometry { Geometry, gutter_width }
 import ./overlay { Overlay }
 
 pub view Grid() {
-  live layout = Layout(work.report.sheet)
+  live geometry = Geometry(work.report.sheet)
 
   <div class="scroller" id="scroller">
     <div
       class="paper"
-      style.width="{@layout.width()}px"
+      style.width="{@geometry.width()}px"
       on.pointerdown={
         if event.button == 0 {
-          selected.begin_drag(@layout.cell_at(event.x, event.y), event)
+          selected.begin_drag(@geometry.cell_at(event.x, event.y), event)
         }
       }
-      on.pointermove={selected.drag_to(@layout.cell_at(event.x, event.y), event)}
+      on.pointermove={selected.drag_to(@geometry.cell_at(event.x, event.y), event)}
       on.pointerup={selected.end_drag()}
       on.contextmenu={selected.end_drag()}
       on.pointercancel={selected.cancel_drag()}
@@ -33,14 +33,14 @@ pub view Grid() {
         aria-activedescendant={selected.selection.map(it => cell_id(it.head))}
         on.keydown={press_key(event)}
       >
-        <thead><ColumnLetters layout={@layout}/></thead>
+        <thead><ColumnLetters geometry={@geometry}/></thead>
         <tbody>
           for row in 0..work.report.sheet.height() row_height 28 {
-            <GridRow row={row} layout={@layout}/>
+            <GridRow row={row} geometry={@geometry}/>
           }
         </tbody>
       </table>
-      <Overlay layout={@layout}/>
+      <Overlay geometry={@geometry}/>
     </div>
   </div>
 }
@@ -56,7 +56,7 @@ fn press_key(event: KeyEvent) {
   event.prevent_default()
 }
 
-view ColumnLetters(layout: Layout) {
+view ColumnLetters(geometry: Geometry) {
   whole = work.report.sheet.whole()
 
   <tr>
@@ -65,7 +65,7 @@ view ColumnLetters(layout: Layout) {
       <Edge
         block={Block { ..whole, left: column, right: column }}
         scope="col"
-        style.width="{layout.span(column)}px"
+        style.width="{geometry.span(column)}px"
       >
         <LineName lines={:columns} line={column}/>
       </Edge>
@@ -73,13 +73,13 @@ view ColumnLetters(layout: Layout) {
   </tr>
 }
 
-view GridRow(row: Index, layout: Layout) {
+view GridRow(row: Index, geometry: Geometry) {
   <tr>
     <Edge block={Block { ..work.report.sheet.whole(), top: row, bottom: row }} scope="row">
       <LineName lines={:rows} line={row}/>
     </Edge>
     for column in 0..work.report.sheet.width() {
-      <GridCell cell={Cell { row, column }} layout={layout}/>
+      <GridCell cell={Cell { row, column }} geometry={geometry}/>
     }
   </tr>
 }

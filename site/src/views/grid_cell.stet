@@ -6,15 +6,15 @@ import ../rules/totals { Verdict }
 import ../rules/zeros { is_read_as_zero }
 import ../selected
 import ../work
-import ./layout { Layout, blanks_after, indent_width }
+import ./geometry { Geometry, blanks_after, indent_width }
 import ./words { arrow, tone }
 
 pub fn cell_id(cell: Cell) -> HtmlName { "cell-{cell.row}-{cell.column}" }
 
-pub view GridCell(cell: Cell, layout: Layout) {
+pub view GridCell(cell: Cell, geometry: Geometry) {
   live mark = work.report.sheet.mark_at(cell)
   live text: Text = work.report.sheet.text_at(cell)
-  live room = layout.span(cell.column, count: 1 + blanks_after(work.report.sheet, cell))
+  live room = geometry.span(cell.column, count: 1 + blanks_after(work.report.sheet, cell))
   live light: Light? = selected.lights.get(cell)
   live is_disputed = work.tidy.record_at(cell)?.is_disputed() else false
   live is_accepted = work.accepted.has(cell)

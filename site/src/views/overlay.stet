@@ -3,31 +3,32 @@ import ../rules/cell { Cell }
 import ../rules/spotlight { Light }
 import ../selected
 import ../work
-import ./layout { Frame, Layout }
+import ./geometry { Frame, Geometry }
 import ./thread { route }
 import ./words { tone }
 
-pub view Overlay(layout: Layout) {
-  <svg width={layout.width()} height={layout.height()} aria-hidden="true">
+pub view Overlay(geometry: Geometry) {
+  <svg width={geometry.width()} height={geometry.height()} aria-hidden="true">
     for i, block in selected.blocks key i {
-      <Outline frame={layout.frame(block)} class="selection"/>
+      <Outline frame={geometry.frame(block)} class="selection"/>
     }
     if selected.selection?.head is some(head) {
       // The sheet scrolls to this, since the cell itself may not be drawn yet.
-      <Outline frame={layout.frame(head.block())} id="selection-head"/>
+      <Outline frame={geometry.frame(head.block())} id="selection-head"/>
     }
     if selected.only_cell is some(value) {
       for lit, light in selected.lights key (lit, value) {
-        <Thread heading={lit} value={value} light={light} layout={layout}/>
+        <Thread heading={lit} value={value} light={light} geometry={geometry}/>
       }
     }
   </svg>
 }
 
-view Thread(heading: Cell, value: Cell, light: Light, layout: Layout) {
+view Thread(heading: Cell, value: Cell, light: Light, geometry: Geometry) {
   :heading(_, reach) = work.report.sheet.mark_at(heading) else return
   level = light.level else return
-  points = route(layout.frame(heading.block()), layout.frame(value.block()), reach.toward, level)
+  points =
+    route(geometry.frame(heading.block()), geometry.frame(value.block()), reach.toward, level)
   end = points.last() else return
 
   <g class="thread tone-{tone(level)}" class.rival={light.is_rival}>

@@ -1,6 +1,6 @@
 // The line that joins a heading to a value. It keeps to the cells' margins, to cross little text.
 import ../rules/cell { Direction }
-import ./layout { Frame }
+import ./geometry { Frame }
 
 // A line starts this far inside its heading.
 const inset = 4

@@ -16,9 +16,9 @@ const most_width = 320
 const trimmings = 40
 
 // `edges` has each column's left edge, and then the last one's right edge.
-pub type Layout { edges: List<Int>, rows: Index }
+pub type Geometry { edges: List<Int>, rows: Index }
 
-pub fn Layout.new(sheet: Sheet) -> Layout {
+pub fn Geometry.new(sheet: Sheet) -> Geometry {
   var widths = List.filled(sheet.width(), spacer_width)
   for cell in sheet.whole().cells() {
     if sheet.is_blank(cell) and sheet.mark_at(cell) != :value { continue }
@@ -29,7 +29,7 @@ pub fn Layout.new(sheet: Sheet) -> Layout {
   var edges: List<Int> = [gutter_width]
   for i, width in widths { edges.push(edges[i] + width) }
 
-  Layout { edges, rows: sheet.height() }
+  Geometry { edges, rows: sheet.height() }
 }
 
 fn width_needed(sheet: Sheet, cell: Cell) -> Int {
@@ -43,17 +43,17 @@ pub fn blanks_after(sheet: Sheet, cell: Cell) -> Int {
   (next?.column else sheet.width()) - cell.column - 1
 }
 
-pub fn Layout.width(self) -> Int { @edges[@edges.size - 1] }
-pub fn Layout.height(self) -> Int { (@rows + 1) * row_height }
+pub fn Geometry.width(self) -> Int { @edges[@edges.size - 1] }
+pub fn Geometry.height(self) -> Int { (@rows + 1) * row_height }
 
 // The width of `count` columns, from `first` on.
-pub fn Layout.span(self, first: Int, count: Int = 1) -> Int {
+pub fn Geometry.span(self, first: Int, count: Int = 1) -> Int {
   @edges[first + count] - @edges[first]
 }
 
 pub data Frame { left: Int, top: Int, right: Int, bottom: Int }
 
-pub fn Layout.frame(self, block: Block) -> Frame {
+pub fn Geometry.frame(self, block: Block) -> Frame {
   Frame {
     left: @edges[block.left],
     top: (block.top + 1) * row_height,
@@ -63,7 +63,7 @@ pub fn Layout.frame(self, block: Block) -> Frame {
 }
 
 // The cell at a point, or the nearest one if the point is outside the sheet.
-pub fn Layout.cell_at(self, x: F64, y: F64) -> Cell {
+pub fn Geometry.cell_at(self, x: F64, y: F64) -> Cell {
   Cell {
     row: (y / F64(row_height) - 1.0).floor().to_int_clamped(0, @rows - 1),
     column: @edges[1..@edges.size - 1].count(edge => F64(edge) <= x),
