@@ -63,9 +63,7 @@ pub spec fn has_digit(text: [u8]) -> Bool {
 
 // Reads a figure such as "1,234.5", "(12)", "−€3" or "45%", which is 45.
 pub fn Number.parse(text: Str, mark: DecimalMark) -> Number? {
-  claim if text.is_blank() { result is none }
-
-  // Nor is a dash or any other placeholder read as zero.
+  // Neither a blank nor a placeholder such as a dash is read as zero.
   claim if result is not none { has_digit(text) }
 
   if text.is_blank() { return none }

@@ -104,7 +104,6 @@ pub fn Sheet.set_mark(edit self, cell: Cell, mark: Mark) {
     other == cell or @mark_at(other) == (old self).mark_at(other)
   }
 
-  claim every other: Cell { @text_at(other) == (old self).text_at(other) }
   claim has_same_text(self, old self)
 
   if @has(cell) { @rows[cell.row][cell.column].mark = mark }
