@@ -1,5 +1,5 @@
 import test_tabs { css, open_tab, role }
-import ./steps { cell, cells_with, check_lines, choose_parts, facts_of, mark, review }
+import ./steps { cell, cells_with, check_lines, choose_parts, export_csv, facts_of, mark, review }
 
 with test_tabs
 
@@ -68,4 +68,35 @@ test "the largest table can be drafted, checked and explored to its end" {
 
   mark(tab, "B3:I1000", "Headings")
   expect tab.is_visible("That would make more than 16 levels of headings.")
+}
+
+const readme_table = """
+  Region,2025,2026
+  North
+    Hull,10,12*
+    York,20,
+    Total,30,12
+  * Estimated
+  """
+
+const readme_records = """
+  Year,Region,Town,value,value_type,as_written,cell,heading_cells,undecided,footnotes,table_notes
+  2025,North,Hull,10,number,10,B3,B1 A2 A3,,,
+  2026,North,Hull,12,number,12*,C3,C1 A2 A3,,* Estimated,
+  2025,North,York,20,number,20,B4,B1 A2 A4,,,
+  2026,North,York,,blank,,C4,C1 A2 A4,,,
+  """
+
+test "the example in README.md runs as it's shown" {
+  tab = open_tab("/")
+  tab.click("Paste a table")
+  tab.paste("Your table’s text", readme_table)
+  tab.click("Start with a draft")
+  tab.click(cell("C3"))
+  expect cells_with(tab, "lit") == ["2026", "North", "Hull"]
+  tab.type("Name of level 3", "Town")
+  tab.press("enter")
+  expect review(tab) == ["Totals that can’t be checked, because a number is missing. C5"]
+  expect export_csv(tab).lines() == readme_records.lines()
+  expect tab.downloads()[0].name == "records.csv"
 }
